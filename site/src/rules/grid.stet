@@ -1,0 +1,59 @@
+// The squares that a park is laid out on.
+
+pub const columns = 14
+pub const rows = 11
+
+pub type Column = Int where 0 <= it < columns
+pub type Row = Int where 0 <= it < rows
+pub data Cell { x: Column, y: Row }
+
+pub table Direction | dx: Int | dy: Int {
+  east              | 1       | 0
+  south             | 0       | 1
+  west              | -1      | 0
+  north             | 0       | -1
+}
+
+pub const all_cells: List<Cell> =
+  List.filled_by(columns * rows, i => Cell { x: i % columns, y: i / columns })
+
+// This is none beyond the fence.
+pub fn cell_at(x: Int, y: Int) -> Cell? { Cell { x: try Column.of(x), y: try Row.of(y) } }
+
+pub fn Cell.step(self, direction: Direction) -> Cell? {
+  cell_at(@x + direction.dx, @y + direction.dy)
+}
+
+// Whether the two share a side.
+pub fn Cell.touches(self, other: Cell) -> Bool { (@x - other.x).abs() + (@y - other.y).abs() == 1 }
+
+// This is none unless the two share a side.
+pub fn Cell.direction_to(self, other: Cell) -> Direction? {
+  Direction.all.first_where(direction => @step(direction) == other)
+}
+
+// Squaring keeps distances whole, so that no rule depends on rounding.
+pub fn Cell.distance_squared(self, other: Cell) -> Int {
+  (dx, dy) = (other.x - @x, other.y - @y)
+  dx * dx + dy * dy
+}
+
+// The cells that lead from this one to `goal`, each touching the one before. A quick pointer skips
+// cells, and this fills them in.
+pub fn Cell.walk_to(self, goal: Cell) -> List<Cell> {
+  var cells = List<Cell>(), here = self
+  while here != goal {
+    (dx, dy) = (goal.x - here.x, goal.y - here.y)
+    if dx.abs() >= dy.abs() { here.x += dx.clamp(-1, 1) } else { here.y += dy.clamp(-1, 1) }
+    cells.push(here)
+  }
+
+  cells
+}
+
+test "a walk takes the fewest steps, and leaves no gaps" (from: Cell, to: Cell) {
+  cells = [from] + from.walk_to(to)
+  expect cells.last() == to
+  expect cells.size == 1 + (from.x - to.x).abs() + (from.y - to.y).abs()
+  for i in 1..cells.size { expect cells[i - 1].touches(cells[i]) }
+}

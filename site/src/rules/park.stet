@@ -1,0 +1,86 @@
+// A plot of land, and what the player has built on it.
+import ./grid { Cell, Direction }
+import ./spectacle { Spectacle }
+
+// Guests come in at the gate, and board the ride from its platform.
+pub type Terrain = grass | water | tree | ride | gate | platform
+
+pub data Plot { gate: Cell, platform: Cell, features: Map<Cell, Terrain>, budget: Size }
+
+pub fn Plot.terrain(self, cell: Cell) -> Terrain {
+  if cell == @gate { return :gate }
+  if cell == @platform { return :platform }
+  @features.get(cell) else :grass
+}
+
+pub table Paving | cost: Int {
+  path           | 1
+  tunnel         | 4
+  bridge         | 5
+}
+
+// Paving remembers which way it was drawn, and the railings follow that where they have a choice.
+pub type Piece = paving(kind: Paving, heading: Direction?) | hedge | spectacle(Spectacle)
+
+pub const hedge_cost = 1
+
+pub fn Piece.cost(self) -> Int {
+  match self {
+    :paving(kind, _) => kind.cost
+    :hedge => hedge_cost
+    :spectacle(spectacle) => spectacle.cost
+  }
+}
+
+table can_stand_on(piece: Piece, terrain: Terrain) -> Bool {
+  _                   | :grass => true
+  :paving(:bridge, _) | :water => true
+  _                   | _      => false
+}
+
+pub type Refusal = bad_ground(Terrain) | too_dear(short_by: Int)
+
+pub type Park { pub readonly plot: Plot, pub readonly pieces: Map<Cell, Piece> }
+  claim @pieces.values().sum(piece => piece.cost()) <= @plot.budget
+  claim every cell, piece in @pieces { can_stand_on(piece, @plot.terrain(cell)) }
+
+pub fn Park.new(take plot: Plot) -> Park { Park { plot, pieces: Map() } }
+
+pub fn Park.coins_left(self) -> Int {
+  claim result >= 0
+
+  @plot.budget - @pieces.values().sum(piece => piece.cost())
+}
+
+pub fn Park.paving(self, cell: Cell) -> Paving? {
+  if @pieces.get(cell) is some(:paving(kind, _)) { kind } else { none }
+}
+
+pub fn Park.heading(self, cell: Cell) -> Direction? {
+  if @pieces.get(cell) is some(:paving(_, heading)) { heading } else { none }
+}
+
+pub fn Park.find(self, spectacle: Spectacle) -> Cell? {
+  for cell, piece in @pieces {
+    if piece == :spectacle(spectacle) { return cell }
+  }
+
+  none
+}
+
+// Whatever was in the cell is refunded.
+pub fn Park.put(edit self, cell: Cell, piece: Piece) {
+  claim if fails { identical(self, old self) } else { @pieces.get(cell) == piece }
+  claim every other: Cell {
+    other == cell or @pieces.get(other) == (old @pieces).get(other)
+  }
+
+  terrain = @plot.terrain(cell)
+  if not can_stand_on(piece, terrain) { fail Refusal.bad_ground(terrain) }
+  refund = if @pieces.get(cell) is some(replaced) { replaced.cost() } else { 0 }
+  short_by = piece.cost() - refund - @coins_left()
+  if short_by > 0 { fail Refusal.too_dear(short_by) }
+  @pieces[cell] = piece
+}
+
+pub fn Park.clear(edit self, cell: Cell) { _ = @pieces.swap_remove(cell) }

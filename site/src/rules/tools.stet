@@ -1,0 +1,52 @@
+// What each of the player's tools does to a park.
+import ./grid { Cell }
+import ./park { Park, Paving, Piece }
+import ./spectacle { Spectacle }
+
+pub type Tool = look | pave(Paving) | hedge | spectacle(Spectacle) | erase
+
+// Uses the tool on one cell. In a drag, `from` is the cell that it has just left. If this fails
+// with a Refusal, the park is as it was.
+pub fn apply(edit park: Park, tool: Tool, cell: Cell, from: Cell? = none) {
+  match tool {
+    :look => {}
+    :pave(kind) => pave(edit park, kind, cell, from)
+    :hedge => park.put(cell, :hedge)
+    :spectacle(spectacle) => move_spectacle(edit park, spectacle, cell)
+    :erase => erase(edit park, cell)
+  }
+}
+
+fn pave(edit park: Park, kind: Paving, cell: Cell, from: Cell?) {
+  // A drag may run on to the gate or the platform, which are paved already.
+  if park.plot.terrain(cell) is not (:gate | :platform) {
+    // Plain path can be drawn through a tunnel or over a bridge without knocking it down.
+    laid = if kind == :path { park.paving(cell) else :path } else { kind }
+    park.put(cell, :paving(laid, park.heading(cell)))
+  }
+
+  if from is some(previous) { point(edit park, previous, cell) }
+}
+
+// Two cells never point at each other, so going back over a stretch leaves it as it was drawn.
+fn point(edit park: Park, from: Cell, to: Cell) {
+  kind = park.paving(from) else return
+  heading = from.direction_to(to) else return
+  if park.heading(to) != to.direction_to(from) { park.put(from, :paving(kind, heading)) }
+}
+
+fn move_spectacle(edit park: Park, spectacle: Spectacle, cell: Cell) {
+  var moved = copy park
+  if park.find(spectacle) is some(old_cell) { moved.clear(old_cell) }
+  moved.put(cell, :spectacle(spectacle))
+  park = moved
+}
+
+// Taking down a tunnel or a bridge leaves path, so that the line isn't broken.
+fn erase(edit park: Park, cell: Cell) {
+  if park.paving(cell) is some(:tunnel | :bridge) and park.plot.terrain(cell) == :grass {
+    park.put(cell, :paving(:path, park.heading(cell)))
+  } else {
+    park.clear(cell)
+  }
+}

@@ -1,0 +1,56 @@
+import ./helpers { Stroke, at, drag, park_of }
+import ./park { Refusal }
+import ./sketch
+
+fn top_row(park: Park) -> Text { sketch.write(park).first_bytes(7) }
+
+test "path remembers which way it was dragged, even after a drag back over it" {
+  var park = park_of("G.....P")
+  drag(edit park, Stroke { tool: :pave(:path), from: at(0, 0), to: at(6, 0) })
+  expect top_row(park) == ".>>>>>."
+  drag(edit park, Stroke { tool: :pave(:tunnel), from: at(4, 0), to: at(3, 0) })
+  expect top_row(park) == ".>>ee>."
+  expect park.coins_left() == 1000 - 3 - 8
+}
+
+test "path leaves a tunnel or a bridge standing, and the eraser takes it down to path" {
+  var park = park_of("G>eE#1P")
+  drag(edit park, Stroke { tool: :pave(:path), from: at(1, 0), to: at(3, 0) })
+  expect top_row(park) == ".>eE#1."
+  drag(edit park, Stroke { tool: :erase, from: at(0, 0), to: at(6, 0) })
+  expect top_row(park) == "..>>..."
+}
+
+test "only a bridge can go on water, and nothing on a tree" {
+  var park = park_of("G~T...P")
+  expect apply(edit park, :pave(:path), at(1, 0)) fails Refusal.bad_ground(:water)
+  expect apply(edit park, :pave(:bridge), at(2, 0)) fails Refusal.bad_ground(:tree)
+  apply(edit park, :pave(:bridge), at(1, 0))
+  expect top_row(park) == ".O....."
+  apply(edit park, :erase, at(1, 0))
+  expect top_row(park) == "......."
+}
+
+test "the last coin can be spent, and a spectacle moves for nothing" {
+  var park = park_of("G.T...P", budget: 8)
+  apply(edit park, :spectacle(:gnome), at(1, 0))
+  expect apply(edit park, :pave(:tunnel), at(3, 0)) fails Refusal.too_dear(4)
+  apply(edit park, :spectacle(:gnome), at(4, 0))
+  expect apply(edit park, :spectacle(:gnome), at(2, 0)) fails Refusal.bad_ground(:tree)
+  expect top_row(park) == "....1.."
+}
+
+test "whatever is built has one of each spectacle, and reads back" (strokes: List<Stroke>) {
+  var park = park_of("G.~~T.P", budget: 150)
+  for stroke in strokes { drag(edit park, stroke) }
+  for spectacle in Spectacle.all {
+    expect park.pieces.count((_, piece) => piece == :spectacle(spectacle)) <= 1
+  }
+
+  expect sketch.build(park.plot, sketch.write(park)) == park
+}
+
+test "a sketch can't build what the player couldn't" {
+  plot = park_of("G.T...P", budget: 20).plot
+  expect top_row(sketch.build(plot, "#1#18é#")) == ".1....."
+}
