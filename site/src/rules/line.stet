@@ -1,0 +1,75 @@
+// The line that guests wait in, which is always one unbranched path from the gate.
+import ./grid { Cell }
+import ./park { Park }
+
+// A bridge's cell has two spots, one on its deck and one beneath, so the line can cross itself.
+pub type Level = ground | tunnel | deck | beneath
+pub data Spot { cell: Cell, level: Level }
+
+pub fn is_walkable(park: Park, spot: Spot) -> Bool {
+  paving = park.paving(spot.cell)
+  terrain = park.plot.terrain(spot.cell)
+  match spot.level {
+    :ground => paving == :path or terrain is (:gate | :platform)
+    :tunnel => paving == :tunnel
+    :deck => paving == :bridge
+    :beneath => paving == :bridge and terrain == :grass
+  }
+}
+
+// The way beneath a bridge has to come straight out again, or it would run into the ramp.
+table can_join(a: Level, b: Level) -> Bool {
+  :beneath | :deck or :beneath => false
+  :deck    | :beneath          => false
+  _        | _                 => true
+}
+
+pub fn Spot.leads_to(self, next: Spot) -> Bool {
+  @cell.touches(next.cell) and can_join(@level, next.level)
+}
+
+pub fn gate_of(park: Park) -> Spot { Spot { cell: park.plot.gate, level: :ground } }
+
+pub fn platform_of(park: Park) -> Spot { Spot { cell: park.plot.platform, level: :ground } }
+
+// A Line keeps the park that it runs through, so the two can't disagree.
+pub type Line { pub readonly park: Park, pub readonly spots: List<Spot> }
+  claim @spots.first() == gate_of(@park)
+  claim every spot in @spots { is_walkable(@park, spot) }
+  claim every i in 1..@spots.size { @spots[i - 1].leads_to(@spots[i]) }
+  // It never comes back to a spot, so it has no loop and no fork.
+  claim every later in 0..@spots.size {
+    every earlier in 0..later { @spots[earlier] != @spots[later] }
+  }
+  claim every i in 2..@spots.size { @spots[i - 2].cell != @spots[i].cell }
+
+pub fn Line.new(take park: Park) -> Line {
+  spots: List<Spot> = [gate_of(park)]
+  Line { park, spots }
+}
+
+// Returns false, and changes nothing, if the line can't go on to that spot.
+pub fn Line.extend(edit self, spot: Spot) -> Bool {
+  claim @spots == if result { old @spots + [spot] } else { old @spots }
+  claim identical(@park, old @park)
+
+  if not is_walkable(@park, spot) or not @end().leads_to(spot) { return false }
+  if @spots.has(spot) or doubles_back(@spots, spot) { return false }
+  @spots.push(spot)
+  true
+}
+
+// Stepping off a bridge and straight back under it would use one piece of path both ways.
+pub fn doubles_back(route: [Spot], next: Spot) -> Bool {
+  route.size >= 2 and route[route.size - 2].cell == next.cell
+}
+
+pub fn Line.end(self) -> Spot { @spots[@spots.size - 1] }
+
+pub fn Line.reaches_ride(self) -> Bool { @end() == platform_of(@park) }
+
+// The paving that the line doesn't use.
+pub fn Line.spare_cells(self) -> List<Cell> {
+  used = Set.of(@spots.map(spot => spot.cell))
+  grid.all_cells.filter(cell => @park.paving(cell) is not none and not used.has(cell))
+}
