@@ -1,0 +1,125 @@
+// What a guest can see from where they stand.
+import ./grid { Cell }
+import ./line { Spot }
+import ./park { Park }
+import ./spectacle { Spectacle }
+
+// How many cells away things can be made out.
+pub const ground_range = 5
+pub const bridge_range = 7
+
+// Trees hide things from everyone. Hedges and tunnels are low enough to see over from a bridge.
+fn blocks(park: Park, cell: Cell, a: Cell, b: Cell, is_from_above: Bool) -> Bool {
+  if not is_between(cell, a, b) { return false }
+  if park.plot.terrain(cell) == :tree { return true }
+  not is_from_above and (park.pieces.get(cell) == :hedge or park.paving(cell) == :tunnel)
+}
+
+// Whether the straight line between the middles of `a` and `b` touches a third cell. Brushing a
+// corner counts, so nobody peeks between two hedges that meet diagonally.
+fn is_between(cell: Cell, a: Cell, b: Cell) -> Bool {
+  (dx, dy) = (b.x - a.x, b.y - a.y)
+  off_line = dx * (cell.y - a.y) - dy * (cell.x - a.x)
+  cell != a
+    and cell != b
+    and min(a.x, b.x) <= cell.x <= max(a.x, b.x)
+    and min(a.y, b.y) <= cell.y <= max(a.y, b.y)
+    and 2 * off_line.abs() <= dx.abs() + dy.abs()
+}
+
+pub fn can_see(park: Park, eye: Spot, target: Spot) -> Bool {
+  // Nobody sees into or out of a tunnel, through a tree, or from the ground through a hedge.
+  claim if result { eye.level != :tunnel and target.level != :tunnel }
+  claim every cell: Cell {
+    if result and is_between(cell, eye.cell, target.cell) {
+      park.plot.terrain(cell) != :tree
+        and (park.pieces.get(cell) != :hedge or eye.level == :deck or target.level == :deck)
+    }
+  }
+
+  if eye.level == :tunnel or target.level == :tunnel { return false }
+  range = if eye.level == :deck { bridge_range } else { ground_range }
+  if eye.cell.distance_squared(target.cell) > range * range { return false }
+
+  is_clear(park, eye.cell, target.cell, eye.level == :deck or target.level == :deck)
+}
+
+fn is_clear(park: Park, a: Cell, b: Cell, is_from_above: Bool) -> Bool {
+  claim result == every cell: Cell { not blocks(park, cell, a, b, is_from_above) }
+
+  for y in min(a.y, b.y)..=max(a.y, b.y) {
+    invariant every cell: Cell { cell.y >= y or not blocks(park, cell, a, b, is_from_above) }
+
+    for x in min(a.x, b.x)..=max(a.x, b.x) {
+      invariant every cell: Cell {
+        (cell.y, cell.x) >= (y, x) or not blocks(park, cell, a, b, is_from_above)
+      }
+
+      if blocks(park, Cell { x, y }, a, b, is_from_above) { return false }
+    }
+  }
+
+  true
+}
+
+pub fn can_see_cell(park: Park, eye: Spot, cell: Cell) -> Bool {
+  can_see(park, eye, Spot {
+    cell,
+    level: if park.paving(cell) == :tunnel { :tunnel } else { :ground },
+  })
+}
+
+pub data Sighting { spectacle: Spectacle, distance_squared: Int }
+
+// All that a guest knows of the world. Their mood is worked out from this and their own memories.
+pub data View {
+  spectacles: List<Sighting> = [],
+  people_ahead: Size = 0,
+  ride_distance_squared: Int? = none,
+  is_dark: Bool = false,
+}
+
+// `ahead` has the spot of each guest who is further up the line.
+pub fn look(park: Park, eye: Spot, ahead: [Spot]) -> View {
+  claim result.people_ahead == ahead.count(spot => can_see(park, eye, spot))
+  claim every sighting in result.spectacles {
+    any cell, piece in park.pieces {
+      piece == :spectacle(sighting.spectacle) and can_see_cell(park, eye, cell)
+    }
+  }
+
+  claim (result.ride_distance_squared is not none) == any cell, terrain in park.plot.features {
+    terrain == :ride and can_see_cell(park, eye, cell)
+  }
+
+  View {
+    spectacles: spectacles_in_view(park, eye),
+    people_ahead: ahead.count(spot => can_see(park, eye, spot)),
+    ride_distance_squared: distance_to_ride(park, eye),
+    is_dark: eye.level == :tunnel,
+  }
+}
+
+fn spectacles_in_view(park: Park, eye: Spot) -> List<Sighting> {
+  var found = List<Sighting>()
+  for cell, piece in park.pieces {
+    if piece is :spectacle(spectacle) and can_see_cell(park, eye, cell) {
+      found.push(Sighting { spectacle, distance_squared: eye.cell.distance_squared(cell) })
+    }
+  }
+
+  // The order that they were built in mustn't matter.
+  found.sort_by(sighting => Int(sighting.spectacle))
+  found
+}
+
+fn distance_to_ride(park: Park, eye: Spot) -> Int? {
+  var distances = List<Int>()
+  for cell, terrain in park.plot.features {
+    if terrain == :ride and can_see_cell(park, eye, cell) {
+      distances.push(eye.cell.distance_squared(cell))
+    }
+  }
+
+  distances.min()
+}

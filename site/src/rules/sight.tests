@@ -1,0 +1,67 @@
+import ./helpers { at, park_of }
+import ./line { Level }
+
+fn spot(x: Int, y: Int, level: Level = :ground) -> Spot { Spot { cell: at(x, y), level } }
+
+// The names of the spectacles that can be seen from the top left corner.
+fn seen(drawing: Str, level: Level = :ground) -> List<Text> {
+  view = look(park_of("{drawing}\n\nGP"), spot(0, 0, level), [])
+  view.spectacles.map(sighting => "{sighting.spectacle.name}")
+}
+
+test "sight reaches five cells, or seven from a bridge" {
+  expect seen("+....12.3") == ["gnome"]
+  expect seen("O....1.23", :deck) == ["gnome", "balloons"]
+}
+
+test "hedges and tunnels hide things, but not from a bridge" {
+  expect seen("+1#2\no\n3") == ["gnome"]
+  expect seen("O1#2\no\n3", :deck) == ["gnome", "balloons", "fountain"]
+  expect seen("O1#2\no\n3", :beneath) == ["gnome"]
+}
+
+test "a tree hides things even from a bridge, and water hides nothing" {
+  expect seen("OT1\n~\n2", :deck) == ["balloons"]
+}
+
+test "nobody peeks between two hedges that meet at a corner" {
+  expect seen("+#\n#1") == []
+  expect seen("+.\n.1") == ["gnome"]
+}
+
+test "a tunnel shows nothing at all" {
+  park = park_of("oo1R\nG+P")
+  expect look(park, spot(0, 0, :tunnel), [spot(1, 0, :tunnel), spot(1, 1)])
+    == View { is_dark: true }
+}
+
+test "only the people who can be seen are counted" {
+  park = park_of("G+o+\n#..P\n+RR.\nO")
+  view = look(park, spot(0, 0), [
+    spot(1, 0), spot(2, 0, :tunnel), spot(3, 0), spot(0, 2), spot(0, 3, :deck),
+  ])
+  expect view.people_ahead == 2
+}
+
+test "the ride is as near as its nearest part in view" {
+  expect look(park_of("G..RR\nP"), spot(0, 0), []).ride_distance_squared == 9
+  expect look(park_of("G.#RR\nP"), spot(0, 0), []).ride_distance_squared is none
+}
+
+// Slides along the line in steps so small that they land on every corner that it brushes.
+fn slides_over(cell: Cell, a: Cell, b: Cell) -> Bool {
+  (dx, dy) = (b.x - a.x, b.y - a.y)
+  steps = 2 * max(dx.abs(), 1) * max(dy.abs(), 1)
+  for i in 0..=steps {
+    (off_x, off_y) = ((a.x - cell.x) * steps + dx * i, (a.y - cell.y) * steps + dy * i)
+    if 2 * off_x.abs() <= steps and 2 * off_y.abs() <= steps { return true }
+  }
+
+  false
+}
+
+test "a cell is in the way just when the line of sight touches it" (a: Cell, b: Cell) {
+  for cell in grid.all_cells {
+    expect is_between(cell, a, b) == (cell != a and cell != b and slides_over(cell, a, b))
+  }
+}
