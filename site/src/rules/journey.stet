@@ -1,0 +1,153 @@
+// One guest's trip along the line, and how it makes them feel.
+//
+// Nothing here can reach the park or the other guests. A mood is worked out from a View, and from
+// the Views that came before it.
+import ./sight { Sighting, View }
+import ./spectacle { Spectacle }
+
+// Moods are in tenths of a point, and the page shows them out of 100.
+pub type Mood = Int where 0 <= it <= 1000
+
+pub const first_mood: Mood = 500
+
+// The first three columns are percentages of an ordinary guest's feelings.
+pub table Temperament | title: Str      | awe: Int | dread: Int | fidget: Int | ride_mood: Mood {
+  easygoing           | "Easygoing"     | 100      | 70         | 100         | 600
+  toddler             | "Aged four"     | 130      | 60         | 170         | 640
+  counter             | "Counts heads"  | 100      | 160        | 70          | 580
+  critic              | "Hard to wow"   | 75       | 100        | 100         | 520
+  daredevil           | "Thrill seeker" | 110      | 100        | 130         | 660
+}
+
+// What raised or lowered a mood on one beat. `crowd` and `tedium` are never above zero.
+pub data Feelings { wonder: Int, progress: Int, diversion: Int, crowd: Int, tedium: Int }
+
+pub fn Feelings.total(self) -> Int { @wonder + @progress + @diversion + @crowd + @tedium }
+
+// `position` counts spots from the gate, and `mood` is how the beat left the guest.
+pub data Beat { position: Size, view: View, feelings: Feelings, mood: Mood }
+
+// `beat` is when it happened, and `rivals` is how many others were first seen at the same time.
+pub data Surprise { beat: Size, distance_squared: Int, rivals: Int, joy: Int }
+
+pub type Journey {
+  pub readonly temperament: Temperament,
+  pub readonly beats: List<Beat> = [],
+  pub readonly surprises: Map<Spectacle, Surprise> = Map(),
+  nearest_ride: Int? = none,
+}
+  // All the wonder that a guest has felt comes from one surprise for each spectacle.
+  claim @beats.sum(beat => beat.feelings.wonder)
+    == @surprises.values().sum(surprise => surprise.joy)
+
+pub fn Journey.new(temperament: Temperament) -> Journey { Journey { temperament } }
+
+pub fn Journey.mood(self) -> Mood { @beats.last()?.mood else first_mood }
+
+// This is what a guest weighs against the ride.
+pub fn Journey.average_mood(self) -> Int {
+  if @beats.is_empty() { first_mood } else { @beats.sum(beat => Int(beat.mood)) / @beats.size }
+}
+
+// Moods are compared as the page shows them, so that a tie never looks like a win.
+pub fn Journey.prefers_queue(self) -> Bool {
+  points(@average_mood()) > points(@temperament.ride_mood)
+}
+
+pub fn points(tenths: Int) -> Int { (tenths + 5).floor_div(10) }
+
+// Lives through one beat.
+pub fn Journey.take_in(edit self, position: Size, view: View) {
+  // A surprise is never repeated, and there's one for just the spectacles that have been in view.
+  claim every spectacle, surprise in old @surprises { @surprises.get(spectacle) == surprise }
+  claim every spectacle: Spectacle {
+    @surprises.has(spectacle)
+      == (old @surprises.has(spectacle) or view.spectacles.any(seen => seen.spectacle == spectacle))
+  }
+
+  claim @beats.size == old @beats.size + 1 and @beats.last()?.view == view
+
+  previous = copy @beats.last()
+  has_moved = previous?.position != position
+  progress = progress_felt(has_moved, view.ride_distance_squared, @nearest_ride)
+  crowd =
+    -dread_of(view.people_ahead, previous?.view.people_ahead else 0) * @temperament.dread / 100
+  diversion = if has_moved { 0 } else { best_charm(view) }
+  tedium = -tedium_of(@mood(), has_moved, view.is_dark, @temperament)
+  mood_before = @mood()
+  wonder = note_surprises(edit @surprises, view, @beats.size, @temperament.awe)
+
+  feelings = Feelings { wonder, progress, diversion, crowd, tedium }
+  @beats.push(Beat {
+    position,
+    view,
+    feelings,
+    mood: (mood_before + feelings.total()).clamp(0, 1000),
+  })
+
+  if view.ride_distance_squared is some(distance) {
+    @nearest_ride = min(distance, @nearest_ride else distance)
+  }
+}
+
+// Adds a surprise for each spectacle that's new, and returns their joy. Those that appear together
+// have to share the guest's attention.
+fn note_surprises(
+  edit surprises: Map<Spectacle, Surprise>,
+  view: View,
+  beat: Size,
+  awe: Int,
+) -> Int {
+  rivals = max(view.spectacles.count(seen => not surprises.has(seen.spectacle)) - 1, 0)
+  var wonder = 0
+  for seen in view.spectacles {
+    if surprises.has(seen.spectacle) { continue }
+    joy = seen.spectacle.wonder * impact(seen.distance_squared) * awe / 10_000 / (rivals + 1)
+    surprises[seen.spectacle] = Surprise {
+      beat,
+      distance_squared: seen.distance_squared,
+      rivals,
+      joy,
+    }
+
+    wonder += joy
+  }
+
+  wonder
+}
+
+// The percentage of its wonder that a spectacle has when it's first seen from this far off.
+pub table impact(distance_squared: Int) -> Int {
+  0..=2  => 100
+  3..=5  => 80
+  6..=10 => 55
+  else   => 30
+}
+
+// Any step feels like progress, and so does seeing the ride nearer than ever before.
+fn progress_felt(has_moved: Bool, ride: Int?, nearest_ride: Int?) -> Int {
+  is_nearer = ride is some(distance) and distance < (nearest_ride else distance + 1)
+  (if has_moved { 3 } else { 0 }) + (if is_nearer { 15 } else { 0 })
+}
+
+// A guest doesn't mind this many people ahead.
+pub const tolerable_crowd = 2
+
+// A crowd wears a guest down while it's in view, and each new head in it comes as a blow.
+fn dread_of(ahead: Size, ahead_before: Size) -> Int {
+  claim result >= 0 and (result == 0) == (ahead <= tolerable_crowd)
+
+  max(ahead - tolerable_crowd, 0) + 8 * max(ahead - max(ahead_before, tolerable_crowd), 0)
+}
+
+// A guest who's standing still watches the best of the spectacles within two cells or so.
+fn best_charm(view: View) -> Int {
+  nearby = view.spectacles.filter(seen => seen.distance_squared <= 5)
+  nearby.map(seen => seen.spectacle.charm).max() else 0
+}
+
+// A high mood fades. A view that isn't changing is dull, and so is the dark.
+fn tedium_of(mood: Mood, has_moved: Bool, is_dark: Bool, temperament: Temperament) -> Int {
+  dullness = (if has_moved { 0 } else { 2 }) + (if is_dark { 4 } else { 0 })
+  max(mood - 300, 0) / 70 + dullness * temperament.fidget / 100
+}

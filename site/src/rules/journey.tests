@@ -1,0 +1,61 @@
+fn seeing(spectacle: Spectacle, distance_squared: Int) -> Sighting {
+  Sighting { spectacle, distance_squared }
+}
+
+// Walks a guest past these views, one step for each.
+fn walk(views: [View], temperament: Temperament = :easygoing) -> Journey {
+  var journey = Journey(temperament)
+  for position, view in views { journey.take_in(position, view) }
+  journey
+}
+
+fn wonders(journey: Journey) -> List<Int> { journey.beats.map(beat => beat.feelings.wonder) }
+
+test "a spectacle surprises once, even if it's lost from view and found again" {
+  dragon = View { spectacles: [seeing(:dragon, 1)] }
+  expect wonders(walk([dragon, dragon, View {}, dragon])) == [240, 0, 0, 0]
+}
+
+test "a far glimpse spoils the surprise" {
+  far = View { spectacles: [seeing(:dragon, 16)] }
+  expect wonders(walk([far, View { spectacles: [seeing(:dragon, 1)] }])) == [72, 0]
+}
+
+test "spectacles that appear together share the surprise" {
+  both = View { spectacles: [seeing(:gnome, 1), seeing(:dragon, 1)] }
+  expect wonders(walk([both])) == [45 + 120]
+  expect wonders(walk([View { spectacles: [seeing(:gnome, 1)] }, both])) == [90, 240]
+}
+
+test "a glimpse of the crowd hurts most at first, and two people don't hurt at all" {
+  views = [2, 7, 7, 0, 3].map(count => View { people_ahead: count })
+  expect walk(views, :critic).beats.map(beat => beat.feelings.crowd) == [0, -45, -5, 0, -9]
+}
+
+test "the ride only counts as progress when it's nearer than ever" {
+  views = [9, 16, 9, 4].map(distance => View { ride_distance_squared: distance })
+  expect walk(views).beats.map(beat => beat.feelings.progress) == [18, 3, 3, 18]
+}
+
+test "standing still is dull, unless there's something near to watch" {
+  var journey = walk([View {}])
+  journey.take_in(0, View {})
+  journey.take_in(0, View { is_dark: true })
+  expect journey.beats.map(beat => Int(beat.mood)) == [501, 497, 489]
+
+  for distance in [5, 8] {
+    journey.take_in(0, View { spectacles: [seeing(:juggler, distance)] })
+  }
+
+  expect journey.beats[3..].map(beat => beat.feelings.diversion) == [9, 0]
+}
+
+test "a guest weighs the whole wait against the ride, and a tie goes to the ride" {
+  windmill = View { spectacles: [seeing(:windmill, 1)] }
+  expect walk([View {}, windmill]).average_mood() == (501 + 652) / 2
+  expect not walk([View {}, windmill]).prefers_queue()
+  expect walk([windmill, View {}]).prefers_queue()
+
+  tied = walk([View { spectacles: [seeing(:balloons, 4)] }, View { ride_distance_squared: 1 }])
+  expect tied.average_mood() == 604 and not tied.prefers_queue()
+}
