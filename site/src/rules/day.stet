@@ -1,0 +1,97 @@
+// A day at the park, which goes by in beats. On each one, the line can move up by a step.
+import ./guest { Guest }
+import ./line { Line }
+import ./queue { Queue }
+import ./sight { View }
+
+pub const beat_ms = 500
+pub const ride_beats = 8000 / beat_ms
+pub const seats = 4
+
+pub type Day {
+  pub readonly line: Line,
+  pub readonly queue: Queue,
+  pub readonly guests: List<Guest>,
+  pub readonly beat: Size = 0,
+  // This is zero while the ride is loading.
+  pub readonly ride_beats_left: Size = 0,
+  arrived: Size = 0,
+}
+  // The park is only ever open with a line that runs from the gate to the ride.
+  claim @line.reaches_ride()
+  claim @queue.length == @line.spots.size
+
+pub fn open(take line: Line, guest_count: Size) -> Day? {
+  claim (result is not none) == line.reaches_ride()
+
+  if not line.reaches_ride() { return none }
+  queue = Queue(line.spots.size)
+  Day { line, queue, guests: guest.roster(guest_count) }
+}
+
+pub fn Day.is_over(self) -> Bool {
+  @guests.all(guest => guest.status is (:finished | :turned_away))
+}
+
+pub fn Day.riders(self) -> List<Size> {
+  @guests.filter(guest => guest.status == :riding).map(guest => guest.number)
+}
+
+pub fn Day.advance(edit self) {
+  claim identical(@line, old @line)
+
+  if @ride_beats_left > 0 { @run_ride() } else { @load_ride() }
+  @queue.shuffle_forward()
+  @admit()
+  look_around(edit @guests, @line, @queue)
+  @beat += 1
+}
+
+pub fn Day.finish(edit self) {
+  while not @is_over() { @advance() }
+}
+
+fn Day.run_ride(edit self) {
+  @ride_beats_left -= 1
+  if @ride_beats_left > 0 { return }
+  for number in @riders() { @guests[number].status = :finished }
+}
+
+// The ride sets off when it's full, or when there's nobody left to wait for.
+fn Day.load_ride(edit self) {
+  if @queue.leave() is some(number) { @guests[number].status = :riding }
+  is_last_ride = @arrived == @guests.size and @queue.waiting.is_empty()
+  aboard = @riders().size
+  if aboard == seats or (aboard > 0 and is_last_ride) { @ride_beats_left = ride_beats }
+}
+
+// Two guests arrive in every three beats, which is far more than the ride can take.
+fn Day.admit(edit self) {
+  if @arrived == @guests.size or @beat % 3 == 2 { return }
+  has_joined = @queue.join(@arrived)
+  @guests[@arrived].status = if has_joined { :waiting } else { :turned_away }
+  @arrived += 1
+}
+
+// This is the only place where a mood changes.
+fn look_around(edit guests: List<Guest>, line: Line, queue: Queue) {
+  // Each guest in the line takes in the view from their own spot, and nobody else changes.
+  claim guests.size == old guests.size
+  claim every number, guest in guests {
+    match queue.rank_of(number) {
+      some(rank) => guest.journey.beats.last()?.view == view_from(line, queue, rank)
+      none => identical(guest, (old guests)[number])
+    }
+  }
+
+  for number, edit guest in guests {
+    rank = queue.rank_of(number) else continue
+    guest.journey.take_in(queue.waiting[rank].position, view_from(line, queue, rank))
+  }
+}
+
+// What's seen by the guest who has `rank` others in front of them.
+fn view_from(line: Line, queue: Queue, rank: Int) -> View {
+  ahead = queue.waiting[..rank].map(place => line.spots[place.position])
+  sight.look(line.park, line.spots[queue.waiting[rank].position], ahead)
+}

@@ -1,0 +1,84 @@
+import ./grid { Cell }
+import ./helpers { Stroke, drag, park_of }
+import ./park { Park, Paving }
+import ./railings
+import ./tools { Tool }
+
+fn day_at(park: Park, guest_count: Size) -> Day {
+  open(railings.join(park), guest_count) else panic("the line stops short")
+}
+
+fn whole_day(park: Park, guest_count: Size) -> Day {
+  var day = day_at(park, guest_count)
+  day.finish()
+  day
+}
+
+test "the park won't open with a gap in the line" {
+  expect open(railings.join(park_of("G>.>P")), 4) is none
+}
+
+test "the ride takes four guests, and lasts eight seconds" {
+  var day = day_at(park_of("G>>>>>>>P"), 5), moving_ms = 0
+  while day.ride_beats_left == 0 { day.advance() }
+  expect day.riders() == [0, 1, 2, 3]
+  while day.guests[0].status == :riding {
+    day.advance()
+    moving_ms += beat_ms
+  }
+
+  expect moving_ms == 8000
+  day.finish()
+  expect day.queue.left == [0, 1, 2, 3, 4]
+}
+
+test "guests are turned away when the line is backed up to the gate" {
+  day = whole_day(park_of("G>P"), 10)
+  expect day.queue.left == [0, 1, 2, 3, 4, 5, 6]
+  expect day.guests[7..].all(guest => guest.status == :turned_away and not guest.is_fan())
+}
+
+test "a guest counts the people ahead, and not those behind" {
+  day = whole_day(park_of("G>>>>>>>P"), 3)
+  most_seen = day.guests.map(guest => guest.journey.beats.map(beat => beat.view.people_ahead).max())
+  expect most_seen == [0, 1, 2]
+}
+
+test "a spectacle that's hedged off changes nobody's mood" {
+  bare = whole_day(park_of("G>>>P\n#####"), 8)
+  expect whole_day(park_of("G>>>P\n#####\n.8.7."), 8).guests == bare.guests
+  expect whole_day(park_of("G>>>P\n#.###\n.8.7."), 8).guests != bare.guests
+}
+
+test "any day ends, with each guest's steps, boarding and surprises in order" (
+  corners: [(Paving, Cell); 3],
+  extras: List<(Tool, Cell)>,
+) {
+  var park = park_of("G\n\n\n\n\n.....PR"), from = park.plot.gate
+  for (tool, cell) in extras { drag(edit park, Stroke { tool, from: cell, to: cell }) }
+  for (kind, to) in corners[..] + [(Paving.path, park.plot.platform)] {
+    drag(edit park, Stroke { tool: :pave(kind), from, to })
+    from = to
+  }
+
+  var day = open(railings.join(park), 10) else return
+  var boarded = List<Size>()
+  while not day.is_over() {
+    day.advance()
+    expect day.beat < 400 and day.riders().size <= seats
+    for number in day.riders() { boarded.push_unique(number) }
+  }
+
+  admitted = day.guests.filter(guest => guest.status == :finished)
+  expect boarded == admitted.map(guest => guest.number)
+  for guest in admitted {
+    beats = guest.journey.beats
+    expect beats[0].position == 0 and beats.last()?.position == day.line.spots.size - 1
+    for i in 1..beats.size { expect 0 <= beats[i].position - beats[i - 1].position <= 1 }
+    for spectacle, surprise in guest.journey.surprises {
+      first =
+        beats.find_where(beat => beat.view.spectacles.any(seen => seen.spectacle == spectacle))
+      expect first == surprise.beat
+    }
+  }
+}
