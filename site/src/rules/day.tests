@@ -1,18 +1,8 @@
 import ./grid { Cell }
-import ./helpers { Stroke, drag, park_of }
-import ./park { Park, Paving }
+import ./helpers { Stroke, day_at, drag, park_of, whole_day }
+import ./park { Paving }
 import ./railings
 import ./tools { Tool }
-
-fn day_at(park: Park, guest_count: Size) -> Day {
-  open(railings.join(park), guest_count) else panic("the line stops short")
-}
-
-fn whole_day(park: Park, guest_count: Size) -> Day {
-  var day = day_at(park, guest_count)
-  day.finish()
-  day
-}
 
 test "the park won't open with a gap in the line" {
   expect open(railings.join(park_of("G>.>P")), 4) is none

@@ -1,7 +1,10 @@
+import ./day { Day }
 import ./grid { Cell }
 import ./park { Park }
+import ./railings
 import ./sketch
 import ./tools { Tool }
+import ./venue { Venue }
 
 pub fn at(x: Int, y: Int) -> Cell { grid.cell_at(x, y) else panic("that's beyond the fence") }
 
@@ -17,5 +20,59 @@ pub fn drag(edit park: Park, stroke: Stroke) {
   for cell in [stroke.from] + stroke.from.walk_to(stroke.to) {
     _ = tools.apply(edit park, stroke.tool, cell, from: previous) catch _ {}
     previous = cell
+  }
+}
+
+pub fn day_at(park: Park, guest_count: Size) -> Day {
+  day.open(railings.join(park), guest_count) else panic("the line stops short")
+}
+
+pub fn whole_day(park: Park, guest_count: Size) -> Day {
+  var today = day_at(park, guest_count)
+  today.finish()
+  today
+}
+
+// A layout for each venue that earns all three stars.
+pub fn winner(venue: Venue) -> Text {
+  match venue {
+    :green => """
+      ..........#...
+      ...#.>>s4>>...
+      ...#.^8v.n....
+      ....>n#>e^....
+      ....^##5.#....
+      ...#^<<.vw<...
+      ....#.^#s.^...
+      .2>>v#n<<.^...
+      .#^7s.#1##^...
+      ..^#>>>>>>^...
+      ...6#...#.....
+      """
+    :creek => """
+      ..........#...
+      ..>>>v...#....
+      ..^##v........
+      ##^<1v...#>^..
+      ...n#v...#^#..
+      #.#^#s....^<<.
+      .>>n.v..#4##^5
+      .^##3>Ee>v##^.
+      .^<7....#>>>^.
+      8>n...........
+      """
+    :orchard => """
+      .......#.#....
+      ...<<#........
+      ....n<<.v<..#.
+      ...#..^<<^....
+      ......#.8^....
+      ..>>e>>s.n....
+      ..^..#.>>^.#..
+      #.^<<<.2.6....
+      ...#.n<<w<....
+      ......1#.^<w..
+      .......#..4..#
+      """
   }
 }

@@ -1,0 +1,54 @@
+// How a day went.
+import ./day { Day }
+import ./journey
+
+// The two moods are averages, out of 100, over the guests who have been on the ride.
+pub data Report {
+  guest_count: Size,
+  finished: Size,
+  fans: Size,
+  turned_away: Size,
+  queue_mood: Int?,
+  ride_mood: Int?,
+}
+
+pub fn of(day: Day) -> Report {
+  finished = day.guests.filter(guest => guest.status == :finished)
+  Report {
+    guest_count: day.guests.size,
+    finished: finished.size,
+    fans: finished.count(guest => guest.is_fan()),
+    turned_away: day.guests.count(guest => guest.status == :turned_away),
+    queue_mood: average_points(finished.map(guest => guest.journey.average_mood())),
+    ride_mood: average_points(finished.map(guest => Int(guest.journey.temperament.ride_mood))),
+  }
+}
+
+fn average_points(moods: [Int]) -> Int? {
+  if moods.is_empty() { none } else { journey.points(moods.sum() / moods.size) }
+}
+
+pub type Stars = Int where 0 <= it <= 3
+
+pub fn Report.stars(self, target: Int) -> Stars {
+  // Turning people away is no way to earn stars.
+  claim if result >= 1 { 2 * @fans >= @guest_count }
+  claim if result >= 2 { @fans == @guest_count }
+
+  if 2 * @fans < @guest_count { return 0 }
+  if @fans != @guest_count { return 1 }
+  if (@queue_mood else 0) >= target { 3 } else { 2 }
+}
+
+// The average mood at each spot of the line, or none where nobody has stood yet.
+pub fn moods_along(day: Day) -> List<Int?> {
+  var totals = List.filled(day.line.spots.size, 0), counts = List.filled(day.line.spots.size, 0)
+  for guest in day.guests {
+    for beat in guest.journey.beats {
+      totals[beat.position] += beat.mood
+      counts[beat.position] += 1
+    }
+  }
+
+  List.filled_by(totals.size, i => if counts[i] == 0 { none } else { some(totals[i] / counts[i]) })
+}

@@ -1,0 +1,71 @@
+// The three plots that can be played.
+import ./park { Park, Plot }
+import ./sketch
+
+// `target` is the average mood, out of 100, that earns the third star.
+pub table Venue | title: Str          | ride: Str   | budget: Size | guest_count: Size | target: Int {
+  green         | "Teacup Green"      | "Teacup"    | 240          | 24                | 80
+  creek         | "Molehill Creek"    | "Molehill"  | 220          | 28                | 78
+  orchard       | "Wee Wheel Orchard" | "Wee Wheel" | 170          | 32                | 72
+}
+
+pub table brief(venue: Venue) -> Str {
+  :green   => "The last manager left a cattle pen with a view of everything. Hide the crowd, and save some surprises."
+  :creek   => "The world's gentlest coaster is across the water, and a bridge shows guests more than you'd like."
+  :orchard => "Money is short and the crowd is large. The trees hide things for free."
+}
+
+const green = """
+  T.T.........RR
+  ......>>>>>PRR
+  .~~...^<<<<...
+  .~~...>>>>^.3.
+  ......^<......
+  .4.....^.....T
+  ..>>>>>N>>v...
+  ..^###.^..s...
+  ..n.1#.^<<<...
+  T.^...........
+  ..G.........T.
+  """
+
+const creek = """
+  T......~...RR.
+  T......~...RR.
+  .......~~..P..
+  ........~.....
+  ........~....T
+  .......~~.....
+  ......~~......
+  ......~.......
+  ......~~......
+  .......~......
+  .G.....~....TT
+  """
+
+const orchard = """
+  RR...T....T...
+  RRP.........T.
+  .......T......
+  ..T.......T...
+  .....T........
+  T.......T...T.
+  ...T..........
+  ......T...~~..
+  .T........~~..
+  ....T...T.....
+  ...........G..
+  """
+
+table drawing(venue: Venue) -> Str {
+  :green   => green
+  :creek   => creek
+  :orchard => orchard
+}
+
+pub fn Venue.plot(self) -> Plot {
+  sketch.read_plot(drawing(self), @budget) else panic("a venue needs a gate and a platform")
+}
+
+// The park as the player first finds it.
+pub fn Venue.starter(self) -> Park { sketch.build(@plot(), drawing(self)) }
