@@ -1,0 +1,61 @@
+// Puts the park together, from the back to the front.
+import ../rules/grid { Cell, Direction }
+import ../rules/line { Line, Spot }
+import ./curve { Stretch }
+import ./ground
+import ./iso
+import ./scenery
+import ./walkway
+
+pub view Diorama(line: Line) {
+  live stretches = curve.stretches(line)
+
+  <ground.Land plot={line.park.plot}/>
+  <ground.Fence/>
+  <ground.SparePaving line={line}/>
+  for stretch in @stretches {
+    if not walkway.is_raised(stretch) { <walkway.Paving stretch={stretch}/> }
+  }
+  for depth in 0..iso.depths {
+    here = @stretches.filter(stretch => iso.depth(stretch.spot.cell) == depth)
+    <Storey stretches={here.filter(stretch => stretch.spot.level is (:ground | :beneath))}/>
+    for cell in grid.all_cells key cell {
+      if iso.depth(cell) == depth { <Fixture line={line} cell={cell}/> }
+    }
+    <Storey stretches={here.filter(stretch => stretch.spot.level == :deck)}/>
+  }
+  if not line.reaches_ride() {
+    <scenery.Marker at={iso.middle(line.park.plot.platform)} label="To here"/>
+    <scenery.Marker at={iso.middle(line.end().cell)} label="From here"/>
+  }
+}
+
+view Storey(stretches: List<Stretch>) {
+  for stretch in stretches {
+    if walkway.is_raised(stretch) { <walkway.Paving stretch={stretch}/> }
+    <walkway.Railing edge={stretch.edges().0}/>
+  }
+  for stretch in stretches { <walkway.Railing edge={stretch.edges().1}/> }
+}
+
+// Whatever stands in one cell.
+view Fixture(line: Line, cell: Cell) {
+  match line.park.pieces.get(cell) {
+    some(:hedge) => <scenery.Hedge park={line.park} cell={cell}/>
+    some(:paving(:tunnel, _)) => <walkway.Tunnel cell={cell} mouths={mouths(line, cell)}/>
+    some(:paving(:bridge, _)) => if not line.spots.has(Spot { cell, level: :deck }) {
+      <walkway.LoneDeck cell={cell}/>
+    }
+    else => {}
+  }
+  match line.park.plot.terrain(cell) {
+    :tree => <scenery.Tree cell={cell}/>
+    :gate => <scenery.Gate cell={cell}/>
+    else => {}
+  }
+}
+
+fn mouths(line: Line, cell: Cell) -> List<Direction> {
+  position = line.spots.find_where(spot => spot.cell == cell) else return []
+  [position - 1, position + 1].filter_map(next => cell.direction_to(try line.spots.get(next)?.cell))
+}

@@ -1,0 +1,8 @@
+.paving { fill: #f7e9c8; stroke: #f7e9c8; stroke-width: 0.8; }
+.paving.wooden { fill: #e2b06d; stroke: #e2b06d; }
+.beam { fill: #96622f; stroke: #96622f; stroke-width: 1.5; }
+.planks { stroke: #b9833f; stroke-width: 1; }
+.trestles { stroke: #7d4f24; stroke-width: 3.5; stroke-linecap: round; }
+.posts { stroke: #a8741a; stroke-width: 2; stroke-linecap: round; }
+.rope { fill: none; stroke: #d6384b; stroke-width: 2; stroke-linecap: round; }
+.mouth, .skylight { fill: #2c2342; stroke: #f0e9fa; stroke-width: 2.5; }
