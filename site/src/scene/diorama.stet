@@ -4,11 +4,15 @@ import ../rules/line { Line, Spot }
 import ./curve { Stretch }
 import ./ground
 import ./iso
+import ./rides
 import ./scenery
+import ./spectacles
 import ./walkway
 
-pub view Diorama(line: Line) {
+// `ride` draws the ride, given the nearest of its cells.
+pub view Diorama(line: Line, ride: view(Cell)) {
   live stretches = curve.stretches(line)
+  live ride_cell = rides.nearest_cell(line.park.plot)
 
   <ground.Land plot={line.park.plot}/>
   <ground.Fence/>
@@ -20,7 +24,10 @@ pub view Diorama(line: Line) {
     here = @stretches.filter(stretch => iso.depth(stretch.spot.cell) == depth)
     <Storey stretches={here.filter(stretch => stretch.spot.level is (:ground | :beneath))}/>
     for cell in grid.all_cells key cell {
-      if iso.depth(cell) == depth { <Fixture line={line} cell={cell}/> }
+      if iso.depth(cell) == depth {
+        <Fixture line={line} cell={cell}/>
+        if cell == @ride_cell { ride(cell) }
+      }
     }
     <Storey stretches={here.filter(stretch => stretch.spot.level == :deck)}/>
   }
@@ -42,6 +49,9 @@ view Storey(stretches: List<Stretch>) {
 view Fixture(line: Line, cell: Cell) {
   match line.park.pieces.get(cell) {
     some(:hedge) => <scenery.Hedge park={line.park} cell={cell}/>
+    some(:spectacle(spectacle)) => <g transform={iso.middle(cell).translate()}>
+      <spectacles.Drawing spectacle={spectacle}/>
+    </g>
     some(:paving(:tunnel, _)) => <walkway.Tunnel cell={cell} mouths={mouths(line, cell)}/>
     some(:paving(:bridge, _)) => if not line.spots.has(Spot { cell, level: :deck }) {
       <walkway.LoneDeck cell={cell}/>
