@@ -1,5 +1,5 @@
 import ./grid { Cell }
-import ./helpers { Stroke, day_at, drag, park_of, whole_day }
+import ./helpers { day_at, drag, park_of, whole_day }
 import ./park { Paving }
 import ./railings
 import ./tools { Tool }
@@ -45,9 +45,9 @@ test "any day ends, with each guest's steps, boarding and surprises in order" (
   extras: List<(Tool, Cell)>,
 ) {
   var park = park_of("G\n\n\n\n\n.....PR"), from = park.plot.gate
-  for (tool, cell) in extras { drag(edit park, Stroke { tool, from: cell, to: cell }) }
+  for (tool, cell) in extras { drag(edit park, tool, cell, cell) }
   for (kind, to) in corners[..] + [(Paving.path, park.plot.platform)] {
-    drag(edit park, Stroke { tool: :pave(kind), from, to })
+    drag(edit park, :pave(kind), from, to)
     from = to
   }
 

@@ -3,7 +3,7 @@ import ./grid { Cell }
 import ./park { Park }
 import ./railings
 import ./sketch
-import ./tools { Tool }
+import ./tools { Stroke, Tool }
 import ./venue { Venue }
 
 pub fn at(x: Int, y: Int) -> Cell { grid.cell_at(x, y) else panic("that's beyond the fence") }
@@ -12,15 +12,10 @@ pub fn park_of(drawing: Str, budget: Size = 1000) -> Park {
   sketch.build(sketch.read_plot(drawing, budget) else panic("it needs a G and a P"), drawing)
 }
 
-pub data Stroke { tool: Tool, from: Cell, to: Cell }
-
-// Drags a tool as a player would, carrying on past any cell that refuses it.
-pub fn drag(edit park: Park, stroke: Stroke) {
-  var previous: Cell? = none
-  for cell in [stroke.from] + stroke.from.walk_to(stroke.to) {
-    _ = tools.apply(edit park, stroke.tool, cell, from: previous) catch _ {}
-    previous = cell
-  }
+pub fn drag(edit park: Park, tool: Tool, from: Cell, to: Cell) {
+  var stroke = Stroke(tool, from)
+  stroke.drag_to(to)
+  park = stroke.applied_to(park).0
 }
 
 pub fn day_at(park: Park, guest_count: Size) -> Day {

@@ -1,5 +1,5 @@
 import ./grid { Cell }
-import ./helpers { Stroke, drag, park_of }
+import ./helpers { drag, park_of }
 import ./park { Paving }
 
 // The line as compass letters, with a capital for a step on to a bridge's deck.
@@ -67,7 +67,7 @@ fn is_connected(park: Park) -> Bool {
 test "the line reaches the ride whenever the paving does" (strokes: [(Paving, Cell); 6]) {
   var park = park_of("G...\n..~.\n.T..\n...P"), from = park.plot.gate
   for (kind, to) in strokes {
-    drag(edit park, Stroke { tool: :pave(kind), from, to })
+    drag(edit park, :pave(kind), from, to)
     from = to
   }
 

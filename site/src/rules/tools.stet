@@ -1,13 +1,42 @@
 // What each of the player's tools does to a park.
 import ./grid { Cell }
-import ./park { Park, Paving, Piece }
+import ./park { Park, Paving, Refusal }
 import ./spectacle { Spectacle }
 
 pub type Tool = look | pave(Paving) | hedge | spectacle(Spectacle) | erase
 
+// One press and drag of a tool. Each cell of the trail touches the one before.
+pub data Stroke { tool: Tool, trail: List<Cell> }
+
+pub fn Stroke.new(tool: Tool, start: Cell) -> Stroke { Stroke { tool, trail: [start] } }
+
+// Backing up takes paving up again, so that a wobble is easy to mend.
+pub fn Stroke.drag_to(edit self, goal: Cell) {
+  for cell in (@trail.last() else goal).walk_to(goal) {
+    if @tool is :pave(_) and @trail.get(@trail.size - 2) == cell {
+      @trail.pop()
+    } else {
+      @trail.push(cell)
+    }
+  }
+}
+
+// A stroke carries on past a cell that refuses it, and gives the last refusal.
+pub fn Stroke.applied_to(self, park: Park) -> (Park, Refusal?) {
+  var built = copy park, refusal: Refusal? = none
+
+  // A spectacle is carried along, and only lands where it's let go.
+  first = if @tool is :spectacle(_) { @trail.size - 1 } else { 0 }
+  for i in first..@trail.size {
+    _ = apply(edit built, @tool, @trail[i], from: @trail.get(i - 1)) catch e { refusal = e }
+  }
+
+  (built, refusal)
+}
+
 // Uses the tool on one cell. In a drag, `from` is the cell that it has just left. If this fails
 // with a Refusal, the park is as it was.
-pub fn apply(edit park: Park, tool: Tool, cell: Cell, from: Cell? = none) {
+fn apply(edit park: Park, tool: Tool, cell: Cell, from: Cell? = none) {
   match tool {
     :look => {}
     :pave(kind) => pave(edit park, kind, cell, from)

@@ -1,23 +1,22 @@
-import ./helpers { Stroke, at, drag, park_of }
-import ./park { Refusal }
+import ./helpers { at, drag, park_of }
 import ./sketch
 
 fn top_row(park: Park) -> Text { sketch.write(park).first_bytes(7) }
 
 test "path remembers which way it was dragged, even after a drag back over it" {
   var park = park_of("G.....P")
-  drag(edit park, Stroke { tool: :pave(:path), from: at(0, 0), to: at(6, 0) })
+  drag(edit park, :pave(:path), at(0, 0), at(6, 0))
   expect top_row(park) == ".>>>>>."
-  drag(edit park, Stroke { tool: :pave(:tunnel), from: at(4, 0), to: at(3, 0) })
+  drag(edit park, :pave(:tunnel), at(4, 0), at(3, 0))
   expect top_row(park) == ".>>ee>."
   expect park.coins_left() == 1000 - 3 - 8
 }
 
 test "path leaves a tunnel or a bridge standing, and the eraser takes it down to path" {
   var park = park_of("G>eE#1P")
-  drag(edit park, Stroke { tool: :pave(:path), from: at(1, 0), to: at(3, 0) })
+  drag(edit park, :pave(:path), at(1, 0), at(3, 0))
   expect top_row(park) == ".>eE#1."
-  drag(edit park, Stroke { tool: :erase, from: at(0, 0), to: at(6, 0) })
+  drag(edit park, :erase, at(0, 0), at(6, 0))
   expect top_row(park) == "..>>..."
 }
 
@@ -40,9 +39,11 @@ test "the last coin can be spent, and a spectacle moves for nothing" {
   expect top_row(park) == "....1.."
 }
 
-test "whatever is built has one of each spectacle, and reads back" (strokes: List<Stroke>) {
+test "whatever is built has one of each spectacle, and reads back" (
+  strokes: List<(Tool, Cell, Cell)>,
+) {
   var park = park_of("G.~~T.P", budget: 150)
-  for stroke in strokes { drag(edit park, stroke) }
+  for (tool, from, to) in strokes { drag(edit park, tool, from, to) }
   for spectacle in Spectacle.all {
     expect park.pieces.count((_, piece) => piece == :spectacle(spectacle)) <= 1
   }
@@ -53,4 +54,21 @@ test "whatever is built has one of each spectacle, and reads back" (strokes: Lis
 test "a sketch can't build what the player couldn't" {
   plot = park_of("G.T...P", budget: 20).plot
   expect top_row(sketch.build(plot, "#1#18é#")) == ".1....."
+}
+
+test "backing up takes paving up again, but doesn't take back the eraser's work" {
+  var paving = Stroke(:pave(:path), at(1, 0)), erasing = Stroke(:erase, at(1, 0))
+  for x in [5, 3] {
+    paving.drag_to(at(x, 0))
+    erasing.drag_to(at(x, 0))
+  }
+
+  expect top_row(paving.applied_to(park_of("G.....P")).0) == ".>>+..."
+  expect top_row(erasing.applied_to(park_of("G#####P")).0) == "......."
+}
+
+test "a spectacle that's dragged over things doesn't knock them down" {
+  var park = park_of("G.##..P")
+  drag(edit park, :spectacle(:gnome), at(1, 0), at(4, 0))
+  expect top_row(park) == "..##1.."
 }
