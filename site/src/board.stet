@@ -1,0 +1,108 @@
+// The picture of the park, and the pointer and keys that build on it.
+import extra/zoomable { Zoomable }
+import ./rules/grid { Cell, Direction }
+import ./scene/diorama { Diorama }
+import ./scene/iso
+import ./scene/rides
+import ./state/workshop
+
+// The cell that the pointer is over, or that the arrow keys have moved to.
+var cursor: Cell? = none
+
+// Only the pointer that began a stroke can carry it on.
+var drawing_pointer = 0
+
+live is_building = workshop.tool != :look
+
+pub view Board() {
+  <Zoomable label="The park" most={3.0}>
+    <svg
+      id="park"
+      class.building={@is_building}
+      viewBox="0 0 {iso.width} {iso.height}"
+      role="application"
+      aria-label="Park plan. The arrows move, Enter builds, and Shift with an arrow drags."
+      tabindex="0"
+      on.pointerdown={press(event)}
+      on.pointermove={move(event)}
+      on.pointerup={if event.id == @drawing_pointer { workshop.end_stroke() }}
+      on.pointercancel={workshop.cancel_stroke()}
+      on.pointerleave={if not event.touch { @cursor = none }}
+      on.keydown={press_key(event)}
+    >
+      <Diorama line={workshop.line}>
+        view ride(cell) {
+          <rides.Ride venue={workshop.current} cell={cell} progress={0.0}>
+            view rider(_) {}
+          </rides.Ride>
+        }
+      </Diorama>
+      if @cursor is some(cursor) {
+        <rect
+          class="cursor"
+          transform={iso.flat}
+          x={F64(cursor.x) - 0.5}
+          y={F64(cursor.y) - 0.5}
+          width="1"
+          height="1"
+          rx="0.12"
+        />
+      }
+    </svg>
+  </Zoomable>
+}
+
+fn cell_of(event: PointerEvent) -> Cell? {
+  scale = iso.width / event.width
+  iso.cell_under(event.x * scale, event.y * scale)
+}
+
+fn press(event: PointerEvent) {
+  if event.button != 0 or workshop.is_drawing { return }
+  @cursor = cell_of(event)
+  if @is_building and @cursor is some(cell) {
+    // Otherwise the frame would take the drag, and pan.
+    event.stop_propagation()
+    @drawing_pointer = event.id
+    workshop.begin_stroke(cell)
+  }
+}
+
+fn move(event: PointerEvent) {
+  if workshop.is_drawing and event.id != @drawing_pointer { return }
+  @cursor = cell_of(event)
+  if @cursor is some(cell) { workshop.drag_to(cell) }
+}
+
+table arrow(key: Str) -> Direction? {
+  "ArrowRight" => :east
+  "ArrowDown"  => :south
+  "ArrowLeft"  => :west
+  "ArrowUp"    => :north
+  else         => none
+}
+
+fn press_key(event: KeyEvent) {
+  if workshop.is_drawing { return }
+  here = @cursor else workshop.line.end().cell
+  if arrow(event.key) is some(direction) {
+    next = here.step(direction) else here
+    @cursor = next
+    if event.shift { build_between(here, next) }
+  } else if event.key is ("Enter" | " ") {
+    @cursor = here
+    build_between(here, here)
+  } else {
+    return
+  }
+
+  event.prevent_default()
+  event.stop_propagation()
+}
+
+fn build_between(from: Cell, to: Cell) {
+  if not @is_building { return }
+  workshop.begin_stroke(from)
+  workshop.drag_to(to)
+  workshop.end_stroke()
+}

@@ -1,0 +1,111 @@
+import test_tabs { css, open_tab, wait }
+import ./page_helpers { coins, draw, open_with, point, slide, text_of, touch }
+
+with test_tabs
+
+test "one drag from the gate to the platform makes a line, which is there after a reload" {
+  tab = open_with("")
+  expect tab.is_visible("From here") and tab.is_visible("To here")
+  draw(tab, "Path", [(2, 10), (2, 5), (11, 5), (11, 1)])
+  expect text_of(tab, ".line-state") == "One line, 19 steps long." and coins(tab) == "223"
+  expect tab.count(css(".marker")) == 0
+  tab.reload()
+  expect text_of(tab, ".line-state") == "One line, 19 steps long." and coins(tab) == "223"
+}
+
+test "a loop is left loose until a bridge goes on the crossing" {
+  tab = open_with("")
+  draw(tab, "Path", [(2, 10), (2, 5), (8, 5), (8, 7), (6, 7), (6, 1), (11, 1)])
+  expect text_of(tab, ".line-state").starts_with("One line, 19 steps long. It leaves out 7 loose")
+  expect tab.count(css(".spare")) == 7
+  draw(tab, "Bridge", [(6, 5)])
+  expect text_of(tab, ".line-state") == "One line, 27 steps long."
+}
+
+test "a whole drag is undone and redone as one step, and so is clearing the plot" {
+  tab = open_tab("/")
+  expect tab.is_disabled("Undo")
+  draw(tab, "Hedge", [(4, 10), (9, 10)])
+  tab.click("Clear the plot")
+  expect coins(tab) == "240"
+  tab.click("Undo")
+  expect coins(tab) == "142"
+  tab.click("Undo")
+  expect coins(tab) == "148" and tab.is_disabled("Undo")
+  tab.click("Redo")
+  expect tab.count(css(".hedge")) == 10
+}
+
+test "what can't be built is explained, and costs nothing" {
+  tab = open_tab("/")
+  draw(tab, "Path", [(1, 2)])
+  expect tab.is_visible("Only a bridge can go on water.") and tab.is_disabled("Undo")
+  for x, name in ["Volcano", "Dragon", "Octopus", "Juggler", "Balloons"] {
+    draw(tab, name, [(x + 4, 10)])
+  }
+
+  draw(tab, "Tunnel", [(4, 0), (10, 0)])
+  expect tab.is_visible("You're 4 coins short. Erasing gives a full refund.") and coins(tab) == "0"
+}
+
+test "a touch that's interrupted builds nothing" {
+  tab = open_with("")
+  touch(tab, 4, 8)
+  slide(tab, 7, 8)
+  expect coins(tab) == "236"
+  tab.cancel_touch()
+  expect coins(tab) == "240" and tab.is_disabled("Undo")
+}
+
+test "a second finger doesn't drag the first one's path away" {
+  tab = open_with("")
+  touch(tab, 4, 8)
+  touch(tab, 10, 3, finger: 2)
+  slide(tab, 10, 5, finger: 2)
+  tab.finger_up(finger: 2)
+  slide(tab, 6, 8)
+  tab.finger_up()
+  expect coins(tab) == "237"
+}
+
+test "the keyboard can lay a line, starting from its loose end" {
+  tab = open_with("")
+  for _ in 0..5 { tab.press_in(css("#park"), "shift+up") }
+  for _ in 0..9 { tab.press("shift+right") }
+  for _ in 0..4 { tab.press("shift+up") }
+  expect text_of(tab, ".line-state") == "One line, 19 steps long."
+  tab.click("Gnome")
+  tab.press_in(css("#park"), "left")
+  tab.press("enter")
+  expect coins(tab) == "215"
+}
+
+test "building lands in the right cell when zoomed in, and a double click doesn't zoom" {
+  tab = open_with("")
+  tab.click("Hedge")
+  before = tab.bounding_box(css("#park"))
+  point(tab, 6, 5)
+  tab.double_click(css("#park"))
+  wait(1s)
+  expect tab.bounding_box(css("#park")) == before
+  tab.click("Zoom in")
+  wait(1s)
+  expect tab.bounding_box(css("#park")).width > before.width * 1.5
+  draw(tab, "Erase", [(6, 5)])
+  expect coins(tab) == "240"
+}
+
+test "another tab's work shows, and Undo can't wipe it out" {
+  (first, second) = (open_tab("/"), open_tab("/"))
+  draw(first, "Hedge", [(4, 10)])
+  draw(second, "Hedge", [(6, 10)])
+  expect coins(first) == "146" and first.is_disabled("Undo")
+}
+
+test "building goes on when nothing can be saved" {
+  tab = open_tab("/")
+  tab.set_storage_full(true)
+  draw(tab, "Hedge", [(4, 10)])
+  draw(tab, "Hedge", [(6, 10)])
+  expect coins(tab) == "146"
+}

@@ -1,0 +1,43 @@
+import json
+import test_tabs { BrowserTab, css, open_blank_tab }
+import ./rules/helpers { at }
+import ./scene/iso
+
+// Opens the page with this sketch saved for Teacup Green, whose gate is at (2, 10) and whose
+// platform is at (11, 1).
+pub fn open_with(drawing: Str) -> BrowserTab {
+  tab = open_blank_tab()
+  tab.store(:local, "parks", json.fill(`{"sketches": {"green": ?}}`, drawing))
+  tab.visit("/")
+  tab
+}
+
+pub fn point(tab: BrowserTab, x: Int, y: Int) {
+  middle = iso.middle(at(x, y))
+  tab.point_at(css("#park"), middle.screen_x(), middle.screen_y())
+}
+
+pub fn touch(tab: BrowserTab, x: Int, y: Int, finger: Int = 1) {
+  middle = iso.middle(at(x, y))
+  tab.finger_down(css("#park"), middle.screen_x(), middle.screen_y(), finger: finger)
+}
+
+pub fn slide(tab: BrowserTab, x: Int, y: Int, finger: Int = 1) {
+  middle = iso.middle(at(x, y))
+  tab.finger_move(css("#park"), middle.screen_x(), middle.screen_y(), finger: finger)
+}
+
+// Picks a tool, and drags it from corner to corner.
+pub fn draw(tab: BrowserTab, tool: Str, corners: [(Int, Int)]) {
+  tab.click(tool)
+  for i, (x, y) in corners {
+    point(tab, x, y)
+    if i == 0 { tab.pointer_down() }
+  }
+
+  tab.pointer_up()
+}
+
+pub fn text_of(tab: BrowserTab, selector: Str) -> Text { tab.texts(css(selector)).join(" | ") }
+
+pub fn coins(tab: BrowserTab) -> Text { text_of(tab, ".purse strong") }

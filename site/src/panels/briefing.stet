@@ -1,0 +1,63 @@
+// What the player needs to know while building.
+import icons { Icon }
+import ../rules/line { Line }
+import ../rules/park { Park }
+import ../rules/venue
+import ../state/workshop
+
+pub view Briefing() {
+  <header>
+    <h2>{workshop.current.title}</h2>
+    <p class="muted">{venue.brief(workshop.current)}</p>
+  </header>
+  <p class="line-state" class.broken={not workshop.line.reaches_ride()} role="status">
+    {describe(workshop.line)}
+  </p>
+}
+
+fn describe(line: Line) -> Text {
+  if not line.reaches_ride() {
+    return "The line stops short. Lay path between the two signs, and the park can open."
+  }
+
+  length = "One line, {line.spots.size} steps long."
+  spare = line.spare_cells().size
+  if spare == 0 { return length }
+  "{length} It leaves out {spare.with_noun("loose tile", "loose tiles")}, since it can't fork, and only crosses itself at a bridge."
+}
+
+pub view Purse() {
+  <p class="purse">
+    <strong>"{workshop.line.park.coins_left()}"</strong>" of {workshop.current.budget} coins left"
+  </p>
+}
+
+pub view EditButtons() {
+  <button
+    class="icon"
+    aria-label="Undo"
+    data-tip="Undo"
+    disabled={not workshop.can_undo}
+    on.click={workshop.undo_step()}
+  >
+    <Icon name={icons.undo_2}/>
+  </button>
+  <button
+    class="icon"
+    aria-label="Redo"
+    data-tip="Redo"
+    disabled={not workshop.can_redo}
+    on.click={workshop.redo_step()}
+  >
+    <Icon name={icons.redo_2}/>
+  </button>
+  <button
+    class="icon"
+    aria-label="Clear the plot"
+    data-tip="Clear the plot"
+    disabled={workshop.line.park.pieces.is_empty()}
+    on.click={workshop.replace_park(Park(workshop.current.plot()))}
+  >
+    <Icon name={icons.trash_2}/>
+  </button>
+}

@@ -1,0 +1,87 @@
+// The park that's being built, the tool in hand, and the steps that can be undone.
+import json { Json }
+import storage
+import extra/undo
+import widgets/toasts
+import ../rules/grid { Cell }
+import ../rules/park { Park, Refusal }
+import ../rules/railings
+import ../rules/sketch
+import ../rules/tools { Stroke, Tool }
+import ../rules/venue { Venue }
+
+// Each venue's sketch is kept under its name.
+data Parks { sketches: Map<Text, Text> = Map() }
+Parks is Json
+
+live saved = storage.slot("parks", Parks {}, on.outside_change: @history.clear())
+var history = undo.History<Park>.new(max_steps: 200)
+
+pub var current = Venue.green
+pub var tool = Tool.pave(:path)
+var stroke: Stroke? = none
+
+live settled = if @saved.value.sketches.get(@current.name) is some(drawing) {
+  sketch.build(@current.plot(), drawing)
+} else {
+  @current.starter()
+}
+
+// This includes a stroke that's still being drawn.
+pub live line =
+  railings.join(if @stroke is some(stroke) { stroke.applied_to(@settled).0 } else { @settled })
+
+pub live is_drawing = @stroke is not none
+pub live can_undo = @history.can_undo()
+pub live can_redo = @history.can_redo()
+
+pub fn pick(chosen: Tool) { @tool = chosen }
+
+pub fn begin_stroke(cell: Cell) { @stroke = Stroke(@tool, cell) }
+
+pub fn drag_to(cell: Cell) {
+  if edit @stroke is some(stroke) { stroke.drag_to(cell) }
+}
+
+pub fn cancel_stroke() { @stroke = none }
+
+pub fn end_stroke() {
+  (built, refusal) = (@stroke.take() else return).applied_to(@settled)
+  replace_park(built)
+  if refusal is some(reason) { toasts.show(explain(reason), kind: :warning) }
+}
+
+fn explain(refusal: Refusal) -> Text {
+  match refusal {
+    :too_dear(short_by) =>
+      "You're {short_by.with_noun("coin", "coins")} short. Erasing gives a full refund."
+    :bad_ground(:water) => "Only a bridge can go on water."
+    :bad_ground(:tree) => "The trees were here first."
+    :bad_ground(_) => "The gate, the platform and the ride have to stay clear."
+  }
+}
+
+// This is one step, which can be undone.
+pub fn replace_park(park: Park) {
+  cancel_stroke()
+  if park == @settled { return }
+  @history.record(@settled)
+  save(park)
+}
+
+pub fn undo_step() {
+  cancel_stroke()
+  var park = copy @settled
+  if @history.undo(edit park) { save(park) }
+}
+
+pub fn redo_step() {
+  cancel_stroke()
+  var park = copy @settled
+  if @history.redo(edit park) { save(park) }
+}
+
+fn save(park: Park) {
+  (name, drawing) = (@current.name, sketch.write(park))
+  @saved.change(it => it.sketches[name] = drawing)
+}
