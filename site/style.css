@@ -49,6 +49,7 @@ main {
   overflow-y: auto;
 }
 
+.opener { flex: none; min-height: 2.6rem; font-size: 1rem; }
 .side h2 { font-size: 1.35rem; }
 .side header p { margin-top: 0.2rem; font-size: 0.9rem; }
 

@@ -1,8 +1,12 @@
+import icons { Icon }
 import widgets/toasts
 import widgets/tooltips
 import ./board { Board }
 import ./panels/briefing
+import ./panels/scoreboard
 import ./panels/toolbox { Toolbox }
+import ./state/opening
+import ./state/workshop
 
 view Page() {
   <div class="page">
@@ -13,15 +17,52 @@ view Page() {
       </hgroup>
     </header>
     <main>
-      <section class="stage" aria-label="The park">
-        <div class="corner left"><briefing.Purse/></div>
-        <div class="corner right"><briefing.EditButtons/></div>
-        <div class="picture"><Board/></div>
+      <Stage/>
+      <section class="dock">
+        if not opening.is_open { <Toolbox/> }
       </section>
-      <section class="dock"><Toolbox/></section>
-      <aside class="side"><briefing.Briefing/></aside>
+      <aside class="side">
+        <OpenButton/>
+        if opening.today is some(today) {
+          <scoreboard.Scoreboard today={today}/>
+        } else {
+          <briefing.Briefing/>
+        }
+      </aside>
     </main>
     <toasts.ToastList/>
     <tooltips.Tooltips/>
   </div>
+}
+
+view Stage() {
+  <section class="stage">
+    <div class="corner left">
+      if opening.today is some(today) {
+        <scoreboard.Headcount today={today}/>
+      } else {
+        <briefing.Purse/>
+      }
+    </div>
+    <div class="corner right">
+      if opening.is_open { <scoreboard.ClockButtons/> } else { <briefing.EditButtons/> }
+    </div>
+    <div class="picture"><Board/></div>
+  </section>
+}
+
+// It's one button either way, so that it keeps the focus.
+view OpenButton() {
+  <button
+    class="opener"
+    class.primary={not opening.is_open or opening.is_over}
+    disabled={not opening.is_open and not workshop.line.reaches_ride()}
+    on.click={if opening.is_open { opening.close() } else { opening.open() }}
+  >
+    if opening.is_open {
+      <Icon name={icons.hammer}/>"Back to building"
+    } else {
+      <Icon name={icons.ticket}/>"Open the park"
+    }
+  </button>
 }

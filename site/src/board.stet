@@ -1,9 +1,10 @@
 // The picture of the park, and the pointer and keys that build on it.
 import extra/zoomable { Zoomable }
+import ./crowd
 import ./rules/grid { Cell, Direction }
 import ./scene/diorama { Diorama }
 import ./scene/iso
-import ./scene/rides
+import ./state/opening
 import ./state/workshop
 
 // The cell that the pointer is over, or that the arrow keys have moved to.
@@ -12,7 +13,7 @@ var cursor: Cell? = none
 // Only the pointer that began a stroke can carry it on.
 var drawing_pointer = 0
 
-live is_building = workshop.tool != :look
+live is_building = workshop.tool != :look and not opening.is_open
 
 pub view Board() {
   <Zoomable label="The park" most={3.0}>
@@ -30,14 +31,11 @@ pub view Board() {
       on.pointerleave={if not event.touch { @cursor = none }}
       on.keydown={press_key(event)}
     >
-      <Diorama line={workshop.line}>
-        view ride(cell) {
-          <rides.Ride venue={workshop.current} cell={cell} progress={0.0}>
-            view rider(_) {}
-          </rides.Ride>
-        }
+      <Diorama line={crowd.line}>
+        view ride(cell) { <crowd.Ride cell={cell}/> }
+        view guests(layer) { <crowd.Layer layer={layer}/> }
       </Diorama>
-      if @cursor is some(cursor) {
+      if @cursor is some(cursor) and not opening.is_open {
         <rect
           class="cursor"
           transform={iso.flat}

@@ -66,8 +66,10 @@ fn Day.load_ride(edit self) {
 }
 
 // Two guests arrive in every three beats, which is far more than the ride can take.
+pub fn arrival_beat(number: Size) -> Int { number * 3 / 2 }
+
 fn Day.admit(edit self) {
-  if @arrived == @guests.size or @beat % 3 == 2 { return }
+  if @arrived == @guests.size or @beat < arrival_beat(@arrived) { return }
   has_joined = @queue.join(@arrived)
   @guests[@arrived].status = if has_joined { :waiting } else { :turned_away }
   @arrived += 1

@@ -7,10 +7,11 @@ import ./iso
 import ./rides
 import ./scenery
 import ./spectacles
+import ./staging
 import ./walkway
 
-// `ride` draws the ride, given the nearest of its cells.
-pub view Diorama(line: Line, ride: view(Cell)) {
+// `ride` draws the ride, given the nearest of its cells, and `guests` draws those in one layer.
+pub view Diorama(line: Line, ride: view(Cell), guests: view(Int)) {
   live stretches = curve.stretches(line)
   live ride_cell = rides.nearest_cell(line.park.plot)
 
@@ -22,26 +23,33 @@ pub view Diorama(line: Line, ride: view(Cell)) {
   }
   for depth in 0..iso.depths {
     here = @stretches.filter(stretch => iso.depth(stretch.spot.cell) == depth)
-    <Storey stretches={here.filter(stretch => stretch.spot.level is (:ground | :beneath))}/>
+    <Storey stretches={here.filter(stretch => stretch.spot.level is (:ground | :beneath))}>
+      guests(staging.layer_of(depth, false))
+    </Storey>
     for cell in grid.all_cells key cell {
       if iso.depth(cell) == depth {
         <Fixture line={line} cell={cell}/>
         if cell == @ride_cell { ride(cell) }
       }
     }
-    <Storey stretches={here.filter(stretch => stretch.spot.level == :deck)}/>
+    <Storey stretches={here.filter(stretch => stretch.spot.level == :deck)}>
+      guests(staging.layer_of(depth, true))
+    </Storey>
   }
+  guests(staging.street_layer)
   if not line.reaches_ride() {
     <scenery.Marker at={iso.middle(line.park.plot.platform)} label="To here"/>
     <scenery.Marker at={iso.middle(line.end().cell)} label="From here"/>
   }
 }
 
-view Storey(stretches: List<Stretch>) {
+// The guests stand between the far railings and the near ones.
+view Storey(stretches: List<Stretch>, children: view()) {
   for stretch in stretches {
     if walkway.is_raised(stretch) { <walkway.Paving stretch={stretch}/> }
     <walkway.Railing edge={stretch.edges().0}/>
   }
+  children()
   for stretch in stretches { <walkway.Railing edge={stretch.edges().1}/> }
 }
 

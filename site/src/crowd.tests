@@ -1,0 +1,77 @@
+import test_tabs { BrowserTab, css, open_tab, wait }
+import ./page_helpers { coins, open_with, text_of }
+
+with test_tabs
+
+// A bare line of 19 steps.
+const plain = "\n...........P\n" + "...........^\n".repeat(3) + "..>>>>>>>>>^\n" + "..^\n".repeat(4)
+
+fn open_park(tab: BrowserTab) {
+  tab.set_frame_rate(4)
+  tab.click("Open the park")
+}
+
+fn place_of(tab: BrowserTab, number: Int) -> Text? {
+  tab.attribute(css("g:has(> [data-guest='{number}'])"), "transform")
+}
+
+test "the park can't open until the line reaches the ride" {
+  expect open_with("").is_disabled("Open the park")
+  expect open_with(plain).is_enabled("Open the park")
+}
+
+test "guests come in, and stand still while the day is paused" {
+  tab = open_with(plain)
+  open_park(tab)
+
+  // That is six beats, and guests arrive on two in every three.
+  wait(3250ms)
+  expect text_of(tab, ".headcount") == "4 in line"
+  tab.click("Pause")
+  place = place_of(tab, 0)
+  wait(5s)
+  expect place_of(tab, 0) == place and text_of(tab, ".headcount") == "4 in line"
+  tab.click("Resume")
+  wait(1s)
+  expect place_of(tab, 0) != place
+}
+
+test "the first four ride for eight seconds, while the fifth waits on the platform" {
+  tab = open_with(plain)
+  open_park(tab)
+  expect test_tabs.becomes_true(20s, () => tab.count(css(".ride .guest")) == 4)
+  wait(7500ms)
+  expect [0, 1, 2, 3].all(number => tab.count(css(".ride [data-guest='{number}']")) == 1)
+
+  // The platform is drawn at (806, 334), and the line bends there, which cuts the corner a little.
+  expect place_of(tab, 4) == "translate(806.0 339.3)"
+  wait(750ms)
+  expect tab.count(css(".ride .guest")) == 0
+  expect text_of(tab, ".scores dd").ends_with("0 of 4")
+}
+
+test "fast forward plays the day to the same end as skipping does" {
+  tab = open_tab("/")
+  open_park(tab)
+  expect text_of(tab, ".scores dd") == "– | – | 0 of 0"
+  tab.click("Fast forward")
+  wait(21s)
+  expect text_of(tab, ".headcount") == "Closing time"
+  expect text_of(tab, ".scores dd") == "43 | 60 | 6 of 24"
+  tab.click("Back to building")
+  expect tab.count(css(".guest")) == 0
+  open_park(tab)
+  tab.click("Skip to closing time")
+  expect text_of(tab, ".scores dd") == "43 | 60 | 6 of 24"
+}
+
+test "nothing can be built while the park is open, even from another tab" {
+  (tab, other) = (open_tab("/"), open_tab("/"))
+  open_park(tab)
+  tab.press_in(css("#park"), "shift+left")
+  other.click("Clear the plot")
+  expect tab.count(css(".paving")) == 39
+  other.click("Undo")
+  tab.click("Back to building")
+  expect coins(tab) == "148"
+}

@@ -1,0 +1,53 @@
+// The day that's being played, and the clock that runs it.
+import ../rules/day { Day }
+import ./workshop
+
+// This is none while the park is closed.
+pub var today: Day? = none
+
+// How much of the current beat has gone by, from 0 to 1. Only the drawing uses it.
+pub var beat_share = 0.0
+
+pub var is_paused = false
+pub var is_fast = false
+
+pub live is_open = @today is not none
+pub live is_over = @today?.is_over() else false
+
+pub fn open() {
+  workshop.cancel_stroke()
+  @today = day.open(workshop.line, workshop.current.guest_count)
+  @beat_share = 0.0
+  @is_paused = false
+}
+
+pub fn close() { @today = none }
+
+pub fn toggle_pause() { @is_paused = not @is_paused }
+
+pub fn toggle_fast() { @is_fast = not @is_fast }
+
+pub fn skip_to_end() {
+  if edit @today is some(today) { today.finish() }
+}
+
+task run_day {
+  run while @is_open and not @is_over and not @is_paused
+
+  var last_frame = await Window.next_frame()
+  loop {
+    now = await Window.next_frame()
+
+    // A hidden tab gets no frames, so a long gap counts as a short one.
+    pass_time(min(now - last_frame, 250.0) * if @is_fast { 4.0 } else { 1.0 })
+    last_frame = now
+  }
+}
+
+fn pass_time(ms: F64) {
+  @beat_share += ms / F64(day.beat_ms)
+  while @beat_share >= 1.0 {
+    @beat_share -= 1.0
+    if edit @today is some(today) { today.advance() }
+  }
+}
