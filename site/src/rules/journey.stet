@@ -30,6 +30,8 @@ pub data Beat { position: Size, view: View, feelings: Feelings, mood: Mood }
 // `beat` is when it happened, and `rivals` is how many others were first seen at the same time.
 pub data Surprise { beat: Size, distance_squared: Int, rivals: Int, joy: Int }
 
+pub fn Surprise.is_spoiled(self) -> Bool { @rivals > 0 or impact(@distance_squared) < 80 }
+
 pub type Journey {
   pub readonly temperament: Temperament,
   pub readonly beats: List<Beat> = [],
@@ -72,7 +74,7 @@ pub fn Journey.take_in(edit self, position: Size, view: View) {
   progress = progress_felt(has_moved, view.ride_distance_squared, @nearest_ride)
   crowd =
     -dread_of(view.people_ahead, previous?.view.people_ahead else 0) * @temperament.dread / 100
-  diversion = if has_moved { 0 } else { best_charm(view) }
+  diversion = if has_moved { 0 } else { diversion_in(view)?.charm else 0 }
   tedium = -tedium_of(@mood(), has_moved, view.is_dark, @temperament)
   mood_before = @mood()
   wonder = note_surprises(edit @surprises, view, @beats.size, @temperament.awe)
@@ -141,9 +143,9 @@ fn dread_of(ahead: Size, ahead_before: Size) -> Int {
 }
 
 // A guest who's standing still watches the best of the spectacles within two cells or so.
-fn best_charm(view: View) -> Int {
+pub fn diversion_in(view: View) -> Spectacle? {
   nearby = view.spectacles.filter(seen => seen.distance_squared <= 5)
-  nearby.map(seen => seen.spectacle.charm).max() else 0
+  nearby.max_by(seen => seen.spectacle.charm)?.spectacle
 }
 
 // A high mood fades. A view that isn't changing is dull, and so is the dark.

@@ -1,0 +1,48 @@
+import ./helpers { day_at, park_of, whole_day }
+
+fn review_of(drawing: Str, number: Size = 0) -> Review {
+  today = whole_day(park_of(drawing), number + 1)
+  write(today.guests[number], "Teacup") else panic("everyone has arrived by closing time")
+}
+
+test "a bare line gets a bare review" {
+  expect review_of("G>>P") == Review {
+    stars: 3,
+    headline: "Perfectly pleasant standing",
+    body: "There was nothing to look at. I never saw a crowd. The Teacup was the best part, and it lasts eight seconds.",
+  }
+}
+
+test "a reveal is praised, and the tunnel gets the credit" {
+  review = review_of("Ge>>>>>P\n.#8")
+  expect review.stars == 4
+  expect review.body.starts_with("We came out of a tunnel and there was the pocket volcano!")
+  expect review.body.ends_with("Sadly, it all ends in the Teacup.")
+}
+
+test "a sight that was spoiled isn't praised, and the review says what spoiled it" {
+  expect review_of("G>>>P\n....8").body.starts_with("I spotted the pocket volcano from miles off")
+  expect review_of("G>>>P\n18").body.starts_with("The pocket volcano turned up along with")
+}
+
+test "the crowd and the wait are given as the guest met them" {
+  // The tenth guest sees the five cells ahead full. They join on beat 13 and board on beat 54, and
+  // so take 41 beats over 12 steps.
+  body = review_of("G>>>>>>>>>>P", 9).body
+  expect body.contains("I counted 5 heads") and body.contains("For 14 seconds we didn't move")
+  expect not body.contains("of tunnel")
+  expect review_of("GeeeeeeeeeeP", 9).body.contains("19 seconds of tunnel")
+}
+
+test "a guest who stood beside a spectacle says so" {
+  expect review_of("G>>>P\n....5", 4).body.contains("but there was the juggler to watch")
+}
+
+test "there's no review before a guest arrives, and no verdict before they've ridden" {
+  var today = day_at(park_of("G>P"), 10)
+  today.advance()
+  expect write(today.guests[1], "Teacup") is none
+  expect write(today.guests[0], "Teacup")?.body.ends_with("Posted from the line.") == true
+  today.finish()
+  expect write(today.guests[9], "Teacup")?.headline == "Couldn't even queue"
+}
