@@ -38,7 +38,7 @@ main {
 
 .stage, .dock, .side { border-radius: 1rem; box-shadow: 0 1px 3px #40280a26; }
 .dock, .side { background: var(--paper); }
-.dock { grid-area: dock; display: grid; align-content: center; min-height: 7rem; padding: 0.5rem 0.75rem; }
+.dock { grid-area: dock; display: grid; align-content: center; min-height: 7.5rem; padding: 0.5rem 0.75rem; }
 
 .side {
   grid-area: side;

@@ -3,6 +3,7 @@ import widgets/toasts
 import widgets/tooltips
 import ./board { Board }
 import ./panels/briefing
+import ./panels/guest_card
 import ./panels/scoreboard
 import ./panels/toolbox { Toolbox }
 import ./state/opening
@@ -19,12 +20,13 @@ view Page() {
     <main>
       <Stage/>
       <section class="dock">
-        if not opening.is_open { <Toolbox/> }
+        if opening.today is some(today) { <guest_card.Lineup today={today}/> } else { <Toolbox/> }
       </section>
       <aside class="side">
         <OpenButton/>
         if opening.today is some(today) {
           <scoreboard.Scoreboard today={today}/>
+          if opening.chosen_guest is some(guest) { <guest_card.GuestCard guest={guest}/> }
         } else {
           <briefing.Briefing/>
         }

@@ -4,6 +4,7 @@ import ./crowd
 import ./rules/grid { Cell, Direction }
 import ./scene/diorama { Diorama }
 import ./scene/iso
+import ./scene/sightlines
 import ./state/opening
 import ./state/workshop
 
@@ -32,9 +33,13 @@ pub view Board() {
       on.keydown={press_key(event)}
     >
       <Diorama line={crowd.line}>
+        view overlay() {
+          if crowd.eye is some(eye) { <sightlines.Shade park={crowd.line.park} eye={eye}/> }
+        }
         view ride(cell) { <crowd.Ride cell={cell}/> }
         view guests(layer) { <crowd.Layer layer={layer}/> }
       </Diorama>
+      <crowd.Flashback/>
       if @cursor is some(cursor) and not opening.is_open {
         <rect
           class="cursor"

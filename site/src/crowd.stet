@@ -20,6 +20,34 @@ live figures = if opening.today is some(today) {
   []
 }
 
+// The beat of the chosen guest's journey that the park shows the view from.
+live chosen_beat = if opening.chosen_guest is some(guest) {
+  if opening.scrubbed is some(i) {
+    guest.journey.beats.get(i)
+  } else if guest.status == :waiting {
+    guest.journey.beats.last()
+  } else {
+    none
+  }
+} else {
+  none
+}
+
+pub live eye = if @chosen_beat is some(beat) { some(@line.spots[beat.position]) } else { none }
+
+// The chosen guest as they were at the moment that's being pointed at on their graph.
+pub view Flashback() {
+  if opening.scrubbed is none { return }
+
+  (guest, beat) = (opening.chosen_guest else return, @chosen_beat else return)
+  figure = staging.on_stretch(guest.number, @stretches[beat.position], 0.5)
+
+  <g class="flashback" transform={figure.at.translate()} pointer-events="none">
+    <people.Spotlight/>
+    <people.Person look={people.Look { ..people.look_of(guest), mood: beat.mood, reaction: none }}/>
+  </g>
+}
+
 pub view Layer(layer: Int) {
   for figure in @figures {
     if figure.layer == layer {
@@ -49,7 +77,9 @@ pub view Ride(cell: Cell) {
 view Visitor(number: Size, is_in_tunnel: Bool = false) {
   look = @looks.get(number) else return
 
-  <g class="guest" data-guest={number}>
+  // A guest is drawn afresh on moving to another layer, which would lose a click but not a press.
+  <g class="guest" data-guest={number} cursor="pointer" on.pointerdown={opening.choose(number)}>
+    if opening.chosen == number and opening.scrubbed is none { <people.Spotlight/> }
     if is_in_tunnel { <people.Eyes/> } else { <people.Person look={look}/> }
   </g>
 }

@@ -1,15 +1,7 @@
 import test_tabs { BrowserTab, css, open_tab, wait }
-import ./page_helpers { coins, open_with, text_of }
+import ./page_helpers { coins, open_park, open_with, plain, text_of }
 
 with test_tabs
-
-// A bare line of 19 steps.
-const plain = "\n...........P\n" + "...........^\n".repeat(3) + "..>>>>>>>>>^\n" + "..^\n".repeat(4)
-
-fn open_park(tab: BrowserTab) {
-  tab.set_frame_rate(4)
-  tab.click("Open the park")
-}
 
 fn place_of(tab: BrowserTab, number: Int) -> Text? {
   tab.attribute(css("g:has(> [data-guest='{number}'])"), "transform")

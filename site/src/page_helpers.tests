@@ -41,3 +41,16 @@ pub fn draw(tab: BrowserTab, tool: Str, corners: [(Int, Int)]) {
 pub fn text_of(tab: BrowserTab, selector: Str) -> Text { tab.texts(css(selector)).join(" | ") }
 
 pub fn coins(tab: BrowserTab) -> Text { text_of(tab, ".purse strong") }
+
+// A bare line of 19 steps.
+pub const plain = "\n\n" + "...........^\n".repeat(3) + "..>>>>>>>>>^\n" + "..^\n".repeat(4)
+
+pub fn open_park(tab: BrowserTab) {
+  tab.set_frame_rate(4)
+  tab.click("Open the park")
+}
+
+pub fn play_day(tab: BrowserTab) {
+  open_park(tab)
+  tab.click("Skip to closing time")
+}

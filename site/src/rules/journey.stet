@@ -46,6 +46,11 @@ pub fn Journey.new(temperament: Temperament) -> Journey { Journey { temperament 
 
 pub fn Journey.mood(self) -> Mood { @beats.last()?.mood else first_mood }
 
+// The surprises, in the order that they came.
+pub fn Journey.sights(self) -> List<(Spectacle, Surprise)> {
+  @surprises.map((spectacle, surprise) => (spectacle, surprise))
+}
+
 // This is what a guest weighs against the ride.
 pub fn Journey.average_mood(self) -> Int {
   if @beats.is_empty() { first_mood } else { @beats.sum(beat => Int(beat.mood)) / @beats.size }

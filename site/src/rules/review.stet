@@ -2,7 +2,7 @@
 // journey.
 import ./day
 import ./guest { Guest }
-import ./journey { Journey, Surprise, Temperament }
+import ./journey { Journey, Temperament }
 import ./spectacle { Spectacle }
 
 pub data Review { stars: Int, headline: Text, body: Text }
@@ -72,10 +72,6 @@ fn one_of(voice: Size, wordings: [Text]) -> Text { wordings[voice % wordings.siz
 
 fn seconds(beats: Int) -> Text { (beats * day.beat_ms / 1000).with_noun("second", "seconds") }
 
-fn sights(trip: Journey) -> List<(Spectacle, Surprise)> {
-  trip.surprises.map((spectacle, surprise) => (spectacle, surprise))
-}
-
 fn on_best_sight(trip: Journey, voice: Size) -> Text? {
   if trip.surprises.is_empty() {
     return one_of(voice, [
@@ -86,7 +82,7 @@ fn on_best_sight(trip: Journey, voice: Size) -> Text? {
   }
 
   (spectacle, surprise) =
-    try sights(trip).filter(sight => not sight.1.is_spoiled()).max_by(sight => sight.1.joy)
+    try trip.sights().filter(sight => not sight.1.is_spoiled()).max_by(sight => sight.1.joy)
   was_in_dark = trip.beats.get(surprise.beat - 1)?.view.is_dark == true
   noun = spectacle.noun
   setup = if was_in_dark {
@@ -115,7 +111,7 @@ table gush(spectacle: Spectacle) -> Str {
 
 fn on_spoiled_sight(trip: Journey, voice: Size) -> Text? {
   (spectacle, surprise) =
-    try sights(trip).filter(sight => sight.1.is_spoiled()).max_by(sight => sight.0.wonder)
+    try trip.sights().filter(sight => sight.1.is_spoiled()).max_by(sight => sight.0.wonder)
   noun = spectacle.noun
   if surprise.rivals > 0 {
     one_of(voice, [

@@ -10,8 +10,9 @@ import ./spectacles
 import ./staging
 import ./walkway
 
-// `ride` draws the ride, given the nearest of its cells, and `guests` draws those in one layer.
-pub view Diorama(line: Line, ride: view(Cell), guests: view(Int)) {
+// `overlay` is drawn flat on the ground. `ride` draws the ride, given the nearest of its cells, and
+// `guests` draws those in one layer.
+pub view Diorama(line: Line, overlay: view(), ride: view(Cell), guests: view(Int)) {
   live stretches = curve.stretches(line)
   live ride_cell = rides.nearest_cell(line.park.plot)
 
@@ -21,6 +22,7 @@ pub view Diorama(line: Line, ride: view(Cell), guests: view(Int)) {
   for stretch in @stretches {
     if not walkway.is_raised(stretch) { <walkway.Paving stretch={stretch}/> }
   }
+  overlay()
   for depth in 0..iso.depths {
     here = @stretches.filter(stretch => iso.depth(stretch.spot.cell) == depth)
     <Storey stretches={here.filter(stretch => stretch.spot.level is (:ground | :beneath))}>

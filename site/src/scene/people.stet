@@ -44,7 +44,9 @@ pub view Person(look: Look) {
   // A glum guest's head sinks.
   live droop = F64((450 - look.mood).clamp(0, 300)) / 100.0
 
-  <g transform="scale({if look.is_small { 0.82 } else { 1.0 }})" stroke-linecap="round">
+  <g transform="scale({if look.is_small { 0.95 } else { 1.15 }})" stroke-linecap="round">
+    // This makes a moving guest easier to click.
+    <rect x="-11" y="-32" width="22" height="36" fill="transparent"/>
     <ellipse rx="7" ry="3.5" fill="#00000026"/>
     <path d="M -2.5 -1 V -6 M 2.5 -1 V -6" stroke="#33264d" stroke-width="3"/>
     <path
@@ -67,7 +69,7 @@ pub view Head(look: Look) {
     <path d="M -2.7 -0.6 h 0 M 2.7 -0.6 h 0" stroke-width="1.9"/>
     <path d="M -3.2 {3.5 - @smile / 4.0} q 3.2 {@smile} 6.4 0" stroke-width="1.1"/>
   </g>
-  <path d={hairdo(look.number % 4)} fill={hair_color(look.number % 3)}/>
+  <path d={hairdo((look.number + look.number / 4) % 4)} fill={hair_color(look.number % 3)}/>
 }
 
 table hairdo(style: Int) -> Str {
@@ -86,7 +88,7 @@ table hair_color(shade: Int) -> Literal {
 view Bubble(reaction: Reaction) {
   <g
     class="bubble"
-    transform="translate(0 -41)"
+    transform="translate(0 -46)"
     text-anchor="middle"
     font-size="11"
     font-weight="800"
@@ -117,4 +119,11 @@ pub view Eyes() {
   <ellipse rx="13" ry="8" fill="transparent"/>
   <path d="M -4 0 h 0 M 4 0 h 0" stroke="#fff" stroke-width="7" stroke-linecap="round"/>
   <path d="M -3.5 0.5 h 0 M 4.5 0.5 h 0" stroke="#33264d" stroke-width="3" stroke-linecap="round"/>
+}
+
+pub view Spotlight() {
+  <g class="spotlight" pointer-events="none">
+    <path d="M -15 0 L -7 -78 H 7 L 15 0 Z" fill="#fff7c2" opacity="0.55"/>
+    <ellipse rx="15" ry="8.5" fill="#ffe36e" stroke="#fff" stroke-width="2"/>
+  </g>
 }

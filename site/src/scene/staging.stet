@@ -82,11 +82,7 @@ fn layer_at(spot: Spot) -> Int {
 // Afterward they gather along the east street, in the order that they came.
 fn outside(number: Size, guest_count: Size) -> Figure {
   at = Point { x: F64(grid.columns), y: F64(grid.rows) * F64(number) / F64(guest_count) }
-  Figure {
-    number,
-    at: at.moved(if number % 2 == 0 { -0.2 } else { 0.2 }, 0.0),
-    layer: street_layer,
-  }
+  Figure { number, at, layer: street_layer }
 }
 
 // How far through its eight seconds the ride is, from 0 to 1.

@@ -11,8 +11,18 @@ pub var beat_share = 0.0
 pub var is_paused = false
 pub var is_fast = false
 
+// The guest whose journey is showing, and the beat of it that's being pointed at.
+pub var chosen: Size? = none
+pub var scrubbed: Size? = none
+
 pub live is_open = @today is not none
 pub live is_over = @today?.is_over() else false
+
+pub live chosen_guest = if @today is some(today) and @chosen is some(number) {
+  today.guests.get(number)
+} else {
+  none
+}
 
 pub fn open() {
   workshop.cancel_stroke()
@@ -21,7 +31,17 @@ pub fn open() {
   @is_paused = false
 }
 
-pub fn close() { @today = none }
+pub fn close() {
+  @today = none
+  choose(none)
+}
+
+pub fn choose(number: Size?) {
+  @chosen = number
+  @scrubbed = none
+}
+
+pub fn scrub(beat: Size?) { @scrubbed = beat }
 
 pub fn toggle_pause() { @is_paused = not @is_paused }
 
