@@ -29,6 +29,7 @@ view Page() {
           if opening.chosen_guest is some(guest) { <guest_card.GuestCard guest={guest}/> }
         } else {
           <briefing.Briefing/>
+          <briefing.Reveals/>
         }
       </aside>
     </main>

@@ -2,3 +2,4 @@
 #park:focus-visible { outline: 2px dashed var(--ring); outline-offset: -2px; border-radius: 1rem; }
 #park.building { cursor: crosshair; touch-action: none; }
 .cursor { fill: #ffffff50; stroke: #fff; stroke-width: 0.07; pointer-events: none; }
+.ghost-piece { opacity: 0.6; pointer-events: none; }

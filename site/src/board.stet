@@ -5,6 +5,7 @@ import ./rules/grid { Cell, Direction }
 import ./scene/diorama { Diorama }
 import ./scene/iso
 import ./scene/sightlines
+import ./scene/spectacles
 import ./state/opening
 import ./state/workshop
 
@@ -15,6 +16,15 @@ var cursor: Cell? = none
 var drawing_pointer = 0
 
 live is_building = workshop.tool != :look and not opening.is_open
+
+// The spot whose view is shown. Where the line crosses itself, that's the one on the bridge.
+live eye = if opening.is_open {
+  crowd.eye
+} else if workshop.tool == :look {
+  workshop.line.spots.filter(spot => spot.cell == @cursor).min_by(spot => spot.level != :deck)
+} else {
+  none
+}
 
 pub view Board() {
   <Zoomable label="The park" most={3.0}>
@@ -33,26 +43,44 @@ pub view Board() {
       on.keydown={press_key(event)}
     >
       <Diorama line={crowd.line}>
-        view overlay() {
-          if crowd.eye is some(eye) { <sightlines.Shade park={crowd.line.park} eye={eye}/> }
-        }
+        view overlay() { <GroundMarks/> }
         view ride(cell) { <crowd.Ride cell={cell}/> }
         view guests(layer) { <crowd.Layer layer={layer}/> }
       </Diorama>
-      <crowd.Flashback/>
-      if @cursor is some(cursor) and not opening.is_open {
-        <rect
-          class="cursor"
-          transform={iso.flat}
-          x={F64(cursor.x) - 0.5}
-          y={F64(cursor.y) - 0.5}
-          width="1"
-          height="1"
-          rx="0.12"
-        />
-      }
+      if opening.is_open { <crowd.Flashback/> } else { <BuildingAids/> }
     </svg>
   </Zoomable>
+}
+
+view GroundMarks() {
+  if opening.is_over or not opening.is_open {
+    <sightlines.MoodTrail line={crowd.line} moods={opening.last_moods}/>
+  }
+  if @eye is some(eye) { <sightlines.Shade park={crowd.line.park} eye={eye}/> }
+  if not opening.is_open {
+    for it in workshop.reveals { <sightlines.RevealLine line={workshop.line} it={it}/> }
+  }
+}
+
+view BuildingAids() {
+  for it in workshop.reveals { <sightlines.RevealTag it={it}/> }
+
+  cell = @cursor else return
+
+  <rect
+    class="cursor"
+    transform={iso.flat}
+    x={F64(cell.x) - 0.5}
+    y={F64(cell.y) - 0.5}
+    width="1"
+    height="1"
+    rx="0.12"
+  />
+  if workshop.tool is :spectacle(spectacle) and workshop.line.park.find(spectacle) != cell {
+    <g class="ghost-piece" transform={iso.middle(cell).translate()}>
+      <spectacles.Drawing spectacle={spectacle}/>
+    </g>
+  }
 }
 
 fn cell_of(event: PointerEvent) -> Cell? {

@@ -12,3 +12,14 @@
   background: var(--gold);
   box-shadow: inset 0 0 0 2.5px #d99a12;
 }
+
+.note { font-size: 0.8rem; color: var(--muted-foreground); }
+.trail-key { padding-left: 0.6rem; border-left: 0.35rem solid; border-image: linear-gradient(#e94035, #e9d735, #35e953) 1; }
+
+.reveals { margin: 0; padding: 0; list-style: none; }
+.reveals li { display: flex; align-items: center; gap: 0.5rem; margin: 0; font-size: 0.875rem; }
+.reveals li > :global(svg) { flex: none; width: 2rem; }
+.reveals div { flex: 1; }
+.reveals small { color: var(--muted-foreground); }
+.reveals b { color: light-dark(#1f7a48, #7fdca4); }
+.reveals .spoiled b { color: light-dark(#a8432b, #ffa58c); }

@@ -1,8 +1,11 @@
 // What the player needs to know while building.
 import icons { Icon }
+import ../rules/forecast { Reveal }
 import ../rules/line { Line }
 import ../rules/park { Park }
 import ../rules/venue
+import ../scene/spectacles
+import ../state/opening
 import ../state/workshop
 
 pub view Briefing() {
@@ -13,6 +16,44 @@ pub view Briefing() {
   <p class="line-state" class.broken={not workshop.line.reaches_ride()} role="status">
     {describe(workshop.line)}
   </p>
+  if not opening.last_moods.is_empty() {
+    <p class="note trail-key">
+      "The stripe on the path is how guests felt last time, from red to green."
+    </p>
+  }
+}
+
+pub view Reveals() {
+  <section>
+    <h3>"Reveals, in order"</h3>
+    if workshop.reveals.is_empty() {
+      <p class="note">
+        "Place a spectacle beside the line, and hedge it so that guests meet it all at once."
+      </p>
+    }
+    <ol class="reveals">
+      for it in workshop.reveals {
+        <li class.spoiled={it.surprise?.is_spoiled() != false}>
+          <spectacles.Thumbnail spectacle={it.spectacle}/>
+          <div><strong>{it.spectacle.title}</strong>" "<small>{comment_on(it)}</small></div>
+          <b>"{it.percent()}%"</b>
+        </li>
+      }
+    </ol>
+  </section>
+}
+
+fn comment_on(it: Reveal) -> Text {
+  surprise = it.surprise else return "Nobody sees it"
+  remark = if surprise.rivals > 0 {
+    "shares the moment"
+  } else if surprise.is_spoiled() {
+    "seen too far off"
+  } else {
+    "up close"
+  }
+
+  "Step {surprise.beat + 1}, {remark}"
 }
 
 fn describe(line: Line) -> Text {

@@ -1,6 +1,7 @@
 // How a day went.
 import ./day { Day }
 import ./journey
+import ./line { Spot }
 
 // The two moods are averages, out of 100, over the guests who have been on the ride.
 pub data Report {
@@ -40,15 +41,16 @@ pub fn Report.stars(self, target: Int) -> Stars {
   if (@queue_mood else 0) >= target { 3 } else { 2 }
 }
 
-// The average mood at each spot of the line, or none where nobody has stood yet.
-pub fn moods_along(day: Day) -> List<Int?> {
-  var totals = List.filled(day.line.spots.size, 0), counts = List.filled(day.line.spots.size, 0)
+// The average mood at each spot where someone has stood.
+pub fn moods_along(day: Day) -> Map<Spot, Int> {
+  var felt = Map<Spot, List<Int>>()
   for guest in day.guests {
     for beat in guest.journey.beats {
-      totals[beat.position] += beat.mood
-      counts[beat.position] += 1
+      felt.get_or_insert(day.line.spots[beat.position], []).push(beat.mood)
     }
   }
 
-  List.filled_by(totals.size, i => if counts[i] == 0 { none } else { some(totals[i] / counts[i]) })
+  var averages = Map<Spot, Int>()
+  for spot, moods in felt { averages[spot] = moods.sum() / moods.size }
+  averages
 }

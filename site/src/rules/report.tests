@@ -27,5 +27,5 @@ test "those who were turned away are left out of the averages" {
 test "the mood along the line averages everyone who stood there" {
   // A step is worth 3, and 2 fades. The gnome gives the first guest 90, and the second 117.
   day = whole_day(park_of("GP\n#1"), 2)
-  expect moods_along(day) == [501, (592 + 619) / 2]
+  expect day.line.spots.map(spot => moods_along(day).get(spot)) == [501, (592 + 619) / 2]
 }

@@ -1,11 +1,15 @@
-// Shows what can be seen from one spot, by shading all that can't.
+// Marks on the ground that explain a layout.
+import ../rules/forecast { Reveal }
 import ../rules/grid
-import ../rules/line { Spot }
+import ../rules/line { Line, Spot }
 import ../rules/park { Park }
 import ../rules/sight
+import ./curve
 import ./ground
 import ./iso
+import ./people
 
+// Shades all that can't be seen from one spot.
 pub view Shade(park: Park, eye: Spot) {
   live hidden = grid.all_cells.filter(cell => not sight.can_see_cell(park, eye, cell))
 
@@ -17,4 +21,55 @@ pub view Shade(park: Park, eye: Spot) {
     opacity="0.34"
     pointer-events="none"
   />
+}
+
+// A dotted line from the spot where a spectacle is first seen.
+pub view RevealLine(line: Line, it: Reveal) {
+  surprise = it.surprise else return
+  (from, to) = (iso.middle(line.spots[surprise.beat].cell), iso.middle(it.cell))
+
+  <g class="reveal-line" stroke="#33264d" opacity="0.7">
+    <path
+      d="M {from.xy()} L {to.xy()}"
+      stroke-width="2.5"
+      stroke-dasharray="0 6"
+      stroke-linecap="round"
+    />
+    <ellipse transform={from.translate()} rx="6" ry="3.5" fill="#fff" stroke-width="2"/>
+  </g>
+}
+
+pub view RevealTag(it: Reveal) {
+  <g
+    class="reveal-tag"
+    transform="{iso.middle(it.cell).translate()} translate(0 14)"
+    pointer-events="none"
+  >
+    <rect
+      x="-20"
+      y="-8"
+      width="40"
+      height="16"
+      rx="8"
+      fill={if it.surprise?.is_spoiled() == false { "#1f7a48" } else { "#a8432b" }}
+    />
+    <text y="4" text-anchor="middle" font-size="11" font-weight="700" fill="#fff">
+      "{it.percent()}%"
+    </text>
+  </g>
+}
+
+// A stripe down the path, colored by the mood that guests were in there.
+pub view MoodTrail(line: Line, moods: Map<Spot, Int>) {
+  for stretch in curve.stretches(line) {
+    if moods.get(stretch.spot) is some(mood) {
+      <path
+        class="mood-trail"
+        d={stretch.course.path()}
+        fill="none"
+        stroke="hsl({people.mood_hue(mood)} 80% 56%)"
+        stroke-width="11"
+      />
+    }
+  }
 }

@@ -1,5 +1,7 @@
 // The day that's being played, and the clock that runs it.
 import ../rules/day { Day }
+import ../rules/line { Spot }
+import ../rules/report
 import ./workshop
 
 // This is none while the park is closed.
@@ -14,6 +16,9 @@ pub var is_fast = false
 // The guest whose journey is showing, and the beat of it that's being pointed at.
 pub var chosen: Size? = none
 pub var scrubbed: Size? = none
+
+// How guests felt at each spot on the last whole day, as a guide to what needs mending.
+pub var last_moods = Map<Spot, Int>()
 
 pub live is_open = @today is not none
 pub live is_over = @today?.is_over() else false
@@ -49,6 +54,12 @@ pub fn toggle_fast() { @is_fast = not @is_fast }
 
 pub fn skip_to_end() {
   if edit @today is some(today) { today.finish() }
+}
+
+task wrap_up {
+  run while @is_over
+
+  if @today is some(today) { @last_moods = report.moods_along(today) }
 }
 
 task run_day {

@@ -3,6 +3,7 @@ import json { Json }
 import storage
 import extra/undo
 import widgets/toasts
+import ../rules/forecast
 import ../rules/grid { Cell }
 import ../rules/park { Park, Refusal }
 import ../rules/railings
@@ -31,6 +32,7 @@ live settled = if @saved.value.sketches.get(@current.name) is some(drawing) {
 pub live line =
   railings.join(if @stroke is some(stroke) { stroke.applied_to(@settled).0 } else { @settled })
 
+pub live reveals = forecast.reveals(@line)
 pub live is_drawing = @stroke is not none
 pub live can_undo = @history.can_undo()
 pub live can_redo = @history.can_redo()

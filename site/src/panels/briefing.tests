@@ -1,0 +1,51 @@
+import test_tabs { BrowserTab, css }
+import ../page_helpers { draw, open_with, plain, play_day, point }
+
+with test_tabs
+
+fn reveals(tab: BrowserTab) -> List<Text> { tab.texts(css(".reveals li")) }
+
+test "the reveals are listed in the order that guests meet them, and follow the hedges" {
+  tab = open_with(plain)
+  expect reveals(tab) == []
+  draw(tab, "Gnome", [(9, 4)])
+  draw(tab, "Dragon", [(3, 7)])
+  draw(tab, "Volcano", [(1, 0)])
+  expect reveals(tab) == [
+    "Dragon Step 1, seen too far off 55%",
+    "Gnome Step 9, seen too far off 30%",
+    "Volcano Nobody sees it 0%",
+  ]
+  draw(tab, "Hedge", [(3, 8)])
+  expect reveals(tab)[0] == "Dragon Step 4, up close 100%"
+  expect tab.texts(css(".reveal-tag")) == ["100%", "30%", "0%"]
+
+  // The dotted line runs from cell (2, 7) to cell (3, 7).
+  expect tab.attribute(css(".reveal-line path[d^='M 266']"), "d") == "M 266.0 271.0 L 302.0 292.0"
+}
+
+// How many of the 154 cells aren't shaded.
+fn lit_cells(tab: BrowserTab) -> Int {
+  154 - (tab.attribute(css(".shade"), "d") else "").bytes.count(letter => letter == 'M')
+}
+
+test "Look shades all that's hidden from the spot that it points at" {
+  tab = open_with("\n".repeat(9) + ".###\n.#.#")
+  tab.click("Look")
+  point(tab, 2, 10)
+
+  // Those are the gate and the three hedges that share a side with it.
+  expect lit_cells(tab) == 4
+  point(tab, 8, 8)
+  expect tab.count(css(".shade")) == 0
+}
+
+test "a whole day leaves a stripe of moods on the path, and a day cut short doesn't" {
+  tab = open_with(plain)
+  tab.click("Open the park")
+  tab.click("Back to building")
+  expect tab.count(css(".mood-trail")) == 0
+  play_day(tab)
+  tab.click("Back to building")
+  expect tab.count(css(".mood-trail")) == 19 and tab.count(css(".trail-key")) == 1
+}
