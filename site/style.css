@@ -30,8 +30,11 @@ h1, h2, h3, p { margin: 0; }
 .masthead em { color: var(--primary-text); }
 .masthead p { margin: 0; font-size: 0.85rem; color: var(--muted-foreground); }
 
-main {
+.venue {
   display: grid;
+  height: 100%;
+  margin: 0;
+  padding: 0;
   grid-template: "stage side" minmax(0, 1fr) "dock side" auto / minmax(0, 1fr) 21.5rem;
   gap: 0.6rem;
 }
@@ -80,7 +83,7 @@ main {
 
 @media (max-width: 56rem) {
   .page { height: auto; padding-inline: 0.5rem; }
-  main { grid-template: "stage" auto "dock" auto "side" auto / minmax(0, 1fr); }
+  .venue { grid-template: "stage" auto "dock" auto "side" auto / minmax(0, 1fr); }
   .stage { container-type: normal; padding-top: 2.5rem; }
   .picture { width: 100%; }
 }

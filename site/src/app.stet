@@ -1,12 +1,17 @@
 import icons { Icon }
+import widgets/tabs
 import widgets/toasts
 import widgets/tooltips
 import ./board { Board }
 import ./panels/briefing
+import ./panels/goals
 import ./panels/guest_card
 import ./panels/scoreboard
 import ./panels/toolbox { Toolbox }
+import ./panels/verdict
+import ./rules/day { Day }
 import ./state/opening
+import ./state/trophies
 import ./state/workshop
 
 view Page() {
@@ -16,22 +21,19 @@ view Page() {
         <h1>"The Queue " <em>"Is"</em> " the Ride"</h1>
         <p>"The ride lasts eight seconds, so the queue had better be good."</p>
       </hgroup>
+      <goals.VenueTabs/>
     </header>
     <main>
-      <Stage/>
-      <section class="dock">
-        if opening.today is some(today) { <guest_card.Lineup today={today}/> } else { <Toolbox/> }
-      </section>
-      <aside class="side">
-        <OpenButton/>
-        if opening.today is some(today) {
-          <scoreboard.Scoreboard today={today}/>
-          if opening.chosen_guest is some(guest) { <guest_card.GuestCard guest={guest}/> }
-        } else {
-          <briefing.Briefing/>
-          <briefing.Reveals/>
-        }
-      </aside>
+      <tabs.Panel id="venues" class="venue">
+        <Stage/>
+        <section class="dock">
+          if opening.today is some(today) { <guest_card.Lineup today={today}/> } else { <Toolbox/> }
+        </section>
+        <aside class="side">
+          <OpenButton/>
+          if opening.today is some(today) { <DayPanel today={today}/> } else { <BuildingPanel/> }
+        </aside>
+      </tabs.Panel>
     </main>
     <toasts.ToastList/>
     <tooltips.Tooltips/>
@@ -52,6 +54,26 @@ view Stage() {
     </div>
     <div class="picture"><Board/></div>
   </section>
+}
+
+view BuildingPanel() {
+  <briefing.Briefing/>
+  <section>
+    <h3>"Stars to earn"</h3>
+    <goals.Goals earned={trophies.best.get(workshop.current) else 0}/>
+  </section>
+  <briefing.Reveals/>
+}
+
+view DayPanel(today: Day) {
+  <scoreboard.Scoreboard today={today}/>
+  if opening.chosen_guest is some(guest) {
+    <guest_card.GuestCard guest={guest}/>
+  } else if opening.is_over {
+    <verdict.Verdict today={today}/>
+  } else {
+    <verdict.LatestReviews today={today}/>
+  }
 }
 
 // It's one button either way, so that it keeps the focus.

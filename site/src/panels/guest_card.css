@@ -11,7 +11,6 @@ figcaption { min-height: 2.4rem; margin-top: 0.35rem; font-size: 0.8rem; color: 
 blockquote { margin: 0; padding: 0.7rem 0.85rem; border: 0; border-radius: 0.7rem; background: var(--muted); color: inherit; }
 blockquote strong { display: block; font: 700 1.1rem var(--font-heading); }
 blockquote p { margin-top: 0.25rem; font-size: 0.875rem; line-height: 1.45; }
-.rating { color: light-dark(#c98600, var(--gold)); letter-spacing: 0.1em; }
 
 .hint { margin-bottom: 0.3rem; text-align: center; font-size: 0.875rem; color: var(--muted-foreground); }
 .lineup { display: grid; grid-template-columns: repeat(auto-fit, minmax(max(2.9rem, 100% / var(--columns) - 1px), 1fr)); }

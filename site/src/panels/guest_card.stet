@@ -7,6 +7,7 @@ import ../rules/review
 import ../scene/people
 import ../state/opening
 import ../state/workshop
+import ./goals { StarRow }
 import ./mood_graph { MoodGraph }
 
 table whereabouts(status: Status) -> Str {
@@ -36,9 +37,7 @@ pub view GuestCard(guest: Guest) {
     if not guest.journey.beats.is_empty() { <Graph trip={guest.journey}/> }
     if review.write(guest, workshop.current.ride) is some(posted) {
       <blockquote>
-        <span class="rating" role="img" aria-label="{posted.stars} out of 5">
-          "{"★".repeat(posted.stars)}{"☆".repeat(5 - posted.stars)}"
-        </span>
+        <StarRow count={posted.stars} out_of={5}/>
         <strong>{posted.headline}</strong>
         <p>{posted.body}</p>
       </blockquote>

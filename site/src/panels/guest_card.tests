@@ -38,7 +38,8 @@ test "the graph draws each mood at its height, with the ride's for comparison" {
   expect tab.attribute(css("path.tunneled"), "d") == "M 28.8 30 H 35.6 V 140 H 28.8 Z "
   expect tab.attribute(css("path.crowded"), "d") == ""
   expect tab.count(css(".graph .dragon")) == 1 and text_of(tab, ".duration") == "20 s"
-  expect text_of(tab, ".rating") == "★★★★☆" and tab.is_visible("A lovely way to get nowhere")
+  expect text_of(tab, "blockquote .stars") == "★★★★☆"
+    and tab.is_visible("A lovely way to get nowhere")
 }
 
 test "pointing at the graph relives that moment in the park" {

@@ -2,6 +2,8 @@
 import ../rules/day { Day }
 import ../rules/line { Spot }
 import ../rules/report
+import ../rules/venue { Venue }
+import ./trophies
 import ./workshop
 
 // This is none while the park is closed.
@@ -41,6 +43,13 @@ pub fn close() {
   choose(none)
 }
 
+pub fn go_to(place: Venue) {
+  if place == workshop.current { return }
+  close()
+  @last_moods = Map()
+  workshop.switch_to(place)
+}
+
 pub fn choose(number: Size?) {
   @chosen = number
   @scrubbed = none
@@ -54,12 +63,14 @@ pub fn toggle_fast() { @is_fast = not @is_fast }
 
 pub fn skip_to_end() {
   if edit @today is some(today) { today.finish() }
+  wrap_up()
 }
 
-task wrap_up {
-  run while @is_over
-
-  if @today is some(today) { @last_moods = report.moods_along(today) }
+fn wrap_up() {
+  if @today is some(today) and today.is_over() {
+    @last_moods = report.moods_along(today)
+    trophies.award(workshop.current, report.of(today).stars(workshop.current.target))
+  }
 }
 
 task run_day {
@@ -80,5 +91,6 @@ fn pass_time(ms: F64) {
   while @beat_share >= 1.0 {
     @beat_share -= 1.0
     if edit @today is some(today) { today.advance() }
+    wrap_up()
   }
 }

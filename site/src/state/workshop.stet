@@ -18,7 +18,10 @@ Parks is Json
 live saved = storage.slot("parks", Parks {}, on.outside_change: @history.clear())
 var history = undo.History<Park>.new(max_steps: 200)
 
-pub var current = Venue.green
+// Each tab keeps to its own venue, and a new one starts at the last that was visited.
+live last_visited = storage.slot("venue", Text(""))
+pub var current = Venue.from_name(@last_visited.value) else :green
+
 pub var tool = Tool.pave(:path)
 var stroke: Stroke? = none
 
@@ -36,6 +39,13 @@ pub live reveals = forecast.reveals(@line)
 pub live is_drawing = @stroke is not none
 pub live can_undo = @history.can_undo()
 pub live can_redo = @history.can_redo()
+
+pub fn switch_to(place: Venue) {
+  cancel_stroke()
+  @history.clear()
+  @current = place
+  @last_visited.set(place.name)
+}
 
 pub fn pick(chosen: Tool) { @tool = chosen }
 

@@ -1,0 +1,60 @@
+import test_tabs { css, open_tab, wait }
+import ../page_helpers { coins, draw, open_park, open_with, play_day, text_of }
+import ../rules/helpers { winner }
+
+with test_tabs
+
+test "a poor day earns no stars, and says what to try" {
+  tab = open_tab("/")
+  play_day(tab)
+  expect tab.is_visible("The ride wins, for now") and tab.count(css(".goals .earned")) == 0
+  expect tab.texts(css(".tips li")).size == 3 and tab.count(css(".onward")) == 0
+  expect tab.texts(css(".blurb small")) == ["★★★★☆ Otis", "★☆☆☆☆ Yara"]
+  tab.click(css(".blurb", showing: "Yara"))
+  expect text_of(tab, ".guest-card h2") == "Yara"
+  tab.click("Close Yara's journey")
+  expect tab.is_visible("The ride wins, for now")
+}
+
+test "reviews come in newest first, as guests leave the ride" {
+  tab = open_tab("/")
+  open_park(tab)
+  wait(32s)
+  expect tab.texts(css(".blurb small")).map(line => "{line.cut(' ').1 else ""}")
+    == ["Gus", "Priya", "Otis", "Mabel"]
+}
+
+test "stars are kept through a reload, and a worse day doesn't take them away" {
+  tab = open_with(winner(:green))
+  play_day(tab)
+  expect tab.is_visible("The queue is the ride!") and tab.count(css(".goals .earned")) == 3
+  expect text_of(tab, ".scores dd") == "91 | 60 | 24 of 24"
+  tab.reload()
+  tab.click("Clear the plot")
+  draw(tab, "Path", [(2, 10), (2, 5), (11, 5), (11, 1)])
+  play_day(tab)
+  expect tab.count(css(".goals .earned")) == 0
+  expect text_of(tab, ".venues .stars") == "★★★ | ☆☆☆ | ☆☆☆"
+}
+
+test "a day that's abandoned earns nothing, here or at the next venue" {
+  tab = open_with(winner(:green))
+  open_park(tab)
+  wait(2s)
+  tab.click(css("[role=tab]", showing: "Molehill Creek"))
+  expect tab.is_disabled("Open the park") and tab.count(css(".guest")) == 0
+  expect text_of(tab, ".venues .stars") == "☆☆☆ | ☆☆☆ | ☆☆☆"
+}
+
+test "each venue keeps its own park, and Undo stays behind" {
+  tab = open_with(winner(:green))
+  draw(tab, "Hedge", [(0, 5)])
+  play_day(tab)
+  tab.click("On to Molehill Creek")
+  expect coins(tab) == "220" and tab.is_disabled("Undo") and tab.count(css(".trail-key")) == 0
+  draw(tab, "Bridge", [(7, 9)])
+  tab.reload()
+  expect text_of(tab, ".side h2") == "Molehill Creek" and coins(tab) == "215"
+  tab.click(css("[role=tab]", showing: "Teacup Green"))
+  expect coins(tab) == "6"
+}
