@@ -49,12 +49,12 @@ pub view Flashback() {
 }
 
 pub view Layer(layer: Int) {
-  for figure in @figures {
-    if figure.layer == layer {
-      <g transform={figure.at.translate()}>
-        <Visitor number={figure.number} is_in_tunnel={figure.is_in_tunnel}/>
-      </g>
-    }
+  live here = @figures.filter(figure => figure.layer == layer)
+
+  for figure in @here {
+    <g transform={figure.at.translate()}>
+      <Visitor number={figure.number} is_in_tunnel={figure.is_in_tunnel}/>
+    </g>
   }
 }
 

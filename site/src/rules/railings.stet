@@ -8,7 +8,7 @@ import ./line { Level, Line, Spot }
 import ./park { Park }
 
 pub fn join(park: Park) -> Line {
-  var route = explore(park, [line.gate_of(park)], goal: line.platform_of(park))
+  var route = first_route(park)
   while lengthen(park, edit route) {}
 
   var joined = Line(park)
@@ -19,52 +19,69 @@ pub fn join(park: Park) -> Line {
   joined
 }
 
-// Carries `start` on until it reaches the goal, or failing that, as far as it gets. It only steps
-// on to the goal when there's nowhere else to go, which is what makes the line wind.
-fn explore(park: Park, start: [Spot], goal: Spot, avoiding: [Spot] = []) -> List<Spot> {
-  var route: List<Spot> = start, farthest: List<Spot> = start, visited = Set.of(start + avoiding)
-  visited.swap_remove(goal)
+// The longest way to the platform that one search finds, or failing that, the longest way anywhere.
+fn first_route(park: Park) -> List<Spot> {
+  platform = line.platform_of(park)
+  var best: List<Spot> = [line.gate_of(park)], arrives = false
+  explore(park, [line.gate_of(park)], [platform], route => {
+    is_beside_platform = route[route.size - 1].leads_to(platform)
+    if (is_beside_platform, route.size) > (arrives, best.size) {
+      best = route
+      arrives = is_beside_platform
+    }
+  })
+
+  if arrives { best + [platform] } else { best }
+}
+
+// Takes each detour through spare paving that makes the route longer. Returns false if there's
+// none.
+fn lengthen(park: Park, edit route: List<Spot>) -> Bool {
+  size_before = route.size
+  var fork = 0
+  while fork < route.size - 1 {
+    if exits(park, route[fork]).any(next => not route.has(next)) {
+      route = with_detour(park, route, fork)
+    }
+
+    fork += 1
+  }
+
+  route.size > size_before
+}
+
+// The route with its best detour from `fork`, or as it was if that would be no longer.
+fn with_detour(park: Park, route: [Spot], fork: Int) -> List<Spot> {
+  var best: List<Spot> = route
+  explore(park, route[..fork + 1], route, detour => {
+    for next in exits(park, detour[detour.size - 1]) {
+      rejoin = route.find(next) else continue
+      if rejoin <= fork or detour.size + route.size - rejoin <= best.size { continue }
+      if line.doubles_back(detour, next) { continue }
+      if route.get(rejoin + 1)?.cell != detour[detour.size - 1].cell {
+        best = detour + route[rejoin..]
+      }
+    }
+  })
+
+  best
+}
+
+// Carries `start` on to every spot that it can reach, depth first, and shows `visit` the way there.
+fn explore(park: Park, start: [Spot], avoiding: [Spot], visit: fn([Spot])) {
+  var route: List<Spot> = start, visited = Set.of(start + avoiding)
+  visit(route)
   while route.size >= start.size {
     choices = exits(park, route[route.size - 1])
       .filter(spot => not visited.has(spot) and not line.doubles_back(route, spot))
-    next = choices.min_by(spot => (spot == goal, rank(park, route, spot, visited))) else {
+    if choices.min_by(spot => rank(park, route, spot, visited)) is some(next) {
+      route.push(next)
+      visited.add(next)
+      visit(route)
+    } else {
       route.pop()
-      continue
-    }
-
-    route.push(next)
-    visited.add(next)
-    if next == goal { return route }
-    if route.size > farthest.size { farthest = route }
-  }
-
-  farthest
-}
-
-// Swaps one stretch of the route for a longer way through spare paving, if it finds one.
-fn lengthen(park: Park, edit route: List<Spot>) -> Bool {
-  used = Set.of(route)
-  var forks = List<Int>()
-  for i, spot in route {
-    if exits(park, spot).any(next => not used.has(next)) { forks.push(i) }
-  }
-
-  for i, fork in forks {
-    for rejoin in forks[i + 1..] {
-      route = with_detour(park, route, fork, rejoin) else continue
-      return true
     }
   }
-
-  false
-}
-
-fn with_detour(park: Park, route: [Spot], fork: Int, rejoin: Int) -> List<Spot>? {
-  explored = explore(park, route[..fork + 1], goal: route[rejoin], avoiding: route)
-  if explored.last() != route[rejoin] or explored.size <= rejoin + 1 { return none }
-  rest = route[rejoin + 1..]
-  if rest.first() is some(next) and line.doubles_back(explored, next) { return none }
-  explored + rest
 }
 
 fn exits(park: Park, from: Spot) -> List<Spot> {

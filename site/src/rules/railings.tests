@@ -1,6 +1,7 @@
+import random
 import ./grid { Cell }
 import ./helpers { drag, park_of }
-import ./park { Paving }
+import ./park { Paving, Piece }
 
 // The line as compass letters, with a capital for a step on to a bridge's deck.
 fn steps(drawing: Str) -> Text {
@@ -82,4 +83,16 @@ test "a park that's paved from fence to fence is joined into one line" {
   row = "+".repeat(grid.columns)
   joined = join(park_of("G{row}\n" + "{row}\n".repeat(grid.rows - 2) + "P{row}"))
   expect joined.reaches_ride() and joined.spare_cells().size <= 1
+}
+
+// Line would refuse a wrong step, and `join` would then panic.
+test "a thick scribble of paving is joined, and reaches the ride if it can" (seed: u32) {
+  var park = park_of("G\n\n..~\n\n\n......P"), rng = random.new(seed)
+  for cell in grid.all_cells {
+    if cell.x > 7 or cell.y > 6 or rng.chance(0.25) { continue }
+    piece: Piece = :paving(Paving.all[rng.below(3)], Direction.all.get(rng.below(6)))
+    park.put(cell, piece) catch _ { continue }
+  }
+
+  expect join(park).reaches_ride() == is_connected(park)
 }
