@@ -3,9 +3,11 @@ import widgets/tabs
 import widgets/toasts
 import widgets/tooltips
 import ./board { Board }
+import ./commands
 import ./panels/briefing
 import ./panels/goals
 import ./panels/guest_card
+import ./panels/help
 import ./panels/scoreboard
 import ./panels/toolbox { Toolbox }
 import ./panels/verdict
@@ -15,12 +17,13 @@ import ./state/trophies
 import ./state/workshop
 
 view Page() {
-  <div class="page">
+  <div class="page" on.keydown={commands.press(event)}>
     <header class="masthead">
       <hgroup>
         <h1>"The Queue " <em>"Is"</em> " the Ride"</h1>
         <p>"The ride lasts eight seconds, so the queue had better be good."</p>
       </hgroup>
+      <help.HelpButton/>
       <goals.VenueTabs/>
     </header>
     <main>
@@ -73,6 +76,7 @@ view DayPanel(today: Day) {
     <verdict.Verdict today={today}/>
   } else {
     <verdict.LatestReviews today={today}/>
+    <help.BubbleKey/>
   }
 }
 

@@ -55,7 +55,9 @@ pub view Person(look: Look) {
     />
     <g transform="translate(0 {@droop - 22.0}) rotate({@droop * 5.0})"><Head look={look}/></g>
   </g>
-  if look.reaction is some(reaction) { <Bubble reaction={reaction}/> }
+  if look.reaction is some(reaction) {
+    <g transform="translate(0 -46)" pointer-events="none"><Bubble reaction={reaction}/></g>
+  }
 }
 
 fn shirt_hue(number: Int) -> Int { 185 + number * 67 % 170 }
@@ -85,14 +87,8 @@ table hair_color(shade: Int) -> Literal {
   else => "#b4562a"
 }
 
-view Bubble(reaction: Reaction) {
-  <g
-    class="bubble"
-    transform="translate(0 -46)"
-    text-anchor="middle"
-    font-size="11"
-    font-weight="800"
-  >
+pub view Bubble(reaction: Reaction) {
+  <g class="bubble" text-anchor="middle" font-size="11" font-weight="800">
     match reaction {
       :surprise => {
         <path

@@ -1,0 +1,47 @@
+import test_tabs { css, open_tab }
+import ./page_helpers { coins, draw, open_with, point, text_of }
+
+with test_tabs
+
+test "keys pick tools, and run the day" {
+  tab = open_tab("/")
+  tab.press("t")
+  expect text_of(tab, ".tip strong") == "Tunnel"
+  for key in ["o", "p"] { tab.press(key) }
+  expect tab.is_visible("Resume")
+  tab.press("s")
+  expect tab.is_visible("The ride wins, for now")
+  tab.press("b")
+  expect text_of(tab, ".tip strong") == "Tunnel"
+}
+
+test "the key can't open a park whose line stops short" {
+  tab = open_with("")
+  tab.press("o")
+  expect tab.is_disabled("Open the park")
+}
+
+test "Escape drops a drag, and Undo does nothing while the park is open" {
+  tab = open_tab("/")
+  draw(tab, "Hedge", [(4, 10)])
+  point(tab, 6, 10)
+  tab.pointer_down()
+  point(tab, 8, 10)
+  expect coins(tab) == "144"
+  tab.press("escape")
+  tab.pointer_up()
+  expect coins(tab) == "147"
+  for key in ["o", "ctrl+z", "b"] { tab.press(key) }
+  expect coins(tab) == "147"
+  tab.press("ctrl+z")
+  expect coins(tab) == "148"
+}
+
+test "the help keeps the keys to itself" {
+  tab = open_tab("/")
+  tab.click("How to play")
+  expect tab.is_visible("Guests cheer up at")
+  tab.press("o")
+  tab.press("escape")
+  expect tab.count(css("dialog")) == 0 and tab.is_visible("Open the park")
+}

@@ -1,0 +1,79 @@
+// How to play.
+import icons { Icon }
+import widgets/dialog
+import widgets/shortcuts
+import ../commands
+import ../rules/journey
+import ../rules/sight
+import ../scene/people { Reaction }
+
+pub view HelpButton() {
+  var is_showing = false
+
+  <button class="ghost" on.click={@is_showing = true}>
+    <Icon name={icons.circle_question_mark}/>"How to play"
+  </button>
+  if @is_showing {
+    <dialog.Dialog class="help" aria-label="How to play" on.close={@is_showing = false}>
+      <header>
+        <h2>"How to play"</h2>
+        <button class="icon ghost" aria-label="Close" on.click={@is_showing = false}>
+          <Icon name={icons.x}/>
+        </button>
+      </header>
+      <Guide/>
+    </dialog.Dialog>
+  }
+}
+
+view Guide() {
+  <p>
+    "Wind a line from the gate to the ride, and open the park. A guest prefers the queue if their average mood in it beats their opinion of the ride. "
+    "They only react to what they can see, which is {sight.ground_range} tiles around them, or {sight.bridge_range} from a bridge."
+  </p>
+  <div class="columns">
+    <section>
+      <h3>"Guests cheer up at"</h3>
+      <ul>
+        <li>
+          <strong>"A new spectacle."</strong>
+          " It surprises them once, most of all if it appears alone and right beside them."
+        </li>
+        <li>
+          <strong>"Progress."</strong>" Any step will do, or seeing the ride nearer than before."
+        </li>
+        <li><strong>"A diversion"</strong>" within two tiles, while they stand still."</li>
+      </ul>
+    </section>
+    <section>
+      <h3>"They wilt at"</h3>
+      <ul>
+        <li>
+          <strong>"The crowd."</strong>
+          " Seeing more than {journey.tolerable_crowd} people ahead hurts, so use hedges and corners."
+        </li>
+        <li><strong>"The same old view,"</strong>" and long stays in the dark."</li>
+        <li><strong>"A full line."</strong>" If it backs up to the gate, they're turned away."</li>
+      </ul>
+    </section>
+  </div>
+  <h3>"Keys"</h3>
+  <shortcuts.Sheet commands={commands.available}/>
+  <p class="muted">"On the park, the arrows move, Enter builds, and Shift with an arrow drags."</p>
+}
+
+// What the bubbles over guests' heads mean.
+pub view BubbleKey() {
+  <ul class="bubble-key">
+    <Meaning reaction={:surprise}>"Surprised by a spectacle"</Meaning>
+    <Meaning reaction={:crowd(7)}>"Has just seen this many people ahead"</Meaning>
+    <Meaning reaction={:love}>"Preferred the queue to the ride"</Meaning>
+  </ul>
+}
+
+view Meaning(reaction: Reaction, children: view()) {
+  <li>
+    <svg viewBox="-15 -12 30 24" aria-hidden="true"><people.Bubble reaction={reaction}/></svg>
+    children()
+  </li>
+}
