@@ -9,6 +9,7 @@ import ./panels/goals
 import ./panels/guest_card
 import ./panels/help
 import ./panels/scoreboard
+import ./panels/sharing
 import ./panels/toolbox { Toolbox }
 import ./panels/verdict
 import ./rules/day { Day }
@@ -23,7 +24,7 @@ view Page() {
         <h1>"The Queue " <em>"Is"</em> " the Ride"</h1>
         <p>"The ride lasts eight seconds, so the queue had better be good."</p>
       </hgroup>
-      <help.HelpButton/>
+      <div class="extras"><help.HelpButton/><sharing.ShareButton/></div>
       <goals.VenueTabs/>
     </header>
     <main>
@@ -38,6 +39,7 @@ view Page() {
         </aside>
       </tabs.Panel>
     </main>
+    <sharing.LinkedPark/>
     <toasts.ToastList/>
     <tooltips.Tooltips/>
   </div>
