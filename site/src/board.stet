@@ -15,6 +15,9 @@ var cursor: Cell? = none
 // Only the pointer that began a stroke can carry it on.
 var drawing_pointer = 0
 
+// How far above the ground the pointer is taken to be. It stays the same all through a stroke.
+var aim_height = 0.0
+
 live is_building = workshop.tool != :look and not opening.is_open
 
 // The spot whose view is shown. Where the line crosses itself, that's the one on the bridge.
@@ -83,17 +86,33 @@ view BuildingAids() {
   }
 }
 
-fn cell_of(event: PointerEvent) -> Cell? {
+// The cell that the pointer is over, at this height above the ground.
+fn cell_of(event: PointerEvent, height: F64) -> Cell? {
   scale = iso.width / event.width
-  iso.cell_under(event.x * scale, event.y * scale)
+  iso.cell_under(event.x * scale, event.y * scale + height)
+}
+
+// People aim the eraser at a hedge itself, and not at the ground that it hides.
+fn aim(event: PointerEvent) -> F64 {
+  if workshop.tool != :erase { return 0.0 }
+  for height in [30.0, 20.0, 10.0] {
+    cell = cell_of(event, height) else continue
+    if height <= diorama.height_of(workshop.line.park.pieces.get(cell) else continue) {
+      return height
+    }
+  }
+
+  0.0
 }
 
 fn press(event: PointerEvent) {
-  if event.button != 0 or workshop.is_drawing { return }
-  @cursor = cell_of(event)
+  if event.button != 0 { return }
+
+  // Otherwise the frame would take the drag, and pan.
+  if @is_building { event.stop_propagation() }
+  if workshop.is_drawing { return }
+  point_at(event)
   if @is_building and @cursor is some(cell) {
-    // Otherwise the frame would take the drag, and pan.
-    event.stop_propagation()
     @drawing_pointer = event.id
     workshop.begin_stroke(cell)
   }
@@ -101,8 +120,13 @@ fn press(event: PointerEvent) {
 
 fn move(event: PointerEvent) {
   if workshop.is_drawing and event.id != @drawing_pointer { return }
-  @cursor = cell_of(event)
+  point_at(event)
   if @cursor is some(cell) { workshop.drag_to(cell) }
+}
+
+fn point_at(event: PointerEvent) {
+  if not workshop.is_drawing { @aim_height = aim(event) }
+  @cursor = cell_of(event, @aim_height)
 }
 
 table arrow(key: Str) -> Direction? {

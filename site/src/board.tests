@@ -109,3 +109,28 @@ test "building goes on when nothing can be saved" {
   draw(tab, "Hedge", [(6, 10)])
   expect coins(tab) == "146"
 }
+
+test "the eraser takes the hedge that it's on, and not the path behind" {
+  tab = open_with("\n\n\n\n....++\n....+#")
+  tab.click("Erase")
+
+  // The hedge's foot is at (446, 292), and this is on its top.
+  tab.point_at(css("#park"), 446.0, 264.0)
+  tab.pointer_down()
+  tab.point_at(css("#park"), 447.0, 263.0)
+  tab.pointer_up()
+  expect tab.count(css(".hedge")) == 0 and tab.count(css(".spare")) == 3
+}
+
+test "opening the park partway through a drag leaves the drag out" {
+  tab = open_tab("/")
+  tab.click("Hedge")
+  point(tab, 6, 10)
+  tab.pointer_down()
+  tab.press("o")
+  point(tab, 8, 10)
+  tab.pointer_up()
+  expect tab.is_visible("Back to building") and tab.count(css(".hedge")) == 4
+  tab.click("Back to building")
+  expect coins(tab) == "148"
+}

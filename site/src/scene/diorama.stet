@@ -1,6 +1,7 @@
 // Puts the park together, from the back to the front.
 import ../rules/grid { Cell, Direction }
 import ../rules/line { Line, Spot }
+import ../rules/park { Piece }
 import ./curve { Stretch }
 import ./ground
 import ./iso
@@ -78,4 +79,15 @@ view Fixture(line: Line, cell: Cell) {
 fn mouths(line: Line, cell: Cell) -> List<Direction> {
   position = line.spots.find_where(spot => spot.cell == cell) else return []
   [position - 1, position + 1].filter_map(next => cell.direction_to(try line.spots.get(next)?.cell))
+}
+
+// About how tall a piece is drawn.
+pub fn height_of(piece: Piece) -> F64 {
+  match piece {
+    :paving(:path, _) => 0.0
+    :paving(:tunnel, _) => walkway.tunnel_height
+    :paving(:bridge, _) => curve.deck_height
+    :hedge => scenery.hedge_height
+    :spectacle(_) => 40.0
+  }
 }

@@ -3,7 +3,7 @@ import ../rules/grid { Cell, Direction }
 import ../rules/park { Park }
 import ./iso { Point }
 
-const hedge_height = 21.0
+pub const hedge_height = 21.0
 
 pub view Hedge(park: Park, cell: Cell) {
   middle = iso.middle(cell)
