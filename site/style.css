@@ -26,6 +26,7 @@ h1, h2, h3, p { margin: 0; }
 
 .masthead { display: flex; flex-wrap: wrap; align-items: center; gap: 0.5rem 1rem; }
 .masthead hgroup { margin-right: auto; }
+.extras { display: flex; }
 .masthead h1 { font-size: 1.7rem; line-height: 1.1; }
 .masthead em { color: var(--primary-text); }
 .masthead p { margin: 0; font-size: 0.85rem; color: var(--muted-foreground); }
@@ -53,7 +54,7 @@ h1, h2, h3, p { margin: 0; }
 }
 
 .opener { flex: none; min-height: 2.6rem; font-size: 1rem; }
-.side h2 { font-size: 1.35rem; }
+.side h2 { font: 700 1.45rem/1.2 var(--font-heading); }
 .side header p { margin-top: 0.2rem; font-size: 0.9rem; }
 
 .side h3 {
@@ -67,25 +68,32 @@ h1, h2, h3, p { margin: 0; }
 .stage {
   grid-area: stage;
   position: relative;
-  display: grid;
-  place-items: center;
   container-type: size;
   overflow: hidden;
   background: linear-gradient(var(--sky), var(--horizon));
 }
 
-/* The picture is as large as it can be without changing its shape. */
-.picture { width: min(100cqw, 100cqh * 1000 / 664); }
-
 .corner { position: absolute; top: 0.7rem; z-index: 1; display: flex; gap: 0.3rem; }
-.corner.left { left: 0.9rem; pointer-events: none; }
+.corner.left {
+  left: 0.7rem;
+  padding: 0.15rem 0.7rem;
+  border-radius: 0.7rem;
+  background: color-mix(in srgb, var(--paper) 70%, transparent);
+  pointer-events: none;
+}
+
 .corner.right { right: 0.7rem; }
 
 @media (max-width: 56rem) {
   .page { height: auto; padding-inline: 0.5rem; }
   .venue { grid-template: "stage" auto "dock" auto "side" auto / minmax(0, 1fr); }
-  .stage { container-type: normal; padding-top: 2.5rem; }
-  .picture { width: 100%; }
+  .stage { aspect-ratio: 5 / 4; }
+  .dock { padding-inline: 0.3rem; }
+  .masthead { gap: 0.3rem 0; }
+  .masthead hgroup { flex: 1; }
+  .masthead h1 { font-size: 1.5rem; }
+  .masthead p { font-size: 0.72rem; }
+  .extras span { position: absolute; width: 1px; overflow: hidden; clip-path: inset(50%); }
 }
 
 @media (prefers-reduced-motion: reduce) {

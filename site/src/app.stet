@@ -57,7 +57,7 @@ view Stage() {
     <div class="corner right">
       if opening.is_open { <scoreboard.ClockButtons/> } else { <briefing.EditButtons/> }
     </div>
-    <div class="picture"><Board/></div>
+    <Board/>
   </section>
 }
 

@@ -1,4 +1,5 @@
-import test_tabs { css, open_tab }
+import test_tabs { css, open_tab, wait }
+import ./page_helpers { play_day }
 
 with test_tabs
 
@@ -10,4 +11,23 @@ test "the first park is drawn with its hedges, tunnels and bridge" {
 
   // The deck is wooden, and so are its two ramps.
   expect tab.count(css(".paving.wooden")) == 3
+}
+
+test "the page fits a phone, and a guest's card comes into view there" {
+  tab = open_tab("/")
+  tab.resize(360, 700)
+  expect not tab.overflows_horizontally(css("html"))
+  play_day(tab)
+  tab.click("Mabel")
+  wait(1s)
+  expect not tab.overflows_horizontally(css("html"))
+  review = tab.bounding_box(css("blockquote"))
+  expect review.y + review.height <= 701.0
+}
+
+test "random clicks and keys don't break the page" {
+  set_time_limit(3m)
+  tab = open_tab("/")
+  tab.set_frame_rate(4)
+  tab.run_random_steps(60)
 }

@@ -30,7 +30,7 @@ live eye = if opening.is_open {
 }
 
 pub view Board() {
-  <Zoomable label="The park" most={3.0}>
+  <Zoomable label="The park" most={3.0} fills={true}>
     <svg
       id="park"
       class.building={@is_building}

@@ -48,7 +48,7 @@ test "fast forward plays the day to the same end as skipping does" {
   expect text_of(tab, ".scores dd") == "– | – | 0 of 0"
   tab.click("Fast forward")
   wait(21s)
-  expect text_of(tab, ".headcount") == "Closing time"
+  expect text_of(tab, ".headcount") == "Closing time ☆☆☆"
   expect text_of(tab, ".scores dd") == "43 | 60 | 6 of 24"
   tab.click("Back to building")
   expect tab.count(css(".guest")) == 0

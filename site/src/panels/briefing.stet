@@ -49,6 +49,8 @@ fn comment_on(it: Reveal) -> Text {
     "shares the moment"
   } else if surprise.is_spoiled() {
     "seen too far off"
+  } else if it.percent() < 100 {
+    "fairly close"
   } else {
     "up close"
   }

@@ -19,7 +19,15 @@ table whereabouts(status: Status) -> Str {
 }
 
 pub view GuestCard(guest: Guest) {
-  <article class="guest-card">
+  // On a phone, the card is below the park.
+  task come_into_view {
+    restart on guest.number
+
+    await next_draw()
+    Window.scroll_into_view("guest-card")
+  }
+
+  <article id="guest-card" class="guest-card">
     <header>
       <Portrait guest={guest}/>
       <hgroup>

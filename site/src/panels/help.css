@@ -1,5 +1,6 @@
 .help { width: 44rem; max-width: calc(100vw - 1.5rem); font-size: 0.9rem; }
 header { display: flex; align-items: center; justify-content: space-between; }
+.columns { margin-top: 0.9rem; }
 h3 { font-size: 0.95rem; }
 section ul { margin: 0.3rem 0 0; padding-left: 1.1rem; }
 .help :global(dl.shortcuts) { display: grid; grid-template-columns: repeat(auto-fill, minmax(12rem, 1fr)); gap: 0 1.5rem; }

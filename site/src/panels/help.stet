@@ -11,7 +11,7 @@ pub view HelpButton() {
   var is_showing = false
 
   <button class="ghost" on.click={@is_showing = true}>
-    <Icon name={icons.circle_question_mark}/>"How to play"
+    <Icon name={icons.circle_question_mark}/><span>"How to play"</span>
   </button>
   if @is_showing {
     <dialog.Dialog class="help" aria-label="How to play" on.close={@is_showing = false}>

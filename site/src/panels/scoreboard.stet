@@ -3,6 +3,8 @@ import icons { Icon }
 import ../rules/day { Day }
 import ../rules/report
 import ../state/opening
+import ../state/workshop
+import ./goals { StarRow }
 
 pub view ClockButtons() {
   if not opening.is_over {
@@ -45,14 +47,14 @@ fn score(points: Int?) -> Text {
 }
 
 pub view Headcount(today: Day) {
-  live turned_away = report.of(today).turned_away
+  live tally = report.of(today)
 
   <p class="headcount">
     if today.is_over() {
-      <strong>"Closing time"</strong>
+      <strong>"Closing time " <StarRow count={@tally.stars(workshop.current.target)}/></strong>
     } else {
       <strong>"{today.queue.waiting.size}"</strong>" in line"
     }
-    if @turned_away > 0 { " · {@turned_away} turned away" }
+    if @tally.turned_away > 0 { " · {@tally.turned_away} turned away" }
   </p>
 }

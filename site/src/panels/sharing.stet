@@ -12,7 +12,9 @@ import ../state/opening
 import ../state/workshop
 
 pub view ShareButton() {
-  <button class="ghost" on.click={copy_link()}><Icon name={icons.link}/>"Share"</button>
+  <button class="ghost" on.click={copy_link()}>
+    <Icon name={icons.link}/><span>"Share"</span>
+  </button>
 }
 
 action copy_link() {

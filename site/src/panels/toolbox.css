@@ -38,3 +38,11 @@
 
 .tool small.placed { background: #2f8f57; color: #fff; }
 .tool small.dear { background: var(--muted); color: var(--muted-foreground); }
+
+@media (max-width: 66rem) {
+  .shelves { column-gap: 0.4rem; }
+  .shelf { gap: 0; }
+  .tool { width: 2.75rem; font-size: 0.6rem; }
+  .tool > :global(svg) { width: 2.2rem; height: 2.2rem; }
+  .tip { min-height: 2lh; font-size: 0.8rem; }
+}

@@ -17,6 +17,7 @@ pub view Diorama(line: Line, overlay: view(), ride: view(Cell), guests: view(Int
   live stretches = curve.stretches(line)
   live ride_cell = rides.nearest_cell(line.park.plot)
 
+  <scenery.Clouds/>
   <ground.Land plot={line.park.plot}/>
   <ground.Fence/>
   <ground.SparePaving line={line}/>
@@ -42,7 +43,7 @@ pub view Diorama(line: Line, overlay: view(), ride: view(Cell), guests: view(Int
   guests(staging.street_layer)
   if not line.reaches_ride() {
     <scenery.Marker at={iso.middle(line.park.plot.platform)} label="To here"/>
-    <scenery.Marker at={iso.middle(line.end().cell)} label="From here"/>
+    <scenery.Marker at={iso.middle(line.end().cell)} label="From here" is_below={true}/>
   }
 }
 

@@ -38,7 +38,7 @@ pub view Tree(cell: Cell) {
     <circle cx="11" cy="-32" r="14" fill="#2f7d55"/>
     <circle cy="-45" r="17" fill="#48a267"/>
     <circle cx="-5" cy="-49" r="9" fill="#62b777"/>
-    if (cell.x + cell.y) % 2 == 0 {
+    if cell.x % 3 != 1 {
       <path
         d="M -14 -31 h 0 M 7 -46 h 0 M 13 -29 h 0"
         stroke="#f0564f"
@@ -66,15 +66,32 @@ pub view Gate(cell: Cell) {
   </g>
 }
 
-// Marks where an unfinished line stops, and the platform that it has to reach.
-pub view Marker(at: Point, label: Str) {
-  <g class="marker" transform={at.translate()}>
-    <g class="bob">
-      <path
-        d="M 0 -8 l -6 -9 h -26 a 10 10 0 0 1 0 -20 h 64 a 10 10 0 0 1 0 20 h -26 Z"
-        fill="#33264d"
-      />
-      <text y="-23" text-anchor="middle" font-size="12" font-weight="700" fill="#fff">{label}</text>
-    </g>
+// A sign that points at a cell, from above or below.
+pub view Marker(at: Point, label: Str, is_below: Bool = false) {
+  <g class="marker" transform={at.translate()} pointer-events="none">
+    <path
+      transform={if is_below { "scale(1 -1)" } else { "" }}
+      d="M 0 -8 l -6 -9 h -26 a 10 10 0 0 1 0 -20 h 64 a 10 10 0 0 1 0 20 h -26 Z"
+      fill="#33264d"
+    />
+    <text
+      y={if is_below { 31 } else { -23 }}
+      text-anchor="middle"
+      font-size="12"
+      font-weight="700"
+      fill="#fff"
+    >
+      {label}
+    </text>
   </g>
+}
+
+pub view Clouds() {
+  for (x, y, size) in [(150, 150, 1.0), (255, 95, 0.6), (760, 130, 1.2), (900, 230, 0.7)] key x {
+    <path
+      class="cloud"
+      transform="translate({x} {y}) scale({size})"
+      d="M -40 0 a 13 13 0 0 1 4 -26 a 22 22 0 0 1 41 -9 a 17 17 0 0 1 27 11 a 12 12 0 0 1 2 24 Z"
+    />
+  }
 }

@@ -57,11 +57,22 @@ fn in_line(guest: Guest, stretches: [Stretch], share: F64) -> Figure {
   }
 
   if before == here.position { return on_stretch(guest.number, here, 0.5) }
-  if share < 0.5 {
+  figure = if share < 0.5 {
     on_stretch(guest.number, stretches[before], share + 0.5)
   } else {
     on_stretch(guest.number, here, share - 0.5)
   }
+
+  Figure {
+    ..figure,
+    at: figure.at.moved(0.0, 0.0, if figure.is_in_tunnel { 0.0 } else { hop(share) }),
+  }
+}
+
+// A walking guest hops twice in each beat.
+fn hop(share: F64) -> F64 {
+  through = 2.0 * share - (2.0 * share).floor()
+  10.0 * through * (1.0 - through)
 }
 
 pub fn on_stretch(number: Size, stretch: Stretch, share: F64) -> Figure {

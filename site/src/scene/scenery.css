@@ -1,0 +1,1 @@
+.cloud { fill: light-dark(#ffffffb8, #ffffff14); }
