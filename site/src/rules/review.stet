@@ -157,6 +157,10 @@ fn on_standing(trip: Journey, voice: Size) -> Text? {
     return "I stood still for {seconds(still)}, but there was the {spectacle.noun} to watch."
   }
 
+  if trip.prefers_queue() {
+    return "We stood still for {seconds(still)}, and I hardly minded."
+  }
+
   one_of(voice, [
     "I stood still for {seconds(still)}, and aged.",
     "For {seconds(still)} we didn't move at all.",

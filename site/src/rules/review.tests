@@ -46,3 +46,8 @@ test "there's no review before a guest arrives, and no verdict before they've ri
   today.finish()
   expect write(today.guests[9], "Teacup")?.headline == "Couldn't even queue"
 }
+
+test "a guest who enjoyed the queue doesn't grumble about standing" {
+  expect review_of("G>>>P\n8", 4).body.contains("and I hardly minded")
+  expect review_of("G>>>P", 4).body.contains("and aged")
+}
