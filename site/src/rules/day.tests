@@ -72,3 +72,13 @@ test "any day ends, with each guest's steps, boarding and surprises in order" (
     }
   }
 }
+
+test "a spectacle changes the day just when some spot on the line can see it" (cell: Cell) {
+  bare = park_of("G>e>v..T\n##..v#\n.T.#S#\n...#P")
+  if bare.pieces.has(cell) or bare.plot.terrain(cell) != :grass { return }
+  var adorned = copy bare
+  adorned.put(cell, :spectacle(:volcano))
+  (before, after) = (whole_day(bare, 3), whole_day(adorned, 3))
+  expect (before.guests != after.guests)
+    == before.line.spots.any(eye => sight.can_see_cell(bare, eye, cell))
+}

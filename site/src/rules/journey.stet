@@ -74,6 +74,13 @@ pub fn Journey.take_in(edit self, position: Size, view: View) {
 
   claim @beats.size == old @beats.size + 1 and @beats.last()?.view == view
 
+  // Nobody is upset by a crowd, or cheered by a spectacle, that they can't see.
+  claim every beat in @beats[old @beats.size..] {
+    (view.people_ahead > 0 or beat.feelings.crowd == 0)
+      and (view.spectacles.size > 0 or (beat.feelings.wonder == 0 and beat.feelings.diversion == 0))
+      and beat.mood == (old @mood() + beat.feelings.total()).clamp(0, 1000)
+  }
+
   previous = copy @beats.last()
   has_moved = previous?.position != position
   progress = progress_felt(has_moved, view.ride_distance_squared, @nearest_ride)
