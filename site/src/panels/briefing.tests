@@ -1,4 +1,4 @@
-import test_tabs { BrowserTab, css }
+import test_tabs { BrowserTab, css, open_tab }
 import ../page_helpers { draw, open_with, plain, play_day, point }
 
 with test_tabs
@@ -48,4 +48,16 @@ test "a whole day leaves a stripe of moods on the path, and a day cut short does
   play_day(tab)
   tab.click("Back to building")
   expect tab.count(css(".mood-trail")) == 19 and tab.count(css(".trail-key")) == 1
+}
+
+// The stripe's color at a position in the line, where 0 is red and 130 is green.
+fn trail_hue(tab: BrowserTab, position: Int) -> Int {
+  color = tab.attribute(css(":nth-child({position + 1} of .mood-trail)"), "stroke") else ""
+  (color.strip_prefix("hsl(") else "").cut(' ').0.to_int() else panic("that isn't a color")
+}
+
+test "the first park's stripe is green by the windmill, and red in the cattle pen" {
+  tab = open_tab("/")
+  play_day(tab)
+  expect trail_hue(tab, 3) > 70 and trail_hue(tab, 30) < 30
 }

@@ -91,3 +91,17 @@ test "the hearts go to the guests who preferred the queue, and a new day chooses
   open_park(tab)
   expect tab.count(css(".guest-card")) == 0
 }
+
+test "the graph shades a crowd of three but not of two, and grows with a long wait" {
+  tab = open_with(plain)
+  play_day(tab)
+  tab.click("Priya")
+  expect tab.attribute(css("path.crowded"), "d") == ""
+  tab.click("Gus")
+  expect tab.attribute(css("path.crowded"), "d")?.starts_with("M 22.0 30 H 28.8 V 140") == true
+
+  // He joins on beat 13, and boards the third ride on beat 61.
+  tab.click("Hiro")
+  expect text_of(tab, ".duration") == "24 s"
+  expect text_of(tab, ".headcount").ends_with("· 1 turned away")
+}
