@@ -45,7 +45,7 @@ fn tip(tool: Tool) -> Text {
 }
 
 fn advice(spectacle: Spectacle) -> Str {
-  if spectacle.charm >= 5 {
+  if spectacle.charm >= 6 {
     "Put it beside guests who are standing still."
   } else {
     "Best met suddenly, and up close."
