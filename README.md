@@ -37,7 +37,7 @@ gets the same score. Parks and stars are saved in the browser, and Share copies 
 given the park or the other guests.
 - Proved: a View has only spectacles that can be seen, and counts just the people who can be. Nobody
   sees into or out of a tunnel, or through a tree, or through a hedge unless one end is on a bridge.
-  A crowd or a spectacle that isn't in the View adds nothing to the mood.
+  With nobody in view a guest feels no crowd, and with no spectacle in view, no wonder or diversion.
 - Only tested: which cells lie on a line of sight (against a slow model), how far sight reaches,
   that what should be visible is, who counts as ahead, and the size of each feeling.
 
