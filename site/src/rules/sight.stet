@@ -48,8 +48,6 @@ fn is_clear(park: Park, a: Cell, b: Cell, is_from_above: Bool) -> Bool {
   claim result == every cell: Cell { not blocks(park, cell, a, b, is_from_above) }
 
   for y in min(a.y, b.y)..=max(a.y, b.y) {
-    invariant every cell: Cell { cell.y >= y or not blocks(park, cell, a, b, is_from_above) }
-
     for x in min(a.x, b.x)..=max(a.x, b.x) {
       invariant every cell: Cell {
         (cell.y, cell.x) >= (y, x) or not blocks(park, cell, a, b, is_from_above)
@@ -114,12 +112,7 @@ fn spectacles_in_view(park: Park, eye: Spot) -> List<Sighting> {
 }
 
 fn distance_to_ride(park: Park, eye: Spot) -> Int? {
-  var distances = List<Int>()
-  for cell, terrain in park.plot.features {
-    if terrain == :ride and can_see_cell(park, eye, cell) {
-      distances.push(eye.cell.distance_squared(cell))
-    }
-  }
-
-  distances.min()
+  in_view = park.plot.features.keys()
+    .filter(cell => park.plot.features.get(cell) == :ride and can_see_cell(park, eye, cell))
+  in_view.map(cell => eye.cell.distance_squared(cell)).min()
 }
