@@ -71,3 +71,22 @@ pub fn winner(venue: Venue) -> Text {
       """
   }
 }
+
+pub fn day_of(venue: Venue, drawing: Str) -> Day {
+  whole_day(sketch.build(venue.plot(), drawing), venue.guest_count)
+}
+
+// A line at Molehill Creek that's well hedged, but is seen from its bridge.
+pub const hedged_creek = """
+  T......~...RR.
+  T......~...RR.
+  ######.~~..P..
+  .>>>v#..~..^..
+  .^#.v#..~..^.T
+  8^#7v#.~~..^5.
+  .^#.v#~~...^..
+  .n#.v#~....^..
+  .^#.>>EE>>>^..
+  .^#....~.6....
+  .G#....~....TT
+  """
