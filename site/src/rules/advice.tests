@@ -1,4 +1,9 @@
-import ./helpers { day_of, hedged_creek, park_of, whole_day }
+import ./grid { Cell }
+import ./helpers { day_of, drag, hedged_creek, park_of, whole_day }
+import ./park { Paving }
+import ./railings
+import ./sight
+import ./tools { Tool }
 import ./venue { Venue }
 
 test "there's nothing to say about a good day" {
@@ -25,4 +30,52 @@ test "the first park's crowd is seen from its bridge, and not from the switchbac
   tip = after(whole_day(Venue.green.starter(), Venue.green.guest_count))[0]
   expect tip.starts_with("Someone saw 19 people ahead. That was at step 10")
   expect tip.contains("Guests see over hedges from that bridge")
+}
+
+// Plays the day, and counts the most heads in sight from each spot. It never asks the guests.
+fn watch(edit today: Day) -> List<Int> {
+  (park, spots) = copy (today.line.park, today.line.spots)
+  var most = List.filled(spots.size, 0)
+  while not today.is_over() {
+    today.advance()
+    for me in today.queue.waiting {
+      heads = today.queue.waiting.count(
+        other => other.position > me.position
+          and sight.can_see(park, spots[me.position], spots[other.position])
+      )
+      most[me.position] = max(most[me.position], heads)
+    }
+  }
+
+  most
+}
+
+// Five guests are too few for a tip, and six are just enough.
+type Turnout = Int where 5 <= it <= 14
+
+test "any crowd tip names the first step that saw the most, and a remedy that works there" (
+  corners: [(Paving, Cell); 3],
+  extras: List<(Tool, Cell)>,
+  turnout: Turnout,
+) {
+  var park = park_of("G\n\n\n\n\n.....PR"), from = park.plot.gate
+  for (tool, cell) in extras { drag(edit park, tool, cell, cell) }
+  for (kind, to) in corners[..] + [(Paving.path, park.plot.platform)] {
+    drag(edit park, :pave(kind), from, to)
+    from = to
+  }
+
+  var today = day.open(railings.join(park), turnout) else return
+  seen = watch(edit today)
+  most = seen.max() else panic("a line has a gate")
+  tips = after(today).filter(tip => tip.starts_with("Someone saw"))
+  expect tips.size == if most >= 5 { 1 } else { 0 }
+  for tip in tips {
+    position = seen.find(most) else panic("someone saw that many")
+    numbers = tip.words().list().filter_map(word => word.replace(".", "").replace(",", "").to_int())
+    expect numbers == [most, position + 1] and not tip.contains("stripe")
+    is_on_bridge = today.line.spots[position].level == :deck
+    expect tip.contains("see over hedges") == is_on_bridge
+    expect tip.contains("hedges or tunnels") == not is_on_bridge
+  }
 }
