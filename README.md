@@ -53,9 +53,19 @@ given the park or the other guests.
 - The search that joins the railings isn't proved. Each step that it proposes is checked on every
   call, and it's tested to reach the ride whenever the paving does.
 
+**The crowd tip says where the most people were seen.** It's given when someone saw five or more
+ahead, and names the earliest step from which that many were seen, with the gate as step 1. On top of
+a bridge it suggests moving the bridge or a tunnel, and never a hedge. Anywhere else, even beneath a
+bridge, it suggests hedges or tunnels.
+- Proved: each beat of a journey records where the guest stood, and the View from there. A worst
+  crowd is found just when a journey records five or more. A guest saw that many from its step,
+  nobody saw more, and nobody saw as many from an earlier step.
+- Only tested: the tip's words, which are its number, its step and its remedy (against a count of
+  heads, on random parks).
+
 It's also proved that a park is never over its budget, and that a star needs at least half of all
-the guests, counting any who were turned away. The reviews, the advice, the saving and all that the
-page draws are only tested.
+the guests, counting any who were turned away. The reviews, the other tips, the saving and all that
+the page draws are only tested.
 
 ## Where the brief is silent
 

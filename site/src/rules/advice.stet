@@ -2,6 +2,7 @@
 import ./day { Day }
 import ./forecast
 import ./journey
+import ./line { Level, Spot }
 import ./report
 import ./spectacle { Spectacle }
 
@@ -23,11 +24,52 @@ fn on_length(today: Day) -> Text? {
   "{count.with_noun("guest was", "guests were")} turned away. Wind the line longer, so that it holds everyone."
 }
 
-fn on_crowd(today: Day) -> Text? {
-  worst =
-    try today.guests.flat_map(guest => guest.journey.beats).max_by(beat => beat.view.people_ahead)
+// How many people a guest saw ahead, and from where. `position` counts spots from the gate.
+pub data Glimpse { people: Size, position: Size, spot: Spot }
+
+// The day's biggest crowd, if it's big enough for a tip.
+pub fn worst_crowd(today: Day) -> Glimpse? {
+  claim (result is not none) == any guest in today.guests {
+    any beat in guest.journey.beats { beat.view.people_ahead >= 5 }
+  }
+
+  // A guest really saw that many from there.
+  claim if result is some(worst) {
+    today.line.spots.get(worst.position) == worst.spot and any guest in today.guests {
+      any beat in guest.journey.beats {
+        beat.position == worst.position and beat.view.people_ahead == worst.people
+      }
+    }
+  }
+
+  // Nobody saw more, or saw as many from nearer the gate.
+  claim if result is some(worst) {
+    every guest in today.guests {
+      every beat in guest.journey.beats {
+        beat.view.people_ahead <= worst.people
+          and (beat.view.people_ahead < worst.people or beat.position >= worst.position)
+      }
+    }
+  }
+
+  beats = today.guests.flat_map(guest => guest.journey.beats)
+  worst = try beats.max_by(beat => (beat.view.people_ahead, -beat.position))
   if worst.view.people_ahead <= 2 * journey.tolerable_crowd { return none }
-  "Someone saw {worst.view.people_ahead} people ahead. Put hedges or tunnels where the stripe on the path turns red."
+  Glimpse {
+    people: worst.view.people_ahead,
+    position: worst.position,
+    spot: today.line.spots[worst.position],
+  }
+}
+
+fn on_crowd(today: Day) -> Text? {
+  worst = try worst_crowd(today)
+  "Someone saw {worst.people} people ahead. That was at step {worst.position + 1}. {remedy(worst.spot.level)}"
+}
+
+table remedy(level: Level) -> Str {
+  :deck => "Guests see over hedges from that bridge, so move it, or put the line ahead in tunnel."
+  else  => "Hide the line ahead with hedges or tunnels."
 }
 
 fn on_reveals(today: Day) -> Text? {

@@ -1,5 +1,5 @@
 import ./grid { Cell }
-import ./helpers { day_of, drag, hedged_creek, park_of, whole_day }
+import ./helpers { at, day_of, drag, hedged_creek, park_of, whole_day }
 import ./park { Paving }
 import ./railings
 import ./sight
@@ -30,6 +30,17 @@ test "the first park's crowd is seen from its bridge, and not from the switchbac
   tip = after(whole_day(Venue.green.starter(), Venue.green.guest_count))[0]
   expect tip.starts_with("Someone saw 19 people ahead. That was at step 10")
   expect tip.contains("Guests see over hedges from that bridge")
+}
+
+test "five people are enough for a tip, and beneath a bridge counts as the ground" {
+  // The line goes over the bridge, round a loop of tunnel, and out beneath it at step 12.
+  park = park_of(".swww\n.s..n\nGEeen\n.v\n.v\n.v>v\n.>^v\n...P")
+  expect on_crowd(whole_day(park, 5)) is none
+  today = whole_day(park, 6)
+  expect worst_crowd(today)?.spot == Spot { cell: at(1, 2), level: :beneath }
+  tip = on_crowd(today) else ""
+  expect tip.starts_with("Someone saw 5 people ahead. That was at step 12")
+  expect tip.ends_with("Hide the line ahead with hedges or tunnels.")
 }
 
 // Plays the day, and counts the most heads in sight from each spot. It never asks the guests.

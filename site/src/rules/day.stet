@@ -82,6 +82,7 @@ fn look_around(edit guests: List<Guest>, line: Line, queue: Queue) {
   claim every number, guest in guests {
     match queue.rank_of(number) {
       some(rank) => guest.journey.beats.last()?.view == view_from(line, queue, rank)
+        and guest.journey.beats.last()?.position == queue.waiting[rank].position
       none => identical(guest, (old guests)[number])
     }
   }
