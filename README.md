@@ -56,12 +56,15 @@ given the park or the other guests.
 **The crowd tip says where the most people were seen.** It's given when someone saw five or more
 ahead, and names the earliest step from which that many were seen, with the gate as step 1. On top of
 a bridge it suggests moving the bridge or a tunnel, and never a hedge. Anywhere else, even beneath a
-bridge, it suggests hedges or tunnels.
+bridge, it suggests hedges or tunnels. A purple pin with the number marks that step from closing
+time, and stays while you build, for as long as the line still has that spot at that level. Like the
+stripe of moods, it's put away while a day runs, and is forgotten on a change of venue. A day with no
+crowd tip leaves no pin, and a three-star day gets no tips.
 - Proved: each beat of a journey records where the guest stood, and the View from there. A worst
   crowd is found just when a journey records five or more. A guest saw that many from its step,
   nobody saw more, and nobody saw as many from an earlier step.
 - Only tested: the tip's words, which are its number, its step and its remedy (against a count of
-  heads, on random parks).
+  heads, on random parks), and the pin.
 
 It's also proved that a park is never over its budget, and that a star needs at least half of all
 the guests, counting any who were turned away. The reviews, the other tips, the saving and all that

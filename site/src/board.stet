@@ -20,6 +20,9 @@ var aim_height = 0.0
 
 live is_building = workshop.tool != :look and not opening.is_open
 
+// The last whole day's stripe and crowd mark are put away while another day runs.
+live shows_last_day = opening.is_over or not opening.is_open
+
 // The spot whose view is shown. Where the line crosses itself, that's the one on the bridge.
 live eye = if opening.is_open {
   crowd.eye
@@ -50,13 +53,14 @@ pub view Board() {
         view ride(cell) { <crowd.Ride cell={cell}/> }
         view guests(layer) { <crowd.Layer layer={layer}/> }
       </Diorama>
+      <Labels/>
       if opening.is_open { <crowd.Flashback/> } else { <BuildingAids/> }
     </svg>
   </Zoomable>
 }
 
 view GroundMarks() {
-  if opening.is_over or not opening.is_open {
+  if @shows_last_day {
     <sightlines.MoodTrail line={crowd.line} moods={opening.last_moods}/>
   }
   if @eye is some(eye) { <sightlines.Shade park={crowd.line.park} eye={eye}/> }
@@ -65,9 +69,16 @@ view GroundMarks() {
   }
 }
 
-view BuildingAids() {
-  for it in workshop.reveals { <sightlines.RevealTag it={it}/> }
+view Labels() {
+  if not opening.is_open {
+    for it in workshop.reveals { <sightlines.RevealTag it={it}/> }
+  }
+  if @shows_last_day and opening.last_crowd is some(worst) {
+    <sightlines.CrowdMark line={crowd.line} worst={worst}/>
+  }
+}
 
+view BuildingAids() {
   cell = @cursor else return
 
   <rect

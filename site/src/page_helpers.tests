@@ -1,13 +1,17 @@
 import json
 import test_tabs { BrowserTab, css, open_blank_tab }
 import ./rules/helpers { at }
+import ./rules/venue { Venue }
 import ./scene/iso
 
-// Opens the page with this sketch saved for Teacup Green, whose gate is at (2, 10) and whose
-// platform is at (11, 1).
-pub fn open_with(drawing: Str) -> BrowserTab {
+// Opens the page at a venue, with this sketch saved for it. Teacup Green's gate is at (2, 10), and
+// its platform is at (11, 1).
+pub fn open_with(drawing: Str, place: Venue = :green) -> BrowserTab {
   tab = open_blank_tab()
-  tab.store(:local, "parks", json.fill(`{"sketches": {"green": ?}}`, drawing))
+  var sketches = Map<Text, Text>()
+  sketches[place.name] = drawing
+  tab.store(:local, "parks", json.fill(`{"sketches": ?}`, sketches))
+  tab.store(:local, "venue", json.encode(place.name))
   tab.visit("/")
   tab
 }

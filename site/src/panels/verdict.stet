@@ -25,7 +25,7 @@ pub view Verdict(today: Day) {
     <h2>{headline(@stars)}</h2>
     <Goals earned={@stars}/>
   </section>
-  if @stars < 3 and not @tips.is_empty() {
+  if advice.is_wanted(@stars) and not @tips.is_empty() {
     <section>
       <h3>"What to try"</h3>
       <ul class="tips">

@@ -3,8 +3,11 @@ import ./day { Day }
 import ./forecast
 import ./journey
 import ./line { Level, Spot }
-import ./report
+import ./report { Stars }
 import ./spectacle { Spectacle }
+
+// A day that earns every star gets no tips.
+pub fn is_wanted(stars: Stars) -> Bool { stars < 3 }
 
 // The most pressing comes first.
 pub fn after(today: Day) -> List<Text> {
@@ -64,7 +67,7 @@ pub fn worst_crowd(today: Day) -> Glimpse? {
 
 fn on_crowd(today: Day) -> Text? {
   worst = try worst_crowd(today)
-  "Someone saw {worst.people} people ahead. That was at step {worst.position + 1}. {remedy(worst.spot.level)}"
+  "Someone saw {worst.people} people ahead. That was at step {worst.position + 1}, marked on the park. {remedy(worst.spot.level)}"
 }
 
 table remedy(level: Level) -> Str {

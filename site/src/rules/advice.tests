@@ -23,7 +23,7 @@ test "each fault is named, with its figure" {
 
 test "a crowd that's seen from a bridge is blamed on the bridge, at the earlier of two steps" {
   expect after(day_of(:creek, hedged_creek))[0]
-    == "Someone saw 9 people ahead. That was at step 18. Guests see over hedges from that bridge, so move it, or put the line ahead in tunnel."
+    == "Someone saw 9 people ahead. That was at step 18, marked on the park. Guests see over hedges from that bridge, so move it, or put the line ahead in tunnel."
 }
 
 test "the first park's crowd is seen from its bridge, and not from the switchbacks" {

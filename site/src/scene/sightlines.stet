@@ -1,4 +1,5 @@
 // Marks on the ground that explain a layout.
+import ../rules/advice { Glimpse }
 import ../rules/forecast { Reveal }
 import ../rules/grid
 import ../rules/line { Line, Spot }
@@ -72,4 +73,35 @@ pub view MoodTrail(line: Line, moods: Map<Spot, Int>) {
       />
     }
   }
+}
+
+// A pin where the worst crowd was seen from. Like the stripe, it shows while the line has the spot.
+pub view CrowdMark(line: Line, worst: Glimpse) {
+  stretch = curve.stretches(line).first_where(it => it.spot == worst.spot) else return
+  tip = stretch.course.at(0.5)
+
+  // In the far corner it hangs down, or a phone's headcount and purse would cover it.
+  is_below = tip.screen_y() < 160.0
+
+  <g
+    class="crowd-mark"
+    transform={tip.translate()}
+    role="img"
+    aria-label="Someone saw {worst.people} people ahead from here"
+    pointer-events="none"
+  >
+    <g class="pin" text-anchor="middle" font-size="18" font-weight="800">
+      <path
+        transform={if is_below { "scale(1 -1)" } else { "" }}
+        d="M 0 0 L -8 -19 A 16 16 0 1 1 8 -19 Z"
+        fill="#6a2fd0"
+        stroke="#fff"
+        stroke-width="2.5"
+        stroke-linejoin="round"
+      />
+      <text y={if is_below { 39.5 } else { -26.5 }} fill="#fff">
+        "{worst.people}"
+      </text>
+    </g>
+  </g>
 }

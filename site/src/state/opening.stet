@@ -1,4 +1,5 @@
 // The day that's being played, and the clock that runs it.
+import ../rules/advice { Glimpse }
 import ../rules/day { Day }
 import ../rules/line { Spot }
 import ../rules/report
@@ -21,6 +22,9 @@ pub var scrubbed: Size? = none
 
 // How guests felt at each spot on the last whole day, as a guide to what needs mending.
 pub var last_moods = Map<Spot, Int>()
+
+// What that day's crowd tip was about, if it had one.
+pub var last_crowd: Glimpse? = none
 
 pub live is_open = @today is not none
 pub live is_over = @today?.is_over() else false
@@ -47,6 +51,7 @@ pub fn go_to(place: Venue) {
   if place == workshop.current { return }
   close()
   @last_moods = Map()
+  @last_crowd = none
   workshop.switch_to(place)
 }
 
@@ -68,8 +73,10 @@ pub fn skip_to_end() {
 
 fn wrap_up() {
   if @today is some(today) and today.is_over() {
+    stars = report.of(today).stars(workshop.current.target)
     @last_moods = report.moods_along(today)
-    trophies.award(workshop.current, report.of(today).stars(workshop.current.target))
+    @last_crowd = if advice.is_wanted(stars) { advice.worst_crowd(today) } else { none }
+    trophies.award(workshop.current, stars)
   }
 }
 
