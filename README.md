@@ -54,17 +54,18 @@ given the park or the other guests.
   call, and it's tested to reach the ride whenever the paving does.
 
 **The crowd tip says where the most people were seen.** It's given when someone saw five or more
-ahead, and names the earliest step from which that many were seen, with the gate as step 1. On top of
-a bridge it suggests moving the bridge or a tunnel, and never a hedge. Anywhere else, even beneath a
-bridge, it suggests hedges or tunnels. A purple pin with the number marks that step from closing
-time, and stays while you build, for as long as the line still has that spot at that level. Like the
-stripe of moods, it's put away while a day runs, and is forgotten on a change of venue. A day with no
-crowd tip leaves no pin, and a three-star day gets no tips.
-- Proved: each beat of a journey records where the guest stood, and the View from there. A worst
-  crowd is found just when a journey records five or more. A guest saw that many from its step,
-  nobody saw more, and nobody saw as many from an earlier step.
-- Only tested: the tip's words, which are its number, its step and its remedy (against a count of
-  heads, on random parks), and the pin.
+ahead, unless the day earned three stars and so gets no tips. It names the earliest step from which
+that many were seen, with the gate as step 1. On top of a bridge it suggests moving the bridge or
+putting the line ahead in tunnel. Anywhere else, even beneath a bridge, it suggests hedges or tunnels.
+
+A purple pin with the number marks that step from closing time. It stays while you build, for as
+long as the line has that spot at that level. Like the stripe of moods, it's put away while a day
+runs, and is forgotten on a change of venue. A day with no crowd tip leaves no pin.
+- Proved: a guest who looks around records the step that they're on, and the View from there. By
+  those records, a crowd is picked for the tip just when someone saw five or more. A guest saw that
+  many from its step, nobody saw more, and nobody saw as many from an earlier step.
+- Only tested: that the tip's words give that number and step, and never recommend a hedge for a
+  view from a bridge (against a count of heads, on random parks). So is all that the pin does.
 
 It's also proved that a park is never over its budget, and that a star needs at least half of all
 the guests, counting any who were turned away. The reviews, the other tips, the saving and all that
