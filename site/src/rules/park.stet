@@ -38,11 +38,17 @@ table can_stand_on(piece: Piece, terrain: Terrain) -> Bool {
   _                   | _      => false
 }
 
-pub type Refusal = bad_ground(Terrain) | too_dear(short_by: Int)
+pub type Refusal = bad_ground(Terrain) | too_dear(short_by: Int) | already_built(Spectacle)
 
 pub type Park { pub readonly plot: Plot, pub readonly pieces: Map<Cell, Piece> }
   claim @pieces.values().sum(piece => piece.cost()) <= @plot.budget
   claim every cell, piece in @pieces { can_stand_on(piece, @plot.terrain(cell)) }
+  // Guests tell spectacles apart by their kind, so a second of one kind would surprise nobody.
+  claim every cell, piece in @pieces {
+    every other, twin in @pieces {
+      if piece is :spectacle(_) and twin == piece { other == cell }
+    }
+  }
 
 pub fn Park.new(take plot: Plot) -> Park { Park { plot, pieces: Map() } }
 
@@ -61,6 +67,10 @@ pub fn Park.heading(self, cell: Cell) -> Direction? {
 }
 
 pub fn Park.find(self, spectacle: Spectacle) -> Cell? {
+  claim every cell: Cell {
+    (result == cell) == (@pieces.get(cell) == :spectacle(spectacle))
+  }
+
   for cell, piece in @pieces {
     if piece == :spectacle(spectacle) { return cell }
   }
@@ -75,8 +85,21 @@ pub fn Park.put(edit self, cell: Cell, piece: Piece) {
     other == cell or @pieces.get(other) == (old @pieces).get(other)
   }
 
+  claim identical(@plot, old @plot)
+
+  // Only bad ground, the price or a second of one spectacle can stop it.
+  spec coins = old @coins_left() + ((old @pieces).get(cell)?.cost() else 0)
+  spec is_second = piece is :spectacle(_)
+    and any other, twin in old @pieces { twin == piece and other != cell }
+
+  claim fails == (not can_stand_on(piece, @plot.terrain(cell)) or piece.cost() > coins or is_second)
+
   terrain = @plot.terrain(cell)
   if not can_stand_on(piece, terrain) { fail Refusal.bad_ground(terrain) }
+  if piece is :spectacle(spectacle) and @find(spectacle) is some(home) and home != cell {
+    fail Refusal.already_built(spectacle)
+  }
+
   refund = if @pieces.get(cell) is some(replaced) { replaced.cost() } else { 0 }
   short_by = piece.cost() - refund - @coins_left()
   if short_by > 0 { fail Refusal.too_dear(short_by) }

@@ -77,7 +77,6 @@ pub fn build(plot: Plot, sketch: Str) -> Park {
   var park = Park(plot)
   for (cell, mark) in marks(sketch) {
     piece = piece_of(mark) else continue
-    if piece is :spectacle(spectacle) and park.find(spectacle) is not none { continue }
     park.put(cell, piece) catch _ { continue }
   }
 

@@ -65,6 +65,9 @@ fn point(edit park: Park, from: Cell, to: Cell) {
 }
 
 fn move_spectacle(edit park: Park, spectacle: Spectacle, cell: Cell) {
+  // A move that's refused doesn't lose the spectacle.
+  claim if fails { identical(park, old park) } else { park.find(spectacle) == cell }
+
   var moved = copy park
   if park.find(spectacle) is some(old_cell) { moved.clear(old_cell) }
   moved.put(cell, :spectacle(spectacle))

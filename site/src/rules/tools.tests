@@ -54,6 +54,7 @@ test "whatever is built has one of each spectacle, and reads back" (
 test "a sketch can't build what the player couldn't" {
   plot = park_of("G.T...P", budget: 20).plot
   expect top_row(sketch.build(plot, "#1#18é#")) == ".1....."
+  expect top_row(sketch.build(plot, ".1.1")) == ".1....."
 }
 
 test "backing up takes paving up again, but doesn't take back the eraser's work" {

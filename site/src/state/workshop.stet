@@ -70,6 +70,7 @@ fn explain(refusal: Refusal) -> Text {
     :bad_ground(:water) => "Only a bridge can go on water."
     :bad_ground(:tree) => "The trees were here first."
     :bad_ground(_) => "The gate, the platform and the ride have to stay clear."
+    :already_built(spectacle) => "There's only one {spectacle.noun}."
   }
 }
 
