@@ -18,6 +18,15 @@ fn blocks(park: Park, cell: Cell, a: Cell, b: Cell, is_from_above: Bool) -> Bool
 // Whether the straight line between the middles of `a` and `b` touches a third cell. Brushing a
 // corner counts, so nobody peeks between two hedges that meet diagonally.
 fn is_between(cell: Cell, a: Cell, b: Cell) -> Bool {
+  // Along a row or a column, it's just the cells in between.
+  claim if a.y == b.y {
+    result == (cell.y == a.y and (a.x < cell.x < b.x or b.x < cell.x < a.x))
+  }
+
+  claim if a.x == b.x {
+    result == (cell.x == a.x and (a.y < cell.y < b.y or b.y < cell.y < a.y))
+  }
+
   (dx, dy) = (b.x - a.x, b.y - a.y)
   off_line = dx * (cell.y - a.y) - dy * (cell.x - a.x)
   cell != a
@@ -27,13 +36,37 @@ fn is_between(cell: Cell, a: Cell, b: Cell) -> Bool {
     and 2 * off_line.abs() <= dx.abs() + dy.abs()
 }
 
+// The whole rule of sight, which the code is proved to follow. Its ranges are written out again,
+// so that a slip in the constants is caught.
+pub spec fn is_in_sight(park: Park, eye: Spot, target: Spot) -> Bool {
+  is_from_above = eye.level == :deck or target.level == :deck
+  eye.level != :tunnel
+    and target.level != :tunnel
+    and eye.cell.distance_squared(target.cell) <= (if eye.level == :deck { 7 * 7 } else { 5 * 5 })
+    and every cell: Cell {
+      if is_between(cell, eye.cell, target.cell) {
+        park.plot.terrain(cell) != :tree
+          and (is_from_above or park.pieces.get(cell) is not some(:hedge | :paving(:tunnel, _)))
+      }
+    }
+}
+
 pub fn can_see(park: Park, eye: Spot, target: Spot) -> Bool {
+  claim result == is_in_sight(park, eye, target)
+
   // Nobody sees into or out of a tunnel, through a tree, or from the ground through a hedge.
   claim if result { eye.level != :tunnel and target.level != :tunnel }
   claim every cell: Cell {
     if result and is_between(cell, eye.cell, target.cell) {
       park.plot.terrain(cell) != :tree
         and (park.pieces.get(cell) != :hedge or eye.level == :deck or target.level == :deck)
+    }
+  }
+
+  // Nor do they see through a tunnel that stands between two spots on the ground.
+  claim every cell, piece in park.pieces {
+    if result and piece is :paving(:tunnel, _) and is_between(cell, eye.cell, target.cell) {
+      eye.level == :deck or target.level == :deck
     }
   }
 
@@ -77,6 +110,41 @@ pub data View {
   is_dark: Bool = false,
 }
 
+// The View has every spectacle that's in sight and no other, each at its own distance.
+pub spec fn has_true_spectacles(view: View, park: Park, eye: Spot) -> Bool {
+  (every seen in view.spectacles {
+    any cell, piece in park.pieces {
+      piece == :spectacle(seen.spectacle)
+        and is_in_sight(park, eye, Spot { cell, level: :ground })
+        and seen.distance_squared == eye.cell.distance_squared(cell)
+    }
+  })
+    and every cell, piece in park.pieces {
+      if piece is :spectacle(spectacle) and is_in_sight(park, eye, Spot { cell, level: :ground }) {
+        view.spectacles.has(Sighting {
+          spectacle,
+          distance_squared: eye.cell.distance_squared(cell),
+        })
+      }
+    }
+}
+
+// The View has the distance to the nearest part of the ride that's in sight, if any is.
+pub spec fn has_true_ride(view: View, park: Park, eye: Spot) -> Bool {
+  (if view.ride_distance_squared is some(nearest) {
+    any cell, terrain in park.plot.features {
+      terrain == :ride
+        and is_in_sight(park, eye, Spot { cell, level: :ground })
+        and nearest == eye.cell.distance_squared(cell)
+    }
+  })
+    and every cell, terrain in park.plot.features {
+      if terrain == :ride and is_in_sight(park, eye, Spot { cell, level: :ground }) {
+        view.ride_distance_squared is some(nearest) and nearest <= eye.cell.distance_squared(cell)
+      }
+    }
+}
+
 // `ahead` has the spot of each guest who is further up the line.
 pub fn look(park: Park, eye: Spot, ahead: [Spot]) -> View {
   claim result.people_ahead == ahead.count(spot => can_see(park, eye, spot))
@@ -90,6 +158,14 @@ pub fn look(park: Park, eye: Spot, ahead: [Spot]) -> View {
     terrain == :ride and can_see_cell(park, eye, cell)
   }
 
+  claim has_true_spectacles(result, park, eye) and has_true_ride(result, park, eye)
+  claim result.is_dark == (eye.level == :tunnel)
+
+  // No spectacle is listed twice, and the order that they were built in doesn't show.
+  claim every later, seen in result.spectacles {
+    every earlier in result.spectacles[..later] { Int(earlier.spectacle) < Int(seen.spectacle) }
+  }
+
   View {
     spectacles: spectacles_in_view(park, eye),
     people_ahead: ahead.count(spot => can_see(park, eye, spot)),
@@ -101,6 +177,16 @@ pub fn look(park: Park, eye: Spot, ahead: [Spot]) -> View {
 fn spectacles_in_view(park: Park, eye: Spot) -> List<Sighting> {
   var found = List<Sighting>()
   for cell, piece in park.pieces {
+    invariant every seen in found {
+      every other, twin in park.pieces {
+        twin != :spectacle(seen.spectacle) or not _rest.has(other)
+      }
+    }
+
+    invariant every later in 0..found.size {
+      every earlier in 0..later { found[earlier].spectacle != found[later].spectacle }
+    }
+
     if piece is :spectacle(spectacle) and can_see_cell(park, eye, cell) {
       found.push(Sighting { spectacle, distance_squared: eye.cell.distance_squared(cell) })
     }

@@ -65,3 +65,23 @@ test "a cell is in the way just when the line of sight touches it" (a: Cell, b: 
     expect is_between(cell, a, b) == (cell != a and cell != b and slides_over(cell, a, b))
   }
 }
+
+// Between them, the four corners have a line of every slope and length that fits the park.
+test "so it is for every line of sight from a corner" {
+  a = at(each(0, grid.columns - 1), each(0, grid.rows - 1))
+  for b in grid.all_cells {
+    for cell in grid.all_cells {
+      expect is_between(cell, a, b) == (cell != a and cell != b and slides_over(cell, a, b))
+    }
+  }
+}
+
+test "distance is measured straight, and the range is a circle" {
+  park = park_of("G....1\n.....2\n\n....3\n....4\nP")
+  expect look(park, spot(0, 0), []).spectacles == [
+    Sighting { spectacle: :gnome, distance_squared: 25 },
+    Sighting { spectacle: :fountain, distance_squared: 25 },
+  ]
+
+  expect look(park, spot(3, 1), []).spectacles.map(it => it.distance_squared) == [5, 4, 5, 10]
+}
