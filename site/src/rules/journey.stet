@@ -41,6 +41,27 @@ pub type Journey {
   // All the wonder that a guest has felt comes from one surprise for each spectacle.
   claim @beats.sum(beat => beat.feelings.wonder)
     == @surprises.values().sum(surprise => surprise.joy)
+  // A surprise comes on a beat when its spectacle is in view, from the distance that it's seen at.
+  claim every spectacle, surprise in @surprises {
+    surprise.beat < @beats.size and @beats[surprise.beat].view.spectacles.has(Sighting {
+      spectacle,
+      distance_squared: surprise.distance_squared,
+    })
+  }
+  // Every spectacle that's been in view has had its surprise, on that beat or before.
+  claim every i, beat in @beats {
+    every seen in beat.view.spectacles {
+      @surprises.get(seen.spectacle) is some(surprise) and surprise.beat <= i
+    }
+  }
+  // `nearest_ride` is the nearest that the ride has been in any View.
+  claim every beat in @beats {
+    if beat.view.ride_distance_squared is some(distance) {
+      @nearest_ride is some(nearest) and nearest <= distance
+    }
+  }
+  claim @nearest_ride is none
+    or any beat in @beats { beat.view.ride_distance_squared == @nearest_ride }
 
 pub fn Journey.new(temperament: Temperament) -> Journey { Journey { temperament } }
 
@@ -63,6 +84,13 @@ pub fn Journey.prefers_queue(self) -> Bool {
 
 pub fn points(tenths: Int) -> Int { (tenths + 5).floor_div(10) }
 
+// What the guest felt on their latest beat.
+spec fn Journey.felt(self) -> Feelings {
+  require not @beats.is_empty()
+
+  @beats[@beats.size - 1].feelings
+}
+
 // Lives through one beat.
 pub fn Journey.take_in(edit self, position: Size, view: View) {
   // A surprise is never repeated, and there's one for just the spectacles that have been in view.
@@ -74,12 +102,49 @@ pub fn Journey.take_in(edit self, position: Size, view: View) {
 
   claim @beats.size == old @beats.size + 1 and @beats.last()?.view == view
 
+  // The new beat says where they stood, and the past is never rewritten.
+  claim @beats.last()?.position == position
+  claim @beats[..old @beats.size] == old @beats and @temperament == old @temperament
+
   // Nobody is upset by a crowd, or cheered by a spectacle, that they can't see.
   claim every beat in @beats[old @beats.size..] {
     (view.people_ahead > 0 or beat.feelings.crowd == 0)
       and (view.spectacles.size > 0 or (beat.feelings.wonder == 0 and beat.feelings.diversion == 0))
       and beat.mood == (old @mood() + beat.feelings.total()).clamp(0, 1000)
   }
+
+  // There's no wonder in a View whose spectacles have all been seen before.
+  claim if every seen in view.spectacles {
+    any beat in old @beats { beat.view.shows(seen.spectacle) }
+  } {
+    @felt().wonder == 0
+  }
+
+  // Progress is a step, or the ride in view and nearer than in any View before.
+  spec has_stepped = (old @beats).last()?.position != position
+  spec is_nearest_yet = view.ride_distance_squared is some(distance) and every beat in old @beats {
+    if beat.view.ride_distance_squared is some(before) { distance < before }
+  }
+
+  claim @felt().progress
+    == (if has_stepped { 3 } else { 0 }) + (if is_nearest_yet { 15 } else { 0 })
+
+  // Two people ahead never hurt, and more do whenever the crowd in view has grown.
+  claim if view.people_ahead <= 2 { @felt().crowd == 0 }
+  claim if view.people_ahead > max((old @beats).last()?.view.people_ahead else 0, 2) {
+    @felt().crowd < 0
+  }
+
+  // A diversion is the charm of a spectacle that's in view and near.
+  claim @felt().diversion == 0 or any seen in view.spectacles {
+    seen.distance_squared <= 5 and @felt().diversion == seen.spectacle.charm
+  }
+
+  // No feeling pulls the wrong way.
+  claim @felt().wonder >= 0
+    and @felt().diversion >= 0
+    and @felt().crowd <= 0
+    and @felt().tedium <= 0
 
   previous = copy @beats.last()
   has_moved = previous?.position != position
@@ -112,9 +177,26 @@ fn note_surprises(
   beat: Size,
   awe: Int,
 ) -> Int {
+  proved require awe >= 0
+  claim result >= 0
+  claim surprises.values().sum(it => it.joy) == (old surprises).values().sum(it => it.joy) + result
+  claim every spectacle, surprise in old surprises { surprises.get(spectacle) == surprise }
+  claim every seen in view.spectacles { surprises.has(seen.spectacle) }
+  claim every spectacle, surprise in surprises {
+    (old surprises).has(spectacle)
+      or (surprise.beat == beat and view.spectacles.has(Sighting {
+        spectacle,
+        distance_squared: surprise.distance_squared,
+      }))
+  }
+
+  claim if every seen in view.spectacles { (old surprises).has(seen.spectacle) } { result == 0 }
+
   rivals = max(view.spectacles.count(seen => not surprises.has(seen.spectacle)) - 1, 0)
   var wonder = 0
-  for seen in view.spectacles {
+  for at, seen in view.spectacles {
+    invariant every done in view.spectacles[..at] { surprises.has(done.spectacle) }
+
     if surprises.has(seen.spectacle) { continue }
     joy = seen.spectacle.wonder * impact(seen.distance_squared) * awe / 10_000 / (rivals + 1)
     surprises[seen.spectacle] = Surprise {

@@ -59,3 +59,32 @@ test "a guest weighs the whole wait against the ride, and a tie goes to the ride
   tied = walk([View { spectacles: [seeing(:balloons, 4)] }, View { ride_distance_squared: 1 }])
   expect tied.average_mood() == 604 and not tied.prefers_queue()
 }
+
+test "even the faintest surprise is felt" {
+  all_far_off = View { spectacles: Spectacle.all.map(spectacle => seeing(spectacle, 49)) }
+  trip = walk([all_far_off], each(Temperament.all))
+  expect trip.surprises.size == 8 and trip.surprises.all((_, surprise) => surprise.joy > 0)
+}
+
+test "a surprise fades with distance in four bands" {
+  joys = [1, 2, 4, 5, 8, 10, 13].map(
+    distance => wonders(walk([View { spectacles: [seeing(:dragon, distance)] }]))[0]
+  )
+  expect joys == [240, 240, 192, 192, 132, 132, 72]
+}
+
+test "each temperament feels wonder, a crowd and the dark by its own measure" {
+  // An ordinary guest would feel 240, -90 and -4, and 2 more would fade.
+  view = View { spectacles: [seeing(:dragon, 1)], people_ahead: 12, is_dark: true }
+  felt = Temperament.all.map(temperament => walk([view], temperament).beats[0].feelings)
+  expect felt.map(it => it.wonder) == [240, 312, 240, 180, 264]
+  expect felt.map(it => it.crowd) == [-63, -54, -144, -90, -90]
+  expect felt.map(it => it.tedium) == [-6, -8, -4, -6, -7]
+}
+
+test "a guest who's standing watches the most charming spectacle that's near" {
+  view = View { spectacles: [seeing(:gnome, 1), seeing(:fountain, 4), seeing(:juggler, 8)] }
+  var journey = walk([view])
+  journey.take_in(0, view)
+  expect journey.beats.map(beat => beat.feelings.diversion) == [0, 6]
+}

@@ -110,6 +110,10 @@ pub data View {
   is_dark: Bool = false,
 }
 
+pub spec fn View.shows(self, spectacle: Spectacle) -> Bool {
+  any seen in @spectacles { seen.spectacle == spectacle }
+}
+
 // The View has every spectacle that's in sight and no other, each at its own distance.
 pub spec fn has_true_spectacles(view: View, park: Park, eye: Spot) -> Bool {
   (every seen in view.spectacles {
