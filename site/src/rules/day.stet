@@ -1,5 +1,6 @@
 // A day at the park, which goes by in beats. On each one, the line can move up by a step.
 import ./guest { Guest }
+import ./journey { Journey }
 import ./line { Line }
 import ./queue { Queue }
 import ./sight { View }
@@ -20,6 +21,47 @@ pub type Day {
   // The park is only ever open with a line that runs from the gate to the ride.
   claim @line.reaches_ride()
   claim @queue.length == @line.spots.size
+  // All that any guest remembers of the scenery is what's in sight from where they stood.
+  claim every guest in @guests {
+    every beat in guest.journey.beats { has_true_scenery(beat.view, @line, beat.position) }
+  }
+
+spec fn has_true_scenery(view: View, line: Line, position: Size) -> Bool {
+  opaque
+
+  line.spots.get(position) is some(eye)
+    and sight.has_true_spectacles(view, line.park, eye)
+    and sight.has_true_ride(view, line.park, eye)
+    and view.is_dark == (eye.level == :tunnel)
+}
+
+// How many guests are further up the line than this position, and in sight from it.
+spec fn heads_in_sight(line: Line, queue: Queue, position: Size) -> Int {
+  require position < line.spots.size and queue.length == line.spots.size
+
+  queue.waiting.count(
+    other => other.position > position
+      and sight.is_in_sight(line.park, line.spots[position], line.spots[other.position])
+  )
+}
+
+// The journey has gone on by just one beat, in which the guest took in the view from `position`.
+spec fn has_looked(
+  now: Journey,
+  before: Journey,
+  line: Line,
+  queue: Queue,
+  position: Size,
+) -> Bool {
+  require position < line.spots.size and queue.length == line.spots.size
+
+  now.beats.last() is some(beat)
+    and beat.position == position
+    and has_true_scenery(beat.view, line, position)
+    and beat.view.people_ahead == heads_in_sight(line, queue, position)
+    and now.beats == before.beats + [beat]
+    and identical(now, before.after(position, beat.view))
+}
 
 pub fn open(take line: Line, guest_count: Size) -> Day? {
   claim (result is not none) == line.reaches_ride()
@@ -39,6 +81,16 @@ pub fn Day.riders(self) -> List<Size> {
 
 pub fn Day.advance(edit self) {
   claim identical(@line, old @line)
+
+  // Each guest in the line takes in one true view, and nothing else touches anyone's journey.
+  claim @guests.size == old @guests.size
+  claim every number, guest in @guests {
+    before = (old @guests)[number].journey
+    match @queue.rank_of(number) {
+      some(rank) => has_looked(guest.journey, before, @line, @queue, @queue.waiting[rank].position)
+      none => identical(guest.journey, before)
+    }
+  }
 
   if @ride_beats_left > 0 { @run_ride() } else { @load_ride() }
   @queue.shuffle_forward()
@@ -77,6 +129,8 @@ fn Day.admit(edit self) {
 
 // This is the only place where a mood changes.
 fn look_around(edit guests: List<Guest>, line: Line, queue: Queue) {
+  proved require queue.length == line.spots.size
+
   // Each guest in the line takes in the view from their own spot, and nobody else changes.
   claim guests.size == old guests.size
   claim every number, guest in guests {
@@ -87,6 +141,15 @@ fn look_around(edit guests: List<Guest>, line: Line, queue: Queue) {
     }
   }
 
+  // That view is true, it adds one beat, and all else about the guest stays as it was.
+  claim every number, guest in guests {
+    before = (old guests)[number]
+    identical(guest, Guest { ..before, journey: guest.journey })
+      and if queue.rank_of(number) is some(rank) {
+        has_looked(guest.journey, before.journey, line, queue, queue.waiting[rank].position)
+      }
+  }
+
   for number, edit guest in guests {
     rank = queue.rank_of(number) else continue
     guest.journey.take_in(queue.waiting[rank].position, view_from(line, queue, rank))
@@ -95,6 +158,10 @@ fn look_around(edit guests: List<Guest>, line: Line, queue: Queue) {
 
 // What's seen by the guest who has `rank` others in front of them.
 fn view_from(line: Line, queue: Queue, rank: Int) -> View {
+  proved require 0 <= rank < queue.waiting.size and queue.length == line.spots.size
+  claim has_true_scenery(result, line, queue.waiting[rank].position)
+  claim result.people_ahead == heads_in_sight(line, queue, queue.waiting[rank].position)
+
   ahead = queue.waiting[..rank].map(place => line.spots[place.position])
   sight.look(line.park, line.spots[queue.waiting[rank].position], ahead)
 }

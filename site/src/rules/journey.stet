@@ -169,6 +169,13 @@ pub fn Journey.take_in(edit self, position: Size, view: View) {
   }
 }
 
+// This is `take_in` as a value, for claims to compare a journey with.
+pub fn Journey.after(self, position: Size, view: View) -> Journey {
+  var later = copy self
+  later.take_in(position, view)
+  later
+}
+
 // Adds a surprise for each spectacle that's new, and returns their joy. Those that appear together
 // have to share the guest's attention.
 fn note_surprises(
