@@ -2,7 +2,7 @@
 import ./guest { Guest }
 import ./journey { Journey }
 import ./line { Line }
-import ./queue { Queue }
+import ./queue { Place, Queue }
 import ./sight { View }
 
 pub const beat_ms = 500
@@ -21,6 +21,31 @@ pub type Day {
   // The park is only ever open with a line that runs from the gate to the ride.
   claim @line.reaches_ride()
   claim @queue.length == @line.spots.size
+  // Guests come to the gate in the order of their numbers, and so they join in that order.
+  claim @arrived <= @guests.size
+  claim every number, guest in @guests {
+    guest.number == number and (guest.status == :expected) == (number >= @arrived)
+  }
+  claim every later in 0..@queue.waiting.size {
+    every earlier in 0..later { @queue.waiting[earlier].guest < @queue.waiting[later].guest }
+  }
+  // Those who are waiting are just those in the queue, and those who have boarded have left it.
+  claim every place in @queue.waiting { @guests.get(place.guest)?.status == :waiting }
+  claim every number in @queue.left { number < @guests.size and @guests[number].has_boarded() }
+  claim every number, guest in @guests {
+    (if guest.status == :waiting {
+      any place in @queue.waiting { place.guest == number }
+    }) and (if guest.has_boarded() { @queue.left.has(number) })
+  }
+  // Nobody boards while someone who came before them is waiting, or gets off before them.
+  claim every later in 0..@guests.size {
+    every earlier in 0..later {
+      (if @guests[later].has_boarded() { @guests[earlier].status != :waiting })
+        and (if @guests[later].status == :finished { @guests[earlier].status != :riding })
+    }
+  }
+  // The ride never has more than four aboard, and only loads while it has a seat.
+  claim @guests.count(guest => guest.status == :riding) <= if @ride_beats_left > 0 { 4 } else { 3 }
   // All that any guest remembers of the scenery is what's in sight from where they stood.
   claim every guest in @guests {
     every beat in guest.journey.beats { has_true_scenery(beat.view, @line, beat.position) }
@@ -92,6 +117,25 @@ pub fn Day.advance(edit self) {
     }
   }
 
+  // The guest who boards is the one who left the queue, from the platform, while the ride loaded.
+  spec is_loading = old @ride_beats_left == 0
+  claim every number, guest in @guests {
+    (guest.has_boarded() and not (old @guests)[number].has_boarded())
+      == (is_loading
+        and (old @queue.waiting).has(Place { guest: number, position: @queue.length - 1 }))
+  }
+
+  // A guest is only turned away when someone is standing at the gate.
+  claim every number, guest in @guests {
+    if guest.status == :turned_away and (old @guests)[number].status != :turned_away {
+      (old @guests)[number].status == :expected and @queue.waiting.last()?.position == 0
+    }
+  }
+
+  // The queue's records of who joined and who left are only ever added to.
+  claim @queue.joined[..old @queue.joined.size] == old @queue.joined
+  claim @queue.left[..old @queue.left.size] == old @queue.left
+
   if @ride_beats_left > 0 { @run_ride() } else { @load_ride() }
   @queue.shuffle_forward()
   @admit()
@@ -104,16 +148,22 @@ pub fn Day.finish(edit self) {
 }
 
 fn Day.run_ride(edit self) {
+  proved require @ride_beats_left > 0
+
   @ride_beats_left -= 1
   if @ride_beats_left > 0 { return }
-  for number in @riders() { @guests[number].status = :finished }
+  for edit guest in @guests {
+    if guest.status == :riding { guest.status = :finished }
+  }
 }
 
 // The ride sets off when it's full, or when there's nobody left to wait for.
 fn Day.load_ride(edit self) {
+  proved require @ride_beats_left == 0
+
   if @queue.leave() is some(number) { @guests[number].status = :riding }
   is_last_ride = @arrived == @guests.size and @queue.waiting.is_empty()
-  aboard = @riders().size
+  aboard = @guests.count(guest => guest.status == :riding)
   if aboard == seats or (aboard > 0 and is_last_ride) { @ride_beats_left = ride_beats }
 }
 
