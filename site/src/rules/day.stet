@@ -136,6 +136,10 @@ pub fn Day.advance(edit self) {
   claim @queue.joined[..old @queue.joined.size] == old @queue.joined
   claim @queue.left[..old @queue.left.size] == old @queue.left
 
+  // Every beat brings closing time nearer.
+  claim terminates
+  claim old @is_over() or @work_left() < old @work_left()
+
   if @ride_beats_left > 0 { @run_ride() } else { @load_ride() }
   @queue.shuffle_forward()
   @admit()
@@ -144,7 +148,31 @@ pub fn Day.advance(edit self) {
 }
 
 pub fn Day.finish(edit self) {
-  while not @is_over() { @advance() }
+  // The day never gets stuck, and ends with everyone who joined the line having left it.
+  claim terminates
+  claim @is_over() and @queue.left == @queue.joined
+
+  while not @is_over() {
+    decreases (@work_left().0, @work_left().1, @work_left().2, @work_left().3, @work_left().4)
+
+    @advance()
+  }
+}
+
+// What stands between now and closing time. A part only grows when one before it shrinks.
+spec fn Day.work_left(self) -> (Int, Int, Int, Int, Int) {
+  yet_to_come = @guests.size - @arrived
+  until_next_arrival = if yet_to_come > 0 { max(arrival_beat(@arrived) - @beat, 0) } else { 0 }
+  steps_to_platform = @queue.length - (@queue.waiting.first()?.position else @queue.length)
+  until_ride_is_empty = if @ride_beats_left > 0 {
+    @ride_beats_left
+  } else if any guest in @guests { guest.status == :riding } {
+    ride_beats + 1
+  } else {
+    0
+  }
+
+  (yet_to_come, until_next_arrival, @queue.waiting.size, steps_to_platform, until_ride_is_empty)
 }
 
 fn Day.run_ride(edit self) {
