@@ -90,6 +90,13 @@ spec fn has_looked(
 
 pub fn open(take line: Line, guest_count: Size) -> Day? {
   claim (result is not none) == line.reaches_ride()
+  claim if result is some(today) {
+    identical(today.line, line)
+      and today.guests.size == guest_count
+      and every guest in today.guests {
+        guest.status == :expected and guest.journey.beats.is_empty()
+      }
+  }
 
   if not line.reaches_ride() { return none }
   queue = Queue(line.spots.size)
@@ -125,6 +132,17 @@ pub fn Day.advance(edit self) {
         and (old @queue.waiting).has(Place { guest: number, position: @queue.length - 1 }))
   }
 
+  // Newcomers start at the gate, and everyone else who has room takes one step.
+  claim every i, place in @queue.waiting {
+    blocked_at = if i == 0 { @queue.length } else { @queue.waiting[i - 1].position }
+    (if (old @guests)[place.guest].status == :expected { place.position == 0 })
+      and every before in old @queue.waiting {
+        if before.guest == place.guest {
+          place.position == min(before.position + 1, blocked_at - 1)
+        }
+      }
+  }
+
   // A guest is only turned away when someone is standing at the gate.
   claim every number, guest in @guests {
     if guest.status == :turned_away and (old @guests)[number].status != :turned_away {
@@ -148,6 +166,8 @@ pub fn Day.advance(edit self) {
 }
 
 pub fn Day.finish(edit self) {
+  claim identical(@line, old @line)
+
   // The day never gets stuck, and ends with everyone who joined the line having left it.
   claim terminates
   claim @is_over() and @queue.left == @queue.joined

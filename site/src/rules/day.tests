@@ -1,4 +1,5 @@
 import ./grid { Cell }
+import ./guest { Status }
 import ./helpers { day_at, drag, park_of, whole_day }
 import ./park { Paving }
 import ./railings
@@ -81,4 +82,48 @@ test "a spectacle changes the day just when some spot on the line can see it" (c
   (before, after) = (whole_day(bare, 3), whole_day(adorned, 3))
   expect (before.guests != after.guests)
     == before.line.spots.any(eye => sight.can_see_cell(bare, eye, cell))
+}
+
+// A slow, plain day, which keeps who is on each spot and shares no code with the real one.
+data Model { spots: List<Int?>, statuses: List<Status>, ride_ends_at: Int? = none }
+
+fn Model.play(edit self, beat: Int) {
+  platform = @spots.size - 1
+  if @ride_ends_at == beat {
+    @statuses = @statuses.map(status => if status == :riding { :finished } else { status })
+    @ride_ends_at = none
+  } else if @ride_ends_at is none {
+    if @spots[platform].take() is some(number) { @statuses[number] = :riding }
+    aboard = @statuses.count(status => status == :riding)
+    is_anyone_to_come = @statuses.has(:expected) or @statuses.has(:waiting)
+    if aboard == 4 or (aboard > 0 and not is_anyone_to_come) { @ride_ends_at = beat + 16 }
+  }
+
+  for i in reverse 0..platform {
+    if @spots[i + 1] is none { @spots.swap(i, i + 1) }
+  }
+
+  if beat % 3 != 2 and @statuses.find(:expected) is some(number) {
+    @statuses[number] = if @spots[0] is none { :waiting } else { :turned_away }
+    if @spots[0] is none { @spots[0] = number }
+  }
+}
+
+test "on every beat, everyone is where a plain model puts them" {
+  (length, turnout) = (each(2, 3, 5, 8, 14), each(0, 1, 4, 5, 9, 32))
+  var day = day_at(park_of("G{">".repeat(length - 2)}P"), turnout)
+  var model = Model {
+    spots: List.filled_by(length, _ => none),
+    statuses: List.filled(turnout, Status.expected),
+  }
+
+  while model.statuses.any(status => status is not (:finished | :turned_away)) {
+    expect not day.is_over()
+    model.play(day.beat)
+    day.advance()
+    expect day.guests.map(guest => guest.status) == model.statuses
+    for place in day.queue.waiting { expect model.spots[place.position] == place.guest }
+  }
+
+  expect day.is_over()
 }

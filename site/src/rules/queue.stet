@@ -29,6 +29,9 @@ pub fn Queue.rank_of(self, guest: Size) -> Size? {
 pub fn Queue.join(edit self, guest: Size) -> Bool {
   claim result == (@length > 0 and every place in old @waiting { place.position > 0 })
   claim @joined == if result { old @joined + [guest] } else { old @joined }
+  claim @waiting
+    == if result { old @waiting + [Place { guest, position: 0 }] } else { old @waiting }
+  claim @left == old @left and @length == old @length
 
   if @length == 0 or @waiting.last()?.position == 0 { return false }
   @joined.push(guest)
@@ -38,6 +41,7 @@ pub fn Queue.join(edit self, guest: Size) -> Bool {
 
 // Everyone who has room takes one step.
 pub fn Queue.shuffle_forward(edit self) {
+  claim identical(self, Queue { ..old self, waiting: @waiting })
   claim @waiting.size == old @waiting.size
   claim every i, place in @waiting {
     blocked_at = if i == 0 { @length } else { @waiting[i - 1].position }
@@ -55,6 +59,8 @@ pub fn Queue.shuffle_forward(edit self) {
 pub fn Queue.leave(edit self) -> Size? {
   claim (result is not none) == any place in old @waiting { place.position == @length - 1 }
   claim @left == if result is some(guest) { old @left + [guest] } else { old @left }
+  claim @waiting == if result is none { old @waiting } else { (old @waiting)[1..] }
+  claim @joined == old @joined and @length == old @length
 
   if @waiting.first()?.position != @length - 1 { return none }
   front = @waiting.remove(0)
