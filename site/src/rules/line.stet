@@ -43,6 +43,42 @@ pub type Line { pub readonly park: Park, pub readonly spots: List<Spot> }
   }
   claim every i in 2..@spots.size { @spots[i - 2].cell != @spots[i].cell }
 
+// What a player would see of any line, said without the helpers that the claims above share with
+// the code.
+pub proof fn is_one_paved_path(line: Line) {
+  spec (park, spots) = (line.park, line.spots)
+  claim spots[0].cell == park.plot.gate
+  claim every spot in spots {
+    spot.cell == park.plot.gate
+      or spot.cell == park.plot.platform
+      or park.pieces.get(spot.cell) is some(:paving(_, _))
+  }
+
+  // Each step goes one cell along a row or a column.
+  claim every i in 1..spots.size {
+    (spots[i].cell.x - spots[i - 1].cell.x, spots[i].cell.y - spots[i - 1].cell.y) is ((1, 0)
+      | (-1, 0)
+      | (0, 1)
+      | (0, -1))
+  }
+
+  // It only meets itself at a bridge, once on top and once beneath.
+  claim every later in 0..spots.size {
+    every earlier in 0..later {
+      if spots[earlier].cell == spots[later].cell {
+        park.pieces.get(spots[later].cell) is some(:paving(:bridge, _))
+          and (spots[earlier].level, spots[later].level) is ((:deck, :beneath) | (:beneath, :deck))
+      }
+    }
+  }
+
+  // Guests are in the dark just where there's a tunnel, and only look down from a bridge.
+  claim every spot in spots {
+    (spot.level == :tunnel) == (park.pieces.get(spot.cell) is some(:paving(:tunnel, _)))
+      and if spot.level == :deck { park.pieces.get(spot.cell) is some(:paving(:bridge, _)) }
+  }
+}
+
 pub fn Line.new(take park: Park) -> Line {
   spots: List<Spot> = [gate_of(park)]
   Line { park, spots }
@@ -66,7 +102,11 @@ pub fn doubles_back(route: [Spot], next: Spot) -> Bool {
 
 pub fn Line.end(self) -> Spot { @spots[@spots.size - 1] }
 
-pub fn Line.reaches_ride(self) -> Bool { @end() == platform_of(@park) }
+pub fn Line.reaches_ride(self) -> Bool {
+  claim result == (@spots.last()?.cell == @park.plot.platform)
+
+  @end() == platform_of(@park)
+}
 
 // The paving that the line doesn't use.
 pub fn Line.spare_cells(self) -> List<Cell> {

@@ -5,7 +5,10 @@ import ./spectacle { Spectacle }
 // Guests come in at the gate, and board the ride from its platform.
 pub type Terrain = grass | water | tree | ride | gate | platform
 
-pub data Plot { gate: Cell, platform: Cell, features: Map<Cell, Terrain>, budget: Size }
+// A plot has just one gate and one platform, since the line may cross either without paving.
+pub type Feature = Terrain where it is not (:gate | :platform)
+
+pub data Plot { gate: Cell, platform: Cell, features: Map<Cell, Feature>, budget: Size }
 
 pub fn Plot.terrain(self, cell: Cell) -> Terrain {
   if cell == @gate { return :gate }

@@ -8,6 +8,8 @@ import ./line { Level, Line, Spot }
 import ./park { Park }
 
 pub fn join(park: Park) -> Line {
+  claim identical(result.park, park)
+
   var route = first_route(park)
   while lengthen(park, edit route) {}
 

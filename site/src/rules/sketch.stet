@@ -7,7 +7,7 @@
 //     E S W N O    bridge, likewise
 //     1 to 8       a spectacle
 import ./grid { Cell, Direction }
-import ./park { Park, Paving, Piece, Plot, Terrain }
+import ./park { Feature, Park, Paving, Piece, Plot, Terrain }
 import ./spectacle { Spectacle }
 
 const headings: List<Direction?> = [:east, :south, :west, :north, none]
@@ -58,7 +58,7 @@ fn marks(sketch: Str) -> List<(Cell, u8)> {
 
 // Reads the land, and ignores what's built on it. This is none without a gate and a platform.
 pub fn read_plot(sketch: Str, budget: Size) -> Plot? {
-  var features = Map<Cell, Terrain>(), gate: Cell? = none, platform: Cell? = none
+  var features = Map<Cell, Feature>(), gate: Cell? = none, platform: Cell? = none
   for (cell, mark) in marks(sketch) {
     match terrain_of(mark) {
       :grass => {}
