@@ -6,11 +6,17 @@
 import ./grid { Direction }
 import ./line { Level, Line, Spot }
 import ./park { Park }
+import ./tracing
 
 pub fn join(park: Park) -> Line {
   claim identical(result.park, park)
 
+  // The search goes by one step at a time, so it can misread a stroke that tracing gets right.
   var route = first_route(park)
+  if tracing.as_drawn(park) is some(drawn) and drawn.spots.size >= route.size {
+    route = drawn.spots
+  }
+
   while lengthen(park, edit route) {}
 
   var joined = Line(park)
