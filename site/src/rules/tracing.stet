@@ -17,21 +17,47 @@ pub fn as_drawn(park: Park) -> Line? {
 fn follow(park: Park, start: Cell, first_way: Direction, goal: Cell) -> List<Cell>? {
   var trail: List<Cell> = [start], next = try start.step(first_way)
   while next != goal {
-    if park.paving(next) is none or trail.has(next) { return none }
+    passes = if (try park.paving(next)) == :bridge { 2 } else { 1 }
+    if trail.count(cell => cell == next) == passes { return none }
+    way = try way_on(park, trail[trail.size - 1], next, goal)
     trail.push(next)
-
-    // A stroke's last cell has no heading, but may be beside the goal.
-    next = try next.step(park.heading(next) else try next.direction_to(goal))
+    next = try next.step(way)
   }
 
   trail + [goal]
 }
 
+fn way_on(park: Park, before: Cell, here: Cell, goal: Cell) -> Direction? {
+  // A stroke's last cell has no heading, but may be beside the goal.
+  heading = park.heading(here) else return here.direction_to(goal)
+
+  // A crossing only remembers the second stroke over it, and the first went straight on.
+  if is_crossed(park, here, heading) { before.direction_to(here) } else { heading }
+}
+
+// Whether this is a bridge that a stroke runs straight over, this way. The stroke may come by
+// other bridges, which have forgotten it.
+fn is_crossed(park: Park, here: Cell, way: Direction) -> Bool {
+  var cell = here
+  while park.paving(cell) == :bridge {
+    cell = grid.cell_at(cell.x - way.dx, cell.y - way.dy) else return false
+    if park.heading(cell) == way { return true }
+  }
+
+  false
+}
+
 fn lay(park: Park, trail: [Cell]) -> Line? {
   var laid = Line(park)
-  for cell in trail[1..] {
-    level = try Level.all.first_where(level => line.is_walkable(park, Spot { cell, level }))
-    if not laid.extend(Spot { cell, level }) { return none }
+  for i in 1..trail.size {
+    spots = Level.all
+      .map(level => Spot { cell: trail[i], level })
+      .filter(spot => line.is_walkable(park, spot) and not laid.spots.has(spot))
+
+    // The first pass takes a bridge's deck, unless the second needs it to reach another bridge.
+    leaves_deck = trail[i + 1..].find(trail[i]) is some(gap)
+      and [trail[i + gap], trail[i + gap + 2]].any(cell => park.paving(cell) == :bridge)
+    if not laid.extend(try if leaves_deck { spots.last() } else { spots.first() }) { return none }
   }
 
   laid

@@ -90,3 +90,75 @@ test "a stroke from the ride that stops beside the gate is joined at its end, no
 test "a stroke with both ends beside the gate is joined at the one that uses all of it" {
   expect xy(">>>>v\n^<P.v\n.^<G+") == "32 42 41 40 30 20 10 00 01 11 12 22 21"
 }
+
+fn crossings_of(trail: [Cell]) -> List<Cell> {
+  trail.filter(cell => trail.count(other => other == cell) > 1)
+}
+
+// Each crossing goes straight over a straight stretch. Bridges may stand in a row, but not round a
+// corner, since the way beneath one can't lead to another.
+fn can_be_bridged(trail: [Cell]) -> Bool {
+  crossings = crossings_of(trail)
+  for i, cell in trail {
+    if not crossings.has(cell) { continue }
+    if i == 0 or trail[i - 1].direction_to(cell) != cell.direction_to(trail[i + 1]) { return false }
+    beside = crossings.filter(other => other.touches(cell))
+    if beside.any(other => other.x == cell.x) and beside.any(other => other.y == cell.y) {
+      return false
+    }
+  }
+
+  true
+}
+
+// A winding way that may cross itself.
+fn tangle(edit rng: random.Rng, area: Set<Cell>) -> List<Cell> {
+  var trail = rng.sample(grid.all_cells.filter(cell => area.has(cell)), 1)
+  for _ in 0..rng.between(20, 150) {
+    way = Direction.all[rng.below(4)]
+    var longer = copy trail
+    while longer[longer.size - 1].step(way) is some(next) and area.has(next) {
+      longer.push(next)
+      if not trail.has(next) { break }
+    }
+
+    is_on_new_ground = not trail.has(longer[longer.size - 1])
+    if is_on_new_ground and can_be_bridged(longer) { trail = longer }
+  }
+
+  trail
+}
+
+fn bridged(trail: [Cell], is_backward: Bool) -> Park {
+  var park = paved(park_for(trail), :path, drawn(trail, is_backward))
+  for cell in crossings_of(trail) { park = paved(park, :bridge, [cell]) }
+  park
+}
+
+test "the line follows a stroke that crosses itself, once each crossing has a bridge" (
+  seed: u32,
+  is_backward: Bool,
+) {
+  var rng = random.stream(seed, each(0..5))
+  trail = tangle(edit rng, some_area(edit rng))
+  expect cells_of(bridged(trail, is_backward)) == trail
+}
+
+test "a crossing right beside the gate is taken straight over" {
+  expect xy(".v<\nGS^\n.>P") == "01 11 21 20 10 11 12 22"
+}
+
+test "a stroke from the ride is followed over two crossings, and takes each deck first" {
+  drawing = "..>>v\n.>^v<\n>^>EG\nPvN<\n.>^"
+  expect xy(drawing) == "42 32 22 23 24 14 13 23 33 32 31 41 40 30 20 21 11 12 02 03"
+  levels = railings.join(park_of(drawing)).spots.map(spot => spot.level)
+  expect levels.filter(level => level != :ground) == [:deck, :deck, :beneath, :beneath]
+}
+
+test "a long bridge keeps its deck for itself, even if the line goes beneath it first" {
+  drawing = "G>v>v\nP<WW<\n..>^"
+  expect xy(drawing) == "00 10 20 21 22 32 31 30 40 41 31 21 11 01"
+  spots = railings.join(park_of(drawing)).spots
+  expect spots.filter(spot => spot.level != :ground).map(spot => spot.level)
+    == [:beneath, :beneath, :deck, :deck]
+}
