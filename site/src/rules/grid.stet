@@ -24,6 +24,10 @@ pub fn Cell.step(self, direction: Direction) -> Cell? {
   cell_at(@x + direction.dx, @y + direction.dy)
 }
 
+pub fn Cell.neighbors(self) -> List<Cell> {
+  Direction.all.filter_map(direction => @step(direction))
+}
+
 // Whether the two share a side.
 pub fn Cell.touches(self, other: Cell) -> Bool { (@x - other.x).abs() + (@y - other.y).abs() == 1 }
 

@@ -11,12 +11,12 @@ import ./tracing
 pub fn join(park: Park) -> Line {
   claim identical(result.park, park)
 
-  // The search goes by one step at a time, so it can misread a stroke that tracing gets right.
-  var route = first_route(park)
-  if tracing.as_drawn(park) is some(drawn) and drawn.spots.size >= route.size {
-    route = drawn.spots
-  }
+  traced = tracing.as_drawn(park)
+  if traced is some(drawn) and drawn.spare_cells().is_empty() { return drawn }
 
+  // The search copes with any paving, but can misread strokes that tracing gets right.
+  var route = first_route(park)
+  if traced is some(drawn) and drawn.spots.size >= route.size { route = copy drawn.spots }
   while lengthen(park, edit route) {}
 
   var joined = Line(park)

@@ -5,26 +5,89 @@ import ./line { Level, Line, Spot }
 import ./park { Park }
 
 // The gate and the platform don't remember a heading. So this tries each way out of each of them,
-// and keeps the longest. It's none if no strokes lead from one to the other.
+// and keeps the line that best explains the paving. It's none if no strokes lead from one to the
+// other.
 pub fn as_drawn(park: Park) -> Line? {
+  claim if result is some(drawn) { identical(drawn.park, park) }
+
   (gate, platform) = (park.plot.gate, park.plot.platform)
-  forward = Direction.all.filter_map(way => follow(park, gate, way, platform))
-  backward = Direction.all.filter_map(way => follow(park, platform, way, gate)?.reversed())
-  lay(park, try (forward + backward).max_by(trail => trail.size))
+  found = trails(park, gate, platform) + trails(park, platform, gate)
+  for trail in reverse found.sorted_by(trail => fit(park, trail)) {
+    if lay(park, if trail[0] == gate { trail } else { trail.reversed() }) is some(laid) {
+      return laid
+    }
+  }
+
+  none
+}
+
+// The best trail covers the most cells, then follows the most headings, and then is the shortest.
+fn fit(park: Park, trail: [Cell]) -> (Int, Int, Int) {
+  var followed = Set<Cell>()
+  for i in 1..trail.size {
+    from = trail[i - 1]
+    if park.heading(from) == from.direction_to(trail[i]) { followed.add(from) }
+  }
+
+  (Set.of(trail).size, followed.size, -trail.size)
+}
+
+fn trails(park: Park, start: Cell, goal: Cell) -> List<List<Cell>> {
+  direct = Direction.all.filter_map(way => follow(park, start, way, goal))
+  var found = copy direct
+
+  // A detour that's drawn out of the goal runs into the line, which leads it back there.
+  for round_trip in Direction.all.filter_map(way => follow(park, goal, way, goal)) {
+    for trail in direct {
+      fork = trail.find_where(cell => round_trip.has(cell)) else continue
+      length = round_trip.find(trail[fork]) else continue
+      found.push(trail[..fork] + round_trip[..length + 1].reversed())
+    }
+  }
+
+  found
 }
 
 // The cells that the headings lead through, on leaving `start` this way.
 fn follow(park: Park, start: Cell, first_way: Direction, goal: Cell) -> List<Cell>? {
   var trail: List<Cell> = [start], next = try start.step(first_way)
-  while next != goal {
-    passes = if (try park.paving(next)) == :bridge { 2 } else { 1 }
-    if trail.count(cell => cell == next) == passes { return none }
+
+  // No line has more than two spots in a cell, so any that goes on longer is going round and round.
+  for _ in 0..2 * grid.all_cells.size {
+    if next == goal { return trail + [goal] }
+    if park.paving(next) != :bridge and trail.find(next) is some(fork) {
+      (trail, next) = try out_of_loop(park, trail, fork, goal)
+      continue
+    }
+
+    if park.paving(next) is none { return none }
     way = try way_on(park, trail[trail.size - 1], next, goal)
     trail.push(next)
     next = try next.step(way)
   }
 
-  trail + [goal]
+  none
+}
+
+// A detour that's drawn against the line makes a loop back to `fork`, and cuts off the stroke that
+// went on. This takes the longest way round the loop to that stroke, or else to the goal. It gives
+// the new trail, and the cell that comes next.
+fn out_of_loop(park: Park, trail: [Cell], fork: Int, goal: Cell) -> (List<Cell>, Cell)? {
+  var ways_out = List<(List<Cell>, Cell)>()
+  for last in fork + 1..trail.size {
+    for exit in trail[last].neighbors() {
+      if exit != goal and (trail.has(exit) or not starts_stroke(park, exit)) { continue }
+      ways_out.push((trail[..last + 1], exit))
+      ways_out.push((trail[..fork + 1] + trail[last..].reversed(), exit))
+    }
+  }
+
+  ways_out.max_by(((way, exit)) => (exit != goal, way.size))
+}
+
+fn starts_stroke(park: Park, cell: Cell) -> Bool {
+  park.paving(cell) is not none
+    and cell.neighbors().all(from => park.heading(from) != from.direction_to(cell))
 }
 
 fn way_on(park: Park, before: Cell, here: Cell, goal: Cell) -> Direction? {
@@ -36,16 +99,20 @@ fn way_on(park: Park, before: Cell, here: Cell, goal: Cell) -> Direction? {
 }
 
 // Whether this is a bridge that a stroke runs straight over, this way. The stroke may come by
-// other bridges, which have forgotten it.
+// other bridges, which have forgotten it for a later one that ran straight over them.
 fn is_crossed(park: Park, here: Cell, way: Direction) -> Bool {
   var cell = here
   while park.paving(cell) == :bridge {
-    cell = grid.cell_at(cell.x - way.dx, cell.y - way.dy) else return false
-    if park.heading(cell) == way { return true }
+    cell = behind(cell, way) else return false
+    heading = park.heading(cell) else return false
+    if heading == way { return true }
+    if park.heading(behind(cell, heading) else return false) != heading { return false }
   }
 
   false
 }
+
+fn behind(cell: Cell, way: Direction) -> Cell? { grid.cell_at(cell.x - way.dx, cell.y - way.dy) }
 
 fn lay(park: Park, trail: [Cell]) -> Line? {
   var laid = Line(park)

@@ -11,7 +11,7 @@ fn some_area(edit rng: random.Rng) -> Set<Cell> {
 }
 
 fn cells_beside(cell: Cell, area: Set<Cell>) -> List<Cell> {
-  Direction.all.filter_map(way => cell.step(way)).filter(next => area.has(next))
+  cell.neighbors().filter(next => area.has(next))
 }
 
 // A winding way between two cells of the area, which never meets itself.
@@ -161,4 +161,56 @@ test "a long bridge keeps its deck for itself, even if the line goes beneath it 
   spots = railings.join(park_of(drawing)).spots
   expect spots.filter(spot => spot.level != :ground).map(spot => spot.level)
     == [:beneath, :beneath, :deck, :deck]
+}
+
+// A way off the trail that rejoins it further on, and is longer than the part that it passes by.
+fn detour_from(edit rng: random.Rng, area: Set<Cell>, trail: [Cell]) -> (Int, List<Cell>, Int)? {
+  fork = rng.below(trail.size - 1)
+  var detour: List<Cell> = [trail[fork]]
+  for _ in 0..60 {
+    next = try rng.choice(cells_beside(detour[detour.size - 1], area))
+    if trail.find(next) is some(rejoin) {
+      if fork < rejoin < fork + detour.size - 1 { return (fork, detour + [next], rejoin) }
+    } else if not detour.has(next) {
+      detour.push(next)
+    }
+  }
+
+  none
+}
+
+test "a detour adds its whole length, whichever way it and the line were drawn" (
+  seed: u32,
+  is_line_backward: Bool,
+  is_detour_backward: Bool,
+) {
+  var rng = random.stream(seed, each(0..10))
+  area = some_area(edit rng)
+  trail = wander(edit rng, area)
+  (fork, detour, rejoin) = detour_from(edit rng, area, trail) else return
+  park = paved(park_for(trail), :path, drawn(trail, is_line_backward))
+  joined = railings.join(paved(park, :path, drawn(detour, is_detour_backward)))
+
+  expect joined.reaches_ride()
+
+  // It may be longer still, by taking in some of what the detour passes by.
+  expect joined.spots.size >= fork + detour.size + trail[rejoin + 1..].size
+}
+
+test "a detour that's drawn against the line is taken" {
+  expect xy("..G\nvv<\nP>^") == "20 21 22 12 11 01 02"
+}
+
+test "so is one that's drawn out of the platform, and passes the gate" {
+  expect xy(".>v\n>Pv\n^Gv\n^<<") == "12 02 03 13 23 22 21 20 10 11"
+  expect xy("vG>v\n>>Pv\n.^<<") == "10 00 01 11 12 22 32 31 30 20 21"
+}
+
+test "so is one that's drawn out of the gate, on a line that was drawn from the ride" {
+  expect xy("G<P\nv^<\n>>^") == "00 01 02 12 22 21 11 10 20"
+  expect xy(".Pv\nv<<\n>Gv\n^<<") == "12 22 23 13 03 02 01 11 21 20 10"
+}
+
+test "two bridges that bend side by side aren't taken for a crossing" {
+  expect xy("..sww\neSEPn\nGEesn\n...en") == "02 01 11 12 22 32 33 43 42 41 40 30 20 21 31"
 }
