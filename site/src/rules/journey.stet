@@ -79,6 +79,9 @@ pub fn Journey.average_mood(self) -> Int {
 
 // Moods are compared as the page shows them, so that a tie never looks like a win.
 pub fn Journey.prefers_queue(self) -> Bool {
+  claim if result { @average_mood() > @temperament.ride_mood }
+  claim if @average_mood() >= @temperament.ride_mood + 10 { result }
+
   points(@average_mood()) > points(@temperament.ride_mood)
 }
 

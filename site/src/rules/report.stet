@@ -14,6 +14,12 @@ pub data Report {
 }
 
 pub fn of(day: Day) -> Report {
+  // Everyone who came is counted, and only someone who has had the ride can be a fan.
+  claim result.guest_count == day.guests.size
+  claim result.fans
+    == day.guests.count(guest => guest.status == :finished and guest.journey.prefers_queue())
+  claim result.turned_away == day.guests.count(guest => guest.status == :turned_away)
+
   finished = day.guests.filter(guest => guest.status == :finished)
   Report {
     guest_count: day.guests.size,
@@ -32,13 +38,20 @@ fn average_points(moods: [Int]) -> Int? {
 pub type Stars = Int where 0 <= it <= 3
 
 pub fn Report.stars(self, target: Int) -> Stars {
-  // Turning people away is no way to earn stars.
-  claim if result >= 1 { 2 * @fans >= @guest_count }
-  claim if result >= 2 { @fans == @guest_count }
+  // Turning people away is no way to earn stars, and a star that's earned is always given.
+  claim (result >= 1) == (2 * @fans >= @guest_count)
+  claim (result >= 2) == (@fans == @guest_count)
+  claim if @queue_mood is some(mood) { (result == 3) == (@fans == @guest_count and mood >= target) }
 
   if 2 * @fans < @guest_count { return 0 }
   if @fans != @guest_count { return 1 }
   if (@queue_mood else 0) >= target { 3 } else { 2 }
+}
+
+pub proof fn nobody_is_let_down_on_a_two_star_day(day: Day, target: Int) {
+  claim if of(day).stars(target) >= 2 {
+    every guest in day.guests { guest.status == :finished and guest.journey.prefers_queue() }
+  }
 }
 
 // The average mood at each spot where someone has stood.
