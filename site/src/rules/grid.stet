@@ -38,6 +38,8 @@ pub fn Cell.direction_to(self, other: Cell) -> Direction? {
 
 // Squaring keeps distances whole, so that no rule depends on rounding.
 pub fn Cell.distance_squared(self, other: Cell) -> Int {
+  claim result == (@x - other.x) * (@x - other.x) + (@y - other.y) * (@y - other.y)
+
   (dx, dy) = (other.x - @x, other.y - @y)
   dx * dx + dy * dy
 }

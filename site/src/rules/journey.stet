@@ -143,7 +143,8 @@ pub fn Journey.take_in(edit self, position: Size, view: View) {
     seen.distance_squared <= 5 and @felt().diversion == seen.spectacle.charm
   }
 
-  // No feeling pulls the wrong way.
+  // No feeling pulls the wrong way, and a mood only rises for one that's pleasant.
+  claim @mood() <= old @mood() + @felt().wonder + @felt().progress + @felt().diversion
   claim @felt().wonder >= 0
     and @felt().diversion >= 0
     and @felt().crowd <= 0

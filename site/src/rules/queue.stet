@@ -22,6 +22,9 @@ pub fn Queue.new(length: Size) -> Queue { Queue { length } }
 
 // How many are in front of this guest, or none if they aren't in the line.
 pub fn Queue.rank_of(self, guest: Size) -> Size? {
+  claim (result is none) == every place in @waiting { place.guest != guest }
+  claim if result is some(rank) { @waiting.get(rank)?.guest == guest }
+
   @waiting.find_where(place => place.guest == guest)
 }
 
