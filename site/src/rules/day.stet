@@ -208,6 +208,11 @@ fn Day.run_ride(edit self) {
 // The ride sets off when it's full, or when there's nobody left to wait for.
 fn Day.load_ride(edit self) {
   proved require @ride_beats_left == 0
+  claim @guests.size == old @guests.size
+  claim every number, guest in @guests {
+    (guest.has_boarded() and not (old @guests)[number].has_boarded())
+      == (old @queue.waiting).has(Place { guest: number, position: @queue.length - 1 })
+  }
 
   if @queue.leave() is some(number) { @guests[number].status = :riding }
   is_last_ride = @arrived == @guests.size and @queue.waiting.is_empty()
