@@ -26,32 +26,51 @@ gets the same score. Parks and stars are saved in the browser, and Share copies 
 
 ## The rules that it keeps
 
+The proofs are about the code in site/src/rules, and cover the calls that return. That none of it
+panics is only tested, and so is all that the page does with it.
+
 **Guests leave the line in exactly the order that they joined it.**
 - Proved: those who have left, followed by those still waiting, are always just those who joined, in
-  that order. Nobody passes or shares a spot, everyone who has room steps forward, and the only way
-  out is from the last spot.
-- Only tested: that guests then board the ride in that order, and that every day ends.
+  that order. Newcomers start at the gate, nobody passes or shares a spot, and on each beat everyone
+  who has room steps forward. A guest is only turned away when someone is standing at the gate.
+- Proved: a guest boards just when they're on the platform and the ride is loading. Nobody boards,
+  or gets off, before someone who joined earlier, and the ride never holds more than four. Every day
+  ends, with everyone who joined the line having left it.
+- Only tested: when guests arrive, when the ride sets off, and that it lasts eight seconds (against
+  a plain model, beat by beat).
 
 **Moods respond only to what can be seen from where a guest stands.** A mood is worked out from a
 `View`, the guest's own steps and temperament, and their memory of earlier views. That code is never
 given the park or the other guests.
-- Proved: a View has only spectacles that can be seen, and counts just the people who can be. Nobody
-  sees into or out of a tunnel, or through a tree, or through a hedge unless one end is on a bridge.
-  With nobody in view a guest feels no crowd, and with no spectacle in view, no wonder or diversion.
-- Only tested: which cells lie on a line of sight (against a slow model), how far sight reaches,
-  that what should be visible is, who counts as ahead, and the size of each feeling.
+- Proved: on each beat, each guest in the line takes in one View, from their own spot. Nothing else
+  changes anyone's journey, and its earlier beats stay as they were.
+- Proved: that View has just the spectacles in sight, each at its own distance, and the distance to
+  the nearest part of the ride in sight. It counts just the people who are further up the line and
+  in sight.
+- Proved: a thing is in sight just when it's within five cells, or seven from a bridge, neither end
+  is in a tunnel, and nothing is in the way. A tree is always in the way, and so is a hedge or a
+  tunnel unless one end is on a bridge.
+- Proved: two or fewer people in view are no crowd, and more hurt whenever their number grows. With
+  no spectacle in view there's no wonder or diversion. Progress comes just from a step, or from
+  seeing the ride nearer than ever. A mood rises by no more than its wonder, progress and diversion.
+- Only tested: which cells lie on a slanting line of sight (against a slow model, at every slope),
+  which spectacle diverts a guest and when, and how strong wonder, a crowd and tedium are.
 
 **Each spectacle surprises a guest once.**
-- Proved: a guest has one surprise for each spectacle that's been in their View, which never changes
-  afterward, and all the wonder that they've felt is the sum of those.
-- Only tested: that a park has at most one of each spectacle, which is how they're told apart.
+- Proved: a park never has two of one spectacle. A guest has one surprise for each spectacle that's
+  been in their View, from the first beat that it was, and it never changes afterward. All the
+  wonder that they've felt is the sum of those, and a View with nothing new in it gives none.
+- Only tested: that even the faintest surprise is worth something.
 
 **The line is a single unbranched path when the park opens.**
-- Proved: a line starts at the gate, goes from each paved spot to one beside it, and never comes
-  back to a spot. The park opens just when the line ends at the platform, and that line doesn't
-  change during the day.
-- The search that joins the railings isn't proved. Each step that it proposes is checked on every
-  call, and it's tested to reach the ride whenever the paving does.
+- Proved: a line starts at the gate, and goes from each paved cell to one beside it. It only meets
+  itself at a bridge, once on top and once beneath. The park opens just when the line ends at the
+  platform, and that line doesn't change during the day.
+- Checked on every call: each step that the railings propose. Choosing those steps isn't proved.
+- Only tested, on random parks: that the line reaches the ride whenever the paving does, and that it
+  follows the strokes. That covers a chain of strokes from either end, a stroke that stops beside
+  the gate and the platform, and a stroke that crosses itself straight over at bridges. A line with
+  one detour, drawn either way, gains at least the length that the detour adds.
 
 **The crowd tip says where the most people were seen.** It's given when someone saw five or more
 ahead, unless the day earned three stars and so gets no tips. It names the earliest step from which
@@ -61,21 +80,24 @@ putting the line ahead in tunnel. Anywhere else, even beneath a bridge, it sugge
 A purple pin with the number marks that step from closing time. It stays while you build, for as
 long as the line has that spot at that level. Like the stripe of moods, it's put away while a day
 runs, and is forgotten on a change of venue. A day with no crowd tip leaves no pin.
-- Proved: a guest who looks around records the step that they're on, and the View from there. By
-  those records, a crowd is picked for the tip just when someone saw five or more. A guest saw that
-  many from its step, nobody saw more, and nobody saw as many from an earlier step.
+- Proved: each beat of a journey records the step that the guest was on, and the true View from
+  there. By those records, a crowd is picked for the tip just when someone saw five or more. A guest
+  saw that many from its step, nobody saw more, and nobody saw as many from an earlier step.
 - Only tested: that the tip's words give that number and step, and never recommend a hedge for a
   view from a bridge (against a count of heads, on random parks). So is all that the pin does.
 
-It's also proved that a park is never over its budget, and that a star needs at least half of all
-the guests, counting any who were turned away. The reviews, the other tips, the saving and all that
-the page draws are only tested.
+It's also proved that a park is never over its budget, and that a piece is only refused for its
+ground, its price or being a second of one spectacle. A day earns a star just when at least half of
+all its guests have ridden and preferred the queue, counting any who were turned away, and two just
+when all have. Averaging the moods, the reviews, the other tips, the saving and all that the page
+draws are only tested.
 
 ## Where the brief is silent
 
 - Paving that the line can't use, such as a dead end, lies loose with no railings. It isn't part of
   the line, and doesn't stop the park from opening.
-- The railings look for a long way through a patch of paving, but not always the longest.
+- A tile only remembers the last way that a stroke left it. So in a patch of paving, or among
+  strokes that don't join end to end, the railings look for a long way, but not always the longest.
 - A high mood fades a little on every beat, and a view that isn't changing is dull. These count as
   responses to having nothing new in sight.
 - A guest who's turned away never joined the line, so they have a review but no graph.
