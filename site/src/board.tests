@@ -1,5 +1,6 @@
-import test_tabs { css, open_tab, wait }
-import ./page_helpers { coins, draw, open_with, point, slide, text_of, touch }
+import test_tabs { BrowserTab, css, open_tab, wait }
+import ./page_helpers { coins, draw, open_with, plain, point, slide, text_of, touch }
+import ./rules/helpers { at }
 
 with test_tabs
 
@@ -133,4 +134,36 @@ test "opening the park partway through a drag leaves the drag out" {
   expect tab.is_visible("Back to building") and tab.count(css(".hedge")) == 4
   tab.click("Back to building")
   expect coins(tab) == "148"
+}
+
+// Moves from the platform to this cell, and then holds Shift for these arrows.
+fn begin_key_drag(tab: BrowserTab, start: Cell, arrows: [Str]) {
+  tab.focus(css("#park"))
+  for _ in 0..(start.x - 11).abs() {
+    tab.press(if start.x < 11 { "left" } else { "right" })
+  }
+
+  for _ in 0..(start.y - 1).abs() {
+    tab.press(if start.y < 1 { "up" } else { "down" })
+  }
+
+  tab.key_down("shift")
+  for arrow in arrows { tab.press(arrow) }
+}
+
+test "a spectacle that's carried across the line with Shift doesn't knock it down" {
+  tab = open_with(plain)
+  tab.click("Gnome")
+  begin_key_drag(tab, at(10, 3), ["right", "right"])
+  tab.key_up("shift")
+  expect text_of(tab, ".line-state") == "One line, 19 steps long." and coins(tab) == "215"
+}
+
+test "a tunnel that's erased with Shift comes down to path, and no further" {
+  tab = open_with(plain.replace(">", "e"))
+  tab.click("Erase")
+  begin_key_drag(tab, at(9, 5), ["left", "left", "left"])
+  tab.key_up("shift")
+  expect text_of(tab, ".line-state") == "One line, 19 steps long."
+  expect tab.count(css(".tunnel")) == 5
 }
