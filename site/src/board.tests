@@ -1,6 +1,10 @@
 import test_tabs { BrowserTab, css, open_tab, wait }
-import ./page_helpers { coins, draw, open_with, plain, point, slide, text_of, touch }
-import ./rules/helpers { at }
+import ./page_helpers { coins, draw, open_with, plain, point, saved_park, slide, text_of, touch }
+import ./panels/toolbox
+import ./rules/helpers { at, winner }
+import ./rules/sketch
+import ./rules/tools { Stroke, Tool }
+import ./rules/venue { Venue }
 
 with test_tabs
 
@@ -166,4 +170,33 @@ test "a tunnel that's erased with Shift comes down to path, and no further" {
   tab.key_up("shift")
   expect text_of(tab, ".line-state") == "One line, 19 steps long."
   expect tab.count(css(".tunnel")) == 5
+}
+
+table arrow_for(way: Direction) -> Str {
+  :east  => "right"
+  :south => "down"
+  :west  => "left"
+  :north => "up"
+}
+
+test "a drag with the keys builds what the pointer's stroke does, and is undone as one step" (
+  tool: Tool,
+  start: Cell,
+  ways: [Direction; 6],
+) {
+  tab = open_with(winner(:green))
+  tab.click(toolbox.title(tool))
+  begin_key_drag(tab, start, ways.map(way => arrow_for(way)))
+  tab.key_up("shift")
+
+  var stroke = Stroke(tool, start), here = start
+  for way in ways {
+    here = here.step(way) else here
+    stroke.drag_to(here)
+  }
+
+  before = sketch.build(Venue.green.plot(), winner(:green))
+  expect saved_park(tab, :green) == stroke.applied_to(before).0
+  tab.press("ctrl+z")
+  expect saved_park(tab, :green) == before and tab.is_disabled("Undo")
 }

@@ -1,6 +1,8 @@
-import json
+import json { Json }
 import test_tabs { BrowserTab, css, open_blank_tab }
 import ./rules/helpers { at }
+import ./rules/park { Park }
+import ./rules/sketch
 import ./rules/venue { Venue }
 import ./scene/iso
 
@@ -14,6 +16,15 @@ pub fn open_with(drawing: Str, place: Venue = :green) -> BrowserTab {
   tab.store(:local, "venue", json.encode(place.name))
   tab.visit("/")
   tab
+}
+
+data Parks { sketches: Map<Text, Text> }
+Parks is Json
+
+// The park that a reload would show at this venue.
+pub fn saved_park(tab: BrowserTab, place: Venue) -> Park {
+  parks = json.decode<Parks>(tab.stored(:local, "parks") else return place.starter())
+  sketch.build(place.plot(), parks.sketches.get(place.name) else return place.starter())
 }
 
 pub fn point(tab: BrowserTab, x: Int, y: Int) {
