@@ -12,8 +12,11 @@ import ./state/workshop
 // The cell that the pointer is over, or that the arrow keys have moved to.
 var cursor: Cell? = none
 
-// Only the pointer that began a stroke can carry it on.
-var drawing_pointer = 0
+type Hand = pointer(id: Int) | keys
+
+// Only the hand that began a stroke can carry it on.
+var last_hand = Hand.keys
+live drawing_hand = if workshop.is_drawing { some(@last_hand) } else { none }
 
 // How far above the ground the pointer is taken to be. It stays the same all through a stroke.
 var aim_height = 0.0
@@ -43,10 +46,12 @@ pub view Board() {
       tabindex="0"
       on.pointerdown={press(event)}
       on.pointermove={move(event)}
-      on.pointerup={if event.id == @drawing_pointer { workshop.end_stroke() }}
+      on.pointerup={let_go(:pointer(event.id))}
       on.pointercancel={workshop.cancel_stroke()}
-      on.pointerleave={if not event.touch { @cursor = none }}
+      on.pointerleave={if not event.touch and @drawing_hand != :keys { @cursor = none }}
       on.keydown={press_key(event)}
+      on.keyup={if event.key == "Shift" { let_go(:keys) }}
+      on.focusout={let_go(:keys)}
     >
       <Diorama line={crowd.line}>
         view overlay() { <GroundMarks/> }
@@ -123,14 +128,21 @@ fn press(event: PointerEvent) {
   if @is_building { event.stop_propagation() }
   if workshop.is_drawing { return }
   point_at(event)
-  if @is_building and @cursor is some(cell) {
-    @drawing_pointer = event.id
-    workshop.begin_stroke(cell)
-  }
+  if @cursor is some(cell) { take_hold(:pointer(event.id), cell) }
+}
+
+fn take_hold(hand: Hand, cell: Cell) {
+  if not @is_building or workshop.is_drawing { return }
+  @last_hand = hand
+  workshop.begin_stroke(cell)
+}
+
+fn let_go(hand: Hand) {
+  if @drawing_hand == hand { workshop.end_stroke() }
 }
 
 fn move(event: PointerEvent) {
-  if workshop.is_drawing and event.id != @drawing_pointer { return }
+  if workshop.is_drawing and @drawing_hand != :pointer(event.id) { return }
   point_at(event)
   if @cursor is some(cell) { workshop.drag_to(cell) }
 }
@@ -148,27 +160,26 @@ table arrow(key: Str) -> Direction? {
   else         => none
 }
 
+// A drag lasts for as long as Shift is held and only the arrows are pressed.
 fn press_key(event: KeyEvent) {
-  if workshop.is_drawing { return }
+  if @drawing_hand is some(:pointer(_)) or event.key == "Shift" { return }
+  if event.key == "Escape" { return workshop.cancel_stroke() }
+  if not event.shift or arrow(event.key) is none { let_go(:keys) }
+
   here = @cursor else workshop.line.end().cell
   if arrow(event.key) is some(direction) {
     next = here.step(direction) else here
     @cursor = next
-    if event.shift { build_between(here, next) }
+    if event.shift { take_hold(:keys, here) }
+    workshop.drag_to(next)
   } else if event.key is ("Enter" | " ") {
     @cursor = here
-    build_between(here, here)
+    take_hold(:keys, here)
+    let_go(:keys)
   } else {
     return
   }
 
   event.prevent_default()
   event.stop_propagation()
-}
-
-fn build_between(from: Cell, to: Cell) {
-  if not @is_building { return }
-  workshop.begin_stroke(from)
-  workshop.drag_to(to)
-  workshop.end_stroke()
 }

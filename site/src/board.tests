@@ -1,6 +1,8 @@
+import random
 import test_tabs { BrowserTab, css, open_tab, wait }
 import ./page_helpers { coins, draw, open_with, plain, point, saved_park, slide, text_of, touch }
 import ./panels/toolbox
+import ./rules/grid
 import ./rules/helpers { at, winner }
 import ./rules/sketch
 import ./rules/tools { Stroke, Tool }
@@ -179,11 +181,11 @@ table arrow_for(way: Direction) -> Str {
   :north => "up"
 }
 
-test "a drag with the keys builds what the pointer's stroke does, and is undone as one step" (
-  tool: Tool,
-  start: Cell,
-  ways: [Direction; 6],
-) {
+test "a drag with the keys builds what the pointer's stroke does, and is undone as one step" {
+  tool = each(toolbox.basics + [Tool.spectacle(:gnome), :spectacle(:fountain)])
+  var rng = random.new(each(0..5))
+  start = grid.all_cells[rng.below(grid.all_cells.size)]
+  ways = List.filled_by(8, _ => Direction.all[rng.below(4)])
   tab = open_with(winner(:green))
   tab.click(toolbox.title(tool))
   begin_key_drag(tab, start, ways.map(way => arrow_for(way)))
@@ -199,4 +201,31 @@ test "a drag with the keys builds what the pointer's stroke does, and is undone 
   expect saved_park(tab, :green) == stroke.applied_to(before).0
   tab.press("ctrl+z")
   expect saved_park(tab, :green) == before and tab.is_disabled("Undo")
+}
+
+test "a drag with the keys is kept when the focus leaves or another key comes, but not on Escape" {
+  tab = open_with(plain)
+  begin_key_drag(tab, at(4, 8), ["right", "right"])
+  tab.focus("Share")
+  expect saved_park(tab, :green).pieces.size == 17 + 3
+  tab.press_in(css("#park"), "right")
+  tab.press("ctrl+z")
+  expect saved_park(tab, :green).pieces.size == 17 + 4
+  tab.press("right")
+  expect coins(tab) == "218"
+  tab.press("escape")
+  tab.key_up("shift")
+  expect coins(tab) == "219"
+}
+
+test "the pointer doesn't drag the keys' path away" {
+  tab = open_with(plain)
+  begin_key_drag(tab, at(4, 8), ["right"])
+  point(tab, 10, 3)
+  tab.pointer_down()
+  tab.pointer_up()
+  tab.hover("Share")
+  tab.press("right")
+  tab.key_up("shift")
+  expect coins(tab) == "220"
 }
