@@ -27,6 +27,8 @@ pub fn saved_park(tab: BrowserTab, place: Venue) -> Park {
   sketch.build(place.plot(), parks.sketches.get(place.name) else return place.starter())
 }
 
+pub fn go_to(tab: BrowserTab, place: Venue) { tab.click(css("[role=tab]", showing: place.title)) }
+
 pub fn point(tab: BrowserTab, x: Int, y: Int) {
   middle = iso.middle(at(x, y))
   tab.point_at(css("#park"), middle.screen_x(), middle.screen_y())

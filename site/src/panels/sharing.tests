@@ -1,5 +1,5 @@
-import test_tabs { open_tab }
-import ../page_helpers { coins, open_with, text_of }
+import test_tabs { css, open_tab }
+import ../page_helpers { coins, go_to, open_with, text_of }
 import ../rules/helpers { winner }
 
 with test_tabs
@@ -35,4 +35,24 @@ test "a damaged link changes nothing" {
     expect friend.is_visible("That link is damaged, and has no park in it.")
       and coins(friend) == "148"
   }
+}
+
+test "Undo brings back the park that a link replaced, after a look at another venue" {
+  friend = open_tab(shared_link(), browser: "friend")
+  friend.click("Load it")
+  for place in [Venue.creek, :green] { go_to(friend, place) }
+  expect friend.is_enabled("Undo")
+  friend.click("Undo")
+  expect coins(friend) == "148"
+}
+
+test "so it does after another tab has built at another venue" {
+  other = open_tab("/", browser: "friend")
+  go_to(other, :creek)
+  friend = open_tab(shared_link(), browser: "friend")
+  friend.click("Load it")
+  other.press_in(css("#park"), "shift+up")
+  expect coins(other) == "219" and friend.is_enabled("Undo")
+  friend.click("Undo")
+  expect coins(friend) == "148"
 }
