@@ -15,8 +15,11 @@ import ../rules/venue { Venue }
 data Parks { sketches: Map<Text, Text> = Map() }
 Parks is Json
 
-live saved = storage.slot("parks", Parks {}, on.outside_change: @history.clear())
-var history = undo.History<Park>.new(max_steps: 200)
+live saved = storage.slot("parks", Parks {})
+
+// This tab's steps at each venue, and the park that they led to.
+data Steps { history: undo.History<Park>, led_to: Park }
+var steps = Map<Venue, Steps>()
 
 // Each tab keeps to its own venue, and a new one starts at the last that was visited.
 live last_visited = storage.slot("venue", Text(""))
@@ -31,18 +34,24 @@ live settled = if @saved.value.sketches.get(@current.name) is some(drawing) {
   @current.starter()
 }
 
+// Steps only count while the park is as they left it, or Undo would wipe out another tab's work.
+live own_history = if @steps.get(@current) is some(own) and own.led_to == @settled {
+  own.history
+} else {
+  undo.History<Park>.new(max_steps: 200)
+}
+
 // This includes a stroke that's still being drawn.
 pub live line =
   railings.join(if @stroke is some(stroke) { stroke.applied_to(@settled).0 } else { @settled })
 
 pub live reveals = forecast.reveals(@line)
 pub live is_drawing = @stroke is not none
-pub live can_undo = @history.can_undo()
-pub live can_redo = @history.can_redo()
+pub live can_undo = @own_history.can_undo()
+pub live can_redo = @own_history.can_redo()
 
 pub fn switch_to(place: Venue) {
   cancel_stroke()
-  @history.clear()
   @current = place
   @last_visited.set(place.name)
 }
@@ -78,23 +87,25 @@ fn explain(refusal: Refusal) -> Text {
 pub fn replace_park(park: Park) {
   cancel_stroke()
   if park == @settled { return }
-  @history.record(@settled)
-  save(park)
+  var history = copy @own_history
+  history.record(@settled)
+  save(park, history)
 }
 
 pub fn undo_step() {
   cancel_stroke()
-  var park = copy @settled
-  if @history.undo(edit park) { save(park) }
+  var park = copy @settled, history = copy @own_history
+  if history.undo(edit park) { save(park, history) }
 }
 
 pub fn redo_step() {
   cancel_stroke()
-  var park = copy @settled
-  if @history.redo(edit park) { save(park) }
+  var park = copy @settled, history = copy @own_history
+  if history.redo(edit park) { save(park, history) }
 }
 
-fn save(park: Park) {
+fn save(park: Park, take history: undo.History<Park>) {
   (name, drawing) = (@current.name, sketch.write(park))
+  @steps[@current] = Steps { history, led_to: park }
   @saved.change(it => it.sketches[name] = drawing)
 }
