@@ -61,3 +61,20 @@ test "the first park's stripe is green by the windmill, and red in the cattle pe
   play_day(tab)
   expect trail_hue(tab, 3) > 70 and trail_hue(tab, 30) < 30
 }
+
+test "Look shows the view from a bridge when it points at the deck" {
+  tab = open_tab("/")
+  tab.click("Look")
+  point(tab, 7, 6)
+  from_bridge = lit_cells(tab)
+
+  // The bridge's foot is at (482, 355), and this is the middle of its deck.
+  tab.point_at(css("#park"), 482.0, 328.0)
+  expect tab.count(css(".shade")) == 1 and lit_cells(tab) == from_bridge
+}
+
+test "a reveal from a bridge is marked on the deck, and not on the path beneath" {
+  tab = open_tab("/")
+  expect reveals(tab)[2] == "Fountain Step 10, seen too far off 30%"
+  expect tab.count(css(".reveal-line ellipse[transform='translate(482.0 328.0)']")) == 1
+}
