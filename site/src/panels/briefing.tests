@@ -1,5 +1,14 @@
 import test_tabs { BrowserTab, css, open_tab }
 import ../page_helpers { draw, open_with, plain, play_day, point }
+import ../rules/forecast
+import ../rules/grid
+import ../rules/helpers { hedged_creek, winner }
+import ../rules/railings
+import ../rules/sight
+import ../rules/sketch
+import ../rules/venue { Venue }
+import ../scene/curve
+import ../scene/staging
 
 with test_tabs
 
@@ -77,4 +86,29 @@ test "a reveal from a bridge is marked on the deck, and not on the path beneath"
   tab = open_tab("/")
   expect reveals(tab)[2] == "Fountain Step 10, seen too far off 30%"
   expect tab.count(css(".reveal-line ellipse[transform='translate(482.0 328.0)']")) == 1
+}
+
+test "Look finds each spot of the line where a guest on it is drawn" {
+  place = each(Venue.all)
+  tab = open_with(winner(place), place)
+  tab.click("Look")
+  line = railings.join(sketch.build(place.plot(), winner(place)))
+  for stretch in curve.stretches(line) {
+    feet = staging.on_stretch(0, stretch, 0.5).at
+    tab.point_at(css("#park"), feet.screen_x(), feet.screen_y())
+    expect lit_cells(tab)
+      == grid.all_cells.count(cell => sight.can_see_cell(line.park, stretch.spot, cell))
+  }
+}
+
+test "each reveal is marked where a guest who sees it is drawn" {
+  (place, drawing) =
+    each((Venue.green, sketch.write(Venue.green.starter())), (Venue.creek, hedged_creek))
+  tab = open_with(drawing, place)
+  line = railings.join(sketch.build(place.plot(), drawing))
+  for it in forecast.reveals(line) {
+    position = it.surprise?.beat else continue
+    feet = staging.on_stretch(0, curve.stretches(line)[position], 0.5).at
+    expect tab.count(css(".reveal-line ellipse[transform='{feet.translate()}']")) > 0
+  }
 }
