@@ -2,6 +2,8 @@
 import extra/zoomable { Zoomable }
 import ./crowd
 import ./rules/grid { Cell, Direction }
+import ./rules/park { Piece }
+import ./rules/tools { Tool }
 import ./scene/diorama { Diorama }
 import ./scene/iso
 import ./scene/sightlines
@@ -69,13 +71,22 @@ view GroundMarks() {
     <sightlines.MoodTrail line={crowd.line} moods={opening.last_moods}/>
   }
   if @eye is some(eye) { <sightlines.Shade park={crowd.line.park} eye={eye}/> }
-  if not opening.is_open {
-    for it in workshop.reveals { <sightlines.RevealLine line={workshop.line} it={it}/> }
+  if not opening.is_open { <RevealLines from_bridges={false}/> }
+}
+
+// Those that start on a bridge are drawn over the scenery, or its deck would hide their start.
+view RevealLines(from_bridges: Bool) {
+  for it in workshop.reveals {
+    position = it.surprise?.beat else continue
+    if (workshop.line.spots[position].level == :deck) == from_bridges {
+      <sightlines.RevealLine line={workshop.line} it={it}/>
+    }
   }
 }
 
 view Labels() {
   if not opening.is_open {
+    <RevealLines from_bridges={true}/>
     for it in workshop.reveals { <sightlines.RevealTag it={it}/> }
   }
   if @shows_last_day and opening.last_crowd is some(worst) {
@@ -108,17 +119,21 @@ fn cell_of(event: PointerEvent, height: F64) -> Cell? {
   iso.cell_under(event.x * scale, event.y * scale + height)
 }
 
-// People aim the eraser at a hedge itself, and not at the ground that it hides.
+// People aim at a hedge or a bridge itself, and not at the ground that it hides.
 fn aim(event: PointerEvent) -> F64 {
-  if workshop.tool != :erase { return 0.0 }
   for height in [30.0, 20.0, 10.0] {
     cell = cell_of(event, height) else continue
-    if height <= diorama.height_of(workshop.line.park.pieces.get(cell) else continue) {
-      return height
-    }
+    piece = workshop.line.park.pieces.get(cell) else continue
+    if is_aimed_at(workshop.tool, piece) and height <= diorama.height_of(piece) { return height }
   }
 
   0.0
+}
+
+table is_aimed_at(tool: Tool, piece: Piece) -> Bool {
+  :erase | _             => true
+  :look  | :paving(_, _) => true
+  _      | _             => false
 }
 
 fn press(event: PointerEvent) {

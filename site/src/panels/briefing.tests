@@ -8,6 +8,7 @@ import ../rules/sight
 import ../rules/sketch
 import ../rules/venue { Venue }
 import ../scene/curve
+import ../scene/iso
 import ../scene/staging
 
 with test_tabs
@@ -88,14 +89,15 @@ test "a reveal from a bridge is marked on the deck, and not on the path beneath"
   expect tab.count(css(".reveal-line ellipse[transform='translate(482.0 328.0)']")) == 1
 }
 
-test "Look finds each spot of the line where a guest on it is drawn" {
+test "Look finds each spot of the line at the height that a guest on it is drawn" {
   place = each(Venue.all)
   tab = open_with(winner(place), place)
   tab.click("Look")
   line = railings.join(sketch.build(place.plot(), winner(place)))
   for stretch in curve.stretches(line) {
-    feet = staging.on_stretch(0, stretch, 0.5).at
-    tab.point_at(css("#park"), feet.screen_x(), feet.screen_y())
+    // A guest who cuts a corner can be hidden by a tunnel's roof, but the cell's middle isn't.
+    middle = iso.middle(stretch.spot.cell, z: staging.on_stretch(0, stretch, 0.5).at.z)
+    tab.point_at(css("#park"), middle.screen_x(), middle.screen_y())
     expect lit_cells(tab)
       == grid.all_cells.count(cell => sight.can_see_cell(line.park, stretch.spot, cell))
   }

@@ -27,7 +27,7 @@ pub view Shade(park: Park, eye: Spot) {
 // A dotted line from the spot where a spectacle is first seen.
 pub view RevealLine(line: Line, it: Reveal) {
   surprise = it.surprise else return
-  (from, to) = (iso.middle(line.spots[surprise.beat].cell), iso.middle(it.cell))
+  (from, to) = (curve.stretches(line)[surprise.beat].course.at(0.5), iso.middle(it.cell))
 
   <g class="reveal-line" stroke="#33264d" opacity="0.7">
     <path
