@@ -85,3 +85,9 @@ test "distance is measured straight, and the range is a circle" {
 
   expect look(park, spot(3, 1), []).spectacles.map(it => it.distance_squared) == [5, 4, 5, 10]
 }
+
+test "a bridge isn't shaded as hidden when the people on it can be seen over a hedge" {
+  park = park_of("G#O#+P")
+  expect look(park, spot(0, 0), [spot(2, 0, :deck)]).people_ahead == 1
+  expect can_see_cell(park, spot(0, 0), at(2, 0)) and not can_see_cell(park, spot(0, 0), at(4, 0))
+}
