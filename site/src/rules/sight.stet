@@ -100,6 +100,18 @@ pub fn can_see_cell(park: Park, eye: Spot, cell: Cell) -> Bool {
   })
 }
 
+// The page shades the cells that can't be seen, so it mustn't shade a guest who's in sight.
+pub proof fn nobody_in_sight_is_shaded(park: Park, eye: Spot, guest: Spot) {
+  claim if line.is_walkable(park, guest) and is_in_sight(park, eye, guest) {
+    can_see_cell(park, eye, guest.cell)
+  }
+
+  // Nor does it light a guest who's hidden, unless it's for the bridge over their head.
+  claim if line.is_walkable(park, guest) and can_see_cell(park, eye, guest.cell) {
+    guest.level == :beneath or is_in_sight(park, eye, guest)
+  }
+}
+
 pub data Sighting { spectacle: Spectacle, distance_squared: Int }
 
 // All that a guest knows of the world. Their mood is worked out from this and their own memories.
