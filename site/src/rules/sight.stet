@@ -1,7 +1,7 @@
 // What a guest can see from where they stand.
 import ./grid { Cell }
-import ./line { Spot }
-import ./park { Park }
+import ./line { Level, Spot }
+import ./park { Park, Paving }
 import ./spectacle { Spectacle }
 
 // How many cells away things can be made out.
@@ -93,11 +93,15 @@ fn is_clear(park: Park, a: Cell, b: Cell, is_from_above: Bool) -> Bool {
   true
 }
 
+// A bridge can be seen if its deck can.
 pub fn can_see_cell(park: Park, eye: Spot, cell: Cell) -> Bool {
-  can_see(park, eye, Spot {
-    cell,
-    level: if park.paving(cell) == :tunnel { :tunnel } else { :ground },
-  })
+  can_see(park, eye, Spot { cell, level: top_level(park.paving(cell)) })
+}
+
+table top_level(paving: Paving?) -> Level {
+  some(:tunnel) => :tunnel
+  some(:bridge) => :deck
+  else          => :ground
 }
 
 // The page shades the cells that can't be seen, so it mustn't shade a guest who's in sight.
@@ -214,6 +218,11 @@ fn spectacles_in_view(park: Park, eye: Spot) -> List<Sighting> {
 }
 
 fn distance_to_ride(park: Park, eye: Spot) -> Int? {
+  // Nothing is built on the ride, so all of it is on the ground.
+  prove every cell, terrain in park.plot.features {
+    if terrain == :ride { park.paving(cell) is none }
+  }
+
   in_view = park.plot.features.keys()
     .filter(cell => park.plot.features.get(cell) == :ride and can_see_cell(park, eye, cell))
   in_view.map(cell => eye.cell.distance_squared(cell)).min()
