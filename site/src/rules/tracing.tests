@@ -214,3 +214,22 @@ test "so is one that's drawn out of the gate, on a line that was drawn from the 
 test "two bridges that bend side by side aren't taken for a crossing" {
   expect xy("..sww\neSEPn\nGEesn\n...en") == "02 01 11 12 22 32 33 43 42 41 40 30 20 21 31"
 }
+
+// The player drags path straight over the water, and then bridges each wet cell and each crossing.
+fn forded(trail: [Cell], is_backward: Bool, wet: [Cell]) -> Park {
+  plot = Plot { ..park_for(trail).plot, features: Map.of(wet, cell => (cell, :water)) }
+  var park = paved(Park(plot), :path, drawn(trail, is_backward))
+  for cell in wet + crossings_of(trail) { park = paved(park, :bridge, [cell]) }
+  park
+}
+
+test "a loop that was drawn across water is followed, once the water has its bridge" {
+  trail = [(0, 0), (0, 1), (1, 1), (2, 1), (2, 0), (1, 0), (1, 1), (1, 2), (2, 2)].map(
+    ((x, y)) => helpers.at(x, y)
+  )
+  expect cells_of(forded(trail, false, [helpers.at(1, 0)])) == trail
+}
+
+test "so is a loop with a tile that was erased and put back" {
+  expect xy("G+<\n>S^\n.>P") == "00 01 11 21 20 10 11 12 22"
+}
