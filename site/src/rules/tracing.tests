@@ -233,3 +233,47 @@ test "a loop that was drawn across water is followed, once the water has its bri
 test "so is a loop with a tile that was erased and put back" {
   expect xy("G+<\n>S^\n.>P") == "00 01 11 21 20 10 11 12 22"
 }
+
+// A winding way that may or may not cross itself, and is long enough to have a middle.
+fn any_trail(edit rng: random.Rng) -> List<Cell>? {
+  area = some_area(edit rng)
+  trail = if rng.chance(0.5) { tangle(edit rng, area) } else { wander(edit rng, area) }
+  if trail.size >= 4 { trail } else { none }
+}
+
+// The ways that a player breaks a line's strokes, without turning any of them round.
+type Break = water | stroke_begun_beside | tile_put_back | dead_end
+
+test "the line is the one that was drawn, wherever its strokes are broken" (
+  seed: u32,
+  is_backward: Bool,
+) {
+  var rng = random.stream(seed, each(0..3))
+  trail = any_trail(edit rng) else return
+  (way, crossings) = (drawn(trail, is_backward), crossings_of(trail))
+  at = rng.between(1, way.size - 2)
+  var park = park_for(trail)
+  match each(Break.all) {
+    :water => {
+      // The way beneath a crossing can't lead to another bridge, so the banks keep clear of them.
+      wet = way[at..min(at + rng.between(1, 3), way.size - 1)]
+      if wet.any(cell => crossings.any(crossing => crossing.distance_squared(cell) <= 1)) { return }
+      park = forded(trail, is_backward, wet)
+    }
+    :stroke_begun_beside => park = paved(paved(park, :path, way[..at]), :path, way[at..])
+    :tile_put_back => {
+      park = paved(park, :path, way)
+      park.clear(way[at])
+      park = paved(park, :path, [way[at]])
+    }
+    :dead_end => {
+      stub = way[at].neighbors().first_where(
+        cell => not trail.has(cell) and trail.count(other => other.touches(cell)) == 1
+      ) else return
+      park = paved(paved(park, :path, way), :path, [way[at], stub])
+    }
+  }
+
+  for cell in crossings { park = paved(park, :bridge, [cell]) }
+  expect cells_of(park) == trail
+}
