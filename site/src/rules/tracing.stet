@@ -1,17 +1,18 @@
-// Reads back the way that the player drew, where their strokes run unbroken between the gate and
-// the platform.
+// Reads back the way that the player drew between the gate and the platform.
 import ./grid { Cell, Direction }
 import ./line { Level, Line, Spot }
+import ./mending
 import ./park { Park }
 
 // The gate and the platform don't remember a heading. So this tries each way out of each of them,
-// and keeps the line that best explains the paving. It's none if no strokes lead from one to the
-// other.
+// in each guess at the strokes, and keeps the line that best explains the paving. It's none if no
+// strokes lead from one to the other.
 pub fn as_drawn(park: Park) -> Line? {
   claim if result is some(drawn) { identical(drawn.park, park) }
 
   (gate, platform) = (park.plot.gate, park.plot.platform)
-  found = trails(park, gate, platform) + trails(park, platform, gate)
+  found = mending.guesses(park)
+    .flat_map(guess => trails(guess, gate, platform) + trails(guess, platform, gate))
   for trail in reverse found.sorted_by(trail => fit(park, trail)) {
     if lay(park, if trail[0] == gate { trail } else { trail.reversed() }) is some(laid) {
       return laid
@@ -76,18 +77,13 @@ fn out_of_loop(park: Park, trail: [Cell], fork: Int, goal: Cell) -> (List<Cell>,
   var ways_out = List<(List<Cell>, Cell)>()
   for last in fork + 1..trail.size {
     for exit in trail[last].neighbors() {
-      if exit != goal and (trail.has(exit) or not starts_stroke(park, exit)) { continue }
+      if exit != goal and (trail.has(exit) or not mending.starts_stroke(park, exit)) { continue }
       ways_out.push((trail[..last + 1], exit))
       ways_out.push((trail[..fork + 1] + trail[last..].reversed(), exit))
     }
   }
 
   ways_out.max_by(((way, exit)) => (exit != goal, way.size))
-}
-
-fn starts_stroke(park: Park, cell: Cell) -> Bool {
-  park.paving(cell) is not none
-    and cell.neighbors().all(from => park.heading(from) != from.direction_to(cell))
 }
 
 fn way_on(park: Park, before: Cell, here: Cell, goal: Cell) -> Direction? {

@@ -275,5 +275,41 @@ test "the line is the one that was drawn, wherever its strokes are broken" (
   }
 
   for cell in crossings { park = paved(park, :bridge, [cell]) }
+
+  // The gate and the platform remember no heading, so a break beside one can be read in two ways.
+  loose = trail[1..trail.size - 1].filter(cell => cell == way[at] or park.heading(cell) is none)
+  if loose.any(cell => cell.touches(park.plot.gate) or cell.touches(park.plot.platform)) {
+    expect cells_of(park).size == trail.size and cells_of(park).last() == trail.last()
+    return
+  }
+
   expect cells_of(park) == trail
+}
+
+test "a dead end that's dragged out of the last tile doesn't turn the line round" {
+  expect xy(">>v\n^v<\n^S<\nGvP\n.+") == "03 13 12 11 21 20 10 00 01 02 12 22 23"
+}
+
+test "a stroke may end on a crossing, and the next begin beside it" {
+  expect xy(".>>v\n>^GP\n^<W<\n>>S^\n^.>v\n^<<<")
+    == "21 22 23 24 34 35 25 15 05 04 03 13 23 33 32 22 12 02 01 11 10 20 30 31"
+}
+
+// Detours from different parts of one line, which keep clear of each other.
+test "several detours each add their whole length" (seed: u32, is_backward: Bool) {
+  var rng = random.stream(seed, each(0..3))
+  var area = some_area(edit rng)
+  trail = wander(edit rng, area)
+  var park = paved(park_for(trail), :path, drawn(trail, is_backward))
+  var length = trail.size, passed = Set<Int>()
+  for _ in 0..30 {
+    (fork, detour, rejoin) = detour_from(edit rng, area, trail) else continue
+    if passed.any(at => fork <= at <= rejoin) { continue }
+    for at in fork..=rejoin { passed.add(at) }
+    area.retain(cell => trail.has(cell) or not detour.has(cell))
+    park = paved(park, :path, drawn(detour, is_backward))
+    length += detour.size - (rejoin - fork + 1)
+  }
+
+  expect railings.join(park).spots.size >= length
 }
