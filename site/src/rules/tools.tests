@@ -73,3 +73,9 @@ test "a spectacle that's dragged over things doesn't knock them down" {
   drag(edit park, :spectacle(:gnome), at(1, 0), at(4, 0))
   expect top_row(park) == "..##1.."
 }
+
+test "a drag that's too dear is short by the price of all that it couldn't build" {
+  var stroke = Stroke(:pave(:tunnel), at(1, 0))
+  stroke.drag_to(at(5, 0))
+  expect stroke.applied_to(park_of("G.....P", budget: 9)).1 == :too_dear(11)
+}
