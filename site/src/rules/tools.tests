@@ -1,3 +1,4 @@
+import random
 import ./helpers { at, drag, park_of }
 import ./sketch
 
@@ -78,4 +79,20 @@ test "a drag that's too dear is short by the price of all that it couldn't build
   var stroke = Stroke(:pave(:tunnel), at(1, 0))
   stroke.drag_to(at(5, 0))
   expect stroke.applied_to(park_of("G.....P", budget: 9)).1 == :too_dear(11)
+}
+
+// The stroke's refusal, with this many coins to spare on a plot that has things to knock down.
+fn refusal_with(coins: Size, stroke: Stroke) -> Refusal? {
+  drawing = "G>e#E.1..e\n.e..#..>.P\n..E.2..e"
+  spent = 1000 - park_of(drawing).coins_left()
+  stroke.applied_to(park_of(drawing, budget: spent + coins)).1
+}
+
+test "a drag is short by just as many coins as would have paid for it" (tool: Tool, seed: u32) {
+  var rng = random.new(seed), stroke = Stroke(tool, at(rng.between(1, 8), rng.below(3)))
+  for _ in 0..4 { stroke.drag_to(at(rng.between(1, 8), rng.below(3))) }
+  coins = rng.below(12)
+  :too_dear(short_by) = refusal_with(coins, stroke) else return
+  expect refusal_with(coins + short_by, stroke) is none
+  expect refusal_with(coins + short_by - 1, stroke) == :too_dear(1)
 }
