@@ -21,17 +21,26 @@ pub fn Stroke.drag_to(edit self, goal: Cell) {
   }
 }
 
-// A stroke carries on past a cell that refuses it, and gives the last refusal.
+// A stroke carries on past a cell that refuses it, and gives the last refusal. If that's for the
+// price, it says how many more coins the whole stroke needed.
 pub fn Stroke.applied_to(self, park: Park) -> (Park, Refusal?) {
   var built = copy park, refusal: Refusal? = none
+  var unpaid = Map<Cell, Int>(), most_short = 0
 
   // A spectacle is carried along, and only lands where it's let go.
   first = if @tool is :spectacle(_) { @trail.size - 1 } else { 0 }
   for i in first..@trail.size {
-    _ = apply(edit built, @tool, @trail[i], from: @trail.get(i - 1)) catch e { refusal = e }
+    cell = @trail[i]
+    _ = unpaid.swap_remove(cell)
+    _ = apply(edit built, @tool, cell, from: @trail.get(i - 1)) catch e {
+      refusal = e
+      if e is :too_dear(short_by) { unpaid[cell] = short_by + built.coins_left() }
+    }
+
+    most_short = max(most_short, unpaid.values().sum() - built.coins_left())
   }
 
-  (built, refusal)
+  (built, if refusal is some(:too_dear(_)) { :too_dear(most_short) } else { refusal })
 }
 
 // Uses the tool on one cell. In a drag, `from` is the cell that it has just left. If this fails
