@@ -58,3 +58,14 @@ test "each venue keeps its own park, and Undo stays behind" {
   tab.click(css("[role=tab]", showing: "Teacup Green"))
   expect coins(tab) == "6"
 }
+
+// A line of 19 steps, which pleases those who get into it, but has no room for the last guest.
+const short_line =
+  "\n\n..........5^6\n...........n\n........#7#n\n..>ee>ee>>e^\n.8^#4#\n.#n\n..n\n..^3"
+
+test "the worst review may be from someone who was turned away" {
+  tab = open_with(short_line)
+  play_day(tab)
+  expect text_of(tab, ".headcount").ends_with("1 turned away")
+  expect tab.texts(css(".blurb small"))[1] == "★☆☆☆☆ Abe"
+}
