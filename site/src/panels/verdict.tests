@@ -1,6 +1,6 @@
 import test_tabs { css, open_tab, wait }
-import ../page_helpers { coins, draw, open_park, open_with, play_day, text_of }
-import ../rules/helpers { winner }
+import ../page_helpers { coins, draw, open_park, open_with, plain, play_day, text_of }
+import ../rules/helpers { day_of, hedged_creek, winner }
 
 with test_tabs
 
@@ -68,4 +68,18 @@ test "the worst review may be from someone who was turned away" {
   play_day(tab)
   expect text_of(tab, ".headcount").ends_with("1 turned away")
   expect tab.texts(css(".blurb small"))[1] == "★☆☆☆☆ Abe"
+}
+
+test "no guest's review has more stars than the best, or fewer than the worst" {
+  (place, drawing) = each(
+    (Venue.green, short_line),
+    (Venue.green, plain),
+    (Venue.creek, hedged_creek),
+    (Venue.orchard, winner(:orchard)),
+  )
+  tab = open_with(drawing, place)
+  play_day(tab)
+  posted = day_of(place, drawing).guests.filter_map(guest => review.write(guest, place.ride)?.stars)
+  shown = tab.texts(css(".blurb .stars")).map(stars => stars.replace("☆", "").char_count())
+  expect shown.first() == posted.max() and shown.last() == posted.min()
 }
