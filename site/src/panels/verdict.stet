@@ -19,7 +19,10 @@ table headline(stars: Int) -> Str {
 pub view Verdict(today: Day) {
   live stars = report.of(today).stars(workshop.current.target)
   live tips = advice.after(today)
-  live by_mood = finished(today).sorted_by(guest => guest.journey.average_mood())
+
+  // Being turned away is worse than any wait.
+  live by_mood =
+    today.guests.sorted_by(guest => (guest.status != :turned_away, guest.journey.average_mood()))
 
   <section class="verdict" class.perfect={@stars == 3}>
     <h2>{headline(@stars)}</h2>
