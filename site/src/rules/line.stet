@@ -89,6 +89,14 @@ pub fn Line.extend(edit self, spot: Spot) -> Bool {
   claim @spots == if result { old @spots + [spot] } else { old @spots }
   claim identical(@park, old @park)
 
+  // It can always go on to a paved cell next door that it hasn't been in, unless that's a step into
+  // or out of the way beneath a bridge.
+  spec end = (old @spots)[old @spots.size - 1]
+  spec is_new = every used in old @spots { used.cell != spot.cell }
+  claim if is_walkable(@park, spot) and end.cell.touches(spot.cell) and is_new {
+    result or end.level == :beneath or spot.level == :beneath
+  }
+
   if not is_walkable(@park, spot) or not @end().leads_to(spot) { return false }
   if @spots.has(spot) or doubles_back(@spots, spot) { return false }
   @spots.push(spot)

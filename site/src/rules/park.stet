@@ -57,6 +57,7 @@ pub fn Park.new(take plot: Plot) -> Park { Park { plot, pieces: Map() } }
 
 pub fn Park.coins_left(self) -> Int {
   claim result >= 0
+  claim result + @pieces.values().sum(piece => piece.cost()) == @plot.budget
 
   @plot.budget - @pieces.values().sum(piece => piece.cost())
 }
