@@ -8,12 +8,25 @@ written in Stet. Stet's pages are experimental, and this one has only been tried
     stet test           # runs the tests, some of them in Chromium
     stet prove          # proves the claims
 
+## Questions for the owner
+
+- **Should a park remember the order that its line was drawn in?** Today each tile keeps one heading.
+  Where strokes run against each other, as when a line is drawn from both ends, the railings can
+  pick another route: on random parks, about 1 in 100 plain lines and 1 in 6 that cross themselves.
+  Keeping the order would settle it, but would change the saved parks and the links.
+- **Does a mood respond only to what's visible?** A step cheers a guest even in a tunnel, and a high
+  mood fades whatever is in view. Read strictly, the brief would allow neither.
+- **Should the ride and the spectacles block the view?** Today guests see straight through them.
+- **Should loose paving stop the park from opening?** Today it doesn't, since it has no railings and
+  isn't part of the line. So an open park can show a dead end lying beside the line.
+
 ## How to play
 
 1. **Drag path** from the gate to the ride's platform. The railings join it into one line, following
    your strokes and taking any detour that you add. The line can cross itself at a bridge.
 2. **Place spectacles, and hide them** behind hedges and tunnels. A tag on each says how much of its
-   surprise gets through, and the Look tool shows the view from any spot.
+   surprise gets through, and the Look tool shows the view from a spot on the line. At a crossing,
+   that's the one on top.
 3. **Open the park.** Guests cheer up at new sights and progress, and wilt when they see more than
    two people ahead. If the line backs up to the gate, newcomers are turned away.
 4. **Click any guest** for their mood graph and their review. Point at the graph to see where they
@@ -22,7 +35,9 @@ written in Stet. Stet's pages are experimental, and this one has only been tried
 A guest prefers the queue if their average mood in it beats their opinion of the ride. There are
 three venues, with three stars to earn at each. The same guests come every day, so a layout always
 gets the same score. Parks and stars are saved in the browser, and Share copies a link to a park.
-"How to play" lists the keys.
+"How to play" lists the keys. A drag with the arrows is one stroke, which ends when Shift is let go.
+A tab can undo its own steps at each venue until it's closed or reloaded, as long as that park is as
+the tab left it.
 
 ## The rules that it keeps
 
@@ -49,7 +64,8 @@ given the park or the other guests.
   in sight.
 - Proved: a thing is in sight just when it's within five cells, or seven from a bridge, neither end
   is in a tunnel, and nothing is in the way. A tree is always in the way, and so is a hedge or a
-  tunnel unless one end is on a bridge.
+  tunnel unless one end is on a bridge. A cell with a guest in sight never counts as hidden, which
+  is what the page's shade goes by.
 - Proved: two or fewer people in view are no crowd, and more hurt whenever their number grows. With
   no spectacle in view there's no wonder or diversion. Progress comes just from a step, or from
   seeing the ride nearer than ever. A mood rises by no more than its wonder, progress and diversion.
@@ -69,8 +85,12 @@ given the park or the other guests.
 - Checked on every call: each step that the railings propose. Choosing those steps isn't proved.
 - Only tested, on random parks: that the line reaches the ride whenever the paving does, and that it
   follows the strokes. That covers a chain of strokes from either end, a stroke that stops beside
-  the gate and the platform, and a stroke that crosses itself straight over at bridges. A line with
-  one detour, drawn either way, gains at least the length that the detour adds.
+  the gate and the platform, and a stroke that crosses itself straight over at bridges. It also
+  covers one break in the strokes: water that's bridged later, a stroke that begins beside the last,
+  a tile that's put back, or a dead end. If that's beside the gate or the platform, the line has the
+  length that was drawn, but may run another way.
+- Only tested too: a line gains at least the length that a detour adds, whichever way that's drawn,
+  and that several add, if they're drawn the same way as the line.
 
 **The crowd tip says where the most people were seen.** It's given when someone saw five or more
 ahead, unless the day earned three stars and so gets no tips. It names the earliest step from which
@@ -97,10 +117,12 @@ draws are only tested.
 - Paving that the line can't use, such as a dead end, lies loose with no railings. It isn't part of
   the line, and doesn't stop the park from opening.
 - A tile only remembers the last way that a stroke left it. So in a patch of paving, or among
-  strokes that don't join end to end, the railings look for a long way, but not always the longest.
+  strokes that run against each other, the railings look for a long way, but not always the longest.
+- A drag that's too dear builds what it can, and says how many more coins all of it needed.
 - A high mood fades a little on every beat, and a view that isn't changing is dull. These count as
   responses to having nothing new in sight.
-- A guest who's turned away never joined the line, so they have a review but no graph.
+- A guest who's turned away never joined the line, so they have a review but no graph. That review
+  counts as the day's worst.
 
 ## The code
 
