@@ -8,25 +8,14 @@ written in Stet. Stet's pages are experimental, and this one has only been tried
     stet test           # runs the tests, some of them in Chromium
     stet prove          # proves the claims
 
-## Questions for the owner
-
-- **Should a park remember the order that its line was drawn in?** Today each tile keeps one heading.
-  Where strokes run against each other, as when a line is drawn from both ends, the railings can
-  pick another route: on random parks, about 1 in 100 plain lines and 1 in 6 that cross themselves.
-  Keeping the order would settle it, but would change the saved parks and the links.
-- **Does a mood respond only to what's visible?** A step cheers a guest even in a tunnel, and a high
-  mood fades whatever is in view. Read strictly, the brief would allow neither.
-- **Should the ride and the spectacles block the view?** Today guests see straight through them.
-- **Should loose paving stop the park from opening?** Today it doesn't, since it has no railings and
-  isn't part of the line. So an open park can show a dead end lying beside the line.
-
 ## How to play
 
 1. **Drag path** from the gate to the ride's platform. The railings join it into one line, following
    your strokes and taking any detour that you add. The line can cross itself at a bridge.
 2. **Place spectacles, and hide them** behind hedges and tunnels. A tag on each says how much of its
-   surprise gets through, and the Look tool shows the view from a spot on the line. At a crossing,
-   that's the one on top.
+   surprise gets through, and the Look tool shows the view from a spot on the line. Trees block
+   the view, and so do hedges and tunnels, except to or from the top of a bridge. Nobody sees into
+   or out of a tunnel. Spectacles, the ride and bridges hide nothing.
 3. **Open the park.** Guests cheer up at new sights and progress, and wilt when they see more than
    two people ahead. If the line backs up to the gate, newcomers are turned away.
 4. **Click any guest** for their mood graph and their review. Point at the graph to see where they
@@ -112,15 +101,24 @@ all its guests have ridden and preferred the queue, counting any who were turned
 when all have. Averaging the moods, the reviews, the other tips, the saving and all that the page
 draws are only tested.
 
-## Where the brief is silent
-
+**The owner has settled these too.**
+- A park doesn't remember the order of its strokes. Saves and links keep their form, and every park
+  that's already saved or shared keeps its line and its score.
+- A guest's own steps, the dark and a view that has gone stale count as what they can see. So a step
+  cheers them even in a tunnel, and a high mood fades a little on every beat.
+- Spectacles, the ride and bridges hide nothing.
 - Paving that the line can't use, such as a dead end, lies loose with no railings. It isn't part of
   the line, and doesn't stop the park from opening.
+- At a crossing, Look shows the view from the top.
+- A three-star day has no tips and no pin. From the ground, the crowd tip suggests hedges or
+  tunnels, even if some of that crowd is on a bridge.
+- A killed browser may lose its last minute of saves. That's an accepted limit.
+
+## Where the brief is silent
+
 - A tile only remembers the last way that a stroke left it. So in a patch of paving, or among
   strokes that run against each other, the railings look for a long way, but not always the longest.
 - A drag that's too dear builds what it can, and says how many more coins all of it needed.
-- A high mood fades a little on every beat, and a view that isn't changing is dull. These count as
-  responses to having nothing new in sight.
 - A guest who's turned away never joined the line, so they have a review but no graph. That review
   counts as the day's worst.
 

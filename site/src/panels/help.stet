@@ -57,6 +57,11 @@ view Guide() {
       </ul>
     </section>
   </div>
+  <h3>"What blocks the view"</h3>
+  <p>
+    "Trees always do. So do hedges and tunnels, except to or from the top of a bridge, and nobody sees into or out of a tunnel. "
+    "Spectacles, the ride and bridges hide nothing."
+  </p>
   <h3>"Keys"</h3>
   <shortcuts.Sheet commands={commands.available}/>
   <p class="muted">"On the park, the arrows move, Enter builds, and Shift with an arrow drags."</p>

@@ -1,0 +1,11 @@
+import test_tabs { css, open_tab }
+
+with test_tabs
+
+test "the help says what blocks the view, and what doesn't" {
+  tab = open_tab("/")
+  tab.click("How to play")
+  expect tab.is_visible("What blocks the view")
+  expect tab.has_text(css("dialog"), "Trees always do. So do hedges and tunnels,")
+  expect tab.has_text(css("dialog"), "Spectacles, the ride and bridges hide nothing.")
+}
