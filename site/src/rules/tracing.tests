@@ -2,49 +2,9 @@ import random
 import ./helpers { park_of }
 import ./park { Paving, Plot }
 import ./railings
-import ./tools { Stroke }
-
-// Small plots are cramped, so the line often runs beside the gate, the platform and itself.
-fn some_area(edit rng: random.Rng) -> Set<Cell> {
-  (width, height) = (rng.between(3, grid.columns), rng.between(3, grid.rows))
-  Set.of(grid.all_cells.filter(cell => cell.x < width and cell.y < height))
-}
-
-fn cells_beside(cell: Cell, area: Set<Cell>) -> List<Cell> {
-  cell.neighbors().filter(next => area.has(next))
-}
-
-// A winding way between two cells of the area, which never meets itself.
-fn wander(edit rng: random.Rng, area: Set<Cell>) -> List<Cell> {
-  ends = rng.sample(grid.all_cells.filter(cell => area.has(cell)), 2)
-  var trail: List<Cell> = [ends[0]], tried = Set.of(trail)
-  while trail.last() is some(here) and here != ends[1] {
-    if rng.choice(cells_beside(here, area).filter(cell => not tried.has(cell))) is some(next) {
-      trail.push(next)
-      tried.add(next)
-    } else {
-      trail.pop()
-    }
-  }
-
-  trail
-}
-
-// A bare park with its gate and platform at the ends of the trail.
-fn park_for(trail: [Cell]) -> Park {
-  Park(Plot { gate: trail[0], platform: trail[trail.size - 1], features: Map(), budget: 1000 })
-}
-
-fn paved(park: Park, kind: Paving, trail: [Cell]) -> Park {
-  var stroke = Stroke(:pave(kind), trail[0])
-  for cell in trail[1..] { stroke.drag_to(cell) }
-  stroke.applied_to(park).0
-}
-
-fn cells_of(park: Park) -> List<Cell> { railings.join(park).spots.map(spot => spot.cell) }
-
-fn drawn(trail: [Cell], is_backward: Bool) -> List<Cell> {
-  if is_backward { trail.reversed() } else { trail }
+import ./trail_helpers {
+  any_trail, cells_beside, cells_of, crossings_of, drawn, park_for, paved, some_area, tangle,
+  wander,
 }
 
 test "the line follows strokes of any paving that each start where the last one ended" (
@@ -89,44 +49,6 @@ test "a stroke from the ride that stops beside the gate is joined at its end, no
 
 test "a stroke with both ends beside the gate is joined at the one that uses all of it" {
   expect xy(">>>>v\n^<P.v\n.^<G+") == "32 42 41 40 30 20 10 00 01 11 12 22 21"
-}
-
-fn crossings_of(trail: [Cell]) -> List<Cell> {
-  trail.filter(cell => trail.count(other => other == cell) > 1)
-}
-
-// Each crossing goes straight over a straight stretch. Bridges may stand in a row, but not round a
-// corner, since the way beneath one can't lead to another.
-fn can_be_bridged(trail: [Cell]) -> Bool {
-  crossings = crossings_of(trail)
-  for i, cell in trail {
-    if not crossings.has(cell) { continue }
-    if i == 0 or trail[i - 1].direction_to(cell) != cell.direction_to(trail[i + 1]) { return false }
-    beside = crossings.filter(other => other.touches(cell))
-    if beside.any(other => other.x == cell.x) and beside.any(other => other.y == cell.y) {
-      return false
-    }
-  }
-
-  true
-}
-
-// A winding way that may cross itself.
-fn tangle(edit rng: random.Rng, area: Set<Cell>) -> List<Cell> {
-  var trail = rng.sample(grid.all_cells.filter(cell => area.has(cell)), 1)
-  for _ in 0..rng.between(20, 150) {
-    way = Direction.all[rng.below(4)]
-    var longer = copy trail
-    while longer[longer.size - 1].step(way) is some(next) and area.has(next) {
-      longer.push(next)
-      if not trail.has(next) { break }
-    }
-
-    is_on_new_ground = not trail.has(longer[longer.size - 1])
-    if is_on_new_ground and can_be_bridged(longer) { trail = longer }
-  }
-
-  trail
 }
 
 fn bridged(trail: [Cell], is_backward: Bool) -> Park {
@@ -232,13 +154,6 @@ test "a loop that was drawn across water is followed, once the water has its bri
 
 test "so is a loop with a tile that was erased and put back" {
   expect xy("G+<\n>S^\n.>P") == "00 01 11 21 20 10 11 12 22"
-}
-
-// A winding way that may or may not cross itself, and is long enough to have a middle.
-fn any_trail(edit rng: random.Rng) -> List<Cell>? {
-  area = some_area(edit rng)
-  trail = if rng.chance(0.5) { tangle(edit rng, area) } else { wander(edit rng, area) }
-  if trail.size >= 4 { trail } else { none }
 }
 
 // The ways that a player breaks a line's strokes, without turning any of them round.
