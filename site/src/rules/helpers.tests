@@ -1,6 +1,6 @@
 import ./day { Day }
 import ./grid { Cell }
-import ./park { Park }
+import ./park { Park, Paving }
 import ./railings
 import ./sketch
 import ./tools { Stroke, Tool }
@@ -17,6 +17,20 @@ pub fn drag(edit park: Park, tool: Tool, from: Cell, to: Cell) {
   stroke.drag_to(to)
   park = stroke.applied_to(park).0
 }
+
+// A drag from corner to corner.
+pub fn stroke_of(kind: Paving, corners: [(Int, Int)]) -> Stroke {
+  var stroke = Stroke(:pave(kind), at(corners[0].0, corners[0].1))
+  for (x, y) in corners { stroke.drag_to(at(x, y)) }
+  stroke
+}
+
+pub fn draw(edit park: Park, kind: Paving, corners: [(Int, Int)]) {
+  park = stroke_of(kind, corners).applied_to(park).0
+}
+
+// A way across Teacup Green, with three rows side by side.
+pub const switchbacks: List<(Int, Int)> = [(2, 10), (2, 8), (8, 8), (8, 7), (2, 7), (2, 6), (8, 6), (8, 5), (11, 5), (11, 1)]
 
 pub fn day_at(park: Park, guest_count: Size) -> Day {
   day.open(railings.join(park), guest_count) else panic("the line stops short")

@@ -1,6 +1,9 @@
 import random
-import ./helpers { at, drag, park_of }
+import ./helpers { at, drag, draw, park_of, stroke_of, switchbacks }
+import ./railings
 import ./sketch
+import ./trail_helpers { cells_of }
+import ./venue { Venue }
 
 fn top_row(park: Park) -> Text { sketch.write(park).first_bytes(7) }
 
@@ -95,4 +98,29 @@ test "a drag is short by just as many coins as would have paid for it" (tool: To
   :too_dear(short_by) = refusal_with(coins, stroke) else return
   expect refusal_with(coins + short_by, stroke) is none
   expect refusal_with(coins + short_by - 1, stroke) == :too_dear(1)
+}
+
+test "one drag from the gate to the platform puts right a loop that was drawn from both ends" {
+  var park = Park(Venue.green.plot())
+  draw(edit park, :bridge, [(2, 9)])
+  draw(edit park, :path, [(2, 10), (2, 7), (4, 7), (4, 9)])
+  draw(edit park, :path, [(11, 1), (11, 5), (1, 5), (1, 9), (4, 9)])
+  expect cells_of(park)[2] == at(3, 9) and park.coins_left() == 210
+
+  stroke = stroke_of(:path, [(2, 10), (2, 7), (4, 7), (4, 9), (1, 9), (1, 5), (11, 5), (11, 1)])
+  line = railings.join(stroke.applied_to(park).0)
+  expect cells_of(line.park) == stroke.trail and line.spots.size == 29
+  expect line.spots[1].level == :deck and line.spots[9].level == :beneath
+  expect line.spots[2].cell == at(2, 8) and line.park.coins_left() == 210
+}
+
+test "it can wind the line another way through the same cells, for nothing" {
+  var park = Park(Venue.green.plot())
+  draw(edit park, :path, switchbacks)
+  stroke = stroke_of(:path, [
+    (2, 10), (2, 6), (3, 6), (3, 8), (4, 8), (4, 6), (5, 6), (5, 8), (6, 8), (6, 6), (7, 6), (7, 8),
+    (8, 8), (8, 5), (11, 5), (11, 1),
+  ])
+  park = stroke.applied_to(park).0
+  expect cells_of(park) == stroke.trail and stroke.trail.size == 31 and park.coins_left() == 211
 }
