@@ -2,7 +2,7 @@ import random
 import ./helpers { at, drag, draw, park_of, stroke_of, switchbacks }
 import ./railings
 import ./sketch
-import ./trail_helpers { cells_of }
+import ./trail_helpers { any_trail, cells_of, crossings_of, park_for, paved, scribbled }
 import ./venue { Venue }
 
 fn top_row(park: Park) -> Text { sketch.write(park).first_bytes(7) }
@@ -123,4 +123,41 @@ test "it can wind the line another way through the same cells, for nothing" {
   ])
   park = stroke.applied_to(park).0
   expect cells_of(park) == stroke.trail and stroke.trail.size == 31 and park.coins_left() == 211
+}
+
+test "one drag from the gate to the platform builds the same, however its cells were drawn" (
+  seed: u32,
+) {
+  var rng = random.new(seed)
+  trail = any_trail(edit rng) else return
+  var park = park_for(trail)
+  for cell in crossings_of(trail) { park.put(cell, :paving(:bridge, none)) }
+  strays = rng.sample(grid.all_cells, each(0, 20))
+  park = scribbled(edit rng, park, trail.filter(_ => rng.chance(0.9)) + strays)
+
+  // This has the same pieces, but no stroke has been drawn on the trail.
+  var undrawn = Park(park.plot)
+  for cell, piece in park.pieces {
+    undrawn.put(
+      cell,
+      if piece is :paving(kind, _) and trail.has(cell) { :paving(kind, none) } else { piece },
+    )
+  }
+
+  redrawn = paved(park, :path, trail)
+  expect redrawn == paved(undrawn, :path, trail)
+  for cell, piece in park.pieces {
+    expect redrawn.paving(cell) == park.paving(cell)
+    expect trail.has(cell) or redrawn.pieces.get(cell) == piece
+  }
+
+  expect park.coins_left() - redrawn.coins_left() == redrawn.pieces.size - park.pieces.size
+}
+
+test "a drag that's shorter, or starts at the platform, doesn't turn a stretch round" {
+  (drawing, from, to) =
+    each(("G<<<<<P", 1, 5), ("G<<<<<P", 0, 5), ("G<<<<<P", 1, 6), ("P<<<<<G", 0, 6))
+  var park = park_of(drawing)
+  drag(edit park, :pave(:path), at(from, 0), at(to, 0))
+  expect top_row(park) == if to == 6 { ".<<<<>." } else { ".<<<<<." }
 }

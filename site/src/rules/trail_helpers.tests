@@ -92,3 +92,15 @@ pub fn any_trail(edit rng: random.Rng) -> List<Cell>? {
   trail = if rng.chance(0.5) { tangle(edit rng, area) } else { wander(edit rng, area) }
   if trail.size >= 4 { trail } else { none }
 }
+
+// Each of these cells gets paving that heads any way, or nowhere. Most of it is plain path.
+pub fn scribbled(edit rng: random.Rng, park: Park, cells: [Cell]) -> Park {
+  var built = copy park
+  for cell in cells {
+    if park.plot.terrain(cell) != :grass { continue }
+    kind = park.paving(cell) else (Paving.all.get(rng.below(10)) else :path)
+    built.put(cell, :paving(kind, Direction.all.get(rng.below(5))))
+  }
+
+  built
+}
