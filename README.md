@@ -11,7 +11,9 @@ written in Stet. Stet's pages are experimental, and this one has only been tried
 ## How to play
 
 1. **Drag path** from the gate to the ride's platform. The railings join it into one line, following
-   your strokes and taking any detour that you add. The line can cross itself at a bridge.
+   your strokes and taking any detour that you add. The line can cross itself at a bridge. If it
+   goes the wrong way, drag Path along the route that you want, from the gate to the platform,
+   without letting go.
 2. **Place spectacles, and hide them** behind hedges and tunnels. A tag on each says how much of its
    surprise gets through, and the Look tool shows the view from a spot on the line. Trees block
    the view, and so do hedges and tunnels, except to or from the top of a bridge. Nobody sees into
@@ -80,6 +82,13 @@ given the park or the other guests.
   length that was drawn, but may run another way.
 - Only tested too: a line gains at least the length that a detour adds, whichever way that's drawn,
   and that several add, if they're drawn the same way as the line.
+
+**One drag puts a misread line right.** Strokes that run against each other, and several detours in
+mixed directions, can be misread. A single Path drag that starts on the gate and ends on the platform
+makes the line that it would have made if no stroke had been drawn on those cells before. Their
+tunnels and bridges stay, and paved cells cost nothing again. The railings still take any detour
+through other paving, so erase what isn't wanted.
+- Only tested, on random parks with their tiles heading every way.
 
 **The crowd tip says where the most people were seen.** It's given when someone saw five or more
 ahead, unless the day earned three stars and so gets no tips. It names the earliest step from which

@@ -3,9 +3,10 @@ import test_tabs { BrowserTab, css, open_tab, wait }
 import ./page_helpers { coins, draw, open_with, plain, point, saved_park, slide, text_of, touch }
 import ./panels/toolbox
 import ./rules/grid
-import ./rules/helpers { at, winner }
+import ./rules/helpers { at, stroke_of, switchbacks, winner }
 import ./rules/sketch
 import ./rules/tools { Stroke, Tool }
+import ./rules/trail_helpers { cells_of }
 import ./rules/venue { Venue }
 
 with test_tabs
@@ -228,4 +229,27 @@ test "the pointer doesn't drag the keys' path away" {
   tab.press("right")
   tab.key_up("shift")
   expect coins(tab) == "220"
+}
+
+test "a misread loop is drawn again for nothing, and stays right after a reload" {
+  tab = open_with("")
+  draw(tab, "Bridge", [(2, 9)])
+  draw(tab, "Path", [(2, 10), (2, 7), (4, 7), (4, 9)])
+  draw(tab, "Path", [(11, 1), (11, 5), (1, 5), (1, 9), (4, 9)])
+  expect coins(tab) == "210"
+  wanted = [(2, 10), (2, 7), (4, 7), (4, 9), (1, 9), (1, 5), (11, 5), (11, 1)]
+  draw(tab, "Path", wanted)
+  tab.reload()
+  expect text_of(tab, ".line-state") == "One line, 29 steps long." and coins(tab) == "210"
+  expect cells_of(saved_park(tab, :green)) == stroke_of(:path, wanted).trail
+}
+
+test "one Undo brings back the route that a whole drag replaced" {
+  tab = open_with("")
+  draw(tab, "Path", switchbacks)
+  draw(tab, "Path", helpers.crosswise)
+  expect cells_of(saved_park(tab, :green)) == stroke_of(:path, helpers.crosswise).trail
+  expect text_of(tab, ".line-state") == "One line, 31 steps long." and coins(tab) == "211"
+  tab.click("Undo")
+  expect cells_of(saved_park(tab, :green)) == stroke_of(:path, switchbacks).trail
 }

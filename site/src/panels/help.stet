@@ -62,6 +62,11 @@ view Guide() {
     "Trees always do. So do hedges and tunnels, except to or from the top of a bridge, and nobody sees into or out of a tunnel. "
     "Spectacles, the ride and bridges hide nothing."
   </p>
+  <h3>"If the line goes the wrong way"</h3>
+  <p>
+    "Drag Path along the route that you want, from the gate to the platform, without letting go. "
+    "Tunnels and bridges stay, and paved tiles cost nothing again."
+  </p>
   <h3>"Keys"</h3>
   <shortcuts.Sheet commands={commands.available}/>
   <p class="muted">"On the park, the arrows move, Enter builds, and Shift with an arrow drags."</p>

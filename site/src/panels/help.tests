@@ -9,3 +9,10 @@ test "the help says what blocks the view, and what doesn't" {
   expect tab.has_text(css("dialog"), "Trees always do. So do hedges and tunnels,")
   expect tab.has_text(css("dialog"), "Spectacles, the ride and bridges hide nothing.")
 }
+
+test "the help says how to put a misread line right" {
+  tab = open_tab("/")
+  tab.click("How to play")
+  expect tab.is_visible("If the line goes the wrong way")
+  expect tab.has_text(css("dialog"), "from the gate to the platform, without letting go.")
+}

@@ -30,7 +30,15 @@ pub fn draw(edit park: Park, kind: Paving, corners: [(Int, Int)]) {
 }
 
 // A way across Teacup Green, with three rows side by side.
-pub const switchbacks: List<(Int, Int)> = [(2, 10), (2, 8), (8, 8), (8, 7), (2, 7), (2, 6), (8, 6), (8, 5), (11, 5), (11, 1)]
+pub const switchbacks: List<(Int, Int)> = [
+  (2, 10), (2, 8), (8, 8), (8, 7), (2, 7), (2, 6), (8, 6), (8, 5), (11, 5), (11, 1),
+]
+
+// A way through the same cells that runs across those rows.
+pub const crosswise: List<(Int, Int)> = [
+  (2, 10), (2, 6), (3, 6), (3, 8), (4, 8), (4, 6), (5, 6), (5, 8), (6, 8), (6, 6), (7, 6), (7, 8),
+  (8, 8), (8, 5), (11, 5), (11, 1),
+]
 
 pub fn day_at(park: Park, guest_count: Size) -> Day {
   day.open(railings.join(park), guest_count) else panic("the line stops short")

@@ -61,7 +61,6 @@ fn forks(park: Park) -> List<Cell> {
 // Each way of turning a tile toward an end of the line, the start of a stroke, or a bridge, which
 // may be a crossing that another stroke runs into.
 fn turns_at(park: Park, cell: Cell) -> List<Park> {
-  kind = park.paving(cell) else panic("a stroke is paved")
   var found = List<Park>()
   for way in Direction.all {
     next = cell.step(way) else continue
@@ -69,7 +68,7 @@ fn turns_at(park: Park, cell: Cell) -> List<Park> {
     is_an_end = next == park.plot.gate or next == park.plot.platform
     if is_an_end or starts_stroke(park, next) or park.paving(next) == :bridge {
       var turned = copy park
-      turned.put(cell, :paving(kind, way)) catch _ { panic("turning a tile costs nothing") }
+      turned.turn(cell, way)
       found.push(turned)
     }
   }

@@ -110,4 +110,10 @@ pub fn Park.put(edit self, cell: Cell, piece: Piece) {
   @pieces[cell] = piece
 }
 
+// This does nothing to a cell that isn't paved.
+pub fn Park.turn(edit self, cell: Cell, heading: Direction?) {
+  kind = @paving(cell) else return
+  @put(cell, :paving(kind, heading)) catch _ { panic("turning a tile costs nothing") }
+}
+
 pub fn Park.clear(edit self, cell: Cell) { _ = @pieces.swap_remove(cell) }

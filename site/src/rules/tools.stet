@@ -27,6 +27,13 @@ pub fn Stroke.applied_to(self, park: Park) -> (Park, Refusal?) {
   var built = copy park, refusal: Refusal? = none
   var unpaid = Map<Cell, Int>(), most_short = 0
 
+  // Path from the gate to the platform is drawn afresh, which puts a misread line right.
+  if @tool == :pave(:path)
+      and @trail.first() == park.plot.gate
+      and @trail.last() == park.plot.platform {
+    for cell in @trail { built.turn(cell, none) }
+  }
+
   // A spectacle is carried along, and only lands where it's let go.
   first = if @tool is :spectacle(_) { @trail.size - 1 } else { 0 }
   for i in first..@trail.size {

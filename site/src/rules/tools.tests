@@ -117,10 +117,7 @@ test "one drag from the gate to the platform puts right a loop that was drawn fr
 test "it can wind the line another way through the same cells, for nothing" {
   var park = Park(Venue.green.plot())
   draw(edit park, :path, switchbacks)
-  stroke = stroke_of(:path, [
-    (2, 10), (2, 6), (3, 6), (3, 8), (4, 8), (4, 6), (5, 6), (5, 8), (6, 8), (6, 6), (7, 6), (7, 8),
-    (8, 8), (8, 5), (11, 5), (11, 1),
-  ])
+  stroke = stroke_of(:path, helpers.crosswise)
   park = stroke.applied_to(park).0
   expect cells_of(park) == stroke.trail and stroke.trail.size == 31 and park.coins_left() == 211
 }
