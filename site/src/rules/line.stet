@@ -108,6 +108,8 @@ pub fn doubles_back(route: [Spot], next: Spot) -> Bool {
   route.size >= 2 and route[route.size - 2].cell == next.cell
 }
 
+pub fn Line.cells(self) -> List<Cell> { @spots.map(spot => spot.cell) }
+
 pub fn Line.end(self) -> Spot { @spots[@spots.size - 1] }
 
 pub fn Line.reaches_ride(self) -> Bool {
@@ -118,6 +120,6 @@ pub fn Line.reaches_ride(self) -> Bool {
 
 // The paving that the line doesn't use.
 pub fn Line.spare_cells(self) -> List<Cell> {
-  used = Set.of(@spots.map(spot => spot.cell))
+  used = Set.of(@cells())
   grid.all_cells.filter(cell => @park.paving(cell) is not none and not used.has(cell))
 }

@@ -1,9 +1,12 @@
+import random
+import ./grid { Cell }
 import ./helpers { at, draw, stroke_of, switchbacks, whole_day }
-import ./line { Level }
-import ./park { Park }
+import ./line { Level, Line, Spot }
+import ./park { Park, Paving }
 import ./railings
 import ./report
-import ./trail_helpers { cells_of }
+import ./tools { Stroke }
+import ./trail_helpers { any_trail, cells_of, crossings_of, drawn, park_for, paved, scribbled }
 import ./venue { Venue }
 
 // The steps of the line that are at this level, with the gate as step 1.
@@ -56,4 +59,76 @@ test "a piece that would undo a crossing isn't built" {
   expect park.coins_left() == 208
   (built, _) = each(stroke_of(:bridge, [(5, 8)]), stroke_of(:tunnel, [(5, 7)])).applied_to(park)
   expect cells_of(built).size == 27 and built == park
+}
+
+fn with_crossings_bridged(trail: [Cell]) -> Park {
+  var park = park_for(trail)
+  for cell in crossings_of(trail) { park.put(cell, :paving(:bridge, none)) }
+  park
+}
+
+// A click or a drag that wanders along the line and across it.
+fn stroke_on(edit rng: random.Rng, kind: Paving, cells: [Cell]) -> Stroke {
+  var here = cells[rng.below(cells.size)], stroke = Stroke(:pave(kind), here)
+  for _ in 0..rng.below(12) {
+    here = rng.choice(here.neighbors().filter(cell => cells.has(cell))) else break
+    stroke.drag_to(here)
+  }
+
+  stroke
+}
+
+// Whether any choice of levels lets a line go on through these cells.
+fn can_run(line: Line, cells: [Cell]) -> Bool {
+  cell = cells.get(line.spots.size) else return true
+  Level.all.any(level => {
+    var longer = copy line
+    longer.extend(Spot { cell, level }) and can_run(longer, cells)
+  })
+}
+
+test "a drag on a line keeps it, and builds every piece that it could still run through" (
+  seed: u32,
+  is_backward: Bool,
+) {
+  var rng = random.new(seed)
+  trail = any_trail(edit rng) else return
+  park = paved(with_crossings_bridged(trail), :path, drawn(trail, is_backward))
+  kind = each(Paving.tunnel, :bridge)
+  stroke = stroke_on(edit rng, kind, trail)
+  (built, _) = stroke.applied_to(park)
+  expect cells_of(built) == trail
+
+  var wanted = copy park
+  for cell in stroke.trail.filter(cell => park.paving(cell) is not none) {
+    var tried = copy wanted
+    tried.put(cell, :paving(kind, none))
+    if can_run(Line(tried), trail) { wanted = tried }
+  }
+
+  expect grid.all_cells.all(cell => built.paving(cell) == wanted.paving(cell))
+}
+
+test "a drag keeps a line whose tiles head every way, and says if it refused any of them" (
+  seed: u32,
+) {
+  var rng = random.new(seed)
+  trail = any_trail(edit rng) else return
+  park = scribbled(edit rng, with_crossings_bridged(trail), trail)
+  before = railings.join(park)
+  kind = each(Paving.tunnel, :bridge)
+  stroke = stroke_on(edit rng, kind, before.cells())
+  (built, refusal) = stroke.applied_to(park)
+  after = cells_of(built)
+  if kind == :bridge and before.spare_cells().any(cell => after.has(cell)) {
+    expect before.cells().all(cell => after.has(cell))
+  } else {
+    expect after == before.cells()
+  }
+
+  refused = stroke.trail.filter(cell => built.paving(cell) is some(laid) and laid != kind)
+  expect (refusal is none) == refused.is_empty()
+  for cell in grid.all_cells.filter(cell => refused.has(cell) or not stroke.trail.has(cell)) {
+    expect built.paving(cell) == park.paving(cell)
+  }
 }

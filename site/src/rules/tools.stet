@@ -1,6 +1,7 @@
 // What each of the player's tools does to a park.
 import ./grid { Cell }
 import ./park { Park, Paving, Refusal }
+import ./railings
 import ./spectacle { Spectacle }
 
 pub type Tool = look | pave(Paving) | hedge | spectacle(Spectacle) | erase
@@ -24,6 +25,22 @@ pub fn Stroke.drag_to(edit self, goal: Cell) {
 // A stroke carries on past a cell that refuses it, and gives the last refusal. If that's for the
 // price, it says how many more coins the whole stroke needed.
 pub fn Stroke.applied_to(self, park: Park) -> (Park, Refusal?) {
+  spec before = railings.join(park)
+  spec after = railings.join(result.0)
+  spec is_roofing = @tool is :pave(:tunnel | :bridge)
+    and before.reaches_ride()
+    and every cell in @trail { before.cells().has(cell) }
+
+  // Roofing or raising a finished line never closes the park, or leaves out any of the line.
+  claim if is_roofing {
+    after.reaches_ride() and every cell in before.cells() { after.cells().has(cell) }
+  }
+
+  // Guests walk the same cells in the same order, unless a bridge takes in loose paving.
+  claim if is_roofing and after.cells() != before.cells() {
+    @tool == :pave(:bridge) and any cell in before.spare_cells() { after.cells().has(cell) }
+  }
+
   var built = copy park, refusal: Refusal? = none
   var unpaid = Map<Cell, Int>(), most_short = 0
 
