@@ -83,6 +83,23 @@ given the park or the other guests.
 - Only tested too: a line gains at least the length that a detour adds, whichever way that's drawn,
   and that several add, if they're drawn the same way as the line.
 
+**Roofing or raising a finished line keeps it.** When the line reaches the ride, a Tunnel or Bridge
+drag or click that stays on it keeps the same cells in the same order, whether it runs along the line
+or across it. A cell whose piece would reroute the line is refused, with a message, and costs
+nothing. A drag that leaves the line steers it, as Path does.
+
+A new bridge may still let the line take in loose paving. The line keeps all its cells, and keeps
+their order too, unless that bridge has become a crossing. Then a loop that the line had partly
+borrowed can be walked as it was drawn. So a stroke with one crossing is followed once that has its
+bridge. One with several often has to be drawn again, if its bridges go in afterward.
+- Checked on every call, and proved never to be skipped: after such a drag the line still reaches
+  the ride and has all its cells. They're just the same cells in the same order, unless the tool was
+  Bridge and the line has gained a tile that was loose.
+- Only tested, on random parks: what's built, refused and charged, and how loose paving is taken in.
+  On a line that was drawn in one stroke, a piece is refused just when no line could run through it
+  in that order. Among muddled strokes, one is now and then refused because the railings can't be
+  made to read the line back.
+
 **One drag puts a misread line right.** Strokes that run against each other, and several detours in
 mixed directions, can be misread. A single Path drag that starts on the gate and ends on the platform
 makes the line that it would have made if no stroke had been drawn on those cells before. Their

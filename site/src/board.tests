@@ -253,3 +253,45 @@ test "one Undo brings back the route that a whole drag replaced" {
   tab.click("Undo")
   expect cells_of(saved_park(tab, :green)) == stroke_of(:path, switchbacks).trail
 }
+
+test "roofing the pen keeps the line, in a reload and a link too, and is one step to undo" {
+  tab = open_tab("/")
+  if each(false, true) {
+    tab.click("Tunnel")
+    begin_key_drag(tab, at(8, 3), ["up", "up"])
+    tab.key_up("shift")
+  } else {
+    draw(tab, "Tunnel", [(8, 3), (8, 1)])
+  }
+
+  roofed = saved_park(tab, :green)
+  expect cells_of(roofed) == cells_of(Venue.green.starter()) and coins(tab) == "139"
+  tab.click("Undo")
+  expect saved_park(tab, :green) == Venue.green.starter() and coins(tab) == "148"
+  tab.click("Redo")
+  tab.reload()
+  expect text_of(tab, ".line-state") == "One line, 39 steps long." and coins(tab) == "139"
+
+  tab.click("Share")
+  friend = open_tab("/?{(tab.copied() else "").cut('?').1 else ""}", browser: "friend")
+  friend.click("Load it")
+  expect saved_park(friend, :green) == roofed
+  page_helpers.play_day(friend)
+  expect text_of(friend, ".scores dd") == "49 | 60 | 6 of 24"
+}
+
+test "a piece that would reroute the line is refused with a message, and isn't a step to undo" {
+  tab = open_with("")
+  draw(tab, "Bridge", [(5, 7)])
+  draw(tab, "Path", [(2, 10), (2, 7), (7, 7), (7, 9), (5, 9), (5, 5), (11, 5), (11, 1)])
+  draw(tab, "Bridge", [(4, 7)])
+  message = "A piece was left out, since it would reroute the line."
+  expect coins(tab) == "208" and not tab.is_visible(message)
+
+  (tool, cell) = each(("Bridge", (5, 8)), ("Tunnel", (5, 7)))
+  draw(tab, tool, [cell])
+  expect tab.is_visible(message)
+  expect text_of(tab, ".line-state") == "One line, 27 steps long." and coins(tab) == "208"
+  tab.click("Undo")
+  expect coins(tab) == "212"
+}

@@ -41,7 +41,11 @@ table can_stand_on(piece: Piece, terrain: Terrain) -> Bool {
   _                   | _      => false
 }
 
-pub type Refusal = bad_ground(Terrain) | too_dear(short_by: Int) | already_built(Spectacle)
+pub type Refusal =
+  | bad_ground(Terrain)
+  | too_dear(short_by: Int)
+  | already_built(Spectacle)
+  | reroutes_line
 
 pub type Park { pub readonly plot: Plot, pub readonly pieces: Map<Cell, Piece> }
   claim @pieces.values().sum(piece => piece.cost()) <= @plot.budget

@@ -1,12 +1,14 @@
 import random
 import ./grid { Cell }
-import ./helpers { at, draw, stroke_of, switchbacks, whole_day }
+import ./helpers { at, draw, park_of, stroke_of, switchbacks, whole_day }
 import ./line { Level, Line, Spot }
 import ./park { Park, Paving }
 import ./railings
 import ./report
 import ./tools { Stroke }
-import ./trail_helpers { any_trail, cells_of, crossings_of, drawn, park_for, paved, scribbled }
+import ./trail_helpers {
+  any_trail, cells_of, crossings_of, drawn, park_for, paved, scribbled, with_bridges,
+}
 import ./venue { Venue }
 
 // The steps of the line that are at this level, with the gate as step 1.
@@ -57,14 +59,13 @@ test "a piece that would undo a crossing isn't built" {
   draw(edit park, :bridge, [(4, 7)])
   expect cells_of(park) == cells_of(looped()) and cells_of(park).size == 27
   expect park.coins_left() == 208
-  (built, _) = each(stroke_of(:bridge, [(5, 8)]), stroke_of(:tunnel, [(5, 7)])).applied_to(park)
-  expect cells_of(built).size == 27 and built == park
+  (built, refusals) =
+    each(stroke_of(:bridge, [(5, 8)]), stroke_of(:tunnel, [(5, 7)])).applied_to(park)
+  expect cells_of(built).size == 27 and built == park and refusals == [:reroutes_line]
 }
 
 fn with_crossings_bridged(trail: [Cell]) -> Park {
-  var park = park_for(trail)
-  for cell in crossings_of(trail) { park.put(cell, :paving(:bridge, none)) }
-  park
+  with_bridges(park_for(trail), crossings_of(trail))
 }
 
 // A click or a drag that wanders along the line and across it.
@@ -112,13 +113,13 @@ test "a drag on a line keeps it, and builds every piece that it could still run 
 test "a drag keeps a line whose tiles head every way, and says if it refused any of them" (
   seed: u32,
 ) {
-  var rng = random.new(seed)
+  var rng = random.stream(seed, each(0..4))
   trail = any_trail(edit rng) else return
   park = scribbled(edit rng, with_crossings_bridged(trail), trail)
   before = railings.join(park)
   kind = each(Paving.tunnel, :bridge)
   stroke = stroke_on(edit rng, kind, before.cells())
-  (built, refusal) = stroke.applied_to(park)
+  (built, refusals) = stroke.applied_to(park)
   after = cells_of(built)
   if kind == :bridge and before.spare_cells().any(cell => after.has(cell)) {
     expect before.cells().all(cell => after.has(cell))
@@ -127,8 +128,38 @@ test "a drag keeps a line whose tiles head every way, and says if it refused any
   }
 
   refused = stroke.trail.filter(cell => built.paving(cell) is some(laid) and laid != kind)
-  expect (refusal is none) == refused.is_empty()
+  expect refusals == if refused.is_empty() { [] } else { [:reroutes_line] }
   for cell in grid.all_cells.filter(cell => refused.has(cell) or not stroke.trail.has(cell)) {
     expect built.paving(cell) == park.paving(cell)
   }
+}
+
+test "a bridge on a stroke's one crossing takes in its loop, just as it was drawn" (
+  seed: u32,
+  is_backward: Bool,
+) {
+  var rng = random.stream(seed, each(0..5))
+  trail = any_trail(edit rng) else return
+  [crossing, _] = crossings_of(trail) else return
+  park = paved(park_for(trail), :path, drawn(trail, is_backward))
+  expect cells_of(paved(park, :bridge, [crossing])) == trail
+}
+
+test "so does a drag along the line and over that crossing" {
+  var park = park_of("..v<<\n..v.^\nG>v>^\n..v..\n..P..")
+  draw(edit park, :bridge, [(1, 2), (2, 2)])
+  expect cells_of(park).size == 13 and steps_at(park, :deck) == [2, 3]
+}
+
+test "a drag goes on past a crossing, which isn't counted in what it's short by" {
+  park = park_of("..v<<\n..v.^\nG>S>^\n..P..", budget: 13 + 6)
+  (built, refusals) = stroke_of(:tunnel, [(0, 2), (4, 2)]).applied_to(park)
+  expect cells_of(built) == cells_of(park) and steps_at(built, :tunnel) == [2, 4]
+  expect refusals == [:reroutes_line, :too_dear(3)]
+}
+
+test "a tunnel still steers a line that stops short" {
+  var park = park_of("G>>v\n.+<<\n\n.....P")
+  draw(edit park, :tunnel, [(2, 0), (2, 1)])
+  expect park.heading(at(2, 0)) == :south
 }

@@ -1,7 +1,9 @@
 // What each of the player's tools does to a park.
 import ./grid { Cell }
+import ./line { Line }
 import ./park { Park, Paving, Refusal }
 import ./railings
+import ./roofing
 import ./spectacle { Spectacle }
 
 pub type Tool = look | pave(Paving) | hedge | spectacle(Spectacle) | erase
@@ -22,49 +24,87 @@ pub fn Stroke.drag_to(edit self, goal: Cell) {
   }
 }
 
-// A stroke carries on past a cell that refuses it, and gives the last refusal. If that's for the
-// price, it says how many more coins the whole stroke needed.
-pub fn Stroke.applied_to(self, park: Park) -> (Park, Refusal?) {
-  spec before = railings.join(park)
-  spec after = railings.join(result.0)
-  spec is_roofing = @tool is :pave(:tunnel | :bridge)
-    and before.reaches_ride()
-    and every cell in @trail { before.cells().has(cell) }
-
-  // Roofing or raising a finished line never closes the park, or leaves out any of the line.
-  claim if is_roofing {
-    after.reaches_ride() and every cell in before.cells() { after.cells().has(cell) }
+// The park that the stroke makes, and why any of it wasn't built.
+pub fn Stroke.applied_to(self, park: Park) -> (Park, List<Refusal>) {
+  // Roofing or raising a finished line never closes the park, or leaves out any of the line. Guests
+  // walk the same cells in the same order, unless a bridge takes in loose paving.
+  claim if railings.join(park) returns before and railings.join(result.0) returns after {
+    is_roofing = @tool is :pave(:tunnel | :bridge)
+      and before.reaches_ride()
+      and every cell in @trail { before.cells().has(cell) }
+    takes_in_paving = @tool == :pave(:bridge)
+      and any cell in before.spare_cells() { after.cells().has(cell) }
+    if is_roofing {
+      after.reaches_ride()
+        and (after.cells() == before.cells() or takes_in_paving)
+        and every cell in before.cells() { after.cells().has(cell) }
+    }
   }
 
-  // Guests walk the same cells in the same order, unless a bridge takes in loose paving.
-  claim if is_roofing and after.cells() != before.cells() {
-    @tool == :pave(:bridge) and any cell in before.spare_cells() { after.cells().has(cell) }
+  if @tool is :pave(kind) and kind != :path {
+    line = railings.join(park)
+    cells = line.cells()
+    if line.reaches_ride() and @trail.all(cell => cells.has(cell)) { return @roofed(line, kind) }
   }
-
-  var built = copy park, refusal: Refusal? = none
-  var unpaid = Map<Cell, Int>(), most_short = 0
 
   // Path from the gate to the platform is drawn afresh, which puts a misread line right.
+  var start = copy park
   if @tool == :pave(:path)
       and @trail.first() == park.plot.gate
       and @trail.last() == park.plot.platform {
-    for cell in @trail { built.turn(cell, none) }
+    for cell in @trail { start.turn(cell, none) }
   }
+
+  @swept(start, (edit built, i) => apply(edit built, @tool, @trail[i], from: @trail.get(i - 1)))
+}
+
+// A tunnel or a bridge that stays on a finished line covers it, and doesn't steer it.
+fn Stroke.roofed(self, line: Line, kind: Paving) -> (Park, List<Refusal>) {
+  claim identical(result.0, line.park) or roofing.is_kept(line, kind, railings.join(result.0))
+
+  (whole, refusals) =
+    @swept(line.park, (edit built, i) => roofing.put(edit built, line, kind, @trail[i]))
+  if roofing.keeping(line, kind, whole) is some(kept) { return (kept, refusals) }
+
+  // Asking the railings about each cell is slow, so it's only done when one is at fault.
+  @swept(line.park, (edit built, i) => {
+    var tried = copy built
+    roofing.put(edit tried, line, kind, @trail[i])
+    if tried != built {
+      built = roofing.keeping(line, kind, tried) else fail Refusal.reroutes_line
+    }
+  })
+}
+
+// Calls `build` at each position on the trail, and carries on past a cell that refuses it. It says
+// if any would have rerouted the line, and gives the last of the other refusals. If that's for the
+// price, it says how many more coins the whole stroke needed.
+fn Stroke.swept(
+  self,
+  park: Park,
+  build: fn(edit Park, Int) fails Refusal,
+) -> (Park, List<Refusal>) {
+  var built = copy park, refusals = List<Refusal>(), last: Refusal? = none
+  var unpaid = Map<Cell, Int>(), most_short = 0
 
   // A spectacle is carried along, and only lands where it's let go.
   first = if @tool is :spectacle(_) { @trail.size - 1 } else { 0 }
   for i in first..@trail.size {
     cell = @trail[i]
     _ = unpaid.swap_remove(cell)
-    _ = apply(edit built, @tool, cell, from: @trail.get(i - 1)) catch e {
-      refusal = e
+    _ = build(edit built, i) catch e {
+      if e == :reroutes_line { refusals = [e] } else { last = e }
       if e is :too_dear(short_by) { unpaid[cell] = short_by + built.coins_left() }
     }
 
     most_short = max(most_short, unpaid.values().sum() - built.coins_left())
   }
 
-  (built, if refusal is some(:too_dear(_)) { :too_dear(most_short) } else { refusal })
+  if last is some(refusal) {
+    refusals.push(if refusal is :too_dear(_) { :too_dear(most_short) } else { refusal })
+  }
+
+  (built, refusals)
 }
 
 // Uses the tool on one cell. In a drag, `from` is the cell that it has just left. If this fails

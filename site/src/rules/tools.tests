@@ -2,7 +2,9 @@ import random
 import ./helpers { at, drag, draw, park_of, stroke_of, switchbacks }
 import ./railings
 import ./sketch
-import ./trail_helpers { any_trail, cells_of, crossings_of, park_for, paved, scribbled }
+import ./trail_helpers {
+  any_trail, cells_of, crossings_of, park_for, paved, scribbled, with_bridges,
+}
 import ./venue { Venue }
 
 fn top_row(park: Park) -> Text { sketch.write(park).first_bytes(7) }
@@ -81,11 +83,11 @@ test "a spectacle that's dragged over things doesn't knock them down" {
 test "a drag that's too dear is short by the price of all that it couldn't build" {
   var stroke = Stroke(:pave(:tunnel), at(1, 0))
   stroke.drag_to(at(5, 0))
-  expect stroke.applied_to(park_of("G.....P", budget: 9)).1 == :too_dear(11)
+  expect stroke.applied_to(park_of("G.....P", budget: 9)).1 == [:too_dear(11)]
 }
 
-// The stroke's refusal, with this many coins to spare on a plot that has things to knock down.
-fn refusal_with(coins: Size, stroke: Stroke) -> Refusal? {
+// The stroke's refusals, with this many coins to spare on a plot that has things to knock down.
+fn refusals_with(coins: Size, stroke: Stroke) -> List<Refusal> {
   drawing = "G>e#E.1..e\n.e..#..>.P\n..E.2..e"
   spent = 1000 - park_of(drawing).coins_left()
   stroke.applied_to(park_of(drawing, budget: spent + coins)).1
@@ -95,9 +97,9 @@ test "a drag is short by just as many coins as would have paid for it" (tool: To
   var rng = random.new(seed), stroke = Stroke(tool, at(rng.between(1, 8), rng.below(3)))
   for _ in 0..4 { stroke.drag_to(at(rng.between(1, 8), rng.below(3))) }
   coins = rng.below(12)
-  :too_dear(short_by) = refusal_with(coins, stroke) else return
-  expect refusal_with(coins + short_by, stroke) is none
-  expect refusal_with(coins + short_by - 1, stroke) == :too_dear(1)
+  [:too_dear(short_by)] = refusals_with(coins, stroke) else return
+  expect refusals_with(coins + short_by, stroke).is_empty()
+  expect refusals_with(coins + short_by - 1, stroke) == [:too_dear(1)]
 }
 
 test "one drag from the gate to the platform puts right a loop that was drawn from both ends" {
@@ -127,8 +129,7 @@ test "one drag from the gate to the platform builds the same, however its cells 
 ) {
   var rng = random.new(seed)
   trail = any_trail(edit rng) else return
-  var park = park_for(trail)
-  for cell in crossings_of(trail) { park.put(cell, :paving(:bridge, none)) }
+  var park = with_bridges(park_for(trail), crossings_of(trail))
   strays = rng.sample(grid.all_cells, each(0, 20))
   park = scribbled(edit rng, park, trail.filter(_ => rng.chance(0.9)) + strays)
 

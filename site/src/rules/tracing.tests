@@ -4,7 +4,7 @@ import ./park { Paving, Plot }
 import ./railings
 import ./trail_helpers {
   any_trail, cells_beside, cells_of, crossings_of, drawn, park_for, paved, some_area, tangle,
-  wander,
+  wander, with_bridges,
 }
 
 test "the line follows strokes of any paving that each start where the last one ended" (
@@ -18,6 +18,9 @@ test "the line follows strokes of any paving that each start where the last one 
   while from < way.size - 1 {
     to = min(from + rng.between(1, 12), way.size - 1)
     park = paved(park, Paving.all[rng.below(3)], way[from..to + 1])
+
+    // The line is finished before its last step is drawn, so only Path can steer that one.
+    if from == way.size - 2 { park = paved(park, :path, way[from..]) }
     from = to
   }
 
@@ -52,9 +55,7 @@ test "a stroke with both ends beside the gate is joined at the one that uses all
 }
 
 fn bridged(trail: [Cell], is_backward: Bool) -> Park {
-  var park = paved(park_for(trail), :path, drawn(trail, is_backward))
-  for cell in crossings_of(trail) { park = paved(park, :bridge, [cell]) }
-  park
+  with_bridges(paved(park_for(trail), :path, drawn(trail, is_backward)), crossings_of(trail))
 }
 
 test "the line follows a stroke that crosses itself, once each crossing has a bridge" (
@@ -141,8 +142,8 @@ test "two bridges that bend side by side aren't taken for a crossing" {
 fn forded(trail: [Cell], is_backward: Bool, wet: [Cell]) -> Park {
   plot = Plot { ..park_for(trail).plot, features: Map.of(wet, cell => (cell, :water)) }
   var park = paved(Park(plot), :path, drawn(trail, is_backward))
-  for cell in wet + crossings_of(trail) { park = paved(park, :bridge, [cell]) }
-  park
+  for cell in wet { park = paved(park, :bridge, [cell]) }
+  with_bridges(park, crossings_of(trail))
 }
 
 test "a loop that was drawn across water is followed, once the water has its bridge" {
@@ -189,7 +190,7 @@ test "the line is the one that was drawn, wherever its strokes are broken" (
     }
   }
 
-  for cell in crossings { park = paved(park, :bridge, [cell]) }
+  park = with_bridges(park, crossings)
 
   // The gate and the platform remember no heading, so a break beside one can be read in two ways.
   loose = trail[1..trail.size - 1].filter(cell => cell == way[at] or park.heading(cell) is none)

@@ -104,3 +104,11 @@ pub fn scribbled(edit rng: random.Rng, park: Park, cells: [Cell]) -> Park {
 
   built
 }
+
+// These go straight into the park, as a save's do. The Bridge tool would keep the line that it
+// found.
+pub fn with_bridges(park: Park, cells: [Cell]) -> Park {
+  var built = copy park
+  for cell in cells { built.put(cell, :paving(:bridge, park.heading(cell))) }
+  built
+}

@@ -67,9 +67,9 @@ pub fn drag_to(cell: Cell) {
 pub fn cancel_stroke() { @stroke = none }
 
 pub fn end_stroke() {
-  (built, refusal) = (@stroke.take() else return).applied_to(@settled)
+  (built, refusals) = (@stroke.take() else return).applied_to(@settled)
   replace_park(built)
-  if refusal is some(reason) { toasts.show(explain(reason), kind: :warning) }
+  for reason in refusals { toasts.show(explain(reason), kind: :warning) }
 }
 
 fn explain(refusal: Refusal) -> Text {
@@ -80,6 +80,7 @@ fn explain(refusal: Refusal) -> Text {
     :bad_ground(:tree) => "The trees were here first."
     :bad_ground(_) => "The gate, the platform and the ride have to stay clear."
     :already_built(spectacle) => "There's only one {spectacle.noun}."
+    :reroutes_line => "A piece was left out, since it would reroute the line."
   }
 }
 
