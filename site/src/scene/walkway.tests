@@ -1,8 +1,10 @@
 import test_tabs { css, open_tab }
-import ../page_helpers { open_park, play_day, text_of }
-import ../rules/helpers { whole_day }
+import ../page_helpers { open_park, open_with, play_day, text_of }
+import ../rules/helpers { draw, switchbacks, whole_day }
 import ../rules/journey
+import ../rules/park { Park }
 import ../rules/report
+import ../rules/sketch
 import ../rules/venue { Venue }
 import ./people
 
@@ -31,4 +33,42 @@ test "a crossing has one color on its deck and another beneath, until the next d
 
   open_park(tab)
   expect tab.count(css(".mood-trail")) == 0
+}
+
+fn bridged_creek() -> Park {
+  var park = Venue.creek.starter()
+  draw(edit park, :bridge, [(6, 8), (7, 8)])
+  draw(edit park, :path, [(1, 10), (1, 8), (11, 8), (11, 2)])
+  park
+}
+
+// This has decks side by side, round corners, and next to a tunnel, the gate and the platform.
+fn hilly_green() -> Park {
+  var park = Park(Venue.green.plot())
+  draw(edit park, :path, switchbacks)
+  draw(edit park, :bridge, [(5, 8), (5, 6), (8, 6), (8, 5)])
+  for cell in [(2, 9), (11, 2)] { draw(edit park, :bridge, [cell]) }
+  draw(edit park, :tunnel, [(9, 5)])
+  park
+}
+
+test "each step in the open has its mood's color, over its paving and under its railings and the pin" {
+  (place, park) = each(
+    (Venue.green, Venue.green.starter()),
+    (Venue.creek, bridged_creek()),
+    (Venue.green, hilly_green()),
+  )
+  tab = open_with(sketch.write(park), place)
+  play_day(tab)
+
+  today = whole_day(park, place.guest_count)
+  moods = report.moods_along(today)
+  expect tab.count(css(".mood-trail")) == today.line.spots.size
+  for stretch in curve.stretches(today.line).filter(it => it.spot.level != :tunnel) {
+    stripe = stripe_on(stretch, moods.get(stretch.spot) else panic("nobody stood there"))
+
+    // Guests are painted after the far rope.
+    far_rope = stretch.edges().0.raised(rail_height - 1.0).path()
+    expect tab.count(css("{stripe} ~ .rope[d='{far_rope}'] ~ .crowd-mark")) == 1
+  }
 }
