@@ -121,6 +121,11 @@ runs, and is forgotten on a change of venue. A day with no crowd tip leaves no p
 - Only tested: that the tip's words give that number and step, and never recommend a hedge for a
   view from a bridge (against a count of heads, on random parks). So is all that the pin does.
 
+**The stripe of moods follows the line over its bridges.** It shows on decks and ramps, in the color
+for each step, below the guests and the pin. At a crossing, the deck and the path beneath each have
+their own color. It comes and goes as it does on the ground.
+- Only tested: each step's color, and the order of painting. That it has no break was checked by eye.
+
 It's also proved that a park is never over its budget, and that a piece is only refused for its
 ground, its price or being a second of one spectacle. A day earns a star just when at least half of
 all its guests have ridden and preferred the queue, counting any who were turned away, and two just

@@ -27,6 +27,7 @@ live is_building = workshop.tool != :look and not opening.is_open
 
 // The last whole day's stripe and crowd mark are put away while another day runs.
 live shows_last_day = opening.is_over or not opening.is_open
+live moods = if @shows_last_day { opening.last_moods } else { Map() }
 
 // The spot whose view is shown. Where the line crosses itself, that's the one on the bridge.
 live eye = if opening.is_open {
@@ -55,7 +56,7 @@ pub view Board() {
       on.keyup={if event.key == "Shift" { let_go(:keys) }}
       on.focusout={let_go(:keys)}
     >
-      <Diorama line={crowd.line}>
+      <Diorama line={crowd.line} moods={@moods}>
         view overlay() { <GroundMarks/> }
         view ride(cell) { <crowd.Ride cell={cell}/> }
         view guests(layer) { <crowd.Layer layer={layer}/> }
@@ -67,9 +68,6 @@ pub view Board() {
 }
 
 view GroundMarks() {
-  if @shows_last_day {
-    <sightlines.MoodTrail line={crowd.line} moods={opening.last_moods}/>
-  }
   if @eye is some(eye) { <sightlines.Shade park={crowd.line.park} eye={eye}/> }
   if not opening.is_open { <RevealLines from_bridges={false}/> }
 }

@@ -60,9 +60,10 @@ test "a whole day leaves a stripe of moods on the path, and a day cut short does
   expect tab.count(css(".mood-trail")) == 19 and tab.count(css(".trail-key")) == 1
 }
 
-// The stripe's color at a position in the line, where 0 is red and 130 is green.
+// The stripe's color at a position in the first park's line, where 0 is red and 130 is green.
 fn trail_hue(tab: BrowserTab, position: Int) -> Int {
-  color = tab.attribute(css(":nth-child({position + 1} of .mood-trail)"), "stroke") else ""
+  course = curve.stretches(railings.join(Venue.green.starter()))[position].course
+  color = tab.attribute(css(".mood-trail[d='{course.path()}']"), "stroke") else ""
   (color.strip_prefix("hsl(") else "").cut(' ').0.to_int() else panic("that isn't a color")
 }
 

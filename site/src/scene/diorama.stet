@@ -11,9 +11,9 @@ import ./spectacles
 import ./staging
 import ./walkway
 
-// `overlay` is drawn flat on the ground. `ride` draws the ride, given the nearest of its cells, and
-// `guests` draws those in one layer.
-pub view Diorama(line: Line, overlay: view(), ride: view(Cell), guests: view(Int)) {
+// `moods` colors the stripe on the line, and `overlay` is drawn flat on the ground. `ride` draws the
+// ride, given the nearest of its cells, and `guests` draws those in one layer.
+pub view Diorama(line: Line, moods: Map<Spot, Int>, overlay: view(), ride: view(Cell), guests: view(Int)) {
   live stretches = curve.stretches(line)
   live ride_cell = rides.nearest_cell(line.park.plot)
 
@@ -24,10 +24,13 @@ pub view Diorama(line: Line, overlay: view(), ride: view(Cell), guests: view(Int
   for stretch in @stretches {
     if not walkway.is_raised(stretch) { <walkway.Paving stretch={stretch}/> }
   }
+  for stretch in @stretches {
+    if not walkway.is_raised(stretch) { <walkway.Stripe stretch={stretch} moods={moods}/> }
+  }
   overlay()
   for depth in 0..iso.depths {
     here = @stretches.filter(stretch => iso.depth(stretch.spot.cell) == depth)
-    <Storey stretches={here.filter(stretch => stretch.spot.level is (:ground | :beneath))}>
+    <Storey moods={moods} stretches={here.filter(stretch => stretch.spot.level is (:ground | :beneath))}>
       guests(staging.layer_of(depth, false))
     </Storey>
     for cell in grid.all_cells key cell {
@@ -36,7 +39,7 @@ pub view Diorama(line: Line, overlay: view(), ride: view(Cell), guests: view(Int
         if cell == @ride_cell { ride(cell) }
       }
     }
-    <Storey stretches={here.filter(stretch => stretch.spot.level == :deck)}>
+    <Storey moods={moods} stretches={here.filter(stretch => stretch.spot.level == :deck)}>
       guests(staging.layer_of(depth, true))
     </Storey>
   }
@@ -48,9 +51,12 @@ pub view Diorama(line: Line, overlay: view(), ride: view(Cell), guests: view(Int
 }
 
 // The guests stand between the far railings and the near ones.
-view Storey(stretches: List<Stretch>, children: view()) {
+view Storey(moods: Map<Spot, Int>, stretches: List<Stretch>, children: view()) {
   for stretch in stretches {
-    if walkway.is_raised(stretch) { <walkway.Paving stretch={stretch}/> }
+    if walkway.is_raised(stretch) {
+      <walkway.Paving stretch={stretch}/>
+      <walkway.Stripe stretch={stretch} moods={moods}/>
+    }
     <walkway.Railing edge={stretch.edges().0}/>
   }
   children()

@@ -8,7 +8,6 @@ import ../rules/sight
 import ./curve
 import ./ground
 import ./iso
-import ./people
 
 // Shades all that can't be seen from one spot.
 pub view Shade(park: Park, eye: Spot) {
@@ -58,21 +57,6 @@ pub view RevealTag(it: Reveal) {
       "{it.percent()}%"
     </text>
   </g>
-}
-
-// A stripe down the path, colored by the mood that guests were in there.
-pub view MoodTrail(line: Line, moods: Map<Spot, Int>) {
-  for stretch in curve.stretches(line) {
-    if moods.get(stretch.spot) is some(mood) {
-      <path
-        class="mood-trail"
-        d={stretch.course.path()}
-        fill="none"
-        stroke="hsl({people.mood_hue(mood)} 80% 56%)"
-        stroke-width="11"
-      />
-    }
-  }
 }
 
 // A pin where the worst crowd was seen from. Like the stripe, it shows while the line has the spot.

@@ -2,6 +2,7 @@
 .paving.wooden { fill: #e2b06d; stroke: #e2b06d; }
 .beam { fill: #96622f; stroke: #96622f; stroke-width: 1.5; }
 .planks { stroke: #b9833f; stroke-width: 1; }
+.stripe-border { fill: none; stroke: #f7e9c8; stroke-width: 15; }
 .trestles { stroke: #7d4f24; stroke-width: 3.5; stroke-linecap: round; }
 .posts { stroke: #a8741a; stroke-width: 2; stroke-linecap: round; }
 .rope { fill: none; stroke: #d6384b; stroke-width: 2; stroke-linecap: round; }

@@ -1,7 +1,9 @@
 // The line's paving, railings, bridges and tunnels.
 import ../rules/grid { Cell, Direction }
+import ../rules/line { Spot }
 import ./curve { Curve, Stretch }
 import ./iso { Point }
+import ./people
 
 const rail_height = 10.0
 pub const tunnel_height = 27.0
@@ -17,6 +19,24 @@ pub view Paving(stretch: Stretch) {
   }
   <path class="paving" class.wooden={is_raised(stretch)} d={curve.band(far, near)}/>
   if is_raised(stretch) { <path class="planks" d={planks(far, near)}/> }
+}
+
+// A stripe down the paving, colored by the mood that guests were in there.
+pub view Stripe(stretch: Stretch, moods: Map<Spot, Int>) {
+  mood = moods.get(stretch.spot) else return
+
+  // Orange would be lost against the planks without a pale border.
+  if is_raised(stretch) { <path class="stripe-border" d={stretch.course.path()}/> }
+
+  // Raised paving is painted over the end of its neighbor's stripe, so square ends cover the join.
+  <path
+    class="mood-trail"
+    d={stretch.course.path()}
+    fill="none"
+    stroke="hsl({people.mood_hue(mood)} 80% 56%)"
+    stroke-width="11"
+    stroke-linecap={if is_raised(stretch) { "square" } else { "butt" }}
+  />
 }
 
 fn trestles(edge: Curve) -> Text {
