@@ -123,6 +123,10 @@ test "a drag keeps a line whose tiles head every way, and says if it refused any
   after = cells_of(built)
   if kind == :bridge and before.spare_cells().any(cell => after.has(cell)) {
     expect before.cells().all(cell => after.has(cell))
+    crossings = crossings_of(after)
+    expect crossings.any(cell => park.paving(cell) != :bridge)
+      or after.filter(cell => before.cells().has(cell) and not crossings.has(cell))
+        == before.cells().filter(cell => not crossings.has(cell))
   } else {
     expect after == before.cells()
   }
@@ -162,4 +166,14 @@ test "a tunnel still steers a line that stops short" {
   var park = park_of("G>>v\n.+<<\n\n.....P")
   draw(edit park, :tunnel, [(2, 0), (2, 1)])
   expect park.heading(at(2, 0)) == :south
+}
+
+test "a bridge can go anywhere in a plain square, even where the railings would wind it anew" {
+  park = park_of("G++++\n+++++\n+++++\n+++++\n++++P")
+  cells = cells_of(park)
+  expect cells[1..24].any(cell => cells_of(with_bridges(park, [cell])) != cells)
+  for cell in cells[1..24] {
+    built = paved(park, :bridge, [cell])
+    expect built.paving(cell) == :bridge and cells_of(built) == cells
+  }
 }
