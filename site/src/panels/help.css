@@ -2,6 +2,7 @@
 header { display: flex; align-items: center; justify-content: space-between; }
 .columns { margin-top: 0.9rem; }
 h3 { font-size: 0.95rem; }
+p + h3 { margin-top: 0.9rem; }
 section ul { margin: 0.3rem 0 0; padding-left: 1.1rem; }
 .help :global(dl.shortcuts) { display: grid; grid-template-columns: repeat(auto-fill, minmax(12rem, 1fr)); gap: 0 1.5rem; }
 
