@@ -79,7 +79,8 @@ given the park or the other guests.
   the gate and the platform, and a stroke that crosses itself straight over at bridges. It also
   covers one break in the strokes: water that's bridged later, a stroke that begins beside the last,
   a tile that's put back, or a dead end. If that's beside the gate or the platform, the line has the
-  length that was drawn, but may run another way.
+  length that was drawn, but may run another way. For crossings that are bridged afterward, see the
+  next rule.
 - Only tested too: a line gains at least the length that a detour adds, whichever way that's drawn,
   and that several add, if they're drawn the same way as the line.
 
@@ -126,11 +127,11 @@ for each step, below the guests and the pin. At a crossing, the deck and the pat
 their own color. It comes and goes as it does on the ground.
 - Only tested: each step's color, and the order of painting. That it has no break was checked by eye.
 
-It's also proved that a park is never over its budget, and that a piece is only refused for its
-ground, its price or being a second of one spectacle. A day earns a star just when at least half of
-all its guests have ridden and preferred the queue, counting any who were turned away, and two just
-when all have. Averaging the moods, the reviews, the other tips, the saving and all that the page
-draws are only tested.
+It's also proved that a park is never over its budget, and that the park itself only refuses a piece
+for its ground, its price or being a second of one spectacle. That leaves out the refusals that keep
+a line, above. A day earns a star just when at least half of all its guests have ridden and
+preferred the queue, counting any who were turned away, and two just when all have. Averaging the
+moods, the reviews, the other tips, the saving and all that the page draws are only tested.
 
 **The owner has settled these too.**
 - A park doesn't remember the order of its strokes. Saves and links keep their form, and every park
@@ -147,6 +148,7 @@ draws are only tested.
 
 ## Where the brief is silent
 
+- A Path drag that starts on the platform, or runs on past it, isn't drawn afresh.
 - A tile only remembers the last way that a stroke left it. So in a patch of paving, or among
   strokes that run against each other, the railings look for a long way, but not always the longest.
 - A drag that's too dear builds what it can, and says how many more coins all of it needed.
