@@ -11,9 +11,15 @@ import ./spectacles
 import ./staging
 import ./walkway
 
-// `moods` colors the stripe on the line, and `overlay` is drawn flat on the ground. `ride` draws the
-// ride, given the nearest of its cells, and `guests` draws those in one layer.
-pub view Diorama(line: Line, moods: Map<Spot, Int>, overlay: view(), ride: view(Cell), guests: view(Int)) {
+// `moods` colors the stripe on the line, and `overlay` is drawn flat on the ground. `ride` draws
+// the ride, given the nearest of its cells, and `guests` draws those in one layer.
+pub view Diorama(
+  line: Line,
+  moods: Map<Spot, Int>,
+  overlay: view(),
+  ride: view(Cell),
+  guests: view(Int),
+) {
   live stretches = curve.stretches(line)
   live ride_cell = rides.nearest_cell(line.park.plot)
 
@@ -30,7 +36,10 @@ pub view Diorama(line: Line, moods: Map<Spot, Int>, overlay: view(), ride: view(
   overlay()
   for depth in 0..iso.depths {
     here = @stretches.filter(stretch => iso.depth(stretch.spot.cell) == depth)
-    <Storey moods={moods} stretches={here.filter(stretch => stretch.spot.level is (:ground | :beneath))}>
+    <Storey
+      moods={moods}
+      stretches={here.filter(stretch => stretch.spot.level is (:ground | :beneath))}
+    >
       guests(staging.layer_of(depth, false))
     </Storey>
     for cell in grid.all_cells key cell {
