@@ -22,6 +22,8 @@ written in Stet. Stet's pages are experimental, and this one has only been tried
    two people ahead. If the line backs up to the gate, newcomers are turned away.
 4. **Click any guest** for their mood graph and their review. Point at the graph to see where they
    stood at that moment, and what they could see.
+5. **Switch to Night** for each venue's second puzzle, and decide what's lit. Darkness hides the
+   crowd, but it's dull, and it hides the spectacles too.
 
 A guest prefers the queue if their average mood in it beats their opinion of the ride. There are
 three venues, with three stars to earn at each. The same guests come every day, so a layout always
@@ -91,8 +93,7 @@ nothing. A drag that leaves the line steers it, as Path does.
 
 A new bridge may still let the line take in loose paving. The line keeps all its cells, and keeps
 their order too, unless that bridge has become a crossing. Then a loop that the line had partly
-borrowed can be walked as it was drawn. So a stroke with one crossing is followed once that has its
-bridge. One with several often has to be drawn again, if its bridges go in afterward.
+borrowed can be walked as it was drawn. The next rule outranks this one.
 - Checked on every call, and proved never to be skipped: after such a drag the line still reaches
   the ride and has all its cells. They're just the same cells in the same order, unless the tool was
   Bridge and the line has gained a tile that was loose.
@@ -100,6 +101,11 @@ bridge. One with several often has to be drawn again, if its bridges go in after
   On a line that was drawn in one stroke, a piece is refused just when no line could run through it
   in that order. Among muddled strokes, one is now and then refused because the railings can't be
   made to read the line back.
+
+**A line drawn in one stroke is followed once each crossing has its bridge,** whichever order the
+bridges go in. Where the drawn strokes cross straight over, Bridge builds without turning any tile,
+and the line may change. A drag along the line bridges those crossings first, and the rest of it
+keeps the line that they make.
 
 **One drag puts a misread line right.** Strokes that run against each other, and several detours in
 mixed directions, can be misread. A single Path drag that starts on the gate and ends on the platform
@@ -126,6 +132,27 @@ runs, and is forgotten on a change of venue. A day with no crowd tip leaves no p
 for each step, below the guests and the pin. At a crossing, the deck and the path beneath each have
 their own color. It comes and goes as it does on the ground.
 - Only tested: each step's color, and the order of painting. That it has no break was checked by eye.
+
+**At night, a guest sees a person or a spectacle just when they would by day and its cell is lit.**
+A lamp lights the five-by-five square centered on it, without the corners, and so does the volcano.
+Whatever blocks a view along the ground blocks that light. The gate, the platform and the ride are
+always lit, and light nothing else. A lit bridge is lit on top and beneath, and tunnels stay dark.
+Guests can see out from an unlit step, but feel the dark there as they do in a tunnel.
+
+**A lamp costs 3 coins, and only goes on empty grass, at night.** It lands where it's let go. Other
+tools treat it as they do a hedge, but it hides nothing and surprises nobody.
+
+**The player is told what's unlit.** Look, the reveals, the crowd tip and the graph go by night's
+sight. An unlit spectacle's tag and row say "Unlit", and a tip to light the dearest one takes the
+place of the tip on reveals. The building panel counts the unlit steps, leaving out tunnels. The
+graph, its captions and the reviews tell unlit steps from tunnels. The pools of light cover just the
+cells that are lit, and follow a lamp as it's dragged.
+
+**Day and night never change each other's parks or stars.** Each venue's night has its own park,
+Undo steps and stars, on the day's land, with its budget and guests. The third star needs 86, 84 and
+78. A night park begins as the venue's starting park, and "Copy my day park" replaces it, as one
+step to undo. Switching acts like changing venue, and the choice survives a reload. A link opens at
+the time that it was made for, and replaces only that park. Older links are for the day.
 
 It's also proved that a park is never over its budget, and that the park itself only refuses a piece
 for its ground, its price or being a second of one spectacle. That leaves out the refusals that keep
