@@ -24,6 +24,9 @@ pub fn Cell.step(self, direction: Direction) -> Cell? {
   cell_at(@x + direction.dx, @y + direction.dy)
 }
 
+// The cell from which a step this way leads here.
+pub fn Cell.behind(self, way: Direction) -> Cell? { cell_at(@x - way.dx, @y - way.dy) }
+
 pub fn Cell.neighbors(self) -> List<Cell> {
   Direction.all.filter_map(direction => @step(direction))
 }

@@ -1,4 +1,5 @@
 // What each of the player's tools does to a park.
+import ./crossings
 import ./grid { Cell }
 import ./line { Line }
 import ./park { Park, Paving, Refusal }
@@ -27,14 +28,17 @@ pub fn Stroke.drag_to(edit self, goal: Cell) {
 // The park that the stroke makes, and why any of it wasn't built.
 pub fn Stroke.applied_to(self, park: Park) -> (Park, List<Refusal>) {
   // Roofing or raising a finished line never closes the park, or leaves out any of the line. Guests
-  // walk the same cells in the same order, unless a bridge takes in loose paving.
+  // walk the same cells in the same order, unless a bridge takes in loose paving. Only a bridge
+  // where the drawn strokes cross outranks that.
   claim if railings.join(park) returns before and railings.join(result.0) returns after {
     is_roofing = @tool is :pave(:tunnel | :bridge)
       and before.reaches_ride()
       and every cell in @trail { before.cells().has(cell) }
     takes_in_paving = @tool == :pave(:bridge)
       and any cell in before.spare_cells() { after.cells().has(cell) }
-    if is_roofing {
+    bridges_crossing = @tool == :pave(:bridge)
+      and any cell in @trail { crossings.needs_bridge(park, cell) }
+    if is_roofing and not bridges_crossing {
       after.reaches_ride()
         and (after.cells() == before.cells() or takes_in_paving)
         and every cell in before.cells() { after.cells().has(cell) }
@@ -44,7 +48,10 @@ pub fn Stroke.applied_to(self, park: Park) -> (Park, List<Refusal>) {
   if @tool is :pave(kind) and kind != :path {
     line = railings.join(park)
     cells = line.cells()
-    if line.reaches_ride() and @trail.all(cell => cells.has(cell)) { return @roofed(line, kind) }
+    if line.reaches_ride() and @trail.all(cell => cells.has(cell)) {
+      is_crossing = kind == :bridge and @trail.any(cell => crossings.needs_bridge(park, cell))
+      return if is_crossing { @over_crossings(park) } else { @roofed(line, kind) }
+    }
   }
 
   // Path from the gate to the platform is drawn afresh, which puts a misread line right.
@@ -56,6 +63,24 @@ pub fn Stroke.applied_to(self, park: Park) -> (Park, List<Refusal>) {
   }
 
   @swept(start, (edit built, i) => apply(edit built, @tool, @trail[i], from: @trail.get(i - 1)))
+}
+
+// Bridges the drawn crossings on the trail, and then raises the rest of it on the line that they
+// make.
+fn Stroke.over_crossings(self, park: Park) -> (Park, List<Refusal>) {
+  var bridged = copy park
+  for cell in @trail.filter(cell => crossings.needs_bridge(park, cell)) {
+    // One that's too dear is reported along with the rest of the stroke.
+    bridged.put(cell, :paving(:bridge, park.heading(cell))) catch _ { continue }
+  }
+
+  line = railings.join(bridged)
+  if not grid.all_cells.any(cell => crossings.needs_bridge(bridged, cell)) {
+    return @roofed(line, :bridge)
+  }
+
+  // Turning tiles to keep this line would wipe out the strokes that the other crossings need.
+  @swept(bridged, (edit built, i) => roofing.put(edit built, line, :bridge, @trail[i]))
 }
 
 // A tunnel or a bridge that stays on a finished line covers it, and doesn't steer it.

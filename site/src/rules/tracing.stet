@@ -99,16 +99,14 @@ fn way_on(park: Park, before: Cell, here: Cell, goal: Cell) -> Direction? {
 fn is_crossed(park: Park, here: Cell, way: Direction) -> Bool {
   var cell = here
   while park.paving(cell) == :bridge {
-    cell = behind(cell, way) else return false
+    cell = cell.behind(way) else return false
     heading = park.heading(cell) else return false
     if heading == way { return true }
-    if park.heading(behind(cell, heading) else return false) != heading { return false }
+    if park.heading(cell.behind(heading) else return false) != heading { return false }
   }
 
   false
 }
-
-fn behind(cell: Cell, way: Direction) -> Cell? { grid.cell_at(cell.x - way.dx, cell.y - way.dy) }
 
 fn lay(park: Park, trail: [Cell]) -> Line? {
   var laid = Line(park)

@@ -1,0 +1,101 @@
+// Finds where the player's strokes cross straight over each other, before there's a bridge there.
+//
+// A crossing only remembers the later stroke. The earlier shows as a tile that points at it, and
+// one opposite that nothing points at.
+import ./grid { Cell, Direction }
+import ./mending
+import ./park { Park }
+
+pub fn needs_bridge(park: Park, cell: Cell) -> Bool {
+  if park.paving(cell) == :bridge or not looks_crossed(park, cell) { return false }
+
+  // Beside the gate or the platform, a stroke that only passes once can look as if it crossed.
+  stroke = longest_stroke(park)
+  stroke.count(it => it == cell) != 1 or not cell.neighbors().all(it => stroke.has(it))
+}
+
+fn longest_stroke(park: Park) -> List<Cell> {
+  strokes = [park.plot.gate, park.plot.platform].flat_map(
+    end => Direction.all.map(way => stroke_from(park, end, way))
+  )
+  strokes.max_by(cells => (Set.of(cells).size, -cells.size)) else panic("there are eight")
+}
+
+// Follows the headings, and goes straight over whatever looks like a crossing.
+fn stroke_from(park: Park, start: Cell, first_way: Direction) -> List<Cell> {
+  var cells: List<Cell> = [start], way = first_way
+  while cells[cells.size - 1].step(way) is some(next) and cells.count(it => it == next) < 2 {
+    if park.paving(next) is none and not is_an_end(park, next) { break }
+    cells.push(next)
+    heading = park.heading(next) else break
+    if not looks_crossed(park, next) { way = heading }
+  }
+
+  cells
+}
+
+fn looks_crossed(park: Park, cell: Cell) -> Bool {
+  heading = park.heading(cell) else return false
+
+  // A stroke's later pass can't be its first step.
+  comes_from(park, cell, heading) is some(from)
+    and not is_an_end(park, from)
+    and across(heading)
+      .any(way => comes_from(park, cell, way) is not none and goes_on(park, cell, way))
+}
+
+fn across(way: Direction) -> List<Direction> {
+  if way is (:east | :west) { [:south, :north] } else { [:east, :west] }
+}
+
+// Where a stroke came from, if one ran straight to the cell this way. It may have come by other
+// crossings, which have forgotten it for a later stroke.
+fn comes_from(park: Park, cell: Cell, way: Direction) -> Cell? {
+  from = try cell.behind(way)
+  if is_entered(park, cell, way) { return from }
+  is_overdrawn = across(way).any(
+    other => park.heading(from) == other
+      and from.behind(other) is some(before)
+      and park.heading(before) == other
+  )
+  if is_overdrawn { comes_from(park, from, way) } else { none }
+}
+
+// Whether a stroke ran straight on from the cell this way, perhaps over other crossings.
+fn goes_on(park: Park, cell: Cell, way: Direction) -> Bool {
+  if is_left(park, cell, way) { return true }
+  to = cell.step(way) else return false
+  park.paving(to) is not none
+    and across(way).any(other => is_entered(park, to, other) and is_left(park, to, other))
+    and goes_on(park, to, way)
+}
+
+fn is_entered(park: Park, cell: Cell, way: Direction) -> Bool {
+  from = cell.behind(way) else return false
+  park.heading(from) == way or is_an_end(park, from) or is_ford(park, from)
+}
+
+fn is_left(park: Park, cell: Cell, way: Direction) -> Bool {
+  to = cell.step(way) else return false
+  park.heading(cell) == way
+    or is_an_end(park, to)
+    or is_ford(park, to)
+    or (mending.starts_stroke(park, to) and park.heading(to) != to.direction_to(cell))
+}
+
+// Whether this is water that a stroke may have run through. That only shows on the banks: two of
+// its own are paved, or a stroke breaks off or starts on one.
+fn is_ford(park: Park, cell: Cell) -> Bool {
+  if park.plot.terrain(cell) != :water or park.heading(cell) is not none { return false }
+  if cell.neighbors().count(it => park.paving(it) is not none or is_an_end(park, it)) >= 2 {
+    return true
+  }
+
+  park.pieces.any(
+    (bank, piece) => (piece is :paving(_, none) or mending.starts_stroke(park, bank))
+      and bank.neighbors().any(it => park.plot.terrain(it) == :water)
+  )
+}
+
+// The gate and the platform remember no heading, so a stroke may have left or met them any way.
+fn is_an_end(park: Park, cell: Cell) -> Bool { park.plot.terrain(cell) is (:gate | :platform) }

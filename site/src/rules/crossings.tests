@@ -1,0 +1,110 @@
+import random
+import ./helpers { at, draw, park_of, stroke_of }
+import ./park { Plot }
+import ./railings
+import ./trail_helpers {
+  any_trail, cells_of, crossings_of, drawn, park_for, paved, some_area, tangle, with_bridges,
+}
+import ./venue { Venue }
+
+const two_loops: List<(Int, Int)> = [
+  (2, 10), (2, 7), (7, 7), (7, 6), (9, 6), (9, 8), (7, 8), (7, 9), (8, 9), (8, 4), (11, 4), (11, 1),
+]
+
+const wiggle_and_two_loops: List<(Int, Int)> = [
+  (2, 10), (5, 10), (5, 9), (6, 9), (6, 8), (4, 8), (4, 7), (5, 7), (5, 6), (6, 6), (6, 7), (7, 7),
+  (7, 6), (9, 6), (9, 8), (7, 8), (7, 9), (8, 9), (8, 5), (9, 5), (9, 1), (11, 1),
+]
+
+test "a stroke with two crossings is followed, whichever is bridged first" {
+  (corners, steps, coins) = each((two_loops, 29, 207), (wiggle_and_two_loops, 35, 201))
+  var park = Park(Venue.green.plot())
+  draw(edit park, :path, corners)
+  for cell in each([(8, 6), (8, 8)], [(8, 8), (8, 6)]) { draw(edit park, :bridge, [cell]) }
+  expect cells_of(park) == stroke_of(:path, corners).trail
+  expect cells_of(park).size == steps and park.coins_left() == coins
+}
+
+test "so it is when one drag bridges both" {
+  corners = each([two_loops, wiggle_and_two_loops])
+  var park = Park(Venue.green.plot())
+  draw(edit park, :path, corners)
+  draw(edit park, :bridge, each([(8, 6), (8, 8)], [(8, 8), (8, 6)]))
+  expect cells_of(park) == stroke_of(:path, corners).trail
+}
+
+test "any stroke is followed once Bridge has been clicked on its crossings, in any order" (
+  seed: u32,
+  is_backward: Bool,
+) {
+  var rng = random.stream(seed, each(0..3))
+  trail = tangle(edit rng, some_area(edit rng))
+  var park = paved(park_for(trail), :path, drawn(trail, is_backward))
+  var clicks = crossings_of(trail)
+  rng.shuffle(edit clicks)
+  for cell in clicks {
+    park = paved(park, :bridge, [cell])
+    expect railings.join(park).reaches_ride()
+  }
+
+  expect cells_of(park) == trail
+}
+
+test "a stroke's crossings need bridges, and none of its other cells do" (
+  seed: u32,
+  is_backward: Bool,
+) {
+  var rng = random.stream(seed, each(0..5))
+  trail = any_trail(edit rng) else return
+  park = paved(park_for(trail), :path, drawn(trail, is_backward))
+  expect trail.filter(cell => needs_bridge(park, cell)) == crossings_of(trail)
+}
+
+test "a drag that raises a crossing's ramps too doesn't spoil the other crossings" (seed: u32) {
+  var rng = random.stream(seed, each(0..3))
+  trail = tangle(edit rng, some_area(edit rng))
+  middle = trail.find(rng.choice(crossings_of(trail)) else return) else panic("it's on the trail")
+  span = trail[middle - 1..middle + 2]
+  var park = paved(park_for(trail), :path, trail)
+
+  // A drag that leaves the line steers it, and some ramps leave no way beneath another crossing.
+  wanted = with_bridges(park, crossings_of(trail) + span.filter(it => park.paving(it) is not none))
+  if not span.all(cell => cells_of(park).has(cell)) or cells_of(wanted) != trail { return }
+
+  park = paved(park, :bridge, span)
+  for cell in crossings_of(trail) { park = paved(park, :bridge, [cell]) }
+  expect cells_of(park) == trail
+}
+
+test "a crossing is found when the stroke runs through water, bridged or not" (seed: u32) {
+  var rng = random.stream(seed, each(0..3))
+  trail = tangle(edit rng, some_area(edit rng))
+  crossings = crossings_of(trail)
+  if crossings.is_empty() { return }
+  wet = trail[rng.between(1, trail.size - 2)]
+  if crossings.has(wet) { return }
+
+  plot = Plot { ..park_for(trail).plot, features: Map.of([wet], cell => (cell, :water)) }
+  var park = paved(Park(plot), :path, trail), clicks = crossings + [wet]
+
+  // The railings can't read every broken stroke, even with all its bridges in place.
+  if cells_of(with_bridges(park, clicks)) != trail { return }
+  rng.shuffle(edit clicks)
+  for cell in clicks { park = paved(park, :bridge, [cell]) }
+  expect cells_of(park) == trail
+}
+
+test "two strokes can cross, but one that only joins the line or leaves it is no crossing" {
+  expect needs_bridge(park_of("..v\nG>v>P\n..+"), at(2, 1))
+  expect needs_bridge(park_of("..v\nG>>>P\n..+"), at(2, 1))
+  expect not needs_bridge(park_of("..v\nG>>>P"), at(2, 1))
+  expect not needs_bridge(park_of("..+\nG>v>P\n..+"), at(2, 1))
+  expect not needs_bridge(park_of("..v\nG>>v\nP<<<"), at(2, 1))
+}
+
+test "a crossing that's too dear is left as it was, and a tunnel on one keeps the line" {
+  park = park_of("..v<<\n..v.^\nG>v>^\n..v..\n..P..", budget: 10 + 3)
+  expect stroke_of(:bridge, [(2, 2)]).applied_to(park) == (park, [:too_dear(1)])
+  (roofed, _) = stroke_of(:tunnel, [(2, 2)]).applied_to(park)
+  expect roofed.paving(at(2, 2)) == :tunnel and cells_of(roofed) == cells_of(park)
+}
