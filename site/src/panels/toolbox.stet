@@ -3,6 +3,7 @@ import icons { Icon }
 import ../rules/park
 import ../rules/spectacle { Spectacle }
 import ../rules/tools { Tool }
+import ../scene/scenery
 import ../scene/spectacles
 import ../state/workshop
 
@@ -15,6 +16,7 @@ pub fn title(tool: Tool) -> Text {
     :pave(:tunnel) => "Tunnel"
     :pave(:bridge) => "Bridge"
     :hedge => "Hedge"
+    :lamp => "Lamp"
     :erase => "Erase"
     :spectacle(spectacle) => spectacle.title
   }
@@ -25,6 +27,7 @@ fn price(tool: Tool) -> Int? {
     :look | :erase => none
     :pave(kind) => kind.cost
     :hedge => park.hedge_cost
+    :lamp => park.lamp_cost
     :spectacle(spectacle) => spectacle.cost
   }
 }
@@ -39,6 +42,7 @@ fn tip(tool: Tool) -> Text {
     :pave(:bridge) =>
       "Crosses water, or the line itself. From the top, guests see over every hedge."
     :hedge => "Blocks the view. Use it to hide the crowd, and to keep a spectacle secret until the last step."
+    :lamp => "Lights two tiles around it, unless a hedge, a tree or a tunnel is in the way. Light the spectacles, and not the crowd."
     :erase => "Refunds in full. A tunnel or a bridge comes down to plain path first."
     :spectacle(spectacle) => "Surprise {spectacle.wonder / 10}, diversion {spectacle.charm}. {advice(spectacle)} There's only one, so placing it again moves it."
   }
@@ -90,6 +94,7 @@ view Picture(tool: Tool) {
     :spectacle(spectacle) => <spectacles.Thumbnail spectacle={spectacle}/>
     :look => <Icon class="glyph" name={icons.eye}/>
     :erase => <Icon class="glyph" name={icons.eraser}/>
+    :lamp => <svg viewBox="-27 -49 54 54" aria-hidden="true"><scenery.Lamp/></svg>
     :hedge => <svg viewBox="0 0 40 40" aria-hidden="true">
       <path d="M 5 15 L 25 26 V 37 L 5 26 Z" fill="#37894e"/>
       <path d="M 25 26 L 35 20 V 31 L 25 37 Z" fill="#2a7043"/>

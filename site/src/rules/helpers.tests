@@ -1,6 +1,6 @@
 import ./day { Day }
 import ./grid { Cell }
-import ./park { Park, Paving }
+import ./park { Park, Paving, Plot }
 import ./railings
 import ./sketch
 import ./tools { Stroke, Tool }
@@ -10,6 +10,14 @@ pub fn at(x: Int, y: Int) -> Cell { grid.cell_at(x, y) else panic("that's beyond
 
 pub fn park_of(drawing: Str, budget: Size = 1000) -> Park {
   sketch.build(sketch.read_plot(drawing, budget) else panic("it needs a G and a P"), drawing)
+}
+
+pub fn night_of(drawing: Str) -> Park {
+  sketch.build(Plot { ..park_of(drawing).plot, time: :night }, drawing)
+}
+
+pub fn click(edit park: Park, tool: Tool, cells: [(Int, Int)]) {
+  for (x, y) in cells { drag(edit park, tool, at(x, y), at(x, y)) }
 }
 
 pub fn drag(edit park: Park, tool: Tool, from: Cell, to: Cell) {
@@ -27,6 +35,15 @@ pub fn stroke_of(kind: Paving, corners: [(Int, Int)]) -> Stroke {
 
 pub fn draw(edit park: Park, kind: Paving, corners: [(Int, Int)]) {
   park = stroke_of(kind, corners).applied_to(park).0
+}
+
+// A way of 19 steps across Teacup Green.
+pub const bare_line: List<(Int, Int)> = [(2, 10), (2, 5), (11, 5), (11, 1)]
+
+pub fn bare_night() -> Park {
+  var park = Park(Venue.green.plot(:night))
+  draw(edit park, :path, bare_line)
+  park
 }
 
 // A way across Teacup Green, with three rows side by side.

@@ -8,7 +8,15 @@ pub type Terrain = grass | water | tree | ride | gate | platform
 // A plot has just one gate and one platform, since the line may cross either without paving.
 pub type Feature = Terrain where it is not (:gate | :platform)
 
-pub data Plot { gate: Cell, platform: Cell, features: Map<Cell, Feature>, budget: Size }
+pub type Time = day | night
+
+pub data Plot {
+  gate: Cell,
+  platform: Cell,
+  features: Map<Cell, Feature>,
+  budget: Size,
+  time: Time = :day,
+}
 
 pub fn Plot.terrain(self, cell: Cell) -> Terrain {
   if cell == @gate { return :gate }
@@ -23,14 +31,16 @@ pub table Paving | cost: Int {
 }
 
 // Paving remembers which way it was drawn, and the railings follow that where they have a choice.
-pub type Piece = paving(kind: Paving, heading: Direction?) | hedge | spectacle(Spectacle)
+pub type Piece = paving(kind: Paving, heading: Direction?) | hedge | lamp | spectacle(Spectacle)
 
 pub const hedge_cost = 1
+pub const lamp_cost = 3
 
 pub fn Piece.cost(self) -> Int {
   match self {
     :paving(kind, _) => kind.cost
     :hedge => hedge_cost
+    :lamp => lamp_cost
     :spectacle(spectacle) => spectacle.cost
   }
 }
@@ -46,6 +56,7 @@ pub type Refusal =
   | too_dear(short_by: Int)
   | already_built(Spectacle)
   | reroutes_line
+  | not_empty_grass
 
 pub type Park { pub readonly plot: Plot, pub readonly pieces: Map<Cell, Piece> }
   claim @pieces.values().sum(piece => piece.cost()) <= @plot.budget

@@ -6,6 +6,7 @@
 //     e s w n o    tunnel, likewise
 //     E S W N O    bridge, likewise
 //     1 to 8       a spectacle
+//     *            a lamp
 import ./grid { Cell, Direction }
 import ./park { Feature, Park, Paving, Piece, Plot, Terrain }
 import ./spectacle { Spectacle }
@@ -23,6 +24,7 @@ fn mark_of(piece: Piece) -> u8 {
     :paving(kind, heading) =>
       paving_marks(kind)[headings.find(heading) else panic("no such heading")]
     :hedge => '#'
+    :lamp => '*'
     :spectacle(spectacle) => '1' + u8(Int(spectacle))
   }
 }
@@ -32,6 +34,7 @@ fn piece_of(mark: u8) -> Piece? {
     if paving_marks(kind).find(mark) is some(i) { return :paving(kind, headings[i]) }
   }
 
+  if mark == '*' { return :lamp }
   if mark == '#' { :hedge } else { :spectacle(try Spectacle.all.get(Int(mark) - '1')) }
 }
 
@@ -77,6 +80,7 @@ pub fn build(plot: Plot, sketch: Str) -> Park {
   var park = Park(plot)
   for (cell, mark) in marks(sketch) {
     piece = piece_of(mark) else continue
+    if piece == :lamp and plot.time == :day { continue }
     park.put(cell, piece) catch _ { continue }
   }
 

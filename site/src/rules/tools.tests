@@ -1,5 +1,6 @@
 import random
-import ./helpers { at, drag, draw, park_of, stroke_of, switchbacks }
+import ./helpers { at, bare_night, click, drag, draw, night_of, park_of, stroke_of, switchbacks }
+import ./park { Plot, Time }
 import ./railings
 import ./sketch
 import ./trail_helpers {
@@ -48,8 +49,12 @@ test "the last coin can be spent, and a spectacle moves for nothing" {
 test "whatever is built has one of each spectacle, and reads back" (
   strokes: List<(Tool, Cell, Cell)>,
 ) {
-  var park = park_of("G.~~T.P", budget: 150)
-  for (tool, from, to) in strokes { drag(edit park, tool, from, to) }
+  time = each(Time.all)
+  var park = Park(Plot { ..park_of("G.~~T.P", budget: 150).plot, time })
+  for (tool, from, to) in strokes {
+    if tool != :lamp or time == :night { drag(edit park, tool, from, to) }
+  }
+
   for spectacle in Spectacle.all {
     expect park.pieces.count((_, piece) => piece == :spectacle(spectacle)) <= 1
   }
@@ -158,4 +163,36 @@ test "a drag that's shorter, or starts at the platform, doesn't turn a stretch r
   var park = park_of(drawing)
   drag(edit park, :pave(:path), at(from, 0), at(to, 0))
   expect top_row(park) == if to == 6 { ".<<<<>." } else { ".<<<<<." }
+}
+
+test "a lamp costs three coins, goes only on empty grass, and is refunded" {
+  var park = bare_night()
+  click(edit park, :lamp, [(6, 7)])
+  click(edit park, :hedge, [(6, 6)])
+  expect park.coins_left() == 219
+
+  // These are path, the hedge, water, the gate, the lamp itself, a tree and the ride.
+  for (x, y) in [(6, 5), (6, 6), (1, 2), (2, 10), (6, 7), (0, 0), (12, 0)] {
+    expect Stroke(:lamp, at(x, y)).applied_to(park) == (park, [:not_empty_grass])
+  }
+
+  click(edit park, :erase, [(6, 7)])
+  expect park.coins_left() == 222
+}
+
+test "a lamp that's dragged only lands where it's let go" {
+  var park = night_of("G.##..P")
+  drag(edit park, :lamp, at(1, 0), at(5, 0))
+  expect top_row(park) == "..##.*."
+}
+
+test "other tools treat a lamp as they do a hedge" (tool: Tool) {
+  var lamp = night_of("G>*>>>P"), hedge = night_of("G>#>>>P")
+  drag(edit lamp, tool, at(1, 0), at(2, 0))
+  drag(edit hedge, tool, at(1, 0), at(2, 0))
+  expect top_row(lamp).replace("*", "#") == top_row(hedge)
+}
+
+test "a sketch only builds its lamps at night" {
+  expect top_row(night_of("G*#P")) == ".*#...." and top_row(park_of("G*#P")) == "..#...."
 }

@@ -1,5 +1,5 @@
 // The three plots that can be played.
-import ./park { Park, Plot }
+import ./park { Park, Plot, Time }
 import ./sketch
 
 // `target` is the average mood, out of 100, that earns the third star.
@@ -63,9 +63,10 @@ table drawing(venue: Venue) -> Str {
   :orchard => orchard
 }
 
-pub fn Venue.plot(self) -> Plot {
-  sketch.read_plot(drawing(self), @budget) else panic("a venue needs a gate and a platform")
+pub fn Venue.plot(self, time: Time = :day) -> Plot {
+  land = sketch.read_plot(drawing(self), @budget) else panic("a venue needs a gate and a platform")
+  Plot { ..land, time }
 }
 
 // The park as the player first finds it.
-pub fn Venue.starter(self) -> Park { sketch.build(@plot(), drawing(self)) }
+pub fn Venue.starter(self, time: Time = :day) -> Park { sketch.build(@plot(time), drawing(self)) }

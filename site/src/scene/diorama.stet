@@ -76,6 +76,7 @@ view Storey(moods: Map<Spot, Int>, stretches: List<Stretch>, children: view()) {
 view Fixture(line: Line, cell: Cell) {
   match line.park.pieces.get(cell) {
     some(:hedge) => <scenery.Hedge park={line.park} cell={cell}/>
+    some(:lamp) => <g transform={iso.middle(cell).translate()}><scenery.Lamp/></g>
     some(:spectacle(spectacle)) => <g transform={iso.middle(cell).translate()}>
       <spectacles.Drawing spectacle={spectacle}/>
     </g>
@@ -104,6 +105,7 @@ pub fn height_of(piece: Piece) -> F64 {
     :paving(:tunnel, _) => walkway.tunnel_height
     :paving(:bridge, _) => curve.deck_height
     :hedge => scenery.hedge_height
+    :lamp => scenery.lamp_height
     :spectacle(_) => 40.0
   }
 }

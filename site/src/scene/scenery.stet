@@ -1,4 +1,4 @@
-// Hedges, trees and the gate.
+// Hedges, lamps, trees and the gate.
 import ../rules/grid { Cell, Direction }
 import ../rules/park { Park }
 import ./iso { Point }
@@ -28,6 +28,19 @@ pub view Hedge(park: Park, cell: Cell) {
 // A hedge grows out to meet its neighbors.
 fn reach(park: Park, cell: Cell, way: Direction) -> F64 {
   if cell.step(way) is some(next) and park.pieces.get(next) == :hedge { 0.5 } else { 0.33 }
+}
+
+pub const lamp_height = 46.0
+
+// Stands on the origin.
+pub view Lamp() {
+  <g class="lamp" stroke="#3b3350" stroke-linecap="round" stroke-linejoin="round">
+    <ellipse rx="8" ry="4.5" fill="#00000026" stroke="none"/>
+    <path d="M -4 0 L -1.2 -8 V -27 H 1.2 V -8 L 4 0 Q 0 3 -4 0" fill="#6d6488"/>
+    <path d="M -4 -27 L -6.5 -39 H 6.5 L 4 -27 Z" fill="#ffd75e" stroke-width="1.4"/>
+    <ellipse cy="-33" rx="2.4" ry="3.6" fill="#fffbe6" stroke="none"/>
+    <path d="M -8 -39 Q -2 -42 0 -46 Q 2 -42 8 -39 Z" fill="#6d6488"/>
+  </g>
 }
 
 pub view Tree(cell: Cell) {
