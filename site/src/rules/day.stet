@@ -57,7 +57,7 @@ spec fn has_true_scenery(view: View, line: Line, position: Size) -> Bool {
   line.spots.get(position) is some(eye)
     and sight.has_true_spectacles(view, line.park, eye)
     and sight.has_true_ride(view, line.park, eye)
-    and view.is_dark == (eye.level == :tunnel)
+    and sight.has_true_darkness(view, line.park, eye)
 }
 
 // How many guests are further up the line than this position, and in sight from it.

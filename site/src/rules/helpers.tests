@@ -129,3 +129,38 @@ pub const hedged_creek = """
   .^#....~.6....
   .G#....~....TT
   """
+
+// These light the first park's three spectacles, and the last of them lights its pen.
+pub const four_lamps: List<(Int, Int)> = [(3, 5), (3, 8), (12, 4), (8, 4)]
+
+pub fn first_night(lamps: Size) -> Park {
+  var park = Venue.green.starter(:night)
+  click(edit park, :lamp, four_lamps[..lamps])
+  park
+}
+
+// The bare line, where the volcano is all that lights the dragon.
+pub fn volcano_night() -> Park {
+  var park = bare_night()
+  click(edit park, :spectacle(:dragon), [(6, 6)])
+  click(edit park, :spectacle(:volcano), [(8, 6)])
+  park
+}
+
+// A layout that earns all three of Wee Wheel Orchard's stars at night.
+pub fn orchard_night() -> Park {
+  var park = Venue.orchard.starter(:night)
+  draw(edit park, :path, [
+    (11, 10), (9, 10), (9, 7), (8, 7), (8, 8), (7, 8), (7, 6), (5, 6), (5, 5), (4, 5), (4, 8),
+    (3, 8), (3, 7), (2, 7), (2, 6), (1, 6), (1, 2), (2, 2), (2, 1),
+  ])
+  click(edit park, :pave(:tunnel), [(10, 10), (8, 7)])
+  click(edit park, :hedge, [(4, 4), (3, 5), (1, 7)])
+  click(edit park, :lamp, [(2, 4), (6, 5), (6, 9)])
+  click(edit park, :spectacle(:volcano), [(11, 9)])
+  click(edit park, :spectacle(:balloons), [(8, 10)])
+  click(edit park, :spectacle(:dragon), [(7, 9)])
+  click(edit park, :spectacle(:juggler), [(5, 7)])
+  click(edit park, :spectacle(:octopus), [(2, 5)])
+  park
+}

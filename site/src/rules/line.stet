@@ -72,7 +72,7 @@ pub proof fn is_one_paved_path(line: Line) {
     }
   }
 
-  // Guests are in the dark just where there's a tunnel, and only look down from a bridge.
+  // Guests are under a roof just where there's a tunnel, and only look down from a bridge.
   claim every spot in spots {
     (spot.level == :tunnel) == (park.pieces.get(spot.cell) is some(:paving(:tunnel, _)))
       and if spot.level == :deck { park.pieces.get(spot.cell) is some(:paving(:bridge, _)) }

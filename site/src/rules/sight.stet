@@ -1,7 +1,7 @@
-// What a guest can see from where they stand.
+// What a guest can see from where they stand, and what's lit for them to see.
 import ./grid { Cell }
 import ./line { Level, Spot }
-import ./park { Park, Paving }
+import ./park { Park, Paving, Piece }
 import ./spectacle { Spectacle }
 
 // How many cells away things can be made out.
@@ -36,9 +36,56 @@ fn is_between(cell: Cell, a: Cell, b: Cell) -> Bool {
     and 2 * off_line.abs() <= dx.abs() + dy.abs()
 }
 
-// The whole rule of sight, which the code is proved to follow. Its ranges are written out again,
-// so that a slip in the constants is caught.
+// The whole rule of light, which the code is proved to follow.
+pub spec fn is_lit_at_night(park: Park, cell: Cell) -> Bool {
+  is_shone_on = any source, piece in park.pieces {
+    (across, down) = ((source.x - cell.x).abs(), (source.y - cell.y).abs())
+    piece is (:lamp | :spectacle(:volcano))
+      and across <= 2
+      and down <= 2
+      and (across, down) != (2, 2)
+      and is_in_sight_by_day(
+        park,
+        Spot { cell: source, level: :ground },
+        Spot { cell, level: :ground },
+      )
+  }
+
+  park.plot.terrain(cell) is (:gate | :platform | :ride)
+    or (is_shone_on and park.pieces.get(cell) is not some(:paving(:tunnel, _)))
+}
+
+pub fn shines(piece: Piece) -> Bool { piece is (:lamp | :spectacle(:volcano)) }
+
+// By day every cell is lit, even a tunnel's roof.
+pub fn is_lit(park: Park, cell: Cell) -> Bool {
+  claim result == (park.plot.time == :day or is_lit_at_night(park, cell))
+
+  if park.plot.time == :day or park.plot.terrain(cell) is (:gate | :platform | :ride) {
+    return true
+  }
+
+  park.paving(cell) != :tunnel
+    and park.pieces.any(
+      (source, piece) => shines(piece)
+        and source.distance_squared(cell) <= 5
+        and is_clear(park, source, cell, false)
+    )
+}
+
+// Whether a step is dark for want of light. One in a tunnel is dark anyway.
+pub fn is_unlit(park: Park, spot: Spot) -> Bool {
+  spot.level != :tunnel and not is_lit(park, spot.cell)
+}
+
+// The whole rule of sight, which the code is proved to follow.
 pub spec fn is_in_sight(park: Park, eye: Spot, target: Spot) -> Bool {
+  is_in_sight_by_day(park, eye, target)
+    and (park.plot.time == :day or is_lit_at_night(park, target.cell))
+}
+
+// The ranges are written out again, so that a slip in the constants is caught.
+pub spec fn is_in_sight_by_day(park: Park, eye: Spot, target: Spot) -> Bool {
   is_from_above = eye.level == :deck or target.level == :deck
   eye.level != :tunnel
     and target.level != :tunnel
@@ -53,6 +100,9 @@ pub spec fn is_in_sight(park: Park, eye: Spot, target: Spot) -> Bool {
 
 pub fn can_see(park: Park, eye: Spot, target: Spot) -> Bool {
   claim result == is_in_sight(park, eye, target)
+
+  // Nothing on an unlit cell is ever seen.
+  claim if result and park.plot.time == :night { is_lit_at_night(park, target.cell) }
 
   // Nobody sees into or out of a tunnel, through a tree, or from the ground through a hedge.
   claim if result { eye.level != :tunnel and target.level != :tunnel }
@@ -75,6 +125,21 @@ pub fn can_see(park: Park, eye: Spot, target: Spot) -> Bool {
   if eye.cell.distance_squared(target.cell) > range * range { return false }
 
   is_clear(park, eye.cell, target.cell, eye.level == :deck or target.level == :deck)
+    and is_lit(park, target.cell)
+}
+
+// Light never shows what would be hidden by day, and a lamp hides nothing.
+pub proof fn night_only_hides_what_is_unlit(by_day: Park, by_night: Park, eye: Spot, target: Spot) {
+  spec is_same_but_for_lamps = every cell: Cell {
+    piece = by_night.pieces.get(cell)
+    by_day.plot.terrain(cell) == by_night.plot.terrain(cell)
+      and by_day.pieces.get(cell) == (if piece == :lamp { none } else { piece })
+  }
+
+  claim if by_day.plot.time == :day and is_same_but_for_lamps {
+    can_see(by_night, eye, target)
+      == (can_see(by_day, eye, target) and is_lit(by_night, target.cell))
+  }
 }
 
 fn is_clear(park: Park, a: Cell, b: Cell, is_from_above: Bool) -> Bool {
@@ -123,7 +188,19 @@ pub data View {
   spectacles: List<Sighting> = [],
   people_ahead: Size = 0,
   ride_distance_squared: Int? = none,
+  // It's dark in a tunnel, and on an unlit step.
   is_dark: Bool = false,
+  is_unlit: Bool = false,
+}
+
+pub fn View.is_in_tunnel(self) -> Bool { @is_dark and not @is_unlit }
+
+// The View is dark just in a tunnel or on an unlit step at night, and knows which.
+pub spec fn has_true_darkness(view: View, park: Park, eye: Spot) -> Bool {
+  lacks_light = park.plot.time == :night and not is_lit_at_night(park, eye.cell)
+  view.is_dark == (eye.level == :tunnel or lacks_light)
+    and view.is_unlit == (eye.level != :tunnel and lacks_light)
+    and view.is_in_tunnel() == (eye.level == :tunnel)
 }
 
 pub spec fn View.shows(self, spectacle: Spectacle) -> Bool {
@@ -179,7 +256,7 @@ pub fn look(park: Park, eye: Spot, ahead: [Spot]) -> View {
   }
 
   claim has_true_spectacles(result, park, eye) and has_true_ride(result, park, eye)
-  claim result.is_dark == (eye.level == :tunnel)
+  claim has_true_darkness(result, park, eye)
 
   // No spectacle is listed twice, and the order that they were built in doesn't show.
   claim every later, seen in result.spectacles {
@@ -190,7 +267,8 @@ pub fn look(park: Park, eye: Spot, ahead: [Spot]) -> View {
     spectacles: spectacles_in_view(park, eye),
     people_ahead: ahead.count(spot => can_see(park, eye, spot)),
     ride_distance_squared: distance_to_ride(park, eye),
-    is_dark: eye.level == :tunnel,
+    is_dark: eye.level == :tunnel or not is_lit(park, eye.cell),
+    is_unlit: is_unlit(park, eye),
   }
 }
 

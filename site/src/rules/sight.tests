@@ -1,4 +1,5 @@
-import ./helpers { at, park_of }
+import random
+import ./helpers { at, bare_night, click, night_of, park_of }
 import ./line { Level }
 
 fn spot(x: Int, y: Int, level: Level = :ground) -> Spot { Spot { cell: at(x, y), level } }
@@ -90,4 +91,64 @@ test "a bridge isn't shaded as hidden when the people on it can be seen over a h
   park = park_of("G#O#+P")
   expect look(park, spot(0, 0), [spot(2, 0, :deck)]).people_ahead == 1
   expect can_see_cell(park, spot(0, 0), at(2, 0)) and not can_see_cell(park, spot(0, 0), at(4, 0))
+}
+
+// The cells that are lit, apart from those that always are.
+fn pool(park: Park) -> List<Cell> {
+  grid.all_cells.filter(cell => is_lit(park, cell) and not is_lit(Park(park.plot), cell))
+}
+
+test "a lamp lights 21 cells, and a hedge casts a shadow" {
+  var park = bare_night()
+  click(edit park, :lamp, [(6, 7)])
+  whole = pool(park)
+  click(edit park, :hedge, [(6, 6)])
+  expect whole.size == 21 and pool(park).size == 16
+  expect whole.filter(cell => not is_lit(park, cell))
+    == [at(5, 5), at(6, 5), at(7, 5), at(5, 6), at(7, 6)]
+}
+
+test "the gate, the platform and the ride are always lit, and light nothing else" {
+  park = bare_night()
+  expect grid.all_cells.filter(cell => is_lit(park, cell))
+    == [at(12, 0), at(13, 0), at(11, 1), at(12, 1), at(13, 1), at(2, 10)]
+}
+
+test "a guest sees out from an unlit step, but only sees what's lit" {
+  park = night_of("G+++++P\n.1..2.*")
+  expect look(park, spot(1, 0), [spot(2, 0), spot(3, 0), spot(4, 0), spot(6, 0)]) == View {
+    spectacles: [Sighting { spectacle: :balloons, distance_squared: 10 }],
+    people_ahead: 2,
+    is_dark: true,
+    is_unlit: true,
+  }
+}
+
+test "a tunnel beside a lamp is just as it is by day" {
+  park = night_of("GoP\n.*")
+  expect not is_lit(park, at(1, 0))
+  expect look(park, spot(1, 0, :tunnel), [spot(2, 0)]) == View { is_dark: true }
+}
+
+test "the light falls where a plain model of a drawing puts it" (seed: u32) {
+  var rng = random.new(seed), drawing = "G8PR"
+  for _ in 0..6 {
+    drawing.push('\n')
+    for _ in 0..8 { drawing.push("........*#T~+oO"[rng.below(15)]) }
+  }
+
+  (park, rows) = (night_of(drawing), drawing.lines())
+  marks = Map.of(grid.all_cells, it => (it, rows.get(it.y)?.bytes.get(it.x) else '.'))
+  sources = grid.all_cells.filter(it => marks.get(it) is some('*' | '8'))
+  walls = grid.all_cells.filter(it => marks.get(it) is some('#' | 'T' | 'o'))
+  for cell, mark in marks {
+    is_reached = sources.any(source => {
+      (across, down) = ((source.x - cell.x).abs(), (source.y - cell.y).abs())
+      max(across, down) <= 2
+        and across + down < 4
+        and walls.all(wall => wall == cell or not slides_over(wall, source, cell))
+    })
+
+    expect is_lit(park, cell) == (mark is ('G' | 'P' | 'R') or (is_reached and mark != 'o'))
+  }
 }

@@ -2,11 +2,16 @@
 import ./park { Park, Plot, Time }
 import ./sketch
 
-// `target` is the average mood, out of 100, that earns the third star.
-pub table Venue | title: Str          | ride: Str   | budget: Size | guest_count: Size | target: Int {
-  green         | "Teacup Green"      | "Teacup"    | 240          | 24                | 80
-  creek         | "Molehill Creek"    | "Molehill"  | 220          | 28                | 78
-  orchard       | "Wee Wheel Orchard" | "Wee Wheel" | 170          | 32                | 72
+// `target` is the average mood, out of 100, that earns the third star by day.
+pub table Venue | title: Str | ride: Str | budget: Size | guest_count: Size | target: Int
+    | night_target: Int {
+  green   | "Teacup Green"      | "Teacup"    | 240 | 24 | 80 | 86
+  creek   | "Molehill Creek"    | "Molehill"  | 220 | 28 | 78 | 84
+  orchard | "Wee Wheel Orchard" | "Wee Wheel" | 170 | 32 | 72 | 78
+}
+
+pub fn Venue.target_at(self, time: Time) -> Int {
+  if time == :day { @target } else { @night_target }
 }
 
 pub table brief(venue: Venue) -> Str {
