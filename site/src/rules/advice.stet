@@ -76,7 +76,12 @@ table remedy(level: Level) -> Str {
 }
 
 fn on_reveals(today: Day) -> Text? {
-  spoiled = forecast.reveals(today.line).filter(it => it.surprise?.is_spoiled() != false)
+  reveals = forecast.reveals(today.line)
+  if reveals.filter(it => not it.is_lit).max_by(it => it.spectacle.cost) is some(dearest) {
+    return "Light the {dearest.spectacle.noun}. Nobody can see it in the dark, so put a lamp near it."
+  }
+
+  spoiled = reveals.filter(it => it.surprise?.is_spoiled() != false)
   worst = try spoiled.max_by(it => it.spectacle.wonder * (100 - it.percent()))
   "The {worst.spectacle.noun} had {worst.percent()}% of its effect. Guests should first see it alone, and up close."
 }

@@ -1,5 +1,7 @@
 import ./grid { Cell }
-import ./helpers { at, day_of, drag, hedged_creek, park_of, whole_day }
+import ./helpers {
+  at, day_of, drag, first_night, hedged_creek, night_of, park_of, volcano_night, whole_day,
+}
 import ./park { Paving }
 import ./railings
 import ./sight
@@ -89,4 +91,27 @@ test "any crowd tip names the first step that saw the most, and a remedy that wo
     expect tip.contains("see over hedges") == is_on_bridge
     expect tip.contains("hedges or tunnels") == not is_on_bridge
   }
+}
+
+test "the dearest unlit spectacle gets a tip, in place of the one on reveals" {
+  // The juggler costs more than the windmill, but is less of a surprise.
+  (park, tip) = each(
+    (first_night(0), "Light the windmill."),
+    (first_night(2), "Light the fountain."),
+    (night_of("G>>P\n.45"), "Light the juggler."),
+  )
+  tips = after(whole_day(park, 24))
+  expect tips.count(it => it.starts_with(tip)) == 1
+  expect not tips.any(it => it.contains("of its effect"))
+}
+
+test "once they're all lit, the tip on reveals is back" {
+  expect on_reveals(whole_day(first_night(3), 24))?.starts_with("The fountain had 30%") == true
+}
+
+test "the crowd tip only counts those who are lit" {
+  crowds = [first_night(0), first_night(3), first_night(4), volcano_night()].map(
+    park => worst_crowd(whole_day(park, 24)).map(worst => (worst.people, worst.position + 1))
+  )
+  expect crowds == [none, none, (11, 20), (5, 9)]
 }

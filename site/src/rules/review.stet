@@ -2,7 +2,7 @@
 // journey.
 import ./day
 import ./guest { Guest }
-import ./journey { Journey, Temperament }
+import ./journey { Beat, Journey, Temperament }
 import ./spectacle { Spectacle }
 
 pub data Review { stars: Int, headline: Text, body: Text }
@@ -83,10 +83,12 @@ fn on_best_sight(trip: Journey, voice: Size) -> Text? {
 
   (spectacle, surprise) =
     try trip.sights().filter(sight => not sight.1.is_spoiled()).max_by(sight => sight.1.joy)
-  was_in_dark = trip.beats.get(surprise.beat - 1)?.view.is_dark == true
+  before: read Beat? = trip.beats.get(surprise.beat - 1)
   noun = spectacle.noun
-  setup = if was_in_dark {
+  setup = if before?.view.is_in_tunnel() == true {
     "We came out of a tunnel and there was the {noun}!"
+  } else if before?.view.is_unlit == true {
+    "We'd been in the dark, and there was the {noun}, all lit up!"
   } else {
     one_of(voice, [
       "Suddenly, the {noun}!",
@@ -170,10 +172,13 @@ fn on_standing(trip: Journey, voice: Size) -> Text? {
 fn on_darkness(trip: Journey, voice: Size) -> Text? {
   dark = trip.beats.count(beat => beat.view.is_dark)
   if dark < 20 { return none }
-  one_of(voice, [
-    "After {seconds(dark)} in the dark, I am part mole.",
-    "{seconds(dark)} of tunnel is too much tunnel.",
-  ])
+  grumble = if trip.beats.any(beat => beat.view.is_unlit) {
+    "I spent {seconds(dark)} in the dark. Are lamps so very dear?"
+  } else {
+    "{seconds(dark)} of tunnel is too much tunnel."
+  }
+
+  one_of(voice, ["After {seconds(dark)} in the dark, I am part mole.", grumble])
 }
 
 fn verdict(guest: Guest, ride: Str) -> Text {

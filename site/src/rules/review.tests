@@ -1,4 +1,5 @@
-import ./helpers { day_at, park_of, whole_day }
+import ./helpers { day_at, night_of, park_of, volcano_night, whole_day }
+import ./park { Park }
 
 fn review_of(drawing: Str, number: Size = 0) -> Review {
   today = whole_day(park_of(drawing), number + 1)
@@ -50,4 +51,25 @@ test "there's no review before a guest arrives, and no verdict before they've ri
 test "a guest who enjoyed the queue doesn't grumble about standing" {
   expect review_of("G>>>P\n8", 4).body.contains("and I hardly minded")
   expect review_of("G>>>P", 4).body.contains("and aged")
+}
+
+fn bodies(park: Park) -> List<Text> {
+  whole_day(park, 24).guests.filter_map(guest => write(guest, "Teacup")?.body)
+}
+
+test "a night's reviews tell of the dark, and never invent a tunnel" {
+  posted = bodies(each(volcano_night(), night_of("G>>>>>>>>>>P\n########1\n........*")))
+  expect posted.any(body => body.contains("in the dark"))
+  expect not posted.any(body => body.contains("tunnel"))
+}
+
+test "a reveal at night is credited to the dark or to a tunnel, whichever came just before" {
+  expect bodies(night_of("G>>>P\n###1\n\n...*"))[0]
+    .starts_with("We'd been in the dark, and there was the gnome")
+  expect bodies(night_of("G>e>P\n###1\n\n...*"))[0].starts_with("We came out of a tunnel")
+}
+
+test "time on unlit steps isn't counted as time in a tunnel" {
+  expect bodies(night_of("Ge>>>>>>>>>P"))[9].contains("I spent 19 seconds in the dark.")
+  expect bodies(night_of("GeeeeeeeeeeP"))[9].contains("19 seconds of tunnel")
 }
