@@ -25,6 +25,7 @@ view Page() {
         <p>"The ride lasts eight seconds, so the queue had better be good."</p>
       </hgroup>
       <div class="extras"><help.HelpButton/><sharing.ShareButton/></div>
+      <goals.TimeSwitch/>
       <goals.VenueTabs/>
     </header>
     <main>
@@ -65,7 +66,7 @@ view BuildingPanel() {
   <briefing.Briefing/>
   <section>
     <h3>"Stars to earn"</h3>
-    <goals.Goals earned={trophies.best.get(workshop.current) else 0}/>
+    <goals.Goals earned={trophies.best(workshop.current, workshop.time)}/>
   </section>
   <briefing.Reveals/>
 }

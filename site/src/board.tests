@@ -295,3 +295,17 @@ test "a piece that would reroute the line is refused with a message, and isn't a
   tab.click("Undo")
   expect coins(tab) == "212"
 }
+
+test "a lamp that's refused is explained, costs nothing, and isn't a step to undo" {
+  tab = open_with(plain, time: :night)
+  draw(tab, "Lamp", [(6, 7)])
+  draw(tab, "Hedge", [(6, 6)])
+  message = "A lamp can only go on empty grass."
+  expect not tab.is_visible(message)
+  draw(tab, "Lamp", [each((6, 5), (6, 6), (1, 2), (2, 10))])
+  expect tab.is_visible(message) and coins(tab) == "219"
+  draw(tab, "Erase", [(6, 7)])
+  expect coins(tab) == "222"
+  for _ in 0..2 { tab.click("Undo") }
+  expect coins(tab) == "220"
+}

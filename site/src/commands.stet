@@ -19,6 +19,8 @@ const while_building: List<Command<Action>> = [
   Command { id: :open, label: "Open the park", keys: "o" },
 ]
 
+const at_night: List<Command<Action>> = [Command { id: :pick(:lamp), label: "Lamp", keys: "a" }]
+
 const while_open: List<Command<Action>> = [
   Command { id: :pause, label: "Pause or resume", keys: "p" },
   Command { id: :fast, label: "Fast forward", keys: "f" },
@@ -26,7 +28,13 @@ const while_open: List<Command<Action>> = [
   Command { id: :close, label: "Back to building", keys: "b" },
 ]
 
-pub live available = if opening.is_open { while_open } else { while_building }
+pub live available = if opening.is_open {
+  while_open
+} else if workshop.is_night {
+  at_night + while_building
+} else {
+  while_building
+}
 
 var listener = shortcuts.Listener()
 

@@ -45,3 +45,15 @@ test "the help keeps the keys to itself" {
   tab.press("escape")
   expect tab.count(css("dialog")) == 0 and tab.is_visible("Open the park")
 }
+
+test "the Lamp and its key are only there at night, and Day swaps it for Path" {
+  tab = open_tab("/")
+  for key in ["h", "a"] { tab.press(key) }
+  expect text_of(tab, ".tip strong") == "Hedge" and not tab.is_visible("Lamp")
+  tab.click("Night")
+  expect text_of(tab, ".tip strong") == "Hedge" and tab.is_visible("Lamp")
+  tab.press("a")
+  expect text_of(tab, ".tip strong") == "Lamp"
+  tab.click("Day")
+  expect text_of(tab, ".tip strong") == "Path" and not tab.is_visible("Lamp")
+}

@@ -1,30 +1,43 @@
 import json { Json }
 import test_tabs { BrowserTab, css, open_blank_tab }
 import ./rules/helpers { at }
-import ./rules/park { Park }
+import ./rules/park { Park, Time }
 import ./rules/sketch
 import ./rules/venue { Venue }
 import ./scene/iso
 
 // Opens the page at a venue, with this sketch saved for it. Teacup Green's gate is at (2, 10), and
 // its platform is at (11, 1).
-pub fn open_with(drawing: Str, place: Venue = :green) -> BrowserTab {
+pub fn open_with(drawing: Str, place: Venue = :green, time: Time = :day) -> BrowserTab {
   tab = open_blank_tab()
   var sketches = Map<Text, Text>()
-  sketches[place.name] = drawing
+  sketches[key_for(place, time)] = drawing
   tab.store(:local, "parks", json.fill(`{"sketches": ?}`, sketches))
   tab.store(:local, "venue", json.encode(place.name))
+  if time == :night { tab.store(:local, "time", json.encode(time.name)) }
   tab.visit("/")
   tab
+}
+
+pub fn open_night(park: Park, place: Venue = :green) -> BrowserTab {
+  open_with(sketch.write(park), place, :night)
+}
+
+// A day's key is the one that was used before there were nights.
+fn key_for(place: Venue, time: Time) -> Text {
+  if time == :day { "{place.name}" } else { "{place.name}-night" }
 }
 
 data Parks { sketches: Map<Text, Text> }
 Parks is Json
 
 // The park that a reload would show at this venue.
-pub fn saved_park(tab: BrowserTab, place: Venue) -> Park {
-  parks = json.decode<Parks>(tab.stored(:local, "parks") else return place.starter())
-  sketch.build(place.plot(), parks.sketches.get(place.name) else return place.starter())
+pub fn saved_park(tab: BrowserTab, place: Venue, time: Time = :day) -> Park {
+  parks = json.decode<Parks>(tab.stored(:local, "parks") else return place.starter(time))
+  sketch.build(
+    place.plot(time),
+    parks.sketches.get(key_for(place, time)) else return place.starter(time),
+  )
 }
 
 pub fn go_to(tab: BrowserTab, place: Venue) { tab.click(css("[role=tab]", showing: place.title)) }

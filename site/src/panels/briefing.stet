@@ -99,7 +99,7 @@ pub view EditButtons() {
     aria-label="Clear the plot"
     data-tip="Clear the plot"
     disabled={workshop.line.park.pieces.is_empty()}
-    on.click={workshop.replace_park(Park(workshop.current.plot()))}
+    on.click={workshop.replace_park(Park(workshop.current.plot(workshop.time)))}
   >
     <Icon name={icons.trash_2}/>
   </button>

@@ -51,7 +51,7 @@ pub view Headcount(today: Day) {
 
   <p class="headcount">
     if today.is_over() {
-      <strong>"Closing time " <StarRow count={@tally.stars(workshop.current.target)}/></strong>
+      <strong>"Closing time " <StarRow count={@tally.stars(workshop.target)}/></strong>
     } else {
       <strong>"{today.queue.waiting.size}"</strong>" in line"
     }

@@ -54,7 +54,7 @@ pub view LinkedPark() {
       accept: "Load it",
       decline: "Keep mine",
     ) {
-      opening.go_to(place)
+      opening.go_to(place, park.plot.time)
       workshop.replace_park(park)
     }
   }

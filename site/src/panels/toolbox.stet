@@ -62,6 +62,7 @@ pub view Toolbox() {
     <div class="shelves">
       <div class="shelf" role="group" aria-label="Tools">
         for tool in basics key tool { <ToolButton tool={tool}/> }
+        if workshop.is_night { <ToolButton tool={:lamp}/> }
       </div>
       <div class="shelf" role="group" aria-label="Spectacles">
         for spectacle in Spectacle.all { <ToolButton tool={:spectacle(spectacle)}/> }

@@ -17,7 +17,7 @@ table headline(stars: Int) -> Str {
 }
 
 pub view Verdict(today: Day) {
-  live stars = report.of(today).stars(workshop.current.target)
+  live stars = report.of(today).stars(workshop.target)
   live tips = advice.after(today)
 
   // Being turned away is worse than any wait.
@@ -42,7 +42,9 @@ pub view Verdict(today: Day) {
     if @by_mood.first() is some(glummest) { <Blurb guest={glummest}/> }
   </section>
   if @stars > 0 and Venue.all.get(Int(workshop.current) + 1) is some(next) {
-    <button class="onward" on.click={opening.go_to(next)}>"On to {next.title}"</button>
+    <button class="onward" on.click={opening.go_to(next, workshop.time)}>
+      "On to {next.title}"
+    </button>
   }
 }
 

@@ -1,6 +1,6 @@
 import test_tabs { css, open_tab, wait }
-import ../page_helpers { coins, draw, open_park, open_with, plain, play_day, text_of }
-import ../rules/helpers { day_of, hedged_creek, winner }
+import ../page_helpers { coins, draw, open_night, open_park, open_with, plain, play_day, text_of }
+import ../rules/helpers { day_of, hedged_creek, orchard_night, winner }
 
 with test_tabs
 
@@ -34,7 +34,8 @@ test "stars are kept through a reload, and a worse day doesn't take them away" {
   draw(tab, "Path", [(2, 10), (2, 5), (11, 5), (11, 1)])
   play_day(tab)
   expect tab.count(css(".goals .earned")) == 0
-  expect text_of(tab, ".venues .stars") == "★★★ | ☆☆☆ | ☆☆☆"
+  expect text_of(tab, ".day-stars .stars") == "★★★ | ☆☆☆ | ☆☆☆"
+  expect text_of(tab, ".night-stars .stars") == "☆☆☆ | ☆☆☆ | ☆☆☆"
 }
 
 test "a day that's abandoned earns nothing, here or at the next venue" {
@@ -43,7 +44,7 @@ test "a day that's abandoned earns nothing, here or at the next venue" {
   wait(2s)
   tab.click(css("[role=tab]", showing: "Molehill Creek"))
   expect tab.is_disabled("Open the park") and tab.count(css(".guest")) == 0
-  expect text_of(tab, ".venues .stars") == "☆☆☆ | ☆☆☆ | ☆☆☆"
+  expect text_of(tab, ".day-stars .stars") == "☆☆☆ | ☆☆☆ | ☆☆☆"
 }
 
 test "each venue keeps its own park, and Undo stays behind" {
@@ -82,4 +83,36 @@ test "no guest's review has more stars than the best, or fewer than the worst" {
   posted = day_of(place, drawing).guests.filter_map(guest => review.write(guest, place.ride)?.stars)
   shown = tab.texts(css(".blurb .stars")).map(stars => stars.replace("☆", "").char_count())
   expect shown.first() == posted.max() and shown.last() == posted.min()
+}
+
+test "a night's stars go beside the day's, which stay as they were" {
+  tab = open_night(orchard_night(), :orchard)
+  tab.store(:local, "trophies", `{"stars": {"green": 2, "orchard": 1}}`)
+  expect tab.count(css(".goals .earned")) == 0
+  expect tab.has_text(css(".goals"), "the queue scores 78")
+  play_day(tab)
+  expect text_of(tab, ".scores dd") == "90 | 60 | 32 of 32"
+  for _ in 0..2 {
+    expect text_of(tab, ".night-stars .stars") == "☆☆☆ | ☆☆☆ | ★★★"
+    expect text_of(tab, ".day-stars .stars") == "★★☆ | ☆☆☆ | ★☆☆"
+    expect tab.count(css(".goals .earned")) == 3
+    tab.reload()
+  }
+
+  tab.click("Day")
+  expect tab.count(css(".goals .earned")) == 1 and tab.has_text(css(".goals"), "scores 72")
+}
+
+test "switching before closing time earns no stars" {
+  (tab, other_time) = if each(true, false) {
+    (open_night(orchard_night(), :orchard), "Day")
+  } else {
+    (open_with(winner(:green)), "Night")
+  }
+
+  open_park(tab)
+  wait(2s)
+  tab.click(other_time)
+  wait(3m)
+  expect tab.is_visible("Open the park") and not text_of(tab, ".venues .stars").contains("★")
 }

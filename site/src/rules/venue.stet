@@ -14,6 +14,20 @@ pub fn Venue.target_at(self, time: Time) -> Int {
   if time == :day { @target } else { @night_target }
 }
 
+// The name that a park and its stars are saved under.
+pub table save_key(venue: Venue, time: Time) -> Str {
+  :green   | :day   => "green"
+  :green   | :night => "green-night"
+  :creek   | :day   => "creek"
+  :creek   | :night => "creek-night"
+  :orchard | :day   => "orchard"
+  :orchard | :night => "orchard-night"
+}
+
+pub proof fn no_save_replaces_another(a: (Venue, Time), b: (Venue, Time)) {
+  claim a == b or save_key(a.0, a.1) != save_key(b.0, b.1)
+}
+
 pub table brief(venue: Venue) -> Str {
   :green   => "The last manager left a cattle pen with a view of everything. Hide the crowd, and save some surprises."
   :creek   => "The world's gentlest coaster is across the water, and a bridge shows guests more than you'd like."

@@ -2,6 +2,7 @@
 import ../rules/advice { Glimpse }
 import ../rules/day { Day }
 import ../rules/line { Spot }
+import ../rules/park { Time }
 import ../rules/report
 import ../rules/venue { Venue }
 import ./trophies
@@ -47,12 +48,12 @@ pub fn close() {
   choose(none)
 }
 
-pub fn go_to(place: Venue) {
-  if place == workshop.current { return }
+pub fn go_to(place: Venue, time: Time) {
+  if place == workshop.current and time == workshop.time { return }
   close()
   @last_moods = Map()
   @last_crowd = none
-  workshop.switch_to(place)
+  workshop.switch_to(place, time)
 }
 
 pub fn choose(number: Size?) {
@@ -73,10 +74,10 @@ pub fn skip_to_end() {
 
 fn wrap_up() {
   if @today is some(today) and today.is_over() {
-    stars = report.of(today).stars(workshop.current.target)
+    stars = report.of(today).stars(workshop.target)
     @last_moods = report.moods_along(today)
     @last_crowd = if advice.is_wanted(stars) { advice.worst_crowd(today) } else { none }
-    trophies.award(workshop.current, stars)
+    trophies.award(workshop.current, workshop.time, stars)
   }
 }
 

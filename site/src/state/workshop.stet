@@ -5,37 +5,47 @@ import extra/undo
 import widgets/toasts
 import ../rules/forecast
 import ../rules/grid { Cell }
-import ../rules/park { Park, Refusal }
+import ../rules/park { Park, Refusal, Time }
 import ../rules/railings
 import ../rules/sketch
 import ../rules/tools { Stroke, Tool }
 import ../rules/venue { Venue }
 
-// Each venue's sketch is kept under its name.
+// These are kept by `venue.save_key`.
 data Parks { sketches: Map<Text, Text> = Map() }
 Parks is Json
 
 live saved = storage.slot("parks", Parks {})
 
-// This tab's steps at each venue, and the park that they led to.
+// This tab's steps at each venue and time, and the park that they led to.
 data Steps { history: undo.History<Park>, led_to: Park }
-var steps = Map<Venue, Steps>()
+var steps = Map<(Venue, Time), Steps>()
 
-// Each tab keeps to its own venue, and a new one starts at the last that was visited.
+// Each tab keeps to its own venue and time, and a new one starts at the last that were chosen.
 live last_visited = storage.slot("venue", Text(""))
 pub var current = Venue.from_name(@last_visited.value) else :green
+live last_time = storage.slot("time", Text(""))
+pub var time = Time.from_name(@last_time.value) else :day
+
+pub live is_night = @time == :night
+pub live target = @current.target_at(@time)
 
 pub var tool = Tool.pave(:path)
 var stroke: Stroke? = none
 
-live settled = if @saved.value.sketches.get(@current.name) is some(drawing) {
-  sketch.build(@current.plot(), drawing)
-} else {
-  @current.starter()
+live settled = park_saved_for(@time)
+
+// What this venue has saved for that time, built on the plot that's showing.
+fn park_saved_for(saved_time: Time) -> Park {
+  if @saved.value.sketches.get(venue.save_key(@current, saved_time)) is some(drawing) {
+    sketch.build(@current.plot(@time), drawing)
+  } else {
+    @current.starter(@time)
+  }
 }
 
 // Steps only count while the park is as they left it, or Undo would wipe out another tab's work.
-live own_history = if @steps.get(@current) is some(own) and own.led_to == @settled {
+live own_history = if @steps.get((@current, @time)) is some(own) and own.led_to == @settled {
   own.history
 } else {
   undo.History<Park>.new(max_steps: 200)
@@ -50,10 +60,13 @@ pub live is_drawing = @stroke is not none
 pub live can_undo = @own_history.can_undo()
 pub live can_redo = @own_history.can_redo()
 
-pub fn switch_to(place: Venue) {
+pub fn switch_to(place: Venue, new_time: Time) {
   cancel_stroke()
   @current = place
+  @time = new_time
   @last_visited.set(place.name)
+  @last_time.set(new_time.name)
+  if new_time == :day and @tool == :lamp { @tool = :pave(:path) }
 }
 
 pub fn pick(chosen: Tool) { @tool = chosen }
@@ -107,7 +120,7 @@ pub fn redo_step() {
 }
 
 fn save(park: Park, take history: undo.History<Park>) {
-  (name, drawing) = (@current.name, sketch.write(park))
-  @steps[@current] = Steps { history, led_to: park }
+  (name, drawing) = (venue.save_key(@current, @time), sketch.write(park))
+  @steps[(@current, @time)] = Steps { history, led_to: park }
   @saved.change(it => it.sketches[name] = drawing)
 }

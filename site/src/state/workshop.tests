@@ -1,16 +1,17 @@
 import random
 import test_tabs { css, open_tab }
-import ../page_helpers { coins, go_to, saved_park }
+import ../page_helpers { coins, go_to, play_day, saved_park, text_of }
 
 with test_tabs
 
 // The versions of one venue's park that one tab has made, and which of them it has gone back to.
 data Versions { parks: List<Park> = [], at: Int = 0 }
 
-test "a tab can undo and redo its steps at a venue just while that park is as it left it" {
+test "a tab can undo and redo its steps at a venue and time just while that park is as it left it" {
   var rng = random.new(each(0..8))
-  (places, tabs) = ([Venue.green, :creek], [open_tab("/"), open_tab("/")])
-  var parks = places.map(place => place.starter()), visiting = [0, 0]
+  places = [(Venue.green, Time.day), each((Venue.creek, Time.day), (Venue.green, Time.night))]
+  tabs = [open_tab("/"), open_tab("/")]
+  var parks = places.map(((place, when)) => place.starter(when)), visiting = [0, 0]
   var versions = List.filled(2, List.filled(2, Versions {}))
   for _ in 0..30 {
     who = rng.below(2)
@@ -20,7 +21,8 @@ test "a tab can undo and redo its steps at a venue just while that park is as it
     match rng.below(5) {
       0 => {
         visiting[who] = 1 - here
-        go_to(tab, places[1 - here])
+        go_to(tab, places[1 - here].0)
+        tab.click(if places[1 - here].1 == :day { "Day" } else { "Night" })
       }
       1 | 2 => {
         (keys, to) = if rng.chance(0.6) {
@@ -37,7 +39,7 @@ test "a tab can undo and redo its steps at a venue just while that park is as it
       }
       else => {
         tab.press_in(css("#park"), ["shift+left", "shift+down", "shift+up"][rng.below(3)])
-        built = saved_park(tab, places[here])
+        built = saved_park(tab, places[here].0, places[here].1)
         if built == parks[here] { continue }
         earlier: List<Park> = if is_as_left { mine.parks[..mine.at] } else { [] }
         mine = Versions { parks: earlier + [parks[here], built], at: earlier.size + 1 }
@@ -45,7 +47,7 @@ test "a tab can undo and redo its steps at a venue just while that park is as it
       }
     }
 
-    expect places.map(place => saved_park(tab, place)) == parks
+    expect places.map(((place, when)) => saved_park(tab, place, when)) == parks
     for i, it in tabs {
       (park, own) = (parks[visiting[i]], versions[i][visiting[i]])
       is_own = own.parks.get(own.at) == park
@@ -53,5 +55,26 @@ test "a tab can undo and redo its steps at a venue just while that park is as it
       expect it.is_enabled("Undo") == (is_own and own.at > 0)
       expect it.is_enabled("Redo") == (is_own and own.at < own.parks.size - 1)
     }
+  }
+}
+
+test "the night begins as the starting park, and lasts through a reload and a change of venue" {
+  tab = open_tab("/")
+  tab.click("Clear the plot")
+  tab.click("Night")
+  expect coins(tab) == "148" and tab.is_disabled("Undo")
+  go_to(tab, :creek)
+  tab.reload()
+  expect text_of(tab, ".times [aria-pressed=true]") == "Night" and coins(tab) == "220"
+}
+
+test "switching closes the park, and forgets the stripe and the pin" {
+  tab = open_tab("/")
+  play_day(tab)
+  tab.click("Day")
+  expect tab.is_visible("Back to building") and tab.count(css(".mood-trail, .crowd-mark")) == 40
+  for label in ["Night", "Day"] {
+    tab.click(label)
+    expect tab.is_visible("Open the park") and tab.count(css(".mood-trail, .crowd-mark")) == 0
   }
 }
