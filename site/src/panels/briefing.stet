@@ -16,6 +16,11 @@ pub view Briefing() {
   <p class="line-state" class.broken={not workshop.line.reaches_ride()} role="status">
     {describe(workshop.line)}
   </p>
+  if workshop.is_night {
+    <button class="small copy-day" on.click={workshop.copy_day_park()}>
+      <Icon name={icons.copy_icon}/>"Copy my day park"
+    </button>
+  }
   if not opening.last_moods.is_empty() {
     <p class="note trail-key">
       "The stripe on the path is how guests felt last time, from red to green."

@@ -1,11 +1,12 @@
-import test_tabs { css, open_tab }
-import ../page_helpers { coins, go_to, open_with, text_of }
-import ../rules/helpers { winner }
+import test_tabs { BrowserTab, css, open_tab }
+import ../page_helpers { coins, go_to, open_night, open_with, saved_park, text_of }
+import ../rules/helpers { first_night, winner }
 
 with test_tabs
 
-fn shared_link() -> Text {
-  tab = open_with(winner(:green))
+fn shared_link() -> Text { link_from(open_with(winner(:green))) }
+
+fn link_from(tab: BrowserTab) -> Text {
   tab.click("Share")
   expect tab.is_visible("A link to this park has been copied.")
   link = tab.copied() else panic("nothing was copied")
@@ -55,4 +56,32 @@ test "so it does after another tab has built at another venue" {
   expect coins(other) == "219" and friend.is_enabled("Undo")
   friend.click("Undo")
   expect coins(friend) == "148"
+}
+
+fn time_of(tab: BrowserTab) -> Text { text_of(tab, ".times [aria-pressed=true]") }
+
+test "a night's link asks first, opens at night with its lamps, and leaves the day's park alone" {
+  friend = open_tab(link_from(open_night(first_night(4))), browser: "friend")
+  expect friend.has_text(css("dialog"), "It will replace your night park at Teacup Green.")
+  expect friend.stored(:local, "time") is none and friend.stored(:local, "parks") is none
+  friend.click("Load it")
+  expect time_of(friend) == "Night" and friend.count(css("#park .lamp")) == 4
+  expect saved_park(friend, :green, :night) == first_night(4)
+  expect saved_park(friend, :green, :day) == Venue.green.starter()
+}
+
+test "a link from before there were nights goes to Day, and leaves the night's park alone" {
+  drawing = sketch.write(sketch.build(Venue.green.plot(), winner(:green)))
+  tab = open_night(first_night(4))
+  tab.visit("/?venue=green&park={codec.base64_url(drawing)}")
+  tab.click("Load it")
+  expect time_of(tab) == "Day" and coins(tab) == "7"
+  expect saved_park(tab, :green, :night) == first_night(4)
+}
+
+test "a link with an unknown time, or with lamps by day, is damaged" {
+  link = link_from(open_night(first_night(4)))
+  friend = open_tab(link.replace("&time=night", each("&time=dusk", "")), browser: "friend")
+  expect friend.is_visible("That link is damaged, and has no park in it.")
+  expect time_of(friend) == "Day" and coins(friend) == "148"
 }

@@ -107,6 +107,8 @@ pub fn replace_park(park: Park) {
   save(park, history)
 }
 
+pub fn copy_day_park() { replace_park(park_saved_for(:day)) }
+
 pub fn undo_step() {
   cancel_stroke()
   var park = copy @settled, history = copy @own_history

@@ -1,6 +1,7 @@
 import random
 import test_tabs { css, open_tab }
-import ../page_helpers { coins, go_to, play_day, saved_park, text_of }
+import ../page_helpers { coins, draw, go_to, open_with, plain, play_day, saved_park, text_of }
+import ../rules/helpers { first_night, four_lamps }
 
 with test_tabs
 
@@ -77,4 +78,29 @@ test "switching closes the park, and forgets the stripe and the pin" {
     tab.click(label)
     expect tab.is_visible("Open the park") and tab.count(css(".mood-trail, .crowd-mark")) == 0
   }
+}
+
+test "copying the day's park is one step to undo, even after a visit to Day" {
+  tab = open_with(plain)
+  expect not tab.is_visible("Copy my day park")
+  tab.click("Night")
+  for cell in four_lamps { draw(tab, "Lamp", [cell]) }
+  tab.reload()
+  expect coins(tab) == "136"
+  tab.click("Copy my day park")
+  expect coins(tab) == "223" and text_of(tab, ".line-state") == "One line, 19 steps long."
+  tab.click("Day")
+  expect coins(tab) == "223" and tab.is_disabled("Undo")
+  tab.click("Night")
+  tab.click("Undo")
+  expect coins(tab) == "136" and saved_park(tab, :green, :night) == first_night(4)
+  expect saved_park(tab, :green, :day).coins_left() == 223
+}
+
+test "clearing the plot at night can be undone too" {
+  tab = open_with(plain, time: :night)
+  tab.click("Clear the plot")
+  expect coins(tab) == "240"
+  tab.click("Undo")
+  expect coins(tab) == "223"
 }
