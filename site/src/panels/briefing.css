@@ -1,6 +1,6 @@
-.line-state { font-size: 0.875rem; color: var(--muted-foreground); }
+.line-state, .unlit-count { font-size: 0.875rem; color: var(--muted-foreground); }
 .line-state.broken { padding: 0.6rem 0.8rem; border-radius: 0.6rem; background: var(--glow); color: var(--foreground); }
-.copy-day { flex: none; align-self: start; }
+.night-state { display: flex; flex-wrap: wrap; align-items: center; justify-content: space-between; gap: 0.4rem; margin-top: -0.6rem; }
 .purse strong { font: 700 1.5rem var(--font-heading); }
 
 .purse::before {

@@ -3,6 +3,7 @@ import icons { Icon }
 import ../rules/forecast { Reveal }
 import ../rules/line { Line }
 import ../rules/park { Park }
+import ../rules/sight
 import ../rules/venue
 import ../scene/spectacles
 import ../state/opening
@@ -11,15 +12,19 @@ import ../state/workshop
 pub view Briefing() {
   <header>
     <h2>{workshop.current.title}</h2>
-    <p class="muted">{venue.brief(workshop.current)}</p>
+    <p class="muted">{venue.brief(workshop.current, workshop.time)}</p>
   </header>
   <p class="line-state" class.broken={not workshop.line.reaches_ride()} role="status">
     {describe(workshop.line)}
   </p>
   if workshop.is_night {
-    <button class="small copy-day" on.click={workshop.copy_day_park()}>
-      <Icon name={icons.copy_icon}/>"Copy my day park"
-    </button>
+    unlit = workshop.line.spots.count(spot => sight.is_unlit(workshop.line.park, spot))
+    <div class="night-state">
+      <p class="unlit-count" role="status">"{unlit.with_noun("step is", "steps are")} unlit."</p>
+      <button class="small" on.click={workshop.copy_day_park()}>
+        <Icon name={icons.copy_icon}/>"Copy my day park"
+      </button>
+    </div>
   }
   if not opening.last_moods.is_empty() {
     <p class="note trail-key">
@@ -49,6 +54,7 @@ pub view Reveals() {
 }
 
 fn comment_on(it: Reveal) -> Text {
+  if not it.is_lit { return "Unlit" }
   surprise = it.surprise else return "Nobody sees it"
   remark = if surprise.rivals > 0 {
     "shares the moment"

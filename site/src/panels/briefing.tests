@@ -1,8 +1,8 @@
 import test_tabs { BrowserTab, css, open_tab }
-import ../page_helpers { draw, open_with, plain, play_day, point }
+import ../page_helpers { coins, draw, open_night, open_with, plain, play_day, point, text_of }
 import ../rules/forecast
 import ../rules/grid
-import ../rules/helpers { hedged_creek, winner }
+import ../rules/helpers { first_night, four_lamps, hedged_creek, orchard_night, winner }
 import ../rules/railings
 import ../rules/sight
 import ../rules/sketch
@@ -114,4 +114,54 @@ test "each reveal is marked where a guest who sees it is drawn" {
     feet = staging.on_stretch(0, curve.stretches(line)[position], 0.5).at
     expect tab.count(css(".reveal-line ellipse[transform='{feet.translate()}']")) > 0
   }
+}
+
+test "the first night's spectacles are unlit, and its tip says to light the windmill" {
+  tab = open_tab("/")
+  expect tab.count(css(".unlit-count")) == 0
+  tab.click("Night")
+  expect text_of(tab, ".line-state") == "One line, 39 steps long." and coins(tab) == "148"
+  expect text_of(tab, ".unlit-count") == "35 steps are unlit."
+  expect text_of(tab, ".reveal-tag") == "Unlit | Unlit | Unlit"
+  expect reveals(tab) == ["Gnome Unlit 0%", "Fountain Unlit 0%", "Windmill Unlit 0%"]
+  play_day(tab)
+  expect text_of(tab, ".scores dd") == "38 | 60 | 0 of 24" and tab.count(css(".crowd-mark")) == 0
+  expect text_of(tab, ".tips li").starts_with("Light the windmill.")
+}
+
+test "three lamps reveal them, and a fourth reveals the crowd" {
+  set_time_limit(2m)
+  tab = open_night(first_night(0))
+  for cell in four_lamps[..3] { draw(tab, "Lamp", [cell]) }
+  expect text_of(tab, ".unlit-count") == "29 steps are unlit." and coins(tab) == "139"
+  expect reveals(tab) == [
+    "Gnome Step 1, seen too far off 55%",
+    "Windmill Step 4, fairly close 80%",
+    "Fountain Step 10, seen too far off 30%",
+  ]
+
+  draw(tab, "Lamp", four_lamps[3..])
+  expect text_of(tab, ".unlit-count") == "15 steps are unlit."
+  play_day(tab)
+  expect text_of(tab, ".scores dd") == "49 | 60 | 4 of 24" and text_of(tab, ".crowd-mark") == "11"
+  expect text_of(tab, ".tips li").starts_with("Someone saw 11 people ahead. That was at step 20,")
+}
+
+test "the count of unlit steps follows lamps and their shadows" {
+  tab = open_with(plain, time: :night)
+  draw(tab, "Lamp", [(6, 7)])
+  expect text_of(tab, ".unlit-count") == "14 steps are unlit."
+  draw(tab, "Hedge", [(6, 6)])
+  expect text_of(tab, ".unlit-count") == "17 steps are unlit."
+  orchard = open_night(orchard_night(), :orchard)
+  expect text_of(orchard, ".line-state, .unlit-count")
+    == "One line, 29 steps long. | 9 steps are unlit."
+}
+
+test "at night, Look shades all that's unlit too" {
+  tab = open_with(plain, time: :night)
+  draw(tab, "Lamp", [(6, 7)])
+  tab.click("Look")
+  point(tab, 6, 5)
+  expect lit_cells(tab) == 21
 }

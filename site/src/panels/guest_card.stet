@@ -4,6 +4,7 @@ import ../rules/day { Day }
 import ../rules/guest { Guest, Status }
 import ../rules/journey { Beat, Journey }
 import ../rules/review
+import ../rules/sight { View }
 import ../scene/people
 import ../state/opening
 import ../state/workshop
@@ -63,7 +64,12 @@ view Graph(trip: Journey) {
     on.pointerleave={if not event.touch { opening.scrub(none) }}
     on.focusout={opening.scrub(none)}
   >
-    <MoodGraph trip={trip} marked={opening.scrubbed} on.scrub={opening.scrub(value)}/>
+    <MoodGraph
+      trip={trip}
+      is_night={workshop.is_night}
+      marked={opening.scrubbed}
+      on.scrub={opening.scrub(value)}
+    />
     <input
       class="sr-only"
       type="range"
@@ -84,8 +90,11 @@ view Graph(trip: Journey) {
 }
 
 fn describe(beat: Beat) -> Text {
-  view = beat.view
-  if view.is_dark { return "Sees nothing but the dark." }
+  if beat.view.is_in_tunnel() { return "Sees nothing but the dark." }
+  if beat.view.is_unlit { "On an unlit step. {sights_in(beat.view)}" } else { sights_in(beat.view) }
+}
+
+fn sights_in(view: View) -> Text {
   var things = view.spectacles.map(seen => "the {seen.spectacle.noun}")
   if view.ride_distance_squared is not none { things.push("the ride") }
   if view.people_ahead > 0 {

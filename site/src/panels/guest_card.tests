@@ -1,5 +1,6 @@
 import test_tabs { BrowserTab, css, open_tab, wait }
-import ../page_helpers { open_park, open_with, plain, play_day, text_of }
+import ../page_helpers { open_night, open_park, open_with, plain, play_day, text_of }
+import ../rules/helpers { first_night, volcano_night }
 
 with test_tabs
 
@@ -104,4 +105,29 @@ test "the graph shades a crowd of three but not of two, and grows with a long wa
   tab.click("Hiro")
   expect text_of(tab, ".duration") == "24 s"
   expect text_of(tab, ".headcount").ends_with("· 1 turned away")
+}
+
+test "the graph tells an unlit step from a tunnel, and says what's seen from it" {
+  tab = open_night(first_night(3))
+  play_day(tab)
+  tab.click("Mabel")
+
+  // She never has to stop, so she has a beat for each step.
+  beats = ["tunneled", "unlit"].map(
+    band => (tab.attribute(css(".graph .{band}"), "d") else "").bytes.count(it => it == 'M')
+  )
+  expect beats == [2, 29] and text_of(tab, ".legend li").ends_with("Tunnel | Unlit")
+  tab.type("Moment of the journey", "2")
+  expect text_of(tab, "figcaption").ends_with("Sees nothing but the dark.")
+  tab.type("Moment of the journey", "9")
+  expect text_of(tab, "figcaption")
+    .ends_with("On an unlit step. Sees the gnome, the fountain and the windmill.")
+}
+
+test "a night with no tunnel has none on its graphs" {
+  tab = open_night(volcano_night())
+  play_day(tab)
+  tab.click("Hiro")
+  expect tab.attribute(css("path.tunneled"), "d") == ""
+  expect tab.attribute(css(".graph .unlit"), "d")?.starts_with("M ") == true
 }

@@ -4,6 +4,7 @@ header { display: flex; align-items: center; justify-content: space-between; }
 h3 { font-size: 0.95rem; }
 p + h3 { margin-top: 0.9rem; }
 section ul { margin: 0.3rem 0 0; padding-left: 1.1rem; }
+.night-rules { margin: 0.3rem 0 0.9rem; padding-left: 1.1rem; }
 .help :global(dl.shortcuts) { display: grid; grid-template-columns: repeat(auto-fill, minmax(12rem, 1fr)); gap: 0 1.5rem; }
 
 .bubble-key { margin: auto 0 0; padding: 0; list-style: none; font-size: 0.8rem; color: var(--muted-foreground); }

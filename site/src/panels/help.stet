@@ -4,6 +4,7 @@ import widgets/dialog
 import widgets/shortcuts
 import ../commands
 import ../rules/journey
+import ../rules/park
 import ../rules/sight
 import ../scene/people { Reaction }
 
@@ -62,14 +63,46 @@ view Guide() {
     "Trees always do. So do hedges and tunnels, except to or from the top of a bridge, and nobody sees into or out of a tunnel. "
     "Spectacles, the ride and bridges hide nothing."
   </p>
+  <NightGuide/>
   <h3>"If the line goes the wrong way"</h3>
   <p>
     "Drag Path along the route that you want, from the gate to the platform, without letting go. "
-    "Tunnels and bridges stay, and paved tiles cost nothing again."
+    "Tunnels and bridges stay, and paved tiles cost nothing again. "
+    "Where it crosses straight over itself, put a bridge on each crossing."
   </p>
   <h3>"Keys"</h3>
   <shortcuts.Sheet commands={commands.available}/>
   <p class="muted">"On the park, the arrows move, Enter builds, and Shift with an arrow drags."</p>
+}
+
+view NightGuide() {
+  <h3>"At night"</h3>
+  <p>
+    "Switch to Night for each venue's second puzzle, with its own park, Undo steps and three stars. "
+    "It begins as the starting park, and “Copy my day park” replaces that. A link opens at the time it was made for."
+  </p>
+  <ul class="night-rules">
+    <li>
+      <strong>"Guests only see what's lit,"</strong>
+      " and only if they'd see it by day. So the dark hides the crowd, and the spectacles too. "
+      "They can see out from an unlit step, but it's as dull as a tunnel."
+    </li>
+    <li>
+      <strong>"A lamp"</strong>
+      " costs {park.lamp_cost} coins, goes on empty grass, and has the key A. It lights the five-by-five square around it, without the corners. "
+      "Trees, hedges and tunnels block its light. It hides nothing, and surprises nobody."
+    </li>
+    <li>
+      <strong>"The volcano"</strong>
+      " shines as a lamp does. The gate, the platform and the ride are always lit, but light nothing else. "
+      "A lit bridge is lit on top and beneath, and tunnels stay dark."
+    </li>
+    <li>
+      <strong>"“Unlit”"</strong>
+      " marks a spectacle that needs a lamp. The panel counts the unlit steps outside tunnels, and the graph hatches them. "
+      "Look, the reveals and the tips all go by what's lit."
+    </li>
+  </ul>
 }
 
 // What the bubbles over guests' heads mean.

@@ -16,3 +16,18 @@ test "the help says how to put a misread line right" {
   expect tab.is_visible("If the line goes the wrong way")
   expect tab.has_text(css("dialog"), "from the gate to the platform, without letting go.")
 }
+
+test "the help explains the night" {
+  tab = open_tab("/")
+  tab.click("How to play")
+  expect tab.is_visible("At night")
+  for words in [
+    "only see what's lit",
+    "costs 3 coins",
+    "five-by-five",
+    "Copy my day park",
+    "Unlit",
+  ] {
+    expect tab.has_text(css("dialog"), words)
+  }
+}

@@ -4,7 +4,8 @@ text { font-size: 9px; fill: var(--muted-foreground); }
 
 .crowded { --ink: #ef577733; }
 .tunneled { --ink: #7c68b04d; }
-.graph .crowded, .graph .tunneled { fill: var(--ink); }
+.hatch { --ink: light-dark(#2b3f7a59, #8fb0f066); }
+.graph .crowded, .graph .tunneled, .graph .hatch { fill: var(--ink); }
 
 .rule { stroke: var(--border); }
 .area { fill: #f6c44540; }
@@ -15,8 +16,9 @@ line.ride-mood { stroke: #2f8fd8; stroke-width: 1.5; stroke-dasharray: 5 3; }
 
 .legend {
   display: flex;
+  flex-wrap: wrap;
   justify-content: center;
-  gap: 0.9rem;
+  gap: 0 0.6rem;
   margin: 0;
   padding: 0;
   list-style: none;
@@ -26,4 +28,5 @@ line.ride-mood { stroke: #2f8fd8; stroke-width: 1.5; stroke-dasharray: 5 3; }
 
 .legend li { display: flex; align-items: center; gap: 0.3rem; margin: 0; }
 .legend li::before { content: ""; width: 0.8rem; height: 0.6rem; background: var(--ink); }
+.legend .hatch::before { background: repeating-linear-gradient(135deg, var(--ink) 0 2px, transparent 2px 4px); }
 .legend .ride-mood::before { height: 0; border-top: 2px dashed #2f8fd8; }

@@ -44,7 +44,7 @@ fn beat_under(trip: Journey, event: PointerEvent) -> Size {
 }
 
 // `marked` is the beat that's being looked at, and `on.scrub` gets the one under the pointer.
-pub view MoodGraph(trip: Journey, marked: Size?, on.scrub: Size) {
+pub view MoodGraph(trip: Journey, is_night: Bool, marked: Size?, on.scrub: Size) {
   live trace = trace_of(trip)
   live ride_y = y_of(trip.temperament.ride_mood)
 
@@ -57,7 +57,19 @@ pub view MoodGraph(trip: Journey, marked: Size?, on.scrub: Size) {
     on.pointermove={on.scrub(beat_under(trip, event))}
   >
     <Axes seconds={span(trip) * day.beat_ms / 1000}/>
-    <path class="tunneled" d={bands(trip, beat => beat.view.is_dark)}/>
+    <path class="tunneled" d={bands(trip, beat => beat.view.is_in_tunnel())}/>
+    if is_night {
+      <pattern
+        id="hatching"
+        width="4"
+        height="4"
+        patternUnits="userSpaceOnUse"
+        patternTransform="rotate(45)"
+      >
+        <rect class="hatch" width="1.5" height="4"/>
+      </pattern>
+      <path class="unlit" fill="url(#hatching)" d={bands(trip, beat => beat.view.is_unlit)}/>
+    }
     <path
       class="crowded"
       d={bands(trip, beat => beat.view.people_ahead > journey.tolerable_crowd)}
@@ -74,6 +86,7 @@ pub view MoodGraph(trip: Journey, marked: Size?, on.scrub: Size) {
     <li class="ride-mood">"The ride"</li>
     <li class="crowded">"Crowd in view"</li>
     <li class="tunneled">"Tunnel"</li>
+    if is_night { <li class="hatch">"Unlit"</li> }
   </ul>
 }
 

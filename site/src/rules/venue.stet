@@ -28,10 +28,13 @@ pub proof fn no_save_replaces_another(a: (Venue, Time), b: (Venue, Time)) {
   claim a == b or save_key(a.0, a.1) != save_key(b.0, b.1)
 }
 
-pub table brief(venue: Venue) -> Str {
-  :green   => "The last manager left a cattle pen with a view of everything. Hide the crowd, and save some surprises."
-  :creek   => "The world's gentlest coaster is across the water, and a bridge shows guests more than you'd like."
-  :orchard => "Money is short and the crowd is large. The trees hide things for free."
+pub table brief(venue: Venue, time: Time) -> Str {
+  :green   | :day   => "The last manager left a cattle pen with a view of everything. Hide the crowd, and save some surprises."
+  :creek   | :day   => "The world's gentlest coaster is across the water, and a bridge shows guests more than you'd like."
+  :orchard | :day   => "Money is short and the crowd is large. The trees hide things for free."
+  :green   | :night => "The dark hides the crowd, but it hides the spectacles too. Light what's worth seeing."
+  :creek   | :night => "Even from a bridge, guests only see what's lit. Choose what they'll find across the water."
+  :orchard | :night => "Money is short, and lamps aren't free. The trees cast shadows, and the volcano brings its own light."
 }
 
 const green = """

@@ -54,7 +54,7 @@ pub view RevealTag(it: Reveal) {
       fill={if it.surprise?.is_spoiled() == false { "#1f7a48" } else { "#a8432b" }}
     />
     <text y="4" text-anchor="middle" font-size="11" font-weight="700" fill="#fff">
-      "{it.percent()}%"
+      if it.is_lit { "{it.percent()}%" } else { "Unlit" }
     </text>
   </g>
 }
