@@ -73,6 +73,12 @@ h1, h2, h3, p { margin: 0; }
   background: linear-gradient(var(--sky), var(--horizon));
 }
 
+.stage.night { background: linear-gradient(#080b28, #1a1d55 55%, #4a3370); }
+
+/* These are dark by day, and would be lost against the night. */
+.night .reveal-line path { stroke: #fff; }
+.night .marker path { stroke: #d9dcff; stroke-width: 1.5; }
+
 .corner { position: absolute; top: 0.7rem; z-index: 1; display: flex; gap: 0.3rem; }
 .corner.left {
   left: 0.7rem;
@@ -84,16 +90,19 @@ h1, h2, h3, p { margin: 0; }
 
 .corner.right { right: 0.7rem; }
 
+@media (max-width: 78rem) {
+  .masthead hgroup { flex: 1; }
+  .extras span { position: absolute; width: 1px; overflow: hidden; clip-path: inset(50%); }
+}
+
 @media (max-width: 56rem) {
   .page { height: auto; padding-inline: 0.5rem; }
   .venue { grid-template: "stage" auto "dock" auto "side" auto / minmax(0, 1fr); }
   .stage { aspect-ratio: 5 / 4; }
   .dock { padding-inline: 0.3rem; }
   .masthead { gap: 0.3rem 0; }
-  .masthead hgroup { flex: 1; }
   .masthead h1 { font-size: 1.5rem; }
   .masthead p { font-size: 0.72rem; }
-  .extras span { position: absolute; width: 1px; overflow: hidden; clip-path: inset(50%); }
 }
 
 @media (prefers-reduced-motion: reduce) {

@@ -47,7 +47,7 @@ view Page() {
 }
 
 view Stage() {
-  <section class="stage">
+  <section class="stage" class.night={workshop.is_night} class.dark={workshop.is_night}>
     <div class="corner left">
       if opening.today is some(today) {
         <scoreboard.Headcount today={today}/>

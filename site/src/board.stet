@@ -6,6 +6,7 @@ import ./rules/park { Piece }
 import ./rules/tools { Tool }
 import ./scene/diorama { Diorama }
 import ./scene/iso
+import ./scene/scenery
 import ./scene/sightlines
 import ./scene/spectacles
 import ./state/opening
@@ -108,6 +109,9 @@ view BuildingAids() {
     <g class="ghost-piece" transform={iso.middle(cell).translate()}>
       <spectacles.Drawing spectacle={spectacle}/>
     </g>
+  }
+  if workshop.tool == :lamp and workshop.line.park.pieces.get(cell) != :lamp {
+    <g class="ghost-piece" transform={iso.middle(cell).translate()}><scenery.Lamp/></g>
   }
 }
 

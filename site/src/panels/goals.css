@@ -21,7 +21,7 @@
 
 .venues :global([aria-selected="true"]) { background: var(--paper); box-shadow: 0 1px 3px #40280a26; }
 
-.trophies { display: flex; flex-wrap: wrap; justify-content: center; gap: 0 0.45em; }
+.trophies { display: flex; justify-content: center; gap: 0 0.45em; }
 .trophies > span { position: relative; display: flex; align-items: center; gap: 0.15em; }
 .trophies :global(svg) { width: 0.9em; height: 0.9em; }
 .trophies .stars { letter-spacing: 0; }
@@ -29,6 +29,7 @@
 
 @media (max-width: 56rem) {
   .times { order: 1; display: flex; width: 100%; }
+  .trophies { font-size: 0.7rem; }
   .times button { flex: 1; }
   .venues { order: 1; width: 100%; }
   .venues :global([role="tab"]) { padding-inline: 0.3rem; font-size: 0.78rem; }

@@ -1,4 +1,5 @@
 .toolbox { display: grid; gap: 0.5rem; }
+.toolbox.with-lamp { --tool-width: 3.35rem; }
 .tip { margin: 0; text-align: center; font-size: 0.875rem; color: var(--muted-foreground); }
 .tip strong { color: var(--foreground); }
 .shelves { display: flex; flex-wrap: wrap; justify-content: center; gap: 0.25rem 1rem; }
@@ -9,7 +10,7 @@
   display: grid;
   justify-items: center;
   gap: 0;
-  width: 3.6rem;
+  width: var(--tool-width, 3.6rem);
   padding: 0.45rem 0 0.3rem;
   border-radius: 0.7rem;
   font-size: 0.72rem;

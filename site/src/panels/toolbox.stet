@@ -57,7 +57,7 @@ fn advice(spectacle: Spectacle) -> Str {
 }
 
 pub view Toolbox() {
-  <div class="toolbox">
+  <div class="toolbox" class.with-lamp={workshop.is_night}>
     <p class="tip"><strong>{title(workshop.tool)}</strong>" {tip(workshop.tool)}"</p>
     <div class="shelves">
       <div class="shelf" role="group" aria-label="Tools">

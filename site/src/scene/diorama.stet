@@ -1,10 +1,12 @@
 // Puts the park together, from the back to the front.
 import ../rules/grid { Cell, Direction }
 import ../rules/line { Line, Spot }
-import ../rules/park { Piece }
+import ../rules/park { Park, Piece }
+import ../rules/sight
 import ./curve { Stretch }
 import ./ground
 import ./iso
+import ./night
 import ./rides
 import ./scenery
 import ./spectacles
@@ -22,13 +24,25 @@ pub view Diorama(
 ) {
   live stretches = curve.stretches(line)
   live ride_cell = rides.nearest_cell(line.park.plot)
+  live is_night = line.park.plot.time == :night
+  live unlit = Set.of(grid.all_cells.filter(cell => not sight.is_lit(line.park, cell)))
 
-  <scenery.Clouds/>
+  if @is_night {
+    <night.Paints/>
+    <night.Sky/>
+  } else {
+    <scenery.Clouds/>
+  }
   <ground.Land plot={line.park.plot}/>
-  <ground.Fence/>
-  <ground.SparePaving line={line}/>
+  if @is_night {
+    <night.Pools park={line.park} lit={grid.all_cells.filter(cell => not @unlit.has(cell))}/>
+  }
+  <ground.Fence is_night={@is_night}/>
+  <ground.SparePaving line={line} unlit={@unlit}/>
   for stretch in @stretches {
-    if not walkway.is_raised(stretch) { <walkway.Paving stretch={stretch}/> }
+    if not walkway.is_raised(stretch) {
+      <walkway.Paving stretch={stretch} is_unlit={@unlit.has(stretch.spot.cell)}/>
+    }
   }
   for stretch in @stretches {
     if not walkway.is_raised(stretch) { <walkway.Stripe stretch={stretch} moods={moods}/> }
@@ -38,17 +52,24 @@ pub view Diorama(
     here = @stretches.filter(stretch => iso.depth(stretch.spot.cell) == depth)
     <Storey
       moods={moods}
+      unlit={@unlit}
       stretches={here.filter(stretch => stretch.spot.level is (:ground | :beneath))}
     >
       guests(staging.layer_of(depth, false))
     </Storey>
     for cell in grid.all_cells key cell {
-      if iso.depth(cell) == depth {
-        <Fixture line={line} cell={cell}/>
+      if iso.depth(cell) == depth and not is_bare(line.park, cell) {
+        <g filter={if @unlit.has(cell) { "url(#moonlight)" } else { "none" }}>
+          <Fixture line={line} cell={cell}/>
+        </g>
         if cell == @ride_cell { ride(cell) }
       }
     }
-    <Storey moods={moods} stretches={here.filter(stretch => stretch.spot.level == :deck)}>
+    <Storey
+      moods={moods}
+      unlit={@unlit}
+      stretches={here.filter(stretch => stretch.spot.level == :deck)}
+    >
       guests(staging.layer_of(depth, true))
     </Storey>
   }
@@ -60,20 +81,31 @@ pub view Diorama(
 }
 
 // The guests stand between the far railings and the near ones.
-view Storey(moods: Map<Spot, Int>, stretches: List<Stretch>, children: view()) {
+view Storey(moods: Map<Spot, Int>, unlit: Set<Cell>, stretches: List<Stretch>, children: view()) {
   for stretch in stretches {
     if walkway.is_raised(stretch) {
-      <walkway.Paving stretch={stretch}/>
+      <walkway.Paving stretch={stretch} is_unlit={unlit.has(stretch.spot.cell)}/>
       <walkway.Stripe stretch={stretch} moods={moods}/>
     }
-    <walkway.Railing edge={stretch.edges().0}/>
+    <walkway.Railing edge={stretch.edges().0} is_unlit={unlit.has(stretch.spot.cell)}/>
   }
   children()
-  for stretch in stretches { <walkway.Railing edge={stretch.edges().1}/> }
+  for stretch in stretches {
+    <walkway.Railing edge={stretch.edges().1} is_unlit={unlit.has(stretch.spot.cell)}/>
+  }
+}
+
+fn is_bare(park: Park, cell: Cell) -> Bool {
+  park.plot.terrain(cell) is (:grass | :water) and not park.pieces.has(cell)
 }
 
 // Whatever stands in one cell.
 view Fixture(line: Line, cell: Cell) {
+  if line.park.plot.time == :night
+      and line.park.pieces.get(cell) is some(piece)
+      and sight.shines(piece) {
+    <night.Halo cell={cell}/>
+  }
   match line.park.pieces.get(cell) {
     some(:hedge) => <scenery.Hedge park={line.park} cell={cell}/>
     some(:lamp) => <g transform={iso.middle(cell).translate()}><scenery.Lamp/></g>

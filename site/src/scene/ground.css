@@ -6,6 +6,9 @@
 .fence-rail, .pickets { fill: none; stroke: #fffaf0; stroke-linecap: round; }
 .fence-rail { stroke-width: 2; }
 .pickets { stroke-width: 3.5; }
+.fence-rail.unlit, .pickets.unlit { stroke: #7a80b4; }
+.spare.unlit { fill: #7d84b8a0; stroke: #b4bae6; }
+.veil { fill: #0d1345; fill-rule: evenodd; opacity: 0.78; }
 
 .ripple {
   fill: none;

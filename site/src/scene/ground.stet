@@ -9,6 +9,8 @@ const far = Point { x: -0.5, y: -0.5 }
 // The slab has a strip of street along its two near sides.
 const near = Point { x: F64(grid.columns) + 0.5, y: F64(grid.rows) + 0.5 }
 
+pub const checkers: Text = squares(grid.all_cells.filter(cell => (cell.x + cell.y) % 2 == 0), 0.5)
+
 pub view Land(plot: Plot) {
   soil = iso.block(far.moved(0.0, 0.0, -28.0), near.moved(0.0, 0.0, -28.0), 28.0)
   curb = iso.block(far.moved(0.0, 0.0, -7.0), near.moved(0.0, 0.0, -7.0), 7.0)
@@ -20,13 +22,21 @@ pub view Land(plot: Plot) {
   <path d={curb.top} fill="#e9e1d3"/>
   <g transform={iso.flat}>
     <rect x="-0.5" y="-0.5" width={grid.columns} height={grid.rows} fill="#a3d16f"/>
-    <path
-      d={squares(grid.all_cells.filter(cell => (cell.x + cell.y) % 2 == 0), 0.5)}
-      fill="#9aca66"
-    />
+    <path d={checkers} fill="#9aca66"/>
     <Water cells={grid.all_cells.filter(cell => plot.terrain(cell) == :water)}/>
     <path class="pad" d={squares([plot.platform], 0.4)}/>
   </g>
+}
+
+// The dark of night, over the whole slab except for these cells.
+pub view Veil(holes: List<Cell>) {
+  slab = iso.block(far.moved(0.0, 0.0, -28.0), near.moved(0.0, 0.0, -28.0), 28.0)
+  tiles = holes.map(cell => {
+    middle = iso.middle(cell)
+    iso.block(middle.moved(-0.5, -0.5), middle.moved(0.5, 0.5), 0.0).top
+  })
+
+  <path class="veil" d="{slab.top} {slab.south} {slab.east} {tiles.join(" ")}"/>
 }
 
 view Water(cells: List<Cell>) {
@@ -47,7 +57,7 @@ view Water(cells: List<Cell>) {
 }
 
 // A thick, round stroke from each cell to those near it makes one smooth shore.
-fn channels(cells: [Cell]) -> Text {
+pub fn channels(cells: [Cell]) -> Text {
   var path = ""
   for from in cells {
     for to in cells {
@@ -59,10 +69,15 @@ fn channels(cells: [Cell]) -> Text {
 }
 
 // Paving that the railings couldn't use lies loose on the grass.
-pub view SparePaving(line: Line) {
+pub view SparePaving(line: Line, unlit: Set<Cell>) {
   for cell in line.spare_cells() key cell {
     if line.park.paving(cell) == :path {
-      <path class="spare" transform={iso.flat} d={squares([cell], 0.36)}/>
+      <path
+        class="spare"
+        class.unlit={unlit.has(cell)}
+        transform={iso.flat}
+        d={squares([cell], 0.36)}
+      />
     }
   }
 }
@@ -76,12 +91,17 @@ pub fn squares(cells: [Cell], reach: F64) -> Text {
 }
 
 // The picket fence along the two far sides.
-pub view Fence() {
+pub view Fence(is_night: Bool) {
   <path
     class="fence-rail"
+    class.unlit={is_night}
     d="M {Point { ..far, y: near.y - 1.0, z: 8.0 }.xy()} L {Point { ..far, z: 8.0 }.xy()} L {Point { ..far, x: near.x - 1.0, z: 8.0 }.xy()}"
   />
-  <path class="pickets" d={pickets(:south, grid.rows) + pickets(:east, grid.columns)}/>
+  <path
+    class="pickets"
+    class.unlit={is_night}
+    d={pickets(:south, grid.rows) + pickets(:east, grid.columns)}
+  />
 }
 
 fn pickets(way: grid.Direction, cells: Int) -> Text {

@@ -18,7 +18,7 @@ pub view Shade(park: Park, eye: Spot) {
     transform={iso.flat}
     d={ground.squares(@hidden, 0.5)}
     fill="#1d1b4b"
-    opacity="0.34"
+    opacity={if park.plot.time == :day { "0.34" } else { "0.48" }}
     pointer-events="none"
   />
 }

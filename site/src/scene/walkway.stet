@@ -10,15 +10,22 @@ pub const tunnel_height = 27.0
 
 pub fn is_raised(stretch: Stretch) -> Bool { stretch.course.bend.z > 0.0 }
 
-pub view Paving(stretch: Stretch) {
+pub view Paving(stretch: Stretch, is_unlit: Bool) {
   (far, near) = stretch.edges()
 
   if is_raised(stretch) {
-    <path class="trestles" d={trestles(far) + trestles(near)}/>
-    <path class="beam" d={curve.band(far.raised(-4.0), near.raised(-4.0))}/>
+    <path class="trestles" class.unlit={is_unlit} d={trestles(far) + trestles(near)}/>
+    <path class="beam" class.unlit={is_unlit} d={curve.band(far.raised(-4.0), near.raised(-4.0))}/>
   }
-  <path class="paving" class.wooden={is_raised(stretch)} d={curve.band(far, near)}/>
-  if is_raised(stretch) { <path class="planks" d={planks(far, near)}/> }
+  <path
+    class="paving"
+    class.unlit={is_unlit}
+    class.wooden={is_raised(stretch)}
+    d={curve.band(far, near)}
+  />
+  if is_raised(stretch) {
+    <path class="planks" class.unlit={is_unlit} d={planks(far, near)}/>
+  }
 }
 
 // A stripe down the paving, colored by the mood that guests were in there.
@@ -48,11 +55,15 @@ fn planks(far: Curve, near: Curve) -> Text {
 }
 
 // Brass posts with a red rope between them.
-pub view Railing(edge: Curve) {
+pub view Railing(edge: Curve, is_unlit: Bool) {
   posts = [edge.from, edge.at(0.5), edge.to]
 
-  <path class="posts" d={posts.map(foot => "M {foot.xy()} v {-rail_height - 1.5} ").join("")}/>
-  <path class="rope" d={edge.raised(rail_height - 1.0).path()}/>
+  <path
+    class="posts"
+    class.unlit={is_unlit}
+    d={posts.map(foot => "M {foot.xy()} v {-rail_height - 1.5} ").join("")}
+  />
+  <path class="rope" class.unlit={is_unlit} d={edge.raised(rail_height - 1.0).path()}/>
 }
 
 // A bridge that the line doesn't cross is just a platform on legs.
