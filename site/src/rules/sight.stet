@@ -39,20 +39,24 @@ fn is_between(cell: Cell, a: Cell, b: Cell) -> Bool {
 // The whole rule of light, which the code is proved to follow.
 pub spec fn is_lit_at_night(park: Park, cell: Cell) -> Bool {
   is_shone_on = any source, piece in park.pieces {
-    (across, down) = ((source.x - cell.x).abs(), (source.y - cell.y).abs())
-    piece is (:lamp | :spectacle(:volcano))
-      and across <= 2
-      and down <= 2
-      and (across, down) != (2, 2)
-      and is_in_sight_by_day(
-        park,
-        Spot { cell: source, level: :ground },
-        Spot { cell, level: :ground },
-      )
+    piece is (:lamp | :spectacle(:volcano)) and is_in_pool(park, source, cell)
   }
 
   park.plot.terrain(cell) is (:gate | :platform | :ride)
     or (is_shone_on and park.pieces.get(cell) is not some(:paving(:tunnel, _)))
+}
+
+// That's the five-by-five square without its corners, less what's hidden along the ground.
+spec fn is_in_pool(park: Park, source: Cell, cell: Cell) -> Bool {
+  (across, down) = ((source.x - cell.x).abs(), (source.y - cell.y).abs())
+  across <= 2
+    and down <= 2
+    and (across, down) != (2, 2)
+    and is_in_sight_by_day(
+      park,
+      Spot { cell: source, level: :ground },
+      Spot { cell, level: :ground },
+    )
 }
 
 pub fn shines(piece: Piece) -> Bool { piece is (:lamp | :spectacle(:volcano)) }
@@ -66,11 +70,13 @@ pub fn is_lit(park: Park, cell: Cell) -> Bool {
   }
 
   park.paving(cell) != :tunnel
-    and park.pieces.any(
-      (source, piece) => shines(piece)
-        and source.distance_squared(cell) <= 5
-        and is_clear(park, source, cell, false)
-    )
+    and park.pieces.any((source, piece) => shines(piece) and light_reaches(park, source, cell))
+}
+
+fn light_reaches(park: Park, source: Cell, cell: Cell) -> Bool {
+  claim result == is_in_pool(park, source, cell)
+
+  source.distance_squared(cell) <= 5 and is_clear(park, source, cell, false)
 }
 
 // Whether a step is dark for want of light. One in a tunnel is dark anyway.
