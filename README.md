@@ -26,11 +26,11 @@ written in Stet. Stet's pages are experimental, and this one has only been tried
    crowd, but it's dull, and it hides the spectacles too.
 
 A guest prefers the queue if their average mood in it beats their opinion of the ride. There are
-three venues, with three stars to earn at each. The same guests come every day, so a layout always
-gets the same score. Parks and stars are saved in the browser, and Share copies a link to a park.
-"How to play" lists the keys. A drag with the arrows is one stroke, which ends when Shift is let go.
-A tab can undo its own steps at each venue until it's closed or reloaded, as long as that park is as
-the tab left it.
+three venues, each with three stars to earn by day and three at night. The same guests come every
+time, so a layout always gets the same score. Parks and stars are saved in the browser, and Share
+copies a link to a park. "How to play" lists the keys. A drag with the arrows is one stroke, which
+ends when Shift is let go. A tab can undo its own steps in each park until it's closed or reloaded,
+as long as that park is as the tab left it.
 
 ## The rules that it keeps
 
@@ -57,8 +57,8 @@ given the park or the other guests.
   in sight.
 - Proved: a thing is in sight just when it's within five cells, or seven from a bridge, neither end
   is in a tunnel, and nothing is in the way. A tree is always in the way, and so is a hedge or a
-  tunnel unless one end is on a bridge. A cell with a guest in sight never counts as hidden, which
-  is what the page's shade goes by.
+  tunnel unless one end is on a bridge. At night, its cell has to be lit too. A cell with a guest in
+  sight never counts as hidden, which is what the page's shade goes by.
 - Proved: two or fewer people in view are no crowd, and more hurt whenever their number grows. With
   no spectacle in view there's no wonder or diversion. Progress comes just from a step, or from
   seeing the ride nearer than ever. A mood rises by no more than its wonder, progress and diversion.
@@ -82,7 +82,7 @@ given the park or the other guests.
   covers one break in the strokes: water that's bridged later, a stroke that begins beside the last,
   a tile that's put back, or a dead end. If that's beside the gate or the platform, the line has the
   length that was drawn, but may run another way. For crossings that are bridged afterward, see the
-  next rule.
+  next two rules.
 - Only tested too: a line gains at least the length that a detour adds, whichever way that's drawn,
   and that several add, if they're drawn the same way as the line.
 
@@ -96,7 +96,8 @@ their order too, unless that bridge has become a crossing. Then a loop that the 
 borrowed can be walked as it was drawn. The next rule outranks this one.
 - Checked on every call, and proved never to be skipped: after such a drag the line still reaches
   the ride and has all its cells. They're just the same cells in the same order, unless the tool was
-  Bridge and the line has gained a tile that was loose.
+  Bridge and the line has gained a tile that was loose. That leaves out a Bridge drag over a drawn
+  crossing.
 - Only tested, on random parks: what's built, refused and charged, and how loose paving is taken in.
   On a line that was drawn in one stroke, a piece is refused just when no line could run through it
   in that order. Among muddled strokes, one is now and then refused because the railings can't be
@@ -104,8 +105,13 @@ borrowed can be walked as it was drawn. The next rule outranks this one.
 
 **A line drawn in one stroke is followed once each crossing has its bridge,** whichever order the
 bridges go in. Where the drawn strokes cross straight over, Bridge builds without turning any tile,
-and the line may change. A drag along the line bridges those crossings first, and the rest of it
-keeps the line that they make.
+and the line may change. A drag along the line bridges those crossings first. The rest of it keeps
+the line that they make, unless other crossings still need bridges, when it turns no tile either.
+- Only tested, with the Bridge tool on random strokes: that they're followed, and that just their
+  crossings are taken for crossings. That covers a stroke from either end, one through a cell of
+  water, and a drag that raises a crossing's ramps too.
+- A bridge anywhere else still keeps the line, and may turn tiles to do so. If it goes in before the
+  crossings have theirs, the stroke now and then has to be drawn again.
 
 **One drag puts a misread line right.** Strokes that run against each other, and several detours in
 mixed directions, can be misread. A single Path drag that starts on the gate and ends on the platform
@@ -138,27 +144,41 @@ A lamp lights the five-by-five square centered on it, without the corners, and s
 Whatever blocks a view along the ground blocks that light. The gate, the platform and the ride are
 always lit, and light nothing else. A lit bridge is lit on top and beneath, and tunnels stay dark.
 Guests can see out from an unlit step, but feel the dark there as they do in a tunnel.
+- Proved: a cell is lit just when that rule says. No person or spectacle on an unlit cell is ever in
+  a guest's View, and a View is dark just in a tunnel or on an unlit step.
+- Proved: a spot can be seen at night just when it's lit, and can be seen by day in the same park
+  without its lamps. So light never shows what the day would hide, and a lamp hides nothing.
+- Only tested: which cells lie on a slanting ray of light (against a slow model), and how dull the
+  dark is.
 
 **A lamp costs 3 coins, and only goes on empty grass, at night.** It lands where it's let go. Other
 tools treat it as they do a hedge, but it hides nothing and surprises nobody.
+- Proved: placing a lamp succeeds just when the cell is empty grass and 3 coins are left. It never
+  removes another piece, and a refusal changes nothing.
+- Only tested: where it lands, what other tools do to it, and that there are none by day.
 
 **The player is told what's unlit.** Look, the reveals, the crowd tip and the graph go by night's
 sight. An unlit spectacle's tag and row say "Unlit", and a tip to light the dearest one takes the
 place of the tip on reveals. The building panel counts the unlit steps, leaving out tunnels. The
 graph, its captions and the reviews tell unlit steps from tunnels. The pools of light cover just the
 cells that are lit, and follow a lamp as it's dragged.
+- Only tested. That unlit path, guests and the stripe can be made out was checked by eye, at a
+  phone's width too.
 
 **Day and night never change each other's parks or stars.** Each venue's night has its own park,
 Undo steps and stars, on the day's land, with its budget and guests. The third star needs 86, 84 and
 78. A night park begins as the venue's starting park, and "Copy my day park" replaces it, as one
 step to undo. Switching acts like changing venue, and the choice survives a reload. A link opens at
 the time that it was made for, and replaces only that park. Older links are for the day.
+- Proved: no two venues or times are saved under the same name.
+- Only tested: that the page saves under the right one, and all the rest.
 
 It's also proved that a park is never over its budget, and that the park itself only refuses a piece
 for its ground, its price or being a second of one spectacle. That leaves out the refusals that keep
-a line, above. A day earns a star just when at least half of all its guests have ridden and
-preferred the queue, counting any who were turned away, and two just when all have. Averaging the
-moods, the reviews, the other tips, the saving and all that the page draws are only tested.
+a line, and the Lamp's, above. A day earns a star just when at least half of all its guests have
+ridden and preferred the queue, counting any who were turned away, and two just when all have.
+Averaging the moods, the reviews, the other tips, the saving and all that the page draws are only
+tested.
 
 **The owner has settled these too.**
 - A park doesn't remember the order of its strokes. Saves and links keep their form, and every park
@@ -178,6 +198,11 @@ moods, the reviews, the other tips, the saving and all that the page draws are o
 - A Path drag that starts on the platform, or runs on past it, isn't drawn afresh.
 - A tile only remembers the last way that a stroke left it. So in a patch of paving, or among
   strokes that run against each other, the railings look for a long way, but not always the longest.
+- A lamp that's dragged beyond the fence stays on the last cell that it was over, as a spectacle
+  does.
+- A hedge or a tree is lit itself, when only the cells behind it are in its shadow.
+- At night, Look shades every unlit cell, since nobody on one could be seen.
+- A link with an unknown time, or with lamps by day, counts as damaged.
 - A drag that's too dear builds what it can, and says how many more coins all of it needed.
 - A guest who's turned away never joined the line, so they have a review but no graph. That review
   counts as the day's worst.
