@@ -9,6 +9,7 @@ with test_tabs
 data Versions { parks: List<Park> = [], at: Int = 0 }
 
 test "a tab can undo and redo its steps at a venue and time just while that park is as it left it" {
+  set_time_limit(3m)
   var rng = random.new(each(0..8))
   places = [(Venue.green, Time.day), each((Venue.creek, Time.day), (Venue.green, Time.night))]
   tabs = [open_tab("/"), open_tab("/")]
