@@ -17,7 +17,8 @@ written in Stet. Stet's pages are experimental, and this one has only been tried
 2. **Place spectacles, and hide them** behind hedges and tunnels. A tag on each says how much of its
    surprise gets through, and the Look tool shows the view from a spot on the line. Trees block
    the view, and so do hedges and tunnels, except to or from the top of a bridge. Nobody sees into
-   or out of a tunnel. Spectacles, the ride and bridges hide nothing.
+   or out of a tunnel. Spectacles, the ride and bridges hide nothing. A placard is a cheap lift
+   for a bare stretch.
 3. **Open the park.** Guests cheer up at new sights and progress, and wilt when they see more than
    two people ahead. If the line backs up to the gate, newcomers are turned away.
 4. **Click any guest** for their mood graph and their review. Point at the graph to see where they
@@ -113,6 +114,9 @@ the line that they make, unless other crossings still need bridges, when it turn
 - A bridge anywhere else still keeps the line, and may turn tiles to do so. If it goes in before the
   crossings have theirs, the stroke now and then has to be drawn again.
 
+**A Bridge drag along a finished line never closes the park,** even over a drawn crossing, where
+the route may change.
+
 **One drag puts a misread line right.** Strokes that run against each other, and several detours in
 mixed directions, can be misread. A single Path drag that starts on the gate and ends on the platform
 makes the line that it would have made if no stroke had been drawn on those cells before. Their
@@ -173,6 +177,20 @@ the time that it was made for, and replaces only that park. Older links are for 
 - Proved: no two venues or times are saved under the same name.
 - Only tested: that the page saves under the right one, and all the rest.
 
+**A placard cheers a guest once, and nobody is cheered by more than three.** The first time that a
+guest sees one from within two cells, their mood rises by 5 points, whatever their temperament. Two
+cells is the five-by-five square centered on it, without the corners. The lift is progress, on top
+of the step's own, and two placards at once count as two. The graph's caption for that moment ends
+"Cheered by a placard."
+
+Moods respond only to what can be seen, so a placard does nothing while it's hidden or unlit, or
+the guest is in a tunnel. It isn't used up by that, and cheers them if they see it from near enough
+later.
+
+**A placard costs 4 coins, by day or at night, and there can be any number.** Its key is N. It's
+placed, refused and removed as a lamp is. It hides nothing, gives no light and isn't a spectacle.
+Saves, links, Undo and "Copy my day park" keep it.
+
 It's also proved that a park is never over its budget, and that the park itself only refuses a piece
 for its ground, its price or being a second of one spectacle. That leaves out the refusals that keep
 a line, and the Lamp's, above. A day earns a star just when at least half of all its guests have
@@ -191,6 +209,11 @@ tested.
 - At a crossing, Look shows the view from the top.
 - A three-star day has no tips and no pin. From the ground, the crowd tip suggests hedges or
   tunnels, even if some of that crowd is on a bridge.
+- Separate strokes that cross straight over count as a crossing. A Bridge drag over one may change
+  the line elsewhere while others lack bridges, and an early bridge may call for redrawing.
+- A lamp that's dragged beyond the fence stays on the last cell that it was over, as a spectacle
+  does.
+- A day link with lamps in it counts as damaged.
 - A killed browser may lose its last minute of saves. That's an accepted limit.
 
 ## Where the brief is silent
@@ -198,11 +221,9 @@ tested.
 - A Path drag that starts on the platform, or runs on past it, isn't drawn afresh.
 - A tile only remembers the last way that a stroke left it. So in a patch of paving, or among
   strokes that run against each other, the railings look for a long way, but not always the longest.
-- A lamp that's dragged beyond the fence stays on the last cell that it was over, as a spectacle
-  does.
 - A hedge or a tree is lit itself, when only the cells behind it are in its shadow.
 - At night, Look shades every unlit cell, since nobody on one could be seen.
-- A link with an unknown time, or with lamps by day, counts as damaged.
+- A link with an unknown time counts as damaged.
 - A drag that's too dear builds what it can, and says how many more coins all of it needed.
 - A guest who's turned away never joined the line, so they have a review but no graph. That review
   counts as the day's worst.
