@@ -1,4 +1,5 @@
 import random
+import ./day
 import ./helpers { at, draw, park_of, stroke_of }
 import ./park { Plot }
 import ./railings
@@ -31,6 +32,14 @@ test "so it is when one drag bridges both" {
   draw(edit park, :path, corners)
   draw(edit park, :bridge, each([(8, 6), (8, 8)], [(8, 8), (8, 6)]))
   expect cells_of(park) == stroke_of(:path, corners).trail
+}
+
+test "a drag on to one crossing leaves the park open, though the other has no bridge yet" {
+  var park = Park(Venue.green.plot())
+  draw(edit park, :path, two_loops)
+  draw(edit park, :bridge, [(8, 5), (8, 6)])
+  expect [5, 6, 8].map(y => park.paving(at(8, y))) == [:bridge, :bridge, :path]
+  expect day.open(railings.join(park), 24) is not none
 }
 
 test "any stroke is followed once Bridge has been clicked on its crossings, in any order" (

@@ -8,7 +8,8 @@ import ./railings
 import ./report
 import ./tools { Stroke }
 import ./trail_helpers {
-  any_trail, cells_of, crossings_of, drawn, park_for, paved, scribbled, with_bridges,
+  any_trail, cells_of, crossings_of, drawn, park_for, paved, scribbled, some_area, tangle,
+  with_bridges,
 }
 import ./venue { Venue }
 
@@ -139,6 +140,17 @@ test "a drag keeps a line whose tiles head every way, and says if it refused any
   expect refusals == if refused.is_empty() { [] } else { [:reroutes_line] }
   for cell in grid.all_cells.filter(cell => refused.has(cell) or not stroke.trail.has(cell)) {
     expect built.paving(cell) == park.paving(cell)
+  }
+}
+
+test "no run of Bridge drags along a tangled line closes the park" (seed: u32) {
+  var rng = random.stream(seed, each(0..3))
+  trail = tangle(edit rng, some_area(edit rng))
+  if crossings_of(trail).is_empty() { return }
+  var park = paved(park_for(trail), :path, drawn(trail, rng.chance(0.5)))
+  for _ in 0..4 {
+    park = stroke_on(edit rng, :bridge, cells_of(park)).applied_to(park).0
+    expect railings.join(park).reaches_ride()
   }
 }
 

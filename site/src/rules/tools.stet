@@ -27,9 +27,9 @@ pub fn Stroke.drag_to(edit self, goal: Cell) {
 
 // The park that the stroke makes, and why any of it wasn't built.
 pub fn Stroke.applied_to(self, park: Park) -> (Park, List<Refusal>) {
-  // Roofing or raising a finished line never closes the park, or leaves out any of the line. Guests
-  // walk the same cells in the same order, unless a bridge takes in loose paving. Only a bridge
-  // where the drawn strokes cross outranks that.
+  // Roofing or raising a finished line never closes the park. Nor does it leave out any of the
+  // line, and guests walk the same cells in the same order, unless a bridge takes in loose paving.
+  // Only a bridge where the drawn strokes cross may change the route more than that.
   claim if railings.join(park) returns before and railings.join(result.0) returns after {
     is_roofing = @tool is :pave(:tunnel | :bridge)
       and before.reaches_ride()
@@ -38,19 +38,22 @@ pub fn Stroke.applied_to(self, park: Park) -> (Park, List<Refusal>) {
       and any cell in before.spare_cells() { after.cells().has(cell) }
     bridges_crossing = @tool == :pave(:bridge)
       and any cell in @trail { crossings.needs_bridge(park, cell) }
-    if is_roofing and not bridges_crossing {
-      after.reaches_ride()
-        and (after.cells() == before.cells() or takes_in_paving)
-        and every cell in before.cells() { after.cells().has(cell) }
-    }
+    keeps_route = (after.cells() == before.cells() or takes_in_paving)
+      and every cell in before.cells() { after.cells().has(cell) }
+    if is_roofing { after.reaches_ride() and (keeps_route or bridges_crossing) }
   }
 
   if @tool is :pave(kind) and kind != :path {
     line = railings.join(park)
     cells = line.cells()
     if line.reaches_ride() and @trail.all(cell => cells.has(cell)) {
-      is_crossing = kind == :bridge and @trail.any(cell => crossings.needs_bridge(park, cell))
-      return if is_crossing { @over_crossings(park) } else { @roofed(line, kind) }
+      if kind == :bridge and @trail.any(cell => crossings.needs_bridge(park, cell)) {
+        // If this would close the park, the drag has to keep the line, as any other does.
+        (bridged, refusals) = @over_crossings(park)
+        if railings.join(bridged).reaches_ride() { return (bridged, refusals) }
+      }
+
+      return @roofed(line, kind)
     }
   }
 
