@@ -113,6 +113,9 @@ view BuildingAids() {
   if workshop.tool == :lamp and workshop.line.park.pieces.get(cell) != :lamp {
     <g class="ghost-piece" transform={iso.middle(cell).translate()}><scenery.Lamp/></g>
   }
+  if workshop.tool == :placard and workshop.line.park.pieces.get(cell) != :placard {
+    <g class="ghost-piece" transform={iso.middle(cell).translate()}><scenery.Placard/></g>
+  }
 }
 
 // The cell that the pointer is over, at this height above the ground.

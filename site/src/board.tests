@@ -309,3 +309,32 @@ test "a lamp that's refused is explained, costs nothing, and isn't a step to und
   for _ in 0..2 { tab.click("Undo") }
   expect coins(tab) == "220"
 }
+
+test "a placard that's refused is explained, costs nothing, and isn't a step to undo" {
+  tab = open_with(plain)
+  draw(tab, "Placard", [(6, 7)])
+  message = "A placard can only go on empty grass."
+  expect not tab.is_visible(message)
+  draw(tab, "Placard", [each((6, 5), (1, 2), (2, 10), (6, 7))])
+  expect tab.is_visible(message) and coins(tab) == "219"
+  tab.click("Undo")
+  expect coins(tab) == "223" and tab.is_disabled("Undo")
+}
+
+test "a placard lasts through a reload and a link, and Undo brings back one that was erased" {
+  tab = open_with(plain)
+  draw(tab, "Placard", [(6, 7)])
+  expect tab.count(css("#park .placard")) == 1 and tab.count(css(".reveal-tag")) == 0
+  tab.reload()
+  expect coins(tab) == "219" and tab.count(css("#park .placard")) == 1
+
+  tab.click("Share")
+  friend = open_tab("/?{(tab.copied() else "").cut('?').1 else ""}", browser: "friend")
+  friend.click("Load it")
+  expect coins(friend) == "219" and saved_park(friend, :green).pieces.get(at(6, 7)) == :placard
+
+  draw(tab, "Erase", [(6, 7)])
+  expect coins(tab) == "223" and tab.count(css("#park .placard")) == 0
+  tab.click("Undo")
+  expect coins(tab) == "219" and tab.count(css("#park .placard")) == 1
+}

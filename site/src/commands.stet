@@ -12,6 +12,7 @@ const while_building: List<Command<Action>> = [
   Command { id: :pick(:hedge), label: "Hedge", keys: "h" },
   Command { id: :pick(:pave(:tunnel)), label: "Tunnel", keys: "t" },
   Command { id: :pick(:pave(:bridge)), label: "Bridge", keys: "b" },
+  Command { id: :pick(:placard), label: "Placard", keys: "n" },
   Command { id: :pick(:erase), label: "Erase", keys: "e" },
   Command { id: :undo, label: "Undo", keys: "mod+z" },
   Command { id: :redo, label: "Redo", keys: "mod+shift+z" },

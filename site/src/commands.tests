@@ -57,3 +57,13 @@ test "the Lamp and its key are only there at night, and Day swaps it for Path" {
   tab.click("Day")
   expect text_of(tab, ".tip strong") == "Path" and not tab.is_visible("Lamp")
 }
+
+test "the Placard and its key are there by day and at night" {
+  tab = open_tab("/")
+  (first, second) = each(("Day", "Night"), ("Night", "Day"))
+  tab.click(first)
+  tab.press("n")
+  expect text_of(tab, ".tool[aria-pressed=true] span") == "Placard"
+  tab.click(second)
+  expect text_of(tab, ".tool[aria-pressed=true] span") == "Placard"
+}

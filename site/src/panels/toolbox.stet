@@ -7,7 +7,9 @@ import ../scene/scenery
 import ../scene/spectacles
 import ../state/workshop
 
-pub const basics: List<Tool> = [:look, :pave(:path), :hedge, :pave(:tunnel), :pave(:bridge), :erase]
+pub const basics: List<Tool> = [
+  :look, :pave(:path), :hedge, :pave(:tunnel), :pave(:bridge), :erase, :placard,
+]
 
 pub fn title(tool: Tool) -> Text {
   match tool {
@@ -17,6 +19,7 @@ pub fn title(tool: Tool) -> Text {
     :pave(:bridge) => "Bridge"
     :hedge => "Hedge"
     :lamp => "Lamp"
+    :placard => "Placard"
     :erase => "Erase"
     :spectacle(spectacle) => spectacle.title
   }
@@ -28,6 +31,7 @@ fn price(tool: Tool) -> Int? {
     :pave(kind) => kind.cost
     :hedge => park.hedge_cost
     :lamp => park.lamp_cost
+    :placard => park.placard_cost
     :spectacle(spectacle) => spectacle.cost
   }
 }
@@ -43,6 +47,8 @@ fn tip(tool: Tool) -> Text {
       "Crosses water, or the line itself. From the top, guests see over every hedge."
     :hedge => "Blocks the view. Use it to hide the crowd, and to keep a spectacle secret until the last step."
     :lamp => "Lights two tiles around it, unless a hedge, a tree or a tunnel is in the way. Light the spectacles, and not the crowd."
+    :placard =>
+      "Cheers each guest once, when they see it within two tiles. Only three work on anyone."
     :erase => "Refunds in full. A tunnel or a bridge comes down to plain path first."
     :spectacle(spectacle) => "Surprise {spectacle.wonder / 10}, diversion {spectacle.charm}. {advice(spectacle)} There's only one, so placing it again moves it."
   }
@@ -96,6 +102,7 @@ view Picture(tool: Tool) {
     :look => <Icon class="glyph" name={icons.eye}/>
     :erase => <Icon class="glyph" name={icons.eraser}/>
     :lamp => <svg viewBox="-27 -49 54 54" aria-hidden="true"><scenery.Lamp/></svg>
+    :placard => <svg viewBox="-27 -49 54 54" aria-hidden="true"><scenery.Placard/></svg>
     :hedge => <svg viewBox="0 0 40 40" aria-hidden="true">
       <path d="M 5 15 L 25 26 V 37 L 5 26 Z" fill="#37894e"/>
       <path d="M 25 26 L 35 20 V 31 L 25 37 Z" fill="#2a7043"/>

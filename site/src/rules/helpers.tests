@@ -1,6 +1,6 @@
 import ./day { Day }
 import ./grid { Cell }
-import ./park { Park, Paving, Plot }
+import ./park { Park, Paving, Plot, Time }
 import ./railings
 import ./sketch
 import ./tools { Stroke, Tool }
@@ -40,9 +40,13 @@ pub fn draw(edit park: Park, kind: Paving, corners: [(Int, Int)]) {
 // A way of 19 steps across Teacup Green.
 pub const bare_line: List<(Int, Int)> = [(2, 10), (2, 5), (11, 5), (11, 1)]
 
-pub fn bare_night() -> Park {
-  var park = Park(Venue.green.plot(:night))
+pub fn bare_night() -> Park { with_placards([], :night) }
+
+// The bare line, with a placard on each of these cells.
+pub fn with_placards(cells: [(Int, Int)], time: Time = :day) -> Park {
+  var park = Park(Venue.green.plot(time))
   draw(edit park, :path, bare_line)
+  click(edit park, :placard, cells)
   park
 }
 

@@ -31,16 +31,26 @@ pub table Paving | cost: Int {
 }
 
 // Paving remembers which way it was drawn, and the railings follow that where they have a choice.
-pub type Piece = paving(kind: Paving, heading: Direction?) | hedge | lamp | spectacle(Spectacle)
+pub type Piece =
+  | paving(kind: Paving, heading: Direction?)
+  | hedge
+  | lamp
+  | placard
+  | spectacle(Spectacle)
+
+// The pieces that stand on a post, and only go on empty grass.
+pub type Post = Piece where it is (:lamp | :placard)
 
 pub const hedge_cost = 1
 pub const lamp_cost = 3
+pub const placard_cost = 4
 
 pub fn Piece.cost(self) -> Int {
   match self {
     :paving(kind, _) => kind.cost
     :hedge => hedge_cost
     :lamp => lamp_cost
+    :placard => placard_cost
     :spectacle(spectacle) => spectacle.cost
   }
 }
@@ -56,7 +66,7 @@ pub type Refusal =
   | too_dear(short_by: Int)
   | already_built(Spectacle)
   | reroutes_line
-  | not_empty_grass
+  | not_empty_grass(Post)
 
 pub type Park { pub readonly plot: Plot, pub readonly pieces: Map<Cell, Piece> }
   claim @pieces.values().sum(piece => piece.cost()) <= @plot.budget

@@ -152,3 +152,8 @@ test "the light falls where a plain model of a drawing puts it" (seed: u32) {
     expect is_lit(park, cell) == (mark is ('G' | 'P' | 'R') or (is_reached and mark != 'o'))
   }
 }
+
+test "a placard hides nothing, gives no light and isn't a spectacle" {
+  expect seen("+!1") == ["gnome"] and pool(night_of("G+P\n.!")).is_empty()
+  expect pool(night_of("G+P\n*!")) == pool(night_of("G+P\n*."))
+}

@@ -7,6 +7,7 @@
 //     E S W N O    bridge, likewise
 //     1 to 8       a spectacle
 //     *            a lamp
+//     !            a placard
 import ./grid { Cell, Direction }
 import ./park { Feature, Park, Paving, Piece, Plot, Terrain }
 import ./spectacle { Spectacle }
@@ -25,6 +26,7 @@ fn mark_of(piece: Piece) -> u8 {
       paving_marks(kind)[headings.find(heading) else panic("no such heading")]
     :hedge => '#'
     :lamp => '*'
+    :placard => '!'
     :spectacle(spectacle) => '1' + u8(Int(spectacle))
   }
 }
@@ -35,6 +37,7 @@ fn piece_of(mark: u8) -> Piece? {
   }
 
   if mark == '*' { return :lamp }
+  if mark == '!' { return :placard }
   if mark == '#' { :hedge } else { :spectacle(try Spectacle.all.get(Int(mark) - '1')) }
 }
 

@@ -2,12 +2,12 @@
 import ./crossings
 import ./grid { Cell }
 import ./line { Line }
-import ./park { Park, Paving, Refusal }
+import ./park { Park, Paving, Post, Refusal }
 import ./railings
 import ./roofing
 import ./spectacle { Spectacle }
 
-pub type Tool = look | pave(Paving) | hedge | lamp | spectacle(Spectacle) | erase
+pub type Tool = look | pave(Paving) | hedge | lamp | placard | spectacle(Spectacle) | erase
 
 // One press and drag of a tool. Each cell of the trail touches the one before.
 pub data Stroke { tool: Tool, trail: List<Cell> }
@@ -115,8 +115,8 @@ fn Stroke.swept(
   var built = copy park, refusals = List<Refusal>(), last: Refusal? = none
   var unpaid = Map<Cell, Int>(), most_short = 0
 
-  // A spectacle or a lamp is carried along, and only lands where it's let go.
-  first = if @tool is (:spectacle(_) | :lamp) { @trail.size - 1 } else { 0 }
+  // A spectacle, a lamp or a placard is carried along, and only lands where it's let go.
+  first = if @tool is (:spectacle(_) | :lamp | :placard) { @trail.size - 1 } else { 0 }
   for i in first..@trail.size {
     cell = @trail[i]
     _ = unpaid.swap_remove(cell)
@@ -142,7 +142,8 @@ fn apply(edit park: Park, tool: Tool, cell: Cell, from: Cell? = none) {
     :look => {}
     :pave(kind) => pave(edit park, kind, cell, from)
     :hedge => park.put(cell, :hedge)
-    :lamp => plant_lamp(edit park, cell)
+    :lamp => plant(edit park, :lamp, cell)
+    :placard => plant(edit park, :placard, cell)
     :spectacle(spectacle) => move_spectacle(edit park, spectacle, cell)
     :erase => erase(edit park, cell)
   }
@@ -166,16 +167,20 @@ fn point(edit park: Park, from: Cell, to: Cell) {
   if park.heading(to) != to.direction_to(from) { park.put(from, :paving(kind, heading)) }
 }
 
-fn plant_lamp(edit park: Park, cell: Cell) {
+fn plant(edit park: Park, post: Post, cell: Cell) {
   spec is_empty_grass = (old park).plot.terrain(cell) == :grass and not (old park).pieces.has(cell)
-  claim succeeds == (is_empty_grass and (old park).coins_left() >= 3)
-  claim if fails { identical(park, old park) } else { park.pieces.get(cell) == :lamp }
+  claim succeeds
+    == (is_empty_grass and (old park).coins_left() >= if post == :lamp { 3 } else { 4 })
+  claim if fails { identical(park, old park) } else { park.pieces.get(cell) == post }
 
-  // A lamp never knocks anything down.
+  // It never knocks anything down.
   claim every other, piece in (old park).pieces { park.pieces.get(other) == piece }
 
-  if park.plot.terrain(cell) != :grass or park.pieces.has(cell) { fail Refusal.not_empty_grass }
-  park.put(cell, :lamp)
+  if park.plot.terrain(cell) != :grass or park.pieces.has(cell) {
+    fail Refusal.not_empty_grass(post)
+  }
+
+  park.put(cell, post)
 }
 
 fn move_spectacle(edit park: Park, spectacle: Spectacle, cell: Cell) {

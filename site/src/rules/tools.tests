@@ -1,5 +1,7 @@
 import random
-import ./helpers { at, bare_night, click, drag, draw, night_of, park_of, stroke_of, switchbacks }
+import ./helpers {
+  at, bare_night, click, drag, draw, night_of, park_of, stroke_of, switchbacks, with_placards,
+}
 import ./park { Plot, Time }
 import ./railings
 import ./sketch
@@ -173,7 +175,7 @@ test "a lamp costs three coins, goes only on empty grass, and is refunded" {
 
   // These are path, the hedge, water, the gate, the lamp itself, a tree and the ride.
   for (x, y) in [(6, 5), (6, 6), (1, 2), (2, 10), (6, 7), (0, 0), (12, 0)] {
-    expect Stroke(:lamp, at(x, y)).applied_to(park) == (park, [:not_empty_grass])
+    expect Stroke(:lamp, at(x, y)).applied_to(park) == (park, [:not_empty_grass(:lamp)])
   }
 
   click(edit park, :erase, [(6, 7)])
@@ -195,4 +197,32 @@ test "other tools treat a lamp as they do a hedge" (tool: Tool) {
 
 test "a sketch only builds its lamps at night" {
   expect top_row(night_of("G*#P")) == ".*#...." and top_row(park_of("G*#P")) == "..#...."
+}
+
+test "a placard costs four coins, goes only on empty grass, and is refunded" {
+  var park = with_placards([(6, 7)], each(Time.all))
+  expect park.coins_left() == 219
+  click(edit park, :hedge, [(6, 6)])
+
+  // These are path, the hedge, water, the gate, the placard itself, a tree and the ride.
+  for (x, y) in [(6, 5), (6, 6), (1, 2), (2, 10), (6, 7), (0, 0), (12, 0)] {
+    expect Stroke(:placard, at(x, y)).applied_to(park) == (park, [:not_empty_grass(:placard)])
+  }
+
+  click(edit park, :erase, [(6, 7)])
+  expect park.coins_left() == 222
+}
+
+test "a placard only lands where it's let go, and there can be as many as the coins will buy" {
+  var park = park_of("G.....P", budget: 19)
+  for x in 2..=5 { drag(edit park, :placard, at(1, 0), at(x, 0)) }
+  expect top_row(park) == "..!!!!."
+  expect Stroke(:placard, at(1, 0)).applied_to(park) == (park, [:too_dear(1)])
+}
+
+test "other tools treat a placard as they do a lamp" (tool: Tool) {
+  var placard = night_of("G>!>>>P"), lamp = night_of("G>*>>>P")
+  drag(edit placard, tool, at(1, 0), at(2, 0))
+  drag(edit lamp, tool, at(1, 0), at(2, 0))
+  expect top_row(placard).replace("!", "*") == top_row(lamp)
 }

@@ -1,4 +1,4 @@
-// Hedges, lamps, trees and the gate.
+// Hedges, lamps, placards, trees and the gate.
 import ../rules/grid { Cell, Direction }
 import ../rules/park { Park }
 import ./iso { Point }
@@ -40,6 +40,35 @@ pub view Lamp() {
     <path d="M -4 -27 L -6.5 -39 H 6.5 L 4 -27 Z" fill="#ffd75e" stroke-width="1.4"/>
     <ellipse cy="-33" rx="2.4" ry="3.6" fill="#fffbe6" stroke="none"/>
     <path d="M -8 -39 Q -2 -42 0 -46 Q 2 -42 8 -39 Z" fill="#6d6488"/>
+  </g>
+}
+
+pub const placard_height = 42.0
+
+// Stands on the origin.
+pub view Placard() {
+  <g class="placard" stroke-linejoin="round">
+    <ellipse rx="8" ry="4.5" fill="#00000026"/>
+    <path d="M -2 0 V -20 H 2 V 0 Q 0 2 -2 0" fill="#83552f"/>
+    <g
+      transform="translate(0 -29) rotate(-5)"
+      text-anchor="middle"
+      font-size="10"
+      font-weight="800"
+    >
+      <rect
+        x="-20"
+        y="-12"
+        width="40"
+        height="24"
+        rx="4"
+        fill="#ffe27a"
+        stroke="#d6384b"
+        stroke-width="2"
+      />
+      <text y="-1.5" fill="#a81f35">"Nearly"</text>
+      <text y="8" fill="#a81f35">"there!"</text>
+    </g>
   </g>
 }
 
