@@ -91,7 +91,9 @@ view Graph(trip: Journey) {
 
 fn describe(beat: Beat) -> Text {
   if beat.view.is_in_tunnel() { return "Sees nothing but the dark." }
-  if beat.view.is_unlit { "On an unlit step. {sights_in(beat.view)}" } else { sights_in(beat.view) }
+  dark = if beat.view.is_unlit { "On an unlit step. " } else { "" }
+  cheer = if beat.cheers > 0 { " Cheered by a placard." } else { "" }
+  "{dark}{sights_in(beat.view)}{cheer}"
 }
 
 fn sights_in(view: View) -> Text {

@@ -1,6 +1,9 @@
 import test_tabs { BrowserTab, css, open_tab, wait }
-import ../page_helpers { open_night, open_park, open_with, plain, play_day, text_of }
-import ../rules/helpers { first_night, volcano_night }
+import ../page_helpers {
+  coins, draw, open_night, open_park, open_with, plain, play_day, saved_park, text_of,
+}
+import ../rules/helpers { first_night, volcano_night, with_placards }
+import ../rules/sketch
 
 with test_tabs
 
@@ -130,4 +133,45 @@ test "a night with no tunnel has none on its graphs" {
   tab.click("Hiro")
   expect tab.attribute(css("path.tunneled"), "d") == ""
   expect tab.attribute(css(".graph .unlit"), "d")?.starts_with("M ") == true
+}
+
+// Plays the day, and reads Mabel's caption at each of the bare line's steps.
+fn captions(tab: BrowserTab) -> List<Text> {
+  play_day(tab)
+  tab.click("Mabel")
+  List.filled_by(19, i => {
+    tab.type("Moment of the journey", "{i}")
+    text_of(tab, "figcaption")
+  })
+}
+
+test "the caption tells of a placard at the moment of its lift, and of two just once" {
+  (cells, mood) = each(([(6, 7)][..], 56), ([(6, 7), (6, 3)][..], 61))
+  said = captions(open_with(sketch.write(with_placards(cells))))
+  expect said[8] == "Mood {mood}. Sees nothing much. Cheered by a placard."
+  expect said.count(it => it.contains("placard")) == 1
+}
+
+test "a fourth placard changes no caption" {
+  three = [(4, 9), (6, 7), (9, 3)]
+  said = captions(open_with(sketch.write(with_placards(three))))
+  expect said.count(it => it.ends_with("Cheered by a placard.")) == 3
+  expect captions(open_with(sketch.write(with_placards(three[..] + [(12, 3)])))) == said
+}
+
+test "a placard is copied to the night, and cheers by lamplight" {
+  tab = open_with(plain)
+  draw(tab, "Placard", [(6, 7)])
+  expect coins(tab) == "219" and tab.count(css(".reveals li")) == 0
+  for label in ["Night", "Copy my day park"] { tab.click(label) }
+  draw(tab, "Lamp", [(6, 6)])
+  expect coins(tab) == "216"
+  expect captions(tab)[8] == "Mood 54. Sees nothing much. Cheered by a placard."
+  expect text_of(tab, ".scores dd") == "44 | 60 | 1 of 23"
+
+  tab.click("Back to building")
+  draw(tab, "Erase", [(6, 7)])
+  play_day(tab)
+  expect text_of(tab, ".scores dd").starts_with("41 |")
+  expect saved_park(tab, :green, :day).pieces.values().has(:placard)
 }

@@ -56,6 +56,7 @@ spec fn has_true_scenery(view: View, line: Line, position: Size) -> Bool {
 
   line.spots.get(position) is some(eye)
     and sight.has_true_spectacles(view, line.park, eye)
+    and sight.has_true_placards(view, line.park, eye)
     and sight.has_true_ride(view, line.park, eye)
     and sight.has_true_darkness(view, line.park, eye)
 }

@@ -1,6 +1,7 @@
+import random
 import ./grid { Cell }
 import ./guest { Status }
-import ./helpers { day_at, drag, park_of, whole_day }
+import ./helpers { day_at, drag, night_of, park_of, whole_day }
 import ./park { Paving }
 import ./railings
 import ./tools { Tool }
@@ -126,4 +127,34 @@ test "on every beat, everyone is where a plain model puts them" {
   }
 
   expect day.is_over()
+}
+
+test "placards cheer each guest just when a plain count says, and move nobody" (seed: u32) {
+  var rng = random.new(seed), drawing = ""
+  for mark in "........\n.G>e>>v.\n......S.\n..v<<<<.\n..v.....\n..>>>>P.".bytes {
+    drawing.push(if mark == '.' { "......!!#T*"[rng.below(11)] } else { mark })
+  }
+
+  (park, bare) = each(
+    (park_of(drawing), park_of(drawing.replace("!", "."))),
+    (night_of(drawing), night_of(drawing.replace("!", "."))),
+  )
+  day = whole_day(park, 8)
+  for number, guest in whole_day(bare, 8).guests {
+    var unread = park.pieces.keys().filter(cell => park.pieces.get(cell) == :placard), left = 3
+    beats = day.guests[number].journey.beats
+    expect beats.map(beat => beat.position) == guest.journey.beats.map(beat => beat.position)
+    for i, beat in beats {
+      eye = day.line.spots[beat.position]
+      near = unread.filter(cell => {
+        (across, down) = ((cell.x - eye.cell.x).abs(), (cell.y - eye.cell.y).abs())
+        max(across, down) <= 2 and across + down < 4 and sight.can_see_cell(bare, eye, cell)
+      })
+
+      cheers = min(near.size, left)
+      expect beat.feelings.progress == guest.journey.beats[i].feelings.progress + 50 * cheers
+      unread.retain(cell => not near.has(cell))
+      left -= cheers
+    }
+  }
 }

@@ -2,6 +2,7 @@
 //
 // Nothing here can reach the park or the other guests. A mood is worked out from a View, and from
 // the Views that came before it.
+import ./grid { Cell }
 import ./sight { Sighting, View }
 import ./spectacle { Spectacle }
 
@@ -9,6 +10,10 @@ import ./spectacle { Spectacle }
 pub type Mood = Int where 0 <= it <= 1000
 
 pub const first_mood: Mood = 500
+
+// A placard lifts every temperament alike, but guests get wise after a few.
+pub const placard_lift = 50
+pub const most_placards = 3
 
 // The first three columns are percentages of an ordinary guest's feelings.
 pub table Temperament | title: Str      | awe: Int | dread: Int | fidget: Int | ride_mood: Mood {
@@ -24,8 +29,9 @@ pub data Feelings { wonder: Int, progress: Int, diversion: Int, crowd: Int, tedi
 
 pub fn Feelings.total(self) -> Int { @wonder + @progress + @diversion + @crowd + @tedium }
 
-// `position` counts spots from the gate, and `mood` is how the beat left the guest.
-pub data Beat { position: Size, view: View, feelings: Feelings, mood: Mood }
+// `position` counts spots from the gate, `cheers` is how many placards cheered the guest, and
+// `mood` is how the beat left them.
+pub data Beat { position: Size, view: View, cheers: Size, feelings: Feelings, mood: Mood }
 
 // `beat` is when it happened, and `rivals` is how many others were first seen at the same time.
 pub data Surprise { beat: Size, distance_squared: Int, rivals: Int, joy: Int }
@@ -36,6 +42,7 @@ pub type Journey {
   pub readonly temperament: Temperament,
   pub readonly beats: List<Beat> = [],
   pub readonly surprises: Map<Spectacle, Surprise> = Map(),
+  cheered_by: Set<Cell> = Set(),
   nearest_ride: Int? = none,
 }
   // All the wonder that a guest has felt comes from one surprise for each spectacle.
@@ -53,6 +60,15 @@ pub type Journey {
     every seen in beat.view.spectacles {
       @surprises.get(seen.spectacle) is some(surprise) and surprise.beat <= i
     }
+  }
+  // Every cheer came from a different placard, and there are never more than three.
+  claim @beats.sum(beat => beat.cheers) == @cheered_by.size and @cheered_by.size <= 3
+  // Those placards have been in view, and any other that has came too late.
+  claim every placard in @cheered_by {
+    any beat in @beats { beat.view.placards.has(placard) }
+  }
+  claim every beat in @beats {
+    every placard in beat.view.placards { @cheered_by.has(placard) or @cheered_by.size == 3 }
   }
   // `nearest_ride` is the nearest that the ride has been in any View.
   claim every beat in @beats {
@@ -123,14 +139,26 @@ pub fn Journey.take_in(edit self, position: Size, view: View) {
     @felt().wonder == 0
   }
 
-  // Progress is a step, or the ride in view and nearer than in any View before.
+  // Only a placard that's in view can cheer, and none cheers twice.
+  claim every placard in old @cheered_by { @cheered_by.has(placard) }
+  claim every placard in @cheered_by { old @cheered_by.has(placard) or view.placards.has(placard) }
+  claim @beats.last()?.cheers == @cheered_by.size - old @cheered_by.size
+  claim if every placard in view.placards {
+    any beat in old @beats { beat.view.placards.has(placard) }
+  } {
+    @beats.last()?.cheers == 0
+  }
+
+  // Progress is a step, a placard's cheer, or the ride in view and nearer than in any View before.
   spec has_stepped = (old @beats).last()?.position != position
   spec is_nearest_yet = view.ride_distance_squared is some(distance) and every beat in old @beats {
     if beat.view.ride_distance_squared is some(before) { distance < before }
   }
 
   claim @felt().progress
-    == (if has_stepped { 3 } else { 0 }) + (if is_nearest_yet { 15 } else { 0 })
+    == (if has_stepped { 3 } else { 0 })
+      + (if is_nearest_yet { 15 } else { 0 })
+      + 50 * (@cheered_by.size - old @cheered_by.size)
 
   // Two people ahead never hurt, and more do whenever the crowd in view has grown.
   claim if view.people_ahead <= 2 { @felt().crowd == 0 }
@@ -152,7 +180,9 @@ pub fn Journey.take_in(edit self, position: Size, view: View) {
 
   previous = copy @beats.last()
   has_moved = previous?.position != position
-  progress = progress_felt(has_moved, view.ride_distance_squared, @nearest_ride)
+  cheers = note_placards(edit @cheered_by, view)
+  progress =
+    progress_felt(has_moved, view.ride_distance_squared, @nearest_ride) + placard_lift * cheers
   crowd =
     -dread_of(view.people_ahead, previous?.view.people_ahead else 0) * @temperament.dread / 100
   diversion = if has_moved { 0 } else { diversion_in(view)?.charm else 0 }
@@ -164,6 +194,7 @@ pub fn Journey.take_in(edit self, position: Size, view: View) {
   @beats.push(Beat {
     position,
     view,
+    cheers,
     feelings,
     mood: (mood_before + feelings.total()).clamp(0, 1000),
   })
@@ -221,6 +252,16 @@ fn note_surprises(
   }
 
   wonder
+}
+
+// Adds the placards that are new, until the guest gets wise, and returns how many that was.
+fn note_placards(edit cheered_by: Set<Cell>, view: View) -> Size {
+  before = cheered_by.size
+  for placard in view.placards {
+    if cheered_by.size < most_placards { cheered_by.add(placard) }
+  }
+
+  cheered_by.size - before
 }
 
 // The percentage of its wonder that a spectacle has when it's first seen from this far off.

@@ -1,3 +1,5 @@
+import ./helpers { at }
+
 fn seeing(spectacle: Spectacle, distance_squared: Int) -> Sighting {
   Sighting { spectacle, distance_squared }
 }
@@ -87,4 +89,16 @@ test "a guest who's standing watches the most charming spectacle that's near" {
   var journey = walk([view])
   journey.take_in(0, view)
   expect journey.beats.map(beat => beat.feelings.diversion) == [0, 6]
+}
+
+test "a placard is five points of progress for every temperament, on top of the step's own" {
+  placard = View { placards: [at(0, 0)] }
+  trip = walk([placard, placard, View {}, placard], each(Temperament.all))
+  expect trip.beats.map(beat => beat.feelings.progress) == [53, 3, 3, 3]
+  expect trip.beats[0].mood == 551 and trip.surprises.is_empty()
+}
+
+test "placards that come together each count, but only up to the third" {
+  views = [[0, 1], [2, 3], [3, 4]].map(xs => View { placards: xs.map(x => at(x, 0)) })
+  expect walk(views).beats.map(beat => beat.feelings.progress) == [103, 53, 3]
 }

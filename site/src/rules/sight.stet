@@ -192,6 +192,8 @@ pub data Sighting { spectacle: Spectacle, distance_squared: Int }
 // All that a guest knows of the world. Their mood is worked out from this and their own memories.
 pub data View {
   spectacles: List<Sighting> = [],
+  // Only those that are near enough to read.
+  placards: List<Cell> = [],
   people_ahead: Size = 0,
   ride_distance_squared: Int? = none,
   // It's dark in a tunnel, and on an unlit step.
@@ -232,6 +234,21 @@ pub spec fn has_true_spectacles(view: View, park: Park, eye: Spot) -> Bool {
     }
 }
 
+// A placard can be read when it's in sight, from the five-by-five square without its corners.
+pub spec fn can_read_placard(park: Park, eye: Spot, cell: Cell) -> Bool {
+  (across, down) = ((eye.cell.x - cell.x).abs(), (eye.cell.y - cell.y).abs())
+  park.pieces.get(cell) == :placard
+    and across <= 2
+    and down <= 2
+    and (across, down) != (2, 2)
+    and is_in_sight(park, eye, Spot { cell, level: :ground })
+}
+
+// The View has every placard that can be read, and no other.
+pub spec fn has_true_placards(view: View, park: Park, eye: Spot) -> Bool {
+  every cell: Cell { view.placards.has(cell) == can_read_placard(park, eye, cell) }
+}
+
 // The View has the distance to the nearest part of the ride that's in sight, if any is.
 pub spec fn has_true_ride(view: View, park: Park, eye: Spot) -> Bool {
   (if view.ride_distance_squared is some(nearest) {
@@ -263,6 +280,7 @@ pub fn look(park: Park, eye: Spot, ahead: [Spot]) -> View {
 
   claim has_true_spectacles(result, park, eye) and has_true_ride(result, park, eye)
   claim has_true_darkness(result, park, eye)
+  claim has_true_placards(result, park, eye)
 
   // No spectacle is listed twice, and the order that they were built in doesn't show.
   claim every later, seen in result.spectacles {
@@ -271,6 +289,7 @@ pub fn look(park: Park, eye: Spot, ahead: [Spot]) -> View {
 
   View {
     spectacles: spectacles_in_view(park, eye),
+    placards: placards_in_view(park, eye),
     people_ahead: ahead.count(spot => can_see(park, eye, spot)),
     ride_distance_squared: distance_to_ride(park, eye),
     is_dark: eye.level == :tunnel or not is_lit(park, eye.cell),
@@ -299,6 +318,21 @@ fn spectacles_in_view(park: Park, eye: Spot) -> List<Sighting> {
   // The order that they were built in mustn't matter.
   found.sort_by(sighting => Int(sighting.spectacle))
   found
+}
+
+fn placards_in_view(park: Park, eye: Spot) -> List<Cell> {
+  claim every cell: Cell { result.has(cell) == can_read_placard(park, eye, cell) }
+
+  var found = List<Cell>()
+  for cell, piece in park.pieces {
+    if piece == :placard
+        and eye.cell.distance_squared(cell) <= 5
+        and can_see_cell(park, eye, cell) {
+      found.push(cell)
+    }
+  }
+
+  found.sorted_by(cell => (cell.y, cell.x))
 }
 
 fn distance_to_ride(park: Park, eye: Spot) -> Int? {

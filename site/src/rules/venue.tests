@@ -1,4 +1,8 @@
-import ./helpers { bare_night, click, first_night, orchard_night, volcano_night, whole_day, winner }
+import ./helpers {
+  bare_night, click, draw, first_night, orchard_night, volcano_night, whole_day, winner,
+  with_placards,
+}
+import ./journey
 import ./report
 
 test "every venue can be won within its budget" {
@@ -37,4 +41,75 @@ test "the night has its own targets, and the orchard's can be met" {
   expect Venue.all.map(venue => venue.target_at(:night)) == [86, 84, 78]
   expect Venue.all.map(venue => venue.target_at(:day)) == [80, 78, 72]
   expect orchard_night().coins_left() == 1 and outcome(orchard_night(), :orchard) == (90, 32, 0)
+}
+
+// Mabel never has to stand still, so she has one beat for each step. The gate is step 1.
+fn mabel_at(park: Park, steps: [Int]) -> List<Int> {
+  beats = whole_day(park, 24).guests[0].journey.beats
+  steps.map(step => journey.points(beats[step - 1].mood))
+}
+
+fn steps_cheered(park: Park) -> List<Int> {
+  beats = whole_day(park, 24).guests[0].journey.beats
+  beats.filter(beat => beat.cheers > 0).map(beat => beat.position + 1)
+}
+
+test "a placard lifts a guest as they come within two cells" {
+  expect outcome(with_placards([])) is (42, 0, _)
+  park = with_placards([(6, 7)])
+  expect mabel_at(park, [8, 9, 10, 11]) == [51, 56, 56, 56] and steps_cheered(park) == [9]
+  expect outcome(park) is (45, 1, _)
+}
+
+test "placards that are just too far off cheer nobody" {
+  park = with_placards([(6, 8), (0, 3)])
+  expect park.coins_left() == 215 and outcome(park).0 == 42
+  expect whole_day(park, 24).guests == whole_day(with_placards([]), 24).guests
+}
+
+test "a placard that the line passes twice only cheers the first time" {
+  var park = Park(Venue.green.plot())
+  draw(edit park, :path, [(2, 10), (2, 5), (6, 5), (6, 9), (11, 9), (11, 1)])
+  expect outcome(park).0 == 37
+  click(edit park, :placard, [(4, 8)])
+  expect mabel_at(park, List.filled_by(22, i => i + 1)) == [50] + List.filled(21, 55)
+  expect outcome(park) is (41, 1, _)
+}
+
+test "three placards cheer a guest, and a fourth does nothing" {
+  (park, coins) = each(
+    (with_placards([(4, 9), (6, 7), (9, 3)]), 211),
+    (with_placards([(4, 9), (6, 7), (9, 3), (12, 3)]), 207),
+  )
+  expect steps_cheered(park) == [1, 9, 12] and mabel_at(park, [1, 9, 12]) == [55, 60, 65]
+  expect outcome(park) is (51, 5, _) and park.coins_left() == coins
+}
+
+test "two placards at once count as two" {
+  park = with_placards([(6, 7), (6, 3)])
+  expect mabel_at(park, [8, 9]) == [51, 61] and outcome(park) is (48, 2, _)
+}
+
+test "at night a placard cheers nobody until it's lit" {
+  var park = with_placards([(6, 7)], :night)
+  expect whole_day(park, 24).guests == whole_day(bare_night(), 24).guests
+  click(edit park, :lamp, [(6, 6)])
+  expect mabel_at(park, [8, 9]) == [48, 54] and outcome(park) is (44, 1, _)
+  click(edit park, :erase, [(6, 7)])
+  expect outcome(park).0 == 41
+}
+
+test "a placard that's hidden waits until it's seen from within two cells" {
+  var hedged = with_placards([(6, 7)]), roofed = with_placards([(6, 7)])
+  click(edit hedged, :hedge, [(5, 6)])
+  expect steps_cheered(hedged) == [10]
+  click(edit hedged, :hedge, [(6, 6)])
+  expect steps_cheered(hedged) == []
+  click(edit hedged, :pave(:bridge), [(7, 5)])
+  expect steps_cheered(hedged) == [11]
+
+  click(edit roofed, :pave(:tunnel), [(5, 5), (6, 5)])
+  expect steps_cheered(roofed) == [11]
+  click(edit roofed, :pave(:tunnel), [(7, 5)])
+  expect steps_cheered(roofed) == []
 }
