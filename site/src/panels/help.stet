@@ -63,6 +63,12 @@ view Guide() {
     "Trees always do. So do hedges and tunnels, except to or from the top of a bridge, and nobody sees into or out of a tunnel. "
     "Spectacles, the ride and bridges hide nothing."
   </p>
+  <h3>"Placards"</h3>
+  <p>
+    "“Nearly there!” is a fib, but it only costs {park.placard_cost} coins, and goes on any empty grass. "
+    "It lifts a guest's mood by {journey.points(journey.placard_lift)} points the first time that they see it from within two tiles, which is the five-by-five square around it, without the corners. "
+    "So don't hide it, and light it at night. Guests get wise, and after three have cheered them, the rest do nothing."
+  </p>
   <NightGuide/>
   <h3>"If the line goes the wrong way"</h3>
   <p>

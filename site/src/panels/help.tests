@@ -31,3 +31,12 @@ test "the help explains the night" {
     expect tab.has_text(css("dialog"), words)
   }
 }
+
+test "the help explains placards" {
+  tab = open_tab("/")
+  tab.click("How to play")
+  expect tab.is_visible("Placards")
+  for words in ["costs 4 coins", "by 5 points the first time", "light it at night", "after three"] {
+    expect tab.has_text(css("dialog"), words)
+  }
+}

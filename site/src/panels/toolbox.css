@@ -1,5 +1,5 @@
 .toolbox { display: grid; gap: 0.5rem; }
-.toolbox.with-lamp { --tool-width: 3.35rem; }
+.toolbox.with-lamp { --tool-width: 3.2rem; }
 .tip { margin: 0; text-align: center; font-size: 0.875rem; color: var(--muted-foreground); }
 .tip strong { color: var(--foreground); }
 .shelves { display: flex; flex-wrap: wrap; justify-content: center; gap: 0.25rem 1rem; }
@@ -10,7 +10,7 @@
   display: grid;
   justify-items: center;
   gap: 0;
-  width: var(--tool-width, 3.6rem);
+  width: var(--tool-width, 3.4rem);
   padding: 0.45rem 0 0.3rem;
   border-radius: 0.7rem;
   font-size: 0.72rem;
@@ -43,7 +43,8 @@
 @media (max-width: 66rem) {
   .shelves { column-gap: 0.4rem; }
   .shelf { gap: 0; }
-  .tool { width: 2.75rem; font-size: 0.6rem; }
+  /* A shelf has up to eight tools, and keeps them in one row on a phone. */
+  .tool { width: min(2.75rem, (100vw - 1.75rem) / 8); font-size: min(0.6rem, 2.5vw); }
   .tool > :global(svg) { width: 2.2rem; height: 2.2rem; }
   .tip { min-height: 2lh; font-size: 0.8rem; }
 }

@@ -1,5 +1,6 @@
 // The tools, and the words that explain them.
 import icons { Icon }
+import ../rules/journey
 import ../rules/park
 import ../rules/spectacle { Spectacle }
 import ../rules/tools { Tool }
@@ -47,8 +48,7 @@ fn tip(tool: Tool) -> Text {
       "Crosses water, or the line itself. From the top, guests see over every hedge."
     :hedge => "Blocks the view. Use it to hide the crowd, and to keep a spectacle secret until the last step."
     :lamp => "Lights two tiles around it, unless a hedge, a tree or a tunnel is in the way. Light the spectacles, and not the crowd."
-    :placard =>
-      "Cheers each guest once, when they see it within two tiles. Only three work on anyone."
+    :placard => "Lifts a guest's mood by {journey.points(journey.placard_lift)} the first time they see it within two tiles. After three, they get wise."
     :erase => "Refunds in full. A tunnel or a bridge comes down to plain path first."
     :spectacle(spectacle) => "Surprise {spectacle.wonder / 10}, diversion {spectacle.charm}. {advice(spectacle)} There's only one, so placing it again moves it."
   }
