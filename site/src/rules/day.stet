@@ -1,4 +1,5 @@
 // A day at the park, which goes by in beats. On each one, the line can move up by a step.
+import ./grid { Cell }
 import ./guest { Guest }
 import ./journey { Journey }
 import ./line { Line }
@@ -87,6 +88,18 @@ spec fn has_looked(
     and beat.view.people_ahead == heads_in_sight(line, queue, position)
     and now.beats == before.beats + [beat]
     and identical(now, before.after(position, beat.view))
+}
+
+// Nobody is cheered by a placard that's hidden, unlit, too far off or not there at all.
+pub proof fn only_placards_in_sight_cheer(day: Day) {
+  claim every guest in day.guests {
+    every beat in guest.journey.beats {
+      if beat.cheers > 0 {
+        day.line.spots.get(beat.position) is some(eye)
+          and any cell: Cell { sight.can_read_placard(day.line.park, eye, cell) }
+      }
+    }
+  }
 }
 
 pub fn open(take line: Line, guest_count: Size) -> Day? {

@@ -1,5 +1,4 @@
 import random
-import ./grid { Cell }
 import ./guest { Status }
 import ./helpers { day_at, drag, night_of, park_of, whole_day }
 import ./park { Paving }

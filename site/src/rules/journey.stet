@@ -63,6 +63,7 @@ pub type Journey {
   }
   // Every cheer came from a different placard, and there are never more than three.
   claim @beats.sum(beat => beat.cheers) == @cheered_by.size and @cheered_by.size <= 3
+  claim every beat in @beats { beat.cheers == 0 or not beat.view.placards.is_empty() }
   // Those placards have been in view, and any other that has came too late.
   claim every placard in @cheered_by {
     any beat in @beats { beat.view.placards.has(placard) }
@@ -180,15 +181,15 @@ pub fn Journey.take_in(edit self, position: Size, view: View) {
 
   previous = copy @beats.last()
   has_moved = previous?.position != position
-  cheers = note_placards(edit @cheered_by, view)
-  progress =
-    progress_felt(has_moved, view.ride_distance_squared, @nearest_ride) + placard_lift * cheers
   crowd =
     -dread_of(view.people_ahead, previous?.view.people_ahead else 0) * @temperament.dread / 100
   diversion = if has_moved { 0 } else { diversion_in(view)?.charm else 0 }
   tedium = -tedium_of(@mood(), has_moved, view.is_dark, @temperament)
   mood_before = @mood()
   wonder = note_surprises(edit @surprises, view, @beats.size, @temperament.awe)
+  cheers = note_placards(edit @cheered_by, view)
+  progress =
+    progress_felt(has_moved, view.ride_distance_squared, @nearest_ride) + placard_lift * cheers
 
   feelings = Feelings { wonder, progress, diversion, crowd, tedium }
   @beats.push(Beat {
@@ -256,6 +257,13 @@ fn note_surprises(
 
 // Adds the placards that are new, until the guest gets wise, and returns how many that was.
 fn note_placards(edit cheered_by: Set<Cell>, view: View) -> Size {
+  proved require cheered_by.size <= 3
+  claim cheered_by.size == (old cheered_by).size + result and cheered_by.size <= 3
+  claim every placard in old cheered_by { cheered_by.has(placard) }
+  claim every placard in cheered_by { (old cheered_by).has(placard) or view.placards.has(placard) }
+  claim every placard in view.placards { cheered_by.has(placard) or cheered_by.size == 3 }
+  claim if every placard in view.placards { (old cheered_by).has(placard) } { result == 0 }
+
   before = cheered_by.size
   for placard in view.placards {
     if cheered_by.size < most_placards { cheered_by.add(placard) }

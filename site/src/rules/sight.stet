@@ -325,14 +325,24 @@ fn placards_in_view(park: Park, eye: Spot) -> List<Cell> {
 
   var found = List<Cell>()
   for cell, piece in park.pieces {
-    if piece == :placard
-        and eye.cell.distance_squared(cell) <= 5
-        and can_see_cell(park, eye, cell) {
+    invariant every other: Cell {
+      found.has(other) == (can_read_placard(park, eye, other) and not _rest.has(other))
+    }
+
+    if piece == :placard and is_within_two(eye.cell, cell) and can_see_cell(park, eye, cell) {
       found.push(cell)
     }
   }
 
   found.sorted_by(cell => (cell.y, cell.x))
+}
+
+fn is_within_two(a: Cell, b: Cell) -> Bool {
+  spec across = (a.x - b.x).abs()
+  spec down = (a.y - b.y).abs()
+  claim result == (across <= 2 and down <= 2 and (across, down) != (2, 2))
+
+  a.distance_squared(b) <= 5
 }
 
 fn distance_to_ride(park: Park, eye: Spot) -> Int? {
