@@ -55,14 +55,15 @@ given the park or the other guests.
   changes anyone's journey, and its earlier beats stay as they were.
 - Proved: that View has just the spectacles in sight, each at its own distance, and the distance to
   the nearest part of the ride in sight. It counts just the people who are further up the line and
-  in sight.
+  in sight, and has just the placards that are in sight within two cells.
 - Proved: a thing is in sight just when it's within five cells, or seven from a bridge, neither end
   is in a tunnel, and nothing is in the way. A tree is always in the way, and so is a hedge or a
   tunnel unless one end is on a bridge. At night, its cell has to be lit too. A cell with a guest in
   sight never counts as hidden, which is what the page's shade goes by.
 - Proved: two or fewer people in view are no crowd, and more hurt whenever their number grows. With
-  no spectacle in view there's no wonder or diversion. Progress comes just from a step, or from
-  seeing the ride nearer than ever. A mood rises by no more than its wonder, progress and diversion.
+  no spectacle in view there's no wonder or diversion. Progress comes just from a step, a placard
+  in view, or seeing the ride nearer than ever. A mood rises by no more than its wonder, progress
+  and diversion.
 - Only tested: which cells lie on a slanting line of sight (against a slow model, at every slope),
   which spectacle diverts a guest and when, and how strong wonder, a crowd and tedium are.
 
@@ -97,8 +98,8 @@ their order too, unless that bridge has become a crossing. Then a loop that the 
 borrowed can be walked as it was drawn. The next rule outranks this one.
 - Checked on every call, and proved never to be skipped: after such a drag the line still reaches
   the ride and has all its cells. They're just the same cells in the same order, unless the tool was
-  Bridge and the line has gained a tile that was loose. That leaves out a Bridge drag over a drawn
-  crossing.
+  Bridge and the line has gained a tile that was loose. A Bridge drag over a drawn crossing is only
+  checked to reach the ride.
 - Only tested, on random parks: what's built, refused and charged, and how loose paving is taken in.
   On a line that was drawn in one stroke, a piece is refused just when no line could run through it
   in that order. Among muddled strokes, one is now and then refused because the railings can't be
@@ -115,7 +116,9 @@ the line that they make, unless other crossings still need bridges, when it turn
   crossings have theirs, the stroke now and then has to be drawn again.
 
 **A Bridge drag along a finished line never closes the park,** even over a drawn crossing, where
-the route may change.
+the route may change. If bridging the crossing would close it, the drag keeps the line instead.
+- Checked on every call, and proved never to be skipped: after any Bridge drag or click that stays on
+  a finished line, the line still reaches the ride.
 
 **One drag puts a misread line right.** Strokes that run against each other, and several detours in
 mixed directions, can be misread. A single Path drag that starts on the gate and ends on the platform
@@ -186,17 +189,27 @@ of the step's own, and two placards at once count as two. The graph's caption fo
 Moods respond only to what can be seen, so a placard does nothing while it's hidden or unlit, or
 the guest is in a tunnel. It isn't used up by that, and cheers them if they see it from near enough
 later.
+- Proved: each cheer that a guest gets is from a different placard, and there are never more than
+  three. Every placard that they see from within two cells cheers them there and then, unless it
+  has already or three have. Nobody is cheered where there's no placard in sight within two cells.
+- Proved: each cheer adds just 5 points to that beat's progress. A mood still stops at 100.
+- Only tested: the caption, and that placards move nobody.
 
 **A placard costs 4 coins, by day or at night, and there can be any number.** Its key is N. It's
 placed, refused and removed as a lamp is. It hides nothing, gives no light and isn't a spectacle.
 Saves, links, Undo and "Copy my day park" keep it.
+- Proved: placing a placard succeeds just when the cell is empty grass and 4 coins are left. It never
+  removes another piece, and a refusal changes nothing. The rules of sight and light that are proved
+  above give it no part in hiding or lighting anything.
+- Only tested: where it lands, what other tools do to it, that it's kept, and that all the tools are
+  in view on a phone of 360 by 700.
 
 It's also proved that a park is never over its budget, and that the park itself only refuses a piece
 for its ground, its price or being a second of one spectacle. That leaves out the refusals that keep
-a line, and the Lamp's, above. A day earns a star just when at least half of all its guests have
-ridden and preferred the queue, counting any who were turned away, and two just when all have.
-Averaging the moods, the reviews, the other tips, the saving and all that the page draws are only
-tested.
+a line, and the Lamp's and the Placard's, above. A day earns a star just when at least half of all
+its guests have ridden and preferred the queue, counting any who were turned away, and two just when
+all have. Averaging the moods, the reviews, the other tips, the saving and all that the page draws
+are only tested.
 
 **The owner has settled these too.**
 - A park doesn't remember the order of its strokes. Saves and links keep their form, and every park
