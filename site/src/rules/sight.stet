@@ -298,6 +298,13 @@ pub fn look(park: Park, eye: Spot, ahead: [Spot]) -> View {
 }
 
 fn spectacles_in_view(park: Park, eye: Spot) -> List<Sighting> {
+  claim has_true_spectacles(View { spectacles: result }, park, eye)
+  claim every sighting in result {
+    any cell, piece in park.pieces {
+      piece == :spectacle(sighting.spectacle) and can_see_cell(park, eye, cell)
+    }
+  }
+
   var found = List<Sighting>()
   for cell, piece in park.pieces {
     invariant every seen in found {
@@ -346,6 +353,8 @@ fn is_within_two(a: Cell, b: Cell) -> Bool {
 }
 
 fn distance_to_ride(park: Park, eye: Spot) -> Int? {
+  claim has_true_ride(View { ride_distance_squared: result }, park, eye)
+
   // Nothing is built on the ride, so all of it is on the ground.
   prove every cell, terrain in park.plot.features {
     if terrain == :ride { park.paving(cell) is none }
