@@ -35,13 +35,15 @@ as long as that park is as the tab left it.
 
 ## The rules that it keeps
 
-The proofs are about the code in site/src/rules, and cover the calls that return. That none of it
-panics is only tested, and so is all that the page does with it.
+The proofs are about the game's rules, in site/src/rules. That those never crash is only tested,
+and so is all that the page does with them. Below, "just when" means "when, and only when". "Checked
+on every call" means that the game tests its own answer before using it.
 
 **Guests leave the line in exactly the order that they joined it.**
-- Proved: those who have left, followed by those still waiting, are always just those who joined, in
-  that order. Newcomers start at the gate, nobody passes or shares a spot, and on each beat everyone
-  who has room steps forward. A guest is only turned away when someone is standing at the gate.
+- Proved: everyone who has joined the line is still in it or has left it, and they leave in the order
+  that they joined. Newcomers start at the gate, and nobody passes or shares a spot. On each beat,
+  which is half a second, everyone who has room steps forward. A guest is only turned away when
+  someone is standing at the gate.
 - Proved: a guest boards just when they're on the platform and the ride is loading. Nobody boards,
   or gets off, before someone who joined earlier, and the ride never holds more than four. Every day
   ends, with everyone who joined the line having left it.
@@ -49,8 +51,8 @@ panics is only tested, and so is all that the page does with it.
   a plain model, beat by beat).
 
 **Moods respond only to what can be seen from where a guest stands.** A mood is worked out from a
-`View`, the guest's own steps and temperament, and their memory of earlier views. That code is never
-given the park or the other guests.
+guest's View, which is all that they see on one beat, and from their own steps, their temperament and
+their memory of earlier Views. That code is never given the park or the other guests.
 - Proved: on each beat, each guest in the line takes in one View, from their own spot. Nothing else
   changes anyone's journey, and its earlier beats stay as they were.
 - Proved: that View has just the spectacles in sight, each at its own distance, and the distance to
@@ -96,22 +98,26 @@ nothing. A drag that leaves the line steers it, as Path does.
 A new bridge may still let the line take in loose paving. The line keeps all its cells, and keeps
 their order too, unless that bridge has become a crossing. Then a loop that the line had partly
 borrowed can be walked as it was drawn. The next rule outranks this one.
-- Checked on every call, and proved never to be skipped: after such a drag the line still reaches
-  the ride and has all its cells. They're just the same cells in the same order, unless the tool was
-  Bridge and the line has gained a tile that was loose. A Bridge drag over a drawn crossing is only
-  checked to reach the ride.
-- Only tested, on random parks: what's built, refused and charged, and how loose paving is taken in.
-  On a line that was drawn in one stroke, a piece is refused just when no line could run through it
-  in that order. Among muddled strokes, one is now and then refused because the railings can't be
-  made to read the line back.
+- Checked on every call, and proved never to be skipped: after a Tunnel drag, the line has the same
+  cells in the same order. After a Bridge drag it has all its cells, and their order only changes if
+  it has taken in loose paving.
+- That check leaves out a Bridge drag over any cell that the game takes for a crossing. Finding
+  crossings isn't proved, and the game sometimes sees one where there's none, mostly beside water or
+  a bridge. Such a drag can reorder or shorten the line, with no message (REVIEWS.md, bug 1).
+- Only tested, on random parks without water: what's built, refused and charged, and how loose
+  paving is taken in. On a line that was drawn in one stroke, a piece is refused just when no line
+  could run through it in that order. Among muddled strokes, one is now and then refused because the
+  railings can't be made to read the line back.
 
 **A line drawn in one stroke is followed once each crossing has its bridge,** whichever order the
 bridges go in. Where the drawn strokes cross straight over, Bridge builds without turning any tile,
 and the line may change. A drag along the line bridges those crossings first. The rest of it keeps
 the line that they make, unless other crossings still need bridges, when it turns no tile either.
-- Only tested, with the Bridge tool on random strokes: that they're followed, and that just their
-  crossings are taken for crossings. That covers a stroke from either end, one through a cell of
-  water, and a drag that raises a crossing's ramps too.
+- Only tested, with the Bridge tool on random strokes: that they're followed. That covers a stroke
+  from either end, one through a single cell of water, and a drag that raises a crossing's ramps too.
+  Telling crossings from other cells is tested only on dry land, before any bridge is built.
+- A stroke that goes over water more than once is sometimes misread, even with all its bridges
+  (REVIEWS.md, bug 2). Dragging the same Path again puts it right.
 - A bridge anywhere else still keeps the line, and may turn tiles to do so. If it goes in before the
   crossings have theirs, the stroke now and then has to be drawn again.
 
@@ -153,8 +159,8 @@ always lit, and light nothing else. A lit bridge is lit on top and beneath, and 
 Guests can see out from an unlit step, but feel the dark there as they do in a tunnel.
 - Proved: a cell is lit just when that rule says. No person or spectacle on an unlit cell is ever in
   a guest's View, and a View is dark just in a tunnel or on an unlit step.
-- Proved: a spot can be seen at night just when it's lit, and can be seen by day in the same park
-  without its lamps. So light never shows what the day would hide, and a lamp hides nothing.
+- Proved: a spot is seen at night just when it's lit and would be seen by day, with the lamps taken
+  away. So light never shows what the day would hide, and a lamp hides nothing.
 - Only tested: which cells lie on a slanting ray of light (against a slow model), and how dull the
   dark is.
 
@@ -204,12 +210,17 @@ Saves, links, Undo and "Copy my day park" keep it.
 - Only tested: where it lands, what other tools do to it, that it's kept, and that all the tools are
   in view on a phone of 360 by 700.
 
-It's also proved that a park is never over its budget, and that the park itself only refuses a piece
-for its ground, its price or being a second of one spectacle. That leaves out the refusals that keep
-a line, and the Lamp's and the Placard's, above. A day earns a star just when at least half of all
-its guests have ridden and preferred the queue, counting any who were turned away, and two just when
-all have. Averaging the moods, the reviews, the other tips, the saving and all that the page draws
-are only tested.
+**A park is never over its budget.**
+- Proved: what's built never costs more than the budget. A piece is only refused for its ground, its
+  price or being a second of one spectacle, apart from the refusals above that keep a line, or keep
+  a lamp or a placard to empty grass.
+
+**A day's stars count every guest who came.** One who was turned away doesn't prefer the queue.
+- Proved: a day earns the first star just when at least half of its guests have ridden and preferred
+  the queue, and the second just when all have.
+- Only tested: working out the average moods, on which those preferences and the third star depend.
+
+The reviews, the other tips, the saving and all that the page draws are only tested.
 
 **The owner has settled these too.**
 - A park doesn't remember the order of its strokes. Saves and links keep their form, and every park
