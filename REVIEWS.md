@@ -82,3 +82,93 @@ gives a limit. **Undo stopped after 200 steps, at the link's empty park,** and t
 - Full storage, which is reported, and a save cut short, which gives the first park.
 - Drags by mouse, touch and keys, one let go outside the picture, one when zoomed in, and five
   window sizes. On a patch of 120 tiles, a whole drag took about a second.
+
+## 2027-01-09, a second look, at 3aebd19
+
+Five more bugs, each seen in the built page in Chromium. Cells, drags and parks are given as above.
+The three bugs above are still open, and these are numbered on from them.
+
+### 4. On a phone, tapping a guest can end the day, or show someone else
+
+**The right answer** is that guest's graph and review (SPEC, "Clicking any guest shows their
+journey"). Each case is in Teacup Green's first park, with the page scrolled to the top and no
+journey showing. The taps lasted 80 ms, in Chromium's touch emulation, and not on a real phone.
+
+- At 390 by 844, open the park, pause as soon as it says "1 in line", and tap Mabel in the picture.
+  **The page scrolled, the same tap pressed "Back to building", and the day was gone.**
+- At 430 by 932, do the same. **It showed Ravi.** Skip to closing time instead, and tap Mabel, Otis,
+  Priya or Gus on the street. **Each tap closed the park,** and the verdict and reviews went with it.
+- At 390 by 844, at closing time, tap Wren, Tomasz, Ines or Kofi. **The journey opened and closed
+  again.**
+
+With 20 or so in line, at least 4 of the 24 guests went wrong at each of 360 by 700, 375 by 667, 390
+by 664 and 430 by 932. With a mouse at 430 by 932, all 24 were right at closing time.
+
+### 5. At the orchard's closing time, clicking a guest's face shows the next guest's journey
+
+Wee Wheel Orchard, with a mouse, at 1440 by 900. Path (11, 10), (9, 10), (9, 1), (2, 1). Open the
+park, and skip to closing time. Click the middle of Noor's face, which is in plain view. Noor is the
+13th along the street from its far end.
+
+**The right answer** is Noor's graph and review. **It showed Clive's,** and put the spotlight on him.
+It gave the next guest for 24 of the 32 faces. At the other two venues, every face was right.
+
+### 6. Erasing a loose tile can shorten the line
+
+Teacup Green, with no water or bridge. Path (2, 10), (3, 10), (3, 9), (5, 9), (5, 10), (6, 10),
+(6, 7), (5, 7), (5, 6), (4, 6), (4, 5), (7, 5), (7, 4), (8, 4), (8, 3), (10, 3), (10, 1), (11, 1).
+Add a detour, with Path (7, 4), (7, 3), (6, 3), (6, 2), (4, 2), (4, 3), (3, 3), (3, 5), (2, 5),
+(2, 8), (4, 8), (4, 6). The line is 39 steps, with 2 loose tiles. Erase the one at (6, 5).
+
+**The right answer** is the same 39 steps, with 1 loose tile. Loose paving "isn't part of the line"
+(README), and every tile that the line used is still there. **It fell to 33 steps, with 7 loose,** and
+no message. Of 12,958 loose tiles that were erased after one random detour, 312 shortened the line.
+
+### 7. On a line that crosses water, a detour can add too little, or shorten it
+
+**The right answer** is a line that "gains at least the length that a detour adds, whichever way
+that's drawn" (README). In both cases it's just as it was drawn until the detour, which is on grass.
+
+- Molehill Creek. Path (1, 10), (1, 9), (2, 9), (2, 8), (4, 8), (4, 7), (7, 7), (7, 6), (8, 6),
+  (8, 5), (7, 5), (7, 4), (10, 4), (10, 2), (11, 2). Click Bridge on (6, 7), (7, 6), (8, 5), (7, 5)
+  and (8, 4), for 21 steps. Path (5, 7), (5, 6), (3, 6), (3, 7), (4, 7). It should be 25. **It's 23.**
+- Molehill Creek. Path (1, 10), (0, 10), (0, 9), (1, 9), (1, 8), (4, 8), (4, 7), (6, 7), (6, 6),
+  (7, 6), (7, 5), (6, 5), (6, 4), (8, 4), (8, 5), (9, 5), (9, 3), (8, 3), (8, 2), (11, 2). Click
+  Bridge on (6, 7), (6, 6), (7, 6), (7, 5), (8, 4), (8, 5), (8, 3) and (8, 2), for 27 steps. Path
+  (9, 3), (10, 3), (10, 4), (9, 4). It should be 29. **It took 2 coins, and fell to 25.**
+
+It happened to 62 of 6,146 random detours on lines over water, and to none of 7,467 on dry ones.
+
+### 8. A drag that's too dear doesn't say so, if it ends on bad ground
+
+Teacup Green. Put the eight spectacles on (4, 10) to (11, 10). Drag Tunnel from (0, 7) to (0, 6), from
+(4, 9) to (13, 9), and from (4, 8) to (7, 8), which leaves 10 coins. Path (2, 10), (2, 5), (11, 5),
+(11, 1), (12, 1), which overshoots the platform by one cell.
+
+**The right answer** includes "You're 7 coins short", as it does without the overshoot (README, "says
+how many more coins all of it needed"). **It said only "The gate, the platform and the ride have to
+stay clear",** though the line stopped short for want of coins.
+
+### For the owner to decide
+
+- **Should a pinch zoom while a building tool is in hand?** It does with Look. With Path, which is in
+  hand at the start, the first finger builds instead. One pinch on the first park, with that finger
+  going from (6, 7) to (3, 8), paved over the gnome and two hedges. Undo brings them back.
+- **Should one Erase drag take a tunnel down twice?** Press on the first park's tunnel at (2, 8), slip
+  just into the next cell, and come back. The path goes too, and the line is broken.
+- **May a tile that's added shorten the line?** The README says that the railings don't always find
+  the longest way. At the orchard, Path (11, 10), (11, 9), (12, 9), (12, 8), (7, 8), (7, 6), (6, 6),
+  (6, 3), (5, 3), (5, 1), (2, 1), with Bridge clicked on (11, 8) and (10, 8), is 21 steps. Path from
+  (11, 9) to (10, 9) makes it 19. So did 133 of 48,298 such tiles, all but one on lines over water.
+
+### What else was tried, and held
+
+- Three stars can be earned at night at Teacup Green and Molehill Creek, which no test shows. A search
+  found parks that score 94 and 89. Played at once in two tabs, both kept their stars after a reload.
+- On the first park, 275 short dead ends and detours each left the line at least as long as it
+  should be. On 58,149 random lines with extra bridges, dragging the same Path again kept the line.
+- The browser's Back and Forward around a link, with building in between, which lost nothing.
+- Erase aimed at each piece of the first park, shortcuts after the focused button has gone, and the
+  graph by keys.
+- A line of 109 steps, a night with 66 lamps, and plots that were paved at random from fence to fence.
+  No load, drag or skipped day took as much as a second, and the page logged no error.
