@@ -1,5 +1,6 @@
 import test_tabs { BrowserTab, css, open_tab, wait }
-import ./page_helpers { coins, open_park, open_with, plain, text_of }
+import ./page_helpers { coins, open_park, open_phone, open_with, plain, play_day, text_of }
+import ./scene/iso
 
 with test_tabs
 
@@ -66,4 +67,54 @@ test "nothing can be built while the park is open, even from another tab" {
   other.click("Undo")
   tab.click("Back to building")
   expect coins(tab) == "148"
+}
+
+// Where the middle of each of these is, in the picture's own units.
+fn middles(tab: BrowserTab, selector: Str) -> List<(F64, F64)> {
+  picture = tab.bounding_box(css("#park"))
+  scale = iso.width / picture.width
+  tab.bounding_boxes(css(selector)).map(
+    box => (
+      (box.x + box.width / 2.0 - picture.x) * scale,
+      (box.y + box.height / 2.0 - picture.y) * scale,
+    )
+  )
+}
+
+fn face_of(tab: BrowserTab, number: Int) -> (F64, F64) {
+  middles(tab, "#park [data-guest='{number}'] circle")[0]
+}
+
+fn tap_face(tab: BrowserTab, number: Int) {
+  (x, y) = face_of(tab, number)
+  tab.finger_down(css("#park"), x, y)
+  wait(80ms)
+  tab.finger_up()
+  wait(1s)
+}
+
+fn shown_guest(tab: BrowserTab) -> Text { text_of(tab, ".guest-card h2") }
+
+test "tapping a guest in the line shows their journey, and leaves the day paused" {
+  tab = open_phone(390, 844)
+  open_park(tab)
+  expect test_tabs.becomes_true(2s, () => text_of(tab, ".headcount") == "1 in line")
+  tab.tap("Pause")
+  tap_face(tab, 0)
+  expect shown_guest(tab) == "Mabel" and tab.is_visible("Resume")
+}
+
+test "a journey that's tapped open at closing time stays open" {
+  (width, height, number, name) = each(
+    (390, 844, 4, "Wren"),
+    (390, 844, 5, "Tomasz"),
+    (390, 844, 7, "Kofi"),
+    (430, 932, 0, "Mabel"),
+    (430, 932, 1, "Otis"),
+    (430, 932, 3, "Gus"),
+  )
+  tab = open_phone(width, height)
+  play_day(tab)
+  tap_face(tab, number)
+  expect shown_guest(tab) == name and tab.is_visible("Back to building")
 }

@@ -19,6 +19,15 @@ pub fn open_with(drawing: Str, place: Venue = :green, time: Time = :day) -> Brow
   tab
 }
 
+// The first park, on a touch screen of this size.
+pub fn open_phone(width: Int, height: Int) -> BrowserTab {
+  tab = open_blank_tab()
+  tab.add_touch_screen()
+  tab.resize(width, height)
+  tab.visit("/")
+  tab
+}
+
 pub fn open_night(park: Park, place: Venue = :green) -> BrowserTab {
   open_with(sketch.write(park), place, :night)
 }
