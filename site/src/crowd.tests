@@ -1,5 +1,7 @@
+import random
 import test_tabs { BrowserTab, css, open_tab, wait }
 import ./page_helpers { coins, open_park, open_phone, open_with, plain, play_day, text_of }
+import ./rules/guest
 import ./scene/iso
 
 with test_tabs
@@ -85,10 +87,10 @@ fn face_of(tab: BrowserTab, number: Int) -> (F64, F64) {
   middles(tab, "#park [data-guest='{number}'] circle")[0]
 }
 
-fn tap_face(tab: BrowserTab, number: Int) {
+fn tap_face(tab: BrowserTab, number: Int, held: Duration = 80ms) {
   (x, y) = face_of(tab, number)
   tab.finger_down(css("#park"), x, y)
-  wait(80ms)
+  wait(held)
   tab.finger_up()
   wait(1s)
 }
@@ -117,4 +119,34 @@ test "a journey that's tapped open at closing time stays open" {
   play_day(tab)
   tap_face(tab, number)
   expect shown_guest(tab) == name and tab.is_visible("Back to building")
+}
+
+// What would be different if a tap had pressed one of the day's buttons.
+fn controls(tab: BrowserTab) -> (Text, Bool, Bool) {
+  (text_of(tab, ".headcount"), tab.is_visible("Resume"), tab.is_enabled("Zoom out"))
+}
+
+test "a tap on any guest brings their journey into view and does nothing else, on any phone" {
+  set_time_limit(2m)
+  (width, height) = each((360, 700), (375, 667), (390, 844), (430, 932))
+  is_over = each(false, true)
+  var rng = random.new(width)
+  tab = open_phone(width, height)
+  open_park(tab)
+  wait(6s)
+  tab.tap(if is_over { "Skip to closing time" } else { "Pause" })
+  before = controls(tab)
+
+  // There are few enough of them that some are tapped while their journey is already showing.
+  for _ in 0..8 {
+    tab.scroll_by(css(".lineup"), 0.0, -5000.0)
+    tab.scroll_by(css(".lineup"), 0.0, F64(rng.below(220)))
+    wait(1s)
+    number = rng.below(4) * if is_over { 7 } else { 1 }
+    tap_face(tab, number, held: [20ms, 80ms, 2s][rng.below(3)])
+    expect shown_guest(tab) == guest.roster(24)[number].name and controls(tab) == before
+    card = tab.bounding_box(css(".guest-card"))
+    expect card.y >= -1.0 and card.y + card.height <= F64(height + 1)
+    if rng.chance(0.3) { tab.tap(css(".guest-card button")) }
+  }
 }
