@@ -1,4 +1,5 @@
 // The picture of the park, and the pointer and keys that build on it.
+import extra/gestures
 import extra/zoomable { Zoomable }
 import ./crowd
 import ./rules/grid { Cell, Direction }
@@ -20,6 +21,9 @@ type Hand = pointer(id: Int) | keys
 // Only the hand that began a stroke can carry it on.
 var last_hand = Hand.keys
 live drawing_hand = if workshop.is_drawing { some(@last_hand) } else { none }
+
+// The pointers that are down on the picture.
+var pointers = gestures.Pointers.new()
 
 // How far above the ground the pointer is taken to be. It stays the same all through a stroke.
 var aim_height = 0.0
@@ -50,8 +54,8 @@ pub view Board() {
       tabindex="0"
       on.pointerdown={press(event)}
       on.pointermove={move(event)}
-      on.pointerup={let_go(:pointer(event.id))}
-      on.pointercancel={workshop.cancel_stroke()}
+      on.pointerup={lift(event)}
+      on.pointercancel={interrupt(event)}
       on.pointerleave={if not event.touch and @drawing_hand != :keys { @cursor = none }}
       on.keydown={press_key(event)}
       on.keyup={if event.key == "Shift" { let_go(:keys) }}
@@ -143,6 +147,7 @@ table is_aimed_at(tool: Tool, piece: Piece) -> Bool {
 
 fn press(event: PointerEvent) {
   if event.button != 0 { return }
+  @pointers.press(event)
 
   // Otherwise the frame would take the drag, and pan.
   if @is_building { event.stop_propagation() }
@@ -161,7 +166,19 @@ fn let_go(hand: Hand) {
   if @drawing_hand == hand { workshop.end_stroke() }
 }
 
+fn lift(event: PointerEvent) {
+  crowd.release(@pointers.lift(event))
+  let_go(:pointer(event.id))
+}
+
+fn interrupt(event: PointerEvent) {
+  @pointers.cancel(event)
+  crowd.release(false)
+  workshop.cancel_stroke()
+}
+
 fn move(event: PointerEvent) {
+  _ = @pointers.move(event)
   if workshop.is_drawing and @drawing_hand != :pointer(event.id) { return }
   point_at(event)
   if @cursor is some(cell) { workshop.drag_to(cell) }

@@ -77,9 +77,30 @@ pub view Ride(cell: Cell) {
 view Visitor(number: Size, is_in_tunnel: Bool = false) {
   look = @looks.get(number) else return
 
-  // A guest is drawn afresh on moving to another layer, which would lose a click but not a press.
-  <g class="guest" data-guest={number} cursor="pointer" on.pointerdown={opening.choose(number)}>
+  <g class="guest" data-guest={number} cursor="pointer" on.pointerdown={press(number, event)}>
     if opening.chosen == number and opening.scrubbed is none { <people.Spotlight/> }
     if is_in_tunnel { <people.Eyes/> } else { <people.Person look={look}/> }
   </g>
+}
+
+// The guest that a finger or a pen has landed on.
+var touched: Size? = none
+
+// A guest is drawn afresh on moving to another layer, which would lose a click but not a press.
+fn press(number: Size, event: PointerEvent) {
+  if event.touch or event.pen { @touched = number } else { opening.choose(number) }
+}
+
+// The picture calls this whenever a pointer lets go of it.
+pub fn release(was_tap: Bool) {
+  if @touched.take() is some(number) and was_tap { choose_after_click(number) }
+}
+
+// Showing a journey moves the page, and a tap's click goes to whatever is under the finger by then.
+// So nothing moves until that click has passed. A long press has none.
+action choose_after_click(number: Size) {
+  restart if running
+
+  await race(() => await Window.wait_for(["click"]), () => await sleep(300ms))
+  if opening.is_open { opening.choose(number) }
 }

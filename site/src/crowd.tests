@@ -92,7 +92,7 @@ fn tap_face(tab: BrowserTab, number: Int, held: Duration = 80ms) {
   tab.finger_down(css("#park"), x, y)
   wait(held)
   tab.finger_up()
-  wait(1s)
+  wait(500ms)
 }
 
 fn shown_guest(tab: BrowserTab) -> Text { text_of(tab, ".guest-card h2") }

@@ -22,7 +22,7 @@ table whereabouts(status: Status) -> Str {
 pub view GuestCard(guest: Guest) {
   // On a phone, the card is below the park.
   task come_into_view {
-    restart on guest.number
+    restart on opening.choice_count
 
     await next_draw()
     Window.scroll_into_view("guest-card")

@@ -21,6 +21,9 @@ pub var is_fast = false
 pub var chosen: Size? = none
 pub var scrubbed: Size? = none
 
+// This goes up each time that a guest is chosen, even if they already were.
+pub var choice_count = 0
+
 // How guests felt at each spot on the last whole day, as a guide to what needs mending.
 pub var last_moods = Map<Spot, Int>()
 
@@ -58,6 +61,7 @@ pub fn go_to(place: Venue, time: Time) {
 
 pub fn choose(number: Size?) {
   @chosen = number
+  @choice_count += 1
   @scrubbed = none
 }
 
