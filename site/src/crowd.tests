@@ -1,6 +1,6 @@
 import random
 import test_tabs { BrowserTab, css, open_tab, wait }
-import ./page_helpers { coins, open_park, open_phone, open_with, plain, play_day, text_of }
+import ./page_helpers { coins, draw, open_park, open_phone, open_with, plain, play_day, text_of }
 import ./rules/guest
 import ./scene/iso
 
@@ -148,5 +148,25 @@ test "a tap on any guest brings their journey into view and does nothing else, o
     card = tab.bounding_box(css(".guest-card"))
     expect card.y >= -1.0 and card.y + card.height <= F64(height + 1)
     if rng.chance(0.3) { tab.tap(css(".guest-card button")) }
+  }
+}
+
+fn click_at(tab: BrowserTab, place: (F64, F64)) {
+  tab.point_at(css("#park"), place.0, place.1)
+  tab.pointer_down()
+  tab.pointer_up()
+}
+
+test "each face on the orchard's crowded street shows its own guest" {
+  tab = open_with("", :orchard)
+  tab.resize(1440, 900)
+  draw(tab, "Path", [(11, 10), (9, 10), (9, 1), (2, 1)])
+  play_day(tab)
+  for guest in guest.roster(32) {
+    click_at(tab, face_of(tab, guest.number))
+    expect shown_guest(tab) == guest.name
+
+    // Two quick clicks would zoom.
+    wait(500ms)
   }
 }
