@@ -1,7 +1,9 @@
 import random
-import test_tabs { BrowserTab, css, open_tab, wait }
+import test_tabs { BoundingBox, BrowserTab, css, open_tab, wait }
 import ./page_helpers { coins, draw, open_park, open_phone, open_with, plain, play_day, text_of }
 import ./rules/guest
+import ./rules/helpers { winner }
+import ./rules/venue { Venue }
 import ./scene/iso
 
 with test_tabs
@@ -71,20 +73,22 @@ test "nothing can be built while the park is open, even from another tab" {
   expect coins(tab) == "148"
 }
 
-// Where the middle of each of these is, in the picture's own units.
-fn middles(tab: BrowserTab, selector: Str) -> List<(F64, F64)> {
+// Where each of these is, in the picture's own units.
+fn boxes(tab: BrowserTab, selector: Str) -> List<BoundingBox> {
   picture = tab.bounding_box(css("#park"))
   scale = iso.width / picture.width
-  tab.bounding_boxes(css(selector)).map(
-    box => (
-      (box.x + box.width / 2.0 - picture.x) * scale,
-      (box.y + box.height / 2.0 - picture.y) * scale,
-    )
-  )
+  tab.bounding_boxes(css(selector)).map(box => BoundingBox {
+    x: (box.x - picture.x) * scale,
+    y: (box.y - picture.y) * scale,
+    width: box.width * scale,
+    height: box.height * scale,
+  })
 }
 
+fn middle_of(box: BoundingBox) -> (F64, F64) { (box.x + box.width / 2.0, box.y + box.height / 2.0) }
+
 fn face_of(tab: BrowserTab, number: Int) -> (F64, F64) {
-  middles(tab, "#park [data-guest='{number}'] circle")[0]
+  middle_of(boxes(tab, "#park [data-guest='{number}'] circle")[0])
 }
 
 fn tap_face(tab: BrowserTab, number: Int, held: Duration = 80ms) {
@@ -155,6 +159,9 @@ fn click_at(tab: BrowserTab, place: (F64, F64)) {
   tab.point_at(css("#park"), place.0, place.1)
   tab.pointer_down()
   tab.pointer_up()
+
+  // Two quick clicks would zoom.
+  wait(500ms)
 }
 
 test "each face on the orchard's crowded street shows its own guest" {
@@ -165,8 +172,47 @@ test "each face on the orchard's crowded street shows its own guest" {
   for guest in guest.roster(32) {
     click_at(tab, face_of(tab, guest.number))
     expect shown_guest(tab) == guest.name
-
-    // Two quick clicks would zoom.
-    wait(500ms)
   }
+}
+
+test "a click on a face, a shirt or a bubble shows that guest, unless another is drawn there too" {
+  set_time_limit(2m)
+  place = each(Venue.all)
+  var rng = random.new(Int(place))
+  tab = open_with(winner(place), place)
+  open_park(tab)
+  tab.click("Fast forward")
+  wait(Duration.from_ms(rng.between(6500, 8000)))
+  tab.click(each("Pause", "Skip to closing time"))
+  guests = guest.roster(place.guest_count)
+  for guest in guests {
+    parts = "#park [data-guest='{guest.number}'] :is(circle, path[fill^=hsl], .bubble)"
+    if tab.count(css(parts)) == 0 { continue }
+    part = rng.choice(boxes(tab, parts)) else panic("there are some")
+    x = part.x + part.width * (0.3 + 0.4 * rng.float())
+    y = part.y + part.height * (0.3 + 0.4 * rng.float())
+    click_at(tab, (x, y))
+    shown = guests.first_where(it => it.name == shown_guest(tab))
+    expect shown is some(other)
+      and boxes(tab, "#park [data-guest='{other.number}'] :is(circle, path):not(.spotlight *)")
+        .any(box => box.overlaps(BoundingBox { x, y, width: 0.01, height: 0.01 }))
+  }
+}
+
+test "a click that just misses a guest catches them, in the line or on the ride" {
+  tab = open_with(winner(:creek), :creek)
+  open_park(tab)
+  wait(4250ms)
+  tab.click("Pause")
+  (x, y) = face_of(tab, 0)
+  click_at(tab, (x + 11.0, y))
+  expect shown_guest(tab) == "Mabel"
+
+  tab.click("Resume")
+  tab.click("Fast forward")
+  expect test_tabs.becomes_true(20s, () => tab.count(css(".ride .guest")) == 4)
+  tab.click("Pause")
+  (rider_x, rider_y) = face_of(tab, 1)
+  click_at(tab, (rider_x - 8.0, rider_y))
+  expect shown_guest(tab) == "Otis"
 }
