@@ -61,12 +61,16 @@ pub view Board() {
       on.keyup={if event.key == "Shift" { let_go(:keys) }}
       on.focusout={let_go(:keys)}
     >
-      <Diorama line={crowd.line} moods={@moods}>
-        view overlay() { <GroundMarks/> }
-        view ride(cell) { <crowd.Ride cell={cell}/> }
-        view guests(layer) { <crowd.Layer layer={layer}/> }
-      </Diorama>
-      <Labels/>
+      if opening.is_open { <crowd.Margins/> }
+      // Only the guests take a press, so a rope or a shadow in front of one can't get in the way.
+      <g pointer-events="none">
+        <Diorama line={crowd.line} moods={@moods}>
+          view overlay() { <GroundMarks/> }
+          view ride(cell) { <crowd.Ride cell={cell}/> }
+          view guests(layer) { <crowd.Layer layer={layer}/> }
+        </Diorama>
+        <Labels/>
+      </g>
       if opening.is_open { <crowd.Flashback/> } else { <BuildingAids/> }
     </svg>
   </Zoomable>

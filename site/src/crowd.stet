@@ -7,6 +7,8 @@ import ./scene/staging
 import ./state/opening
 import ./state/workshop
 
+const rider_scale = "scale(0.8)"
+
 // An open park keeps the line that it opened with, whatever another tab builds meanwhile.
 pub live line = opening.today?.line else workshop.line
 
@@ -18,6 +20,12 @@ live figures = if opening.today is some(today) {
   staging.figures(today, @stretches, opening.beat_share)
 } else {
   []
+}
+
+live ride_progress = if opening.today is some(today) {
+  staging.ride_progress(today, opening.beat_share)
+} else {
+  0.0
 }
 
 // The beat of the chosen guest's journey that the park shows the view from.
@@ -42,7 +50,11 @@ pub view Flashback() {
   (guest, beat) = (opening.chosen_guest else return, @chosen_beat else return)
   figure = staging.on_stretch(guest.number, @stretches[beat.position], 0.5)
 
-  <g class="flashback" transform={figure.at.translate()} pointer-events="none">
+  <g
+    class="flashback"
+    transform={figure.at.translate()}
+    on.pointerdown={press(guest.number, event)}
+  >
     <people.Spotlight/>
     <people.Person look={people.Look { ..people.look_of(guest), mood: beat.mood, reaction: none }}/>
   </g>
@@ -59,16 +71,10 @@ pub view Layer(layer: Int) {
 }
 
 pub view Ride(cell: Cell) {
-  live progress = if opening.today is some(today) {
-    staging.ride_progress(today, opening.beat_share)
-  } else {
-    0.0
-  }
-
-  <rides.Ride venue={workshop.current} cell={cell} progress={@progress}>
+  <rides.Ride venue={workshop.current} cell={cell} progress={@ride_progress}>
     view rider(seat) {
       if @riders.get(seat) is some(number) {
-        <g transform="scale(0.8)"><Visitor number={number}/></g>
+        <g transform={rider_scale}><Visitor number={number}/></g>
       }
     }
   </rides.Ride>
@@ -77,10 +83,42 @@ pub view Ride(cell: Cell) {
 view Visitor(number: Size, is_in_tunnel: Bool = false) {
   look = @looks.get(number) else return
 
-  <g class="guest" data-guest={number} cursor="pointer" on.pointerdown={press(number, event)}>
+  <g
+    class="guest"
+    data-guest={number}
+    cursor="pointer"
+    pointer-events="auto"
+    on.pointerdown={press(number, event)}
+  >
     if opening.chosen == number and opening.scrubbed is none { <people.Spotlight/> }
     if is_in_tunnel { <people.Eyes/> } else { <people.Person look={look}/> }
   </g>
+}
+
+// These go beneath the whole picture, so that one guest's margin never covers another guest.
+pub view Margins() {
+  live ride_cell = rides.nearest_cell(@line.park.plot)
+
+  if @ride_cell is some(cell) {
+    <rides.Seats venue={workshop.current} cell={cell} progress={@ride_progress}>
+      view rider(seat) {
+        if @riders.get(seat) is some(number) {
+          <g transform={rider_scale}><Margin number={number}/></g>
+        }
+      }
+    </rides.Seats>
+  }
+  for figure in @figures {
+    if not figure.is_in_tunnel {
+      <g transform={figure.at.translate()}><Margin number={figure.number}/></g>
+    }
+  }
+}
+
+view Margin(number: Size) {
+  look = @looks.get(number) else return
+
+  <g cursor="pointer" on.pointerdown={press(number, event)}><people.Margin look={look}/></g>
 }
 
 // The guest that a finger or a pen has landed on.

@@ -44,10 +44,8 @@ pub view Person(look: Look) {
   // A glum guest's head sinks.
   live droop = F64((450 - look.mood).clamp(0, 300)) / 100.0
 
-  <g transform="scale({if look.is_small { 0.95 } else { 1.15 }})" stroke-linecap="round">
-    // This makes a moving guest easier to click.
-    <rect x="-11" y="-32" width="22" height="36" fill="transparent"/>
-    <ellipse rx="7" ry="3.5" fill="#00000026"/>
+  <g transform={stature(look)} stroke-linecap="round">
+    <ellipse rx="7" ry="3.5" fill="#00000026" pointer-events="none"/>
     <path d="M -2.5 -1 V -6 M 2.5 -1 V -6" stroke="#33264d" stroke-width="3"/>
     <path
       d="M -6.5 -5 Q -7 -18 0 -18 T 6.5 -5 Q 0 -3 -6.5 -5"
@@ -56,9 +54,16 @@ pub view Person(look: Look) {
     <g transform="translate(0 {@droop - 22.0}) rotate({@droop * 5.0})"><Head look={look}/></g>
   </g>
   if look.reaction is some(reaction) {
-    <g transform="translate(0 -46)" pointer-events="none"><Bubble reaction={reaction}/></g>
+    <g transform="translate(0 -46)"><Bubble reaction={reaction}/></g>
   }
 }
+
+// The unseen space round a Person, which makes them easier to click as they move.
+pub view Margin(look: Look) {
+  <rect transform={stature(look)} x="-11" y="-32" width="22" height="36" fill="transparent"/>
+}
+
+fn stature(look: Look) -> Text { "scale({if look.is_small { 0.95 } else { 1.15 }})" }
 
 fn shirt_hue(number: Int) -> Int { 185 + number * 67 % 170 }
 

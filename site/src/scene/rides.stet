@@ -14,14 +14,9 @@ pub fn nearest_cell(plot: Plot) -> Cell? {
 
 // `progress` runs from 0 to 1, and `rider` draws whoever is in a seat, sitting at the origin.
 pub view Ride(venue: Venue, cell: Cell, progress: F64, rider: view(Int)) {
-  // It starts and stops gently.
-  live angle = 2.0 * full_turn * progress * progress * (3.0 - 2.0 * progress)
+  live angle = turned(progress)
 
-  <g
-    class="ride"
-    transform={iso.middle(cell).moved(-0.5, -0.5).translate()}
-    stroke-linejoin="round"
-  >
+  <g class="ride" transform={site(cell)} stroke-linejoin="round">
     <path d="M -50 -4 V 0 A 50 29 0 0 0 50 0 V -4 Z" fill="#d6384b"/>
     <ellipse cy="-4" rx="50" ry="29" fill="#fff1cf" stroke="#f6c445" stroke-width="2"/>
     match venue {
@@ -30,6 +25,30 @@ pub view Ride(venue: Venue, cell: Cell, progress: F64, rider: view(Int)) {
       :orchard => <Wheel angle={@angle} rider={rider}/>
     }
   </g>
+}
+
+// Draws just the riders, where the Ride does.
+pub view Seats(venue: Venue, cell: Cell, progress: F64, rider: view(Int)) {
+  <g transform={site(cell)}>
+    for seat in 0..day.seats {
+      <g transform={seat_place(venue, turned(progress), seat)}>rider(seat)</g>
+    }
+  </g>
+}
+
+fn site(cell: Cell) -> Text { iso.middle(cell).moved(-0.5, -0.5).translate() }
+
+// It starts and stops gently.
+fn turned(progress: F64) -> F64 {
+  2.0 * full_turn * progress * progress * (3.0 - 2.0 * progress)
+}
+
+fn seat_place(venue: Venue, angle: F64, seat: Int) -> Text {
+  match venue {
+    :green => "{orbit(seat_angle(angle, seat), 17.0, 5.0)} translate(0 -28)"
+    :creek => "{orbit(seat_angle(angle, seat), 37.0, 20.0)} translate(0 -6)"
+    :orchard => "{orbit(seat_angle(angle, seat), 28.0, 28.0)} translate(0 -36)"
+  }
 }
 
 fn seat_angle(angle: F64, seat: Int) -> F64 { angle + 0.6 + full_turn * F64(seat) / F64(day.seats) }
@@ -58,18 +77,14 @@ view Teacup(angle: F64, rider: view(Int)) {
     stroke-width="4"
   />
   <ellipse cy="-34" rx="29" ry="12" fill="#2f7fc0" stroke="#fff" stroke-width="3"/>
-  <g transform="translate(0 -28)">
-    for seat in seats_on(false, angle) + seats_on(true, angle) {
-      <g transform={orbit(seat_angle(angle, seat), 17.0, 5.0)}>rider(seat)</g>
-    }
-  </g>
-  <g pointer-events="none">
-    <path d="M -29 -34 A 29 12 0 0 0 29 -34 C 29 8 -29 8 -29 -34" fill="#4aa8ee"/>
-    <path d="M -29 -34 A 29 12 0 0 0 29 -34" fill="none" stroke="#fff" stroke-width="3"/>
-    for seat in seats_on(true, angle) {
-      <circle transform={orbit(seat_angle(angle, seat), 19.0, 7.0)} cy="-19" r="3.2" fill="#fff"/>
-    }
-  </g>
+  for seat in seats_on(false, angle) + seats_on(true, angle) {
+    <g transform={seat_place(:green, angle, seat)}>rider(seat)</g>
+  }
+  <path d="M -29 -34 A 29 12 0 0 0 29 -34 C 29 8 -29 8 -29 -34" fill="#4aa8ee"/>
+  <path d="M -29 -34 A 29 12 0 0 0 29 -34" fill="none" stroke="#fff" stroke-width="3"/>
+  for seat in seats_on(true, angle) {
+    <circle transform={orbit(seat_angle(angle, seat), 19.0, 7.0)} cy="-19" r="3.2" fill="#fff"/>
+  }
 }
 
 view Molehill(angle: F64, rider: view(Int)) {
@@ -83,18 +98,18 @@ view Molehill(angle: F64, rider: view(Int)) {
     stroke-dasharray="2.5 4"
   />
   <ellipse cy="-5" rx="37" ry="20" fill="none" stroke="#5d5770" stroke-width="2"/>
-  for seat in seats_on(false, angle) { <Cart angle={seat_angle(angle, seat)}>rider(seat)</Cart> }
+  for seat in seats_on(false, angle) { <Cart angle={angle} seat={seat}>rider(seat)</Cart> }
   <ellipse cy="-33" rx="8" ry="11" fill="#4d4358"/>
   <path d="M -3.5 -38 h 0 M 3.5 -38 h 0" stroke="#fff" stroke-width="2" stroke-linecap="round"/>
   <circle cy="-34" r="2.6" fill="#ff9db4"/>
   <path d="M -25 -5 Q -14 -29 -8 -28 Q 0 -25 8 -28 Q 14 -29 25 -5 Q 0 12 -25 -5" fill="#a8714a"/>
-  for seat in seats_on(true, angle) { <Cart angle={seat_angle(angle, seat)}>rider(seat)</Cart> }
+  for seat in seats_on(true, angle) { <Cart angle={angle} seat={seat}>rider(seat)</Cart> }
 }
 
-view Cart(angle: F64, children: view()) {
-  <g transform="{orbit(angle, 37.0, 20.0)} translate(0 -6)">
+view Cart(angle: F64, seat: Int, children: view()) {
+  <g transform={seat_place(:creek, angle, seat)}>
     children()
-    <path d="M -10 -8 H 10 L 8 3 H -8 Z" fill="#ff9f1c" stroke="#c96f00" pointer-events="none"/>
+    <path d="M -10 -8 H 10 L 8 3 H -8 Z" fill="#ff9f1c" stroke="#c96f00"/>
   </g>
 }
 
@@ -119,12 +134,12 @@ view Wheel(angle: F64, rider: view(Int)) {
       stroke-linecap="round"
     />
     <circle r="4.5" fill="#f6c445"/>
-    for seat in 0..day.seats {
-      <g transform="{orbit(seat_angle(angle, seat), 28.0, 28.0)} translate(0 14)">
-        <path d="M -9 -7 L 0 -14 L 9 -7" fill="none" stroke="#5d5770"/>
-        rider(seat)
-        <path d="M -10 -7 H 10 Q 10 4 0 4 T -10 -7" fill="#4aa8ee" pointer-events="none"/>
-      </g>
-    }
   </g>
+  for seat in 0..day.seats {
+    <g transform={seat_place(:orchard, angle, seat)}>
+      <path d="M -9 -7 L 0 -14 L 9 -7" fill="none" stroke="#5d5770"/>
+      rider(seat)
+      <path d="M -10 -7 H 10 Q 10 4 0 4 T -10 -7" fill="#4aa8ee"/>
+    </g>
+  }
 }
