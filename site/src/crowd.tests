@@ -175,6 +175,18 @@ test "each face on the orchard's crowded street shows its own guest" {
   }
 }
 
+test "so does each face that's tapped there, on a phone" {
+  set_time_limit(2m)
+  tab = open_phone(390, 844)
+  page_helpers.go_to(tab, :orchard)
+  draw(tab, "Path", [(11, 10), (9, 10), (9, 1), (2, 1)])
+  play_day(tab)
+  for guest in guest.roster(32)[..16] {
+    tap_face(tab, guest.number)
+    expect shown_guest(tab) == guest.name
+  }
+}
+
 test "a click on a face, a shirt or a bubble shows that guest, unless another is drawn there too" {
   set_time_limit(2m)
   place = each(Venue.all)
