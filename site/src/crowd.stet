@@ -1,4 +1,5 @@
 // The guests in the picture of the park.
+import browser
 import ./rules/grid { Cell }
 import ./scene/curve
 import ./scene/people
@@ -126,7 +127,18 @@ var touched: Size? = none
 
 // A guest is drawn afresh on moving to another layer, which would lose a click but not a press.
 fn press(number: Size, event: PointerEvent) {
-  if event.touch or event.pen { @touched = number } else { opening.choose(number) }
+  if event.touch or event.pen {
+    @touched = guest_under(event) else number
+  } else {
+    opening.choose(number)
+  }
+}
+
+// A browser may give a touch to any shape that's near it, which in a crowd can be someone else's.
+fn guest_under(event: PointerEvent) -> Size? {
+  shape = try document.element_from_point(event.client_x, event.client_y)
+  number = try shape.closest(".guest")?.get_attribute("data-guest")
+  Size.of(try number.to_int())
 }
 
 // The picture calls this whenever a pointer lets go of it.

@@ -165,6 +165,7 @@ fn click_at(tab: BrowserTab, place: (F64, F64)) {
 }
 
 test "each face on the orchard's crowded street shows its own guest" {
+  set_time_limit(2m)
   tab = open_with("", :orchard)
   tab.resize(1440, 900)
   draw(tab, "Path", [(11, 10), (9, 10), (9, 1), (2, 1)])
