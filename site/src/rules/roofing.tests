@@ -1,7 +1,7 @@
 import random
 import ./crossings { needs_bridge }
 import ./grid { Cell }
-import ./helpers { at, draw, park_of, stroke_of, switchbacks, whole_day }
+import ./helpers { at, click, draw, park_of, stroke_of, switchbacks, whole_day }
 import ./line { Level, Line, Spot }
 import ./park { Park, Paving }
 import ./railings
@@ -192,4 +192,47 @@ test "a bridge can go anywhere in a plain square, even where the railings would 
     built = paved(park, :bridge, [cell])
     expect built.paving(cell) == :bridge and cells_of(built) == cells
   }
+}
+
+// One drag of Path on a cleared plot, and then a click of Bridge on each of these cells.
+fn bridged(place: Venue, corners: [(Int, Int)], clicks: [(Int, Int)]) -> Park {
+  var park = Park(place.plot())
+  draw(edit park, :path, corners)
+  click(edit park, :pave(:bridge), clicks)
+  expect cells_of(park) == stroke_of(:path, corners).trail
+  park
+}
+
+test "a Bridge drag from the creek to a crossing's last ramp is refused" {
+  park = bridged(
+    :creek,
+    [(1, 10), (1, 7), (11, 7), (11, 9), (8, 9), (8, 1), (10, 1), (10, 2), (11, 2)],
+    [(6, 7), (8, 5), (8, 4), (8, 3), (8, 2), (8, 7), (8, 8)],
+  )
+  expect cells_of(park).size == 31 and park.coins_left() == 164
+  expect stroke_of(:bridge, [(6, 7), (7, 7)]).applied_to(park) == (park, [:reroutes_line])
+}
+
+test "a corner between a pond and a crossing isn't taken for another crossing" {
+  park = bridged(
+    :green,
+    [
+      (2, 10), (6, 10), (6, 4), (1, 4), (1, 8), (3, 8), (3, 9), (4, 9), (4, 1), (3, 1), (3, 3),
+      (11, 3), (11, 1),
+    ],
+    [(4, 4), (4, 3)],
+  )
+  expect cells_of(park).size == 45
+  expect stroke_of(:bridge, [(3, 3)]).applied_to(park) == (park, [:reroutes_line])
+}
+
+test "a bridge across rows that go over the creek leaves them in their order" {
+  park = bridged(
+    :creek,
+    [(1, 10), (1, 9), (7, 9), (7, 8), (1, 8), (1, 7), (11, 7), (11, 2)],
+    [(7, 9), (7, 8), (6, 8), (6, 7)],
+  )
+  (built, refusals) = stroke_of(:bridge, [(7, 7), (7, 8)]).applied_to(park)
+  expect cells_of(built) == cells_of(park)
+  expect built.paving(at(7, 7)) == :bridge and refusals.is_empty()
 }
