@@ -3,6 +3,7 @@
 // A crossing only remembers the later stroke. The earlier shows as a tile that points at it, and
 // one opposite that nothing points at.
 import ./grid { Cell, Direction }
+import ./line { Line }
 import ./mending
 import ./park { Park }
 
@@ -12,6 +13,35 @@ pub fn needs_bridge(park: Park, cell: Cell) -> Bool {
   // Beside the gate or the platform, a stroke that only passes once can look as if it crossed.
   stroke = longest_stroke(park)
   stroke.count(it => it == cell) != 1 or not cell.neighbors().all(it => stroke.has(it))
+}
+
+// Whether the line uses all the paving, and runs as that was drawn. Then no crossing is waiting for
+// a bridge, though a cell beside water or a bridge may look like one. A line can only take in all
+// of a crossed stroke by turning off it, which leaves a tile that heads for another part of the line.
+pub fn runs_as_drawn(line: Line) -> Bool {
+  (park, cells) = (line.park, line.cells())
+  steps = Set.of(List.filled_by(cells.size - 1, i => (cells[i], cells[i + 1])))
+  line.spare_cells().is_empty() and cells.all(cell => {
+    to = park.heads_for(cell) else return true
+    not cells.has(to) or steps.has((cell, to)) or steps.has((to, cell)) or is_on_dry_loop(park, cell)
+  })
+}
+
+// A detour that's drawn against the line leaves such a tile too, but its headings go round in a
+// loop. A single stroke's only do that if it lost its way out to water.
+fn is_on_dry_loop(park: Park, start: Cell) -> Bool {
+  var cell = start
+  for _ in grid.all_cells {
+    if cell.neighbors().any(it => is_undrawn_water(park, it)) { return false }
+    cell = park.heads_for(cell) else return false
+    if cell == start { return true }
+  }
+
+  false
+}
+
+fn is_undrawn_water(park: Park, cell: Cell) -> Bool {
+  park.plot.terrain(cell) == :water and park.heading(cell) is none
 }
 
 fn longest_stroke(park: Park) -> List<Cell> {
@@ -86,7 +116,7 @@ fn is_left(park: Park, cell: Cell, way: Direction) -> Bool {
 // Whether this is water that a stroke may have run through. That only shows on the banks: two of
 // its own are paved, or a stroke breaks off or starts on one.
 fn is_ford(park: Park, cell: Cell) -> Bool {
-  if park.plot.terrain(cell) != :water or park.heading(cell) is not none { return false }
+  if not is_undrawn_water(park, cell) { return false }
   if cell.neighbors().count(it => park.paving(it) is not none or is_an_end(park, it)) >= 2 {
     return true
   }

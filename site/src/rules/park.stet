@@ -95,6 +95,9 @@ pub fn Park.heading(self, cell: Cell) -> Direction? {
   if @pieces.get(cell) is some(:paving(_, heading)) { heading } else { none }
 }
 
+// The cell that this tile's heading leads to.
+pub fn Park.heads_for(self, cell: Cell) -> Cell? { cell.step(try @heading(cell)) }
+
 pub fn Park.find(self, spectacle: Spectacle) -> Cell? {
   claim every cell: Cell {
     (result == cell) == (@pieces.get(cell) == :spectacle(spectacle))

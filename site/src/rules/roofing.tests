@@ -9,7 +9,7 @@ import ./report
 import ./tools { Stroke }
 import ./trail_helpers {
   any_trail, cells_of, crossings_of, drawn, park_for, paved, scribbled, some_area, tangle,
-  with_bridges,
+  wet_park_for, with_bridges,
 }
 import ./venue { Venue }
 
@@ -235,4 +235,42 @@ test "a bridge across rows that go over the creek leaves them in their order" {
   (built, refusals) = stroke_of(:bridge, [(7, 7), (7, 8)]).applied_to(park)
   expect cells_of(built) == cells_of(park)
   expect built.paving(at(7, 7)) == :bridge and refusals.is_empty()
+}
+
+test "no bridge on a line that runs as it was drawn changes it, whatever water is about" (
+  seed: u32,
+  is_backward: Bool,
+) {
+  var rng = random.stream(seed, each(0..3))
+  trail = any_trail(edit rng) else return
+  var park = paved(wet_park_for(edit rng, trail), :path, drawn(trail, is_backward))
+  fords = trail.filter(cell => park.plot.terrain(cell) == :water)
+  park = with_bridges(park, fords + crossings_of(trail))
+
+  // A stroke that goes over water more than once can be misread.
+  if cells_of(park) != trail { return }
+  for _ in 0..4 {
+    stroke = stroke_on(edit rng, :bridge, trail)
+    (built, refusals) = stroke.applied_to(park)
+    expect cells_of(built) == trail
+    is_left_out = stroke.trail.any(cell => built.paving(cell) == :path)
+    expect refusals == if is_left_out { [:reroutes_line] } else { [] }
+    park = built
+  }
+}
+
+test "nor does one on a line with a detour, whichever way that was drawn" (
+  seed: u32,
+  is_backward: Bool,
+) {
+  var rng = random.stream(seed, each(0..3))
+  trail = any_trail(edit rng) else return
+  (i, way) = (rng.between(1, trail.size - 3), grid.Direction.all[rng.below(4)])
+  added = trail[i..i + 2].filter_map(cell => cell.step(way)).filter(cell => not trail.has(cell))
+  if added.size < 2 { return }
+  var park = paved(with_crossings_bridged(trail), :path, trail)
+  park = paved(park, :path, drawn([trail[i]] + added + [trail[i + 1]], is_backward))
+  route = trail[..i + 1] + added + trail[i + 1..]
+  if cells_of(park) != route { return }
+  for cell in route[i..i + 4] { expect cells_of(paved(park, :bridge, [cell])) == route }
 }

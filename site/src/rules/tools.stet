@@ -29,7 +29,8 @@ pub fn Stroke.drag_to(edit self, goal: Cell) {
 pub fn Stroke.applied_to(self, park: Park) -> (Park, List<Refusal>) {
   // Roofing or raising a finished line never closes the park. Nor does it leave out any of the
   // line, and guests walk the same cells in the same order, unless a bridge takes in loose paving.
-  // Only a bridge where the drawn strokes cross may change the route more than that.
+  // Only a bridge where the drawn strokes cross may change the route more than that, and not if the
+  // line already runs as it was drawn.
   claim if railings.join(park) returns before and railings.join(result.0) returns after {
     is_roofing = @tool is :pave(:tunnel | :bridge)
       and before.reaches_ride()
@@ -37,6 +38,7 @@ pub fn Stroke.applied_to(self, park: Park) -> (Park, List<Refusal>) {
     takes_in_paving = @tool == :pave(:bridge)
       and any cell in before.spare_cells() { after.cells().has(cell) }
     bridges_crossing = @tool == :pave(:bridge)
+      and not crossings.runs_as_drawn(before)
       and any cell in @trail { crossings.needs_bridge(park, cell) }
     keeps_route = (after.cells() == before.cells() or takes_in_paving)
       and every cell in before.cells() { after.cells().has(cell) }

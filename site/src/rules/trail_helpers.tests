@@ -36,6 +36,13 @@ pub fn park_for(trail: [Cell]) -> Park {
   Park(Plot { gate: trail[0], platform: trail[trail.size - 1], features: Map(), budget: 1000 })
 }
 
+// The same, with water on about a fifth of its cells, though not where the trail crosses itself.
+pub fn wet_park_for(edit rng: random.Rng, trail: [Cell]) -> Park {
+  crossings = crossings_of(trail)
+  wet = rng.sample(grid.all_cells, 30).filter(cell => not crossings.has(cell))
+  Park(Plot { ..park_for(trail).plot, features: Map.of(wet, cell => (cell, :water)) })
+}
+
 pub fn paved(park: Park, kind: Paving, trail: [Cell]) -> Park {
   var stroke = Stroke(:pave(kind), trail[0])
   for cell in trail[1..] { stroke.drag_to(cell) }
