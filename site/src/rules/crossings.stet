@@ -16,23 +16,34 @@ pub fn needs_bridge(park: Park, cell: Cell) -> Bool {
 }
 
 // Whether the line uses all the paving, and runs as that was drawn. Then no crossing is waiting for
-// a bridge, though a cell beside water or a bridge may look like one. A line can only take in all
-// of a crossed stroke by turning off it, which leaves a tile that heads for another part of the line.
+// a bridge, though a cell beside water or a bridge may look like one.
+//
+// Until a stroke's crossings all have bridges, a line can only take in the whole of it by cutting
+// corners. That leaves a tile that heads for another part of the line, or a turn on a crossing.
 pub fn runs_as_drawn(line: Line) -> Bool {
   (park, cells) = (line.park, line.cells())
-  steps = Set.of(List.filled_by(cells.size - 1, i => (cells[i], cells[i + 1])))
-  line.spare_cells().is_empty() and cells.all(cell => {
-    to = park.heads_for(cell) else return true
-    not cells.has(to) or steps.has((cell, to)) or steps.has((to, cell)) or is_on_dry_loop(park, cell)
-  })
+  if not line.spare_cells().is_empty() { return false }
+  for i in 1..cells.size - 1 {
+    (before, cell, after) = (cells[i - 1], cells[i], cells[i + 1])
+    if cells.count(it => it == cell) == 2 {
+      if before.direction_to(cell) != cell.direction_to(after) { return false }
+    } else if park.heads_for(cell) is some(to) and cells.has(to) and to != before and to != after {
+      if not is_on_plain_loop(park, cell) { return false }
+    }
+  }
+
+  true
 }
 
 // A detour that's drawn against the line leaves such a tile too, but its headings go round in a
-// loop. A single stroke's only do that if it lost its way out to water.
-fn is_on_dry_loop(park: Park, start: Cell) -> Bool {
+// loop. A single stroke's only do that where water or a bridge has lost the way out.
+fn is_on_plain_loop(park: Park, start: Cell) -> Bool {
   var cell = start
   for _ in grid.all_cells {
-    if cell.neighbors().any(it => is_undrawn_water(park, it)) { return false }
+    if park.paving(cell) == :bridge or cell.neighbors().any(it => is_undrawn_water(park, it)) {
+      return false
+    }
+
     cell = park.heads_for(cell) else return false
     if cell == start { return true }
   }

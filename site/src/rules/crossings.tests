@@ -1,6 +1,6 @@
 import random
 import ./day
-import ./helpers { at, draw, park_of, stroke_of }
+import ./helpers { at, click, draw, park_of, stroke_of }
 import ./park { Plot }
 import ./railings
 import ./trail_helpers {
@@ -101,6 +101,43 @@ test "a crossing is found when the stroke runs through water, bridged or not" (s
   rng.shuffle(edit clicks)
   for cell in clicks { park = paved(park, :bridge, [cell]) }
   expect cells_of(park) == trail
+}
+
+test "a stroke is followed even if the line had taken in all its paving, some other way" {
+  corners = [
+    (2, 10), (2, 7), (7, 7), (7, 8), (5, 8), (5, 3), (3, 3), (3, 6), (6, 6), (6, 4), (9, 4), (9, 2),
+    (11, 2), (11, 1),
+  ]
+  var park = Park(Venue.green.plot())
+  draw(edit park, :path, corners)
+  expect railings.join(park).spare_cells().is_empty()
+  click(edit park, :pave(:bridge), each([(5, 6), (5, 7)], [(5, 7), (5, 6)]))
+  expect cells_of(park) == stroke_of(:path, corners).trail
+}
+
+test "so it is if the line turned on one crossing's ramp, and so ran a loop backward" {
+  corners = [
+    (2, 10), (2, 9), (3, 9), (3, 3), (6, 3), (6, 2), (8, 2), (8, 3), (10, 3), (10, 2), (12, 2),
+    (12, 4), (13, 4), (13, 3), (11, 3), (11, 4), (9, 4), (9, 0), (11, 0), (11, 1),
+  ]
+  var park = Park(Venue.green.plot())
+  draw(edit park, :path, corners)
+  draw(edit park, :bridge, [(8, 3), (10, 3)])
+  expect railings.join(park).spare_cells().is_empty()
+  draw(edit park, :bridge, [(12, 3)])
+  expect cells_of(park) == stroke_of(:path, corners).trail
+}
+
+test "so it is if it leaves a crossing by water, which makes its loop look like a detour" {
+  corners = [
+    (11, 10), (11, 9), (9, 9), (9, 10), (10, 10), (10, 8), (11, 8), (11, 5), (9, 5), (9, 1), (2, 1),
+  ]
+  var park = Park(Venue.orchard.plot())
+  draw(edit park, :path, corners)
+  click(edit park, :pave(:bridge), [(11, 8), (11, 7)])
+  expect railings.join(park).spare_cells().is_empty()
+  click(edit park, :pave(:bridge), [(10, 9), (10, 8)])
+  expect cells_of(park) == stroke_of(:path, corners).trail
 }
 
 test "two strokes can cross, but one that only joins the line or leaves it is no crossing" {

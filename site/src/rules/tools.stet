@@ -49,7 +49,9 @@ pub fn Stroke.applied_to(self, park: Park) -> (Park, List<Refusal>) {
     line = railings.join(park)
     cells = line.cells()
     if line.reaches_ride() and @trail.all(cell => cells.has(cell)) {
-      if kind == :bridge and @trail.any(cell => crossings.needs_bridge(park, cell)) {
+      if kind == :bridge
+          and not crossings.runs_as_drawn(line)
+          and @trail.any(cell => crossings.needs_bridge(park, cell)) {
         // If this would close the park, the drag has to keep the line, as any other does.
         (bridged, refusals) = @over_crossings(park)
         if railings.join(bridged).reaches_ride() { return (bridged, refusals) }
