@@ -338,3 +338,20 @@ test "a placard lasts through a reload and a link, and Undo brings back one that
   tab.click("Undo")
   expect coins(tab) == "219" and tab.count(css("#park .placard")) == 1
 }
+
+test "erasing a loose tile leaves the line as long as it was, after a reload too" {
+  tab = open_with("")
+  draw(tab, "Path", [
+    (2, 10), (3, 10), (3, 9), (5, 9), (5, 10), (6, 10), (6, 7), (5, 7), (5, 6), (4, 6), (4, 5),
+    (7, 5), (7, 4), (8, 4), (8, 3), (10, 3), (10, 1), (11, 1),
+  ])
+  draw(tab, "Path", [
+    (7, 4), (7, 3), (6, 3), (6, 2), (4, 2), (4, 3), (3, 3), (3, 5), (2, 5), (2, 8), (4, 8), (4, 6),
+  ])
+  expect text_of(tab, ".line-state").starts_with("One line, 39 steps long. It leaves out 2 loose")
+  before = cells_of(saved_park(tab, :green))
+  draw(tab, "Erase", [(6, 5)])
+  tab.reload()
+  expect text_of(tab, ".line-state").starts_with("One line, 39 steps long. It leaves out 1 loose")
+  expect coins(tab) == "202" and cells_of(saved_park(tab, :green)) == before
+}
