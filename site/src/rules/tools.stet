@@ -45,6 +45,16 @@ pub fn Stroke.applied_to(self, park: Park) -> (Park, List<Refusal>) {
     if is_roofing { after.reaches_ride() and (keeps_route or bridges_crossing) }
   }
 
+  // An Erase that leaves the line's own paving alone never shortens a finished line.
+  claim if railings.join(park) returns before and railings.join(result.0) returns after {
+    is_tidying = @tool == :erase
+      and before.reaches_ride()
+      and every cell in @trail { park.paving(cell) is none or not before.cells().has(cell) }
+    if is_tidying {
+      after.reaches_ride() and after.spots.size >= before.spots.size
+    }
+  }
+
   if @tool is :pave(kind) and kind != :path {
     line = railings.join(park)
     cells = line.cells()

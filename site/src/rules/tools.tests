@@ -226,3 +226,29 @@ test "other tools treat a placard as they do a lamp" (tool: Tool) {
   drag(edit lamp, tool, at(1, 0), at(2, 0))
   expect top_row(placard).replace("!", "*") == top_row(lamp)
 }
+
+test "erasing loose paving takes just that, and never shortens the line" (seed: u32) {
+  var rng = random.stream(seed, each(0..3))
+  trail = any_trail(edit rng) else return
+  strays = trail.flat_map(cell => cell.neighbors()).filter(_ => rng.chance(0.15))
+  park = scribbled(edit rng, paved(park_for(trail), :path, trail), strays)
+  before = railings.join(park)
+  var stroke = Stroke(:erase, rng.choice(before.spare_cells()) else return)
+  for _ in 0..rng.below(4) {
+    beside = stroke.trail[stroke.trail.size - 1].neighbors()
+    stroke.drag_to(rng.choice(beside.filter(cell => not before.cells().has(cell))) else break)
+  }
+
+  (built, refusals) = stroke.applied_to(park)
+  after = railings.join(built)
+  expect after.reaches_ride() and after.spots.size >= before.spots.size
+
+  var wanted = copy park
+  for cell in stroke.trail { erase(edit wanted, cell) }
+  if refusals.is_empty() {
+    expect grid.all_cells.all(cell => built.paving(cell) == wanted.paving(cell))
+    expect built == wanted or after.cells() == before.cells()
+  } else {
+    expect built == park and cells_of(wanted).size < before.spots.size
+  }
+}
