@@ -355,3 +355,13 @@ test "erasing a loose tile leaves the line as long as it was, after a reload too
   expect text_of(tab, ".line-state").starts_with("One line, 39 steps long. It leaves out 1 loose")
   expect coins(tab) == "202" and cells_of(saved_park(tab, :green)) == before
 }
+
+test "an Erase that can't keep the line is refused with a message, and isn't a step to undo" {
+  tab = open_with("\n.......+\n.....v<^..>^\n.....>>^>>^\n..>>>>^\n..^\n..^\n>>^\n^<<\n..^")
+  message = "Nothing was erased, since it would shorten the line."
+  (state, left) = (text_of(tab, ".line-state"), coins(tab))
+  expect not tab.is_visible(message)
+  draw(tab, "Erase", [(7, 1)])
+  expect tab.is_visible(message) and tab.is_disabled("Undo")
+  expect text_of(tab, ".line-state") == state and coins(tab) == left
+}

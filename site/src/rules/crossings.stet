@@ -5,7 +5,9 @@
 import ./grid { Cell, Direction }
 import ./line { Line }
 import ./mending
-import ./park { Park }
+import ./park { Park, Paving, Plot }
+import ./railings
+import ./sketch
 
 pub fn needs_bridge(park: Park, cell: Cell) -> Bool {
   if park.paving(cell) == :bridge or not looks_crossed(park, cell) { return false }
@@ -13,6 +15,25 @@ pub fn needs_bridge(park: Park, cell: Cell) -> Bool {
   // Beside the gate or the platform, a stroke that only passes once can look as if it crossed.
   stroke = longest_stroke(park)
   stroke.count(it => it == cell) != 1 or not cell.neighbors().all(it => stroke.has(it))
+}
+
+// Whether the line really would cross itself somewhere new, if the player paid for the bridges. Some
+// crossings only count once the others have theirs, and a cell that only looks like one can spoil
+// them, so this tries them all together and each alone.
+pub fn awaits_bridge(park: Park) -> Bool {
+  found = grid.all_cells.filter(cell => needs_bridge(park, cell))
+  would_cross(park, found) or found.any(cell => would_cross(park, [cell]))
+}
+
+fn would_cross(park: Park, bridges: [Cell]) -> Bool {
+  budget = park.plot.budget + bridges.size * Paving.bridge.cost
+  var bridged = sketch.build(Plot { ..park.plot, budget }, sketch.write(park))
+  for cell in bridges {
+    bridged.put(cell, :paving(:bridge, park.heading(cell))) catch _ { panic("it's paid for") }
+  }
+
+  cells = railings.join(bridged).cells()
+  bridges.any(cell => cells.count(it => it == cell) == 2)
 }
 
 // Whether the line uses all the paving, and runs as that was drawn. Then no crossing is waiting for

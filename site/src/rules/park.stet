@@ -66,6 +66,7 @@ pub type Refusal =
   | too_dear(short_by: Int)
   | already_built(Spectacle)
   | reroutes_line
+  | shortens_line
   | not_empty_grass(Post)
 
 pub type Park { pub readonly plot: Plot, pub readonly pieces: Map<Cell, Piece> }

@@ -1,4 +1,4 @@
-// Puts tunnels and bridges on a finished line, and keeps that line.
+// Puts tunnels and bridges on a finished line, and keeps that line, as it does for Erase too.
 //
 // A park holds only its tiles, and the railings can read the same headings in another way once a
 // bridge comes or goes. So this asks them what line they'd make, before it accepts a park.

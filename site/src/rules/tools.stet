@@ -71,6 +71,15 @@ pub fn Stroke.applied_to(self, park: Park) -> (Park, List<Refusal>) {
     }
   }
 
+  if @tool == :erase {
+    line = railings.join(park)
+    cells = line.cells()
+    if line.reaches_ride()
+        and @trail.all(cell => park.paving(cell) is none or not cells.has(cell)) {
+      return @tidied(line)
+    }
+  }
+
   // Path from the gate to the platform is drawn afresh, which puts a misread line right.
   var start = copy park
   if @tool == :pave(:path)
@@ -116,6 +125,27 @@ fn Stroke.roofed(self, line: Line, kind: Paving) -> (Park, List<Refusal>) {
       built = roofing.keeping(line, kind, tried) else fail Refusal.reroutes_line
     }
   })
+}
+
+// Erases beside a finished line. The railings can read what's left in another way, and if that
+// would be shorter, the line has to be kept.
+fn Stroke.tidied(self, line: Line) -> (Park, List<Refusal>) {
+  claim identical(result.0, line.park)
+    or if railings.join(result.0) returns after {
+      after.reaches_ride() and after.spots.size >= line.spots.size
+    }
+
+  (erased, refusals) = @swept(line.park, (edit built, i) => erase(edit built, @trail[i]))
+  if erased == line.park { return (line.park, refusals) }
+  after = railings.join(erased)
+  if after.reaches_ride() and after.spots.size >= line.spots.size { return (erased, refusals) }
+
+  // Keeping it turns tiles, which would wipe out the strokes that a crossing needs.
+  if not crossings.awaits_bridge(erased) and roofing.keeping(line, :path, erased) is some(kept) {
+    return (kept, refusals)
+  }
+
+  (line.park, [:shortens_line])
 }
 
 // Calls `build` at each position on the trail, and carries on past a cell that refuses it. It says

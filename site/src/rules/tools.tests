@@ -227,18 +227,9 @@ test "other tools treat a placard as they do a lamp" (tool: Tool) {
   expect top_row(placard).replace("!", "*") == top_row(lamp)
 }
 
-test "erasing loose paving takes just that, and never shortens the line" (seed: u32) {
-  var rng = random.stream(seed, each(0..3))
-  trail = any_trail(edit rng) else return
-  strays = trail.flat_map(cell => cell.neighbors()).filter(_ => rng.chance(0.15))
-  park = scribbled(edit rng, paved(park_for(trail), :path, trail), strays)
+// The stroke erases only loose paving.
+fn expect_tidied(park: Park, stroke: Stroke) {
   before = railings.join(park)
-  var stroke = Stroke(:erase, rng.choice(before.spare_cells()) else return)
-  for _ in 0..rng.below(4) {
-    beside = stroke.trail[stroke.trail.size - 1].neighbors()
-    stroke.drag_to(rng.choice(beside.filter(cell => not before.cells().has(cell))) else break)
-  }
-
   (built, refusals) = stroke.applied_to(park)
   after = railings.join(built)
   expect after.reaches_ride() and after.spots.size >= before.spots.size
@@ -251,4 +242,42 @@ test "erasing loose paving takes just that, and never shortens the line" (seed: 
   } else {
     expect built == park and cells_of(wanted).size < before.spots.size
   }
+}
+
+test "erasing loose paving takes just that, and never shortens the line" (seed: u32) {
+  var rng = random.stream(seed, each(0..3))
+  trail = any_trail(edit rng) else return
+  strays = trail.flat_map(cell => cell.neighbors()).filter(_ => rng.chance(0.15))
+  park = scribbled(edit rng, paved(park_for(trail), :path, trail), strays)
+  before = railings.join(park)
+  var stroke = Stroke(:erase, rng.choice(before.spare_cells()) else return)
+  for _ in 0..rng.below(4) {
+    beside = stroke.trail[stroke.trail.size - 1].neighbors()
+    stroke.drag_to(rng.choice(beside.filter(cell => not before.cells().has(cell))) else break)
+  }
+
+  expect_tidied(park, stroke)
+}
+
+test "an Erase is refused if keeping the line would wipe out a crossing that has no bridge yet" {
+  corners = [
+    (2, 10), (2, 8), (0, 8), (0, 7), (2, 7), (2, 4), (6, 4), (6, 2), (5, 2), (5, 3), (10, 3),
+    (10, 2), (11, 2), (11, 1),
+  ]
+  var park = Park(Venue.green.plot())
+  draw(edit park, :path, corners)
+  draw(edit park, :path, [(7, 3), (7, 1)])
+  expect Stroke(:erase, at(7, 1)).applied_to(park) == (park, [:shortens_line])
+  expect_tidied(park, Stroke(:erase, at(7, 1)))
+
+  draw(edit park, :bridge, [(6, 3)])
+  click(edit park, :erase, [(7, 1), (7, 2)])
+  expect cells_of(park) == stroke_of(:path, corners).trail
+  expect railings.join(park).spare_cells().is_empty()
+}
+
+test "erasing the line's own paving still shortens it" {
+  var park = park_of("G>v>P\n..>^")
+  click(edit park, :erase, [(2, 1)])
+  expect cells_of(park).size == 5
 }

@@ -94,6 +94,7 @@ fn explain(refusal: Refusal) -> Text {
     :bad_ground(_) => "The gate, the platform and the ride have to stay clear."
     :already_built(spectacle) => "There's only one {spectacle.noun}."
     :reroutes_line => "A piece was left out, since it would reroute the line."
+    :shortens_line => "Nothing was erased, since it would shorten the line."
     :not_empty_grass(:lamp) => "A lamp can only go on empty grass."
     :not_empty_grass(_) => "A placard can only go on empty grass."
   }
