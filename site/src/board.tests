@@ -1,6 +1,8 @@
 import random
 import test_tabs { BrowserTab, css, open_tab, wait }
-import ./page_helpers { coins, draw, open_with, plain, point, saved_park, slide, text_of, touch }
+import ./page_helpers {
+  coins, draw, open_phone, open_with, plain, point, saved_park, slide, text_of, touch,
+}
 import ./panels/toolbox
 import ./rules/grid
 import ./rules/helpers { at, stroke_of, switchbacks, winner }
@@ -65,15 +67,24 @@ test "a touch that's interrupted builds nothing" {
   expect coins(tab) == "240" and tab.is_disabled("Undo")
 }
 
-test "a second finger doesn't drag the first one's path away" {
-  tab = open_with("")
-  touch(tab, 4, 8)
-  touch(tab, 10, 3, finger: 2)
-  slide(tab, 10, 5, finger: 2)
-  tab.finger_up(finger: 2)
-  slide(tab, 6, 8)
+test "a pinch zooms with Path in hand and builds nothing, and then one finger builds as usual" {
+  tab = open_phone(390, 844)
+  before = tab.bounding_box(css("#park"))
+  touch(tab, 6, 7)
+  touch(tab, 8, 5, finger: 2)
+  slide(tab, 3, 8)
+  slide(tab, 11, 4, finger: 2)
   tab.finger_up()
-  expect coins(tab) == "237"
+  tab.finger_up(finger: 2)
+  expect coins(tab) == "148" and tab.is_disabled("Undo")
+  expect text_of(tab, ".line-state") == "One line, 39 steps long."
+  expect tab.bounding_box(css("#park")).width > 2.0 * before.width
+
+  touch(tab, 5, 5)
+  slide(tab, 5, 4)
+  tab.finger_up()
+  expect [at(5, 5), at(5, 4)].all(cell => saved_park(tab, :green).paving(cell) == :path)
+  expect coins(tab) == "146"
 }
 
 test "the keyboard can lay a line, starting from its loose end" {
