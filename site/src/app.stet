@@ -4,6 +4,7 @@ import widgets/toasts
 import widgets/tooltips
 import ./board { Board }
 import ./commands
+import ./frame
 import ./panels/briefing
 import ./panels/goals
 import ./panels/guest_card
@@ -47,7 +48,14 @@ view Page() {
 }
 
 view Stage() {
-  <section class="stage" class.night={workshop.is_night} class.dark={workshop.is_night}>
+  <section
+    class="stage"
+    class.night={workshop.is_night}
+    class.dark={workshop.is_night}
+    on.pointerdown={frame.land(event)}
+    on.pointerup={frame.lift(event)}
+    on.pointercancel={frame.lift(event)}
+  >
     <div class="corner left">
       if opening.today is some(today) {
         <scoreboard.Headcount today={today}/>

@@ -1,7 +1,7 @@
 // The picture of the park, and the pointer and keys that build on it.
 import extra/gestures
-import extra/zoomable { Zoomable }
 import ./crowd
+import ./frame { Frame }
 import ./rules/grid { Cell, Direction }
 import ./rules/park { Piece }
 import ./rules/tools { Tool }
@@ -44,7 +44,7 @@ live eye = if opening.is_open {
 }
 
 pub view Board() {
-  <Zoomable label="The park" most={3.0} fills={true}>
+  <Frame is_building={@is_building}>
     <svg
       id="park"
       class.building={@is_building}
@@ -73,7 +73,7 @@ pub view Board() {
       </g>
       if opening.is_open { <crowd.Flashback/> } else { <BuildingAids/> }
     </svg>
-  </Zoomable>
+  </Frame>
 }
 
 view GroundMarks() {
@@ -154,14 +154,18 @@ fn press(event: PointerEvent) {
   @pointers.press(event)
 
   // Otherwise the frame would take the drag, and pan.
-  if @is_building { event.stop_propagation() }
+  if @is_building {
+    event.stop_propagation()
+    frame.land(event)
+  }
+
   if workshop.is_drawing { return }
   point_at(event)
   if @cursor is some(cell) { take_hold(:pointer(event.id), cell) }
 }
 
 fn take_hold(hand: Hand, cell: Cell) {
-  if not @is_building or workshop.is_drawing { return }
+  if not @is_building or workshop.is_drawing or frame.is_pinching { return }
   @last_hand = hand
   workshop.begin_stroke(cell)
 }
@@ -190,7 +194,7 @@ fn move(event: PointerEvent) {
 
 fn point_at(event: PointerEvent) {
   if not workshop.is_drawing { @aim_height = aim(event) }
-  @cursor = cell_of(event, @aim_height)
+  @cursor = if @is_building and frame.is_pinching { none } else { cell_of(event, @aim_height) }
 }
 
 table arrow(key: Str) -> Direction? {

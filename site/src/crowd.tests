@@ -229,3 +229,17 @@ test "a click that just misses a guest catches them, in the line or on the ride"
   click_at(tab, (rider_x - 8.0, rider_y))
   expect shown_guest(tab) == "Otis"
 }
+
+test "a pinch that begins on a guest zooms, and neither chooses them nor ends the day" {
+  tab = open_phone(430, 932)
+  play_day(tab)
+  (before, (x, y)) = (tab.bounding_box(css("#park")), face_of(tab, 20))
+  tab.finger_down(css("#park"), x, y)
+  tab.finger_down(css("#park"), 500.0, 400.0, finger: 2)
+  tab.finger_move(css("#park"), 300.0, 200.0, finger: 2)
+  tab.finger_up(finger: 2)
+  tab.finger_up()
+  wait(1s)
+  expect tab.bounding_box(css("#park")).width > 1.5 * before.width
+  expect shown_guest(tab) == "" and tab.is_visible("Back to building")
+}

@@ -17,9 +17,9 @@ pub fn needs_bridge(park: Park, cell: Cell) -> Bool {
   stroke.count(it => it == cell) != 1 or not cell.neighbors().all(it => stroke.has(it))
 }
 
-// Whether the line really would cross itself somewhere new, if the player paid for the bridges. Some
-// crossings only count once the others have theirs, and a cell that only looks like one can spoil
-// them, so this tries them all together and each alone.
+// Whether the line really would cross itself somewhere new, if the player paid for the bridges.
+// Some crossings only count once the others have theirs, and a cell that only looks like one can
+// spoil them, so this tries them all together and each alone.
 pub fn awaits_bridge(park: Park) -> Bool {
   found = grid.all_cells.filter(cell => needs_bridge(park, cell))
   would_cross(park, found) or found.any(cell => would_cross(park, [cell]))
