@@ -1,5 +1,6 @@
-import ./helpers { day_at, night_of, park_of, volcano_night, whole_day }
+import ./helpers { day_at, night_of, park_of, volcano_night, whole_day, with_placards }
 import ./park { Park }
+import ./report
 
 fn review_of(drawing: Str, number: Size = 0) -> Review {
   today = whole_day(park_of(drawing), number + 1)
@@ -72,4 +73,21 @@ test "a reveal at night is credited to the dark or to a tunnel, whichever came j
 test "time on unlit steps isn't counted as time in a tunnel" {
   expect bodies(night_of("Ge>>>>>>>>>P"))[9].contains("I spent 19 seconds in the dark.")
   expect bodies(night_of("GeeeeeeeeeeP"))[9].contains("19 seconds of tunnel")
+}
+
+const nothing_to_see: List<Text> = [
+  "There was nothing to look at.",
+  "The highlight was a rope.",
+  "I saw no sights, unless you count railings.",
+]
+
+test "guests whom placards cheered mention one, and don't say that there was nothing to see" {
+  park = with_placards([(4, 9), (6, 7), (9, 3)])
+  (cheered, bare) = (bodies(park), bodies(with_placards([])))
+  for i, sentence in nothing_to_see {
+    expect cheered[i].contains("placard") and not cheered[i].contains(sentence)
+    expect bare[i].starts_with(sentence) and not bare[i].contains("placard")
+  }
+
+  expect report.of(whole_day(park, 24)).queue_mood == 51
 }
