@@ -1,6 +1,9 @@
-import ./helpers { day_at, night_of, park_of, volcano_night, whole_day, with_placards }
-import ./park { Park }
+import random
+import ./helpers { click, day_at, night_of, park_of, volcano_night, whole_day, with_placards }
+import ./park { Park, Time }
+import ./railings
 import ./report
+import ./grid
 
 fn review_of(drawing: Str, number: Size = 0) -> Review {
   today = whole_day(park_of(drawing), number + 1)
@@ -90,4 +93,22 @@ test "guests whom placards cheered mention one, and don't say that there was not
   }
 
   expect report.of(whole_day(park, 24)).queue_mood == 51
+}
+
+test "a guest who met no spectacle tells of a placard if one cheered them, and else of nothing" (
+  seed: u32,
+) {
+  var rng = random.new(seed)
+  cells = rng.sample(grid.all_cells, 8).map(cell => (Int(cell.x), Int(cell.y)))
+  var park = with_placards(cells[..rng.below(5)], each(Time.all))
+  click(edit park, :spectacle(:gnome), cells[5..5 + rng.below(2)])
+  if park.plot.time == :night { click(edit park, :lamp, cells[6..]) }
+  if not railings.join(park).reaches_ride() { return }
+  for guest in whole_day(park, 6).guests {
+    body = write(guest, "Teacup")?.body else panic("everyone has arrived by closing time")
+    saw_no_spectacle = guest.journey.beats.all(beat => beat.view.spectacles.is_empty())
+    saw_placard = guest.journey.beats.any(beat => not beat.view.placards.is_empty())
+    expect body.contains("placard") == (saw_no_spectacle and saw_placard)
+    expect nothing_to_see.any(it => body.contains(it)) == (saw_no_spectacle and not saw_placard)
+  }
 }
