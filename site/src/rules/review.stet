@@ -73,6 +73,14 @@ fn one_of(voice: Size, wordings: [Text]) -> Text { wordings[voice % wordings.siz
 fn seconds(beats: Int) -> Text { (beats * day.beat_ms / 1000).with_noun("second", "seconds") }
 
 fn on_best_sight(trip: Journey, voice: Size) -> Text? {
+  if trip.surprises.is_empty() and trip.beats.any(beat => beat.cheers > 0) {
+    return one_of(voice, [
+      "A placard said that we were nearly there, and I believed it.",
+      "The highlight was a placard.",
+      "I read a placard, and dared to hope.",
+    ])
+  }
+
   if trip.surprises.is_empty() {
     return one_of(voice, [
       "There was nothing to look at.",
