@@ -1,5 +1,5 @@
 import test_tabs { css, open_tab, wait }
-import ./page_helpers { play_day }
+import ./page_helpers { open_park, open_phone, play_day }
 
 with test_tabs
 
@@ -23,6 +23,22 @@ test "the page fits a phone, and a guest's card comes into view there" {
   expect not tab.overflows_horizontally(css("html"))
   review = tab.bounding_box(css("blockquote"))
   expect review.y + review.height <= 701.0
+}
+
+test "the page fits a phone that's 320 wide, while building, during a day and at closing time" {
+  tab = open_phone(320, 640)
+  expect not tab.overflows_horizontally(css("html"))
+  for target in ["Share", "Clear the plot", "Show all", css(".tip")] {
+    box = tab.bounding_box(target)
+    expect box.x >= 0.0 and box.x + box.width <= 320.0
+  }
+
+  expect not tab.bounding_box(css(".corner.left")).overlaps(tab.bounding_box("Undo"))
+  open_park(tab)
+  wait(3s)
+  expect not tab.overflows_horizontally(css("html"))
+  tab.click("Skip to closing time")
+  expect not tab.overflows_horizontally(css("html"))
 }
 
 test "random clicks and keys don't break the page" {
