@@ -1,5 +1,8 @@
-import test_tabs { css, open_tab, wait }
-import ./page_helpers { open_park, open_phone, play_day }
+import test_tabs { BrowserTab, css, open_tab, wait }
+import ./page_helpers { open_park, open_phone, open_with, play_day }
+import ./rules/helpers { winner }
+import ./rules/park { Time }
+import ./rules/venue { Venue }
 
 with test_tabs
 
@@ -39,6 +42,55 @@ test "the page fits a phone that's 320 wide, while building, during a day and at
   expect not tab.overflows_horizontally(css("html"))
   tab.click("Skip to closing time")
   expect not tab.overflows_horizontally(css("html"))
+}
+
+// At each phone's width, nothing is cut off, and the picture's two corners keep apart.
+fn expect_to_fit(tab: BrowserTab) {
+  for width in [320, 340, 360, 375, 430] {
+    tab.resize(width, 640)
+    expect not tab.overflows_horizontally(
+      css("html, [role=tablist], [role=tab], .dock, .side, dialog")
+    )
+    for box in tab.bounding_boxes(css("button, p, li, h1")) {
+      expect box.x >= 0.0 and box.x + box.width <= F64(width)
+    }
+
+    if tab.count(css(".corner.right button")) > 0 {
+      expect not tab.bounding_box(css(".corner.left"))
+        .overlaps(tab.bounding_box(css(".corner.right")))
+    }
+  }
+}
+
+test "every screen fits every phone, at each venue and time" {
+  set_time_limit(2m)
+  (place, time) =
+    each((Venue.green, Time.night), (Venue.creek, Time.day), (Venue.orchard, Time.day))
+
+  // On a line as short as this one, guests are turned away while the day is still running.
+  short = "\n...<<<<<<<\n" + ".........^\n".repeat(8) + ".........^<"
+  tab = open_with(
+    if place == :orchard { short } else { winner(place) },
+    place,
+    time,
+    has_touch: true,
+  )
+  expect_to_fit(tab)
+  tab.click("How to play")
+  expect_to_fit(tab)
+  tab.click("Close")
+  open_park(tab)
+  tab.click("Fast forward")
+  wait(6s)
+  expect tab.has_text(css(".headcount"), "turned away") == (place == :orchard)
+  expect_to_fit(tab)
+  tab.click("Skip to closing time")
+  expect_to_fit(tab)
+  tab.click("Mabel")
+  expect_to_fit(tab)
+  tab.click("Back to building")
+  tab.click("Clear the plot")
+  expect_to_fit(tab)
 }
 
 test "random clicks and keys don't break the page" {
