@@ -17,7 +17,7 @@ h1, h2, h3, p { margin: 0; }
 
 .page {
   display: grid;
-  grid-template-rows: auto minmax(0, 1fr);
+  grid-template: auto minmax(0, 1fr) / minmax(0, 1fr);
   gap: 0.6rem;
   height: 100dvh;
   min-height: 36rem;
@@ -79,16 +79,26 @@ h1, h2, h3, p { margin: 0; }
 .night .reveal-line path { stroke: #fff; }
 .night .marker path { stroke: #d9dcff; stroke-width: 1.5; }
 
-.corner { position: absolute; top: 0.7rem; z-index: 1; display: flex; gap: 0.3rem; }
-.corner.left {
-  left: 0.7rem;
-  padding: 0.15rem 0.7rem;
-  border-radius: 0.7rem;
-  background: color-mix(in srgb, var(--paper) 70%, transparent);
+/* They share a row, so that the words on the left wrap before they reach the buttons. */
+.corners {
+  position: absolute;
+  inset: 0.7rem 0.7rem auto;
+  z-index: 1;
+  display: flex;
+  align-items: start;
+  justify-content: space-between;
+  gap: 0.3rem;
   pointer-events: none;
 }
 
-.corner.right { right: 0.7rem; }
+.corner { display: flex; gap: 0.3rem; }
+.corner.left {
+  padding: 0.15rem 0.7rem;
+  border-radius: 0.7rem;
+  background: color-mix(in srgb, var(--paper) 70%, transparent);
+}
+
+.corner.right { flex: none; pointer-events: auto; }
 
 @media (max-width: 78rem) {
   .masthead hgroup { flex: 1; }
@@ -103,6 +113,15 @@ h1, h2, h3, p { margin: 0; }
   .masthead { gap: 0.3rem 0; }
   .masthead h1 { font-size: 1.5rem; }
   .masthead p { font-size: 0.72rem; }
+}
+
+@media (max-width: 24rem) {
+  .corner.left { padding-inline: 0.5rem; font-size: 0.8rem; line-height: 1.1; }
+  .corner.left p strong { font-size: 1.2rem; }
+}
+
+@media (max-width: 22rem) {
+  .masthead h1 { font-size: 1.35rem; }
 }
 
 @media (prefers-reduced-motion: reduce) {

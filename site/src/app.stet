@@ -56,15 +56,17 @@ view Stage() {
     on.pointerup={frame.lift(event)}
     on.pointercancel={frame.lift(event)}
   >
-    <div class="corner left">
-      if opening.today is some(today) {
-        <scoreboard.Headcount today={today}/>
-      } else {
-        <briefing.Purse/>
-      }
-    </div>
-    <div class="corner right">
-      if opening.is_open { <scoreboard.ClockButtons/> } else { <briefing.EditButtons/> }
+    <div class="corners">
+      <div class="corner left">
+        if opening.today is some(today) {
+          <scoreboard.Headcount today={today}/>
+        } else {
+          <briefing.Purse/>
+        }
+      </div>
+      <div class="corner right">
+        if opening.is_open { <scoreboard.ClockButtons/> } else { <briefing.EditButtons/> }
+      </div>
     </div>
     <Board/>
   </section>

@@ -32,5 +32,10 @@
   .trophies { font-size: 0.7rem; }
   .times button { flex: 1; }
   .venues { order: 1; width: 100%; }
-  .venues :global([role="tab"]) { padding-inline: 0.3rem; font-size: 0.78rem; }
+  .venues :global([role="tab"]) { padding-inline: 0.3rem; font-size: 0.78rem; white-space: normal; }
+}
+
+@media (max-width: 22rem) {
+  .venues { gap: 0; }
+  .venues :global([role="tab"]) { padding-inline: 0.2rem; font-size: 0.72rem; }
 }
