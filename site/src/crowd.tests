@@ -125,6 +125,23 @@ test "a journey that's tapped open at closing time stays open" {
   expect shown_guest(tab) == name and tab.is_visible("Back to building")
 }
 
+test "the second half of a double tap on a guest presses nothing either" {
+  tab = open_phone(430, 932)
+  play_day(tab)
+  face = tab.bounding_box(css("#park [data-guest='0'] circle"))
+  for _ in 0..2 {
+    // It lands on the same part of the screen, wherever the page has gone.
+    page = tab.bounding_box(css("html"))
+    tab.finger_down(css("html"), face.x + face.width / 2.0, face.y + face.height / 2.0 - page.y)
+    wait(200ms)
+    tab.finger_up()
+    wait(200ms)
+  }
+
+  wait(1s)
+  expect shown_guest(tab) == "Mabel" and tab.is_visible("Back to building")
+}
+
 // What would be different if a tap had pressed one of the day's buttons.
 fn controls(tab: BrowserTab) -> (Text, Bool, Bool) {
   (text_of(tab, ".headcount"), tab.is_visible("Resume"), tab.is_enabled("Zoom out"))
