@@ -11,7 +11,7 @@ written in Stet. Stet's pages are experimental, and this one has only been tried
 ## How to play
 
 1. **Drag path** from the gate to the ride's platform. The railings join it into one line, following
-   your strokes and taking any detour that you add. The line can cross itself at a bridge. If it
+   your strokes and taking the detours that you add. The line can cross itself at a bridge. If it
    goes the wrong way, drag Path along the route that you want, from the gate to the platform,
    without letting go.
 2. **Place spectacles, and hide them** behind hedges and tunnels. A tag on each says how much of its
@@ -30,8 +30,8 @@ A guest prefers the queue if their average mood in it beats their opinion of the
 three venues, each with three stars to earn by day and three at night. The same guests come every
 time, so a layout always gets the same score. Parks and stars are saved in the browser, and Share
 copies a link to a park. "How to play" lists the keys. A drag with the arrows is one stroke, which
-ends when Shift is let go. A tab can undo its own steps in each park until it's closed or reloaded,
-as long as that park is as the tab left it.
+ends when Shift is let go. A tab can undo its last 200 steps in each park until it's closed or
+reloaded, as long as that park is as the tab left it. A pinch zooms, with any tool in hand.
 
 ## The rules that it keeps
 
@@ -87,8 +87,8 @@ their memory of earlier Views. That code is never given the park or the other gu
   a tile that's put back, or a dead end. If that's beside the gate or the platform, the line has the
   length that was drawn, but may run another way. For crossings that are bridged afterward, see the
   next two rules.
-- Only tested too: a line gains at least the length that a detour adds, whichever way that's drawn,
-  and that several add, if they're drawn the same way as the line.
+- Only tested too: a line on dry land gains at least the length that a detour adds, whichever way
+  that's drawn, and that several add, if they're drawn the same way as the line.
 
 **Roofing or raising a finished line keeps it.** When the line reaches the ride, a Tunnel or Bridge
 drag or click that stays on it keeps the same cells in the same order, whether it runs along the line
@@ -97,13 +97,19 @@ nothing. A drag that leaves the line steers it, as Path does.
 
 A new bridge may still let the line take in loose paving. The line keeps all its cells, and keeps
 their order too, unless that bridge has become a crossing. Then a loop that the line had partly
-borrowed can be walked as it was drawn. The next rule outranks this one.
+borrowed can be walked as it was drawn. The next rule outranks this one, but only
+while a crossing may be waiting for its bridge. None is once the line runs as it was drawn, with no
+paving loose, and then Bridge keeps it exactly, beside water and other bridges too.
 - Checked on every call, and proved never to be skipped: after a Tunnel drag, the line has the same
   cells in the same order. After a Bridge drag it has all its cells, and their order only changes if
   it has taken in loose paving.
-- That check leaves out a Bridge drag over any cell that the game takes for a crossing. Finding
-  crossings isn't proved, and the game sometimes sees one where there's none, mostly beside water or
-  a bridge. Such a drag can reorder or shorten the line, with no message (REVIEWS.md, bug 1).
+- That check leaves out a Bridge drag over a cell that the game takes for a crossing, unless it finds
+  that the line runs as it was drawn. Both findings are only tested, the second on random single
+  strokes through water, and on dry lines with a detour.
+- Where paving is loose, or strokes run against each other, the game can see a crossing where there's
+  none. A park doesn't remember the order of its strokes, so a detour that's drawn against the line
+  beside water or a bridge can look just like one. A bridge there may reorder or shorten the line,
+  with no message.
 - Only tested, on random parks without water: what's built, refused and charged, and how loose
   paving is taken in. On a line that was drawn in one stroke, a piece is refused just when no line
   could run through it in that order. Among muddled strokes, one is now and then refused because the
@@ -116,8 +122,7 @@ the line that they make, unless other crossings still need bridges, when it turn
 - Only tested, with the Bridge tool on random strokes: that they're followed. That covers a stroke
   from either end, one through a single cell of water, and a drag that raises a crossing's ramps too.
   Telling crossings from other cells is tested only on dry land, before any bridge is built.
-- A stroke that goes over water more than once is sometimes misread, even with all its bridges
-  (REVIEWS.md, bug 2). Dragging the same Path again puts it right.
+- A stroke that goes over water more than once can be misread, even with all its bridges.
 - A bridge anywhere else still keeps the line, and may turn tiles to do so. If it goes in before the
   crossings have theirs, the stroke now and then has to be drawn again.
 
@@ -125,6 +130,16 @@ the line that they make, unless other crossings still need bridges, when it turn
 the route may change. If bridging the crossing would close it, the drag keeps the line instead.
 - Checked on every call, and proved never to be skipped: after any Bridge drag or click that stays on
   a finished line, the line still reaches the ride.
+
+**Erasing loose paving never shortens a finished line.** If the railings would find a shorter way,
+the line's tiles are turned to keep it. If that fails, or would wipe out a crossing that has no
+bridge yet, the whole Erase is refused, with a message. Otherwise the railings read what's left as
+usual, which may be another way that's at least as long.
+- Checked on every call, and proved never to be skipped: after an Erase that touches none of the
+  line's own paving, the line reaches the ride and has at least as many steps.
+- Only tested: what's erased, and that it's only refused when it would shorten the line. Finding a
+  crossing that's waiting is only tested too. On rare tangles one is missed, and that stroke has to
+  be drawn again.
 
 **One drag puts a misread line right.** Strokes that run against each other, and several detours in
 mixed directions, can be misread. A single Path drag that starts on the gate and ends on the platform
@@ -199,7 +214,8 @@ later.
   three. Every placard that they see from within two cells cheers them there and then, unless it
   has already or three have. Nobody is cheered where there's no placard in sight within two cells.
 - Proved: each cheer adds just 5 points to that beat's progress. A mood still stops at 100.
-- Only tested: the caption, and that placards move nobody.
+- Only tested: the caption, and that placards move nobody. So is the review of a guest who was
+  cheered but met no spectacle, which mentions a placard in place of saying that they saw nothing.
 
 **A placard costs 4 coins, by day or at night, and there can be any number.** Its key is N. It's
 placed, refused and removed as a lamp is. It hides nothing, gives no light and isn't a spectacle.
@@ -220,6 +236,16 @@ Saves, links, Undo and "Copy my day park" keep it.
   the queue, and the second just when all have.
 - Only tested: working out the average moods, on which those preferences and the third star depend.
 
+**A click or a tap on any part of a guest shows that guest, and presses nothing else.** Their bubble
+counts, and so does a small margin round them, where nobody else is drawn. Scenery never gets in the
+way. A finger chooses when it lifts, so a swipe or a pinch chooses nobody.
+
+**Tapping a guest or pinching the picture never ends the day or changes the park.** When a second
+finger lands on the picture, the first one's stroke is dropped, and nothing is built until all have
+lifted.
+- Both are only tested, in Chromium's touch emulation and not on a real phone. So is that the page
+  fits phones from 320 wide.
+
 The reviews, the other tips, the saving and all that the page draws are only tested.
 
 **The owner has settled these too.**
@@ -238,7 +264,16 @@ The reviews, the other tips, the saving and all that the page draws are only tes
 - A lamp that's dragged beyond the fence stays on the last cell that it was over, as a spectacle
   does.
 - A day link with lamps in it counts as damaged.
-- A killed browser may lose its last minute of saves. That's an accepted limit.
+- A placard has to be seen to cheer.
+
+**The owner accepts these limits.**
+- A stroke that goes over water more than once can be misread. On a line over water, a detour can
+  add too little, or shorten it. A single added tile can shorten any line.
+- Undo goes back 200 steps in each park, also after a link has replaced it.
+- A drag that's too dear, and then ends on bad ground, only reports the ground.
+- An Erase drag that comes back to a cell erases there again.
+- Share copies the park as it's saved, even if another tab changed it during the day.
+- A killed browser may lose its last minute of saves.
 
 ## Where the brief is silent
 
@@ -248,7 +283,8 @@ The reviews, the other tips, the saving and all that the page draws are only tes
 - A hedge or a tree is lit itself, when only the cells behind it are in its shadow.
 - At night, Look shades every unlit cell, since nobody on one could be seen.
 - A link with an unknown time counts as damaged.
-- A drag that's too dear builds what it can, and says how many more coins all of it needed.
+- A drag that's too dear builds what it can, and says how many more coins all of it needed, unless
+  it then meets bad ground.
 - A guest who's turned away never joined the line, so they have a review but no graph. That review
   counts as the day's worst.
 
@@ -260,9 +296,9 @@ The reviews, the other tips, the saving and all that the page draws are only tes
 | state/ | The park being built, the day being played, and the stars |
 | scene/ | The SVG drawings, which hold no state |
 | panels/ | The HTML round the picture |
-| app, board, crowd, commands | The page, the pointer, the moving guests and the keys |
+| app, board, frame, crowd, commands | The page, the pointer, the pinch, the moving guests and the keys |
 
-It uses Stet's look, zoomable, undo, tabs, dialog, toasts, tooltips, shortcuts and icons. It leaves
-out data_table, since its two short lists have an order that matters (the reveals along the line,
-and the guests by arrival), and nothing to sort or filter. The mood graph is drawn by hand, as this
-toolchain has no chart part.
+It uses Stet's look, zoomable, gestures, undo, tabs, dialog, toasts, tooltips, shortcuts and icons.
+It leaves out data_table, since its two short lists have an order that matters (the reveals along
+the line, and the guests by arrival), and nothing to sort or filter. The mood graph is drawn by
+hand, as this toolchain has no chart part.

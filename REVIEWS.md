@@ -1,5 +1,8 @@
 # Reviews
 
+Bugs 1, 4, 5 and 6 have since been fixed. The owner accepts 2, 3, 7 and 8 as limits, and has settled
+each question below. README.md says what holds today.
+
 ## 2027-01-09, of 7061009
 
 Three bugs, each seen in the built page in Chromium. Cells are (column, row), counted from 0, and a

@@ -8,7 +8,12 @@ import ./scene/iso
 
 // Opens the page at a venue, with this sketch saved for it. Teacup Green's gate is at (2, 10), and
 // its platform is at (11, 1).
-pub fn open_with(drawing: Str, place: Venue = :green, time: Time = :day, has_touch: Bool = false) -> BrowserTab {
+pub fn open_with(
+  drawing: Str,
+  place: Venue = :green,
+  time: Time = :day,
+  has_touch: Bool = false,
+) -> BrowserTab {
   tab = open_blank_tab()
   if has_touch { tab.add_touch_screen() }
   var sketches = Map<Text, Text>()
