@@ -1,11 +1,11 @@
 import random
 import test_tabs { BoundingBox, BrowserTab, css, open_tab, wait }
 import ./page_helpers {
-  coins, draw, open_phone, open_with, plain, point, saved_park, slide, text_of, touch,
+  coins, draw, open_phone, open_with, plain, play_day, point, saved_park, slide, text_of, touch,
 }
 import ./panels/toolbox
 import ./rules/grid
-import ./rules/helpers { at, stroke_of, switchbacks, winner }
+import ./rules/helpers { at, crosswise, stroke_of, switchbacks, winner }
 import ./rules/sketch
 import ./rules/tools { Stroke, Tool }
 import ./rules/trail_helpers { cells_of }
@@ -16,7 +16,7 @@ with test_tabs
 test "one drag from the gate to the platform makes a line, which is there after a reload" {
   tab = open_with("")
   expect tab.is_visible("From here") and tab.is_visible("To here")
-  draw(tab, "Path", [(2, 10), (2, 5), (11, 5), (11, 1)])
+  draw(tab, "Path", [at(2, 10), at(2, 5), at(11, 5), at(11, 1)])
   expect text_of(tab, ".line-state") == "One line, 19 steps long." and coins(tab) == "223"
   expect tab.count(css(".marker")) == 0
   tab.reload()
@@ -25,17 +25,17 @@ test "one drag from the gate to the platform makes a line, which is there after 
 
 test "a loop is left loose until a bridge goes on the crossing" {
   tab = open_with("")
-  draw(tab, "Path", [(2, 10), (2, 5), (8, 5), (8, 7), (6, 7), (6, 1), (11, 1)])
+  draw(tab, "Path", [at(2, 10), at(2, 5), at(8, 5), at(8, 7), at(6, 7), at(6, 1), at(11, 1)])
   expect text_of(tab, ".line-state").starts_with("One line, 19 steps long. It leaves out 7 loose")
   expect tab.count(css(".spare")) == 7
-  draw(tab, "Bridge", [(6, 5)])
+  draw(tab, "Bridge", [at(6, 5)])
   expect text_of(tab, ".line-state") == "One line, 27 steps long."
 }
 
 test "a whole drag is undone and redone as one step, and so is clearing the plot" {
   tab = open_tab("/")
   expect tab.is_disabled("Undo")
-  draw(tab, "Hedge", [(4, 10), (9, 10)])
+  draw(tab, "Hedge", [at(4, 10), at(9, 10)])
   tab.click("Clear the plot")
   expect coins(tab) == "240"
   tab.click("Undo")
@@ -48,13 +48,13 @@ test "a whole drag is undone and redone as one step, and so is clearing the plot
 
 test "what can't be built is explained, and costs nothing" {
   tab = open_tab("/")
-  draw(tab, "Path", [(1, 2)])
+  draw(tab, "Path", [at(1, 2)])
   expect tab.is_visible("Only a bridge can go on water.") and tab.is_disabled("Undo")
   for x, name in ["Volcano", "Dragon", "Octopus", "Juggler", "Balloons"] {
-    draw(tab, name, [(x + 4, 10)])
+    draw(tab, name, [at(x + 4, 10)])
   }
 
-  draw(tab, "Tunnel", [(4, 0), (10, 0)])
+  draw(tab, "Tunnel", [at(4, 0), at(10, 0)])
   expect tab.is_visible("You're 4 coins short. Erasing gives a full refund.") and coins(tab) == "0"
 }
 
@@ -171,22 +171,22 @@ test "building lands in the right cell when zoomed in, and a double click doesn'
   tab.click("Zoom in")
   wait(1s)
   expect tab.bounding_box(css("#park")).width > before.width * 1.5
-  draw(tab, "Erase", [(6, 5)])
+  draw(tab, "Erase", [at(6, 5)])
   expect coins(tab) == "240"
 }
 
 test "another tab's work shows, and Undo can't wipe it out" {
   (first, second) = (open_tab("/"), open_tab("/"))
-  draw(first, "Hedge", [(4, 10)])
-  draw(second, "Hedge", [(6, 10)])
+  draw(first, "Hedge", [at(4, 10)])
+  draw(second, "Hedge", [at(6, 10)])
   expect coins(first) == "146" and first.is_disabled("Undo")
 }
 
 test "building goes on when nothing can be saved" {
   tab = open_tab("/")
   tab.set_storage_full(true)
-  draw(tab, "Hedge", [(4, 10)])
-  draw(tab, "Hedge", [(6, 10)])
+  draw(tab, "Hedge", [at(4, 10)])
+  draw(tab, "Hedge", [at(6, 10)])
   expect coins(tab) == "146"
 }
 
@@ -305,25 +305,25 @@ test "the pointer doesn't drag the keys' path away" {
 
 test "a misread loop is drawn again for nothing, and stays right after a reload" {
   tab = open_with("")
-  draw(tab, "Bridge", [(2, 9)])
-  draw(tab, "Path", [(2, 10), (2, 7), (4, 7), (4, 9)])
-  draw(tab, "Path", [(11, 1), (11, 5), (1, 5), (1, 9), (4, 9)])
+  draw(tab, "Bridge", [at(2, 9)])
+  draw(tab, "Path", [at(2, 10), at(2, 7), at(4, 7), at(4, 9)])
+  draw(tab, "Path", [at(11, 1), at(11, 5), at(1, 5), at(1, 9), at(4, 9)])
   expect coins(tab) == "210"
-  wanted = [(2, 10), (2, 7), (4, 7), (4, 9), (1, 9), (1, 5), (11, 5), (11, 1)]
+  wanted = [at(2, 10), at(2, 7), at(4, 7), at(4, 9), at(1, 9), at(1, 5), at(11, 5), at(11, 1)]
   draw(tab, "Path", wanted)
   tab.reload()
   expect text_of(tab, ".line-state") == "One line, 29 steps long." and coins(tab) == "210"
-  expect cells_of(saved_park(tab, :green)) == stroke_of(:path, wanted).trail
+  expect cells_of(saved_park(tab, :green)) == stroke_of(:pave(:path), wanted).trail
 }
 
 test "one Undo brings back the route that a whole drag replaced" {
   tab = open_with("")
   draw(tab, "Path", switchbacks)
-  draw(tab, "Path", helpers.crosswise)
-  expect cells_of(saved_park(tab, :green)) == stroke_of(:path, helpers.crosswise).trail
+  draw(tab, "Path", crosswise)
+  expect cells_of(saved_park(tab, :green)) == stroke_of(:pave(:path), crosswise).trail
   expect text_of(tab, ".line-state") == "One line, 31 steps long." and coins(tab) == "211"
   tab.click("Undo")
-  expect cells_of(saved_park(tab, :green)) == stroke_of(:path, switchbacks).trail
+  expect cells_of(saved_park(tab, :green)) == stroke_of(:pave(:path), switchbacks).trail
 }
 
 test "roofing the pen keeps the line, in a reload and a link too, and is one step to undo" {
@@ -333,7 +333,7 @@ test "roofing the pen keeps the line, in a reload and a link too, and is one ste
     begin_key_drag(tab, at(8, 3), ["up", "up"])
     tab.key_up("shift")
   } else {
-    draw(tab, "Tunnel", [(8, 3), (8, 1)])
+    draw(tab, "Tunnel", [at(8, 3), at(8, 1)])
   }
 
   roofed = saved_park(tab, :green)
@@ -348,19 +348,21 @@ test "roofing the pen keeps the line, in a reload and a link too, and is one ste
   friend = open_tab("/?{(tab.copied() else "").cut('?').1 else ""}", browser: "friend")
   friend.click("Load it")
   expect saved_park(friend, :green) == roofed
-  page_helpers.play_day(friend)
+  play_day(friend)
   expect text_of(friend, ".scores dd") == "49 | 60 | 6 of 24"
 }
 
 test "a piece that would reroute the line is refused with a message, and isn't a step to undo" {
   tab = open_with("")
-  draw(tab, "Bridge", [(5, 7)])
-  draw(tab, "Path", [(2, 10), (2, 7), (7, 7), (7, 9), (5, 9), (5, 5), (11, 5), (11, 1)])
-  draw(tab, "Bridge", [(4, 7)])
+  draw(tab, "Bridge", [at(5, 7)])
+  draw(tab, "Path", [
+    at(2, 10), at(2, 7), at(7, 7), at(7, 9), at(5, 9), at(5, 5), at(11, 5), at(11, 1),
+  ])
+  draw(tab, "Bridge", [at(4, 7)])
   message = "A piece was left out, since it would reroute the line."
   expect coins(tab) == "208" and not tab.is_visible(message)
 
-  (tool, cell) = each(("Bridge", (5, 8)), ("Tunnel", (5, 7)))
+  (tool, cell) = each(("Bridge", at(5, 8)), ("Tunnel", at(5, 7)))
   draw(tab, tool, [cell])
   expect tab.is_visible(message)
   expect text_of(tab, ".line-state") == "One line, 27 steps long." and coins(tab) == "208"
@@ -370,13 +372,13 @@ test "a piece that would reroute the line is refused with a message, and isn't a
 
 test "a lamp that's refused is explained, costs nothing, and isn't a step to undo" {
   tab = open_with(plain, time: :night)
-  draw(tab, "Lamp", [(6, 7)])
-  draw(tab, "Hedge", [(6, 6)])
+  draw(tab, "Lamp", [at(6, 7)])
+  draw(tab, "Hedge", [at(6, 6)])
   message = "A lamp can only go on empty grass."
   expect not tab.is_visible(message)
-  draw(tab, "Lamp", [each((6, 5), (6, 6), (1, 2), (2, 10))])
+  draw(tab, "Lamp", [each(at(6, 5), at(6, 6), at(1, 2), at(2, 10))])
   expect tab.is_visible(message) and coins(tab) == "219"
-  draw(tab, "Erase", [(6, 7)])
+  draw(tab, "Erase", [at(6, 7)])
   expect coins(tab) == "222"
   for _ in 0..2 { tab.click("Undo") }
   expect coins(tab) == "220"
@@ -384,10 +386,10 @@ test "a lamp that's refused is explained, costs nothing, and isn't a step to und
 
 test "a placard that's refused is explained, costs nothing, and isn't a step to undo" {
   tab = open_with(plain)
-  draw(tab, "Placard", [(6, 7)])
+  draw(tab, "Placard", [at(6, 7)])
   message = "A placard can only go on empty grass."
   expect not tab.is_visible(message)
-  draw(tab, "Placard", [each((6, 5), (1, 2), (2, 10), (6, 7))])
+  draw(tab, "Placard", [each(at(6, 5), at(1, 2), at(2, 10), at(6, 7))])
   expect tab.is_visible(message) and coins(tab) == "219"
   tab.click("Undo")
   expect coins(tab) == "223" and tab.is_disabled("Undo")
@@ -395,7 +397,7 @@ test "a placard that's refused is explained, costs nothing, and isn't a step to 
 
 test "a placard lasts through a reload and a link, and Undo brings back one that was erased" {
   tab = open_with(plain)
-  draw(tab, "Placard", [(6, 7)])
+  draw(tab, "Placard", [at(6, 7)])
   expect tab.count(css("#park .placard")) == 1 and tab.count(css(".reveal-tag")) == 0
   tab.reload()
   expect coins(tab) == "219" and tab.count(css("#park .placard")) == 1
@@ -405,7 +407,7 @@ test "a placard lasts through a reload and a link, and Undo brings back one that
   friend.click("Load it")
   expect coins(friend) == "219" and saved_park(friend, :green).pieces.get(at(6, 7)) == :placard
 
-  draw(tab, "Erase", [(6, 7)])
+  draw(tab, "Erase", [at(6, 7)])
   expect coins(tab) == "223" and tab.count(css("#park .placard")) == 0
   tab.click("Undo")
   expect coins(tab) == "219" and tab.count(css("#park .placard")) == 1
@@ -414,15 +416,16 @@ test "a placard lasts through a reload and a link, and Undo brings back one that
 test "erasing a loose tile leaves the line as long as it was, after a reload too" {
   tab = open_with("")
   draw(tab, "Path", [
-    (2, 10), (3, 10), (3, 9), (5, 9), (5, 10), (6, 10), (6, 7), (5, 7), (5, 6), (4, 6), (4, 5),
-    (7, 5), (7, 4), (8, 4), (8, 3), (10, 3), (10, 1), (11, 1),
+    at(2, 10), at(3, 10), at(3, 9), at(5, 9), at(5, 10), at(6, 10), at(6, 7), at(5, 7), at(5, 6),
+    at(4, 6), at(4, 5), at(7, 5), at(7, 4), at(8, 4), at(8, 3), at(10, 3), at(10, 1), at(11, 1),
   ])
   draw(tab, "Path", [
-    (7, 4), (7, 3), (6, 3), (6, 2), (4, 2), (4, 3), (3, 3), (3, 5), (2, 5), (2, 8), (4, 8), (4, 6),
+    at(7, 4), at(7, 3), at(6, 3), at(6, 2), at(4, 2), at(4, 3), at(3, 3), at(3, 5), at(2, 5),
+    at(2, 8), at(4, 8), at(4, 6),
   ])
   expect text_of(tab, ".line-state").starts_with("One line, 39 steps long. It leaves out 2 loose")
   before = cells_of(saved_park(tab, :green))
-  draw(tab, "Erase", [(6, 5)])
+  draw(tab, "Erase", [at(6, 5)])
   tab.reload()
   expect text_of(tab, ".line-state").starts_with("One line, 39 steps long. It leaves out 1 loose")
   expect coins(tab) == "202" and cells_of(saved_park(tab, :green)) == before
@@ -433,7 +436,7 @@ test "an Erase that can't keep the line is refused with a message, and isn't a s
   message = "Nothing was erased, since it would shorten the line."
   (state, left) = (text_of(tab, ".line-state"), coins(tab))
   expect not tab.is_visible(message)
-  draw(tab, "Erase", [(7, 1)])
+  draw(tab, "Erase", [at(7, 1)])
   expect tab.is_visible(message) and tab.is_disabled("Undo")
   expect text_of(tab, ".line-state") == state and coins(tab) == left
 }

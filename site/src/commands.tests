@@ -1,5 +1,6 @@
 import test_tabs { css, open_tab }
 import ./page_helpers { coins, draw, open_with, point, text_of }
+import ./rules/helpers { at }
 
 with test_tabs
 
@@ -23,7 +24,7 @@ test "the key can't open a park whose line stops short" {
 
 test "Escape drops a drag, and Undo does nothing while the park is open" {
   tab = open_tab("/")
-  draw(tab, "Hedge", [(4, 10)])
+  draw(tab, "Hedge", [at(4, 10)])
   point(tab, 6, 10)
   tab.pointer_down()
   point(tab, 8, 10)

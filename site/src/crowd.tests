@@ -1,8 +1,10 @@
 import random
 import test_tabs { BoundingBox, BrowserTab, css, open_tab, wait }
-import ./page_helpers { coins, draw, open_park, open_phone, open_with, plain, play_day, text_of }
+import ./page_helpers {
+  coins, draw, go_to, open_park, open_phone, open_with, plain, play_day, text_of,
+}
 import ./rules/guest
-import ./rules/helpers { winner }
+import ./rules/helpers { at, winner }
 import ./rules/venue { Venue }
 import ./scene/iso
 
@@ -185,7 +187,7 @@ test "each face on the orchard's crowded street shows its own guest" {
   set_time_limit(2m)
   tab = open_with("", :orchard)
   tab.resize(1440, 900)
-  draw(tab, "Path", [(11, 10), (9, 10), (9, 1), (2, 1)])
+  draw(tab, "Path", [at(11, 10), at(9, 10), at(9, 1), at(2, 1)])
   play_day(tab)
   for guest in guest.roster(32) {
     click_at(tab, face_of(tab, guest.number))
@@ -196,8 +198,8 @@ test "each face on the orchard's crowded street shows its own guest" {
 test "so does each face that's tapped there, on a phone" {
   set_time_limit(2m)
   tab = open_phone(390, 844)
-  page_helpers.go_to(tab, :orchard)
-  draw(tab, "Path", [(11, 10), (9, 10), (9, 1), (2, 1)])
+  go_to(tab, :orchard)
+  draw(tab, "Path", [at(11, 10), at(9, 10), at(9, 1), at(2, 1)])
   play_day(tab)
   for guest in guest.roster(32)[..16] {
     tap_face(tab, guest.number)

@@ -1,5 +1,6 @@
 import json { Json }
 import test_tabs { BrowserTab, css, open_blank_tab }
+import ./rules/grid { Cell }
 import ./rules/helpers { at }
 import ./rules/park { Park, Time }
 import ./rules/sketch
@@ -73,10 +74,10 @@ pub fn slide(tab: BrowserTab, x: Int, y: Int, finger: Int = 1) {
 }
 
 // Picks a tool, and drags it from corner to corner.
-pub fn draw(tab: BrowserTab, tool: Str, corners: [(Int, Int)]) {
+pub fn draw(tab: BrowserTab, tool: Str, corners: [Cell]) {
   tab.click(tool)
-  for i, (x, y) in corners {
-    point(tab, x, y)
+  for i, corner in corners {
+    point(tab, corner.x, corner.y)
     if i == 0 { tab.pointer_down() }
   }
 

@@ -2,7 +2,7 @@ import test_tabs { BrowserTab, css, open_tab }
 import ../page_helpers { coins, draw, open_night, open_with, plain, play_day, point, text_of }
 import ../rules/forecast
 import ../rules/grid
-import ../rules/helpers { first_night, four_lamps, hedged_creek, orchard_night, winner }
+import ../rules/helpers { at, first_night, four_lamps, hedged_creek, orchard_night, winner }
 import ../rules/railings
 import ../rules/sight
 import ../rules/sketch
@@ -18,15 +18,15 @@ fn reveals(tab: BrowserTab) -> List<Text> { tab.texts(css(".reveals li")) }
 test "the reveals are listed in the order that guests meet them, and follow the hedges" {
   tab = open_with(plain)
   expect reveals(tab) == []
-  draw(tab, "Gnome", [(9, 4)])
-  draw(tab, "Dragon", [(3, 7)])
-  draw(tab, "Volcano", [(1, 0)])
+  draw(tab, "Gnome", [at(9, 4)])
+  draw(tab, "Dragon", [at(3, 7)])
+  draw(tab, "Volcano", [at(1, 0)])
   expect reveals(tab) == [
     "Dragon Step 1, seen too far off 55%",
     "Gnome Step 9, seen too far off 30%",
     "Volcano Nobody sees it 0%",
   ]
-  draw(tab, "Hedge", [(3, 8)])
+  draw(tab, "Hedge", [at(3, 8)])
   expect reveals(tab)[0] == "Dragon Step 4, up close 100%"
   expect tab.texts(css(".reveal-tag")) == ["100%", "30%", "0%"]
 
@@ -149,9 +149,9 @@ test "three lamps reveal them, and a fourth reveals the crowd" {
 
 test "the count of unlit steps follows lamps and their shadows" {
   tab = open_with(plain, time: :night)
-  draw(tab, "Lamp", [(6, 7)])
+  draw(tab, "Lamp", [at(6, 7)])
   expect text_of(tab, ".unlit-count") == "14 steps are unlit."
-  draw(tab, "Hedge", [(6, 6)])
+  draw(tab, "Hedge", [at(6, 6)])
   expect text_of(tab, ".unlit-count") == "17 steps are unlit."
   orchard = open_night(orchard_night(), :orchard)
   expect text_of(orchard, ".line-state, .unlit-count")
@@ -160,7 +160,7 @@ test "the count of unlit steps follows lamps and their shadows" {
 
 test "at night, Look shades all that's unlit too" {
   tab = open_with(plain, time: :night)
-  draw(tab, "Lamp", [(6, 7)])
+  draw(tab, "Lamp", [at(6, 7)])
   tab.click("Look")
   point(tab, 6, 5)
   expect lit_cells(tab) == 21

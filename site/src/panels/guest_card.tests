@@ -2,7 +2,7 @@ import test_tabs { BrowserTab, css, open_tab, wait }
 import ../page_helpers {
   coins, draw, open_night, open_park, open_with, plain, play_day, saved_park, text_of,
 }
-import ../rules/helpers { first_night, volcano_night, with_placards }
+import ../rules/helpers { at, first_night, volcano_night, with_placards }
 import ../rules/sketch
 
 with test_tabs
@@ -146,31 +146,31 @@ fn captions(tab: BrowserTab) -> List<Text> {
 }
 
 test "the caption tells of a placard at the moment of its lift, and of two just once" {
-  (cells, mood) = each(([(6, 7)][..], 56), ([(6, 7), (6, 3)][..], 61))
+  (cells, mood) = each(([at(6, 7)][..], 56), ([at(6, 7), at(6, 3)][..], 61))
   said = captions(open_with(sketch.write(with_placards(cells))))
   expect said[8] == "Mood {mood}. Sees nothing much. Cheered by a placard."
   expect said.count(it => it.contains("placard")) == 1
 }
 
 test "a fourth placard changes no caption" {
-  three = [(4, 9), (6, 7), (9, 3)]
+  three = [at(4, 9), at(6, 7), at(9, 3)]
   said = captions(open_with(sketch.write(with_placards(three))))
   expect said.count(it => it.ends_with("Cheered by a placard.")) == 3
-  expect captions(open_with(sketch.write(with_placards(three[..] + [(12, 3)])))) == said
+  expect captions(open_with(sketch.write(with_placards(three[..] + [at(12, 3)])))) == said
 }
 
 test "a placard is copied to the night, and cheers by lamplight" {
   tab = open_with(plain)
-  draw(tab, "Placard", [(6, 7)])
+  draw(tab, "Placard", [at(6, 7)])
   expect coins(tab) == "219" and tab.count(css(".reveals li")) == 0
   for label in ["Night", "Copy my day park"] { tab.click(label) }
-  draw(tab, "Lamp", [(6, 6)])
+  draw(tab, "Lamp", [at(6, 6)])
   expect coins(tab) == "216"
   expect captions(tab)[8] == "Mood 54. Sees nothing much. Cheered by a placard."
   expect text_of(tab, ".scores dd") == "44 | 60 | 1 of 23"
 
   tab.click("Back to building")
-  draw(tab, "Erase", [(6, 7)])
+  draw(tab, "Erase", [at(6, 7)])
   play_day(tab)
   expect text_of(tab, ".scores dd").starts_with("41 |")
   expect saved_park(tab, :green, :day).pieces.values().has(:placard)

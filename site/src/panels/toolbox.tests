@@ -1,5 +1,6 @@
 import test_tabs { css }
 import ../page_helpers { coins, draw, open_with, text_of }
+import ../rules/helpers { at }
 
 with test_tabs
 
@@ -11,7 +12,7 @@ test "each tool costs what its tag says" {
 
   var left = 240
   for i, name in tab.texts(css(".tool:has(small) span")) {
-    draw(tab, name, [(i + 1, 7)])
+    draw(tab, name, [at(i + 1, 7)])
     left -= prices[i]
     expect coins(tab) == "{left}"
   }

@@ -1,6 +1,6 @@
 import test_tabs { css, open_tab, wait }
 import ../page_helpers { coins, draw, open_night, open_park, open_with, plain, play_day, text_of }
-import ../rules/helpers { day_of, hedged_creek, orchard_night, winner }
+import ../rules/helpers { at, day_of, hedged_creek, orchard_night, winner }
 
 with test_tabs
 
@@ -31,7 +31,7 @@ test "stars are kept through a reload, and a worse day doesn't take them away" {
   expect text_of(tab, ".scores dd") == "91 | 60 | 24 of 24"
   tab.reload()
   tab.click("Clear the plot")
-  draw(tab, "Path", [(2, 10), (2, 5), (11, 5), (11, 1)])
+  draw(tab, "Path", [at(2, 10), at(2, 5), at(11, 5), at(11, 1)])
   play_day(tab)
   expect tab.count(css(".goals .earned")) == 0
   expect text_of(tab, ".day-stars .stars") == "★★★ | ☆☆☆ | ☆☆☆"
@@ -49,11 +49,11 @@ test "a day that's abandoned earns nothing, here or at the next venue" {
 
 test "each venue keeps its own park, and Undo stays behind" {
   tab = open_with(winner(:green))
-  draw(tab, "Hedge", [(0, 5)])
+  draw(tab, "Hedge", [at(0, 5)])
   play_day(tab)
   tab.click("On to Molehill Creek")
   expect coins(tab) == "220" and tab.is_disabled("Undo") and tab.count(css(".trail-key")) == 0
-  draw(tab, "Bridge", [(7, 9)])
+  draw(tab, "Bridge", [at(7, 9)])
   tab.reload()
   expect text_of(tab, ".side h2") == "Molehill Creek" and coins(tab) == "215"
   tab.click(css("[role=tab]", showing: "Teacup Green"))

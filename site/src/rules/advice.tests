@@ -1,6 +1,6 @@
 import ./grid { Cell }
 import ./helpers {
-  at, day_of, drag, first_night, hedged_creek, night_of, park_of, volcano_night, whole_day,
+  at, day_of, dragged, first_night, hedged_creek, night_of, park_of, volcano_night, whole_day,
 }
 import ./park { Paving }
 import ./railings
@@ -72,9 +72,9 @@ test "any crowd tip names the first step that saw the most, and a remedy that wo
   turnout: Turnout,
 ) {
   var park = park_of("G\n\n\n\n\n.....PR"), from = park.plot.gate
-  for (tool, cell) in extras { drag(edit park, tool, cell, cell) }
+  for (tool, cell) in extras { park = dragged(park, tool, [cell]) }
   for (kind, to) in corners[..] + [(Paving.path, park.plot.platform)] {
-    drag(edit park, :pave(kind), from, to)
+    park = dragged(park, :pave(kind), [from, to])
     from = to
   }
 

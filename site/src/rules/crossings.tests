@@ -1,43 +1,42 @@
 import random
 import ./day
-import ./helpers { at, click, draw, park_of, stroke_of }
+import ./helpers { at, clicked, dragged, park_of, stroke_of }
 import ./park { Plot }
 import ./railings
 import ./trail_helpers {
-  any_trail, cells_of, crossings_of, drawn, park_for, paved, some_area, tangle, with_bridges,
+  any_trail, cells_of, crossings_of, drawn, park_for, some_area, tangle, with_bridges,
 }
 import ./venue { Venue }
 
-const two_loops: List<(Int, Int)> = [
-  (2, 10), (2, 7), (7, 7), (7, 6), (9, 6), (9, 8), (7, 8), (7, 9), (8, 9), (8, 4), (11, 4), (11, 1),
+const two_loops: List<Cell> = [
+  at(2, 10), at(2, 7), at(7, 7), at(7, 6), at(9, 6), at(9, 8), at(7, 8), at(7, 9), at(8, 9),
+  at(8, 4), at(11, 4), at(11, 1),
 ]
 
-const wiggle_and_two_loops: List<(Int, Int)> = [
-  (2, 10), (5, 10), (5, 9), (6, 9), (6, 8), (4, 8), (4, 7), (5, 7), (5, 6), (6, 6), (6, 7), (7, 7),
-  (7, 6), (9, 6), (9, 8), (7, 8), (7, 9), (8, 9), (8, 5), (9, 5), (9, 1), (11, 1),
+const wiggle_and_two_loops: List<Cell> = [
+  at(2, 10), at(5, 10), at(5, 9), at(6, 9), at(6, 8), at(4, 8), at(4, 7), at(5, 7), at(5, 6),
+  at(6, 6), at(6, 7), at(7, 7), at(7, 6), at(9, 6), at(9, 8), at(7, 8), at(7, 9), at(8, 9),
+  at(8, 5), at(9, 5), at(9, 1), at(11, 1),
 ]
 
 test "a stroke with two crossings is followed, whichever is bridged first" {
   (corners, steps, coins) = each((two_loops, 29, 207), (wiggle_and_two_loops, 35, 201))
-  var park = Park(Venue.green.plot())
-  draw(edit park, :path, corners)
-  for cell in each([(8, 6), (8, 8)], [(8, 8), (8, 6)]) { draw(edit park, :bridge, [cell]) }
-  expect cells_of(park) == stroke_of(:path, corners).trail
+  var park = dragged(Park(Venue.green.plot()), :pave(:path), corners)
+  park = clicked(park, :pave(:bridge), each([at(8, 6), at(8, 8)], [at(8, 8), at(8, 6)]))
+  expect cells_of(park) == stroke_of(:pave(:path), corners).trail
   expect cells_of(park).size == steps and park.coins_left() == coins
 }
 
 test "so it is when one drag bridges both" {
   corners = each([two_loops, wiggle_and_two_loops])
-  var park = Park(Venue.green.plot())
-  draw(edit park, :path, corners)
-  draw(edit park, :bridge, each([(8, 6), (8, 8)], [(8, 8), (8, 6)]))
-  expect cells_of(park) == stroke_of(:path, corners).trail
+  var park = dragged(Park(Venue.green.plot()), :pave(:path), corners)
+  park = dragged(park, :pave(:bridge), each([at(8, 6), at(8, 8)], [at(8, 8), at(8, 6)]))
+  expect cells_of(park) == stroke_of(:pave(:path), corners).trail
 }
 
 test "a drag on to one crossing leaves the park open, though the other has no bridge yet" {
-  var park = Park(Venue.green.plot())
-  draw(edit park, :path, two_loops)
-  draw(edit park, :bridge, [(8, 5), (8, 6)])
+  var park = dragged(Park(Venue.green.plot()), :pave(:path), two_loops)
+  park = dragged(park, :pave(:bridge), [at(8, 5), at(8, 6)])
   expect [5, 6, 8].map(y => park.paving(at(8, y))) == [:bridge, :bridge, :path]
   expect day.open(railings.join(park), 24) is not none
 }
@@ -48,11 +47,11 @@ test "any stroke is followed once Bridge has been clicked on its crossings, in a
 ) {
   var rng = random.stream(seed, each(0..3))
   trail = tangle(edit rng, some_area(edit rng))
-  var park = paved(park_for(trail), :path, drawn(trail, is_backward))
+  var park = dragged(park_for(trail), :pave(:path), drawn(trail, is_backward))
   var clicks = crossings_of(trail)
   rng.shuffle(edit clicks)
   for cell in clicks {
-    park = paved(park, :bridge, [cell])
+    park = dragged(park, :pave(:bridge), [cell])
     expect railings.join(park).reaches_ride()
   }
 
@@ -65,7 +64,7 @@ test "a stroke's crossings need bridges, and none of its other cells do" (
 ) {
   var rng = random.stream(seed, each(0..5))
   trail = any_trail(edit rng) else return
-  park = paved(park_for(trail), :path, drawn(trail, is_backward))
+  park = dragged(park_for(trail), :pave(:path), drawn(trail, is_backward))
   expect trail.filter(cell => needs_bridge(park, cell)) == crossings_of(trail)
 }
 
@@ -74,14 +73,14 @@ test "a drag that raises a crossing's ramps too doesn't spoil the other crossing
   trail = tangle(edit rng, some_area(edit rng))
   middle = trail.find(rng.choice(crossings_of(trail)) else return) else panic("it's on the trail")
   span = trail[middle - 1..middle + 2]
-  var park = paved(park_for(trail), :path, trail)
+  var park = dragged(park_for(trail), :pave(:path), trail)
 
   // A drag that leaves the line steers it, and some ramps leave no way beneath another crossing.
   wanted = with_bridges(park, crossings_of(trail) + span.filter(it => park.paving(it) is not none))
   if not span.all(cell => cells_of(park).has(cell)) or cells_of(wanted) != trail { return }
 
-  park = paved(park, :bridge, span)
-  for cell in crossings_of(trail) { park = paved(park, :bridge, [cell]) }
+  park = dragged(park, :pave(:bridge), span)
+  park = clicked(park, :pave(:bridge), crossings_of(trail))
   expect cells_of(park) == trail
 }
 
@@ -94,50 +93,49 @@ test "a crossing is found when the stroke runs through water, bridged or not" (s
   if crossings.has(wet) { return }
 
   plot = Plot { ..park_for(trail).plot, features: Map.of([wet], cell => (cell, :water)) }
-  var park = paved(Park(plot), :path, trail), clicks = crossings + [wet]
+  var park = dragged(Park(plot), :pave(:path), trail), clicks = crossings + [wet]
 
   // The railings can't read every broken stroke, even with all its bridges in place.
   if cells_of(with_bridges(park, clicks)) != trail { return }
   rng.shuffle(edit clicks)
-  for cell in clicks { park = paved(park, :bridge, [cell]) }
+  park = clicked(park, :pave(:bridge), clicks)
   expect cells_of(park) == trail
 }
 
 test "a stroke is followed even if the line had taken in all its paving, some other way" {
   corners = [
-    (2, 10), (2, 7), (7, 7), (7, 8), (5, 8), (5, 3), (3, 3), (3, 6), (6, 6), (6, 4), (9, 4), (9, 2),
-    (11, 2), (11, 1),
+    at(2, 10), at(2, 7), at(7, 7), at(7, 8), at(5, 8), at(5, 3), at(3, 3), at(3, 6), at(6, 6),
+    at(6, 4), at(9, 4), at(9, 2), at(11, 2), at(11, 1),
   ]
-  var park = Park(Venue.green.plot())
-  draw(edit park, :path, corners)
+  var park = dragged(Park(Venue.green.plot()), :pave(:path), corners)
   expect railings.join(park).spare_cells().is_empty()
-  click(edit park, :pave(:bridge), each([(5, 6), (5, 7)], [(5, 7), (5, 6)]))
-  expect cells_of(park) == stroke_of(:path, corners).trail
+  park = clicked(park, :pave(:bridge), each([at(5, 6), at(5, 7)], [at(5, 7), at(5, 6)]))
+  expect cells_of(park) == stroke_of(:pave(:path), corners).trail
 }
 
 test "so it is if the line turned on one crossing's ramp, and so ran a loop backward" {
   corners = [
-    (2, 10), (2, 9), (3, 9), (3, 3), (6, 3), (6, 2), (8, 2), (8, 3), (10, 3), (10, 2), (12, 2),
-    (12, 4), (13, 4), (13, 3), (11, 3), (11, 4), (9, 4), (9, 0), (11, 0), (11, 1),
+    at(2, 10), at(2, 9), at(3, 9), at(3, 3), at(6, 3), at(6, 2), at(8, 2), at(8, 3), at(10, 3),
+    at(10, 2), at(12, 2), at(12, 4), at(13, 4), at(13, 3), at(11, 3), at(11, 4), at(9, 4), at(9, 0),
+    at(11, 0), at(11, 1),
   ]
-  var park = Park(Venue.green.plot())
-  draw(edit park, :path, corners)
-  draw(edit park, :bridge, [(8, 3), (10, 3)])
+  var park = dragged(Park(Venue.green.plot()), :pave(:path), corners)
+  park = dragged(park, :pave(:bridge), [at(8, 3), at(10, 3)])
   expect railings.join(park).spare_cells().is_empty()
-  draw(edit park, :bridge, [(12, 3)])
-  expect cells_of(park) == stroke_of(:path, corners).trail
+  park = dragged(park, :pave(:bridge), [at(12, 3)])
+  expect cells_of(park) == stroke_of(:pave(:path), corners).trail
 }
 
 test "so it is if it leaves a crossing by water, which makes its loop look like a detour" {
   corners = [
-    (11, 10), (11, 9), (9, 9), (9, 10), (10, 10), (10, 8), (11, 8), (11, 5), (9, 5), (9, 1), (2, 1),
+    at(11, 10), at(11, 9), at(9, 9), at(9, 10), at(10, 10), at(10, 8), at(11, 8), at(11, 5),
+    at(9, 5), at(9, 1), at(2, 1),
   ]
-  var park = Park(Venue.orchard.plot())
-  draw(edit park, :path, corners)
-  click(edit park, :pave(:bridge), [(11, 8), (11, 7)])
+  var park = dragged(Park(Venue.orchard.plot()), :pave(:path), corners)
+  park = clicked(park, :pave(:bridge), [at(11, 8), at(11, 7)])
   expect railings.join(park).spare_cells().is_empty()
-  click(edit park, :pave(:bridge), [(10, 9), (10, 8)])
-  expect cells_of(park) == stroke_of(:path, corners).trail
+  park = clicked(park, :pave(:bridge), [at(10, 9), at(10, 8)])
+  expect cells_of(park) == stroke_of(:pave(:path), corners).trail
 }
 
 test "two strokes can cross, but one that only joins the line or leaves it is no crossing" {
@@ -150,7 +148,7 @@ test "two strokes can cross, but one that only joins the line or leaves it is no
 
 test "a crossing that's too dear is left as it was, and a tunnel on one keeps the line" {
   park = park_of("..v<<\n..v.^\nG>v>^\n..v..\n..P..", budget: 10 + 3)
-  expect stroke_of(:bridge, [(2, 2)]).applied_to(park) == (park, [:too_dear(1)])
-  (roofed, _) = stroke_of(:tunnel, [(2, 2)]).applied_to(park)
+  expect stroke_of(:pave(:bridge), [at(2, 2)]).applied_to(park) == (park, [:too_dear(1)])
+  (roofed, _) = stroke_of(:pave(:tunnel), [at(2, 2)]).applied_to(park)
   expect roofed.paving(at(2, 2)) == :tunnel and cells_of(roofed) == cells_of(park)
 }

@@ -1,6 +1,6 @@
 import random
 import ./guest { Status }
-import ./helpers { day_at, drag, night_of, park_of, whole_day }
+import ./helpers { day_at, dragged, night_of, park_of, whole_day }
 import ./park { Paving }
 import ./railings
 import ./tools { Tool }
@@ -46,9 +46,9 @@ test "any day ends, with each guest's steps, boarding and surprises in order" (
   extras: List<(Tool, Cell)>,
 ) {
   var park = park_of("G\n\n\n\n\n.....PR"), from = park.plot.gate
-  for (tool, cell) in extras { drag(edit park, tool, cell, cell) }
+  for (tool, cell) in extras { park = dragged(park, tool, [cell]) }
   for (kind, to) in corners[..] + [(Paving.path, park.plot.platform)] {
-    drag(edit park, :pave(kind), from, to)
+    park = dragged(park, :pave(kind), [from, to])
     from = to
   }
 

@@ -16,49 +16,46 @@ pub fn night_of(drawing: Str) -> Park {
   sketch.build(Plot { ..park_of(drawing).plot, time: :night }, drawing)
 }
 
-pub fn click(edit park: Park, tool: Tool, cells: [(Int, Int)]) {
-  for (x, y) in cells { drag(edit park, tool, at(x, y), at(x, y)) }
-}
-
-pub fn drag(edit park: Park, tool: Tool, from: Cell, to: Cell) {
-  var stroke = Stroke(tool, from)
-  stroke.drag_to(to)
-  park = stroke.applied_to(park).0
-}
-
-// A drag from corner to corner.
-pub fn stroke_of(kind: Paving, corners: [(Int, Int)]) -> Stroke {
-  var stroke = Stroke(:pave(kind), at(corners[0].0, corners[0].1))
-  for (x, y) in corners { stroke.drag_to(at(x, y)) }
+// One drag of the tool, from corner to corner. With only one corner, it's a click.
+pub fn stroke_of(tool: Tool, corners: [Cell]) -> Stroke {
+  var stroke = Stroke(tool, corners[0])
+  for corner in corners[1..] { stroke.drag_to(corner) }
   stroke
 }
 
-pub fn draw(edit park: Park, kind: Paving, corners: [(Int, Int)]) {
-  park = stroke_of(kind, corners).applied_to(park).0
+// The park after that drag.
+pub fn dragged(park: Park, tool: Tool, corners: [Cell]) -> Park {
+  stroke_of(tool, corners).applied_to(park).0
+}
+
+// The park after a separate click on each of these cells.
+pub fn clicked(park: Park, tool: Tool, cells: [Cell]) -> Park {
+  var built = copy park
+  for cell in cells { built = dragged(built, tool, [cell]) }
+  built
 }
 
 // A way of 19 steps across Teacup Green.
-pub const bare_line: List<(Int, Int)> = [(2, 10), (2, 5), (11, 5), (11, 1)]
+pub const bare_line: List<Cell> = [at(2, 10), at(2, 5), at(11, 5), at(11, 1)]
 
 pub fn bare_night() -> Park { with_placards([], :night) }
 
 // The bare line, with a placard on each of these cells.
-pub fn with_placards(cells: [(Int, Int)], time: Time = :day) -> Park {
-  var park = Park(Venue.green.plot(time))
-  draw(edit park, :path, bare_line)
-  click(edit park, :placard, cells)
-  park
+pub fn with_placards(cells: [Cell], time: Time = :day) -> Park {
+  var park = dragged(Park(Venue.green.plot(time)), :pave(:path), bare_line)
+  clicked(park, :placard, cells)
 }
 
 // A way across Teacup Green, with three rows side by side.
-pub const switchbacks: List<(Int, Int)> = [
-  (2, 10), (2, 8), (8, 8), (8, 7), (2, 7), (2, 6), (8, 6), (8, 5), (11, 5), (11, 1),
+pub const switchbacks: List<Cell> = [
+  at(2, 10), at(2, 8), at(8, 8), at(8, 7), at(2, 7), at(2, 6), at(8, 6), at(8, 5), at(11, 5),
+  at(11, 1),
 ]
 
 // A way through the same cells that runs across those rows.
-pub const crosswise: List<(Int, Int)> = [
-  (2, 10), (2, 6), (3, 6), (3, 8), (4, 8), (4, 6), (5, 6), (5, 8), (6, 8), (6, 6), (7, 6), (7, 8),
-  (8, 8), (8, 5), (11, 5), (11, 1),
+pub const crosswise: List<Cell> = [
+  at(2, 10), at(2, 6), at(3, 6), at(3, 8), at(4, 8), at(4, 6), at(5, 6), at(5, 8), at(6, 8),
+  at(6, 6), at(7, 6), at(7, 8), at(8, 8), at(8, 5), at(11, 5), at(11, 1),
 ]
 
 pub fn day_at(park: Park, guest_count: Size) -> Day {
@@ -135,36 +132,33 @@ pub const hedged_creek = """
   """
 
 // These light the first park's three spectacles, and the last of them lights its pen.
-pub const four_lamps: List<(Int, Int)> = [(3, 5), (3, 8), (12, 4), (8, 4)]
+pub const four_lamps: List<Cell> = [at(3, 5), at(3, 8), at(12, 4), at(8, 4)]
 
 pub fn first_night(lamps: Size) -> Park {
-  var park = Venue.green.starter(:night)
-  click(edit park, :lamp, four_lamps[..lamps])
-  park
+  clicked(Venue.green.starter(:night), :lamp, four_lamps[..lamps])
 }
 
 // The bare line, where the volcano is all that lights the dragon.
 pub fn volcano_night() -> Park {
   var park = bare_night()
-  click(edit park, :spectacle(:dragon), [(6, 6)])
-  click(edit park, :spectacle(:volcano), [(8, 6)])
-  park
+  park = clicked(park, :spectacle(:dragon), [at(6, 6)])
+  clicked(park, :spectacle(:volcano), [at(8, 6)])
 }
 
 // A layout that earns all three of Wee Wheel Orchard's stars at night.
 pub fn orchard_night() -> Park {
   var park = Venue.orchard.starter(:night)
-  draw(edit park, :path, [
-    (11, 10), (9, 10), (9, 7), (8, 7), (8, 8), (7, 8), (7, 6), (5, 6), (5, 5), (4, 5), (4, 8),
-    (3, 8), (3, 7), (2, 7), (2, 6), (1, 6), (1, 2), (2, 2), (2, 1),
+  park = dragged(park, :pave(:path), [
+    at(11, 10), at(9, 10), at(9, 7), at(8, 7), at(8, 8), at(7, 8), at(7, 6), at(5, 6), at(5, 5),
+    at(4, 5), at(4, 8), at(3, 8), at(3, 7), at(2, 7), at(2, 6), at(1, 6), at(1, 2), at(2, 2),
+    at(2, 1),
   ])
-  click(edit park, :pave(:tunnel), [(10, 10), (8, 7)])
-  click(edit park, :hedge, [(4, 4), (3, 5), (1, 7)])
-  click(edit park, :lamp, [(2, 4), (6, 5), (6, 9)])
-  click(edit park, :spectacle(:volcano), [(11, 9)])
-  click(edit park, :spectacle(:balloons), [(8, 10)])
-  click(edit park, :spectacle(:dragon), [(7, 9)])
-  click(edit park, :spectacle(:juggler), [(5, 7)])
-  click(edit park, :spectacle(:octopus), [(2, 5)])
-  park
+  park = clicked(park, :pave(:tunnel), [at(10, 10), at(8, 7)])
+  park = clicked(park, :hedge, [at(4, 4), at(3, 5), at(1, 7)])
+  park = clicked(park, :lamp, [at(2, 4), at(6, 5), at(6, 9)])
+  park = clicked(park, :spectacle(:volcano), [at(11, 9)])
+  park = clicked(park, :spectacle(:balloons), [at(8, 10)])
+  park = clicked(park, :spectacle(:dragon), [at(7, 9)])
+  park = clicked(park, :spectacle(:juggler), [at(5, 7)])
+  clicked(park, :spectacle(:octopus), [at(2, 5)])
 }

@@ -1,6 +1,6 @@
 import random
 import ./grid { Cell }
-import ./helpers { drag, park_of }
+import ./helpers { at, dragged, park_of }
 import ./park { Paving, Piece }
 
 // The line as compass letters, with a capital for a step on to a bridge's deck.
@@ -33,7 +33,7 @@ test "a plain square of paving fills with switchbacks" {
 test "a longer detour is taken, and what it passes by is left spare" {
   drawing = "G>>>>P\n.v.^..\n.>>^.."
   expect steps(drawing) == "esseennee"
-  expect join(park_of(drawing)).spare_cells() == [helpers.at(2, 0)]
+  expect join(park_of(drawing)).spare_cells() == [at(2, 0)]
 }
 
 test "a dead end is left out" { expect steps("G>v+P\n..v..\n..+..") == "eeee" }
@@ -68,7 +68,7 @@ fn is_connected(park: Park) -> Bool {
 test "the line reaches the ride whenever the paving does" (strokes: [(Paving, Cell); 6]) {
   var park = park_of("G...\n..~.\n.T..\n...P"), from = park.plot.gate
   for (kind, to) in strokes {
-    drag(edit park, :pave(kind), from, to)
+    park = dragged(park, :pave(kind), [from, to])
     from = to
   }
 

@@ -1,5 +1,5 @@
 import random
-import ./helpers { click, day_at, night_of, park_of, volcano_night, whole_day, with_placards }
+import ./helpers { at, clicked, day_at, night_of, park_of, volcano_night, whole_day, with_placards }
 import ./park { Park, Time }
 import ./railings
 import ./report
@@ -85,7 +85,7 @@ const nothing_to_see: List<Text> = [
 ]
 
 test "guests whom placards cheered mention one, and don't say that there was nothing to see" {
-  park = with_placards([(4, 9), (6, 7), (9, 3)])
+  park = with_placards([at(4, 9), at(6, 7), at(9, 3)])
   (cheered, bare) = (bodies(park), bodies(with_placards([])))
   for i, sentence in nothing_to_see {
     expect cheered[i].contains("placard") and not cheered[i].contains(sentence)
@@ -99,10 +99,10 @@ test "a guest who met no spectacle tells of a placard if one cheered them, and e
   seed: u32,
 ) {
   var rng = random.new(seed)
-  cells = rng.sample(grid.all_cells, 8).map(cell => (Int(cell.x), Int(cell.y)))
+  cells = rng.sample(grid.all_cells, 8)
   var park = with_placards(cells[..rng.below(5)], each(Time.all))
-  click(edit park, :spectacle(:gnome), cells[5..5 + rng.below(2)])
-  if park.plot.time == :night { click(edit park, :lamp, cells[6..]) }
+  park = clicked(park, :spectacle(:gnome), cells[5..5 + rng.below(2)])
+  if park.plot.time == :night { park = clicked(park, :lamp, cells[6..]) }
   if not railings.join(park).reaches_ride() { return }
   for guest in whole_day(park, 6).guests {
     body = write(guest, "Teacup")?.body else panic("everyone has arrived by closing time")

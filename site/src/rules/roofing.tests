@@ -1,15 +1,15 @@
 import random
 import ./crossings { needs_bridge }
 import ./grid { Cell }
-import ./helpers { at, click, draw, park_of, stroke_of, switchbacks, whole_day }
+import ./helpers { at, clicked, dragged, park_of, stroke_of, switchbacks, whole_day }
 import ./line { Level, Line, Spot }
 import ./park { Park, Paving }
 import ./railings
 import ./report
 import ./tools { Stroke }
 import ./trail_helpers {
-  any_trail, cells_of, crossings_of, drawn, park_for, paved, scribbled, some_area, tangle,
-  wet_park_for, with_bridges,
+  any_trail, cells_of, crossings_of, drawn, park_for, scribbled, some_area, tangle, wet_park_for,
+  with_bridges,
 }
 import ./venue { Venue }
 
@@ -25,7 +25,7 @@ fn steps_at(park: Park, level: Level) -> List<Int> {
 
 test "a tunnel across the first park's pen roofs it, and doesn't rebuild it" {
   var park = Venue.green.starter()
-  draw(edit park, :tunnel, each([(8, 3), (8, 1)], [(8, 1), (8, 3)]))
+  park = dragged(park, :pave(:tunnel), each([at(8, 3), at(8, 1)], [at(8, 1), at(8, 3)]))
   expect cells_of(park) == cells_of(Venue.green.starter()) and cells_of(park).size == 39
   expect steps_at(park, :tunnel) == [3, 14, 26, 31, 36] and park.coins_left() == 139
   day = report.of(whole_day(park, Venue.green.guest_count))
@@ -33,17 +33,16 @@ test "a tunnel across the first park's pen roofs it, and doesn't rebuild it" {
 }
 
 test "a bridge across three rows raises each of them" {
-  var park = Park(Venue.green.plot())
-  draw(edit park, :path, switchbacks)
-  draw(edit park, :bridge, [(5, 8), (5, 6)])
-  expect cells_of(park) == stroke_of(:path, switchbacks).trail and cells_of(park).size == 31
+  var park = dragged(Park(Venue.green.plot()), :pave(:path), switchbacks)
+  park = dragged(park, :pave(:bridge), [at(5, 8), at(5, 6)])
+  expect cells_of(park) == stroke_of(:pave(:path), switchbacks).trail and cells_of(park).size == 31
   expect steps_at(park, :deck) == [6, 13, 20] and park.coins_left() == 199
 }
 
 test "a tunnel that leaves the line is a detour" {
   var park = Park(Venue.green.plot())
-  draw(edit park, :path, [(2, 10), (2, 5), (11, 5), (11, 1)])
-  draw(edit park, :tunnel, [(5, 5), (5, 7), (7, 7), (7, 5)])
+  park = dragged(park, :pave(:path), [at(2, 10), at(2, 5), at(11, 5), at(11, 1)])
+  park = dragged(park, :pave(:tunnel), [at(5, 5), at(5, 7), at(7, 7), at(7, 5)])
   expect cells_of(park).size == 23 and steps_at(park, :tunnel) == [9, 10, 11, 12, 13, 14, 15]
   expect railings.join(park).spare_cells() == [at(6, 5)] and park.coins_left() == 197
 }
@@ -51,18 +50,21 @@ test "a tunnel that leaves the line is a detour" {
 // A line that crosses itself at (5, 7).
 fn looped() -> Park {
   var park = Park(Venue.green.plot())
-  draw(edit park, :bridge, [(5, 7)])
-  draw(edit park, :path, [(2, 10), (2, 7), (7, 7), (7, 9), (5, 9), (5, 5), (11, 5), (11, 1)])
-  park
+  park = dragged(park, :pave(:bridge), [at(5, 7)])
+  dragged(park, :pave(:path), [
+    at(2, 10), at(2, 7), at(7, 7), at(7, 9), at(5, 9), at(5, 5), at(11, 5), at(11, 1),
+  ])
 }
 
 test "a piece that would undo a crossing isn't built" {
   var park = looped()
-  draw(edit park, :bridge, [(4, 7)])
+  park = dragged(park, :pave(:bridge), [at(4, 7)])
   expect cells_of(park) == cells_of(looped()) and cells_of(park).size == 27
   expect park.coins_left() == 208
-  (built, refusals) =
-    each(stroke_of(:bridge, [(5, 8)]), stroke_of(:tunnel, [(5, 7)])).applied_to(park)
+  (built, refusals) = each(
+    stroke_of(:pave(:bridge), [at(5, 8)]),
+    stroke_of(:pave(:tunnel), [at(5, 7)]),
+  ).applied_to(park)
   expect cells_of(built).size == 27 and built == park and refusals == [:reroutes_line]
 }
 
@@ -96,7 +98,7 @@ test "a drag on a line keeps it, and builds every piece that it could still run 
 ) {
   var rng = random.new(seed)
   trail = any_trail(edit rng) else return
-  park = paved(with_crossings_bridged(trail), :path, drawn(trail, is_backward))
+  park = dragged(with_crossings_bridged(trail), :pave(:path), drawn(trail, is_backward))
   kind = each(Paving.tunnel, :bridge)
   stroke = stroke_on(edit rng, kind, trail)
   (built, _) = stroke.applied_to(park)
@@ -147,7 +149,7 @@ test "no run of Bridge drags along a tangled line closes the park" (seed: u32) {
   var rng = random.stream(seed, each(0..3))
   trail = tangle(edit rng, some_area(edit rng))
   if crossings_of(trail).is_empty() { return }
-  var park = paved(park_for(trail), :path, drawn(trail, rng.chance(0.5)))
+  var park = dragged(park_for(trail), :pave(:path), drawn(trail, rng.chance(0.5)))
   for _ in 0..4 {
     park = stroke_on(edit rng, :bridge, cells_of(park)).applied_to(park).0
     expect railings.join(park).reaches_ride()
@@ -161,26 +163,26 @@ test "a bridge on a stroke's one crossing takes in its loop, just as it was draw
   var rng = random.stream(seed, each(0..5))
   trail = any_trail(edit rng) else return
   [crossing, _] = crossings_of(trail) else return
-  park = paved(park_for(trail), :path, drawn(trail, is_backward))
-  expect cells_of(paved(park, :bridge, [crossing])) == trail
+  park = dragged(park_for(trail), :pave(:path), drawn(trail, is_backward))
+  expect cells_of(dragged(park, :pave(:bridge), [crossing])) == trail
 }
 
 test "so does a drag along the line and over that crossing" {
   var park = park_of("..v<<\n..v.^\nG>v>^\n..v..\n..P..")
-  draw(edit park, :bridge, [(1, 2), (2, 2)])
+  park = dragged(park, :pave(:bridge), [at(1, 2), at(2, 2)])
   expect cells_of(park).size == 13 and steps_at(park, :deck) == [2, 3]
 }
 
 test "a drag goes on past a crossing, which isn't counted in what it's short by" {
   park = park_of("..v<<\n..v.^\nG>S>^\n..P..", budget: 13 + 6)
-  (built, refusals) = stroke_of(:tunnel, [(0, 2), (4, 2)]).applied_to(park)
+  (built, refusals) = stroke_of(:pave(:tunnel), [at(0, 2), at(4, 2)]).applied_to(park)
   expect cells_of(built) == cells_of(park) and steps_at(built, :tunnel) == [2, 4]
   expect refusals == [:reroutes_line, :too_dear(3)]
 }
 
 test "a tunnel still steers a line that stops short" {
   var park = park_of("G>>v\n.+<<\n\n.....P")
-  draw(edit park, :tunnel, [(2, 0), (2, 1)])
+  park = dragged(park, :pave(:tunnel), [at(2, 0), at(2, 1)])
   expect park.heading(at(2, 0)) == :south
 }
 
@@ -189,50 +191,53 @@ test "a bridge can go anywhere in a plain square, even where the railings would 
   cells = cells_of(park)
   expect cells[1..24].any(cell => cells_of(with_bridges(park, [cell])) != cells)
   for cell in cells[1..24] {
-    built = paved(park, :bridge, [cell])
+    built = dragged(park, :pave(:bridge), [cell])
     expect built.paving(cell) == :bridge and cells_of(built) == cells
   }
 }
 
 // One drag of Path on a cleared plot, and then a click of Bridge on each of these cells.
-fn bridged(place: Venue, corners: [(Int, Int)], clicks: [(Int, Int)]) -> Park {
-  var park = Park(place.plot())
-  draw(edit park, :path, corners)
-  click(edit park, :pave(:bridge), clicks)
-  expect cells_of(park) == stroke_of(:path, corners).trail
+fn drawn_then_bridged(place: Venue, corners: [Cell], clicks: [Cell]) -> Park {
+  var park = dragged(Park(place.plot()), :pave(:path), corners)
+  park = clicked(park, :pave(:bridge), clicks)
+  expect cells_of(park) == stroke_of(:pave(:path), corners).trail
   park
 }
 
 test "a Bridge drag from the creek to a crossing's last ramp is refused" {
-  park = bridged(
+  park = drawn_then_bridged(
     :creek,
-    [(1, 10), (1, 7), (11, 7), (11, 9), (8, 9), (8, 1), (10, 1), (10, 2), (11, 2)],
-    [(6, 7), (8, 5), (8, 4), (8, 3), (8, 2), (8, 7), (8, 8)],
+    [
+      at(1, 10), at(1, 7), at(11, 7), at(11, 9), at(8, 9), at(8, 1), at(10, 1), at(10, 2),
+      at(11, 2),
+    ],
+    [at(6, 7), at(8, 5), at(8, 4), at(8, 3), at(8, 2), at(8, 7), at(8, 8)],
   )
   expect cells_of(park).size == 31 and park.coins_left() == 164
-  expect stroke_of(:bridge, [(6, 7), (7, 7)]).applied_to(park) == (park, [:reroutes_line])
+  expect stroke_of(:pave(:bridge), [at(6, 7), at(7, 7)]).applied_to(park)
+    == (park, [:reroutes_line])
 }
 
 test "a corner between a pond and a crossing isn't taken for another crossing" {
-  park = bridged(
+  park = drawn_then_bridged(
     :green,
     [
-      (2, 10), (6, 10), (6, 4), (1, 4), (1, 8), (3, 8), (3, 9), (4, 9), (4, 1), (3, 1), (3, 3),
-      (11, 3), (11, 1),
+      at(2, 10), at(6, 10), at(6, 4), at(1, 4), at(1, 8), at(3, 8), at(3, 9), at(4, 9), at(4, 1),
+      at(3, 1), at(3, 3), at(11, 3), at(11, 1),
     ],
-    [(4, 4), (4, 3)],
+    [at(4, 4), at(4, 3)],
   )
   expect cells_of(park).size == 45
-  expect stroke_of(:bridge, [(3, 3)]).applied_to(park) == (park, [:reroutes_line])
+  expect stroke_of(:pave(:bridge), [at(3, 3)]).applied_to(park) == (park, [:reroutes_line])
 }
 
 test "a bridge across rows that go over the creek leaves them in their order" {
-  park = bridged(
+  park = drawn_then_bridged(
     :creek,
-    [(1, 10), (1, 9), (7, 9), (7, 8), (1, 8), (1, 7), (11, 7), (11, 2)],
-    [(7, 9), (7, 8), (6, 8), (6, 7)],
+    [at(1, 10), at(1, 9), at(7, 9), at(7, 8), at(1, 8), at(1, 7), at(11, 7), at(11, 2)],
+    [at(7, 9), at(7, 8), at(6, 8), at(6, 7)],
   )
-  (built, refusals) = stroke_of(:bridge, [(7, 7), (7, 8)]).applied_to(park)
+  (built, refusals) = stroke_of(:pave(:bridge), [at(7, 7), at(7, 8)]).applied_to(park)
   expect cells_of(built) == cells_of(park)
   expect built.paving(at(7, 7)) == :bridge and refusals.is_empty()
 }
@@ -243,7 +248,7 @@ test "no bridge on a line that runs as it was drawn changes it, whatever water i
 ) {
   var rng = random.stream(seed, each(0..3))
   trail = any_trail(edit rng) else return
-  var park = paved(wet_park_for(edit rng, trail), :path, drawn(trail, is_backward))
+  var park = dragged(wet_park_for(edit rng, trail), :pave(:path), drawn(trail, is_backward))
   fords = trail.filter(cell => park.plot.terrain(cell) == :water)
   park = with_bridges(park, fords + crossings_of(trail))
 
@@ -268,9 +273,11 @@ test "nor does one on a line with a detour, whichever way that was drawn" (
   (i, way) = (rng.between(1, trail.size - 3), grid.Direction.all[rng.below(4)])
   added = trail[i..i + 2].filter_map(cell => cell.step(way)).filter(cell => not trail.has(cell))
   if added.size < 2 { return }
-  var park = paved(with_crossings_bridged(trail), :path, trail)
-  park = paved(park, :path, drawn([trail[i]] + added + [trail[i + 1]], is_backward))
+  var park = dragged(with_crossings_bridged(trail), :pave(:path), trail)
+  park = dragged(park, :pave(:path), drawn([trail[i]] + added + [trail[i + 1]], is_backward))
   route = trail[..i + 1] + added + trail[i + 1..]
   if cells_of(park) != route { return }
-  for cell in route[i..i + 4] { expect cells_of(paved(park, :bridge, [cell])) == route }
+  for cell in route[i..i + 4] {
+    expect cells_of(dragged(park, :pave(:bridge), [cell])) == route
+  }
 }

@@ -1,5 +1,5 @@
 import random
-import ./helpers { at, bare_night, click, night_of, park_of }
+import ./helpers { at, bare_night, clicked, night_of, park_of }
 import ./line { Level }
 
 fn spot(x: Int, y: Int, level: Level = :ground) -> Spot { Spot { cell: at(x, y), level } }
@@ -100,9 +100,9 @@ fn pool(park: Park) -> List<Cell> {
 
 test "a lamp lights 21 cells, and a hedge casts a shadow" {
   var park = bare_night()
-  click(edit park, :lamp, [(6, 7)])
+  park = clicked(park, :lamp, [at(6, 7)])
   whole = pool(park)
-  click(edit park, :hedge, [(6, 6)])
+  park = clicked(park, :hedge, [at(6, 6)])
   expect whole.size == 21 and pool(park).size == 16
   expect whole.filter(cell => not is_lit(park, cell))
     == [at(5, 5), at(6, 5), at(7, 5), at(5, 6), at(7, 6)]

@@ -17,8 +17,8 @@ test "saved parks keep their lines, however muddled their strokes are" {
     place = Venue.all[round % 3]
     var saved = write(build(place.plot(), winner(place))).into_bytes()
     for _ in 0..rng.below(40) {
-      at = rng.below(saved.size)
-      if saved[at] != '\n' { saved[at] = ">v<^+eswnoESWNO"[rng.below(15)] }
+      index = rng.below(saved.size)
+      if saved[index] != '\n' { saved[index] = ">v<^+eswnoESWNO"[rng.below(15)] }
     }
 
     for spot in railings.join(build(place.plot(), saved.utf8_lossy())).spots {

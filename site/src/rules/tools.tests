@@ -1,31 +1,30 @@
 import random
 import ./helpers {
-  at, bare_night, click, drag, draw, night_of, park_of, stroke_of, switchbacks, with_placards,
+  at, bare_night, clicked, crosswise, dragged, night_of, park_of, stroke_of, switchbacks,
+  with_placards,
 }
 import ./park { Plot, Time }
 import ./railings
 import ./sketch
-import ./trail_helpers {
-  any_trail, cells_of, crossings_of, park_for, paved, scribbled, with_bridges,
-}
+import ./trail_helpers { any_trail, cells_of, crossings_of, park_for, scribbled, with_bridges }
 import ./venue { Venue }
 
 fn top_row(park: Park) -> Text { sketch.write(park).first_bytes(7) }
 
 test "path remembers which way it was dragged, even after a drag back over it" {
   var park = park_of("G.....P")
-  drag(edit park, :pave(:path), at(0, 0), at(6, 0))
+  park = dragged(park, :pave(:path), [at(0, 0), at(6, 0)])
   expect top_row(park) == ".>>>>>."
-  drag(edit park, :pave(:tunnel), at(4, 0), at(3, 0))
+  park = dragged(park, :pave(:tunnel), [at(4, 0), at(3, 0)])
   expect top_row(park) == ".>>ee>."
   expect park.coins_left() == 1000 - 3 - 8
 }
 
 test "path leaves a tunnel or a bridge standing, and the eraser takes it down to path" {
   var park = park_of("G>eE#1P")
-  drag(edit park, :pave(:path), at(1, 0), at(3, 0))
+  park = dragged(park, :pave(:path), [at(1, 0), at(3, 0)])
   expect top_row(park) == ".>eE#1."
-  drag(edit park, :erase, at(0, 0), at(6, 0))
+  park = dragged(park, :erase, [at(0, 0), at(6, 0)])
   expect top_row(park) == "..>>..."
 }
 
@@ -54,7 +53,7 @@ test "whatever is built has one of each spectacle, and reads back" (
   time = each(Time.all)
   var park = Park(Plot { ..park_of("G.~~T.P", budget: 150).plot, time })
   for (tool, from, to) in strokes {
-    if tool != :lamp or time == :night { drag(edit park, tool, from, to) }
+    if tool != :lamp or time == :night { park = dragged(park, tool, [from, to]) }
   }
 
   for spectacle in Spectacle.all {
@@ -71,25 +70,19 @@ test "a sketch can't build what the player couldn't" {
 }
 
 test "backing up takes paving up again, but doesn't take back the eraser's work" {
-  var paving = Stroke(:pave(:path), at(1, 0)), erasing = Stroke(:erase, at(1, 0))
-  for x in [5, 3] {
-    paving.drag_to(at(x, 0))
-    erasing.drag_to(at(x, 0))
-  }
-
-  expect top_row(paving.applied_to(park_of("G.....P")).0) == ".>>+..."
-  expect top_row(erasing.applied_to(park_of("G#####P")).0) == "......."
+  corners = [at(1, 0), at(5, 0), at(3, 0)]
+  expect top_row(dragged(park_of("G.....P"), :pave(:path), corners)) == ".>>+..."
+  expect top_row(dragged(park_of("G#####P"), :erase, corners)) == "......."
 }
 
 test "a spectacle that's dragged over things doesn't knock them down" {
   var park = park_of("G.##..P")
-  drag(edit park, :spectacle(:gnome), at(1, 0), at(4, 0))
+  park = dragged(park, :spectacle(:gnome), [at(1, 0), at(4, 0)])
   expect top_row(park) == "..##1.."
 }
 
 test "a drag that's too dear is short by the price of all that it couldn't build" {
-  var stroke = Stroke(:pave(:tunnel), at(1, 0))
-  stroke.drag_to(at(5, 0))
+  stroke = stroke_of(:pave(:tunnel), [at(1, 0), at(5, 0)])
   expect stroke.applied_to(park_of("G.....P", budget: 9)).1 == [:too_dear(11)]
 }
 
@@ -111,12 +104,14 @@ test "a drag is short by just as many coins as would have paid for it" (tool: To
 
 test "one drag from the gate to the platform puts right a loop that was drawn from both ends" {
   var park = Park(Venue.green.plot())
-  draw(edit park, :bridge, [(2, 9)])
-  draw(edit park, :path, [(2, 10), (2, 7), (4, 7), (4, 9)])
-  draw(edit park, :path, [(11, 1), (11, 5), (1, 5), (1, 9), (4, 9)])
+  park = dragged(park, :pave(:bridge), [at(2, 9)])
+  park = dragged(park, :pave(:path), [at(2, 10), at(2, 7), at(4, 7), at(4, 9)])
+  park = dragged(park, :pave(:path), [at(11, 1), at(11, 5), at(1, 5), at(1, 9), at(4, 9)])
   expect cells_of(park)[2] == at(3, 9) and park.coins_left() == 210
 
-  stroke = stroke_of(:path, [(2, 10), (2, 7), (4, 7), (4, 9), (1, 9), (1, 5), (11, 5), (11, 1)])
+  stroke = stroke_of(:pave(:path), [
+    at(2, 10), at(2, 7), at(4, 7), at(4, 9), at(1, 9), at(1, 5), at(11, 5), at(11, 1),
+  ])
   line = railings.join(stroke.applied_to(park).0)
   expect cells_of(line.park) == stroke.trail and line.spots.size == 29
   expect line.spots[1].level == :deck and line.spots[9].level == :beneath
@@ -124,9 +119,8 @@ test "one drag from the gate to the platform puts right a loop that was drawn fr
 }
 
 test "it can wind the line another way through the same cells, for nothing" {
-  var park = Park(Venue.green.plot())
-  draw(edit park, :path, switchbacks)
-  stroke = stroke_of(:path, helpers.crosswise)
+  var park = dragged(Park(Venue.green.plot()), :pave(:path), switchbacks)
+  stroke = stroke_of(:pave(:path), crosswise)
   park = stroke.applied_to(park).0
   expect cells_of(park) == stroke.trail and stroke.trail.size == 31 and park.coins_left() == 211
 }
@@ -149,8 +143,8 @@ test "one drag from the gate to the platform builds the same, however its cells 
     )
   }
 
-  redrawn = paved(park, :path, trail)
-  expect redrawn == paved(undrawn, :path, trail)
+  redrawn = dragged(park, :pave(:path), trail)
+  expect redrawn == dragged(undrawn, :pave(:path), trail)
   for cell, piece in park.pieces {
     expect redrawn.paving(cell) == park.paving(cell)
     expect trail.has(cell) or redrawn.pieces.get(cell) == piece
@@ -163,14 +157,14 @@ test "a drag that's shorter, or starts at the platform, doesn't turn a stretch r
   (drawing, from, to) =
     each(("G<<<<<P", 1, 5), ("G<<<<<P", 0, 5), ("G<<<<<P", 1, 6), ("P<<<<<G", 0, 6))
   var park = park_of(drawing)
-  drag(edit park, :pave(:path), at(from, 0), at(to, 0))
+  park = dragged(park, :pave(:path), [at(from, 0), at(to, 0)])
   expect top_row(park) == if to == 6 { ".<<<<>." } else { ".<<<<<." }
 }
 
 test "a lamp costs three coins, goes only on empty grass, and is refunded" {
   var park = bare_night()
-  click(edit park, :lamp, [(6, 7)])
-  click(edit park, :hedge, [(6, 6)])
+  park = clicked(park, :lamp, [at(6, 7)])
+  park = clicked(park, :hedge, [at(6, 6)])
   expect park.coins_left() == 219
 
   // These are path, the hedge, water, the gate, the lamp itself, a tree and the ride.
@@ -178,20 +172,20 @@ test "a lamp costs three coins, goes only on empty grass, and is refunded" {
     expect Stroke(:lamp, at(x, y)).applied_to(park) == (park, [:not_empty_grass(:lamp)])
   }
 
-  click(edit park, :erase, [(6, 7)])
+  park = clicked(park, :erase, [at(6, 7)])
   expect park.coins_left() == 222
 }
 
 test "a lamp that's dragged only lands where it's let go" {
   var park = night_of("G.##..P")
-  drag(edit park, :lamp, at(1, 0), at(5, 0))
+  park = dragged(park, :lamp, [at(1, 0), at(5, 0)])
   expect top_row(park) == "..##.*."
 }
 
 test "other tools treat a lamp as they do a hedge" (tool: Tool) {
   var lamp = night_of("G>*>>>P"), hedge = night_of("G>#>>>P")
-  drag(edit lamp, tool, at(1, 0), at(2, 0))
-  drag(edit hedge, tool, at(1, 0), at(2, 0))
+  lamp = dragged(lamp, tool, [at(1, 0), at(2, 0)])
+  hedge = dragged(hedge, tool, [at(1, 0), at(2, 0)])
   expect top_row(lamp).replace("*", "#") == top_row(hedge)
 }
 
@@ -200,30 +194,30 @@ test "a sketch only builds its lamps at night" {
 }
 
 test "a placard costs four coins, goes only on empty grass, and is refunded" {
-  var park = with_placards([(6, 7)], each(Time.all))
+  var park = with_placards([at(6, 7)], each(Time.all))
   expect park.coins_left() == 219
-  click(edit park, :hedge, [(6, 6)])
+  park = clicked(park, :hedge, [at(6, 6)])
 
   // These are path, the hedge, water, the gate, the placard itself, a tree and the ride.
   for (x, y) in [(6, 5), (6, 6), (1, 2), (2, 10), (6, 7), (0, 0), (12, 0)] {
     expect Stroke(:placard, at(x, y)).applied_to(park) == (park, [:not_empty_grass(:placard)])
   }
 
-  click(edit park, :erase, [(6, 7)])
+  park = clicked(park, :erase, [at(6, 7)])
   expect park.coins_left() == 222
 }
 
 test "a placard only lands where it's let go, and there can be as many as the coins will buy" {
   var park = park_of("G.....P", budget: 19)
-  for x in 2..=5 { drag(edit park, :placard, at(1, 0), at(x, 0)) }
+  for x in 2..=5 { park = dragged(park, :placard, [at(1, 0), at(x, 0)]) }
   expect top_row(park) == "..!!!!."
   expect Stroke(:placard, at(1, 0)).applied_to(park) == (park, [:too_dear(1)])
 }
 
 test "other tools treat a placard as they do a lamp" (tool: Tool) {
   var placard = night_of("G>!>>>P"), lamp = night_of("G>*>>>P")
-  drag(edit placard, tool, at(1, 0), at(2, 0))
-  drag(edit lamp, tool, at(1, 0), at(2, 0))
+  placard = dragged(placard, tool, [at(1, 0), at(2, 0)])
+  lamp = dragged(lamp, tool, [at(1, 0), at(2, 0)])
   expect top_row(placard).replace("!", "*") == top_row(lamp)
 }
 
@@ -248,7 +242,7 @@ test "erasing loose paving takes just that, and never shortens the line" (seed: 
   var rng = random.stream(seed, each(0..3))
   trail = any_trail(edit rng) else return
   strays = trail.flat_map(cell => cell.neighbors()).filter(_ => rng.chance(0.15))
-  park = scribbled(edit rng, paved(park_for(trail), :path, trail), strays)
+  park = scribbled(edit rng, dragged(park_for(trail), :pave(:path), trail), strays)
   before = railings.join(park)
   var stroke = Stroke(:erase, rng.choice(before.spare_cells()) else return)
   for _ in 0..rng.below(4) {
@@ -261,23 +255,22 @@ test "erasing loose paving takes just that, and never shortens the line" (seed: 
 
 test "an Erase is refused if keeping the line would wipe out a crossing that has no bridge yet" {
   corners = [
-    (2, 10), (2, 8), (0, 8), (0, 7), (2, 7), (2, 4), (6, 4), (6, 2), (5, 2), (5, 3), (10, 3),
-    (10, 2), (11, 2), (11, 1),
+    at(2, 10), at(2, 8), at(0, 8), at(0, 7), at(2, 7), at(2, 4), at(6, 4), at(6, 2), at(5, 2),
+    at(5, 3), at(10, 3), at(10, 2), at(11, 2), at(11, 1),
   ]
-  var park = Park(Venue.green.plot())
-  draw(edit park, :path, corners)
-  draw(edit park, :path, [(7, 3), (7, 1)])
+  var park = dragged(Park(Venue.green.plot()), :pave(:path), corners)
+  park = dragged(park, :pave(:path), [at(7, 3), at(7, 1)])
   expect Stroke(:erase, at(7, 1)).applied_to(park) == (park, [:shortens_line])
   expect_tidied(park, Stroke(:erase, at(7, 1)))
 
-  draw(edit park, :bridge, [(6, 3)])
-  click(edit park, :erase, [(7, 1), (7, 2)])
-  expect cells_of(park) == stroke_of(:path, corners).trail
+  park = dragged(park, :pave(:bridge), [at(6, 3)])
+  park = clicked(park, :erase, [at(7, 1), at(7, 2)])
+  expect cells_of(park) == stroke_of(:pave(:path), corners).trail
   expect railings.join(park).spare_cells().is_empty()
 }
 
 test "erasing the line's own paving still shortens it" {
   var park = park_of("G>v>P\n..>^")
-  click(edit park, :erase, [(2, 1)])
+  park = clicked(park, :erase, [at(2, 1)])
   expect cells_of(park).size == 5
 }

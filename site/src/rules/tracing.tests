@@ -1,10 +1,10 @@
 import random
-import ./helpers { park_of }
+import ./helpers { at, clicked, dragged, park_of }
 import ./park { Paving, Plot }
 import ./railings
 import ./trail_helpers {
-  any_trail, cells_beside, cells_of, crossings_of, drawn, park_for, paved, some_area, tangle,
-  wander, with_bridges,
+  any_trail, cells_beside, cells_of, crossings_of, drawn, park_for, some_area, tangle, wander,
+  with_bridges,
 }
 
 test "the line follows strokes of any paving that each start where the last one ended" (
@@ -17,10 +17,10 @@ test "the line follows strokes of any paving that each start where the last one 
   var park = park_for(trail), from = 0
   while from < way.size - 1 {
     to = min(from + rng.between(1, 12), way.size - 1)
-    park = paved(park, Paving.all[rng.below(3)], way[from..to + 1])
+    park = dragged(park, :pave(Paving.all[rng.below(3)]), way[from..to + 1])
 
     // The line is finished before its last step is drawn, so only Path can steer that one.
-    if from == way.size - 2 { park = paved(park, :path, way[from..]) }
+    if from == way.size - 2 { park = dragged(park, :pave(:path), way[from..]) }
     from = to
   }
 
@@ -35,7 +35,7 @@ test "the line follows a stroke that only runs from beside the gate to beside th
   trail = wander(edit rng, some_area(edit rng))
   if trail.size == 2 { return }
   way = drawn(trail[1..trail.size - 1], is_backward)
-  cells = cells_of(paved(park_for(trail), :path, way))
+  cells = cells_of(dragged(park_for(trail), :pave(:path), way))
 
   // If each end is beside both the gate and the platform, nothing says which way was meant.
   expect cells.first() == trail.first() and cells.last() == trail.last()
@@ -54,17 +54,14 @@ test "a stroke with both ends beside the gate is joined at the one that uses all
   expect xy(">>>>v\n^<P.v\n.^<G+") == "32 42 41 40 30 20 10 00 01 11 12 22 21"
 }
 
-fn bridged(trail: [Cell], is_backward: Bool) -> Park {
-  with_bridges(paved(park_for(trail), :path, drawn(trail, is_backward)), crossings_of(trail))
-}
-
 test "the line follows a stroke that crosses itself, once each crossing has a bridge" (
   seed: u32,
   is_backward: Bool,
 ) {
   var rng = random.stream(seed, each(0..5))
   trail = tangle(edit rng, some_area(edit rng))
-  expect cells_of(bridged(trail, is_backward)) == trail
+  park = dragged(park_for(trail), :pave(:path), drawn(trail, is_backward))
+  expect cells_of(with_bridges(park, crossings_of(trail))) == trail
 }
 
 test "a crossing right beside the gate is taken straight over" {
@@ -111,8 +108,8 @@ test "a detour adds its whole length, whichever way it and the line were drawn" 
   area = some_area(edit rng)
   trail = wander(edit rng, area)
   (fork, detour, rejoin) = detour_from(edit rng, area, trail) else return
-  park = paved(park_for(trail), :path, drawn(trail, is_line_backward))
-  joined = railings.join(paved(park, :path, drawn(detour, is_detour_backward)))
+  park = dragged(park_for(trail), :pave(:path), drawn(trail, is_line_backward))
+  joined = railings.join(dragged(park, :pave(:path), drawn(detour, is_detour_backward)))
 
   expect joined.reaches_ride()
 
@@ -141,16 +138,14 @@ test "two bridges that bend side by side aren't taken for a crossing" {
 // The player drags path straight over the water, and then bridges each wet cell and each crossing.
 fn forded(trail: [Cell], is_backward: Bool, wet: [Cell]) -> Park {
   plot = Plot { ..park_for(trail).plot, features: Map.of(wet, cell => (cell, :water)) }
-  var park = paved(Park(plot), :path, drawn(trail, is_backward))
-  for cell in wet { park = paved(park, :bridge, [cell]) }
+  var park = dragged(Park(plot), :pave(:path), drawn(trail, is_backward))
+  park = clicked(park, :pave(:bridge), wet)
   with_bridges(park, crossings_of(trail))
 }
 
 test "a loop that was drawn across water is followed, once the water has its bridge" {
-  trail = [(0, 0), (0, 1), (1, 1), (2, 1), (2, 0), (1, 0), (1, 1), (1, 2), (2, 2)].map(
-    ((x, y)) => helpers.at(x, y)
-  )
-  expect cells_of(forded(trail, false, [helpers.at(1, 0)])) == trail
+  trail = [at(0, 0), at(0, 1), at(1, 1), at(2, 1), at(2, 0), at(1, 0), at(1, 1), at(1, 2), at(2, 2)]
+  expect cells_of(forded(trail, false, [at(1, 0)])) == trail
 }
 
 test "so is a loop with a tile that was erased and put back" {
@@ -167,33 +162,34 @@ test "the line is the one that was drawn, wherever its strokes are broken" (
   var rng = random.stream(seed, each(0..3))
   trail = any_trail(edit rng) else return
   (way, crossings) = (drawn(trail, is_backward), crossings_of(trail))
-  at = rng.between(1, way.size - 2)
+  gap = rng.between(1, way.size - 2)
   var park = park_for(trail)
   match each(Break.all) {
     :water => {
       // The way beneath a crossing can't lead to another bridge, so the banks keep clear of them.
-      wet = way[at..min(at + rng.between(1, 3), way.size - 1)]
+      wet = way[gap..min(gap + rng.between(1, 3), way.size - 1)]
       if wet.any(cell => crossings.any(crossing => crossing.distance_squared(cell) <= 1)) { return }
       park = forded(trail, is_backward, wet)
     }
-    :stroke_begun_beside => park = paved(paved(park, :path, way[..at]), :path, way[at..])
+    :stroke_begun_beside =>
+      park = dragged(dragged(park, :pave(:path), way[..gap]), :pave(:path), way[gap..])
     :tile_put_back => {
-      park = paved(park, :path, way)
-      park.clear(way[at])
-      park = paved(park, :path, [way[at]])
+      park = dragged(park, :pave(:path), way)
+      park.clear(way[gap])
+      park = dragged(park, :pave(:path), [way[gap]])
     }
     :dead_end => {
-      stub = way[at].neighbors().first_where(
+      stub = way[gap].neighbors().first_where(
         cell => not trail.has(cell) and trail.count(other => other.touches(cell)) == 1
       ) else return
-      park = paved(paved(park, :path, way), :path, [way[at], stub])
+      park = dragged(dragged(park, :pave(:path), way), :pave(:path), [way[gap], stub])
     }
   }
 
   park = with_bridges(park, crossings)
 
   // The gate and the platform remember no heading, so a break beside one can be read in two ways.
-  loose = trail[1..trail.size - 1].filter(cell => cell == way[at] or park.heading(cell) is none)
+  loose = trail[1..trail.size - 1].filter(cell => cell == way[gap] or park.heading(cell) is none)
   if loose.any(cell => cell.touches(park.plot.gate) or cell.touches(park.plot.platform)) {
     expect cells_of(park).size == trail.size and cells_of(park).last() == trail.last()
     return
@@ -216,14 +212,14 @@ test "several detours each add their whole length" (seed: u32, is_backward: Bool
   var rng = random.stream(seed, each(0..3))
   var area = some_area(edit rng)
   trail = wander(edit rng, area)
-  var park = paved(park_for(trail), :path, drawn(trail, is_backward))
+  var park = dragged(park_for(trail), :pave(:path), drawn(trail, is_backward))
   var length = trail.size, passed = Set<Int>()
   for _ in 0..30 {
     (fork, detour, rejoin) = detour_from(edit rng, area, trail) else continue
-    if passed.any(at => fork <= at <= rejoin) { continue }
-    for at in fork..=rejoin { passed.add(at) }
+    if passed.any(step => fork <= step <= rejoin) { continue }
+    for step in fork..=rejoin { passed.add(step) }
     area.retain(cell => trail.has(cell) or not detour.has(cell))
-    park = paved(park, :path, drawn(detour, is_backward))
+    park = dragged(park, :pave(:path), drawn(detour, is_backward))
     length += detour.size - (rejoin - fork + 1)
   }
 

@@ -3,7 +3,6 @@ import random
 import ./grid { Cell, Direction }
 import ./park { Park, Paving, Plot }
 import ./railings
-import ./tools { Stroke }
 
 // Small plots are cramped, so the line often runs beside the gate, the platform and itself.
 pub fn some_area(edit rng: random.Rng) -> Set<Cell> {
@@ -41,12 +40,6 @@ pub fn wet_park_for(edit rng: random.Rng, trail: [Cell]) -> Park {
   crossings = crossings_of(trail)
   wet = rng.sample(grid.all_cells, 30).filter(cell => not crossings.has(cell))
   Park(Plot { ..park_for(trail).plot, features: Map.of(wet, cell => (cell, :water)) })
-}
-
-pub fn paved(park: Park, kind: Paving, trail: [Cell]) -> Park {
-  var stroke = Stroke(:pave(kind), trail[0])
-  for cell in trail[1..] { stroke.drag_to(cell) }
-  stroke.applied_to(park).0
 }
 
 pub fn cells_of(park: Park) -> List<Cell> { railings.join(park).spots.map(spot => spot.cell) }

@@ -1,5 +1,5 @@
 import ./helpers {
-  bare_night, click, draw, first_night, orchard_night, volcano_night, whole_day, winner,
+  at, bare_night, clicked, dragged, first_night, orchard_night, volcano_night, whole_day, winner,
   with_placards,
 }
 import ./journey
@@ -32,7 +32,7 @@ test "lamps on the first park's spectacles help, and one on its pen hurts" {
 
 test "a dragon in the dark counts for nothing, until the volcano lights it" {
   var park = bare_night()
-  click(edit park, :spectacle(:dragon), [(6, 6)])
+  park = clicked(park, :spectacle(:dragon), [at(6, 6)])
   expect whole_day(park, 24).guests == whole_day(bare_night(), 24).guests
   expect outcome(park).0 == 40 and outcome(volcano_night()) == (55, 6, 1)
 }
@@ -56,60 +56,61 @@ fn steps_cheered(park: Park) -> List<Int> {
 
 test "a placard lifts a guest as they come within two cells" {
   expect outcome(with_placards([])) is (42, 0, _)
-  park = with_placards([(6, 7)])
+  park = with_placards([at(6, 7)])
   expect mabel_at(park, [8, 9, 10, 11]) == [51, 56, 56, 56] and steps_cheered(park) == [9]
   expect outcome(park) is (45, 1, _)
 }
 
 test "placards that are just too far off cheer nobody" {
-  park = with_placards([(6, 8), (0, 3)])
+  park = with_placards([at(6, 8), at(0, 3)])
   expect park.coins_left() == 215 and outcome(park).0 == 42
   expect whole_day(park, 24).guests == whole_day(with_placards([]), 24).guests
 }
 
 test "a placard that the line passes twice only cheers the first time" {
   var park = Park(Venue.green.plot())
-  draw(edit park, :path, [(2, 10), (2, 5), (6, 5), (6, 9), (11, 9), (11, 1)])
+  park =
+    dragged(park, :pave(:path), [at(2, 10), at(2, 5), at(6, 5), at(6, 9), at(11, 9), at(11, 1)])
   expect outcome(park).0 == 37
-  click(edit park, :placard, [(4, 8)])
+  park = clicked(park, :placard, [at(4, 8)])
   expect mabel_at(park, List.filled_by(22, i => i + 1)) == [50] + List.filled(21, 55)
   expect outcome(park) is (41, 1, _)
 }
 
 test "three placards cheer a guest, and a fourth does nothing" {
   (park, coins) = each(
-    (with_placards([(4, 9), (6, 7), (9, 3)]), 211),
-    (with_placards([(4, 9), (6, 7), (9, 3), (12, 3)]), 207),
+    (with_placards([at(4, 9), at(6, 7), at(9, 3)]), 211),
+    (with_placards([at(4, 9), at(6, 7), at(9, 3), at(12, 3)]), 207),
   )
   expect steps_cheered(park) == [1, 9, 12] and mabel_at(park, [1, 9, 12]) == [55, 60, 65]
   expect outcome(park) is (51, 5, _) and park.coins_left() == coins
 }
 
 test "two placards at once count as two" {
-  park = with_placards([(6, 7), (6, 3)])
+  park = with_placards([at(6, 7), at(6, 3)])
   expect mabel_at(park, [8, 9]) == [51, 61] and outcome(park) is (48, 2, _)
 }
 
 test "at night a placard cheers nobody until it's lit" {
-  var park = with_placards([(6, 7)], :night)
+  var park = with_placards([at(6, 7)], :night)
   expect whole_day(park, 24).guests == whole_day(bare_night(), 24).guests
-  click(edit park, :lamp, [(6, 6)])
+  park = clicked(park, :lamp, [at(6, 6)])
   expect mabel_at(park, [8, 9]) == [48, 54] and outcome(park) is (44, 1, _)
-  click(edit park, :erase, [(6, 7)])
+  park = clicked(park, :erase, [at(6, 7)])
   expect outcome(park).0 == 41
 }
 
 test "a placard that's hidden waits until it's seen from within two cells" {
-  var hedged = with_placards([(6, 7)]), roofed = with_placards([(6, 7)])
-  click(edit hedged, :hedge, [(5, 6)])
+  var hedged = with_placards([at(6, 7)]), roofed = with_placards([at(6, 7)])
+  hedged = clicked(hedged, :hedge, [at(5, 6)])
   expect steps_cheered(hedged) == [10]
-  click(edit hedged, :hedge, [(6, 6)])
+  hedged = clicked(hedged, :hedge, [at(6, 6)])
   expect steps_cheered(hedged) == []
-  click(edit hedged, :pave(:bridge), [(7, 5)])
+  hedged = clicked(hedged, :pave(:bridge), [at(7, 5)])
   expect steps_cheered(hedged) == [11]
 
-  click(edit roofed, :pave(:tunnel), [(5, 5), (6, 5)])
+  roofed = clicked(roofed, :pave(:tunnel), [at(5, 5), at(6, 5)])
   expect steps_cheered(roofed) == [11]
-  click(edit roofed, :pave(:tunnel), [(7, 5)])
+  roofed = clicked(roofed, :pave(:tunnel), [at(7, 5)])
   expect steps_cheered(roofed) == []
 }

@@ -1,6 +1,6 @@
 import test_tabs { BrowserTab, css, open_tab }
 import ../page_helpers { coins, open_night, play_day, point }
-import ../rules/helpers { bare_night, click, first_night, orchard_night }
+import ../rules/helpers { at, bare_night, clicked, first_night, orchard_night }
 import ../rules/venue { Venue }
 
 with test_tabs
@@ -34,9 +34,7 @@ test "a pool follows its lamp as it's dragged, and goes out where the lamp can't
   tab.pointer_down()
   for (x, y) in [(6, 7), (6, 5), (8, 3)] {
     point(tab, x, y)
-    var park = bare_night()
-    click(edit park, :lamp, [(x, y)])
-    expect shows_light_of(tab, park)
+    expect shows_light_of(tab, clicked(bare_night(), :lamp, [at(x, y)]))
   }
 
   tab.pointer_up()

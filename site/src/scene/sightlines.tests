@@ -25,8 +25,8 @@ test "the mark is on the bridge, stays while building, and moves after the next 
   expect text_of(tab, ".headcount") == "Closing time ★☆☆"
 
   tab.click("Back to building")
-  draw(tab, "Tunnel", [(8, 8), (11, 8)])
-  for y in [7, 5, 3] { draw(tab, "Tunnel", [(11, y)]) }
+  draw(tab, "Tunnel", [at(8, 8), at(11, 8)])
+  for y in [7, 5, 3] { draw(tab, "Tunnel", [at(11, y)]) }
   expect marks(tab, 9, 6, 8, z: curve.deck_height)
   play_day(tab)
   expect tips(tab)[0]
@@ -41,7 +41,7 @@ test "the mark comes down with its bridge, and goes back up with Undo" {
   expect marks(tab, 19, 7, 6, z: curve.deck_height)
   expect text_of(tab, ".scores dd") == "43 | 60 | 6 of 24"
   tab.click("Back to building")
-  draw(tab, "Erase", [(7, 6)])
+  draw(tab, "Erase", [at(7, 6)])
   expect tab.count(css(".paving.wooden")) == 0 and has_no_mark(tab)
   tab.click("Undo")
   expect marks(tab, 19, 7, 6, z: curve.deck_height)
@@ -57,7 +57,7 @@ test "the mark is at the earliest step that ties, and a day with nobody in sight
   expect marks(tab, 7, 2, 9)
 
   tab.click("Back to building")
-  draw(tab, "Tunnel", [(2, 9), (2, 5), (11, 5), (11, 2)])
+  draw(tab, "Tunnel", [at(2, 9), at(2, 5), at(11, 5), at(11, 2)])
   expect tab.count(css(".tunnel")) == 17 and has_no_mark(tab)
   play_day(tab)
   expect not tips(tab).any(tip => tip.starts_with("Someone saw")) and has_no_mark(tab)
@@ -100,10 +100,10 @@ test "the mark keeps to its spot when the steps before it change, and goes if it
   tab = open_tab("/")
   play_day(tab)
   tab.click("Back to building")
-  draw(tab, "Path", [(2, 6), (2, 5), (3, 5), (3, 6)])
+  draw(tab, "Path", [at(2, 6), at(2, 5), at(3, 5), at(3, 6)])
   expect text_of(tab, ".line-state") == "One line, 41 steps long."
   expect marks(tab, 19, 7, 6, z: curve.deck_height)
-  draw(tab, "Erase", [(2, 9)])
+  draw(tab, "Erase", [at(2, 9)])
   expect has_no_mark(tab)
 }
 
@@ -114,7 +114,7 @@ test "a press on the mark builds on the tile behind it" {
   expect tab.attribute(css(".crowd-mark"), "pointer-events") == "none"
 
   // The pin's head covers the middle of this tile.
-  draw(tab, "Hedge", [(1, 8)])
+  draw(tab, "Hedge", [at(1, 8)])
   expect coins(tab) == "222" and marks(tab, 7, 2, 9)
 }
 

@@ -1,6 +1,6 @@
 import test_tabs { css, open_tab }
 import ../page_helpers { open_park, open_with, play_day, text_of }
-import ../rules/helpers { draw, switchbacks, whole_day }
+import ../rules/helpers { at, clicked, dragged, switchbacks, whole_day }
 import ../rules/journey
 import ../rules/park { Park }
 import ../rules/report
@@ -37,19 +37,16 @@ test "a crossing has one color on its deck and another beneath, until the next d
 
 fn bridged_creek() -> Park {
   var park = Venue.creek.starter()
-  draw(edit park, :bridge, [(6, 8), (7, 8)])
-  draw(edit park, :path, [(1, 10), (1, 8), (11, 8), (11, 2)])
-  park
+  park = dragged(park, :pave(:bridge), [at(6, 8), at(7, 8)])
+  dragged(park, :pave(:path), [at(1, 10), at(1, 8), at(11, 8), at(11, 2)])
 }
 
 // This has decks side by side, round corners, and next to a tunnel, the gate and the platform.
 fn hilly_green() -> Park {
-  var park = Park(Venue.green.plot())
-  draw(edit park, :path, switchbacks)
-  draw(edit park, :bridge, [(5, 8), (5, 6), (8, 6), (8, 5)])
-  for cell in [(2, 9), (11, 2)] { draw(edit park, :bridge, [cell]) }
-  draw(edit park, :tunnel, [(9, 5)])
-  park
+  var park = dragged(Park(Venue.green.plot()), :pave(:path), switchbacks)
+  park = dragged(park, :pave(:bridge), [at(5, 8), at(5, 6), at(8, 6), at(8, 5)])
+  park = clicked(park, :pave(:bridge), [at(2, 9), at(11, 2)])
+  dragged(park, :pave(:tunnel), [at(9, 5)])
 }
 
 test "each step in the open has its mood's color, over its paving and under its railings and the pin" {

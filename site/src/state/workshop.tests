@@ -6,7 +6,7 @@ import ../rules/helpers { first_night, four_lamps }
 with test_tabs
 
 // The versions of one venue's park that one tab has made, and which of them it has gone back to.
-data Versions { parks: List<Park> = [], at: Int = 0 }
+data Versions { parks: List<Park> = [], current: Int = 0 }
 
 test "a tab can undo and redo its steps at a venue and time just while that park is as it left it" {
   set_time_limit(3m)
@@ -19,7 +19,7 @@ test "a tab can undo and redo its steps at a venue and time just while that park
     who = rng.below(2)
     (tab, here) = copy (tabs[who], visiting[who])
     edit mine = versions[who][here]
-    is_as_left = mine.parks.get(mine.at) == parks[here]
+    is_as_left = mine.parks.get(mine.current) == parks[here]
     match rng.below(5) {
       0 => {
         visiting[who] = 1 - here
@@ -28,23 +28,23 @@ test "a tab can undo and redo its steps at a venue and time just while that park
       }
       1 | 2 => {
         (keys, to) = if rng.chance(0.6) {
-          ("ctrl+z", mine.at - 1)
+          ("ctrl+z", mine.current - 1)
         } else {
-          ("ctrl+shift+z", mine.at + 1)
+          ("ctrl+shift+z", mine.current + 1)
         }
 
         tab.press(keys)
         if is_as_left and mine.parks.get(to) is some(park) {
           parks[here] = park
-          mine.at = to
+          mine.current = to
         }
       }
       else => {
         tab.press_in(css("#park"), ["shift+left", "shift+down", "shift+up"][rng.below(3)])
         built = saved_park(tab, places[here].0, places[here].1)
         if built == parks[here] { continue }
-        earlier: List<Park> = if is_as_left { mine.parks[..mine.at] } else { [] }
-        mine = Versions { parks: earlier + [parks[here], built], at: earlier.size + 1 }
+        earlier: List<Park> = if is_as_left { mine.parks[..mine.current] } else { [] }
+        mine = Versions { parks: earlier + [parks[here], built], current: earlier.size + 1 }
         parks[here] = built
       }
     }
@@ -52,10 +52,10 @@ test "a tab can undo and redo its steps at a venue and time just while that park
     expect places.map(((place, when)) => saved_park(tab, place, when)) == parks
     for i, it in tabs {
       (park, own) = (parks[visiting[i]], versions[i][visiting[i]])
-      is_own = own.parks.get(own.at) == park
+      is_own = own.parks.get(own.current) == park
       expect coins(it) == "{park.coins_left()}"
-      expect it.is_enabled("Undo") == (is_own and own.at > 0)
-      expect it.is_enabled("Redo") == (is_own and own.at < own.parks.size - 1)
+      expect it.is_enabled("Undo") == (is_own and own.current > 0)
+      expect it.is_enabled("Redo") == (is_own and own.current < own.parks.size - 1)
     }
   }
 }
