@@ -1,11 +1,12 @@
 import random
 import test_tabs { BoundingBox, BrowserTab, css, open_tab, wait }
 import ./page_helpers {
-  coins, draw, open_phone, open_with, plain, play_day, point, saved_park, slide, text_of, touch,
+  coins, draw, link_from, open_bare_line, open_phone, open_with, play_day, point, saved_park, slide,
+  text_of, touch,
 }
 import ./panels/toolbox
 import ./rules/grid
-import ./rules/helpers { at, crosswise, stroke_of, switchbacks, winner }
+import ./rules/helpers { at, bare_line, bare_park, crosswise, stroke_of, switchbacks, winner }
 import ./rules/sketch
 import ./rules/tools { Stroke, Tool }
 import ./rules/trail_helpers { cells_of }
@@ -16,7 +17,7 @@ with test_tabs
 test "one drag from the gate to the platform makes a line, which is there after a reload" {
   tab = open_with("")
   expect tab.is_visible("From here") and tab.is_visible("To here")
-  draw(tab, "Path", [at(2, 10), at(2, 5), at(11, 5), at(11, 1)])
+  draw(tab, "Path", bare_line)
   expect text_of(tab, ".line-state") == "One line, 19 steps long." and coins(tab) == "223"
   expect tab.count(css(".marker")) == 0
   tab.reload()
@@ -231,7 +232,7 @@ fn begin_key_drag(tab: BrowserTab, start: Cell, arrows: [Str]) {
 }
 
 test "a spectacle that's carried across the line with Shift doesn't knock it down" {
-  tab = open_with(plain)
+  tab = open_bare_line()
   tab.click("Gnome")
   begin_key_drag(tab, at(10, 3), ["right", "right"])
   tab.key_up("shift")
@@ -239,7 +240,7 @@ test "a spectacle that's carried across the line with Shift doesn't knock it dow
 }
 
 test "a tunnel that's erased with Shift comes down to path, and no further" {
-  tab = open_with(plain.replace(">", "e"))
+  tab = open_with(sketch.write(bare_park()).replace(">", "e"))
   tab.click("Erase")
   begin_key_drag(tab, at(9, 5), ["left", "left", "left"])
   tab.key_up("shift")
@@ -277,7 +278,7 @@ test "a drag with the keys builds what the pointer's stroke does, and is undone 
 }
 
 test "a drag with the keys is kept when the focus leaves or another key comes, but not on Escape" {
-  tab = open_with(plain)
+  tab = open_bare_line()
   begin_key_drag(tab, at(4, 8), ["right", "right"])
   tab.focus("Share")
   expect saved_park(tab, :green).pieces.size == 17 + 3
@@ -292,7 +293,7 @@ test "a drag with the keys is kept when the focus leaves or another key comes, b
 }
 
 test "the pointer doesn't drag the keys' path away" {
-  tab = open_with(plain)
+  tab = open_bare_line()
   begin_key_drag(tab, at(4, 8), ["right"])
   point(tab, 10, 3)
   tab.pointer_down()
@@ -344,8 +345,7 @@ test "roofing the pen keeps the line, in a reload and a link too, and is one ste
   tab.reload()
   expect text_of(tab, ".line-state") == "One line, 39 steps long." and coins(tab) == "139"
 
-  tab.click("Share")
-  friend = open_tab("/?{(tab.copied() else "").cut('?').1 else ""}", browser: "friend")
+  friend = open_tab(link_from(tab), browser: "friend")
   friend.click("Load it")
   expect saved_park(friend, :green) == roofed
   play_day(friend)
@@ -371,7 +371,7 @@ test "a piece that would reroute the line is refused with a message, and isn't a
 }
 
 test "a lamp that's refused is explained, costs nothing, and isn't a step to undo" {
-  tab = open_with(plain, time: :night)
+  tab = open_bare_line(:night)
   draw(tab, "Lamp", [at(6, 7)])
   draw(tab, "Hedge", [at(6, 6)])
   message = "A lamp can only go on empty grass."
@@ -385,7 +385,7 @@ test "a lamp that's refused is explained, costs nothing, and isn't a step to und
 }
 
 test "a placard that's refused is explained, costs nothing, and isn't a step to undo" {
-  tab = open_with(plain)
+  tab = open_bare_line()
   draw(tab, "Placard", [at(6, 7)])
   message = "A placard can only go on empty grass."
   expect not tab.is_visible(message)
@@ -396,14 +396,13 @@ test "a placard that's refused is explained, costs nothing, and isn't a step to 
 }
 
 test "a placard lasts through a reload and a link, and Undo brings back one that was erased" {
-  tab = open_with(plain)
+  tab = open_bare_line()
   draw(tab, "Placard", [at(6, 7)])
   expect tab.count(css("#park .placard")) == 1 and tab.count(css(".reveal-tag")) == 0
   tab.reload()
   expect coins(tab) == "219" and tab.count(css("#park .placard")) == 1
 
-  tab.click("Share")
-  friend = open_tab("/?{(tab.copied() else "").cut('?').1 else ""}", browser: "friend")
+  friend = open_tab(link_from(tab), browser: "friend")
   friend.click("Load it")
   expect coins(friend) == "219" and saved_park(friend, :green).pieces.get(at(6, 7)) == :placard
 

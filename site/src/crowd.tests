@@ -1,7 +1,7 @@
 import random
 import test_tabs { BoundingBox, BrowserTab, css, open_tab, wait }
 import ./page_helpers {
-  coins, draw, go_to, open_park, open_phone, open_with, plain, play_day, text_of,
+  coins, draw, go_to, open_bare_line, open_park, open_phone, open_with, play_day, text_of,
 }
 import ./rules/guest
 import ./rules/helpers { at, winner }
@@ -16,11 +16,11 @@ fn place_of(tab: BrowserTab, number: Int) -> Text? {
 
 test "the park can't open until the line reaches the ride" {
   expect open_with("").is_disabled("Open the park")
-  expect open_with(plain).is_enabled("Open the park")
+  expect open_bare_line().is_enabled("Open the park")
 }
 
 test "guests come in, and stand still while the day is paused" {
-  tab = open_with(plain)
+  tab = open_bare_line()
   open_park(tab)
 
   // That is six beats, and guests arrive on two in every three.
@@ -36,7 +36,7 @@ test "guests come in, and stand still while the day is paused" {
 }
 
 test "the first four ride for eight seconds, while the fifth waits on the platform" {
-  tab = open_with(plain)
+  tab = open_bare_line()
   open_park(tab)
   expect test_tabs.becomes_true(20s, () => tab.count(css(".ride .guest")) == 4)
   wait(7500ms)

@@ -1,7 +1,7 @@
 import json { Json }
 import test_tabs { BrowserTab, css, open_blank_tab }
 import ./rules/grid { Cell }
-import ./rules/helpers { at }
+import ./rules/helpers { at, bare_park }
 import ./rules/park { Park, Time }
 import ./rules/sketch
 import ./rules/venue { Venue }
@@ -24,6 +24,10 @@ pub fn open_with(
   if time == :night { tab.store(:local, "time", json.encode(time.name)) }
   tab.visit("/")
   tab
+}
+
+pub fn open_bare_line(time: Time = :day) -> BrowserTab {
+  open_with(sketch.write(bare_park(time)), time: time)
 }
 
 // The first park, on a touch screen of this size.
@@ -58,6 +62,15 @@ pub fn saved_park(tab: BrowserTab, place: Venue, time: Time = :day) -> Park {
 
 pub fn go_to(tab: BrowserTab, place: Venue) { tab.click(css("[role=tab]", showing: place.title)) }
 
+// Presses Share, and gives the address that was copied.
+pub fn link_from(tab: BrowserTab) -> Text {
+  tab.click("Share")
+  expect tab.is_visible("A link to this park has been copied.")
+  link = tab.copied() else panic("nothing was copied")
+  expect link.starts_with("http")
+  "/?{link.cut('?').1 else ""}"
+}
+
 pub fn point(tab: BrowserTab, x: Int, y: Int) {
   middle = iso.middle(at(x, y))
   tab.point_at(css("#park"), middle.screen_x(), middle.screen_y())
@@ -87,9 +100,6 @@ pub fn draw(tab: BrowserTab, tool: Str, corners: [Cell]) {
 pub fn text_of(tab: BrowserTab, selector: Str) -> Text { tab.texts(css(selector)).join(" | ") }
 
 pub fn coins(tab: BrowserTab) -> Text { text_of(tab, ".purse strong") }
-
-// A bare line of 19 steps.
-pub const plain = "\n\n" + "...........^\n".repeat(3) + "..>>>>>>>>>^\n" + "..^\n".repeat(4)
 
 pub fn open_park(tab: BrowserTab) {
   tab.set_frame_rate(4)

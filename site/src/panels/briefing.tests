@@ -1,5 +1,7 @@
 import test_tabs { BrowserTab, css, open_tab }
-import ../page_helpers { coins, draw, open_night, open_with, plain, play_day, point, text_of }
+import ../page_helpers {
+  coins, draw, open_bare_line, open_night, open_with, play_day, point, text_of,
+}
 import ../rules/forecast
 import ../rules/grid
 import ../rules/helpers { at, first_night, four_lamps, hedged_creek, orchard_night, winner }
@@ -16,7 +18,7 @@ with test_tabs
 fn reveals(tab: BrowserTab) -> List<Text> { tab.texts(css(".reveals li")) }
 
 test "the reveals are listed in the order that guests meet them, and follow the hedges" {
-  tab = open_with(plain)
+  tab = open_bare_line()
   expect reveals(tab) == []
   draw(tab, "Gnome", [at(9, 4)])
   draw(tab, "Dragon", [at(3, 7)])
@@ -51,7 +53,7 @@ test "Look shades all that's hidden from the spot that it points at" {
 }
 
 test "a whole day leaves a stripe of moods on the path, and a day cut short doesn't" {
-  tab = open_with(plain)
+  tab = open_bare_line()
   tab.click("Open the park")
   tab.click("Back to building")
   expect tab.count(css(".mood-trail")) == 0
@@ -148,7 +150,7 @@ test "three lamps reveal them, and a fourth reveals the crowd" {
 }
 
 test "the count of unlit steps follows lamps and their shadows" {
-  tab = open_with(plain, time: :night)
+  tab = open_bare_line(:night)
   draw(tab, "Lamp", [at(6, 7)])
   expect text_of(tab, ".unlit-count") == "14 steps are unlit."
   draw(tab, "Hedge", [at(6, 6)])
@@ -159,7 +161,7 @@ test "the count of unlit steps follows lamps and their shadows" {
 }
 
 test "at night, Look shades all that's unlit too" {
-  tab = open_with(plain, time: :night)
+  tab = open_bare_line(:night)
   draw(tab, "Lamp", [at(6, 7)])
   tab.click("Look")
   point(tab, 6, 5)

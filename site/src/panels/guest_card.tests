@@ -1,6 +1,6 @@
 import test_tabs { BrowserTab, css, open_tab, wait }
 import ../page_helpers {
-  coins, draw, open_night, open_park, open_with, plain, play_day, saved_park, text_of,
+  coins, draw, open_bare_line, open_night, open_park, open_with, play_day, saved_park, text_of,
 }
 import ../rules/helpers { at, first_night, volcano_night, with_placards }
 import ../rules/sketch
@@ -15,7 +15,7 @@ fn trace_points(tab: BrowserTab) -> List<Text> {
 }
 
 test "clicking a guest in the park shows their graph, and then their review" {
-  tab = open_with(plain)
+  tab = open_bare_line()
   open_park(tab)
   wait(3250ms)
   tab.click(css("[data-guest='1']"))
@@ -74,7 +74,7 @@ test "the keyboard can relive a moment too, and the next guest starts afresh" {
 }
 
 test "a guest who isn't in the line yet, or never got in, has no graph" {
-  tab = open_with(plain)
+  tab = open_bare_line()
   open_park(tab)
   tab.click("Abe")
   expect tab.is_visible("Abe hasn't reached the gate yet.") and tab.count(css(".graph")) == 0
@@ -97,7 +97,7 @@ test "the hearts go to the guests who preferred the queue, and a new day chooses
 }
 
 test "the graph shades a crowd of three but not of two, and grows with a long wait" {
-  tab = open_with(plain)
+  tab = open_bare_line()
   play_day(tab)
   tab.click("Priya")
   expect tab.attribute(css("path.crowded"), "d") == ""
@@ -160,7 +160,7 @@ test "a fourth placard changes no caption" {
 }
 
 test "a placard is copied to the night, and cheers by lamplight" {
-  tab = open_with(plain)
+  tab = open_bare_line()
   draw(tab, "Placard", [at(6, 7)])
   expect coins(tab) == "219" and tab.count(css(".reveals li")) == 0
   for label in ["Night", "Copy my day park"] { tab.click(label) }

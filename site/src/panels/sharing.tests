@@ -1,18 +1,10 @@
 import test_tabs { BrowserTab, css, open_tab }
-import ../page_helpers { coins, go_to, open_night, open_with, saved_park, text_of }
+import ../page_helpers { coins, go_to, link_from, open_night, open_with, saved_park, text_of }
 import ../rules/helpers { first_night, winner }
 
 with test_tabs
 
 fn shared_link() -> Text { link_from(open_with(winner(:green))) }
-
-fn link_from(tab: BrowserTab) -> Text {
-  tab.click("Share")
-  expect tab.is_visible("A link to this park has been copied.")
-  link = tab.copied() else panic("nothing was copied")
-  expect link.starts_with("http")
-  "/?{link.cut('?').1 else ""}"
-}
 
 test "a friend who opens the link gets the same park, and can undo that" {
   friend = open_tab(shared_link(), browser: "friend")

@@ -1,6 +1,7 @@
 import test_tabs { css, open_tab, wait }
-import ../page_helpers { coins, draw, open_night, open_park, open_with, plain, play_day, text_of }
-import ../rules/helpers { at, day_of, hedged_creek, orchard_night, winner }
+import ../page_helpers { coins, draw, go_to, open_night, open_park, open_with, play_day, text_of }
+import ../rules/helpers { at, bare_line, bare_park, day_of, hedged_creek, orchard_night, winner }
+import ../rules/sketch
 
 with test_tabs
 
@@ -31,7 +32,7 @@ test "stars are kept through a reload, and a worse day doesn't take them away" {
   expect text_of(tab, ".scores dd") == "91 | 60 | 24 of 24"
   tab.reload()
   tab.click("Clear the plot")
-  draw(tab, "Path", [at(2, 10), at(2, 5), at(11, 5), at(11, 1)])
+  draw(tab, "Path", bare_line)
   play_day(tab)
   expect tab.count(css(".goals .earned")) == 0
   expect text_of(tab, ".day-stars .stars") == "★★★ | ☆☆☆ | ☆☆☆"
@@ -42,7 +43,7 @@ test "a day that's abandoned earns nothing, here or at the next venue" {
   tab = open_with(winner(:green))
   open_park(tab)
   wait(2s)
-  tab.click(css("[role=tab]", showing: "Molehill Creek"))
+  go_to(tab, :creek)
   expect tab.is_disabled("Open the park") and tab.count(css(".guest")) == 0
   expect text_of(tab, ".day-stars .stars") == "☆☆☆ | ☆☆☆ | ☆☆☆"
 }
@@ -56,7 +57,7 @@ test "each venue keeps its own park, and Undo stays behind" {
   draw(tab, "Bridge", [at(7, 9)])
   tab.reload()
   expect text_of(tab, ".side h2") == "Molehill Creek" and coins(tab) == "215"
-  tab.click(css("[role=tab]", showing: "Teacup Green"))
+  go_to(tab, :green)
   expect coins(tab) == "6"
 }
 
@@ -74,7 +75,7 @@ test "the worst review may be from someone who was turned away" {
 test "no guest's review has more stars than the best, or fewer than the worst" {
   (place, drawing) = each(
     (Venue.green, short_line),
-    (Venue.green, plain),
+    (Venue.green, sketch.write(bare_park())),
     (Venue.creek, hedged_creek),
     (Venue.orchard, winner(:orchard)),
   )

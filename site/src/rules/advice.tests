@@ -1,6 +1,6 @@
 import ./grid { Cell }
 import ./helpers {
-  at, day_of, dragged, first_night, hedged_creek, night_of, park_of, volcano_night, whole_day,
+  at, day_of, first_night, hedged_creek, night_of, park_of, volcano_night, whole_day, zigzag_park,
 }
 import ./park { Paving }
 import ./railings
@@ -71,13 +71,7 @@ test "any crowd tip names the first step that saw the most, and a remedy that wo
   extras: List<(Tool, Cell)>,
   turnout: Turnout,
 ) {
-  var park = park_of("G\n\n\n\n\n.....PR"), from = park.plot.gate
-  for (tool, cell) in extras { park = dragged(park, tool, [cell]) }
-  for (kind, to) in corners[..] + [(Paving.path, park.plot.platform)] {
-    park = dragged(park, :pave(kind), [from, to])
-    from = to
-  }
-
+  park = zigzag_park(corners, extras)
   var today = day.open(railings.join(park), turnout) else return
   seen = watch(edit today)
   most = seen.max() else panic("a line has a gate")

@@ -1,6 +1,6 @@
 import random
 import ./guest { Status }
-import ./helpers { day_at, dragged, night_of, park_of, whole_day }
+import ./helpers { day_at, night_of, park_of, whole_day, zigzag_park }
 import ./park { Paving }
 import ./railings
 import ./tools { Tool }
@@ -45,13 +45,7 @@ test "any day ends, with each guest's steps, boarding and surprises in order" (
   corners: [(Paving, Cell); 3],
   extras: List<(Tool, Cell)>,
 ) {
-  var park = park_of("G\n\n\n\n\n.....PR"), from = park.plot.gate
-  for (tool, cell) in extras { park = dragged(park, tool, [cell]) }
-  for (kind, to) in corners[..] + [(Paving.path, park.plot.platform)] {
-    park = dragged(park, :pave(kind), [from, to])
-    from = to
-  }
-
+  park = zigzag_park(corners, extras)
   var day = open(railings.join(park), 10) else return
   var boarded = List<Size>()
   while not day.is_over() {

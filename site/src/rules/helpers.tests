@@ -1,5 +1,6 @@
 import ./day { Day }
 import ./grid { Cell }
+import ./line { Level, Spot }
 import ./park { Park, Paving, Plot, Time }
 import ./railings
 import ./sketch
@@ -7,6 +8,8 @@ import ./tools { Stroke, Tool }
 import ./venue { Venue }
 
 pub fn at(x: Int, y: Int) -> Cell { grid.cell_at(x, y) else panic("that's beyond the fence") }
+
+pub fn spot(x: Int, y: Int, level: Level = :ground) -> Spot { Spot { cell: at(x, y), level } }
 
 pub fn park_of(drawing: Str, budget: Size = 1000) -> Park {
   sketch.build(sketch.read_plot(drawing, budget) else panic("it needs a G and a P"), drawing)
@@ -38,12 +41,14 @@ pub fn clicked(park: Park, tool: Tool, cells: [Cell]) -> Park {
 // A way of 19 steps across Teacup Green.
 pub const bare_line: List<Cell> = [at(2, 10), at(2, 5), at(11, 5), at(11, 1)]
 
-pub fn bare_night() -> Park { with_placards([], :night) }
+// That line, on a cleared plot.
+pub fn bare_park(time: Time = :day) -> Park {
+  dragged(Park(Venue.green.plot(time)), :pave(:path), bare_line)
+}
 
 // The bare line, with a placard on each of these cells.
 pub fn with_placards(cells: [Cell], time: Time = :day) -> Park {
-  var park = dragged(Park(Venue.green.plot(time)), :pave(:path), bare_line)
-  clicked(park, :placard, cells)
+  clicked(bare_park(time), :placard, cells)
 }
 
 // A way across Teacup Green, with three rows side by side.
@@ -57,6 +62,19 @@ pub const crosswise: List<Cell> = [
   at(2, 10), at(2, 6), at(3, 6), at(3, 8), at(4, 8), at(4, 6), at(5, 6), at(5, 8), at(6, 8),
   at(6, 6), at(7, 6), at(7, 8), at(8, 8), at(8, 5), at(11, 5), at(11, 1),
 ]
+
+// A park for generated inputs. The extras are clicked first, and then paving is dragged from the
+// gate to each corner in turn, and on to the platform. The line may stop short.
+pub fn zigzag_park(corners: [(Paving, Cell)], extras: [(Tool, Cell)]) -> Park {
+  var park = park_of("G\n\n\n\n\n.....PR"), from = park.plot.gate
+  for (tool, cell) in extras { park = clicked(park, tool, [cell]) }
+  for (kind, to) in corners + [(Paving.path, park.plot.platform)] {
+    park = dragged(park, :pave(kind), [from, to])
+    from = to
+  }
+
+  park
+}
 
 pub fn day_at(park: Park, guest_count: Size) -> Day {
   day.open(railings.join(park), guest_count) else panic("the line stops short")
@@ -140,7 +158,7 @@ pub fn first_night(lamps: Size) -> Park {
 
 // The bare line, where the volcano is all that lights the dragon.
 pub fn volcano_night() -> Park {
-  var park = bare_night()
+  var park = bare_park(:night)
   park = clicked(park, :spectacle(:dragon), [at(6, 6)])
   clicked(park, :spectacle(:volcano), [at(8, 6)])
 }

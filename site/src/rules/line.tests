@@ -1,6 +1,4 @@
-import ./helpers { at, park_of }
-
-fn spot(x: Int, y: Int, level: Level = :ground) -> Spot { Spot { cell: at(x, y), level } }
+import ./helpers { at, park_of, spot }
 
 // Whether a line through this drawing takes each of these steps in turn.
 fn takes(drawing: Str, steps: [Spot]) -> List<Bool> {

@@ -1,5 +1,7 @@
 import random
-import ./helpers { at, clicked, day_at, night_of, park_of, volcano_night, whole_day, with_placards }
+import ./helpers {
+  at, bare_park, clicked, day_at, night_of, park_of, volcano_night, whole_day, with_placards,
+}
 import ./park { Park, Time }
 import ./railings
 import ./report
@@ -86,7 +88,7 @@ const nothing_to_see: List<Text> = [
 
 test "guests whom placards cheered mention one, and don't say that there was nothing to see" {
   park = with_placards([at(4, 9), at(6, 7), at(9, 3)])
-  (cheered, bare) = (bodies(park), bodies(with_placards([])))
+  (cheered, bare) = (bodies(park), bodies(bare_park()))
   for i, sentence in nothing_to_see {
     expect cheered[i].contains("placard") and not cheered[i].contains(sentence)
     expect bare[i].starts_with(sentence) and not bare[i].contains("placard")

@@ -1,7 +1,7 @@
 import random
 import ./crossings { needs_bridge }
 import ./grid { Cell }
-import ./helpers { at, clicked, dragged, park_of, stroke_of, switchbacks, whole_day }
+import ./helpers { at, bare_park, clicked, dragged, park_of, stroke_of, switchbacks, whole_day }
 import ./line { Level, Line, Spot }
 import ./park { Park, Paving }
 import ./railings
@@ -40,9 +40,7 @@ test "a bridge across three rows raises each of them" {
 }
 
 test "a tunnel that leaves the line is a detour" {
-  var park = Park(Venue.green.plot())
-  park = dragged(park, :pave(:path), [at(2, 10), at(2, 5), at(11, 5), at(11, 1)])
-  park = dragged(park, :pave(:tunnel), [at(5, 5), at(5, 7), at(7, 7), at(7, 5)])
+  park = dragged(bare_park(), :pave(:tunnel), [at(5, 5), at(5, 7), at(7, 7), at(7, 5)])
   expect cells_of(park).size == 23 and steps_at(park, :tunnel) == [9, 10, 11, 12, 13, 14, 15]
   expect railings.join(park).spare_cells() == [at(6, 5)] and park.coins_left() == 197
 }

@@ -1,8 +1,6 @@
 import random
-import ./helpers { at, bare_night, clicked, night_of, park_of }
+import ./helpers { at, bare_park, clicked, night_of, park_of, spot }
 import ./line { Level }
-
-fn spot(x: Int, y: Int, level: Level = :ground) -> Spot { Spot { cell: at(x, y), level } }
 
 // The names of the spectacles that can be seen from the top left corner.
 fn seen(drawing: Str, level: Level = :ground) -> List<Text> {
@@ -99,7 +97,7 @@ fn pool(park: Park) -> List<Cell> {
 }
 
 test "a lamp lights 21 cells, and a hedge casts a shadow" {
-  var park = bare_night()
+  var park = bare_park(:night)
   park = clicked(park, :lamp, [at(6, 7)])
   whole = pool(park)
   park = clicked(park, :hedge, [at(6, 6)])
@@ -109,7 +107,7 @@ test "a lamp lights 21 cells, and a hedge casts a shadow" {
 }
 
 test "the gate, the platform and the ride are always lit, and light nothing else" {
-  park = bare_night()
+  park = bare_park(:night)
   expect grid.all_cells.filter(cell => is_lit(park, cell))
     == [at(12, 0), at(13, 0), at(11, 1), at(12, 1), at(13, 1), at(2, 10)]
 }

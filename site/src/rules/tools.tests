@@ -1,6 +1,6 @@
 import random
 import ./helpers {
-  at, bare_night, clicked, crosswise, dragged, night_of, park_of, stroke_of, switchbacks,
+  at, bare_park, clicked, crosswise, dragged, night_of, park_of, stroke_of, switchbacks,
   with_placards,
 }
 import ./park { Plot, Time }
@@ -162,7 +162,7 @@ test "a drag that's shorter, or starts at the platform, doesn't turn a stretch r
 }
 
 test "a lamp costs three coins, goes only on empty grass, and is refunded" {
-  var park = bare_night()
+  var park = bare_park(:night)
   park = clicked(park, :lamp, [at(6, 7)])
   park = clicked(park, :hedge, [at(6, 6)])
   expect park.coins_left() == 219

@@ -1,5 +1,5 @@
 import ./helpers {
-  at, bare_night, clicked, dragged, first_night, orchard_night, volcano_night, whole_day, winner,
+  at, bare_park, clicked, dragged, first_night, orchard_night, volcano_night, whole_day, winner,
   with_placards,
 }
 import ./journey
@@ -31,9 +31,9 @@ test "lamps on the first park's spectacles help, and one on its pen hurts" {
 }
 
 test "a dragon in the dark counts for nothing, until the volcano lights it" {
-  var park = bare_night()
+  var park = bare_park(:night)
   park = clicked(park, :spectacle(:dragon), [at(6, 6)])
-  expect whole_day(park, 24).guests == whole_day(bare_night(), 24).guests
+  expect whole_day(park, 24).guests == whole_day(bare_park(:night), 24).guests
   expect outcome(park).0 == 40 and outcome(volcano_night()) == (55, 6, 1)
 }
 
@@ -55,7 +55,7 @@ fn steps_cheered(park: Park) -> List<Int> {
 }
 
 test "a placard lifts a guest as they come within two cells" {
-  expect outcome(with_placards([])) is (42, 0, _)
+  expect outcome(bare_park()) is (42, 0, _)
   park = with_placards([at(6, 7)])
   expect mabel_at(park, [8, 9, 10, 11]) == [51, 56, 56, 56] and steps_cheered(park) == [9]
   expect outcome(park) is (45, 1, _)
@@ -64,7 +64,7 @@ test "a placard lifts a guest as they come within two cells" {
 test "placards that are just too far off cheer nobody" {
   park = with_placards([at(6, 8), at(0, 3)])
   expect park.coins_left() == 215 and outcome(park).0 == 42
-  expect whole_day(park, 24).guests == whole_day(with_placards([]), 24).guests
+  expect whole_day(park, 24).guests == whole_day(bare_park(), 24).guests
 }
 
 test "a placard that the line passes twice only cheers the first time" {
@@ -93,7 +93,7 @@ test "two placards at once count as two" {
 
 test "at night a placard cheers nobody until it's lit" {
   var park = with_placards([at(6, 7)], :night)
-  expect whole_day(park, 24).guests == whole_day(bare_night(), 24).guests
+  expect whole_day(park, 24).guests == whole_day(bare_park(:night), 24).guests
   park = clicked(park, :lamp, [at(6, 6)])
   expect mabel_at(park, [8, 9]) == [48, 54] and outcome(park) is (44, 1, _)
   park = clicked(park, :erase, [at(6, 7)])

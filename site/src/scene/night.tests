@@ -1,6 +1,6 @@
 import test_tabs { BrowserTab, css, open_tab }
-import ../page_helpers { coins, open_night, play_day, point }
-import ../rules/helpers { at, bare_night, clicked, first_night, orchard_night }
+import ../page_helpers { coins, open_bare_line, open_night, play_day, point }
+import ../rules/helpers { at, bare_park, clicked, first_night, orchard_night }
 import ../rules/venue { Venue }
 
 with test_tabs
@@ -28,13 +28,13 @@ test "the pools cover just the cells that are lit, and the rest of the paving is
 }
 
 test "a pool follows its lamp as it's dragged, and goes out where the lamp can't stand" {
-  tab = open_night(bare_night())
+  tab = open_bare_line(:night)
   tab.click("Lamp")
   point(tab, 6, 8)
   tab.pointer_down()
   for (x, y) in [(6, 7), (6, 5), (8, 3)] {
     point(tab, x, y)
-    expect shows_light_of(tab, clicked(bare_night(), :lamp, [at(x, y)]))
+    expect shows_light_of(tab, clicked(bare_park(:night), :lamp, [at(x, y)]))
   }
 
   tab.pointer_up()

@@ -1,5 +1,7 @@
 import test_tabs { BrowserTab, css, open_tab, wait }
-import ../page_helpers { coins, draw, open_park, open_with, plain, play_day, text_of }
+import ../page_helpers {
+  coins, draw, go_to, open_bare_line, open_park, open_with, play_day, text_of,
+}
 import ../rules/helpers { at, day_of, hedged_creek, winner }
 
 with test_tabs
@@ -49,7 +51,7 @@ test "the mark comes down with its bridge, and goes back up with Undo" {
 
 test "the mark is at the earliest step that ties, and a day with nobody in sight leaves none" {
   set_time_limit(2m)
-  tab = open_with(plain)
+  tab = open_bare_line()
   play_day(tab)
   expect tips(tab)[0].starts_with("1 guest was turned away.")
   expect tips(tab)[1]
@@ -81,9 +83,9 @@ test "the mark is put away while a day runs, and is left behind at its venue" {
   // A day that's cut short leaves the last stripe, and so the last mark.
   tab.click("Back to building")
   expect marks(tab, 9, 6, 8, z: curve.deck_height)
-  tab.click(css("[role=tab]", showing: "Wee Wheel Orchard"))
+  go_to(tab, :orchard)
   expect has_no_mark(tab)
-  tab.click(css("[role=tab]", showing: "Molehill Creek"))
+  go_to(tab, :creek)
   expect tab.count(css(".mood-trail")) == 0 and has_no_mark(tab)
 }
 
@@ -108,7 +110,7 @@ test "the mark keeps to its spot when the steps before it change, and goes if it
 }
 
 test "a press on the mark builds on the tile behind it" {
-  tab = open_with(plain)
+  tab = open_bare_line()
   play_day(tab)
   tab.click("Back to building")
   expect tab.attribute(css(".crowd-mark"), "pointer-events") == "none"

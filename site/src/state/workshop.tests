@@ -1,6 +1,6 @@
 import random
 import test_tabs { css, open_tab }
-import ../page_helpers { coins, draw, go_to, open_with, plain, play_day, saved_park, text_of }
+import ../page_helpers { coins, draw, go_to, open_bare_line, play_day, saved_park, text_of }
 import ../rules/helpers { first_night, four_lamps }
 
 with test_tabs
@@ -82,7 +82,7 @@ test "switching closes the park, and forgets the stripe and the pin" {
 }
 
 test "copying the day's park is one step to undo, even after a visit to Day" {
-  tab = open_with(plain)
+  tab = open_bare_line()
   expect not tab.is_visible("Copy my day park")
   tab.click("Night")
   for cell in four_lamps { draw(tab, "Lamp", [cell]) }
@@ -99,7 +99,7 @@ test "copying the day's park is one step to undo, even after a visit to Day" {
 }
 
 test "clearing the plot at night can be undone too" {
-  tab = open_with(plain, time: :night)
+  tab = open_bare_line(:night)
   tab.click("Clear the plot")
   expect coins(tab) == "240"
   tab.click("Undo")
