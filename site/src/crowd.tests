@@ -127,7 +127,7 @@ test "a journey that's tapped open at closing time stays open" {
   expect shown_guest(tab) == name and tab.is_visible("Back to building")
 }
 
-test "the second half of a double tap on a guest presses nothing either" {
+test "the second half of a double tap on a guest presses nothing" {
   tab = open_phone(430, 932)
   play_day(tab)
   face = tab.bounding_box(css("#park [data-guest='0'] circle"))
@@ -195,7 +195,7 @@ test "each face on the orchard's crowded street shows its own guest" {
   }
 }
 
-test "so does each face that's tapped there, on a phone" {
+test "each face on the orchard's crowded street shows its own guest when it's tapped on a phone" {
   set_time_limit(2m)
   tab = open_phone(390, 844)
   go_to(tab, :orchard)

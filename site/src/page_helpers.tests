@@ -97,6 +97,21 @@ pub fn draw(tab: BrowserTab, tool: Str, corners: [Cell]) {
   tab.pointer_up()
 }
 
+// Moves from the platform to this cell, and then holds Shift for these arrows.
+pub fn begin_key_drag(tab: BrowserTab, start: Cell, arrows: [Str]) {
+  tab.focus(css("#park"))
+  for _ in 0..(start.x - 11).abs() {
+    tab.press(if start.x < 11 { "left" } else { "right" })
+  }
+
+  for _ in 0..(start.y - 1).abs() {
+    tab.press(if start.y < 1 { "up" } else { "down" })
+  }
+
+  tab.key_down("shift")
+  for arrow in arrows { tab.press(arrow) }
+}
+
 pub fn text_of(tab: BrowserTab, selector: Str) -> Text { tab.texts(css(selector)).join(" | ") }
 
 pub fn coins(tab: BrowserTab) -> Text { text_of(tab, ".purse strong") }

@@ -131,7 +131,7 @@ test "the first night's spectacles are unlit, and its tip says to light the wind
   expect text_of(tab, ".tips li").starts_with("Light the windmill.")
 }
 
-test "three lamps reveal them, and a fourth reveals the crowd" {
+test "three lamps reveal the first night's spectacles, and a fourth reveals the crowd" {
   set_time_limit(2m)
   tab = open_night(first_night(0))
   for cell in four_lamps[..3] { draw(tab, "Lamp", [cell]) }

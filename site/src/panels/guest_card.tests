@@ -63,7 +63,7 @@ test "pointing at the graph relives that moment in the park" {
   expect text_of(tab, "figcaption").starts_with("Gives the queue 72 and the ride 60.")
 }
 
-test "the keyboard can relive a moment too, and the next guest starts afresh" {
+test "the keyboard can relive a moment, and the next guest starts afresh" {
   tab = open_with(dragon_line)
   play_day(tab)
   tab.click("Mabel")

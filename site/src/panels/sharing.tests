@@ -1,6 +1,10 @@
 import test_tabs { BrowserTab, css, open_tab }
-import ../page_helpers { coins, go_to, link_from, open_night, open_with, saved_park, text_of }
-import ../rules/helpers { first_night, winner }
+import ../page_helpers {
+  begin_key_drag, coins, draw, go_to, link_from, open_bare_line, open_night, open_with, play_day,
+  saved_park, text_of,
+}
+import ../rules/helpers { at, first_night, winner }
+import ../rules/trail_helpers { cells_of }
 
 with test_tabs
 
@@ -39,7 +43,7 @@ test "Undo brings back the park that a link replaced, after a look at another ve
   expect coins(friend) == "148"
 }
 
-test "so it does after another tab has built at another venue" {
+test "Undo brings back the park that a link replaced, after another tab has built elsewhere" {
   other = open_tab("/", browser: "friend")
   go_to(other, :creek)
   friend = open_tab(shared_link(), browser: "friend")
@@ -76,4 +80,46 @@ test "a link with an unknown time, or with lamps by day, is damaged" {
   friend = open_tab(link.replace("&time=night", each("&time=dusk", "")), browser: "friend")
   expect friend.is_visible("That link is damaged, and has no park in it.")
   expect time_of(friend) == "Day" and coins(friend) == "148"
+}
+
+test "roofing the pen keeps the line, in a reload and a link too, and is one step to undo" {
+  tab = open_tab("/")
+  if each(false, true) {
+    tab.click("Tunnel")
+    begin_key_drag(tab, at(8, 3), ["up", "up"])
+    tab.key_up("shift")
+  } else {
+    draw(tab, "Tunnel", [at(8, 3), at(8, 1)])
+  }
+
+  roofed = saved_park(tab, :green)
+  expect cells_of(roofed) == cells_of(Venue.green.starter()) and coins(tab) == "139"
+  tab.click("Undo")
+  expect saved_park(tab, :green) == Venue.green.starter() and coins(tab) == "148"
+  tab.click("Redo")
+  tab.reload()
+  expect text_of(tab, ".line-state") == "One line, 39 steps long." and coins(tab) == "139"
+
+  friend = open_tab(link_from(tab), browser: "friend")
+  friend.click("Load it")
+  expect saved_park(friend, :green) == roofed
+  play_day(friend)
+  expect text_of(friend, ".scores dd") == "49 | 60 | 6 of 24"
+}
+
+test "a placard lasts through a reload and a link, and Undo brings back one that was erased" {
+  tab = open_bare_line()
+  draw(tab, "Placard", [at(6, 7)])
+  expect tab.count(css("#park .placard")) == 1 and tab.count(css(".reveal-tag")) == 0
+  tab.reload()
+  expect coins(tab) == "219" and tab.count(css("#park .placard")) == 1
+
+  friend = open_tab(link_from(tab), browser: "friend")
+  friend.click("Load it")
+  expect coins(friend) == "219" and saved_park(friend, :green).pieces.get(at(6, 7)) == :placard
+
+  draw(tab, "Erase", [at(6, 7)])
+  expect coins(tab) == "223" and tab.count(css("#park .placard")) == 0
+  tab.click("Undo")
+  expect coins(tab) == "219" and tab.count(css("#park .placard")) == 1
 }

@@ -99,7 +99,7 @@ test "the dearest unlit spectacle gets a tip, in place of the one on reveals" {
   expect not tips.any(it => it.contains("of its effect"))
 }
 
-test "once they're all lit, the tip on reveals is back" {
+test "once every spectacle is lit, the tip on reveals is back" {
   expect on_reveals(whole_day(first_night(3), 24))?.starts_with("The fountain had 30%") == true
 }
 

@@ -27,7 +27,7 @@ test "a stroke with two crossings is followed, whichever is bridged first" {
   expect cells_of(park).size == steps and park.coins_left() == coins
 }
 
-test "so it is when one drag bridges both" {
+test "a stroke with two crossings is followed when one drag bridges both" {
   corners = each([two_loops, wiggle_and_two_loops])
   var park = dragged(Park(Venue.green.plot()), :pave(:path), corners)
   park = dragged(park, :pave(:bridge), each([at(8, 6), at(8, 8)], [at(8, 8), at(8, 6)]))
@@ -113,7 +113,7 @@ test "a stroke is followed even if the line had taken in all its paving, some ot
   expect cells_of(park) == stroke_of(:pave(:path), corners).trail
 }
 
-test "so it is if the line turned on one crossing's ramp, and so ran a loop backward" {
+test "a stroke is followed though the line had turned on a crossing's ramp, and looped backward" {
   corners = [
     at(2, 10), at(2, 9), at(3, 9), at(3, 3), at(6, 3), at(6, 2), at(8, 2), at(8, 3), at(10, 3),
     at(10, 2), at(12, 2), at(12, 4), at(13, 4), at(13, 3), at(11, 3), at(11, 4), at(9, 4), at(9, 0),
@@ -126,7 +126,7 @@ test "so it is if the line turned on one crossing's ramp, and so ran a loop back
   expect cells_of(park) == stroke_of(:pave(:path), corners).trail
 }
 
-test "so it is if it leaves a crossing by water, which makes its loop look like a detour" {
+test "a stroke that leaves a crossing by water is followed, though its loop looks like a detour" {
   corners = [
     at(11, 10), at(11, 9), at(9, 9), at(9, 10), at(10, 10), at(10, 8), at(11, 8), at(11, 5),
     at(9, 5), at(9, 1), at(2, 1),

@@ -21,7 +21,7 @@ test "switchbacks side by side follow the way that they were drawn" {
   expect steps("G>v\nv^v\n>^P") == "ssenness"
 }
 
-test "a line that was drawn backward from the ride is followed too" {
+test "a line that was drawn backward from the ride is followed" {
   expect steps("G<<<\n>>>^\n^<<P") == "eeeswwwseee"
 }
 

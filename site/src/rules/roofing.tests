@@ -165,7 +165,7 @@ test "a bridge on a stroke's one crossing takes in its loop, just as it was draw
   expect cells_of(dragged(park, :pave(:bridge), [crossing])) == trail
 }
 
-test "so does a drag along the line and over that crossing" {
+test "a Bridge drag along the line and over a stroke's one crossing takes in its loop" {
   var park = park_of("..v<<\n..v.^\nG>v>^\n..v..\n..P..")
   park = dragged(park, :pave(:bridge), [at(1, 2), at(2, 2)])
   expect cells_of(park).size == 13 and steps_at(park, :deck) == [2, 3]
@@ -262,7 +262,7 @@ test "no bridge on a line that runs as it was drawn changes it, whatever water i
   }
 }
 
-test "nor does one on a line with a detour, whichever way that was drawn" (
+test "no bridge changes a line that has a detour, whichever way the detour was drawn" (
   seed: u32,
   is_backward: Bool,
 ) {

@@ -66,7 +66,7 @@ test "a cell is in the way just when the line of sight touches it" (a: Cell, b: 
 }
 
 // Between them, the four corners have a line of every slope and length that fits the park.
-test "so it is for every line of sight from a corner" {
+test "a cell is in the way just when the line of sight touches it, at every slope and length" {
   a = at(each(0, grid.columns - 1), each(0, grid.rows - 1))
   for b in grid.all_cells {
     for cell in grid.all_cells {

@@ -118,7 +118,7 @@ test "one drag from the gate to the platform puts right a loop that was drawn fr
   expect line.spots[2].cell == at(2, 8) and line.park.coins_left() == 210
 }
 
-test "it can wind the line another way through the same cells, for nothing" {
+test "one drag from the gate to the platform can wind the same cells another way, for nothing" {
   var park = dragged(Park(Venue.green.plot()), :pave(:path), switchbacks)
   stroke = stroke_of(:pave(:path), crosswise)
   park = stroke.applied_to(park).0

@@ -121,12 +121,12 @@ test "a detour that's drawn against the line is taken" {
   expect xy("..G\nvv<\nP>^") == "20 21 22 12 11 01 02"
 }
 
-test "so is one that's drawn out of the platform, and passes the gate" {
+test "a detour that's drawn out of the platform, and passes the gate, is taken" {
   expect xy(".>v\n>Pv\n^Gv\n^<<") == "12 02 03 13 23 22 21 20 10 11"
   expect xy("vG>v\n>>Pv\n.^<<") == "10 00 01 11 12 22 32 31 30 20 21"
 }
 
-test "so is one that's drawn out of the gate, on a line that was drawn from the ride" {
+test "a detour that's drawn out of the gate is taken, on a line that was drawn from the ride" {
   expect xy("G<P\nv^<\n>>^") == "00 01 02 12 22 21 11 10 20"
   expect xy(".Pv\nv<<\n>Gv\n^<<") == "12 22 23 13 03 02 01 11 21 20 10"
 }
@@ -148,7 +148,7 @@ test "a loop that was drawn across water is followed, once the water has its bri
   expect cells_of(forded(trail, false, [at(1, 0)])) == trail
 }
 
-test "so is a loop with a tile that was erased and put back" {
+test "a loop is followed though one of its tiles was erased and put back" {
   expect xy("G+<\n>S^\n.>P") == "00 01 11 21 20 10 11 12 22"
 }
 

@@ -16,7 +16,7 @@ fn marks(tab: BrowserTab, people: Int, x: Int, y: Int, z: F64 = 0.0) -> Bool {
     and tab.attribute(css(".crowd-mark"), "transform") == iso.middle(at(x, y), z: z).translate()
 }
 
-test "the mark is on the bridge, stays while building, and moves after the next day" {
+test "the crowd mark is on the bridge, stays while building, and moves after the next day" {
   set_time_limit(2m)
   tab = open_with(hedged_creek, place: :creek)
   expect has_no_mark(tab)
@@ -36,7 +36,7 @@ test "the mark is on the bridge, stays while building, and moves after the next 
   expect marks(tab, 6, 4, 4) and text_of(tab, ".scores dd").starts_with("73 |")
 }
 
-test "the mark comes down with its bridge, and goes back up with Undo" {
+test "the crowd mark comes down with its bridge, and goes back up with Undo" {
   set_time_limit(2m)
   tab = open_tab("/")
   play_day(tab)
@@ -49,7 +49,7 @@ test "the mark comes down with its bridge, and goes back up with Undo" {
   expect marks(tab, 19, 7, 6, z: curve.deck_height)
 }
 
-test "the mark is at the earliest step that ties, and a day with nobody in sight leaves none" {
+test "the crowd mark is at the earliest tied step, and a day with nobody in sight leaves none" {
   set_time_limit(2m)
   tab = open_bare_line()
   play_day(tab)
@@ -72,7 +72,7 @@ test "the mark is at the earliest step that ties, and a day with nobody in sight
   expect tab.count(css(".tunnel")) == 0 and has_no_mark(tab)
 }
 
-test "the mark is put away while a day runs, and is left behind at its venue" {
+test "the crowd mark is put away while a day runs, and is left behind at its venue" {
   tab = open_with(hedged_creek, place: :creek)
   play_day(tab)
   tab.click("Back to building")
@@ -98,7 +98,7 @@ test "a three-star day has no tips, and so no mark, however big its crowd" {
   expect has_no_mark(tab)
 }
 
-test "the mark keeps to its spot when the steps before it change, and goes if it's cut off" {
+test "the crowd mark keeps to its spot when the steps before it change, and goes if it's cut off" {
   tab = open_tab("/")
   play_day(tab)
   tab.click("Back to building")
@@ -109,7 +109,7 @@ test "the mark keeps to its spot when the steps before it change, and goes if it
   expect has_no_mark(tab)
 }
 
-test "a press on the mark builds on the tile behind it" {
+test "a press on the crowd mark builds on the tile behind it" {
   tab = open_bare_line()
   play_day(tab)
   tab.click("Back to building")
@@ -120,7 +120,7 @@ test "a press on the mark builds on the tile behind it" {
   expect coins(tab) == "222" and marks(tab, 7, 2, 9)
 }
 
-test "on a phone the mark is big enough to read, and clear of the headcount in the far corner" {
+test "on a phone the crowd mark can be read, and is clear of the headcount in the far corner" {
   // The line goes by tunnel to a bridge at the top of the picture.
   tab = open_with("\neE>>>>>>>>>\n" + "n\n".repeat(6) + "nww\n..n")
   tab.resize(360, 700)
