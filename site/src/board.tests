@@ -1,9 +1,6 @@
 import random
 import test_tabs { BoundingBox, BrowserTab, css, open_tab, wait }
-import ./page_helpers {
-  begin_key_drag, coins, draw, open_bare_line, open_phone, open_with, point, saved_park, slide,
-  text_of, touch,
-}
+import ./page_helpers { begin_key_drag, coins, draw, open_bare_line, open_phone, open_with, point, saved_park, slide, text_of, touch }
 import ./panels/toolbox
 import ./rules/grid
 import ./rules/helpers { at, bare_line, bare_park, winner }
@@ -245,4 +242,51 @@ test "the pointer doesn't drag the keys' path away" {
   tab.press("right")
   tab.key_up("shift")
   expect coins(tab) == "220"
+}
+
+// Where the ghost of the piece in hand is drawn. It fails the test if there are several.
+fn ghost(tab: BrowserTab) -> Cell? {
+  if tab.count(css(".ghost-piece")) == 0 { return none }
+  expect tab.count(css(".ghost-piece")) == 1
+  place = tab.attribute(css(".ghost-piece"), "transform")
+  grid.all_cells.first_where(cell => iso.middle(cell).translate() == place)
+    else panic("the ghost is on no cell")
+}
+
+test "a lamp, a placard or a spectacle has one ghost under the pointer, except where it stands" {
+  (tool, drawing) = each(("Lamp", ".lamp"), ("Placard", ".placard"), ("Gnome", ".gnome"))
+  tab = open_bare_line(:night)
+  tab.click(tool)
+  point(tab, 6, 8)
+  expect ghost(tab) == at(6, 8) and tab.count(css(".ghost-piece {drawing}")) == 1
+  tab.pointer_down()
+  tab.pointer_up()
+  expect ghost(tab) is none
+  point(tab, 6, 5)
+  expect ghost(tab) == at(6, 5) and tab.count(css(".ghost-piece {drawing}")) == 1
+}
+
+test "a hedge has no ghost" {
+  tab = open_bare_line(:night)
+  tab.click("Hedge")
+  point(tab, 6, 8)
+  expect tab.count(css(".cursor")) == 1 and ghost(tab) is none
+}
+
+test "a lamp or a placard that's dragged beyond the fence stays on the last cell that it was over" {
+  tab = open_bare_line(:night)
+  for (tool, y) in [("Lamp", 7), ("Placard", 8)] {
+    tab.click(tool)
+    point(tab, 11, y)
+    tab.pointer_down()
+    point(tab, 13, y)
+    beyond = iso.middle(at(13, y)).moved(2.0, 0.0)
+    tab.point_at(css("#park"), beyond.screen_x(), beyond.screen_y())
+    expect tab.count(css(".cursor")) == 0
+    tab.pointer_up()
+  }
+
+  pieces = saved_park(tab, :green, :night).pieces
+  expect pieces.get(at(13, 7)) == :lamp and pieces.get(at(13, 8)) == :placard
+  expect coins(tab) == "216"
 }

@@ -1,8 +1,5 @@
 import test_tabs { BrowserTab, css, open_tab }
-import ../page_helpers {
-  begin_key_drag, coins, draw, go_to, link_from, open_bare_line, open_night, open_with, play_day,
-  saved_park, text_of,
-}
+import ../page_helpers { begin_key_drag, coins, draw, go_to, link_from, open_bare_line, open_night, open_park, open_with, play_day, saved_park, text_of }
 import ../rules/helpers { at, first_night, winner }
 import ../rules/trail_helpers { cells_of }
 
@@ -122,4 +119,14 @@ test "a placard lasts through a reload and a link, and Undo brings back one that
   expect coins(tab) == "223" and tab.count(css("#park .placard")) == 0
   tab.click("Undo")
   expect coins(tab) == "219" and tab.count(css("#park .placard")) == 1
+}
+
+test "Share copies the park as it's saved, even if another tab has changed it during the day" {
+  (tab, other) = (open_tab("/"), open_tab("/"))
+  open_park(tab)
+  draw(other, "Hedge", [at(4, 10)])
+  expect tab.is_visible("Back to building") and tab.count(css(".hedge")) == 4
+  friend = open_tab(link_from(tab), browser: "friend")
+  friend.click("Load it")
+  expect friend.count(css(".hedge")) == 5 and coins(friend) == "147"
 }

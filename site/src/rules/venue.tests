@@ -1,9 +1,7 @@
-import ./helpers {
-  at, bare_park, clicked, dragged, first_night, orchard_night, volcano_night, whole_day, winner,
-  with_placards,
-}
+import ./helpers { at, bare_park, clicked, dragged, first_night, orchard_night, volcano_night, whole_day, winner, with_placards }
 import ./journey
 import ./report
+import ./sight
 
 test "every venue can be won within its budget" {
   for venue in Venue.all {
@@ -113,4 +111,45 @@ test "a placard that's hidden waits until it's seen from within two cells" {
   expect steps_cheered(roofed) == [11]
   roofed = clicked(roofed, :pave(:tunnel), [at(7, 5)])
   expect steps_cheered(roofed) == []
+}
+
+const green_night = """
+  .....>v.*.....
+  >>>>e^>ev.#...
+  ^..#16.v<5>^..
+  ^.....*>>>^...
+  ^.!...........
+  ^*....!.......
+  ^#..4.........
+  ^<<<*.........
+  .!>n7.........
+  ..^<..........
+  .8.^..........
+  """
+
+const creek_night = """
+  ..............
+  .........*....
+  ...!..!..5>...
+  ....*.>eE>^...
+  ...!>>^#......
+  ....^<6.......
+  ..*>s^........
+  .7>^vn.*......
+  .>nvw^........
+  .n1>s^3.......
+  ..8.>^*.......
+  """
+
+test "Teacup Green and Molehill Creek can each earn three stars at night" {
+  (venue, drawing, steps, unlit, coins, score, fans) = each(
+    (Venue.green, green_night, 35, 13, 33, 95, 24),
+    (Venue.creek, creek_night, 31, 0, 2, 94, 28),
+  )
+  park = sketch.build(venue.plot(:night), drawing)
+  day = whole_day(park, venue.guest_count)
+  expect day.line.spots.size == steps and park.coins_left() == coins
+  expect day.line.spots.count(spot => sight.is_unlit(park, spot)) == unlit
+  expect outcome(park, venue) == (score, fans, 0)
+  expect report.of(day).stars(venue.target_at(:night)) == 3
 }

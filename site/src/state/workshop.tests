@@ -3,7 +3,9 @@ import test_tabs { css, open_tab }
 import ../page_helpers {
   coins, draw, go_to, open_bare_line, open_with, play_day, saved_park, text_of,
 }
-import ../rules/helpers { at, crosswise, first_night, four_lamps, stroke_of, switchbacks }
+import ../rules/helpers {
+  at, bare_line, crosswise, first_night, four_lamps, stroke_of, switchbacks,
+}
 import ../rules/trail_helpers { cells_of }
 
 with test_tabs
@@ -242,4 +244,50 @@ test "an Erase that can't keep the line is refused with a message, and isn't a s
   draw(tab, "Erase", [at(7, 1)])
   expect tab.is_visible(message) and tab.is_disabled("Undo")
   expect text_of(tab, ".line-state") == state and coins(tab) == left
+}
+
+test "an Erase drag that comes back to a tunnel takes the path too, and is one step to undo" {
+  tab = open_tab("/")
+  draw(tab, "Erase", [at(2, 8), at(1, 8), at(2, 8)])
+  expect not saved_park(tab, :green).pieces.has(at(2, 8))
+  expect text_of(tab, ".line-state").starts_with("The line stops short.") and coins(tab) == "152"
+  tab.click("Undo")
+  expect text_of(tab, ".line-state") == "One line, 39 steps long." and coins(tab) == "148"
+}
+
+test "a drag that's too dear, and then ends on bad ground, only reports the ground" {
+  tab = open_with("\n".repeat(10) + "....12345678")
+  for corners in [[at(0, 7), at(0, 6)], [at(4, 9), at(13, 9)], [at(4, 8), at(7, 8)]] {
+    draw(tab, "Tunnel", corners)
+  }
+
+  expect coins(tab) == "10"
+  overshoots = each(true, false)
+  draw(tab, "Path", if overshoots { bare_line + [at(12, 1)] } else { bare_line })
+  expect coins(tab) == "0"
+  expect tab.is_visible("The gate, the platform and the ride have to stay clear.") == overshoots
+  expect tab.is_visible("You're 7 coins short. Erasing gives a full refund.") == not overshoots
+}
+
+test "Undo goes back 200 steps, and no further" {
+  set_time_limit(3m)
+  tab = open_with("")
+  tab.click("Gnome")
+
+  // Enter builds as a click does, and needs no Chromium, where this would take over a minute. The
+  // arrows go from the gate to (6, 5).
+  tab.focus(css("#park"))
+  for arrow in List.filled(5, "up") + List.filled(4, "right") { tab.press(arrow) }
+  for step in 0..201 {
+    tab.press(if step % 2 == 0 { "left" } else { "right" })
+    tab.press("enter")
+  }
+
+  for _ in 0..200 {
+    expect tab.is_enabled("Undo")
+    tab.click("Undo")
+  }
+
+  expect tab.is_disabled("Undo") and coins(tab) == "232"
+  expect saved_park(tab, :green).find(:gnome) == at(5, 5)
 }
