@@ -1,5 +1,7 @@
 import ./grid { Cell }
-import ./helpers { at, day_of, first_night, hedged_creek, night_of, park_of, volcano_night, whole_day, zigzag_park }
+import ./helpers {
+  at, day_of, first_night, hedged_creek, night_of, park_of, volcano_night, whole_day, zigzag_park,
+}
 import ./park { Paving }
 import ./railings
 import ./sight

@@ -3,7 +3,9 @@ import ./day
 import ./helpers { at, clicked, dragged, park_of, stroke_of }
 import ./park { Plot }
 import ./railings
-import ./trail_helpers { any_trail, cells_of, crossings_of, drawn, park_for, some_area, tangle, with_bridges }
+import ./trail_helpers {
+  any_trail, cells_of, crossings_of, drawn, park_for, some_area, tangle, with_bridges,
+}
 import ./venue { Venue }
 
 const two_loops: List<Cell> = [

@@ -1,5 +1,7 @@
 import random
-import ./helpers { at, bare_park, clicked, day_at, night_of, park_of, volcano_night, whole_day, with_placards }
+import ./helpers {
+  at, bare_park, clicked, day_at, night_of, park_of, volcano_night, whole_day, with_placards,
+}
 import ./park { Park, Time }
 import ./railings
 import ./report

@@ -1,11 +1,12 @@
 // What each of the player's tools does to a park.
 import ./crossings
 import ./grid { Cell }
+import ./keeping
 import ./line { Line }
 import ./park { Park, Paving, Post, Refusal }
 import ./railings
-import ./roofing
 import ./spectacle { Spectacle }
+import ./sweep
 
 pub type Tool = look | pave(Paving) | hedge | lamp | placard | spectacle(Spectacle) | erase
 
@@ -22,6 +23,49 @@ pub fn Stroke.drag_to(edit self, goal: Cell) {
     } else {
       @trail.push(cell)
     }
+  }
+}
+
+// The kinds of stroke. One that fits several is of the first kind here that it fits. The first
+// three hold the finished line that they have to look after, which is keeping.stet's job.
+type Kind =
+  // Bridge that stays on the line, and goes over a drawn crossing that has no bridge yet.
+  | bridging_crossings(Line)
+  // Any other Tunnel or Bridge that stays on the line.
+  | roofing(Line, Paving)
+  // Erase that leaves the line's own paving alone.
+  | tidying(Line)
+  // Path from the gate to the platform. It's drawn afresh, which puts a misread line right.
+  | redrawing
+  // A spectacle, a lamp or a placard. It's carried along, and only lands where it's let go.
+  | carrying
+  // Anything else, which just uses the tool on each cell in turn.
+  | plain
+
+fn Stroke.kind(self, park: Park) -> Kind {
+  match @tool {
+    :pave(:path) => if @trail.first() == park.plot.gate and @trail.last() == park.plot.platform {
+      :redrawing
+    } else {
+      :plain
+    }
+    :pave(paving) => {
+      line = railings.join(park)
+      cells = line.cells()
+      if not line.reaches_ride() or not @trail.all(cell => cells.has(cell)) { return :plain }
+      is_over_crossing = paving == :bridge
+        and not crossings.runs_as_drawn(line)
+        and @trail.any(cell => crossings.needs_bridge(park, cell))
+      if is_over_crossing { :bridging_crossings(line) } else { :roofing(line, paving) }
+    }
+    :erase => {
+      line = railings.join(park)
+      cells = line.cells()
+      is_off_line = @trail.all(cell => park.paving(cell) is none or not cells.has(cell))
+      if line.reaches_ride() and is_off_line { :tidying(line) } else { :plain }
+    }
+    :spectacle(_) | :lamp | :placard => :carrying
+    :hedge | :look => :plain
   }
 }
 
@@ -55,128 +99,30 @@ pub fn Stroke.applied_to(self, park: Park) -> (Park, List<Refusal>) {
     }
   }
 
-  if @tool is :pave(kind) and kind != :path {
-    line = railings.join(park)
-    cells = line.cells()
-    if line.reaches_ride() and @trail.all(cell => cells.has(cell)) {
-      if kind == :bridge
-          and not crossings.runs_as_drawn(line)
-          and @trail.any(cell => crossings.needs_bridge(park, cell)) {
-        // If this would close the park, the drag has to keep the line, as any other does.
-        (bridged, refusals) = @over_crossings(park)
-        if railings.join(bridged).reaches_ride() { return (bridged, refusals) }
-      }
-
-      return @roofed(line, kind)
+  match @kind(park) {
+    :bridging_crossings(line) => keeping.bridge_crossings(line, @trail)
+    :roofing(line, paving) => keeping.roof(line, paving, @trail)
+    :tidying(line) => {
+      (erased, refusals) = apply_along(park, :erase, @trail)
+      kept = keeping.after_erasing(line, erased) else return (park, [:shortens_line])
+      (kept, refusals)
     }
-  }
-
-  if @tool == :erase {
-    line = railings.join(park)
-    cells = line.cells()
-    if line.reaches_ride()
-        and @trail.all(cell => park.paving(cell) is none or not cells.has(cell)) {
-      return @tidied(line)
+    :redrawing => {
+      var undrawn = copy park
+      for cell in @trail { undrawn.turn(cell, none) }
+      apply_along(undrawn, @tool, @trail)
     }
+    :carrying => apply_along(park, @tool, @trail[@trail.size - 1..])
+    :plain => apply_along(park, @tool, @trail)
   }
-
-  // Path from the gate to the platform is drawn afresh, which puts a misread line right.
-  var start = copy park
-  if @tool == :pave(:path)
-      and @trail.first() == park.plot.gate
-      and @trail.last() == park.plot.platform {
-    for cell in @trail { start.turn(cell, none) }
-  }
-
-  @swept(start, (edit built, i) => apply(edit built, @tool, @trail[i], from: @trail.get(i - 1)))
 }
 
-// Bridges the drawn crossings on the trail, and then raises the rest of it on the line that they
-// make.
-fn Stroke.over_crossings(self, park: Park) -> (Park, List<Refusal>) {
-  var bridged = copy park
-  for cell in @trail.filter(cell => crossings.needs_bridge(park, cell)) {
-    // One that's too dear is reported along with the rest of the stroke.
-    bridged.put(cell, :paving(:bridge, park.heading(cell))) catch _ { continue }
-  }
-
-  line = railings.join(bridged)
-  if not grid.all_cells.any(cell => crossings.needs_bridge(bridged, cell)) {
-    return @roofed(line, :bridge)
-  }
-
-  // Turning tiles to keep this line would wipe out the strokes that the other crossings need.
-  @swept(bridged, (edit built, i) => roofing.put(edit built, line, :bridge, @trail[i]))
-}
-
-// A tunnel or a bridge that stays on a finished line covers it, and doesn't steer it.
-fn Stroke.roofed(self, line: Line, kind: Paving) -> (Park, List<Refusal>) {
-  claim identical(result.0, line.park) or roofing.is_kept(line, kind, railings.join(result.0))
-
-  (whole, refusals) =
-    @swept(line.park, (edit built, i) => roofing.put(edit built, line, kind, @trail[i]))
-  if roofing.keeping(line, kind, whole) is some(kept) { return (kept, refusals) }
-
-  // Asking the railings about each cell is slow, so it's only done when one is at fault.
-  @swept(line.park, (edit built, i) => {
-    var tried = copy built
-    roofing.put(edit tried, line, kind, @trail[i])
-    if tried != built {
-      built = roofing.keeping(line, kind, tried) else fail Refusal.reroutes_line
-    }
-  })
-}
-
-// Erases beside a finished line. The railings can read what's left in another way, and if that
-// would be shorter, the line has to be kept.
-fn Stroke.tidied(self, line: Line) -> (Park, List<Refusal>) {
-  claim identical(result.0, line.park)
-    or if railings.join(result.0) returns after {
-      after.reaches_ride() and after.spots.size >= line.spots.size
-    }
-
-  (erased, refusals) = @swept(line.park, (edit built, i) => erase(edit built, @trail[i]))
-  if erased == line.park { return (line.park, refusals) }
-  after = railings.join(erased)
-  if after.reaches_ride() and after.spots.size >= line.spots.size { return (erased, refusals) }
-
-  // Keeping it turns tiles, which would wipe out the strokes that a crossing needs.
-  if not crossings.awaits_bridge(erased) and roofing.keeping(line, :path, erased) is some(kept) {
-    return (kept, refusals)
-  }
-
-  (line.park, [:shortens_line])
-}
-
-// Calls `build` at each position on the trail, and carries on past a cell that refuses it. It says
-// if any would have rerouted the line, and gives the last of the other refusals. If that's for the
-// price, it says how many more coins the whole stroke needed.
-fn Stroke.swept(
-  self,
-  park: Park,
-  build: fn(edit Park, Int) fails Refusal,
-) -> (Park, List<Refusal>) {
-  var built = copy park, refusals = List<Refusal>(), last: Refusal? = none
-  var unpaid = Map<Cell, Int>(), most_short = 0
-
-  // A spectacle, a lamp or a placard is carried along, and only lands where it's let go.
-  first = if @tool is (:spectacle(_) | :lamp | :placard) { @trail.size - 1 } else { 0 }
-  for i in first..@trail.size {
-    cell = @trail[i]
-    _ = unpaid.swap_remove(cell)
-    _ = build(edit built, i) catch e {
-      if e == :reroutes_line { refusals = [e] } else { last = e }
-      if e is :too_dear(short_by) { unpaid[cell] = short_by + built.coins_left() }
-    }
-
-    most_short = max(most_short, unpaid.values().sum() - built.coins_left())
-  }
-
-  if last is some(refusal) {
-    refusals.push(if refusal is :too_dear(_) { :too_dear(most_short) } else { refusal })
-  }
-
-  (built, refusals)
+fn apply_along(park: Park, tool: Tool, trail: [Cell]) -> (Park, List<Refusal>) {
+  sweep.along(
+    trail,
+    park,
+    (edit built, i) => apply(edit built, tool, trail[i], from: trail.get(i - 1)),
+  )
 }
 
 // Uses the tool on one cell. In a drag, `from` is the cell that it has just left. If this fails

@@ -1,5 +1,8 @@
 import random
-import ./helpers { at, bare_park, clicked, crosswise, dragged, night_of, park_of, stroke_of, switchbacks, with_placards }
+import ./helpers {
+  at, bare_park, clicked, crosswise, dragged, night_of, park_of, stroke_of, switchbacks,
+  with_placards,
+}
 import ./park { Plot, Time }
 import ./railings
 import ./sketch

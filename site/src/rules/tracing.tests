@@ -2,7 +2,10 @@ import random
 import ./helpers { at, clicked, dragged, park_of }
 import ./park { Paving, Plot }
 import ./railings
-import ./trail_helpers { any_trail, cells_beside, cells_of, crossings_of, drawn, park_for, some_area, tangle, wander, with_bridges }
+import ./trail_helpers {
+  any_trail, cells_beside, cells_of, crossings_of, drawn, park_for, some_area, tangle, wander,
+  with_bridges,
+}
 
 test "the line follows strokes of any paving that each start where the last one ended" (
   seed: u32,

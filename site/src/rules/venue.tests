@@ -1,4 +1,7 @@
-import ./helpers { at, bare_park, clicked, dragged, first_night, orchard_night, volcano_night, whole_day, winner, with_placards }
+import ./helpers {
+  at, bare_park, clicked, dragged, first_night, orchard_night, volcano_night, whole_day, winner,
+  with_placards,
+}
 import ./journey
 import ./report
 import ./sight

@@ -7,7 +7,10 @@ import ./park { Park, Paving }
 import ./railings
 import ./report
 import ./tools { Stroke }
-import ./trail_helpers { any_trail, cells_of, crossings_of, drawn, park_for, scribbled, some_area, tangle, wet_park_for, with_bridges }
+import ./trail_helpers {
+  any_trail, cells_of, crossings_of, drawn, park_for, scribbled, some_area, tangle, wet_park_for,
+  with_bridges,
+}
 import ./venue { Venue }
 
 // The steps of the line that are at this level, with the gate as step 1.
