@@ -65,7 +65,7 @@ test "a stroke's crossings need bridges, and none of its other cells do" (
   var rng = random.stream(seed, each(0..5))
   trail = any_trail(edit rng) else return
   park = dragged(park_for(trail), :pave(:path), drawn(trail, is_backward))
-  expect trail.filter(cell => needs_bridge(park, cell)) == crossings_of(trail)
+  expect trail.filter(cell => is_unbridged_crossing(park, cell)) == crossings_of(trail)
 }
 
 test "a drag that raises a crossing's ramps too doesn't spoil the other crossings" (seed: u32) {
@@ -139,11 +139,11 @@ test "a stroke that leaves a crossing by water is followed, though its loop look
 }
 
 test "two strokes can cross, but one that only joins the line or leaves it is no crossing" {
-  expect needs_bridge(park_of("..v\nG>v>P\n..+"), at(2, 1))
-  expect needs_bridge(park_of("..v\nG>>>P\n..+"), at(2, 1))
-  expect not needs_bridge(park_of("..v\nG>>>P"), at(2, 1))
-  expect not needs_bridge(park_of("..+\nG>v>P\n..+"), at(2, 1))
-  expect not needs_bridge(park_of("..v\nG>>v\nP<<<"), at(2, 1))
+  expect is_unbridged_crossing(park_of("..v\nG>v>P\n..+"), at(2, 1))
+  expect is_unbridged_crossing(park_of("..v\nG>>>P\n..+"), at(2, 1))
+  expect not is_unbridged_crossing(park_of("..v\nG>>>P"), at(2, 1))
+  expect not is_unbridged_crossing(park_of("..+\nG>v>P\n..+"), at(2, 1))
+  expect not is_unbridged_crossing(park_of("..v\nG>>v\nP<<<"), at(2, 1))
 }
 
 test "a crossing that's too dear is left as it was, and a tunnel on one keeps the line" {

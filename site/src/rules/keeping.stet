@@ -52,13 +52,13 @@ pub fn bridge_crossings(line: Line, trail: [Cell]) -> (Park, List<Refusal>) {
 // make.
 fn bridge_crossings_first(park: Park, trail: [Cell]) -> (Park, List<Refusal>) {
   var bridged = copy park
-  for cell in trail.filter(cell => crossings.needs_bridge(park, cell)) {
+  for cell in trail.filter(cell => crossings.is_unbridged_crossing(park, cell)) {
     // One that's too dear is reported along with the rest of the stroke.
     bridged.put(cell, :paving(:bridge, park.heading(cell))) catch _ { continue }
   }
 
   line = railings.join(bridged)
-  if not grid.all_cells.any(cell => crossings.needs_bridge(bridged, cell)) {
+  if not grid.all_cells.any(cell => crossings.is_unbridged_crossing(bridged, cell)) {
     return roof(line, :bridge, trail)
   }
 
@@ -82,13 +82,13 @@ pub fn after_erasing(line: Line, erased: Park) -> Park? {
   if after.reaches_ride() and after.spots.size >= line.spots.size { return erased }
 
   // Keeping it turns tiles, which would wipe out the strokes that a crossing needs.
-  if crossings.awaits_bridge(erased) { return none }
+  if crossings.could_line_gain_a_crossing(erased) { return none }
   turned_to_keep(line, :same_route, erased)
 }
 
 // The tile keeps its heading. If this fails with a Refusal, the park is as it was.
 fn cover(edit park: Park, line: Line, kind: Paving, cell: Cell) {
-  if park.plot.terrain(cell) is (:gate | :platform) { return }
+  if park.plot.is_gate_or_platform(cell) { return }
   cells = line.cells()
   bridges =
     cells.filter(it => if it == cell { kind == :bridge } else { park.paving(it) == :bridge })

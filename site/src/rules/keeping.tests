@@ -1,5 +1,5 @@
 import random
-import ./crossings { needs_bridge }
+import ./crossings { is_unbridged_crossing }
 import ./grid { Cell }
 import ./helpers { at, bare_park, clicked, dragged, park_of, stroke_of, switchbacks, whole_day }
 import ./line { Level, Line, Spot }
@@ -123,7 +123,7 @@ test "a drag keeps a line whose tiles head every way, and says if it refused any
   stroke = stroke_on(edit rng, kind, before.cells())
   (built, refusals) = stroke.applied_to(park)
   after = cells_of(built)
-  if kind == :bridge and stroke.trail.any(cell => needs_bridge(park, cell)) {
+  if kind == :bridge and stroke.trail.any(cell => is_unbridged_crossing(park, cell)) {
     // Some scribbles happen to cross straight over, which outranks keeping the line.
     expect railings.join(built).reaches_ride()
   } else if kind == :bridge and before.spare_cells().any(cell => after.has(cell)) {

@@ -8,12 +8,11 @@ pub data Spot { cell: Cell, level: Level }
 
 pub fn is_walkable(park: Park, spot: Spot) -> Bool {
   paving = park.paving(spot.cell)
-  terrain = park.plot.terrain(spot.cell)
   match spot.level {
-    :ground => paving == :path or terrain is (:gate | :platform)
+    :ground => paving == :path or park.plot.is_gate_or_platform(spot.cell)
     :tunnel => paving == :tunnel
     :deck => paving == :bridge
-    :beneath => paving == :bridge and terrain == :grass
+    :beneath => paving == :bridge and park.plot.terrain(spot.cell) == :grass
   }
 }
 

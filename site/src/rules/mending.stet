@@ -2,7 +2,9 @@
 //
 // A stroke breaks off at water, at a tile that was put back, and where a dead end is dragged out of
 // it. A guess turns some tiles to carry it on. It's only traced, and is never saved.
+// headings.stet says where this fits in.
 import ./grid { Cell, Direction }
+import ./headings
 import ./park { Park }
 
 // A patch of paving allows far more guesses than this, and is left to the railings' search.
@@ -16,22 +18,10 @@ pub fn guesses(park: Park) -> List<Park> {
   all.filter(guess => guess != park) + [park]
 }
 
-pub fn starts_stroke(park: Park, cell: Cell) -> Bool {
-  park.paving(cell) is not none and pointing_at(park, cell).is_empty()
-}
-
-fn pointing_at(park: Park, cell: Cell) -> List<Cell> {
-  cell.neighbors().filter(from => park.heading(from) == from.direction_to(cell))
-}
-
-fn loose_ends(park: Park) -> List<Cell> {
-  grid.all_cells.filter(cell => park.paving(cell) is not none and park.heading(cell) is none)
-}
-
-// Each way of carrying on from all the loose ends at once.
+// Each way of carrying on from all the strokes' ends at once.
 fn with_ends_joined(park: Park) -> List<Park> {
   var found: List<Park> = [park]
-  for end in loose_ends(park) {
+  for end in headings.stroke_ends(park) {
     found = found.flat_map(guess => {
       turned = turns_at(guess, end)
       if turned.is_empty() { [guess] } else { turned }
@@ -44,12 +34,12 @@ fn with_ends_joined(park: Park) -> List<Park> {
 }
 
 // The tiles that may have forgotten the way that the line left them. Those are the ones that lead
-// to a loose end, and the bridges.
+// to a stroke's end, and the bridges.
 fn forks(park: Park) -> List<Cell> {
   var found = List<Cell>()
-  for end in loose_ends(park) {
+  for end in headings.stroke_ends(park) {
     var fork = end
-    while pointing_at(park, fork) is [before] {
+    while headings.tiles_pointing_to(park, fork) is [before] {
       fork = before
       found.push(fork)
     }
@@ -58,15 +48,16 @@ fn forks(park: Park) -> List<Cell> {
   found + grid.all_cells.filter(cell => park.paving(cell) == :bridge and not found.has(cell))
 }
 
-// Each way of turning a tile toward an end of the line, the start of a stroke, or a bridge, which
-// may be a crossing that another stroke runs into.
+// Each way of turning a tile toward the gate, the platform, the start of a stroke, or a bridge,
+// which may be a crossing that another stroke runs into.
 fn turns_at(park: Park, cell: Cell) -> List<Park> {
   var found = List<Park>()
   for way in Direction.all {
     next = cell.step(way) else continue
-    if way == park.heading(cell) or park.heading(next) == next.direction_to(cell) { continue }
-    is_an_end = next == park.plot.gate or next == park.plot.platform
-    if is_an_end or starts_stroke(park, next) or park.paving(next) == :bridge {
+    if way == park.heading(cell) or park.points_to(next) == cell { continue }
+    if park.plot.is_gate_or_platform(next)
+        or headings.starts_stroke(park, next)
+        or park.paving(next) == :bridge {
       var turned = copy park
       turned.turn(cell, way)
       found.push(turned)

@@ -24,6 +24,9 @@ pub fn Plot.terrain(self, cell: Cell) -> Terrain {
   @features.get(cell) else :grass
 }
 
+// A stroke can run on to either, but neither takes paving or remembers a heading.
+pub fn Plot.is_gate_or_platform(self, cell: Cell) -> Bool { cell == @gate or cell == @platform }
+
 pub table Paving | cost: Int {
   path           | 1
   tunnel         | 4
@@ -81,6 +84,11 @@ pub type Park { pub readonly plot: Plot, pub readonly pieces: Map<Cell, Piece> }
 
 pub fn Park.new(take plot: Plot) -> Park { Park { plot, pieces: Map() } }
 
+// The same park on a larger budget, for trying out what the player can't afford yet.
+pub fn Park.with_more_coins(self, coins: Size) -> Park {
+  Park { plot: Plot { ..@plot, budget: @plot.budget + coins }, pieces: @pieces }
+}
+
 pub fn Park.coins_left(self) -> Int {
   claim result >= 0
   claim result + @pieces.values().sum(piece => piece.cost()) == @plot.budget
@@ -96,8 +104,8 @@ pub fn Park.heading(self, cell: Cell) -> Direction? {
   if @pieces.get(cell) is some(:paving(_, heading)) { heading } else { none }
 }
 
-// The cell that this tile's heading leads to.
-pub fn Park.heads_for(self, cell: Cell) -> Cell? { cell.step(try @heading(cell)) }
+// The cell that this tile's heading leads to. It's none if there's no heading, or no tile.
+pub fn Park.points_to(self, cell: Cell) -> Cell? { cell.step(try @heading(cell)) }
 
 pub fn Park.find(self, spectacle: Spectacle) -> Cell? {
   claim every cell: Cell {

@@ -2,7 +2,7 @@
 //
 // The longest way through a patch of paving is too hard to find in general. So this follows the
 // way that the paving was drawn, and then takes every detour that makes the line longer. Nothing
-// here is trusted, since Line checks each step.
+// here is trusted, since Line checks each step. headings.stet says how the other files help.
 import ./grid { Direction }
 import ./line { Level, Line, Spot }
 import ./park { Park }
@@ -110,7 +110,7 @@ fn rank(park: Park, route: [Spot], next: Spot, visited: Set<Spot>) -> (Int, Bool
   here = route[route.size - 1]
   way = here.cell.direction_to(next.cell)
   is_straight = route.get(route.size - 2)?.cell.direction_to(here.cell) == way
-  fit = if is_straight and is_crossing(park, here) {
+  fit = if is_straight and is_bridge_entered_twice(park, here) {
     Fit.over_crossing
   } else {
     fit_of(park, here, next)
@@ -125,20 +125,17 @@ fn rank(park: Park, route: [Spot], next: Spot, visited: Set<Spot>) -> (Int, Bool
 type Fit = over_crossing | as_drawn | drawn_backward | starts_stroke | cuts_in
 
 fn fit_of(park: Park, here: Spot, next: Spot) -> Fit {
-  if points_at(park, here, next) { return :as_drawn }
-  if points_at(park, next, here) { return :drawn_backward }
+  if park.points_to(here.cell) == next.cell { return :as_drawn }
+  if park.points_to(next.cell) == here.cell { return :drawn_backward }
   if strokes_into(park, next) == 0 { :starts_stroke } else { :cuts_in }
 }
 
-fn points_at(park: Park, from: Spot, to: Spot) -> Bool {
-  park.heading(from.cell) == from.cell.direction_to(to.cell)
-}
-
+// This goes by spots and not by tiles, so it only counts the steps that a line could take.
 fn strokes_into(park: Park, spot: Spot) -> Int {
-  exits(park, spot).count(from => from.level != :beneath and points_at(park, from, spot))
+  exits(park, spot).count(from => from.level != :beneath and park.points_to(from.cell) == spot.cell)
 }
 
 // A bridge that two strokes ran into only remembers the heading of the second.
-fn is_crossing(park: Park, spot: Spot) -> Bool {
+fn is_bridge_entered_twice(park: Park, spot: Spot) -> Bool {
   spot.level is (:deck | :beneath) and strokes_into(park, spot) >= 2
 }

@@ -55,7 +55,7 @@ fn Stroke.kind(self, park: Park) -> Kind {
       if not line.reaches_ride() or not @trail.all(cell => cells.has(cell)) { return :plain }
       is_over_crossing = paving == :bridge
         and not crossings.runs_as_drawn(line)
-        and @trail.any(cell => crossings.needs_bridge(park, cell))
+        and @trail.any(cell => crossings.is_unbridged_crossing(park, cell))
       if is_over_crossing { :bridging_crossings(line) } else { :roofing(line, paving) }
     }
     :erase => {
@@ -83,7 +83,7 @@ pub fn Stroke.applied_to(self, park: Park) -> (Park, List<Refusal>) {
       and any cell in before.spare_cells() { after.cells().has(cell) }
     bridges_crossing = @tool == :pave(:bridge)
       and not crossings.runs_as_drawn(before)
-      and any cell in @trail { crossings.needs_bridge(park, cell) }
+      and any cell in @trail { crossings.is_unbridged_crossing(park, cell) }
     keeps_route = (after.cells() == before.cells() or takes_in_paving)
       and every cell in before.cells() { after.cells().has(cell) }
     if is_roofing { after.reaches_ride() and (keeps_route or bridges_crossing) }
@@ -141,7 +141,7 @@ fn apply(edit park: Park, tool: Tool, cell: Cell, from: Cell? = none) {
 
 fn pave(edit park: Park, kind: Paving, cell: Cell, from: Cell?) {
   // A drag may run on to the gate or the platform, which are paved already.
-  if park.plot.terrain(cell) is not (:gate | :platform) {
+  if not park.plot.is_gate_or_platform(cell) {
     // Plain path can be drawn through a tunnel or over a bridge without knocking it down.
     laid = if kind == :path { park.paving(cell) else :path } else { kind }
     park.put(cell, :paving(laid, park.heading(cell)))
@@ -150,11 +150,11 @@ fn pave(edit park: Park, kind: Paving, cell: Cell, from: Cell?) {
   if from is some(previous) { point(edit park, previous, cell) }
 }
 
-// Two cells never point at each other, so going back over a stretch leaves it as it was drawn.
+// Two cells never point to each other, so going back over a stretch leaves it as it was drawn.
 fn point(edit park: Park, from: Cell, to: Cell) {
   kind = park.paving(from) else return
   heading = from.direction_to(to) else return
-  if park.heading(to) != to.direction_to(from) { park.put(from, :paving(kind, heading)) }
+  if park.points_to(to) != from { park.put(from, :paving(kind, heading)) }
 }
 
 fn plant(edit park: Park, post: Post, cell: Cell) {

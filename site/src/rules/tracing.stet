@@ -1,5 +1,7 @@
-// Reads back the way that the player drew between the gate and the platform.
+// Reads back the way that the player drew between the gate and the platform. headings.stet says
+// where this fits in.
 import ./grid { Cell, Direction }
+import ./headings
 import ./line { Level, Line, Spot }
 import ./mending
 import ./park { Park }
@@ -27,7 +29,7 @@ fn fit(park: Park, trail: [Cell]) -> (Int, Int, Int) {
   var followed = Set<Cell>()
   for i in 1..trail.size {
     from = trail[i - 1]
-    if park.heading(from) == from.direction_to(trail[i]) { followed.add(from) }
+    if park.points_to(from) == trail[i] { followed.add(from) }
   }
 
   (Set.of(trail).size, followed.size, -trail.size)
@@ -77,7 +79,7 @@ fn out_of_loop(park: Park, trail: [Cell], fork: Int, goal: Cell) -> (List<Cell>,
   var ways_out = List<(List<Cell>, Cell)>()
   for last in fork + 1..trail.size {
     for exit in trail[last].neighbors() {
-      if exit != goal and (trail.has(exit) or not mending.starts_stroke(park, exit)) { continue }
+      if exit != goal and (trail.has(exit) or not headings.starts_stroke(park, exit)) { continue }
       ways_out.push((trail[..last + 1], exit))
       ways_out.push((trail[..fork + 1] + trail[last..].reversed(), exit))
     }
@@ -91,12 +93,12 @@ fn way_on(park: Park, before: Cell, here: Cell, goal: Cell) -> Direction? {
   heading = park.heading(here) else return here.direction_to(goal)
 
   // A crossing only remembers the second stroke over it, and the first went straight on.
-  if is_crossed(park, here, heading) { before.direction_to(here) } else { heading }
+  if runs_straight_over_bridge(park, here, heading) { before.direction_to(here) } else { heading }
 }
 
 // Whether this is a bridge that a stroke runs straight over, this way. The stroke may come by
 // other bridges, which have forgotten it for a later one that ran straight over them.
-fn is_crossed(park: Park, here: Cell, way: Direction) -> Bool {
+fn runs_straight_over_bridge(park: Park, here: Cell, way: Direction) -> Bool {
   var cell = here
   while park.paving(cell) == :bridge {
     cell = cell.behind(way) else return false
