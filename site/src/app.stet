@@ -4,7 +4,6 @@ import widgets/toasts
 import widgets/tooltips
 import ./board { Board }
 import ./commands
-import ./frame
 import ./panels/briefing
 import ./panels/goals
 import ./panels/guest_card
@@ -13,6 +12,7 @@ import ./panels/scoreboard
 import ./panels/sharing
 import ./panels/toolbox { Toolbox }
 import ./panels/verdict
+import ./presses
 import ./rules/day { Day }
 import ./state/opening
 import ./state/trophies
@@ -31,7 +31,10 @@ view Page() {
     </header>
     <main>
       <tabs.Panel id="venues" class="venue">
-        <Stage/>
+        <presses.Stage>
+          view corners() { <Corners/> }
+          view picture() { <Board/> }
+        </presses.Stage>
         <section class="dock">
           if opening.today is some(today) { <guest_card.Lineup today={today}/> } else { <Toolbox/> }
         </section>
@@ -47,29 +50,19 @@ view Page() {
   </div>
 }
 
-view Stage() {
-  <section
-    class="stage"
-    class.night={workshop.is_night}
-    class.dark={workshop.is_night}
-    on.pointerdown={frame.land(event)}
-    on.pointerup={frame.lift(event)}
-    on.pointercancel={frame.lift(event)}
-  >
-    <div class="corners">
-      <div class="corner left">
-        if opening.today is some(today) {
-          <scoreboard.Headcount today={today}/>
-        } else {
-          <briefing.Purse/>
-        }
-      </div>
-      <div class="corner right">
-        if opening.is_open { <scoreboard.ClockButtons/> } else { <briefing.EditButtons/> }
-      </div>
+view Corners() {
+  <div class="corners">
+    <div class="corner left">
+      if opening.today is some(today) {
+        <scoreboard.Headcount today={today}/>
+      } else {
+        <briefing.Purse/>
+      }
     </div>
-    <Board/>
-  </section>
+    <div class="corner right">
+      if opening.is_open { <scoreboard.ClockButtons/> } else { <briefing.EditButtons/> }
+    </div>
+  </div>
 }
 
 view BuildingPanel() {

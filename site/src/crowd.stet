@@ -1,5 +1,5 @@
 // The guests in the picture of the park.
-import browser
+import ./presses
 import ./rules/grid { Cell }
 import ./scene/curve
 import ./scene/people
@@ -7,8 +7,6 @@ import ./scene/rides
 import ./scene/staging
 import ./state/opening
 import ./state/workshop
-
-const rider_scale = "scale(0.8)"
 
 // An open park keeps the line that it opened with, whatever another tab builds meanwhile.
 pub live line = opening.today?.line else workshop.line
@@ -54,7 +52,7 @@ pub view Flashback() {
   <g
     class="flashback"
     transform={figure.at.translate()}
-    on.pointerdown={press(guest.number, event)}
+    on.pointerdown={presses.press_guest(guest.number, event)}
   >
     <people.Spotlight/>
     <people.Person look={people.Look { ..people.look_of(guest), mood: beat.mood, reaction: none }}/>
@@ -74,11 +72,16 @@ pub view Layer(layer: Int) {
 pub view Ride(cell: Cell) {
   <rides.Ride venue={workshop.current} cell={cell} progress={@ride_progress}>
     view rider(seat) {
-      if @riders.get(seat) is some(number) {
-        <g transform={rider_scale}><Visitor number={number}/></g>
-      }
+      <Rider seat={seat}>
+        view drawing(number) { <Visitor number={number}/> }
+      </Rider>
     }
   </rides.Ride>
+}
+
+// Puts the drawing of a guest, or of their margin, in this seat if anyone has it.
+view Rider(seat: Int, drawing: view(Size)) {
+  if @riders.get(seat) is some(number) { <g transform="scale(0.8)">drawing(number)</g> }
 }
 
 view Visitor(number: Size, is_in_tunnel: Bool = false) {
@@ -89,7 +92,7 @@ view Visitor(number: Size, is_in_tunnel: Bool = false) {
     data-guest={number}
     cursor="pointer"
     pointer-events="auto"
-    on.pointerdown={press(number, event)}
+    on.pointerdown={presses.press_guest(number, event)}
   >
     if opening.chosen == number and opening.scrubbed is none { <people.Spotlight/> }
     if is_in_tunnel { <people.Eyes/> } else { <people.Person look={look}/> }
@@ -103,9 +106,9 @@ pub view Margins() {
   if @ride_cell is some(cell) {
     <rides.Seats venue={workshop.current} cell={cell} progress={@ride_progress}>
       view rider(seat) {
-        if @riders.get(seat) is some(number) {
-          <g transform={rider_scale}><Margin number={number}/></g>
-        }
+        <Rider seat={seat}>
+          view drawing(number) { <Margin number={number}/> }
+        </Rider>
       }
     </rides.Seats>
   }
@@ -119,38 +122,7 @@ pub view Margins() {
 view Margin(number: Size) {
   look = @looks.get(number) else return
 
-  <g cursor="pointer" on.pointerdown={press(number, event)}><people.Margin look={look}/></g>
-}
-
-// The guest that a finger or a pen has landed on.
-var touched: Size? = none
-
-// A guest is drawn afresh on moving to another layer, which would lose a click but not a press.
-fn press(number: Size, event: PointerEvent) {
-  if event.touch or event.pen {
-    @touched = guest_under(event) else number
-  } else {
-    opening.choose(number)
-  }
-}
-
-// A browser may give a touch to any shape that's near it, which in a crowd can be someone else's.
-fn guest_under(event: PointerEvent) -> Size? {
-  shape = try document.element_from_point(event.client_x, event.client_y)
-  number = try shape.closest(".guest")?.get_attribute("data-guest")
-  Size.of(try number.to_int())
-}
-
-// The picture calls this whenever a pointer lets go of it.
-pub fn release(was_tap: Bool) {
-  if @touched.take() is some(number) and was_tap { choose_after_click(number) }
-}
-
-// Showing a journey moves the page, and a tap's click goes to whatever is under the finger by then.
-// So nothing moves until that click has passed. A long press has none.
-action choose_after_click(number: Size) {
-  restart if running
-
-  await race(() => await Window.wait_for(["click"]), () => await sleep(300ms))
-  if opening.is_open { opening.choose(number) }
+  <g cursor="pointer" on.pointerdown={presses.press_guest(number, event)}>
+    <people.Margin look={look}/>
+  </g>
 }

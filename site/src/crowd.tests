@@ -1,6 +1,8 @@
 import random
 import test_tabs { BoundingBox, BrowserTab, css, open_tab, wait }
-import ./page_helpers { coins, draw, go_to, open_bare_line, open_park, open_phone, open_with, play_day, text_of }
+import ./page_helpers {
+  coins, draw, go_to, open_bare_line, open_park, open_phone, open_with, play_day, text_of,
+}
 import ./rules/guest
 import ./rules/helpers { at, winner }
 import ./rules/venue { Venue }

@@ -1,5 +1,7 @@
 import test_tabs { BrowserTab, css, open_tab }
-import ../page_helpers { coins, draw, open_bare_line, open_night, open_with, play_day, point, text_of }
+import ../page_helpers {
+  coins, draw, open_bare_line, open_night, open_with, play_day, point, text_of,
+}
 import ../rules/forecast
 import ../rules/grid
 import ../rules/helpers { at, first_night, four_lamps, hedged_creek, orchard_night, winner }

@@ -1,5 +1,7 @@
 import test_tabs { BrowserTab, css, open_tab, wait }
-import ../page_helpers { coins, draw, open_bare_line, open_night, open_park, open_with, play_day, saved_park, text_of }
+import ../page_helpers {
+  coins, draw, open_bare_line, open_night, open_park, open_with, play_day, saved_park, text_of,
+}
 import ../rules/helpers { at, first_night, volcano_night, with_placards }
 import ../rules/sketch
 

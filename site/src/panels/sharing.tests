@@ -1,5 +1,8 @@
 import test_tabs { BrowserTab, css, open_tab }
-import ../page_helpers { begin_key_drag, coins, draw, go_to, link_from, open_bare_line, open_night, open_park, open_with, play_day, saved_park, text_of }
+import ../page_helpers {
+  begin_key_drag, coins, draw, go_to, link_from, open_bare_line, open_night, open_park, open_with,
+  play_day, saved_park, text_of,
+}
 import ../rules/helpers { at, first_night, winner }
 import ../rules/trail_helpers { cells_of }
 

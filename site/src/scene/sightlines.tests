@@ -1,5 +1,7 @@
 import test_tabs { BrowserTab, css, open_tab, wait }
-import ../page_helpers { coins, draw, go_to, open_bare_line, open_park, open_with, play_day, text_of }
+import ../page_helpers {
+  coins, draw, go_to, open_bare_line, open_park, open_with, play_day, text_of,
+}
 import ../rules/helpers { at, day_of, hedged_creek, winner }
 
 with test_tabs
