@@ -91,15 +91,10 @@ view BuildingAids() {
     height="1"
     rx="0.12"
   />
-  if workshop.tool is :spectacle(spectacle) and workshop.line.park.find(spectacle) != cell {
+  if workshop.tool.carried() is some(piece) and workshop.line.park.pieces.get(cell) != piece {
     <g class="ghost-piece" transform={iso.middle(cell).translate()}>
-      <spectacles.Drawing spectacle={spectacle}/>
+      if piece is :post(post) { <scenery.Post post={post}/> }
+      if piece is :spectacle(spectacle) { <spectacles.Drawing spectacle={spectacle}/> }
     </g>
-  }
-  if workshop.tool == :lamp and workshop.line.park.pieces.get(cell) != :lamp {
-    <g class="ghost-piece" transform={iso.middle(cell).translate()}><scenery.Lamp/></g>
-  }
-  if workshop.tool == :placard and workshop.line.park.pieces.get(cell) != :placard {
-    <g class="ghost-piece" transform={iso.middle(cell).translate()}><scenery.Placard/></g>
   }
 }

@@ -199,6 +199,6 @@ test "a lamp or a placard that's dragged beyond the fence stays on the last cell
   }
 
   pieces = saved_park(tab, :green, :night).pieces
-  expect pieces.get(at(13, 7)) == :lamp and pieces.get(at(13, 8)) == :placard
+  expect pieces.get(at(13, 7)) == :post(:lamp) and pieces.get(at(13, 8)) == :post(:placard)
   expect coins(tab) == "216"
 }

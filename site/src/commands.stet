@@ -12,7 +12,7 @@ const while_building: List<Command<Action>> = [
   Command { id: :pick(:hedge), label: "Hedge", keys: "h" },
   Command { id: :pick(:pave(:tunnel)), label: "Tunnel", keys: "t" },
   Command { id: :pick(:pave(:bridge)), label: "Bridge", keys: "b" },
-  Command { id: :pick(:placard), label: "Placard", keys: "n" },
+  Command { id: :pick(:post(:placard)), label: "Placard", keys: "n" },
   Command { id: :pick(:erase), label: "Erase", keys: "e" },
   Command { id: :undo, label: "Undo", keys: "mod+z" },
   Command { id: :redo, label: "Redo", keys: "mod+shift+z" },
@@ -20,7 +20,9 @@ const while_building: List<Command<Action>> = [
   Command { id: :open, label: "Open the park", keys: "o" },
 ]
 
-const at_night: List<Command<Action>> = [Command { id: :pick(:lamp), label: "Lamp", keys: "a" }]
+const at_night: List<Command<Action>> = [
+  Command { id: :pick(:post(:lamp)), label: "Lamp", keys: "a" },
+]
 
 const while_open: List<Command<Action>> = [
   Command { id: :pause, label: "Pause or resume", keys: "p" },

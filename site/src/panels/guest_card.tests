@@ -173,5 +173,5 @@ test "a placard is copied to the night, and cheers by lamplight" {
   draw(tab, "Erase", [at(6, 7)])
   play_day(tab)
   expect text_of(tab, ".scores dd").starts_with("41 |")
-  expect saved_park(tab, :green, :day).pieces.values().has(:placard)
+  expect saved_park(tab, :green, :day).pieces.values().has(:post(:placard))
 }

@@ -4,7 +4,7 @@ import widgets/dialog
 import widgets/shortcuts
 import ../commands
 import ../rules/journey
-import ../rules/park
+import ../rules/park { Post }
 import ../rules/sight
 import ../scene/people { Reaction }
 
@@ -65,7 +65,7 @@ view Guide() {
   </p>
   <h3>"Placards"</h3>
   <p>
-    "“Nearly there!” is a fib, but it only costs {park.placard_cost} coins, and goes on any empty grass. "
+    "“Nearly there!” is a fib, but it only costs {Post.placard.cost} coins, and goes on any empty grass. "
     "It lifts a guest's mood by {journey.points(journey.placard_lift)} points the first time that they see it from within two tiles, which is the five-by-five square around it, without the corners. "
     "So don't hide it, and light it at night. Guests get wise, and after three have cheered them, the rest do nothing."
   </p>
@@ -95,7 +95,7 @@ view NightGuide() {
     </li>
     <li>
       <strong>"A lamp"</strong>
-      " costs {park.lamp_cost} coins, goes on empty grass, and has the key A. It lights the five-by-five square around it, without the corners. "
+      " costs {Post.lamp.cost} coins, goes on empty grass, and has the key A. It lights the five-by-five square around it, without the corners. "
       "Trees, hedges and tunnels block its light. It hides nothing, and surprises nobody."
     </li>
     <li>

@@ -116,7 +116,8 @@ test "a placard lasts through a reload and a link, and Undo brings back one that
 
   friend = open_tab(link_from(tab), browser: "friend")
   friend.click("Load it")
-  expect coins(friend) == "219" and saved_park(friend, :green).pieces.get(at(6, 7)) == :placard
+  expect coins(friend) == "219"
+    and saved_park(friend, :green).pieces.get(at(6, 7)) == :post(:placard)
 
   draw(tab, "Erase", [at(6, 7)])
   expect coins(tab) == "223" and tab.count(css("#park .placard")) == 0

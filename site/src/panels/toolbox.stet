@@ -9,7 +9,7 @@ import ../scene/spectacles
 import ../state/workshop
 
 pub const basics: List<Tool> = [
-  :look, :pave(:path), :hedge, :pave(:tunnel), :pave(:bridge), :erase, :placard,
+  :look, :pave(:path), :hedge, :pave(:tunnel), :pave(:bridge), :erase, :post(:placard),
 ]
 
 pub fn title(tool: Tool) -> Text {
@@ -19,8 +19,8 @@ pub fn title(tool: Tool) -> Text {
     :pave(:tunnel) => "Tunnel"
     :pave(:bridge) => "Bridge"
     :hedge => "Hedge"
-    :lamp => "Lamp"
-    :placard => "Placard"
+    :post(:lamp) => "Lamp"
+    :post(:placard) => "Placard"
     :erase => "Erase"
     :spectacle(spectacle) => spectacle.title
   }
@@ -31,8 +31,7 @@ fn price(tool: Tool) -> Int? {
     :look | :erase => none
     :pave(kind) => kind.cost
     :hedge => park.hedge_cost
-    :lamp => park.lamp_cost
-    :placard => park.placard_cost
+    :post(post) => post.cost
     :spectacle(spectacle) => spectacle.cost
   }
 }
@@ -47,8 +46,8 @@ fn tip(tool: Tool) -> Text {
     :pave(:bridge) =>
       "Crosses water, or the line itself. From the top, guests see over every hedge."
     :hedge => "Blocks the view. Use it to hide the crowd, and to keep a spectacle secret until the last step."
-    :lamp => "Lights two tiles around it, unless a hedge, a tree or a tunnel is in the way. Light the spectacles, and not the crowd."
-    :placard => "Lifts a guest's mood by {journey.points(journey.placard_lift)} the first time they see it within two tiles. After three, they get wise."
+    :post(:lamp) => "Lights two tiles around it, unless a hedge, a tree or a tunnel is in the way. Light the spectacles, and not the crowd."
+    :post(:placard) => "Lifts a guest's mood by {journey.points(journey.placard_lift)} the first time they see it within two tiles. After three, they get wise."
     :erase => "Refunds in full. A tunnel or a bridge comes down to plain path first."
     :spectacle(spectacle) => "Surprise {spectacle.wonder / 10}, diversion {spectacle.charm}. {advice(spectacle)} There's only one, so placing it again moves it."
   }
@@ -68,7 +67,7 @@ pub view Toolbox() {
     <div class="shelves">
       <div class="shelf" role="group" aria-label="Tools">
         for tool in basics key tool { <ToolButton tool={tool}/> }
-        if workshop.is_night { <ToolButton tool={:lamp}/> }
+        if workshop.is_night { <ToolButton tool={:post(:lamp)}/> }
       </div>
       <div class="shelf" role="group" aria-label="Spectacles">
         for spectacle in Spectacle.all { <ToolButton tool={:spectacle(spectacle)}/> }
@@ -101,8 +100,7 @@ view Picture(tool: Tool) {
     :spectacle(spectacle) => <spectacles.Thumbnail spectacle={spectacle}/>
     :look => <Icon class="glyph" name={icons.eye}/>
     :erase => <Icon class="glyph" name={icons.eraser}/>
-    :lamp => <svg viewBox="-27 -49 54 54" aria-hidden="true"><scenery.Lamp/></svg>
-    :placard => <svg viewBox="-27 -49 54 54" aria-hidden="true"><scenery.Placard/></svg>
+    :post(post) => <svg viewBox="-27 -49 54 54" aria-hidden="true"><scenery.Post post={post}/></svg>
     :hedge => <svg viewBox="0 0 40 40" aria-hidden="true">
       <path d="M 5 15 L 25 26 V 37 L 5 26 Z" fill="#37894e"/>
       <path d="M 25 26 L 35 20 V 31 L 25 37 Z" fill="#2a7043"/>

@@ -134,7 +134,8 @@ test "placards cheer each guest just when a plain count says, and move nobody" (
   )
   day = whole_day(park, 8)
   for number, guest in whole_day(bare, 8).guests {
-    var unread = park.pieces.keys().filter(cell => park.pieces.get(cell) == :placard), left = 3
+    var unread = park.pieces.keys().filter(cell => park.pieces.get(cell) == :post(:placard))
+    var left = 3
     beats = day.guests[number].journey.beats
     expect beats.map(beat => beat.position) == guest.journey.beats.map(beat => beat.position)
     for i, beat in beats {

@@ -48,7 +48,7 @@ pub fn bare_park(time: Time = :day) -> Park {
 
 // The bare line, with a placard on each of these cells.
 pub fn with_placards(cells: [Cell], time: Time = :day) -> Park {
-  clicked(bare_park(time), :placard, cells)
+  clicked(bare_park(time), :post(:placard), cells)
 }
 
 // A way across Teacup Green, with three rows side by side.
@@ -153,7 +153,7 @@ pub const hedged_creek = """
 pub const four_lamps: List<Cell> = [at(3, 5), at(3, 8), at(12, 4), at(8, 4)]
 
 pub fn first_night(lamps: Size) -> Park {
-  clicked(Venue.green.starter(:night), :lamp, four_lamps[..lamps])
+  clicked(Venue.green.starter(:night), :post(:lamp), four_lamps[..lamps])
 }
 
 // The bare line, where the volcano is all that lights the dragon.
@@ -173,7 +173,7 @@ pub fn orchard_night() -> Park {
   ])
   park = clicked(park, :pave(:tunnel), [at(10, 10), at(8, 7)])
   park = clicked(park, :hedge, [at(4, 4), at(3, 5), at(1, 7)])
-  park = clicked(park, :lamp, [at(2, 4), at(6, 5), at(6, 9)])
+  park = clicked(park, :post(:lamp), [at(2, 4), at(6, 5), at(6, 9)])
   park = clicked(park, :spectacle(:volcano), [at(11, 9)])
   park = clicked(park, :spectacle(:balloons), [at(8, 10)])
   park = clicked(park, :spectacle(:dragon), [at(7, 9)])

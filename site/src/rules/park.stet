@@ -33,27 +33,26 @@ pub table Paving | cost: Int {
   bridge         | 5
 }
 
+// The pieces that stand on a post, and only go on empty grass.
+pub table Post | noun: Str | cost: Int {
+  lamp         | "lamp"    | 3
+  placard      | "placard" | 4
+}
+
 // Paving remembers which way it was drawn, and the railings follow that where they have a choice.
 pub type Piece =
   | paving(kind: Paving, heading: Direction?)
   | hedge
-  | lamp
-  | placard
+  | post(Post)
   | spectacle(Spectacle)
 
-// The pieces that stand on a post, and only go on empty grass.
-pub type Post = Piece where it is (:lamp | :placard)
-
 pub const hedge_cost = 1
-pub const lamp_cost = 3
-pub const placard_cost = 4
 
 pub fn Piece.cost(self) -> Int {
   match self {
     :paving(kind, _) => kind.cost
     :hedge => hedge_cost
-    :lamp => lamp_cost
-    :placard => placard_cost
+    :post(post) => post.cost
     :spectacle(spectacle) => spectacle.cost
   }
 }

@@ -104,7 +104,7 @@ test "a guest who met no spectacle tells of a placard if one cheered them, and e
   cells = rng.sample(grid.all_cells, 8)
   var park = with_placards(cells[..rng.below(5)], each(Time.all))
   park = clicked(park, :spectacle(:gnome), cells[5..5 + rng.below(2)])
-  if park.plot.time == :night { park = clicked(park, :lamp, cells[6..]) }
+  if park.plot.time == :night { park = clicked(park, :post(:lamp), cells[6..]) }
   if not railings.join(park).reaches_ride() { return }
   for guest in whole_day(park, 6).guests {
     body = write(guest, "Teacup")?.body else panic("everyone has arrived by closing time")

@@ -39,7 +39,7 @@ fn is_between(cell: Cell, a: Cell, b: Cell) -> Bool {
 // The whole rule of light, which the code is proved to follow.
 pub spec fn is_lit_at_night(park: Park, cell: Cell) -> Bool {
   is_shone_on = any source, piece in park.pieces {
-    piece is (:lamp | :spectacle(:volcano)) and is_in_pool(park, source, cell)
+    piece is (:post(:lamp) | :spectacle(:volcano)) and is_in_pool(park, source, cell)
   }
 
   park.plot.terrain(cell) is (:gate | :platform | :ride)
@@ -59,7 +59,7 @@ spec fn is_in_pool(park: Park, source: Cell, cell: Cell) -> Bool {
     )
 }
 
-pub fn shines(piece: Piece) -> Bool { piece is (:lamp | :spectacle(:volcano)) }
+pub fn shines(piece: Piece) -> Bool { piece is (:post(:lamp) | :spectacle(:volcano)) }
 
 // By day every cell is lit, even a tunnel's roof.
 pub fn is_lit(park: Park, cell: Cell) -> Bool {
@@ -139,7 +139,7 @@ pub proof fn night_only_hides_what_is_unlit(by_day: Park, by_night: Park, eye: S
   spec is_same_but_for_lamps = every cell: Cell {
     piece = by_night.pieces.get(cell)
     by_day.plot.terrain(cell) == by_night.plot.terrain(cell)
-      and by_day.pieces.get(cell) == (if piece == :lamp { none } else { piece })
+      and by_day.pieces.get(cell) == (if piece == :post(:lamp) { none } else { piece })
   }
 
   claim if by_day.plot.time == :day and is_same_but_for_lamps {
@@ -237,7 +237,7 @@ pub spec fn has_true_spectacles(view: View, park: Park, eye: Spot) -> Bool {
 // A placard can be read when it's in sight, from the five-by-five square without its corners.
 pub spec fn can_read_placard(park: Park, eye: Spot, cell: Cell) -> Bool {
   (across, down) = ((eye.cell.x - cell.x).abs(), (eye.cell.y - cell.y).abs())
-  park.pieces.get(cell) == :placard
+  park.pieces.get(cell) == :post(:placard)
     and across <= 2
     and down <= 2
     and (across, down) != (2, 2)
@@ -336,7 +336,9 @@ fn placards_in_view(park: Park, eye: Spot) -> List<Cell> {
       found.has(other) == (can_read_placard(park, eye, other) and not _rest.has(other))
     }
 
-    if piece == :placard and is_within_two(eye.cell, cell) and can_see_cell(park, eye, cell) {
+    if piece == :post(:placard)
+        and is_within_two(eye.cell, cell)
+        and can_see_cell(park, eye, cell) {
       found.push(cell)
     }
   }

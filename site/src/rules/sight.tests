@@ -98,7 +98,7 @@ fn pool(park: Park) -> List<Cell> {
 
 test "a lamp lights 21 cells, and a hedge casts a shadow" {
   var park = bare_park(:night)
-  park = clicked(park, :lamp, [at(6, 7)])
+  park = clicked(park, :post(:lamp), [at(6, 7)])
   whole = pool(park)
   park = clicked(park, :hedge, [at(6, 6)])
   expect whole.size == 21 and pool(park).size == 16

@@ -25,8 +25,8 @@ fn mark_of(piece: Piece) -> u8 {
     :paving(kind, heading) =>
       paving_marks(kind)[headings.find(heading) else panic("no such heading")]
     :hedge => '#'
-    :lamp => '*'
-    :placard => '!'
+    :post(:lamp) => '*'
+    :post(:placard) => '!'
     :spectacle(spectacle) => '1' + u8(Int(spectacle))
   }
 }
@@ -36,8 +36,8 @@ fn piece_of(mark: u8) -> Piece? {
     if paving_marks(kind).find(mark) is some(i) { return :paving(kind, headings[i]) }
   }
 
-  if mark == '*' { return :lamp }
-  if mark == '!' { return :placard }
+  if mark == '*' { return :post(:lamp) }
+  if mark == '!' { return :post(:placard) }
   if mark == '#' { :hedge } else { :spectacle(try Spectacle.all.get(Int(mark) - '1')) }
 }
 
@@ -83,7 +83,7 @@ pub fn build(plot: Plot, sketch: Str) -> Park {
   var park = Park(plot)
   for (cell, mark) in marks(sketch) {
     piece = piece_of(mark) else continue
-    if piece == :lamp and plot.time == :day { continue }
+    if piece == :post(:lamp) and plot.time == :day { continue }
     park.put(cell, piece) catch _ { continue }
   }
 

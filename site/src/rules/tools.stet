@@ -3,12 +3,21 @@ import ./crossings
 import ./grid { Cell }
 import ./keeping
 import ./line { Line }
-import ./park { Park, Paving, Post, Refusal }
+import ./park { Park, Paving, Piece, Post, Refusal }
 import ./railings
 import ./spectacle { Spectacle }
 import ./sweep
 
-pub type Tool = look | pave(Paving) | hedge | lamp | placard | spectacle(Spectacle) | erase
+pub type Tool = look | pave(Paving) | hedge | post(Post) | spectacle(Spectacle) | erase
+
+// The piece that this tool carries along in a drag, and only puts down where it's let go.
+pub fn Tool.carried(self) -> Piece? {
+  match self {
+    :post(post) => :post(post)
+    :spectacle(spectacle) => :spectacle(spectacle)
+    :look | :pave(_) | :hedge | :erase => none
+  }
+}
 
 // One press and drag of a tool. Each cell of the trail touches the one before.
 pub data Stroke { tool: Tool, trail: List<Cell> }
@@ -37,7 +46,7 @@ type Kind =
   | tidying(Line)
   // Path from the gate to the platform. It's drawn afresh, which puts a misread line right.
   | redrawing
-  // A spectacle, a lamp or a placard. It's carried along, and only lands where it's let go.
+  // A spectacle or a post, which only lands where it's let go.
   | carrying
   // Anything else, which just uses the tool on each cell in turn.
   | plain
@@ -64,8 +73,7 @@ fn Stroke.kind(self, park: Park) -> Kind {
       is_off_line = @trail.all(cell => park.paving(cell) is none or not cells.has(cell))
       if line.reaches_ride() and is_off_line { :tidying(line) } else { :plain }
     }
-    :spectacle(_) | :lamp | :placard => :carrying
-    :hedge | :look => :plain
+    else => if @tool.carried() is none { :plain } else { :carrying }
   }
 }
 
@@ -132,8 +140,7 @@ fn apply(edit park: Park, tool: Tool, cell: Cell, from: Cell? = none) {
     :look => {}
     :pave(kind) => pave(edit park, kind, cell, from)
     :hedge => park.put(cell, :hedge)
-    :lamp => plant(edit park, :lamp, cell)
-    :placard => plant(edit park, :placard, cell)
+    :post(post) => plant(edit park, post, cell)
     :spectacle(spectacle) => move_spectacle(edit park, spectacle, cell)
     :erase => erase(edit park, cell)
   }
@@ -161,7 +168,7 @@ fn plant(edit park: Park, post: Post, cell: Cell) {
   spec is_empty_grass = (old park).plot.terrain(cell) == :grass and not (old park).pieces.has(cell)
   claim succeeds
     == (is_empty_grass and (old park).coins_left() >= if post == :lamp { 3 } else { 4 })
-  claim if fails { identical(park, old park) } else { park.pieces.get(cell) == post }
+  claim if fails { identical(park, old park) } else { park.pieces.get(cell) == :post(post) }
 
   // It never knocks anything down.
   claim every other, piece in (old park).pieces { park.pieces.get(other) == piece }
@@ -170,7 +177,7 @@ fn plant(edit park: Park, post: Post, cell: Cell) {
     fail Refusal.not_empty_grass(post)
   }
 
-  park.put(cell, post)
+  park.put(cell, :post(post))
 }
 
 fn move_spectacle(edit park: Park, spectacle: Spectacle, cell: Cell) {

@@ -53,7 +53,7 @@ test "whatever is built has one of each spectacle, and reads back" (
   time = each(Time.all)
   var park = Park(Plot { ..park_of("G.~~T.P", budget: 150).plot, time })
   for (tool, from, to) in strokes {
-    if tool != :lamp or time == :night { park = dragged(park, tool, [from, to]) }
+    if tool != :post(:lamp) or time == :night { park = dragged(park, tool, [from, to]) }
   }
 
   for spectacle in Spectacle.all {
@@ -163,13 +163,13 @@ test "a drag that's shorter, or starts at the platform, doesn't turn a stretch r
 
 test "a lamp costs three coins, goes only on empty grass, and is refunded" {
   var park = bare_park(:night)
-  park = clicked(park, :lamp, [at(6, 7)])
+  park = clicked(park, :post(:lamp), [at(6, 7)])
   park = clicked(park, :hedge, [at(6, 6)])
   expect park.coins_left() == 219
 
   // These are path, the hedge, water, the gate, the lamp itself, a tree and the ride.
   for (x, y) in [(6, 5), (6, 6), (1, 2), (2, 10), (6, 7), (0, 0), (12, 0)] {
-    expect Stroke(:lamp, at(x, y)).applied_to(park) == (park, [:not_empty_grass(:lamp)])
+    expect Stroke(:post(:lamp), at(x, y)).applied_to(park) == (park, [:not_empty_grass(:lamp)])
   }
 
   park = clicked(park, :erase, [at(6, 7)])
@@ -178,7 +178,7 @@ test "a lamp costs three coins, goes only on empty grass, and is refunded" {
 
 test "a lamp that's dragged only lands where it's let go" {
   var park = night_of("G.##..P")
-  park = dragged(park, :lamp, [at(1, 0), at(5, 0)])
+  park = dragged(park, :post(:lamp), [at(1, 0), at(5, 0)])
   expect top_row(park) == "..##.*."
 }
 
@@ -200,7 +200,8 @@ test "a placard costs four coins, goes only on empty grass, and is refunded" {
 
   // These are path, the hedge, water, the gate, the placard itself, a tree and the ride.
   for (x, y) in [(6, 5), (6, 6), (1, 2), (2, 10), (6, 7), (0, 0), (12, 0)] {
-    expect Stroke(:placard, at(x, y)).applied_to(park) == (park, [:not_empty_grass(:placard)])
+    expect Stroke(:post(:placard), at(x, y)).applied_to(park)
+      == (park, [:not_empty_grass(:placard)])
   }
 
   park = clicked(park, :erase, [at(6, 7)])
@@ -209,9 +210,9 @@ test "a placard costs four coins, goes only on empty grass, and is refunded" {
 
 test "a placard only lands where it's let go, and there can be as many as the coins will buy" {
   var park = park_of("G.....P", budget: 19)
-  for x in 2..=5 { park = dragged(park, :placard, [at(1, 0), at(x, 0)]) }
+  for x in 2..=5 { park = dragged(park, :post(:placard), [at(1, 0), at(x, 0)]) }
   expect top_row(park) == "..!!!!."
-  expect Stroke(:placard, at(1, 0)).applied_to(park) == (park, [:too_dear(1)])
+  expect Stroke(:post(:placard), at(1, 0)).applied_to(park) == (park, [:too_dear(1)])
 }
 
 test "other tools treat a placard as they do a lamp" (tool: Tool) {

@@ -73,7 +73,7 @@ test "a placard that the line passes twice only cheers the first time" {
   park =
     dragged(park, :pave(:path), [at(2, 10), at(2, 5), at(6, 5), at(6, 9), at(11, 9), at(11, 1)])
   expect outcome(park).0 == 37
-  park = clicked(park, :placard, [at(4, 8)])
+  park = clicked(park, :post(:placard), [at(4, 8)])
   expect mabel_at(park, List.filled_by(22, i => i + 1)) == [50] + List.filled(21, 55)
   expect outcome(park) is (41, 1, _)
 }
@@ -95,7 +95,7 @@ test "two placards at once count as two" {
 test "at night a placard cheers nobody until it's lit" {
   var park = with_placards([at(6, 7)], :night)
   expect whole_day(park, 24).guests == whole_day(bare_park(:night), 24).guests
-  park = clicked(park, :lamp, [at(6, 6)])
+  park = clicked(park, :post(:lamp), [at(6, 6)])
   expect mabel_at(park, [8, 9]) == [48, 54] and outcome(park) is (44, 1, _)
   park = clicked(park, :erase, [at(6, 7)])
   expect outcome(park).0 == 41

@@ -108,8 +108,7 @@ view Fixture(line: Line, cell: Cell) {
   }
   match line.park.pieces.get(cell) {
     some(:hedge) => <scenery.Hedge park={line.park} cell={cell}/>
-    some(:lamp) => <g transform={iso.middle(cell).translate()}><scenery.Lamp/></g>
-    some(:placard) => <g transform={iso.middle(cell).translate()}><scenery.Placard/></g>
+    some(:post(post)) => <g transform={iso.middle(cell).translate()}><scenery.Post post={post}/></g>
     some(:spectacle(spectacle)) => <g transform={iso.middle(cell).translate()}>
       <spectacles.Drawing spectacle={spectacle}/>
     </g>
@@ -138,8 +137,7 @@ pub fn height_of(piece: Piece) -> F64 {
     :paving(:tunnel, _) => walkway.tunnel_height
     :paving(:bridge, _) => curve.deck_height
     :hedge => scenery.hedge_height
-    :lamp => scenery.lamp_height
-    :placard => scenery.placard_height
+    :post(post) => scenery.post_height(post)
     :spectacle(_) => 40.0
   }
 }

@@ -34,7 +34,7 @@ test "a pool follows its lamp as it's dragged, and goes out where the lamp can't
   tab.pointer_down()
   for (x, y) in [(6, 7), (6, 5), (8, 3)] {
     point(tab, x, y)
-    expect shows_light_of(tab, clicked(bare_park(:night), :lamp, [at(x, y)]))
+    expect shows_light_of(tab, clicked(bare_park(:night), :post(:lamp), [at(x, y)]))
   }
 
   tab.pointer_up()

@@ -30,10 +30,20 @@ fn reach(park: Park, cell: Cell, way: Direction) -> F64 {
   if cell.step(way) is some(next) and park.pieces.get(next) == :hedge { 0.5 } else { 0.33 }
 }
 
-pub const lamp_height = 46.0
-
 // Stands on the origin.
-pub view Lamp() {
+pub view Post(post: park.Post) {
+  match post {
+    :lamp => <Lamp/>
+    :placard => <Placard/>
+  }
+}
+
+pub table post_height(post: park.Post) -> F64 {
+  :lamp    => 46.0
+  :placard => 42.0
+}
+
+view Lamp() {
   <g class="lamp" stroke="#3b3350" stroke-linecap="round" stroke-linejoin="round">
     <ellipse rx="8" ry="4.5" fill="#00000026" stroke="none"/>
     <path d="M -4 0 L -1.2 -8 V -27 H 1.2 V -8 L 4 0 Q 0 3 -4 0" fill="#6d6488"/>
@@ -43,10 +53,7 @@ pub view Lamp() {
   </g>
 }
 
-pub const placard_height = 42.0
-
-// Stands on the origin.
-pub view Placard() {
+view Placard() {
   <g class="placard" stroke-linejoin="round">
     <ellipse rx="8" ry="4.5" fill="#00000026"/>
     <path d="M -2 0 V -20 H 2 V 0 Q 0 2 -2 0" fill="#83552f"/>

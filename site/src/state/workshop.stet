@@ -66,7 +66,7 @@ pub fn switch_to(place: Venue, new_time: Time) {
   @time = new_time
   @last_visited.set(place.name)
   @last_time.set(new_time.name)
-  if new_time == :day and @tool == :lamp { @tool = :pave(:path) }
+  if new_time == :day and @tool == :post(:lamp) { @tool = :pave(:path) }
 }
 
 pub fn pick(chosen: Tool) { @tool = chosen }
@@ -95,8 +95,7 @@ fn explain(refusal: Refusal) -> Text {
     :already_built(spectacle) => "There's only one {spectacle.noun}."
     :reroutes_line => "A piece was left out, since it would reroute the line."
     :shortens_line => "Nothing was erased, since it would shorten the line."
-    :not_empty_grass(:lamp) => "A lamp can only go on empty grass."
-    :not_empty_grass(_) => "A placard can only go on empty grass."
+    :not_empty_grass(post) => "A {post.noun} can only go on empty grass."
   }
 }
 
