@@ -26,7 +26,7 @@ test "a loop is left loose until a bridge goes on the crossing" {
   tab = open_with("")
   draw(tab, "Path", [at(2, 10), at(2, 5), at(8, 5), at(8, 7), at(6, 7), at(6, 1), at(11, 1)])
   expect text_of(tab, ".line-state").starts_with("One line, 19 steps long. It leaves out 7 loose")
-  expect tab.count(css(".spare")) == 7
+  expect tab.count(css(".loose")) == 7
   draw(tab, "Bridge", [at(6, 5)])
   expect text_of(tab, ".line-state") == "One line, 27 steps long."
 }
@@ -67,7 +67,7 @@ test "the eraser takes the hedge that it's on, and not the path behind" {
   tab.pointer_down()
   tab.point_at(css("#park"), 447.0, 263.0)
   tab.pointer_up()
-  expect tab.count(css(".hedge")) == 0 and tab.count(css(".spare")) == 3
+  expect tab.count(css(".hedge")) == 0 and tab.count(css(".loose")) == 3
 }
 
 test "opening the park partway through a drag leaves the drag out" {

@@ -18,7 +18,7 @@ pub view Briefing() {
     {describe(workshop.line)}
   </p>
   if workshop.is_night {
-    unlit = workshop.line.spots.count(spot => sight.is_unlit(workshop.line.park, spot))
+    unlit = workshop.line.spots.count(spot => sight.lighting_at(workshop.line.park, spot) == :unlit)
     <div class="night-state">
       <p class="unlit-count" role="status">"{unlit.with_noun("step is", "steps are")} unlit."</p>
       <button class="small" on.click={workshop.copy_day_park()}>
@@ -75,9 +75,9 @@ fn describe(line: Line) -> Text {
   }
 
   length = "One line, {line.spots.size} steps long."
-  spare = line.spare_cells().size
-  if spare == 0 { return length }
-  "{length} It leaves out {spare.with_noun("loose tile", "loose tiles")}, since it can't fork, and only crosses itself at a bridge."
+  loose = line.loose_cells().size
+  if loose == 0 { return length }
+  "{length} It leaves out {loose.with_noun("loose tile", "loose tiles")}, since it can't fork, and only crosses itself at a bridge."
 }
 
 pub view Purse() {

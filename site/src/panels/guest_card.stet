@@ -90,8 +90,8 @@ view Graph(trip: Journey) {
 }
 
 fn describe(beat: Beat) -> Text {
-  if beat.view.is_in_tunnel() { return "Sees nothing but the dark." }
-  dark = if beat.view.is_unlit { "On an unlit step. " } else { "" }
+  if beat.view.lighting == :tunnel { return "Sees nothing but the dark." }
+  dark = if beat.view.lighting == :unlit { "On an unlit step. " } else { "" }
   cheer = if beat.cheers > 0 { " Cheered by a placard." } else { "" }
   "{dark}{sights_in(beat.view)}{cheer}"
 }

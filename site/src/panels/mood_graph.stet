@@ -57,7 +57,7 @@ pub view MoodGraph(trip: Journey, is_night: Bool, marked: Size?, on.scrub: Size)
     on.pointermove={on.scrub(beat_under(trip, event))}
   >
     <Axes seconds={span(trip) * day.beat_ms / 1000}/>
-    <path class="tunneled" d={bands(trip, beat => beat.view.is_in_tunnel())}/>
+    <path class="tunneled" d={bands(trip, beat => beat.view.lighting == :tunnel)}/>
     if is_night {
       <pattern
         id="hatching"
@@ -68,7 +68,11 @@ pub view MoodGraph(trip: Journey, is_night: Bool, marked: Size?, on.scrub: Size)
       >
         <rect class="hatch" width="1.5" height="4"/>
       </pattern>
-      <path class="unlit" fill="url(#hatching)" d={bands(trip, beat => beat.view.is_unlit)}/>
+      <path
+        class="unlit"
+        fill="url(#hatching)"
+        d={bands(trip, beat => beat.view.lighting == :unlit)}
+      />
     }
     <path
       class="crowded"

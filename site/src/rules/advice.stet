@@ -57,7 +57,7 @@ pub fn worst_crowd(today: Day) -> Glimpse? {
 
   beats = today.guests.flat_map(guest => guest.journey.beats)
   worst = try beats.max_by(beat => (beat.view.people_ahead, -beat.position))
-  if worst.view.people_ahead <= 2 * journey.tolerable_crowd { return none }
+  if not journey.is_big_crowd(worst.view.people_ahead) { return none }
   Glimpse {
     people: worst.view.people_ahead,
     position: worst.position,

@@ -46,7 +46,7 @@ fn would_line_cross_at(park: Park, bridges: [Cell]) -> Bool {
 // corners. That leaves a tile that points to another part of the line, or a turn on a crossing.
 pub fn runs_as_drawn(line: Line) -> Bool {
   (park, cells) = (line.park, line.cells())
-  if not line.spare_cells().is_empty() { return false }
+  if not line.loose_cells().is_empty() { return false }
   for i in 1..cells.size - 1 {
     (before, cell, after) = (cells[i - 1], cells[i], cells[i + 1])
     if cells.count(it => it == cell) == 2 {

@@ -108,7 +108,7 @@ test "a stroke is followed even if the line had taken in all its paving, some ot
     at(6, 4), at(9, 4), at(9, 2), at(11, 2), at(11, 1),
   ]
   var park = dragged(Park(Venue.green.plot()), :pave(:path), corners)
-  expect railings.join(park).spare_cells().is_empty()
+  expect railings.join(park).loose_cells().is_empty()
   park = clicked(park, :pave(:bridge), each([at(5, 6), at(5, 7)], [at(5, 7), at(5, 6)]))
   expect cells_of(park) == stroke_of(:pave(:path), corners).trail
 }
@@ -121,7 +121,7 @@ test "a stroke is followed though the line had turned on a crossing's ramp, and 
   ]
   var park = dragged(Park(Venue.green.plot()), :pave(:path), corners)
   park = dragged(park, :pave(:bridge), [at(8, 3), at(10, 3)])
-  expect railings.join(park).spare_cells().is_empty()
+  expect railings.join(park).loose_cells().is_empty()
   park = dragged(park, :pave(:bridge), [at(12, 3)])
   expect cells_of(park) == stroke_of(:pave(:path), corners).trail
 }
@@ -133,7 +133,7 @@ test "a stroke that leaves a crossing by water is followed, though its loop look
   ]
   var park = dragged(Park(Venue.orchard.plot()), :pave(:path), corners)
   park = clicked(park, :pave(:bridge), [at(11, 8), at(11, 7)])
-  expect railings.join(park).spare_cells().is_empty()
+  expect railings.join(park).loose_cells().is_empty()
   park = clicked(park, :pave(:bridge), [at(10, 9), at(10, 8)])
   expect cells_of(park) == stroke_of(:pave(:path), corners).trail
 }

@@ -47,6 +47,16 @@ pub fn Cell.distance_squared(self, other: Cell) -> Int {
   dx * dx + dy * dy
 }
 
+// This is how far a lamp shines, a placard can be read and a spectacle diverts.
+pub fn is_within_two(distance_squared: Int) -> Bool { distance_squared <= 5 }
+
+pub proof fn two_cells_make_a_square_without_corners(a: Cell, b: Cell) {
+  spec across = (a.x - b.x).abs()
+  spec down = (a.y - b.y).abs()
+  claim is_within_two(a.distance_squared(b))
+    == (across <= 2 and down <= 2 and (across, down) != (2, 2))
+}
+
 // The cells that lead from this one to `goal`, each touching the one before. A quick pointer skips
 // cells, and this fills them in.
 pub fn Cell.walk_to(self, goal: Cell) -> List<Cell> {

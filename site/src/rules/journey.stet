@@ -184,7 +184,7 @@ pub fn Journey.take_in(edit self, position: Size, view: View) {
   crowd =
     -dread_of(view.people_ahead, previous?.view.people_ahead else 0) * @temperament.dread / 100
   diversion = if has_moved { 0 } else { diversion_in(view)?.charm else 0 }
-  tedium = -tedium_of(@mood(), has_moved, view.is_dark, @temperament)
+  tedium = -tedium_of(@mood(), has_moved, view.is_dark(), @temperament)
   mood_before = @mood()
   wonder = note_surprises(edit @surprises, view, @beats.size, @temperament.awe)
   cheers = note_placards(edit @cheered_by, view)
@@ -289,6 +289,9 @@ fn progress_felt(has_moved: Bool, ride: Int?, nearest_ride: Int?) -> Int {
 // A guest doesn't mind this many people ahead.
 pub const tolerable_crowd = 2
 
+// A big crowd is one that a review complains of, and that the player gets a tip about.
+pub fn is_big_crowd(people: Size) -> Bool { people > 2 * tolerable_crowd }
+
 // A crowd wears a guest down while it's in view, and each new head in it comes as a blow.
 fn dread_of(ahead: Size, ahead_before: Size) -> Int {
   claim result >= 0 and (result == 0) == (ahead <= tolerable_crowd)
@@ -296,9 +299,9 @@ fn dread_of(ahead: Size, ahead_before: Size) -> Int {
   max(ahead - tolerable_crowd, 0) + 8 * max(ahead - max(ahead_before, tolerable_crowd), 0)
 }
 
-// A guest who's standing still watches the best of the spectacles within two cells or so.
+// A guest who's standing still watches the best of the spectacles within two cells.
 pub fn diversion_in(view: View) -> Spectacle? {
-  nearby = view.spectacles.filter(seen => seen.distance_squared <= 5)
+  nearby = view.spectacles.filter(seen => grid.is_within_two(seen.distance_squared))
   nearby.max_by(seen => seen.spectacle.charm)?.spectacle
 }
 

@@ -42,7 +42,7 @@ test "the ride only counts as progress when it's nearer than ever" {
 test "standing still is dull, unless there's something near to watch" {
   var journey = walk([View {}])
   journey.take_in(0, View {})
-  journey.take_in(0, View { is_dark: true })
+  journey.take_in(0, View { lighting: :tunnel })
   expect journey.beats.map(beat => Int(beat.mood)) == [501, 497, 489]
 
   for distance in [5, 8] {
@@ -77,7 +77,7 @@ test "a surprise fades with distance in four bands" {
 
 test "each temperament feels wonder, a crowd and the dark by its own measure" {
   // An ordinary guest would feel 240, -90 and -4, and 2 more would fade.
-  view = View { spectacles: [seeing(:dragon, 1)], people_ahead: 12, is_dark: true }
+  view = View { spectacles: [seeing(:dragon, 1)], people_ahead: 12, lighting: :tunnel }
   felt = Temperament.all.map(temperament => walk([view], temperament).beats[0].feelings)
   expect felt.map(it => it.wonder) == [240, 312, 240, 180, 264]
   expect felt.map(it => it.crowd) == [-63, -54, -144, -90, -90]

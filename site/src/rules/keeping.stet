@@ -133,13 +133,13 @@ fn is_kept(before: Line, leeway: Leeway, after: Line) -> Bool {
   }
 
   claim if result and after.cells() != before.cells() {
-    leeway == :may_take_in_paving and any cell in before.spare_cells() { after.cells().has(cell) }
+    leeway == :may_take_in_paving and any cell in before.loose_cells() { after.cells().has(cell) }
   }
 
   (was, now) = (before.cells(), after.cells())
   if not after.reaches_ride() or not was.all(cell => now.has(cell)) { return false }
   if now == was { return true }
-  if leeway == :same_route or not before.spare_cells().any(cell => now.has(cell)) { return false }
+  if leeway == :same_route or not before.loose_cells().any(cell => now.has(cell)) { return false }
 
   // Until a loop has its bridge, the line may borrow some of it, and run through that backward.
   is_in_order(was, now)

@@ -42,7 +42,7 @@ test "a bridge across three rows raises each of them" {
 test "a tunnel that leaves the line is a detour" {
   park = dragged(bare_park(), :pave(:tunnel), [at(5, 5), at(5, 7), at(7, 7), at(7, 5)])
   expect cells_of(park).size == 23 and steps_at(park, :tunnel) == [9, 10, 11, 12, 13, 14, 15]
-  expect railings.join(park).spare_cells() == [at(6, 5)] and park.coins_left() == 197
+  expect railings.join(park).loose_cells() == [at(6, 5)] and park.coins_left() == 197
 }
 
 // A line that crosses itself at (5, 7).
@@ -126,7 +126,7 @@ test "a drag keeps a line whose tiles head every way, and says if it refused any
   if kind == :bridge and stroke.trail.any(cell => is_unbridged_crossing(park, cell)) {
     // Some scribbles happen to cross straight over, which outranks keeping the line.
     expect railings.join(built).reaches_ride()
-  } else if kind == :bridge and before.spare_cells().any(cell => after.has(cell)) {
+  } else if kind == :bridge and before.loose_cells().any(cell => after.has(cell)) {
     expect before.cells().all(cell => after.has(cell))
     crossings = crossings_of(after)
     expect crossings.any(cell => park.paving(cell) != :bridge)

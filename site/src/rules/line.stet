@@ -117,8 +117,8 @@ pub fn Line.reaches_ride(self) -> Bool {
   @end() == platform_of(@park)
 }
 
-// The paving that the line doesn't use.
-pub fn Line.spare_cells(self) -> List<Cell> {
+// Paving lies loose if the line doesn't use it.
+pub fn Line.loose_cells(self) -> List<Cell> {
   used = Set.of(@cells())
   grid.all_cells.filter(cell => @park.paving(cell) is not none and not used.has(cell))
 }

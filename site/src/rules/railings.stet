@@ -12,7 +12,7 @@ pub fn join(park: Park) -> Line {
   claim identical(result.park, park)
 
   traced = tracing.as_drawn(park)
-  if traced is some(drawn) and drawn.spare_cells().is_empty() { return drawn }
+  if traced is some(drawn) and drawn.loose_cells().is_empty() { return drawn }
 
   // The search copes with any paving, but can misread strokes that tracing gets right.
   var route = first_route(park)
@@ -42,7 +42,7 @@ fn first_route(park: Park) -> List<Spot> {
   if arrives { best + [platform] } else { best }
 }
 
-// Takes each detour through spare paving that makes the route longer. Returns false if there's
+// Takes each detour through loose paving that makes the route longer. Returns false if there's
 // none.
 fn lengthen(park: Park, edit route: List<Spot>) -> Bool {
   size_before = route.size

@@ -30,10 +30,10 @@ test "a plain square of paving fills with switchbacks" {
   expect joined.reaches_ride() and joined.spots.size == 25
 }
 
-test "a longer detour is taken, and what it passes by is left spare" {
+test "a longer detour is taken, and what it passes by is left loose" {
   drawing = "G>>>>P\n.v.^..\n.>>^.."
   expect steps(drawing) == "esseennee"
-  expect join(park_of(drawing)).spare_cells() == [at(2, 0)]
+  expect join(park_of(drawing)).loose_cells() == [at(2, 0)]
 }
 
 test "a dead end is left out" { expect steps("G>v+P\n..v..\n..+..") == "eeee" }
@@ -82,7 +82,7 @@ test "the line doesn't turn round and go under the bridge that it has just left"
 test "a park that's paved from fence to fence is joined into one line" {
   row = "+".repeat(grid.columns)
   joined = join(park_of("G{row}\n" + "{row}\n".repeat(grid.rows - 2) + "P{row}"))
-  expect joined.reaches_ride() and joined.spare_cells().size <= 1
+  expect joined.reaches_ride() and joined.loose_cells().size <= 1
 }
 
 // Line would refuse a wrong step, and `join` would then panic.

@@ -93,9 +93,9 @@ fn on_best_sight(trip: Journey, voice: Size) -> Text? {
     try trip.sights().filter(sight => not sight.1.is_spoiled()).max_by(sight => sight.1.joy)
   before: read Beat? = trip.beats.get(surprise.beat - 1)
   noun = spectacle.noun
-  setup = if before?.view.is_in_tunnel() == true {
+  setup = if before?.view.lighting == :tunnel {
     "We came out of a tunnel and there was the {noun}!"
-  } else if before?.view.is_unlit == true {
+  } else if before?.view.lighting == :unlit {
     "We'd been in the dark, and there was the {noun}, all lit up!"
   } else {
     one_of(voice, [
@@ -146,9 +146,7 @@ fn on_crowd(trip: Journey, voice: Size) -> Text {
     ])
   }
 
-  if most <= 2 * journey.tolerable_crowd {
-    return "I once saw {most} people ahead, but I got over it."
-  }
+  if not journey.is_big_crowd(most) { return "I once saw {most} people ahead, but I got over it." }
 
   one_of(voice, [
     "At one point I could see {most} people ahead of me, and something in me died.",
@@ -178,9 +176,9 @@ fn on_standing(trip: Journey, voice: Size) -> Text? {
 }
 
 fn on_darkness(trip: Journey, voice: Size) -> Text? {
-  dark = trip.beats.count(beat => beat.view.is_dark)
+  dark = trip.beats.count(beat => beat.view.is_dark())
   if dark < 20 { return none }
-  grumble = if trip.beats.any(beat => beat.view.is_unlit) {
+  grumble = if trip.beats.any(beat => beat.view.lighting == :unlit) {
     "I spent {seconds(dark)} in the dark. Are lamps so very dear?"
   } else {
     "{seconds(dark)} of tunnel is too much tunnel."

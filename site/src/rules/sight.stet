@@ -76,12 +76,16 @@ pub fn is_lit(park: Park, cell: Cell) -> Bool {
 fn light_reaches(park: Park, source: Cell, cell: Cell) -> Bool {
   claim result == is_in_pool(park, source, cell)
 
-  source.distance_squared(cell) <= 5 and is_clear(park, source, cell, false)
+  proof grid.two_cells_make_a_square_without_corners(source, cell)
+  grid.is_within_two(source.distance_squared(cell)) and is_clear(park, source, cell, false)
 }
 
-// Whether a step is dark for want of light. One in a tunnel is dark anyway.
-pub fn is_unlit(park: Park, spot: Spot) -> Bool {
-  spot.level != :tunnel and not is_lit(park, spot.cell)
+// A step is dark for want of light, or for being in a tunnel, which no light reaches.
+pub type Lighting = lit | unlit | tunnel
+
+pub fn lighting_at(park: Park, spot: Spot) -> Lighting {
+  if spot.level == :tunnel { return :tunnel }
+  if is_lit(park, spot.cell) { :lit } else { :unlit }
 }
 
 // The whole rule of sight, which the code is proved to follow.
@@ -196,19 +200,18 @@ pub data View {
   placards: List<Cell> = [],
   people_ahead: Size = 0,
   ride_distance_squared: Int? = none,
-  // It's dark in a tunnel, and on an unlit step.
-  is_dark: Bool = false,
-  is_unlit: Bool = false,
+  // That of the step where the guest stands.
+  lighting: Lighting = :lit,
 }
 
-pub fn View.is_in_tunnel(self) -> Bool { @is_dark and not @is_unlit }
+pub fn View.is_dark(self) -> Bool { @lighting != :lit }
 
 // The View is dark just in a tunnel or on an unlit step at night, and knows which.
 pub spec fn has_true_darkness(view: View, park: Park, eye: Spot) -> Bool {
   lacks_light = park.plot.time == :night and not is_lit_at_night(park, eye.cell)
-  view.is_dark == (eye.level == :tunnel or lacks_light)
-    and view.is_unlit == (eye.level != :tunnel and lacks_light)
-    and view.is_in_tunnel() == (eye.level == :tunnel)
+  view.is_dark() == (eye.level == :tunnel or lacks_light)
+    and (view.lighting == :unlit) == (eye.level != :tunnel and lacks_light)
+    and (view.lighting == :tunnel) == (eye.level == :tunnel)
 }
 
 pub spec fn View.shows(self, spectacle: Spectacle) -> Bool {
@@ -292,8 +295,7 @@ pub fn look(park: Park, eye: Spot, ahead: [Spot]) -> View {
     placards: placards_in_view(park, eye),
     people_ahead: ahead.count(spot => can_see(park, eye, spot)),
     ride_distance_squared: distance_to_ride(park, eye),
-    is_dark: eye.level == :tunnel or not is_lit(park, eye.cell),
-    is_unlit: is_unlit(park, eye),
+    lighting: lighting_at(park, eye),
   }
 }
 
@@ -336,22 +338,15 @@ fn placards_in_view(park: Park, eye: Spot) -> List<Cell> {
       found.has(other) == (can_read_placard(park, eye, other) and not _rest.has(other))
     }
 
+    proof grid.two_cells_make_a_square_without_corners(eye.cell, cell)
     if piece == :post(:placard)
-        and is_within_two(eye.cell, cell)
+        and grid.is_within_two(eye.cell.distance_squared(cell))
         and can_see_cell(park, eye, cell) {
       found.push(cell)
     }
   }
 
   found.sorted_by(cell => (cell.y, cell.x))
-}
-
-fn is_within_two(a: Cell, b: Cell) -> Bool {
-  spec across = (a.x - b.x).abs()
-  spec down = (a.y - b.y).abs()
-  claim result == (across <= 2 and down <= 2 and (across, down) != (2, 2))
-
-  a.distance_squared(b) <= 5
 }
 
 fn distance_to_ride(park: Park, eye: Spot) -> Int? {

@@ -31,7 +31,7 @@ test "nobody peeks between two hedges that meet at a corner" {
 test "a tunnel shows nothing at all" {
   park = park_of("oo1R\nG+P")
   expect look(park, spot(0, 0, :tunnel), [spot(1, 0, :tunnel), spot(1, 1)])
-    == View { is_dark: true }
+    == View { lighting: :tunnel }
 }
 
 test "only the people who can be seen are counted" {
@@ -117,15 +117,14 @@ test "a guest sees out from an unlit step, but only sees what's lit" {
   expect look(park, spot(1, 0), [spot(2, 0), spot(3, 0), spot(4, 0), spot(6, 0)]) == View {
     spectacles: [Sighting { spectacle: :balloons, distance_squared: 10 }],
     people_ahead: 2,
-    is_dark: true,
-    is_unlit: true,
+    lighting: :unlit,
   }
 }
 
 test "a tunnel beside a lamp is just as it is by day" {
   park = night_of("GoP\n.*")
   expect not is_lit(park, at(1, 0))
-  expect look(park, spot(1, 0, :tunnel), [spot(2, 0)]) == View { is_dark: true }
+  expect look(park, spot(1, 0, :tunnel), [spot(2, 0)]) == View { lighting: :tunnel }
 }
 
 test "the light falls where a plain model of a drawing puts it" (seed: u32) {

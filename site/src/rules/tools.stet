@@ -88,7 +88,7 @@ pub fn Stroke.applied_to(self, park: Park) -> (Park, List<Refusal>) {
       and before.reaches_ride()
       and every cell in @trail { before.cells().has(cell) }
     takes_in_paving = @tool == :pave(:bridge)
-      and any cell in before.spare_cells() { after.cells().has(cell) }
+      and any cell in before.loose_cells() { after.cells().has(cell) }
     bridges_crossing = @tool == :pave(:bridge)
       and not crossings.runs_as_drawn(before)
       and any cell in @trail { crossings.is_unbridged_crossing(park, cell) }

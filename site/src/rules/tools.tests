@@ -245,7 +245,7 @@ test "erasing loose paving takes just that, and never shortens the line" (seed: 
   strays = trail.flat_map(cell => cell.neighbors()).filter(_ => rng.chance(0.15))
   park = scribbled(edit rng, dragged(park_for(trail), :pave(:path), trail), strays)
   before = railings.join(park)
-  var stroke = Stroke(:erase, rng.choice(before.spare_cells()) else return)
+  var stroke = Stroke(:erase, rng.choice(before.loose_cells()) else return)
   for _ in 0..rng.below(4) {
     beside = stroke.trail[stroke.trail.size - 1].neighbors()
     stroke.drag_to(rng.choice(beside.filter(cell => not before.cells().has(cell))) else break)
@@ -267,7 +267,7 @@ test "an Erase is refused if keeping the line would wipe out a crossing that has
   park = dragged(park, :pave(:bridge), [at(6, 3)])
   park = clicked(park, :erase, [at(7, 1), at(7, 2)])
   expect cells_of(park) == stroke_of(:pave(:path), corners).trail
-  expect railings.join(park).spare_cells().is_empty()
+  expect railings.join(park).loose_cells().is_empty()
 }
 
 test "erasing the line's own paving still shortens it" {

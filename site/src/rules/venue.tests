@@ -15,7 +15,7 @@ test "every venue can be won within its budget" {
 
 test "the first park can open as it stands, but earns nothing" {
   day = whole_day(Venue.green.starter(), Venue.green.guest_count)
-  expect day.line.spare_cells().is_empty()
+  expect day.line.loose_cells().is_empty()
   expect report.of(day).stars(Venue.green.target) == 0
 }
 
@@ -152,7 +152,7 @@ test "Teacup Green and Molehill Creek can each earn three stars at night" {
   park = sketch.build(venue.plot(:night), drawing)
   day = whole_day(park, venue.guest_count)
   expect day.line.spots.size == steps and park.coins_left() == coins
-  expect day.line.spots.count(spot => sight.is_unlit(park, spot)) == unlit
+  expect day.line.spots.count(spot => sight.lighting_at(park, spot) == :unlit) == unlit
   expect outcome(park, venue) == (score, fans, 0)
   expect report.of(day).stars(venue.target_at(:night)) == 3
 }

@@ -38,7 +38,7 @@ pub view Diorama(
     <night.Pools park={line.park} lit={grid.all_cells.filter(cell => not @unlit.has(cell))}/>
   }
   <ground.Fence is_night={@is_night}/>
-  <ground.SparePaving line={line} unlit={@unlit}/>
+  <ground.LoosePaving line={line} unlit={@unlit}/>
   for stretch in @stretches {
     if not walkway.is_raised(stretch) {
       <walkway.Paving stretch={stretch} is_unlit={@unlit.has(stretch.spot.cell)}/>

@@ -69,11 +69,11 @@ pub fn channels(cells: [Cell]) -> Text {
 }
 
 // Paving that the railings couldn't use lies loose on the grass.
-pub view SparePaving(line: Line, unlit: Set<Cell>) {
-  for cell in line.spare_cells() key cell {
+pub view LoosePaving(line: Line, unlit: Set<Cell>) {
+  for cell in line.loose_cells() key cell {
     if line.park.paving(cell) == :path {
       <path
-        class="spare"
+        class="loose"
         class.unlit={unlit.has(cell)}
         transform={iso.flat}
         d={squares([cell], 0.36)}
