@@ -100,6 +100,16 @@ pub proof fn only_placards_in_sight_cheer(day: Day) {
       }
     }
   }
+
+  // The first placard in the View will do.
+  prove every guest in day.guests {
+    every beat in guest.journey.beats {
+      if beat.view.placards.first() is some(cell) {
+        day.line.spots.get(beat.position) is some(eye)
+          and sight.can_read_placard(day.line.park, eye, cell)
+      }
+    }
+  }
 }
 
 pub fn open(take line: Line, guest_count: Size) -> Day? {
@@ -248,28 +258,32 @@ fn Day.admit(edit self) {
 fn look_around(edit guests: List<Guest>, line: Line, queue: Queue) {
   proved require queue.length == line.spots.size
 
-  // Each guest in the line takes in the view from their own spot, and nobody else changes.
+  // Each guest in the line takes in the true view from their own spot, and nothing else changes.
   claim guests.size == old guests.size
   claim every number, guest in guests {
+    before = (old guests)[number]
     match queue.rank_of(number) {
-      some(rank) => guest.journey.beats.last()?.view == view_from(line, queue, rank)
-        and guest.journey.beats.last()?.position == queue.waiting[rank].position
-      none => identical(guest, (old guests)[number])
+      some(rank) => identical(guest, Guest { ..before, journey: guest.journey })
+        and has_looked(guest.journey, before.journey, line, queue, queue.waiting[rank].position)
+      none => identical(guest, before)
     }
   }
 
-  // That view is true, it adds one beat, and all else about the guest stays as it was.
+  // That's the rule. This only adds what `has_looked` leaves open: a View's lists are as
+  // `sight.look` gave them, in their order and with nothing twice.
   claim every number, guest in guests {
-    before = (old guests)[number]
-    identical(guest, Guest { ..before, journey: guest.journey })
-      and if queue.rank_of(number) is some(rank) {
-        has_looked(guest.journey, before.journey, line, queue, queue.waiting[rank].position)
-      }
+    if queue.rank_of(number) is some(rank) {
+      guest.journey.beats.last()?.view == view_from(line, queue, rank)
+    }
   }
 
   for number, edit guest in guests {
     rank = queue.rank_of(number) else continue
+    spec before = guest.journey
     guest.journey.take_in(queue.waiting[rank].position, view_from(line, queue, rank))
+
+    // The proof is far slower without this step.
+    prove has_looked(guest.journey, before, line, queue, queue.waiting[rank].position)
   }
 }
 

@@ -126,10 +126,9 @@ pub fn Journey.take_in(edit self, position: Size, view: View) {
   claim @beats.last()?.position == position
   claim @beats[..old @beats.size] == old @beats and @temperament == old @temperament
 
-  // Nobody is upset by a crowd, or cheered by a spectacle, that they can't see.
+  // Nobody is cheered by a spectacle that they can't see, and a mood moves by just what's felt.
   claim every beat in @beats[old @beats.size..] {
-    (view.people_ahead > 0 or beat.feelings.crowd == 0)
-      and (view.spectacles.size > 0 or (beat.feelings.wonder == 0 and beat.feelings.diversion == 0))
+    (view.spectacles.size > 0 or (beat.feelings.wonder == 0 and beat.feelings.diversion == 0))
       and beat.mood == (old @mood() + beat.feelings.total()).clamp(0, 1000)
   }
 

@@ -270,17 +270,8 @@ pub spec fn has_true_ride(view: View, park: Park, eye: Spot) -> Bool {
 
 // `ahead` has the spot of each guest who is further up the line.
 pub fn look(park: Park, eye: Spot, ahead: [Spot]) -> View {
+  // The View has all that can be seen from here, and nothing else.
   claim result.people_ahead == ahead.count(spot => can_see(park, eye, spot))
-  claim every sighting in result.spectacles {
-    any cell, piece in park.pieces {
-      piece == :spectacle(sighting.spectacle) and can_see_cell(park, eye, cell)
-    }
-  }
-
-  claim (result.ride_distance_squared is not none) == any cell, terrain in park.plot.features {
-    terrain == :ride and can_see_cell(park, eye, cell)
-  }
-
   claim has_true_spectacles(result, park, eye) and has_true_ride(result, park, eye)
   claim has_true_darkness(result, park, eye)
   claim has_true_placards(result, park, eye)
@@ -301,11 +292,6 @@ pub fn look(park: Park, eye: Spot, ahead: [Spot]) -> View {
 
 fn spectacles_in_view(park: Park, eye: Spot) -> List<Sighting> {
   claim has_true_spectacles(View { spectacles: result }, park, eye)
-  claim every sighting in result {
-    any cell, piece in park.pieces {
-      piece == :spectacle(sighting.spectacle) and can_see_cell(park, eye, cell)
-    }
-  }
 
   var found = List<Sighting>()
   for cell, piece in park.pieces {
