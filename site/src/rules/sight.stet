@@ -325,7 +325,7 @@ fn placards_in_view(park: Park, eye: Spot) -> List<Cell> {
     }
 
     proof grid.two_cells_make_a_square_without_corners(eye.cell, cell)
-    if piece == :post(:placard)
+    if piece is :post(:placard)
         and grid.is_within_two(eye.cell.distance_squared(cell))
         and can_see_cell(park, eye, cell) {
       found.push(cell)
