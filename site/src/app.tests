@@ -1,5 +1,5 @@
 import test_tabs { BrowserTab, css, open_tab, wait }
-import ./page_helpers { open_park, open_phone, open_with, play_day }
+import ./page_helpers { coins, open_park, open_phone, open_with, play_day, text_of }
 import ./rules/helpers { winner }
 import ./rules/park { Time }
 import ./rules/venue { Venue }
@@ -98,4 +98,28 @@ test "random clicks and keys don't break the page" {
   tab = open_tab("/")
   tab.set_frame_rate(4)
   tab.run_random_steps(60)
+}
+
+test "the first day in README.md runs as it's shown" {
+  tab = open_tab("/")
+  play_day(tab)
+  expect text_of(tab, ".scores dd") == "43 | 60 | 6 of 24"
+
+  for label in ["Back to building", "Volcano"] { tab.click(label) }
+  for _ in 0..30 {
+    if not tab.is_focused(css("#park")) { tab.press("shift+tab") }
+  }
+
+  for (key, times) in [("left", 7), ("down", 4), ("enter", 1), ("t", 1), ("right", 4), ("up", 2)] {
+    for _ in 0..times { tab.press(key) }
+  }
+
+  tab.key_down("shift")
+  for _ in 0..2 { tab.press("up") }
+  tab.key_up("shift")
+  expect coins(tab) == "103"
+
+  play_day(tab)
+  expect text_of(tab, ".scores dd") == "64 | 60 | 13 of 24"
+  expect text_of(tab, ".headcount") == "Closing time ★☆☆"
 }
