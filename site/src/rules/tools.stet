@@ -38,7 +38,8 @@ pub fn Stroke.drag_to(edit self, goal: Cell) {
 // The kinds of stroke. One that fits several is of the first kind here that it fits. The first
 // three hold the finished line that they have to look after, which is keeping.stet's job.
 type Kind =
-  // Bridge that stays on the line, and goes over a drawn crossing that has no bridge yet.
+  // Bridge that stays on the line, and goes over a drawn crossing that has no bridge yet. A line
+  // that already runs as it was drawn has no such crossing.
   | bridging_crossings(Line)
   // Any other Tunnel or Bridge that stays on the line.
   | roofing(Line, Paving)
